@@ -1,0 +1,32 @@
+# Notes
+
+## Open questions
+SPEC.md is silent on these. Each line gives the answer that the program takes today.
+
+1. **When is a swing that is still open charged?** As half a cycle, while it grows. When it closes,
+   only the rest is charged. Waiting for it to close would clear a plan to cool a tank right down
+   as costing nothing.
+2. **What does a new table do to the past?** It prices the whole history again, past years too, as
+   a correction should. A plan keeps the verdict that it was given.
+3. **When is a plan warned?** When the year would be past a share of its allowance, 80% unless the
+   engineer sets another. A plan that costs nothing is never refused, so that a tank whose year is
+   overspent can still be held steady.
+4. **Does a cleared plan reserve allowance?** No. Each plan is judged against real readings alone.
+5. **Is a plan refused if the sensor has been silent?** No. The verdict gives the time of the last
+   reading that it knew of.
+6. **Can a tank have several sensors?** No, since mixing their readings would make swings that
+   never happened. Register each measuring point as a tank.
+7. **Whose midnight ends a day and a year?** UTC's, which is Morocco's since September 2026.
+
+## What must always hold
+1. A history gives exactly the same cycles whether it arrives whole or in pieces, in any order, and
+   however often a piece is sent.
+2. No swing is charged twice, or left out, even if it's still open at year's end: the days and the
+   years add up to what the whole history costs.
+3. Life that was used is never given back: no day, and no plan, costs less than nothing.
+4. A plan is judged together with the real history before it, and costs just what the tank is
+   charged if it's followed.
+5. A plan that would take a year over its allowance is refused.
+6. A plan spends nothing. Only real readings do.
+7. Only a tank's own sensor or an engineer can change its history, and only an engineer its table
+   or its allowance.
