@@ -1,5 +1,6 @@
 // These tests run the real server on a simulated network, disk and clock. Each begins on
 // 2027-03-01, just after 09:00.
+import json
 import server/scenarios { TestClient, anonymous, as_user, kill, start }
 
 with scenarios
@@ -11,6 +12,48 @@ fn with_server(scene: fn()) { scenarios.run(main, settings: admin_settings, scen
 fn log_in(name: Str) -> TestClient {
   as_user(name)
     .with_login(anonymous().post("/login", "name={name}&password={name}+password", :form))
+}
+
+fn new_person(name: Str, role: Role) -> Text {
+  json.object().put("name", name).put("password", "{name} password").put("role", role).finish()
+}
+
+// Has the admin make an account that's named for its role, and logs in to it.
+fn hire(role: Role) -> TestClient {
+  expect log_in("admin").post("/staff", new_person(role.name, role)).status() == 201
+  log_in(role.name)
+}
+
+test "only an admin makes accounts, and a role limits what each may do" {
+  with_server(() => {
+    (operator, engineer) = (hire(:operator), hire(:engineer))
+    expect engineer.post("/staff", new_person("mole", :admin)).status() == 403
+    expect operator.post("/tanks", `{"name":"hot"}`).status() == 403
+    expect engineer.post("/tanks", `{"name":"hot"}`).status() == 201
+    expect operator.get("/staff").text_at("staff.2.role") == "engineer"
+  })
+}
+
+test "a disabled account is shut out, but an admin can't disable their own" {
+  with_server(() => {
+    (admin, engineer) = (log_in("admin"), hire(:engineer))
+    staff = admin.get("/staff")
+    expect admin.delete("/staff/{staff.text_at("staff.0.id")}").status() == 409
+    expect admin.delete("/staff/nobody").status() == 404
+    expect admin.delete("/staff/{staff.text_at("staff.1.id")}").status() == 204
+    expect engineer.get("/staff").status() == 401
+  })
+}
+
+test "a new password replaces the one that the admin chose" {
+  with_server(() => {
+    change = `{"old_password":"manager password","new_password":"only I know this"}`
+    expect hire(:manager).put("/me/password", change).status() == 200
+    expect anonymous().post("/login", "name=manager&password=manager+password", :form).status()
+      == 401
+    expect anonymous().post("/login", "name=manager&password=only+I+know+this", :form).status()
+      == 200
+  })
 }
 
 test "a tank is added once, and outlasts a crash" {
