@@ -2,6 +2,7 @@
 // 2027-03-01, just after 09:00.
 import json
 import server/scenarios { TestClient, anonymous, as_user, kill, start }
+import ./models { sample_table }
 
 with scenarios
 
@@ -66,5 +67,29 @@ test "a tank is added once, and outlasts a crash" {
     kill()
     start([])
     expect admin.post("/tanks", `{"name":"hot"}`).text_at("error") == "taken"
+  })
+}
+
+// Returns an engineer, who has added the tank "hot" and given it the sample table.
+fn set_up_tank() -> TestClient {
+  engineer = hire(:engineer)
+  expect engineer.post("/tanks", `{"name":"hot"}`).status() == 201
+  expect engineer.put("/tanks/hot/table", json.encode(sample_table)).int_at("revision") == 1
+  engineer
+}
+
+test "a table's earlier revisions are kept" {
+  with_server(() => {
+    engineer = set_up_tank()
+    flat = `{"bands":[],"beyond_ppm":7}`
+    expect hire(:operator).put("/tanks/hot/table", flat).status() == 403
+    expect engineer.put("/tanks/cold/table", flat).status() == 404
+    falling = `{"bands":[{"up_to":9,"life_ppm":8}],"beyond_ppm":7}`
+    expect engineer.put("/tanks/hot/table", falling).status() == 400
+    expect engineer.put("/tanks/hot/table", flat).int_at("revision") == 2
+
+    expect engineer.get("/tanks/hot/table").json_at("beyond_ppm") == "7.000"
+    expect engineer.get("/tanks/hot/table?revision=1").json_at("beyond_ppm") == "500.000"
+    expect engineer.get("/tanks/hot/table?revision=3").status() == 404
   })
 }

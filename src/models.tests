@@ -1,4 +1,5 @@
 // Slow, plain versions for tests to compare with. They call nothing of the program's.
+import ./life { Band, LifeTable, Ppm }
 import ./rainflow { Celsius, Degrees }
 
 // Generated temperatures take only a few values, so that ties and plateaus are common.
@@ -46,3 +47,31 @@ pub fn astm_half_cycles(history: [Celsius]) -> List<Degrees> {
   for at in 1..points.size { halves.push((points[at] - points[at - 1]).abs()) }
   halves.sorted()
 }
+
+pub const sample_table = LifeTable {
+  bands: [
+    Band { up_to: 50, life_ppm: 0 },
+    Band { up_to: 100, life_ppm: 2 },
+    Band { up_to: 200, life_ppm: 10 },
+    Band { up_to: 300, life_ppm: 40 },
+  ],
+  beyond_ppm: 500,
+}
+
+// What half a cycle costs by the sample table.
+fn half_price(swing: Degrees) -> Ppm {
+  if swing > 300 {
+    250
+  } else if swing > 200 {
+    20
+  } else if swing > 100 {
+    5
+  } else if swing > 50 {
+    1
+  } else {
+    0
+  }
+}
+
+// What a whole history costs by the sample table.
+pub fn astm_wear(history: [Celsius]) -> Ppm { astm_half_cycles(history).sum(half_price) }

@@ -1,7 +1,9 @@
 // The stored data, and the rules that every change to it has to pass.
+import error
 import server/saved_state { Tx }
 import server/store
 import ./access { Role }
+import ./life { LifeTable }
 
 // A tank's name is its key, and goes in paths as it is.
 pub type TankName = Text where is_tank_name(it), "must be 1 to 40 of a-z, 0-9 and -"
@@ -12,21 +14,41 @@ fn is_tank_name(name: Str) -> Bool {
 
 pub data Tank { added_by: Text, added_at: Moment }
 
-pub type State { pub tanks: store.Table<Text, Tank> = store.Table() }
+pub data TableRevision { life_table: LifeTable, set_by: Text, set_at: Moment }
+
+// Every key begins with a tank's name.
+pub type State {
+  pub tanks: store.Table<Text, Tank> = store.Table(),
+  // A tank's revisions are numbered from 1, and the latest is in force.
+  pub tables: store.Table<(Text, Int), TableRevision> = store.Table(),
+}
+
 pub State is store.Tables
 
 pub const database = saved_state.Database<State>.new()
+
+pub fn State.check_tank(self, tank: Str) {
+  if not @tanks.has(tank) { fail error.not_found("No tank has that name.") }
+}
+
+// This is 0 until the tank has a table.
+pub fn State.latest_revision(self, tank: Str) -> Int { @tables.count_under(tank) }
 
 pub State is saved_state.Stored {
   keeps_members = true
 
   fn rules(before: State, after: State, edit tx: Tx) {
-    State { tanks } = after
+    State { tanks, tables } = after
     is_engineer = tx.role >= Role.engineer.rank
 
     tx.guard_rule(
       "only an engineer adds a tank, and it stays",
       tanks.all_changes(before.tanks, (_, was, _) => is_engineer and was is none),
+    )
+
+    tx.guard_rule(
+      "only an engineer adds a revision of a table, and it stays",
+      tables.all_changes(before.tables, (_, was, _) => is_engineer and was is none),
     )
   }
 }

@@ -1,11 +1,15 @@
 // These tests break each rule in `State.rules` on purpose. The routes never do, so nothing else
 // would notice if a rule were weakened.
+import ./models { sample_table }
 
 const tank = Tank { added_by: "eve", added_at: Moment.epoch() }
+
+const revision = TableRevision { life_table: sample_table, set_by: "eve", set_at: Moment.epoch() }
 
 fn state_with_a_tank() -> State {
   var state = State {}
   state.tanks.insert("hot", tank)
+  state.tables.insert(("hot", 1), revision)
   state
 }
 
@@ -21,4 +25,10 @@ test "only an engineer adds a tank, and it stays" {
   expect is_allowed(:engineer, state => state.tanks.insert("cold", tank))
   expect not is_allowed(:operator, state => state.tanks.insert("cold", tank))
   expect not is_allowed(:admin, state => state.tanks.remove("hot"))
+}
+
+test "only an engineer adds a revision of a table, and it stays" {
+  expect is_allowed(:engineer, state => state.tables.insert(("hot", 2), revision))
+  expect not is_allowed(:operator, state => state.tables.insert(("hot", 2), revision))
+  expect not is_allowed(:admin, state => state.tables.remove(("hot", 1)))
 }

@@ -1,14 +1,20 @@
 // The routes by which engineers set a tank up.
 import error
+import format
 import json { Json }
 import server/http { Created, Reply, Request, Response }
 import server/verbs { Verbs }
-import ./access { Engineer }
-import ./state { database, Tank, TankName }
+import ./access { AnyStaff, Engineer }
+import ./life { LifeTable }
+import ./state { database, TableRevision, Tank, TankName }
 
 const max_tanks = 1_000
 
-pub fn add_routes(edit router: http.Router<Text>) { router.write("POST /tanks", add_tank) }
+pub fn add_routes(edit router: http.Router<Text>) {
+  router.write("POST /tanks", add_tank)
+  router.write("PUT /tanks/:tank/table", set_table)
+  router.read("GET /tanks/:tank/table", show_table)
+}
 
 data NewTank is Json { name: TankName }
 
@@ -18,5 +24,40 @@ fn add_tank(by: Engineer, request: Request, new: NewTank) -> Response {
     if state.tanks.size() >= max_tanks { fail error.conflict(code: "too_many_tanks") }
     state.tanks.insert(new.name, Tank { added_by: tx.user_id, added_at: tx.now })
     Created(new).respond()
+  })
+}
+
+data TableView is Json {
+  revision: Int,
+  life_table: format.Flat<LifeTable>,
+  set_by: Text,
+  set_at: Moment,
+}
+
+fn view_table(revision: Int, saved: TableRevision) -> TableView {
+  TableView {
+    revision,
+    life_table: format.Flat(saved.life_table),
+    set_by: saved.set_by,
+    set_at: saved.set_at,
+  }
+}
+
+fn set_table(by: Engineer, request: Request, tank: Str, life_table: LifeTable) -> Response {
+  database.write(request, by.caller, (state, tx) => {
+    state.check_tank(tank)
+    revision = state.latest_revision(tank) + 1
+    saved = TableRevision { life_table, set_by: tx.user_id, set_at: tx.now }
+    state.tables.insert((tank, revision), saved)
+    http.json_of(200, view_table(revision, saved))
+  })
+}
+
+data WhichRevision is http.Query { revision: Int? }
+
+fn show_table(_: AnyStaff, request: Request, tank: Str, wanted: WhichRevision) -> TableView {
+  database.read(request, state => {
+    revision = wanted.revision else state.latest_revision(tank)
+    view_table(revision, error.found(state.tables.get((tank, revision))))
   })
 }
