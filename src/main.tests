@@ -1,8 +1,11 @@
 // These tests run the real server on a simulated network, disk and clock. Each begins on
 // 2027-03-01, just after 09:00.
 import json
-import server/scenarios { TestClient, anonymous, as_user, kill, start }
+import time
+import server/scenarios { Reply, TestClient, anonymous, as_user, kill, start }
 import ./models { sample_table }
+import ./rainflow { Celsius }
+import ./readings { Reading }
 
 with scenarios
 
@@ -91,5 +94,59 @@ test "a table's earlier revisions are kept" {
     expect engineer.get("/tanks/hot/table").json_at("beyond_ppm") == "7.000"
     expect engineer.get("/tanks/hot/table?revision=1").json_at("beyond_ppm") == "500.000"
     expect engineer.get("/tanks/hot/table?revision=3").status() == 404
+  })
+}
+
+// Takes times such as "2027-02-01T06:00".
+fn curve(points: [(Str, Celsius)]) -> List<Reading> {
+  points.map(((at, celsius)) => Reading {
+    at: time.parse("{at}:00Z") else panic("that's a time"),
+    celsius,
+  })
+}
+
+fn batch(readings: List<Reading>) -> Text { json.object().put("readings", readings).finish() }
+
+fn upload(client: TestClient, points: [(Str, Celsius)]) -> Reply {
+  client.post("/tanks/hot/readings", batch(curve(points)))
+}
+
+test "a cycle is found across days, even if its middle arrives last" {
+  with_server(() => {
+    engineer = set_up_tank()
+    ends = upload(engineer, [
+      ("2027-02-01T06:00", 290),
+      ("2027-02-01T18:00", 500),
+      ("2027-02-03T18:00", 565),
+    ])
+    expect ends.body == `{"added":3,"ignored":0}`
+    expect engineer.get("/tanks/hot/cycles").body
+      == `{"closed":[],"open":[{"from":290.00,"to":565.00}]}`
+
+    middle = upload(engineer, [("2027-02-02T06:00", 400), ("2027-02-01T18:00", 500)])
+    expect middle.body == `{"added":1,"ignored":1}`
+    expect engineer.get("/tanks/hot/readings/2027-02-01").int_at("readings.size") == 2
+    expect engineer.get("/tanks/hot/cycles?through=2027-02-02").int_at("open.size") == 2
+    expect engineer.get("/tanks/hot/cycles?from=2027-02-03").json_at("closed")
+      == `[{"swing":100.00,"cycles":1}]`
+    expect engineer.get("/tanks/hot/cycles?from=2027-02-04").int_at("closed.size") == 0
+    expect engineer.get("/tanks/hot/cycles?from=2027-02-04&through=2027-02-03").status() == 400
+  })
+}
+
+test "a batch with one bad reading saves nothing" {
+  with_server(() => {
+    engineer = set_up_tank()
+    expect upload(engineer, [("2027-02-02T06:00", 290)]).status() == 200
+
+    good: (Str, Celsius) = ("2027-02-01T06:00", 500)
+    clash = upload(engineer, [good, ("2027-02-02T06:00", 291)])
+    expect clash.status() == 409 and clash.contains("2027-02-02T06:00")
+    expect upload(engineer, [good, ("2027-03-01T09:10", 300)]).text_at("field") == "readings[1].at"
+    expect upload(engineer, [good, ("1970-01-01T00:00", 300)]).text_at("error") == "bad_time"
+    broken = `{"readings":[{"at":"2027-02-01T06:00:00Z","celsius":-999}]}`
+    expect engineer.post("/tanks/hot/readings", broken).status() == 400
+    expect engineer.post("/tanks/cold/readings", batch(curve([good]))).status() == 404
+    expect engineer.get("/tanks/hot/cycles").body == `{"closed":[],"open":[]}`
   })
 }

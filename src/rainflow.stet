@@ -30,6 +30,8 @@ pub type Count {
 
 pub Count is store.Row
 
+pub fn Count.new() -> Count { Count {} }
+
 pub fn Count.of(temperatures: [Celsius]) -> Count {
   var count = Count {}
   count.add_all(temperatures)
@@ -42,6 +44,9 @@ pub fn Count.append(edit self, next: Count) {
   @add_all(next.open)
   for swing, cycles in next.closed { @closed.get_or_insert(swing, 0) += cycles }
 }
+
+// What the next stretch has to be counted with.
+pub fn Count.only_open(self) -> Count { Count { open: @open } }
 
 fn Count.add_all(edit self, temperatures: [Celsius]) {
   for temperature in temperatures { @add(temperature) }

@@ -3,6 +3,7 @@ import error
 import server/saved_state { Tx }
 import server/store
 import ./access { Role }
+import ./history { History }
 import ./life { LifeTable }
 
 // A tank's name is its key, and goes in paths as it is.
@@ -21,6 +22,7 @@ pub type State {
   pub tanks: store.Table<Text, Tank> = store.Table(),
   // A tank's revisions are numbered from 1, and the latest is in force.
   pub tables: store.Table<(Text, Int), TableRevision> = store.Table(),
+  pub history: History = History(),
 }
 
 pub State is store.Tables
@@ -38,7 +40,7 @@ pub State is saved_state.Stored {
   keeps_members = true
 
   fn rules(before: State, after: State, edit tx: Tx) {
-    State { tanks, tables } = after
+    State { tanks, tables, history } = after
     is_engineer = tx.role >= Role.engineer.rank
 
     tx.guard_rule(
@@ -49,6 +51,11 @@ pub State is saved_state.Stored {
     tx.guard_rule(
       "only an engineer adds a revision of a table, and it stays",
       tables.all_changes(before.tables, (_, was, _) => is_engineer and was is none),
+    )
+
+    tx.guard_rule(
+      "only an engineer changes a history",
+      history.days.all_changes(before.history.days, (_, _, _) => is_engineer),
     )
   }
 }

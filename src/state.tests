@@ -1,6 +1,7 @@
 // These tests break each rule in `State.rules` on purpose. The routes never do, so nothing else
 // would notice if a rule were weakened.
 import ./models { sample_table }
+import ./readings { Reading }
 
 const tank = Tank { added_by: "eve", added_at: Moment.epoch() }
 
@@ -31,4 +32,15 @@ test "only an engineer adds a revision of a table, and it stays" {
   expect is_allowed(:engineer, state => state.tables.insert(("hot", 2), revision))
   expect not is_allowed(:operator, state => state.tables.insert(("hot", 2), revision))
   expect not is_allowed(:admin, state => state.tables.remove(("hot", 1)))
+}
+
+fn add_reading(edit state: State, tank_name: Str) {
+  _ = state.history.record(tank_name, [Reading { at: Moment.epoch(), celsius: 290 }]) catch _ {
+    panic("the day is empty")
+  }
+}
+
+test "only an engineer changes a history" {
+  expect is_allowed(:engineer, state => add_reading(edit state, "hot"))
+  expect not is_allowed(:operator, state => add_reading(edit state, "hot"))
 }

@@ -1,0 +1,60 @@
+// The tanks' stored histories. Each day is counted by itself when its readings change, and the days
+// are joined when they're read. So a late reading only touches its own day, and no total is stored
+// that could go stale. Only this module can edit the two tables, which keeps them in step.
+import time { Date }
+import server/store
+import ./rainflow { Count }
+import ./readings { DayLog, Reading }
+
+// There's room for one a second.
+pub const max_readings_per_day = 100_000
+
+pub data DayIsFull {}
+
+pub data Day { count: Count, last_reading_at: Moment }
+
+pub type History {
+  pub readonly logs: store.Table<(Text, Date), DayLog, store.OnDisk> = store.Table(),
+  pub readonly days: store.Table<(Text, Date), Day> = store.Table(),
+}
+
+pub History is store.Tables
+
+pub fn History.new() -> History { History {} }
+
+// Returns how many of the readings were new. If it fails, the caller has to drop the change.
+pub fn History.record(edit self, tank: Str, arrived: [Reading]) -> Int {
+  var total = 0
+  for date, readings in arrived.group_by(reading => time.date(reading.at)) {
+    var log = @logs.get((tank, date)) else DayLog()
+    added = log.merge(readings)
+    if log.readings.size > max_readings_per_day { fail DayIsFull {} }
+    if added > 0 { @save(tank, date, log) }
+    total += added
+  }
+
+  total
+}
+
+fn History.save(edit self, tank: Str, date: Date, take log: DayLog) {
+  last = log.readings.last() else panic("a day is saved because it got a reading")
+  @days.put((tank, date), Day { count: log.count(), last_reading_at: last.at })
+  @logs.put((tank, date), log)
+}
+
+// The count of all that the tank went through before `date`.
+pub fn History.count_before(self, tank: Str, date: Date) -> Count {
+  var count = Count()
+  for row in @days.all().under(tank).before((tank, date)) { count.append(row.value().count) }
+  count
+}
+
+// The count of those days alone, as if nothing had come before them.
+pub fn History.count_between(self, tank: Str, first: Date, last: Date) -> Count {
+  var count = Count()
+  for row in @days.all().from((tank, first)).through((tank, last)) {
+    count.append(row.value().count)
+  }
+
+  count
+}

@@ -1,0 +1,18 @@
+fn reading(second: u8, celsius: Celsius) -> Reading {
+  Reading { at: Moment.from_seconds(second), celsius }
+}
+
+test "late readings take their place, and repeats are ignored" {
+  var log = DayLog {}
+  expect log.merge([reading(3, 300), reading(1, 100), reading(3, 300)]) == 2
+  expect log.merge([reading(2, 200), reading(1, 100)]) == 1
+  expect log.readings == [reading(1, 100), reading(2, 200), reading(3, 300)]
+}
+
+test "a second temperature for one time is refused, with the rest of its batch" {
+  var log = DayLog {}
+  expect log.merge([reading(1, 100), reading(1, 101)]) fails Disagreement { .. }
+  expect log.merge([reading(1, 100)]) == 1
+  expect log.merge([reading(0, 50), reading(1, 101)]) fails Disagreement { .. }
+  expect log.readings == [reading(1, 100)]
+}
