@@ -1,7 +1,9 @@
 // Who may do what. The plant's staff all see the same tanks, and each role may also do all that the
 // roles before it may.
 import json { Json }
+import server/api_keys
 import server/http
+import server/saved_state { Tx }
 import server/verbs
 
 pub table Role | rank: Int {
@@ -17,3 +19,8 @@ pub Role is Json
 pub type AnyStaff = http.SignedIn<Text>
 pub type Engineer = verbs.HasRole<Text, 2>
 pub type Admin = http.Staff<Text>
+
+// A sensor's key belongs to its tank, which server/api_keys calls a team.
+pub fn is_sensor_of(tx: Tx, tank: Str) -> Bool {
+  api_keys.list(tx.members, :team(tank)).any(key => tx.user_id == "key:{key.id}")
+}

@@ -150,3 +150,36 @@ test "a batch with one bad reading saves nothing" {
     expect engineer.get("/tanks/hot/cycles").body == `{"closed":[],"open":[]}`
   })
 }
+
+fn install_sensor(engineer: TestClient, tank: Str) -> TestClient {
+  key = engineer.post("/tanks/{tank}/sensor-key", `{}`).text_at("key")
+  as_user("sensor").with_header("authorization", "Bearer {key}")
+}
+
+test "a sensor's key reports for its own tank, and does nothing else" {
+  with_server(() => {
+    engineer = set_up_tank()
+    expect engineer.post("/tanks/cold/sensor-key", `{}`).status() == 404
+    expect engineer.post("/tanks", `{"name":"cold"}`).status() == 201
+    sensor = install_sensor(engineer, "cold")
+    readings = batch(curve([("2027-03-01T09:00", 290)]))
+
+    expect sensor.post("/readings", readings).int_at("added") == 1
+    expect engineer.get("/tanks/cold/readings/2027-03-01").int_at("readings.size") == 1
+    expect engineer.get("/tanks/hot/readings/2027-03-01").int_at("readings.size") == 0
+    expect sensor.post("/tanks/hot/readings", readings).status() == 401
+    expect sensor.get("/tanks/cold/cycles").status() == 401
+    expect hire(:operator).post("/readings", readings).status() == 401
+  })
+}
+
+test "a sensor's key ends when it's replaced or revoked" {
+  with_server(() => {
+    engineer = set_up_tank()
+    (first, second) = (install_sensor(engineer, "hot"), install_sensor(engineer, "hot"))
+    expect first.post("/readings", batch([])).status() == 401
+    expect second.post("/readings", batch([])).status() == 200
+    expect engineer.delete("/tanks/hot/sensor-key").status() == 204
+    expect second.post("/readings", batch([])).status() == 401
+  })
+}

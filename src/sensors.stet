@@ -1,7 +1,10 @@
-// The routes by which readings come in.
+// The routes by which readings come in, from a tank's sensor or from an engineer.
 import error
 import json { Json }
-import server/http { Request, Response }
+import server/account
+import server/api_keys
+import server/http { Request, Response, SignedIn }
+import server/members
 import server/saved_state { Tx }
 import server/verbs { Verbs }
 import ./access { Engineer }
@@ -17,6 +20,44 @@ const clock_tolerance = 5m
 pub fn add_routes(edit router: http.Router<Text>) {
   router.with(http.Options { max_body: 10_000_000, cpu: 2s }, group => {
     group.write("POST /tanks/:tank/readings", import_readings)
+    group.with(http.Options { caller_kinds: ["team_key"] }, for_sensors => {
+      for_sensors.write("POST /readings", report_readings)
+    })
+  })
+
+  router.with(members.slow, group => { group.write("POST /tanks/:tank/sensor-key", issue_key) })
+  router.write("DELETE /tanks/:tank/sensor-key", revoke_key)
+}
+
+data KeyView is Json { tank: Text }
+
+// A tank has one key at a time, since readings from two sensors would make swings that never
+// happened.
+fn issue_key(by: Engineer, request: Request, tank: Str) -> Response {
+  api_keys.create(
+    request,
+    by.caller,
+    account.password_if_sent(request),
+    "sensor",
+    database,
+    password_grace: 10m,
+    (state, tx, key) => {
+      state.check_tank(tank)
+      for other in api_keys.list(tx.members, :team(tank)) {
+        if other.id != key.id { api_keys.revoke(edit tx, :team(tank), other.id) }
+      }
+
+      http.json_of(201, KeyView { tank })
+    },
+    rights: :team(tank),
+  )
+}
+
+fn revoke_key(by: Engineer, request: Request, tank: Str) -> Response {
+  database.write(request, by.caller, (state, tx) => {
+    state.check_tank(tank)
+    api_keys.revoke_team_keys(edit tx, tank)
+    http.empty(204)
   })
 }
 
@@ -26,6 +67,13 @@ data Receipt is Json { added: Int, ignored: Int }
 
 fn import_readings(by: Engineer, request: Request, tank: Str, batch: Batch) -> Response {
   database.write(request, by.caller, (state, tx) => record(edit state, tx, tank, batch.readings))
+}
+
+fn report_readings(sensor: SignedIn<Text>, request: Request, batch: Batch) -> Response {
+  database.write(request, sensor, (state, tx) => {
+    tank = api_keys.team_of(tx.members, sensor) else fail error.forbidden()
+    record(edit state, tx, tank, batch.readings)
+  })
 }
 
 fn record(edit state: State, tx: Tx, tank: Str, readings: [Reading]) -> Response {

@@ -54,8 +54,11 @@ pub State is saved_state.Stored {
     )
 
     tx.guard_rule(
-      "only an engineer changes a history",
-      history.days.all_changes(before.history.days, (_, _, _) => is_engineer),
+      "only an engineer or the tank's own sensor changes a history",
+      history.days.all_changes(
+        before.history.days,
+        ((tank, _), _, _) => is_engineer or access.is_sensor_of(tx, tank),
+      ),
     )
   }
 }

@@ -40,7 +40,7 @@ fn add_reading(edit state: State, tank_name: Str) {
   }
 }
 
-test "only an engineer changes a history" {
+test "only an engineer or the tank's own sensor changes a history" {
   expect is_allowed(:engineer, state => add_reading(edit state, "hot"))
   expect not is_allowed(:operator, state => add_reading(edit state, "hot"))
 }
