@@ -58,3 +58,12 @@ pub fn History.count_between(self, tank: Str, first: Date, last: Date) -> Count 
 
   count
 }
+
+// The days from `first` through `last` that have readings, in order, each counted alone.
+pub fn History.each_day(self, tank: Str, first: Date, last: Date) -> List<(Date, Count)> {
+  @days.all().from((tank, first)).through((tank, last)).map(row => (row.key().1, row.value().count))
+}
+
+pub fn History.last_reading_at(self, tank: Str) -> Moment? {
+  @days.all().under(tank).reversed().limit(1).values().first()?.last_reading_at
+}

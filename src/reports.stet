@@ -1,10 +1,12 @@
 // The routes that show what a tank has been through.
 import error
 import json { Json }
-import time { Date }
+import time { Date, Year }
 import server/http { Request }
 import server/verbs { Verbs }
 import ./access { AnyStaff }
+import ./ledger { Allowance, first_day, last_day }
+import ./life { Ppm }
 import ./rainflow { Celsius, Swing }
 import ./readings { DayLog, Reading }
 import ./state { database }
@@ -12,6 +14,7 @@ import ./state { database }
 pub fn add_routes(edit router: http.Router<Text>) {
   router.read("GET /tanks/:tank/readings/:date", show_readings)
   router.read("GET /tanks/:tank/cycles", show_cycles)
+  router.read("GET /tanks/:tank/years/:year", show_year)
 }
 
 data DayView is Json { readings: List<Reading> }
@@ -24,10 +27,7 @@ fn show_readings(_: AnyStaff, request: Request, tank: Str, date: Date) -> DayVie
   })
 }
 
-data Period is http.Query {
-  from: Date = Date { year: 0, month: 1, day: 1 },
-  through: Date = Date { year: 9999, month: 12, day: 31 },
-}
+data Period is http.Query { from: Date = first_day(0), through: Date = last_day(9999) }
 
 data ClosedView is Json { swing: Swing, cycles: Int }
 data OpenView is Json { from: Celsius, to: Celsius }
@@ -49,5 +49,61 @@ fn show_cycles(_: AnyStaff, request: Request, tank: Str, period: Period) -> Cycl
     }
 
     CyclesView { closed: closed.sorted_by(view => -view.swing.units), open }
+  })
+}
+
+type Percent = Decimal(2)
+type DayCount = Int where 1 <= it <= 366
+
+data Top is http.Query { top: DayCount = 10 }
+data DayCost is Json { date: Date, used_ppm: Ppm, percent_of_allowance: Percent? }
+
+data YearView {
+  table_revision: Int,
+  last_reading_at: Moment?,
+  allowance: Allowance?,
+  used_ppm: Ppm,
+  remaining_ppm: Ppm?,  // below 0 if the year is overspent
+  percent_of_allowance: Percent?,
+  used_in_earlier_years_ppm: Ppm,
+  costliest_days: List<DayCost>,
+}
+
+YearView is Json { writes_null = true }
+
+fn percent_of(used: Ppm, allowance: Allowance) -> Percent {
+  Percent.from_ratio(100 * used.units, allowance.life_ppm.units, :half_up)
+    else panic("a share fits")
+}
+
+fn show_year(_: AnyStaff, request: Request, tank: Str, year: Year, wanted: Top) -> YearView {
+  database.read(request, state => {
+    state.check_tank(tank)
+    life_table = state.table_in_force(tank)
+    allowance = state.allowances.get((tank, year))?.allowance
+    earlier_years = state.history.count_before(tank, first_day(year))
+    days = state.history.each_day(tank, first_day(year), last_day(year))
+    charges = ledger.charge_each(life_table, earlier_years, days.map(((_, count)) => count))
+
+    var costs = List<DayCost>()
+    for at, used_ppm in charges {
+      if used_ppm == 0 { continue }
+      percent_of_allowance = allowance.map(allowed => percent_of(used_ppm, allowed))
+      costs.push(DayCost { date: days[at].0, used_ppm, percent_of_allowance })
+    }
+
+    costs.sort_by(day => (-day.used_ppm.units, day.date))
+    costs.truncate(wanted.top)
+    used_ppm = charges.sum()
+    YearView {
+      table_revision: state.latest_revision(tank),
+      last_reading_at: state.history.last_reading_at(tank),
+      allowance,
+      used_ppm,
+      remaining_ppm: allowance.map(allowed => allowed.life_ppm - used_ppm),
+      percent_of_allowance: allowance.map(allowed => percent_of(used_ppm, allowed)),
+      used_in_earlier_years_ppm: life_table.wear(earlier_years),
+      costliest_days: costs,
+    }
   })
 }

@@ -4,6 +4,7 @@ import server/saved_state { Tx }
 import server/store
 import ./access { Role }
 import ./history { History }
+import ./ledger { Allowance }
 import ./life { LifeTable }
 
 // A tank's name is its key, and goes in paths as it is.
@@ -17,11 +18,14 @@ pub data Tank { added_by: Text, added_at: Moment }
 
 pub data TableRevision { life_table: LifeTable, set_by: Text, set_at: Moment }
 
+pub data YearAllowance { allowance: Allowance, set_by: Text, set_at: Moment }
+
 // Every key begins with a tank's name.
 pub type State {
   pub tanks: store.Table<Text, Tank> = store.Table(),
   // A tank's revisions are numbered from 1, and the latest is in force.
   pub tables: store.Table<(Text, Int), TableRevision> = store.Table(),
+  pub allowances: store.Table<(Text, Int), YearAllowance> = store.Table(),  // by year
   pub history: History = History(),
 }
 
@@ -36,11 +40,17 @@ pub fn State.check_tank(self, tank: Str) {
 // This is 0 until the tank has a table.
 pub fn State.latest_revision(self, tank: Str) -> Int { @tables.count_under(tank) }
 
+pub fn State.table_in_force(self, tank: Str) -> LifeTable {
+  saved = @tables.get((tank, @latest_revision(tank)))
+    else fail error.conflict("An engineer has to give this tank a table first.", code: "no_table")
+  saved.life_table
+}
+
 pub State is saved_state.Stored {
   keeps_members = true
 
   fn rules(before: State, after: State, edit tx: Tx) {
-    State { tanks, tables, history } = after
+    State { tanks, tables, allowances, history } = after
     is_engineer = tx.role >= Role.engineer.rank
 
     tx.guard_rule(
@@ -51,6 +61,11 @@ pub State is saved_state.Stored {
     tx.guard_rule(
       "only an engineer adds a revision of a table, and it stays",
       tables.all_changes(before.tables, (_, was, _) => is_engineer and was is none),
+    )
+
+    tx.guard_rule(
+      "only an engineer changes an allowance",
+      allowances.all_changes(before.allowances, (_, _, _) => is_engineer),
     )
 
     tx.guard_rule(

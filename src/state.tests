@@ -34,6 +34,17 @@ test "only an engineer adds a revision of a table, and it stays" {
   expect not is_allowed(:admin, state => state.tables.remove(("hot", 1)))
 }
 
+test "only an engineer changes an allowance" {
+  row = YearAllowance {
+    allowance: Allowance { life_ppm: 100 },
+    set_by: "eve",
+    set_at: Moment.epoch(),
+  }
+
+  expect is_allowed(:engineer, state => state.allowances.put(("hot", 2027), row))
+  expect not is_allowed(:operator, state => state.allowances.put(("hot", 2027), row))
+}
+
 fn add_reading(edit state: State, tank_name: Str) {
   _ = state.history.record(tank_name, [Reading { at: Moment.epoch(), celsius: 290 }]) catch _ {
     panic("the day is empty")

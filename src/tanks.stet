@@ -2,11 +2,13 @@
 import error
 import format
 import json { Json }
+import time { Year }
 import server/http { Created, Reply, Request, Response }
 import server/verbs { Verbs }
 import ./access { AnyStaff, Engineer }
+import ./ledger { Allowance }
 import ./life { LifeTable }
-import ./state { database, TableRevision, Tank, TankName }
+import ./state { database, TableRevision, Tank, TankName, YearAllowance }
 
 const max_tanks = 1_000
 
@@ -14,6 +16,7 @@ pub fn add_routes(edit router: http.Router<Text>) {
   router.write("POST /tanks", add_tank)
   router.write("PUT /tanks/:tank/table", set_table)
   router.read("GET /tanks/:tank/table", show_table)
+  router.write("PUT /tanks/:tank/years/:year/allowance", set_allowance)
 }
 
 data NewTank is Json { name: TankName }
@@ -59,5 +62,24 @@ fn show_table(_: AnyStaff, request: Request, tank: Str, wanted: WhichRevision) -
   database.read(request, state => {
     revision = wanted.revision else state.latest_revision(tank)
     view_table(revision, error.found(state.tables.get((tank, revision))))
+  })
+}
+
+fn set_allowance(
+  by: Engineer,
+  request: Request,
+  tank: Str,
+  year: Year,
+  allowance: Allowance,
+) -> Response {
+  database.write(request, by.caller, (state, tx) => {
+    state.check_tank(tank)
+    state.allowances.put((tank, year), YearAllowance {
+      allowance,
+      set_by: tx.user_id,
+      set_at: tx.now,
+    })
+
+    http.json_of(200, allowance)
   })
 }
