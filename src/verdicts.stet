@@ -1,0 +1,66 @@
+// Judges a plan, by charging it just as the tank would be charged if it were followed.
+import json { Json }
+import time { Year }
+import ./ledger { Allowance }
+import ./life { LifeTable, Ppm }
+import ./rainflow { Count, Swing }
+
+pub type Verdict = cleared | warned | refused
+pub Verdict is Json
+
+// What a plan does in one calendar year, and the life that real readings have used in that year.
+pub data PlannedYear { year: Year, allowance: Allowance, used_ppm: Ppm, planned: Count }
+
+pub data YearVerdict is Json {
+  year: Year,
+  verdict: Verdict,
+  allowance: Allowance,
+  used_ppm: Ppm,
+  cost_ppm: Ppm,
+}
+
+pub data Judgement is Json {
+  verdict: Verdict,
+  cost_ppm: Ppm,
+  largest_cycle_closed: Swing?,
+  years: List<YearVerdict>,
+}
+
+fn verdict_for(allowance: Allowance, used: Ppm, cost: Ppm) -> Verdict {
+  total = used + cost
+  if total > allowance.life_ppm {
+    // Even when the year is overspent, the tank has to be allowed to do something.
+    return if cost > 0 { :refused } else { :warned }
+  }
+
+  if total * 100 > allowance.life_ppm * allowance.warn_at_percent { :warned } else { :cleared }
+}
+
+// `history` is all that the tank has really been through, and `years` are in order.
+pub fn judge(life_table: LifeTable, history: Count, years: [PlannedYear]) -> Judgement {
+  stretches = years.map(year => year.planned)
+  costs = ledger.charge_each(life_table, history, stretches)
+  outcomes = List.filled_by(years.size, at => {
+    PlannedYear { year, allowance, used_ppm, .. } = years[at]
+    verdict = verdict_for(allowance, used_ppm, costs[at])
+    YearVerdict { year, verdict, allowance, used_ppm, cost_ppm: costs[at] }
+  })
+
+  Judgement {
+    verdict: worst(outcomes),
+    cost_ppm: costs.sum(),
+    largest_cycle_closed: largest_cycle_closed(history, stretches),
+    years: outcomes,
+  }
+}
+
+fn worst(years: [YearVerdict]) -> Verdict {
+  if years.any(year => year.verdict is :refused) { return :refused }
+  if years.any(year => year.verdict is :warned) { :warned } else { :cleared }
+}
+
+fn largest_cycle_closed(history: Count, stretches: [Count]) -> Swing? {
+  var count = history.only_open()
+  for stretch in stretches { count.append(stretch) }
+  count.closed.keys().max()
+}
