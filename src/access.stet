@@ -17,6 +17,7 @@ pub Role is Json
 
 // A handler's first parameter is one of these, and anyone of a lower rank gets 403.
 pub type AnyStaff = http.SignedIn<Text>
+pub type Operator = verbs.HasRole<Text, 1>
 pub type Engineer = verbs.HasRole<Text, 2>
 pub type Admin = http.Staff<Text>
 

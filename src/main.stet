@@ -13,6 +13,7 @@ import server/saved_state
 import server/saved_state_disk
 import ./access { Role }
 import ./accounts
+import ./plans
 import ./reports
 import ./sensors
 import ./state { database }
@@ -22,6 +23,7 @@ fn add_routes(edit router: http.Router<Text>) {
   accounts.add_routes(edit router)
   tanks.add_routes(edit router)
   sensors.add_routes(edit router)
+  plans.add_routes(edit router)
   reports.add_routes(edit router)
   router.health("/healthz", () => true)
 }

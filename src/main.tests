@@ -232,3 +232,80 @@ test "a manager sees which days used the most, by the table in force" {
     expect manager.get("/tanks/hot/years/2027").json_at("used_ppm") == "14.0000"
   })
 }
+
+fn submit(client: TestClient, points: [(Str, Celsius)]) -> Reply {
+  client.post("/tanks/hot/plans", json.object().put("points", curve(points)).finish())
+}
+
+test "plans are cleared, warned or refused, and spend nothing" {
+  with_server(() => {
+    (engineer, operator) = (set_up_tank(), hire(:operator))
+    allow(engineer, 2027, 50)
+    _ = upload(engineer, [
+      ("2026-12-01T06:00", 20),
+      ("2026-12-30T06:00", 565),
+      ("2027-03-01T09:00", 290),
+    ])
+
+    expect submit(operator, [("2027-03-02T18:00", 500)]).text_at("verdict") == "cleared"
+    warned = submit(operator, [("2027-03-02T18:00", 565), ("2027-03-02T23:00", 400)])
+    expect warned.text_at("verdict") == "warned" and warned.json_at("cost_ppm") == "25.0000"
+    expect warned.json_at("largest_cycle_closed") == "275.00"
+    expect warned.json_at("years.0.used_ppm") == "20.0000"
+
+    // This is only 30 degrees lower, but it makes a swing of 305 from last year's peak.
+    refused = submit(operator, [("2027-03-02T06:00", 260)])
+    expect refused.status() == 201 and refused.text_at("verdict") == "refused"
+    expect operator.get("/tanks/hot/years/2027").json_at("used_ppm") == "20.0000"
+
+    // A verdict is a record of what the operator was told.
+    allow(engineer, 2027, 5_000)
+    saved = operator.get("/tanks/hot/plans/{refused.text_at("id")}")
+    expect saved.text_at("verdict") == "refused" and saved.int_at("points.size") == 1
+
+    page = operator.get("/tanks/hot/plans?limit=2")
+    expect page.text_at("plans.0.verdict") == "refused" and page.int_at("plans.size") == 2
+    rest = operator.get("/tanks/hot/plans?from={page.text_at("next")}")
+    expect rest.text_at("plans.0.verdict") == "cleared"
+  })
+}
+
+test "a plan that can't be judged gets no verdict" {
+  with_server(() => {
+    engineer = hire(:engineer)
+    tomorrow: (Str, Celsius) = ("2027-03-02T06:00", 290)
+    expect submit(engineer, [tomorrow]).status() == 404
+    _ = engineer.post("/tanks", `{"name":"hot"}`)
+    expect submit(engineer, [tomorrow]).text_at("error") == "no_table"
+    _ = engineer.put("/tanks/hot/table", json.encode(sample_table))
+    expect submit(engineer, [tomorrow]).text_at("error") == "no_allowance"
+
+    allow(engineer, 2027, 50)
+    expect submit(engineer, [tomorrow, ("2028-01-01T00:00", 290)]).text_at("error")
+      == "no_allowance"
+    expect submit(hire(:manager), [tomorrow]).status() == 403
+    expect submit(engineer, []).status() == 400
+    expect submit(engineer, [tomorrow, tomorrow]).status() == 400
+    expect submit(engineer, [tomorrow, ("2027-03-02T05:00", 290)]).status() == 400
+    expect submit(engineer, [("2027-02-28T23:59", 290)]).text_at("error") == "in_the_past"
+
+    _ = upload(engineer, [("2027-03-01T09:00", 290)])
+    expect submit(engineer, [("2027-03-01T09:00", 290)]).text_at("error") == "overlaps_history"
+    expect engineer.get("/tanks/hot/plans").int_at("plans.size") == 0
+  })
+}
+
+test "a plan over New Year is set against each year's own allowance" {
+  with_server(() => {
+    engineer = set_up_tank()
+    allow(engineer, 2027, 100)
+    allow(engineer, 2028, 19)
+    _ = upload(engineer, [("2027-02-01T06:00", 400), ("2027-03-01T09:00", 565)])
+    plan = submit(engineer, [("2027-12-31T23:59", 290), ("2028-01-01T00:00", 565)])
+    expect plan.text_at("verdict") == "refused" and plan.text_at("years.0.verdict") == "cleared"
+    expect plan.json_at("years.0.used_ppm") == "5.0000"
+      and plan.json_at("years.1.used_ppm") == "0.0000"
+    expect plan.json_at("years.0.cost_ppm") == "20.0000"
+      and plan.json_at("years.1.cost_ppm") == "20.0000"
+  })
+}

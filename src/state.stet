@@ -6,6 +6,8 @@ import ./access { Role }
 import ./history { History }
 import ./ledger { Allowance }
 import ./life { LifeTable }
+import ./readings { Reading }
+import ./verdicts { Judgement }
 
 // A tank's name is its key, and goes in paths as it is.
 pub type TankName = Text where is_tank_name(it), "must be 1 to 40 of a-z, 0-9 and -"
@@ -20,6 +22,16 @@ pub data TableRevision { life_table: LifeTable, set_by: Text, set_at: Moment }
 
 pub data YearAllowance { allowance: Allowance, set_by: Text, set_at: Moment }
 
+// A plan, with the verdict that it was given and what that was based on.
+pub data Plan {
+  points: List<Reading>,
+  judgement: Judgement,
+  table_revision: Int,
+  last_reading_at: Moment?,
+  submitted_by: Text,
+  submitted_at: Moment,
+}
+
 // Every key begins with a tank's name.
 pub type State {
   pub tanks: store.Table<Text, Tank> = store.Table(),
@@ -27,6 +39,7 @@ pub type State {
   pub tables: store.Table<(Text, Int), TableRevision> = store.Table(),
   pub allowances: store.Table<(Text, Int), YearAllowance> = store.Table(),  // by year
   pub history: History = History(),
+  pub plans: store.Table<(Text, Text), Plan, store.OnDisk> = store.Table(),  // by id
 }
 
 pub State is store.Tables
@@ -50,7 +63,7 @@ pub State is saved_state.Stored {
   keeps_members = true
 
   fn rules(before: State, after: State, edit tx: Tx) {
-    State { tanks, tables, allowances, history } = after
+    State { tanks, tables, allowances, history, plans } = after
     is_engineer = tx.role >= Role.engineer.rank
 
     tx.guard_rule(
@@ -73,6 +86,19 @@ pub State is saved_state.Stored {
       history.days.all_changes(
         before.history.days,
         ((tank, _), _, _) => is_engineer or access.is_sensor_of(tx, tank),
+      ),
+    )
+
+    tx.guard_rule(
+      "only an operator adds a plan, and its verdict stays",
+      plans.all_changes(before.plans, (_, was, _) => tx.role >= Role.operator.rank and was is none),
+    )
+
+    tx.guard_rule(
+      "a plan spends nothing",
+      history.days.all_changes(
+        before.history.days,
+        (_, _, _) => plans.size() == before.plans.size(),
       ),
     )
   }

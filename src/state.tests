@@ -1,16 +1,25 @@
 // These tests break each rule in `State.rules` on purpose. The routes never do, so nothing else
 // would notice if a rule were weakened.
 import ./models { sample_table }
-import ./readings { Reading }
 
 const tank = Tank { added_by: "eve", added_at: Moment.epoch() }
 
 const revision = TableRevision { life_table: sample_table, set_by: "eve", set_at: Moment.epoch() }
 
+const plan = Plan {
+  points: [],
+  judgement: Judgement { verdict: :refused, cost_ppm: 1, largest_cycle_closed: none, years: [] },
+  table_revision: 1,
+  last_reading_at: none,
+  submitted_by: "omar",
+  submitted_at: Moment.epoch(),
+}
+
 fn state_with_a_tank() -> State {
   var state = State {}
   state.tanks.insert("hot", tank)
   state.tables.insert(("hot", 1), revision)
+  state.plans.insert(("hot", "first"), plan)
   state
 }
 
@@ -54,4 +63,18 @@ fn add_reading(edit state: State, tank_name: Str) {
 test "only an engineer or the tank's own sensor changes a history" {
   expect is_allowed(:engineer, state => add_reading(edit state, "hot"))
   expect not is_allowed(:operator, state => add_reading(edit state, "hot"))
+}
+
+test "only an operator adds a plan, and its verdict stays" {
+  expect is_allowed(:operator, state => state.plans.insert(("hot", "second"), plan))
+  expect not is_allowed(:manager, state => state.plans.insert(("hot", "second"), plan))
+  cleared = Plan { ..plan, judgement: Judgement { ..plan.judgement, verdict: :cleared } }
+  expect not is_allowed(:admin, state => state.plans.put(("hot", "first"), cleared))
+}
+
+test "a plan spends nothing" {
+  expect not is_allowed(:engineer, state => {
+    state.plans.insert(("hot", "second"), plan)
+    add_reading(edit state, "hot")
+  })
 }

@@ -1,0 +1,137 @@
+// The routes by which operators submit plans, and anyone looks back at them.
+import error
+import format
+import json { Json }
+import time { Year }
+import server/http { Created, Reply, Request, Response }
+import server/verbs { Verbs }
+import ./access { AnyStaff, Operator }
+import ./ledger { first_day, last_day }
+import ./rainflow { Count }
+import ./readings { Reading }
+import ./state { database, Plan, State }
+import ./verdicts { Judgement, PlannedYear }
+
+pub fn add_routes(edit router: http.Router<Text>) {
+  router.read("GET /tanks/:tank/plans", list_plans)
+  router.read("GET /tanks/:tank/plans/:id", show_plan)
+  router.with(http.Options { max_body: 1_000_000, cpu: 2s }, group => {
+    group.write("POST /tanks/:tank/plans", submit)
+  })
+}
+
+type Curve = List<Reading>
+  where is_curve(it), "must be 1 to 10,000 points, each later than the last"
+
+fn is_curve(points: [Reading]) -> Bool {
+  1 <= points.size <= 10_000 and every at in 1..points.size { points[at - 1].at < points[at].at }
+}
+
+data NewPlan is Json { points: Curve }
+
+data PlanView is Json {
+  id: Text,
+  judgement: format.Flat<Judgement>,
+  table_revision: Int,
+  last_reading_at: Moment?,
+  submitted_by: Text,
+  submitted_at: Moment,
+  points: List<Reading>? = none,
+}
+
+fn summary(id: Str, plan: Plan) -> PlanView {
+  Plan { judgement, table_revision, last_reading_at, submitted_by, submitted_at, .. } = plan
+  PlanView {
+    id,
+    judgement: format.Flat(judgement),
+    table_revision,
+    last_reading_at,
+    submitted_by,
+    submitted_at,
+  }
+}
+
+// A plan that's refused is saved too, so the status is 201 whatever the verdict.
+fn submit(by: Operator, request: Request, tank: Str, new: NewPlan) -> Response {
+  database.write(request, by.caller, (state, tx) => {
+    state.check_tank(tank)
+    last_reading_at = state.history.last_reading_at(tank)
+    check_start(new.points[0].at, last_reading_at, tx.now)
+
+    id = tx.new_id()
+    plan = Plan {
+      points: new.points,
+      judgement: judge(state, tank, new.points),
+      table_revision: state.latest_revision(tank),
+      last_reading_at,
+      submitted_by: tx.user_id,
+      submitted_at: tx.now,
+    }
+
+    state.plans.insert((tank, id), plan)
+    Created(summary(id, plan)).respond()
+  })
+}
+
+fn check_start(start: Moment, last_reading_at: Moment?, now: Moment) {
+  // If the sensor had been silent, a backdated plan could otherwise draw on last year's allowance.
+  if time.date(start) < time.date(now) {
+    fail error.conflict("A plan can't begin before today.", code: "in_the_past")
+  }
+
+  if last_reading_at is some(last) and start <= last {
+    fail error.conflict(
+      "A plan has to begin after the last reading, at {last}.",
+      code: "overlaps_history",
+    )
+  }
+}
+
+fn year_of(point: Reading) -> Year { time.date(point.at).year }
+
+// Every reading has to be earlier than the plan, so only its first year can have any.
+fn judge(state: State, tank: Str, points: Curve) -> Judgement {
+  life_table = state.table_in_force(tank)
+  first_year = year_of(points[0])
+  var history = state.history.count_before(tank, first_day(first_year))
+  year_so_far = state.history.count_between(tank, first_day(first_year), last_day(first_year))
+  used_so_far = ledger.charge(life_table, history, year_so_far)
+  history.append(year_so_far)
+
+  var years = List<PlannedYear>()
+  for year, in_year in points.group_by(year_of) {
+    saved = state.allowances.get((tank, year)) else fail error.conflict(
+      "An engineer has to set the allowance for {year} first.",
+      code: "no_allowance",
+    )
+
+    years.push(PlannedYear {
+      year,
+      allowance: saved.allowance,
+      used_ppm: if year == first_year { used_so_far } else { 0 },
+      planned: Count.of(in_year.map(point => point.celsius)),
+    })
+  }
+
+  verdicts.judge(life_table, history, years)
+}
+
+fn show_plan(_: AnyStaff, request: Request, tank: Str, id: Str) -> PlanView {
+  database.read(request, state => {
+    plan = error.found(state.plans.get((tank, id)))
+    PlanView { ..summary(id, plan), points: plan.points }
+  })
+}
+
+type PageSize = Int where 1 <= it <= 200
+data Paging is http.Query { from: Text = "", limit: PageSize = 50 }
+data PlanPage is Json { plans: List<PlanView>, next: Text? }
+
+fn list_plans(_: AnyStaff, request: Request, tank: Str, paging: Paging) -> PlanPage {
+  database.read(request, state => {
+    state.check_tank(tank)
+    newest_first = state.plans.all().under(tank).reversed()
+    page = newest_first.page(paging.from, paging.limit, ((_, id), plan) => summary(id, plan))
+    PlanPage { plans: page.items, next: page.next }
+  })
+}
