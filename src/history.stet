@@ -36,8 +36,24 @@ pub fn History.record(edit self, tank: Str, arrived: [Reading]) -> Int {
   total
 }
 
+// Removes the readings from `first` through `last`, and returns them.
+pub fn History.remove(edit self, tank: Str, first: Moment, last: Moment) -> List<Reading> {
+  require time.date(first) == time.date(last)
+
+  date = time.date(first)
+  var log = @logs.get((tank, date)) else return []
+  removed = log.remove(first, last)
+  @save(tank, date, log)
+  removed
+}
+
 fn History.save(edit self, tank: Str, date: Date, take log: DayLog) {
-  last = log.readings.last() else panic("a day is saved because it got a reading")
+  last = log.readings.last() else {
+    @days.remove((tank, date))
+    @logs.remove((tank, date))
+    return
+  }
+
   @days.put((tank, date), Day { count: log.count(), last_reading_at: last.at })
   @logs.put((tank, date), log)
 }

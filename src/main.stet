@@ -36,7 +36,11 @@ fn main() {
   system.private_file_modes()
   host = settings.host("HOST") else "127.0.0.1"
   port = settings.port("PORT") else 8080
-  http_config = http.Config { max_body: 65_536, staff_role: Role.admin.rank }
+  http_config = http.Config {
+    max_body: 65_536,
+    logged_params: ["tank", "year", "id"],
+    staff_role: Role.admin.rank,
+  }
 
   // Check the settings first, since opening the data may upgrade it, and that can't be undone.
   http_config.validate(host)

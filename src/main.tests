@@ -309,3 +309,30 @@ test "a plan over New Year is set against each year's own allowance" {
       and plan.json_at("years.1.cost_ppm") == "20.0000"
   })
 }
+
+test "an engineer removes a false reading, and can put it back" {
+  with_server(() => {
+    engineer = set_up_tank()
+    _ = upload(engineer, [
+      ("2027-02-01T06:00", 565),
+      ("2027-02-01T06:01", 0),
+      ("2027-02-01T06:02", 565),
+    ])
+    expect engineer.get("/tanks/hot/years/2027").json_at("used_ppm") == "500.0000"
+
+    spike = "/tanks/hot/readings?from=2027-02-01T06:01:00Z&through=2027-02-01T06:01:00Z"
+    expect hire(:operator).delete(spike).status() == 403
+    removed = engineer.delete(spike)
+    expect removed.int_at("readings.size") == 1
+    expect engineer.get("/tanks/hot/years/2027").json_at("used_ppm") == "0.0000"
+
+    expect engineer.post("/tanks/hot/readings", removed.body).int_at("added") == 1
+    expect engineer.get("/tanks/hot/years/2027").json_at("used_ppm") == "500.0000"
+
+    from_midnight = "/tanks/hot/readings?from=2027-02-01T00:00:00Z"
+    expect engineer.delete("{from_midnight}&through=2027-02-02T00:00:00Z").status() == 400
+    expect engineer.delete("{from_midnight}&through=2027-02-01T23:59:59Z").int_at("readings.size")
+      == 3
+    expect engineer.get("/tanks/hot/years/2027").json_at("last_reading_at") == "null"
+  })
+}

@@ -29,4 +29,11 @@ pub fn DayLog.merge(edit self, arrived: [Reading]) -> Int {
   added
 }
 
+// Removes the readings from `first` through `last`, and returns them.
+pub fn DayLog.remove(edit self, first: Moment, last: Moment) -> List<Reading> {
+  removed = @readings.filter(reading => first <= reading.at <= last)
+  @readings.retain(reading => not (first <= reading.at <= last))
+  removed
+}
+
 pub fn DayLog.count(self) -> Count { Count.of(@readings.map(reading => reading.celsius)) }

@@ -1,6 +1,7 @@
 // The routes by which readings come in, from a tank's sensor or from an engineer.
 import error
 import json { Json }
+import time
 import server/account
 import server/api_keys
 import server/http { Request, Response, SignedIn }
@@ -27,6 +28,7 @@ pub fn add_routes(edit router: http.Router<Text>) {
 
   router.with(members.slow, group => { group.write("POST /tanks/:tank/sensor-key", issue_key) })
   router.write("DELETE /tanks/:tank/sensor-key", revoke_key)
+  router.write("DELETE /tanks/:tank/readings", remove_readings)
 }
 
 data KeyView is Json { tank: Text }
@@ -96,4 +98,20 @@ fn record(edit state: State, tx: Tx, tank: Str, readings: [Reading]) -> Response
   }
 
   http.json_of(200, Receipt { added, ignored: readings.size - added })
+}
+
+data Span is http.Query { from: Moment, through: Moment }
+data Removed is Json { readings: List<Reading> }
+
+// One false spike from a faulty sensor can cost a year's allowance. The reply has the form of a
+// batch, so posting it undoes a mistake.
+fn remove_readings(by: Engineer, request: Request, tank: Str, span: Span) -> Response {
+  is_in_one_day = span.from <= span.through and time.date(span.from) == time.date(span.through)
+  error.check(is_in_one_day, "`from` and `through` have to be in order, and on one day.")
+  database.write(request, by.caller, (state, tx) => {
+    state.check_tank(tank)
+    readings = state.history.remove(tank, span.from, span.through)
+    tx.log_after_commit("removed {readings.size} readings from {span.from} through {span.through}")
+    http.json_of(200, Removed { readings })
+  })
 }
