@@ -336,3 +336,17 @@ test "an engineer removes a false reading, and can put it back" {
     expect engineer.get("/tanks/hot/years/2027").json_at("last_reading_at") == "null"
   })
 }
+
+test "the list of tanks shows when each was last heard from" {
+  with_server(() => {
+    engineer = set_up_tank()
+    _ = engineer.post("/tanks", `{"name":"hot-2"}`)
+    _ = upload(engineer, [
+      ("2027-02-02T07:00", 565),
+      ("2027-02-02T06:00", 565),
+      ("2027-02-01T08:00", 565),
+    ])
+    expect engineer.get("/tanks").json_at("tanks")
+      == `[{"name":"hot","last_reading_at":"2027-02-02T07:00:00.000Z"},{"name":"hot-2"}]`
+  })
+}

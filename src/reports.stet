@@ -12,9 +12,25 @@ import ./readings { DayLog, Reading }
 import ./state { database }
 
 pub fn add_routes(edit router: http.Router<Text>) {
+  router.read("GET /tanks", list_tanks)
   router.read("GET /tanks/:tank/readings/:date", show_readings)
   router.read("GET /tanks/:tank/cycles", show_cycles)
   router.read("GET /tanks/:tank/years/:year", show_year)
+}
+
+data TankView is Json { name: Text, last_reading_at: Moment? }
+data TanksView is Json { tanks: List<TankView> }
+
+fn list_tanks(_: AnyStaff, request: Request) -> TanksView {
+  database.read(request, state => {
+    names = state.tanks.all().keys()
+    TanksView {
+      tanks: names.map(name => TankView {
+        name,
+        last_reading_at: state.history.last_reading_at(name),
+      }),
+    }
+  })
 }
 
 data DayView is Json { readings: List<Reading> }
