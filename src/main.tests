@@ -1,10 +1,11 @@
 // These tests run the real server on a simulated network, disk and clock. Each begins on
 // 2027-03-01, just after 09:00.
 import json
+import tasks
 import time
-import server/scenarios { Reply, TestClient, anonymous, as_user, kill, start }
+import server/scenarios { Reply, TestClient, anonymous, as_user, kill, start, wait }
 import ./life { Ppm }
-import ./models { sample_table }
+import ./models { astm_wear, celsius, Level, sample_table }
 import ./rainflow { Celsius }
 import ./readings { Reading }
 
@@ -348,5 +349,159 @@ test "the list of tanks shows when each was last heard from" {
     ])
     expect engineer.get("/tanks").json_at("tanks")
       == `[{"name":"hot","last_reading_at":"2027-02-02T07:00:00.000Z"},{"name":"hot-2"}]`
+  })
+}
+
+// Three times a day, from 2026-12-30 through 2027-01-02.
+type Slot = Int where 0 <= it < 12
+
+fn slot_time(slot: Slot) -> Moment {
+  time.Date { year: 2026, month: 12, day: 30 }.start_of_day() + 8h * slot
+}
+
+type Action = report(List<Slot>) | remove(Slot) | crash
+type Actions = List<Action> where it.size <= 8
+type PlanLevels = List<Level> where 1 <= it.size <= 6
+
+// What the readings that are known cost, up to but not including the slot `end`.
+fn wear_before(levels: [Level], known: Set<Int>, end: Int) -> Ppm {
+  var history = List<Celsius>()
+  for slot in 0..end {
+    if known.has(slot) { history.push(celsius(levels[slot])) }
+  }
+
+  astm_wear(history)
+}
+
+fn ppm_at(reply: Reply, path: Str) -> Ppm {
+  Ppm.read(reply.json_at(path)) else panic("that's a number")
+}
+
+fn check_year(engineer: TestClient, year: Int, first_slot: Slot, levels: [Level], known: Set<Int>) {
+  wear = [0, 3, 6].map(offset => wear_before(levels, known, first_slot + offset))
+  days = [
+    (slot_time(first_slot), wear[1] - wear[0]),
+    (slot_time(first_slot) + 24h, wear[2] - wear[1]),
+  ]
+  costliest = days.filter(((_, cost)) => cost > 0).sorted_by(((_, cost)) => -cost.units)
+
+  report = engineer.get("/tanks/hot/years/{year}")
+  expect ppm_at(report, "used_in_earlier_years_ppm") == wear[0]
+  expect ppm_at(report, "used_ppm") == wear[2] - wear[0]
+  expect report.int_at("costliest_days.size") == costliest.size
+  for at, (start_of_day, cost) in costliest {
+    expect report.text_at("costliest_days.{at}.date") == "{time.date(start_of_day)}"
+    expect ppm_at(report, "costliest_days.{at}.used_ppm") == cost
+  }
+}
+
+test "however readings arrive, days, years and plans cost what the standard's count says" (
+  levels: [Level; 12],
+  actions: Actions,
+  planned: PlanLevels,
+) {
+  set_time_limit(120s)
+  with_server(() => {
+    engineer = set_up_tank()
+    sensor = install_sensor(engineer, "hot")
+    var known = Set<Int>()
+    for action in actions {
+      match action {
+        :report(slots) => {
+          readings =
+            slots.map(slot => Reading { at: slot_time(slot), celsius: celsius(levels[slot]) })
+          had = known.size
+          for slot in slots { known.add(slot) }
+          expect sensor.post("/readings", batch(readings)).int_at("added") == known.size - had
+        }
+        :remove(slot) => {
+          at = slot_time(slot)
+          expect engineer.delete("/tanks/hot/readings?from={at}&through={at}").status() == 200
+          known.retain(other => other != slot)
+        }
+        :crash => {
+          kill()
+          start([])
+        }
+      }
+
+      check_year(engineer, 2026, 0, levels, known)
+      check_year(engineer, 2027, 6, levels, known)
+    }
+
+    // The tank then follows a plan to the letter.
+    allow(engineer, 2027, 300)
+    now = Clock.now().round_up(1m)
+    points = List.filled_by(planned.size, at => Reading {
+      at: now + 1m * at,
+      celsius: celsius(planned[at]),
+    })
+
+    plan = engineer.post("/tanks/hot/plans", json.object().put("points", points).finish())
+    wait(10m)
+    expect sensor.post("/readings", batch(points)).int_at("added") == points.size
+
+    used = ppm_at(engineer.get("/tanks/hot/years/2027"), "used_ppm")
+    cost = used - (wear_before(levels, known, 12) - wear_before(levels, known, 6))
+    expect ppm_at(plan, "cost_ppm") == cost
+    expect plan.text_at("verdict")
+      == if used > 300 and cost > 0 { "refused" } else if used > 240 { "warned" } else { "cleared" }
+  })
+}
+
+const day_in_pieces: [(Str, Celsius); 3] = [
+  ("2027-02-01T06:00", 290),
+  ("2027-02-01T12:00", 565),
+  ("2027-02-01T18:00", 400),
+]
+
+fn report_piece(sensor: TestClient, piece: Int) -> Reply {
+  sensor.post("/readings", batch(curve([day_in_pieces[piece]])))
+}
+
+test "pieces of one day that arrive together are all kept, and a repeat is added once" {
+  with_server(() => {
+    engineer = set_up_tank()
+    sensor = install_sensor(engineer, "hot")
+    added = simulate(
+      only: [],
+      () => tasks.map_index(4, at => report_piece(sensor, at % 3).int_at("added")),
+    )
+    expect added.sum() == 3
+    expect engineer.get("/tanks/hot/years/2027").json_at("used_ppm") == "25.0000"
+  })
+}
+
+test "a plan that races a reading is judged by the history that it names" {
+  with_server(() => {
+    engineer = set_up_tank()
+    allow(engineer, 2027, 100)
+    _ = upload(engineer, [("2027-03-01T08:00", 565)])
+    replies = simulate(only: [], () => tasks.map_index(2, at => {
+      if at == 0 {
+        submit(engineer, [("2027-03-02T06:00", 565)])
+      } else {
+        upload(engineer, [("2027-03-01T09:00", 250)])
+      }
+    }))
+
+    saw_reading = replies[0].text_at("last_reading_at") == "2027-03-01T09:00:00.000Z"
+    expect replies[0].text_at("verdict") == if saw_reading { "refused" } else { "cleared" }
+  })
+}
+
+test "whatever fails, an acknowledged reading is kept, and sending it again charges nothing more" {
+  set_time_limit(5m)
+  with_server(() => {
+    engineer = set_up_tank()
+    sensor = install_sensor(engineer, "hot")
+    replies = simulate(() => tasks.map_index(3, piece => report_piece(sensor, piece)))
+    for piece, reply in replies {
+      again = report_piece(sensor, piece)
+      expect again.status() == 200
+      if reply.end is :status(200) { expect again.int_at("added") == 0 }
+    }
+
+    expect engineer.get("/tanks/hot/years/2027").json_at("used_ppm") == "25.0000"
   })
 }
