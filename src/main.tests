@@ -3,6 +3,8 @@
 import json
 import tasks
 import time
+import server/access_test { Customer }
+import server/request_search
 import server/scenarios { Reply, TestClient, anonymous, as_user, kill, start, wait }
 import ./life { Ppm }
 import ./models { astm_wear, celsius, Level, sample_table }
@@ -504,4 +506,54 @@ test "whatever fails, an acknowledged reading is kept, and sending it again char
 
     expect engineer.get("/tanks/hot/years/2027").json_at("used_ppm") == "25.0000"
   })
+}
+
+// The plant is the only customer, so the two that these tests set up are teams that share its
+// tanks.
+fn set_up_team(name: Str) -> Customer {
+  admin = log_in("admin")
+  for role in [Role.engineer, :operator, :manager] {
+    expect admin.post("/staff", new_person("{name}-{role.name}", role)).status() == 201
+  }
+
+  (engineer, operator, manager) =
+    (log_in("{name}-engineer"), log_in("{name}-operator"), log_in("{name}-manager"))
+  tank = "/tanks/{name}"
+  readings = batch(curve([("2027-02-01T06:00", 290), ("2027-02-01T18:00", 565)]))
+  _ = engineer.post("/tanks", json.object().put("name", name).finish())
+  _ = engineer.put("{tank}/table", json.encode(sample_table))
+  _ = engineer.put("{tank}/years/2027/allowance", `{"life_ppm":50}`)
+  _ = engineer.post("{tank}/readings", readings)
+  _ = engineer.delete("{tank}/readings?from=2027-02-01T18:00:00Z&through=2027-02-01T19:00:00Z")
+  _ = engineer.delete("{tank}/sensor-key")
+  sensor = install_sensor(engineer, name)
+  _ = sensor.post("/readings", readings)
+  _ = operator.post("{tank}/plans", `{"points":[{"at":"2027-12-01T06:00:00Z","celsius":290}]}`)
+  _ = manager.get("{tank}/readings/2027-02-01")
+  _ = manager.get("{tank}/years/2027")
+  _ = admin.post("/staff", new_person("{name}-newcomer", :manager))
+  change = json.object()
+    .put("old_password", "{name}-newcomer password")
+    .put("new_password", "only I know this")
+  _ = log_in("{name}-newcomer").put("/me/password", change.finish())
+
+  Customer {
+    people: [admin, engineer, operator, manager, sensor],
+    refused: [
+      (engineer, "POST PUT DELETE /staff/*"),
+      (operator, "POST PUT DELETE /* except /tanks/:tank/plans /login /logout /me/*"),
+      (manager, "POST PUT DELETE /* except /login /logout /me/*"),
+      (sensor, "/* except /readings /login /healthz"),
+    ],
+  }
+}
+
+test "each route refuses strangers, and roles that may not use it" {
+  set_time_limit(5m)
+  access_test.run(with_server, set_up_team, [:shared("/*")])
+}
+
+test "no sequence of requests breaks a rule or gets a 500" (seed: request_search.Seed) {
+  set_time_limit(5m)
+  request_search.run(with_server, seed, set_up_team)
 }
