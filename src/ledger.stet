@@ -7,7 +7,7 @@ import time { Date, Year }
 import ./life { LifeTable, Ppm }
 import ./rainflow { Count }
 
-pub type AllowedPpm = Ppm where 0 < it <= 1_000_000
+pub type AllowedPpm = Ppm where 1 <= it <= 1_000_000
 pub type WholePercent = Int where 0 <= it <= 100
 
 // The life that a tank may use in one year, and the share of it past which plans are warned.

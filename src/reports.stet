@@ -88,8 +88,9 @@ data YearView {
 YearView is Json { writes_null = true }
 
 fn percent_of(used: Ppm, allowance: Allowance) -> Percent {
-  Percent.from_ratio(100 * used.units, allowance.life_ppm.units, :half_up)
-    else panic("a share fits")
+  hundredths = used.units.mul_div(10_000, allowance.life_ppm.units, :half_up)
+    else panic("an allowance is at least 10,000 units")
+  Percent.units(hundredths)
 }
 
 fn show_year(_: AnyStaff, request: Request, tank: Str, year: Year, wanted: Top) -> YearView {
