@@ -1,12 +1,14 @@
-// Tries the built server, for what a simulation can't show: real sockets and files, and speed. It
-// runs in an empty folder, with the program's path in PROGRAM and its address in URL.
+// Sends the built server the largest inputs that it allows, and kills it to see that they're saved.
+// It runs in an empty folder, with the program's path in PROGRAM and its address in URL.
 import exec
 import json { Json }
 import settings
+import time
 import web
 
 data Session is Json { token: Text }
-data Tank is Json { name: Text }
+data Point is Json { at: Moment, celsius: Int }
+data Band is Json { up_to: Int, life_ppm: Int }
 
 // Starts the server, and waits until it says that it's ready.
 fn start() -> exec.Child {
@@ -26,12 +28,96 @@ fn start() -> exec.Child {
   server
 }
 
+// Sends some JSON, and panics unless the reply has this status and this text in it.
+fn check(api: web.Client, method: Str, path: Url, body: Str, status: Int, text: Str) {
+  request = web.Request {
+    method,
+    body: if body.is_empty() { :empty } else { :bytes("application/json", body) },
+  }
+
+  :response(reply) = api.send(path, request) else panic("{method} {path} got no reply")
+  if reply.status != status or not reply.body.contains(text) {
+    panic("{method} {path} got {reply.status} {reply.body.utf8_lossy().first_bytes(500)}")
+  }
+}
+
+// A curve that goes from 290 to 565 and back, so each point after the first is half a cycle.
+fn sawtooth(field: Str, first: Moment, step: Duration, size: Size) -> Text {
+  points = List.filled_by(size, at => Point {
+    at: first + step * at,
+    celsius: if at % 2 == 0 { 290 } else { 565 },
+  })
+
+  json.object().put(field, points).finish()
+}
+
+fn add_tank(api: web.Client, name: Str) {
+  check(api, "POST", "/tanks", json.object().put("name", name).finish(), 201, name)
+
+  // A cycle of 275 degrees uses 54 ppm.
+  bands = List.filled_by(200, at => Band { up_to: 5 * (at + 1), life_ppm: at })
+  life_table = json.object().put("bands", bands).put("beyond_ppm", 999).finish()
+  check(api, "PUT", "/tanks/{name}/table", life_table, 200, `"revision":1`)
+}
+
 fn main() {
   url = settings.url("URL") else panic("URL isn't set")
   var api = web.Client { site: web.site(url) }, server = start()
   session = api.post_json<Session>("/login", `{"name":"admin","password":"a long password"}`)
   api.auth = web.bearer_from_secret(copy session.token, url)
-  _ = api.post_json<Tank>("/tanks", `{"name":"hot"}`)
+  earliest = time.Date { year: 2000, month: 1, day: 1 }.start_of_day()
+
+  // The fullest day.
+  add_tank(api, "busy")
+  check(
+    api,
+    "POST",
+    "/tanks/busy/readings",
+    sawtooth("readings", earliest, 500ms, 100_001),
+    400,
+    "100,000",
+  )
+  check(
+    api,
+    "POST",
+    "/tanks/busy/readings",
+    sawtooth("readings", earliest, 500ms, 100_000),
+    200,
+    `"added":100000`,
+  )
+  check(
+    api,
+    "POST",
+    "/tanks/busy/readings",
+    sawtooth("readings", earliest + 23h, 1s, 1),
+    409,
+    "day_is_full",
+  )
+
+  // The longest history, of almost 23 years, in one batch.
+  add_tank(api, "old")
+  check(
+    api,
+    "POST",
+    "/tanks/old/readings",
+    sawtooth("readings", earliest, 2h, 100_000),
+    200,
+    `"added":100000`,
+  )
+
+  _ = exec.stop(server, :kill, 0s)
+  server = start()
+  check(api, "GET", "/tanks/busy/readings/2000-01-01", "", 200, "2000-01-01T13:53:19.500Z")
+  check(api, "GET", "/tanks/busy/years/2000", "", 200, `"used_ppm":2699973.0000`)
+  check(api, "GET", "/tanks/old/cycles", "", 200, `{"swing":275.00,"cycles":49999}`)
+  check(api, "GET", "/tanks/old/years/2021?top=366", "", 200, `"used_ppm":118260.0000`)
+
+  // The longest plan.
+  next_year = time.date(Clock.now() + 366 * 24h).year
+  check(api, "PUT", "/tanks/old/years/{next_year}/allowance", `{"life_ppm":269999}`, 200, "269999")
+  new_year = time.Date { year: next_year, month: 1, day: 1 }.start_of_day()
+  plan = sawtooth("points", new_year, 1m, 10_000)
+  check(api, "POST", "/tanks/old/plans", plan, 201, `"verdict":"refused","cost_ppm":270000.0000`)
 
   if exec.stop(server, :term, 10s) is not :exited(0) { panic("the server didn't stop cleanly") }
 }
