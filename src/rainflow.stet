@@ -3,6 +3,8 @@
 // later.
 import server/store
 
+part rainflow_proofs
+
 pub type Degrees = Decimal(2)
 
 // Wide enough for any salt tank, yet it refuses the -999 or 9999 of a broken sensor.
@@ -27,12 +29,16 @@ pub type Count {
   // temperature.
   pub readonly open: List<Celsius> = [],
 }
+  claim is_settled(@open)
+  claim every _, cycles in @closed { cycles >= 1 }
 
 pub Count is store.Row
 
 pub fn Count.new() -> Count { Count {} }
 
 pub fn Count.of(temperatures: [Celsius]) -> Count {
+  claim result.is_count_of(temperatures)
+
   var count = Count {}
   count.add_all(temperatures)
   count
@@ -41,6 +47,15 @@ pub fn Count.of(temperatures: [Celsius]) -> Count {
 // Goes on with the stretch that comes next. Its own cycles would have closed whatever came before
 // it, so only its open points have to be counted again.
 pub fn Count.append(edit self, next: Count) {
+  // However a history is cut into pieces, joining their counts gives the count of the whole.
+  claim every first: List<Celsius>, second: List<Celsius> {
+    if (old self).is_count_of(first) and next.is_count_of(second) { @is_count_of(first + second) }
+  } by {
+    pieces_make_the_whole(old self, next, self, first, second)
+  }
+
+  claim @is_join_of(old self, next)
+
   @add_all(next.open)
   for swing, cycles in next.closed { @closed.get_or_insert(swing, 0) += cycles }
 }
@@ -49,11 +64,36 @@ pub fn Count.append(edit self, next: Count) {
 pub fn Count.only_open(self) -> Count { Count { open: @open } }
 
 fn Count.add_all(edit self, temperatures: [Celsius]) {
-  for temperature in temperatures { @add(temperature) }
+  claim @open == open_after_all(old @open, temperatures)
+  claim every swing: Swing {
+    @times(swing)
+      == (old self).times(swing) + closed_by_all(old @open, temperatures).count_of(swing)
+  }
+
+  for at, temperature in temperatures {
+    invariant @open == open_after_all(old @open, temperatures[..at])
+    invariant every swing: Swing {
+      @times(swing)
+        == (old self).times(swing) + closed_by_all(old @open, temperatures[..at]).count_of(swing)
+    }
+
+    @add(temperature)
+  }
 }
 
 fn Count.add(edit self, next: Celsius) {
+  claim @open == open_after(old @open, next)
+  claim every swing: Swing {
+    @times(swing) == (old self).times(swing) + closed_by(old @open, next).count_of(swing)
+  }
+
   loop {
+    invariant open_after(@open, next) == open_after(old @open, next)
+    invariant every swing: Swing {
+      @times(swing) + closed_by(@open, next).count_of(swing)
+        == (old self).times(swing) + closed_by(old @open, next).count_of(swing)
+    }
+
     size = @open.size
     if size >= 1 and @open[size - 1] == next { return }
 
