@@ -1,6 +1,8 @@
 // The engineer's table, which converts a swing to the fatigue life that it uses.
 import json { Json }
-import ./rainflow { Count, Swing }
+import ./rainflow { Celsius, Count, Swing }
+
+part life_proofs
 
 // Millionths of a tank's whole life. It has one more place than a table may, so that half a cycle
 // is exact and nothing is ever rounded.
@@ -29,6 +31,8 @@ fn rises(bands: [Band], beyond_ppm: CyclePpm) -> Bool {
 }
 
 pub fn LifeTable.full_cycle(self, swing: Swing) -> CyclePpm {
+  claim 10 * result.units == 2 * @half(swing)
+
   @bands.first_where(band => swing <= band.up_to)?.life_ppm else @beyond_ppm
 }
 
@@ -36,6 +40,13 @@ pub fn LifeTable.half_cycle(self, swing: Swing) -> Ppm { Ppm.units(5 * @full_cyc
 
 // The life that a history has used: each closed cycle in full, and each open swing as half of one.
 pub fn LifeTable.wear(self, count: Count) -> Ppm {
+  claim result.units == @closed_price(count.closed.entry_list()) + @open_price(count.open)
+  claim every history: List<Celsius> {
+    if count.is_count_of(history) { result.units == @wear_of(history) }
+  } by {
+    count_has_the_wear(self, count, history)
+  }
+
   var total: Ppm = 0
   for swing, cycles in count.closed { total += @half_cycle(swing) * (2 * cycles) }
   for swing in count.open_swings() { total += @half_cycle(swing) }

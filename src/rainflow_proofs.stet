@@ -60,6 +60,11 @@ pub spec fn closed_by_all(open: [Celsius], history: [Celsius]) -> [Swing] {
   closed_by_all(open, earlier) + closed_by(open_after_all(open, earlier), last)
 }
 
+pub spec fn swings_of(open: [Celsius]) -> [Swing] {
+  if open.size < 2 { return [] }
+  swings_of(open[..open.size - 1]) + [distance(open[open.size - 2], open[open.size - 1])]
+}
+
 pub spec fn Count.times(self, swing: Swing) -> Int { @closed.get(swing) else 0 }
 
 // It has exactly the open points and the cycles that `history` gives, counted from start to end.
