@@ -5,7 +5,9 @@
 import json { Json }
 import time { Date, Year }
 import ./life { LifeTable, Ppm }
-import ./rainflow { Count }
+import ./rainflow { Celsius, Count }
+
+part ledger_proofs
 
 pub type AllowedPpm = Ppm where 1 <= it <= 1_000_000
 pub type WholePercent = Int where 0 <= it <= 100
@@ -19,17 +21,50 @@ pub fn last_day(year: Year) -> Date { Date { year, month: 12, day: 31 } }
 
 // What `stretch` costs, coming after `before`.
 pub fn charge(life_table: LifeTable, before: Count, stretch: Count) -> Ppm {
+  claim result >= 0
+  claim result.units == cost(life_table, before.open, stretch)
+  claim every past: List<Celsius>, readings: List<Celsius> {
+    if before.is_count_of(past) and stretch.is_count_of(readings) {
+      result.units == life_table.wear_of(past + readings) - life_table.wear_of(past)
+    }
+  } by {
+    cost_is_added_wear(life_table, before.open, stretch, past, readings)
+  }
+
   // The cycles that had already closed would be on both sides of the subtraction.
   var count = before.only_open()
   already_charged = life_table.wear(count)
   count.append(stretch)
+  proof life.join_adds_up(life_table, before.only_open(), stretch, count)
+  proof life.wear_never_falls(life_table, before.open, stretch.open)
   life_table.wear(count) - already_charged
 }
 
 // What each of some stretches costs, if they follow `before` one after another.
 pub fn charge_each(life_table: LifeTable, before: Count, stretches: [Count]) -> List<Ppm> {
+  claim every charged in result { charged >= 0 }
+  claim are_costs(life_table, before.open, stretches, result)
+
+  // Each is charged what it adds to the whole history, so together they pay for all of it, once.
+  claim every past: List<Celsius>, pieces: List<List<Celsius>> {
+    if before.is_count_of(past) and are_counts_of(stretches, pieces) {
+      are_added_wear(life_table, past, pieces, result)
+        and result.sum(charged => charged.units)
+          == life_table.wear_of(joined(past, pieces)) - life_table.wear_of(past)
+    }
+  } by {
+    costs_add_up(life_table, before, stretches, result, past, pieces)
+  }
+
   var charges = List<Ppm>(), so_far = before.only_open()
-  for stretch in stretches {
+  for at, stretch in stretches {
+    invariant so_far.open == open_after_stretches(before.open, stretches[..at])
+    invariant charges.size == at
+    invariant every done in 0..at {
+      charges[done].units
+        == cost(life_table, open_after_stretches(before.open, stretches[..done]), stretches[done])
+    }
+
     charges.push(charge(life_table, so_far, stretch))
     so_far.append(stretch)
   }

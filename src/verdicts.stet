@@ -3,7 +3,7 @@ import json { Json }
 import time { Year }
 import ./ledger { Allowance }
 import ./life { LifeTable, Ppm }
-import ./rainflow { Count, Swing }
+import ./rainflow { Celsius, Count, Swing }
 
 pub type Verdict = cleared | warned | refused
 pub Verdict is Json
@@ -38,6 +38,38 @@ fn verdict_for(allowance: Allowance, used: Ppm, cost: Ppm) -> Verdict {
 
 // `history` is all that the tank has really been through, and `years` are in order.
 pub fn judge(life_table: LifeTable, history: Count, years: [PlannedYear]) -> Judgement {
+  // Each year is charged what the plan adds to the wear of the real history and the plan together.
+  claim every past: List<Celsius>, curves: List<List<Celsius>> {
+    if history.is_count_of(past) and ledger.are_counts_of(years.map(year => year.planned), curves) {
+      ledger.are_added_wear(life_table, past, curves, result.years.map(year => year.cost_ppm))
+        and result.cost_ppm.units
+          == life_table.wear_of(ledger.joined(past, curves)) - life_table.wear_of(past)
+    }
+  }
+
+  claim result.years.size == years.size
+
+  // A plan that's let through spends nothing beyond any year's allowance.
+  claim if result.verdict is not :refused {
+    every at, year in years {
+      0
+        <= result.years[at].cost_ppm.units
+        <= max(year.allowance.life_ppm.units - year.used_ppm.units, 0)
+    }
+  }
+
+  // A plan is only refused for that.
+  claim if result.verdict is :refused {
+    any at, year in years {
+      result.years[at].cost_ppm.units > max(year.allowance.life_ppm.units - year.used_ppm.units, 0)
+    }
+  }
+
+  claim (result.verdict is :cleared) == every at, year in years {
+    100 * (year.used_ppm.units + result.years[at].cost_ppm.units)
+      <= year.allowance.warn_at_percent * year.allowance.life_ppm.units
+  }
+
   stretches = years.map(year => year.planned)
   costs = ledger.charge_each(life_table, history, stretches)
   outcomes = List.filled_by(years.size, at => {
