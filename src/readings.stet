@@ -9,14 +9,36 @@ pub data Reading is Json { at: Moment, celsius: Celsius }
 pub data Disagreement { at: Moment }
 
 pub type DayLog { pub readonly readings: List<Reading> = [] }
+  claim every at in 1..@readings.size { @readings[at - 1].at < @readings[at].at }
+
 pub DayLog is store.Row
 
 pub fn DayLog.new() -> DayLog { DayLog {} }
 
 // Adds the readings that it doesn't have yet, and returns how many those were.
 pub fn DayLog.merge(edit self, arrived: [Reading]) -> Int {
+  // No reading is lost, and none is made up.
+  claim if succeeds {
+    every reading in old @readings + arrived { @readings.has(reading) }
+  }
+
+  claim every reading in @readings { (old @readings + arrived).has(reading) }
+
+  claim if fails { @readings == old @readings }
+  claim if fails {
+    any a in old @readings + arrived {
+      any b in old @readings + arrived { a.at == b.at and a.celsius != b.celsius }
+    }
+  }
+
+  in_order = (@readings + arrived).sorted_by(reading => reading.at)
   var merged = List<Reading>()
-  for reading in (@readings + arrived).sorted_by(reading => reading.at) {
+  for done, reading in in_order {
+    invariant every at in 1..merged.size { merged[at - 1].at < merged[at].at }
+    invariant if done == 0 { merged.is_empty() } else { merged.last() == in_order[done - 1] }
+    invariant every seen in in_order[..done] { merged.has(seen) }
+    invariant every kept in merged { in_order.has(kept) }
+
     if merged.last() is some(last) and last.at == reading.at {
       if last.celsius != reading.celsius { fail Disagreement { at: reading.at } }
     } else {
