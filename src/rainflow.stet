@@ -57,7 +57,15 @@ pub fn Count.append(edit self, next: Count) {
   claim @is_join_of(old self, next)
 
   @add_all(next.open)
-  for swing, cycles in next.closed { @closed.get_or_insert(swing, 0) += cycles }
+  spec recounted = self
+  for swing, cycles in next.closed {
+    // Without this, the proof takes a long search.
+    invariant @open == recounted.open and every other: Swing {
+      @times(other) == recounted.times(other) + if _rest.has(other) { 0 } else { next.times(other) }
+    }
+
+    @closed.get_or_insert(swing, 0) += cycles
+  }
 }
 
 // What the next stretch has to be counted with.
