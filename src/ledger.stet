@@ -60,6 +60,8 @@ pub fn charge_each(life_table: LifeTable, before: Count, stretches: [Count]) -> 
   for at, stretch in stretches {
     invariant so_far.open == open_after_stretches(before.open, stretches[..at])
     invariant charges.size == at
+
+    // Each stretch so far was priced from the points that those before it left open.
     invariant every done in 0..at {
       charges[done].units
         == cost(life_table, open_after_stretches(before.open, stretches[..done]), stretches[done])

@@ -103,7 +103,6 @@ proof fn first_costs_add_up(
   first_costs_add_up(life_table, before, stretches, charges, past, pieces, last)
   open = open_after_stretches(before.open, stretches[..last])
   cost_is_added_wear(life_table, open, stretches[last], joined(past, pieces[..last]), pieces[last])
-  prove joined(past, pieces[..size]) == joined(past, pieces[..last]) + pieces[last]
 }
 
 proof fn costs_add_up(

@@ -110,7 +110,6 @@ pub proof fn join_adds_up(life_table: LifeTable, first: Count, second: Count, jo
   tally_is_a_list(life_table, second)
   tally_is_a_list(life_table, joined)
   prove is_permutation(listed(both), listed(a) + between + listed(b))
-  permutation_sum(listed(both), listed(a) + between + listed(b), swing => life_table.half(swing))
 }
 
 pub proof fn larger_never_costs_less(life_table: LifeTable, smaller: Swing, larger: Swing) {
@@ -137,15 +136,10 @@ proof fn stretching_costs(life_table: LifeTable, open: [Celsius], next: Celsius)
   size = open.size
   (rest, from, reached) = (open[..size - 1], open[size - 2], open[size - 1])
   last_swing_price(life_table, open)
-  prove not stays(rest, next) and not goes_on(rest, next)
   if closes(rest, next) {
     stretching_costs(life_table, open[..size - 2], next)
-    last_swing_price(life_table, rest)
-    prove rest[..size - 2] == open[..size - 2] and rest[..size - 3] == open[..size - 2][..size - 3]
     larger_never_costs_less(life_table, distance(from, reached), distance(open[size - 3], from))
   } else {
-    last_swing_price(life_table, rest + [next])
-    prove (rest + [next])[..size - 1] == rest
     larger_never_costs_less(life_table, distance(from, reached), distance(from, next))
   }
 }
@@ -160,11 +154,6 @@ proof fn one_more_costs(life_table: LifeTable, open: [Celsius], next: Celsius) {
     stretching_costs(life_table, open, next)
   } else if closes(open, next) {
     stretching_costs(life_table, open[..size - 1], next)
-    last_swing_price(life_table, open)
-    prove open[..size - 1][..size - 2] == open[..size - 2]
-  } else if size >= 1 {
-    last_swing_price(life_table, open + [next])
-    prove (open + [next])[..size] == open
   }
 }
 

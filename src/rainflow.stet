@@ -78,15 +78,7 @@ fn Count.add_all(edit self, temperatures: [Celsius]) {
       == (old self).times(swing) + closed_by_all(old @open, temperatures).count_of(swing)
   }
 
-  for at, temperature in temperatures {
-    invariant @open == open_after_all(old @open, temperatures[..at])
-    invariant every swing: Swing {
-      @times(swing)
-        == (old self).times(swing) + closed_by_all(old @open, temperatures[..at]).count_of(swing)
-    }
-
-    @add(temperature)
-  }
+  for temperature in temperatures { @add(temperature) }
 }
 
 fn Count.add(edit self, next: Celsius) {

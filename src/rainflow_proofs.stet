@@ -131,8 +131,6 @@ proof fn passing_point(open: [Celsius], passed: Celsius, next: Celsius) {
     passing_point(open[..open.size - 1], passed, next)
   } else if closes(open, passed) {
     passing_point(open[..open.size - 2], passed, next)
-  } else {
-    prove (open + [passed])[..open.size] == open
   }
 }
 
@@ -146,16 +144,9 @@ proof fn nested_cycle(open: [Celsius], back: Celsius, next: Celsius) {
 
   size = open.size
   prove open_after(open[..size - 1], open[size - 1]) == open
-  prove open_after(open[..size - 1], next) == open_after(open, next)
-  prove closed_by(open[..size - 1], next) == closed_by(open, next)
   if closes(open, back) {
     prove back == open[size - 2]
     prove open_after(open[..size - 2], back) == open[..size - 1]
-    prove closed_by(open[..size - 2], back).size == 0
-  } else {
-    prove open_after(open, back) == open + [back]
-    prove (open + [back])[..size - 1] == open[..size - 1]
-    prove closes(open + [back], next) and not goes_on(open + [back], next) and back != next
   }
 }
 
@@ -213,10 +204,7 @@ pub proof fn one_after_another(open: [Celsius], first: [Celsius], second: [Celsi
   claim closed_by_all(open, first + second)
     == closed_by_all(open, first) + closed_by_all(open_after_all(open, first), second)
 
-  if second.size > 0 {
-    one_after_another(open, first, second[..second.size - 1])
-    prove (first + second)[..first.size + second.size - 1] == first + second[..second.size - 1]
-  }
+  if second.size > 0 { one_after_another(open, first, second[..second.size - 1]) }
 }
 
 pub proof fn pieces_make_the_whole(
@@ -231,7 +219,6 @@ pub proof fn pieces_make_the_whole(
   }
 
   one_after_another([], first, second)
-  piece_stands_in(a.open, second, 0)
   prove every swing: Swing {
     closed_by_all(a.open, open_after_all([], second)).count_of(swing)
         + closed_by_all([], second).count_of(swing)

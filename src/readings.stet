@@ -34,9 +34,12 @@ pub fn DayLog.merge(edit self, arrived: [Reading]) -> Int {
   in_order = (@readings + arrived).sorted_by(reading => reading.at)
   var merged = List<Reading>()
   for done, reading in in_order {
+    // One reading is kept for each time, in order.
     invariant every at in 1..merged.size { merged[at - 1].at < merged[at].at }
     invariant if done == 0 { merged.is_empty() } else { merged.last() == in_order[done - 1] }
     invariant every seen in in_order[..done] { merged.has(seen) }
+
+    // All that is kept was reported.
     invariant every kept in merged { in_order.has(kept) }
 
     if merged.last() is some(last) and last.at == reading.at {
