@@ -30,3 +30,25 @@ SPEC.md is silent on these. Each line gives the answer that the program takes to
 6. A plan spends nothing. Only real readings do.
 7. Only a tank's own sensor or an engineer can change its history, and only an engineer its table
    or its allowance.
+
+## Other rules
+- A temperature is from -100 to 1,000 °C, with at most two decimal places. Small swings aren't
+  filtered out, so to ignore a sensor's noise, give the table a first band that costs 0.
+- A reading is from 2000 or later, and at most five minutes ahead of the service's clock.
+- A reading that's sent again is ignored. Another temperature for the same time gets 409, and a
+  batch with any bad reading saves nothing.
+- A reading's cost goes to its own day, even after a gap. A late or removed reading can change what
+  later days cost.
+- A table's bands have to rise, and a larger swing can't cost less. Its prices have at most three
+  decimal places, and nothing is interpolated.
+- An allowance is 1 to 1,000,000 ppm, for one tank and one year. What's left isn't carried over.
+- A plan's points are in order of time. It begins today or later, and after the last reading, and
+  the move from that reading to its first point is part of its cost.
+- A plan gets 409, and no verdict, until its tank has a table and each of its years has an
+  allowance. Over New Year it's judged for each year, and gets the worse verdict.
+- The costliest days leave out those that cost nothing, and of two that tie the earlier comes first.
+- A sensor's key keeps working if the engineer who issued it is disabled.
+- An admin can't disable their own account. Someone who forgets their password, or changes role,
+  gets a new account.
+- The limits are 1,000 tanks, 200 bands in a table, 100,000 readings in a batch or in a tank's day,
+  and 10,000 points in a plan.
