@@ -7,8 +7,8 @@ import server/access_test { Customer }
 import server/request_search
 import server/scenarios { Reply, TestClient, anonymous, as_user, kill, start, wait }
 import ./life { Ppm }
-import ./models { astm_wear, celsius, Level, sample_table }
-import ./rainflow { Celsius }
+import ./models { astm_half_cycles, astm_wear, celsius, Level, sample_table }
+import ./rainflow { Celsius, Degrees }
 import ./readings { Reading }
 
 with scenarios
@@ -448,6 +448,205 @@ test "however readings arrive, days, years and plans cost what the standard's co
     expect ppm_at(plan, "cost_ppm") == cost
     expect plan.text_at("verdict")
       == if used > 300 and cost > 0 { "refused" } else if used > 240 { "warned" } else { "cleared" }
+  })
+}
+
+// Times on both sides of some midnights and New Years, with long silences between them.
+const far_apart: [Str; 10] = [
+  "2000-01-01T00:00:00Z",
+  "2008-02-29T23:59:59.999999Z",
+  "2008-03-01T00:00:00Z",
+  "2008-12-31T12:00:00Z",
+  "2025-12-31T23:59:59.999999Z",
+  "2026-01-01T00:00:00Z",
+  "2026-12-31T23:30:00Z",
+  "2027-01-01T00:30:00Z",
+  "2027-01-01T23:59:00Z",
+  "2027-02-28T12:00:00Z",
+]
+
+// A level for each of those times, or none if there's no reading then.
+type Sparse = [Level?; 10]
+
+// What the model knows of a tank. If it has no `flat_ppm`, it has the sample table.
+data ModelTank { name: Text, flat_ppm: Ppm?, allowed_ppm: Ppm, levels: Sparse }
+
+// The temperatures whose times sort before `end`, such as "2027" or "2027-01-01T24".
+fn ModelTank.before(self, end: Str) -> List<Celsius> {
+  var history = List<Celsius>()
+  for at, time_text in far_apart {
+    if time_text < end and @levels[at] is some(level) { history.push(celsius(level)) }
+  }
+
+  history
+}
+
+fn ModelTank.wear(self, history: [Celsius]) -> Ppm {
+  flat_ppm = @flat_ppm else return astm_wear(history)
+  Ppm.units(flat_ppm.units / 2 * astm_half_cycles(history).size)
+}
+
+fn ModelTank.used(self, start: Str, end: Str) -> Ppm { @wear(@before(end)) - @wear(@before(start)) }
+
+// Each year has another allowance, so that taking the wrong year's shows.
+fn ModelTank.allowance(self, year: Int) -> Ppm { @allowed_ppm + Ppm(year - 2000) }
+
+const sparse_years = [2000, 2008, 2025, 2026, 2027, 2028]
+
+fn ModelTank.set_up(self, engineer: TestClient) {
+  expect engineer.post("/tanks", json.object().put("name", @name).finish()).status() == 201
+  _ = engineer.put("/tanks/{@name}/table", json.encode(sample_table))
+  if @flat_ppm is some(flat_ppm) {
+    flat = `{"bands":[],"beyond_ppm":` + "{flat_ppm.text().without_trailing_zeros()}}"
+    expect engineer.put("/tanks/{@name}/table", flat).int_at("revision") == 2
+  }
+
+  for year in sparse_years {
+    allowance = json.object().put("life_ppm", @allowance(year)).finish()
+    expect engineer.put("/tanks/{@name}/years/{year}/allowance", allowance).status() == 200
+  }
+
+  var readings = List<Reading>()
+  for at, time_text in far_apart {
+    level = @levels[at] else continue
+    readings.push(Reading {
+      at: time.parse(time_text) else panic("that's a time"),
+      celsius: celsius(level),
+    })
+  }
+
+  expect install_sensor(engineer, @name).post("/readings", batch(readings)).status() == 200
+}
+
+fn ModelTank.check_year(self, staff: TestClient, year: Int) {
+  var dates = far_apart.filter(at => at.starts_with("{year}")).map(at => copy at[..10])
+  dates.dedup()
+  days = dates.map(date => (copy date, @used(date, "{date}T24")))
+  costliest = days.filter(((_, cost)) => cost > 0).sorted_by(((_, cost)) => -cost.units)
+  used = @used("{year}", "{year + 1}")
+
+  report = staff.get("/tanks/{@name}/years/{year}")
+  expect report.int_at("table_revision") == if @flat_ppm is none { 1 } else { 2 }
+  expect ppm_at(report, "used_in_earlier_years_ppm") == @wear(@before("{year}"))
+  expect ppm_at(report, "used_ppm") == used
+  expect ppm_at(report, "remaining_ppm") == @allowance(year) - used
+  expect report.int_at("costliest_days.size") == costliest.size
+  for at, (date, cost) in costliest {
+    expect report.text_at("costliest_days.{at}.date") == date
+    expect ppm_at(report, "costliest_days.{at}.used_ppm") == cost
+  }
+}
+
+fn degrees_at(reply: Reply, path: Str) -> Degrees {
+  Degrees.read(reply.json_at(path)) else panic("that's a number")
+}
+
+// The cycles that closed in each period and the swings left open at the end are the standard's.
+fn ModelTank.check_cycles(self, staff: TestClient) {
+  periods = ["through=2008-02-29", "from=2008-03-01&through=2026-01-01", "from=2026-01-02"]
+  var halves = List<Degrees>()
+  for at, period in periods {
+    reply = staff.get("/tanks/{@name}/cycles?{period}")
+    for row in 0..reply.int_at("closed.size") {
+      halves.grow_by(
+        2 * reply.int_at("closed.{row}.cycles"),
+        degrees_at(reply, "closed.{row}.swing"),
+      )
+    }
+
+    if at < periods.size - 1 { continue }
+    for row in 0..reply.int_at("open.size") {
+      halves.push((degrees_at(reply, "open.{row}.to") - degrees_at(reply, "open.{row}.from")).abs())
+    }
+  }
+
+  expect halves.sorted() == astm_half_cycles(@before("2028"))
+}
+
+// The plan's first `this_year` points are in 2027, and the rest in 2028.
+fn ModelTank.check_plan(self, operator: TestClient, planned: [Level], this_year: Int) {
+  new_year = time.Date { year: 2028, month: 1, day: 1 }.start_of_day()
+  points = List.filled_by(planned.size, at => Reading {
+    at: new_year + 1m * (at - this_year),
+    celsius: celsius(planned[at]),
+  })
+
+  plan = operator.post("/tanks/{@name}/plans", json.object().put("points", points).finish())
+  var history = @before("2028"), verdicts = List<Text>()
+  for (year, part) in [(2027, planned[..this_year]), (2028, planned[this_year..])] {
+    if part.is_empty() { continue }
+    (used, was) = (@used("{year}", "{year + 1}"), @wear(history))
+    history += part.map(celsius)
+    (cost, allowed) = (@wear(history) - was, @allowance(year))
+
+    path = "years.{verdicts.size}"
+    expect plan.int_at("{path}.year") == year and ppm_at(plan, "{path}.cost_ppm") == cost
+    expect ppm_at(plan, "{path}.used_ppm") == used
+    expect ppm_at(plan, "{path}.allowance.life_ppm") == allowed
+    verdicts.push(
+      if used + cost > allowed and cost > 0 {
+        "refused"
+      } else if (used + cost) * 5 > allowed * 4 {
+        "warned"
+      } else {
+        "cleared"
+      }
+    )
+  }
+
+  expect plan.int_at("years.size") == verdicts.size
+  expect plan.text_at("verdict")
+    == ["refused", "warned", "cleared"].first_where(v => verdicts.has(v))
+}
+
+test "each tank is charged for its own 27 years, by its own table and allowances" (
+  levels: [Sparse; 3],
+  planned: PlanLevels,
+  this_year: u8,
+) {
+  set_time_limit(120s)
+  with_server(() => {
+    // Their rows are neighbors in the store, and each name begins with the one before it.
+    models = [
+      ModelTank { name: "ho", flat_ppm: 6, allowed_ppm: 1, levels: levels[0] },
+      ModelTank { name: "hot", flat_ppm: none, allowed_ppm: 260, levels: levels[1] },
+      ModelTank { name: "hot-2", flat_ppm: 14, allowed_ppm: 10, levels: levels[2] },
+    ]
+
+    engineer = hire(:engineer)
+    for model in models { model.set_up(engineer) }
+    for model in models {
+      model.check_plan(engineer, planned, Int(this_year) % (planned.size + 1))
+      model.check_cycles(engineer)
+      for year in sparse_years { model.check_year(engineer, year) }
+    }
+  })
+}
+
+test "a plan is refused for a peak of 27 years ago, but not for another tank's" {
+  with_server(() => {
+    engineer = set_up_tank()
+    allow(engineer, 2027, 100)
+    _ = upload(engineer, [("2000-01-01T00:00", 565), ("2013-06-01T00:00", 290)])
+
+    _ = engineer.post("/tanks", `{"name":"hot-2"}`)
+    _ = engineer.put("/tanks/hot-2/table", json.encode(sample_table))
+    _ = engineer.put("/tanks/hot-2/years/2027/allowance", `{"life_ppm":100}`)
+    others = batch(curve([("2000-01-01T00:00", 400), ("2013-06-01T00:00", 290)]))
+    expect engineer.post("/tanks/hot-2/readings", others).int_at("added") == 2
+
+    cooling = `{"points":[{"at":"2027-03-02T06:00:00Z","celsius":260}]}`
+    refused = engineer.post("/tanks/hot/plans", cooling)
+    expect refused.text_at("verdict") == "refused" and refused.json_at("cost_ppm") == "230.0000"
+    expect engineer.post("/tanks/hot-2/plans", cooling).text_at("verdict") == "cleared"
+    expect engineer.get("/tanks/hot/plans").int_at("plans.size") == 1
+    expect engineer.get("/tanks/hot-2/plans/{refused.text_at("id")}").status() == 404
+
+    // Removing one tank's reading leaves the other's of the same moment.
+    peak = "from=2000-01-01T00:00:00Z&through=2000-01-01T00:00:00Z"
+    expect engineer.delete("/tanks/hot/readings?{peak}").int_at("readings.size") == 1
+    expect engineer.post("/tanks/hot/plans", cooling).text_at("verdict") == "cleared"
+    expect engineer.get("/tanks/hot-2/years/2013").json_at("used_ppm") == "5.0000"
   })
 }
 
