@@ -209,6 +209,61 @@ test "a swing that's open at year's end is shared by the two years" {
   })
 }
 
+// Makes a batch or a plan from times that are sent just as they're written.
+fn as_written(field: Str, points: [(Str, Celsius)]) -> Text {
+  items =
+    points.map(((at, celsius)) => json.object().put("at", at).put("celsius", celsius).finish())
+  "\{\"{field}\":[{items.join(",")}]}"
+}
+
+test "a reading with an offset belongs to the day and the year that it has in UTC" {
+  with_server(() => {
+    engineer = set_up_tank()
+    readings = as_written("readings", [
+      ("2026-12-31T12:00:00Z", 565),
+      ("2027-01-01T00:30:00+01:00", 400),  // 23:30 in the old year
+      ("2026-12-31T23:45:00-00:30", 290),  // 00:15 in the new one
+      ("2027-01-01T19:00:00-05:00", 565),  // midnight, which begins January 2
+    ])
+    expect engineer.post("/tanks/hot/readings", readings).int_at("added") == 4
+    expect engineer.get("/tanks/hot/years/2026").json_at("costliest_days")
+      == `[{"date":"2026-12-31","used_ppm":5.0000}]`
+    expect engineer.get("/tanks/hot/years/2027").json_at("costliest_days")
+      == `[{"date":"2027-01-02","used_ppm":20.0000},{"date":"2027-01-01","used_ppm":15.0000}]`
+    expect engineer.get("/tanks/hot/readings/2027-01-01").json_at("readings")
+      == `[{"at":"2027-01-01T00:15:00.000Z","celsius":290.00}]`
+
+    // One moment is one reading, however it's written.
+    again = as_written("readings", [("2027-01-01T13:30:00+14:00", 400)])
+    expect engineer.post("/tanks/hot/readings", again).body == `{"added":0,"ignored":1}`
+    clash = as_written("readings", [("2026-12-31T23:30:00Z", 401)])
+    expect engineer.post("/tanks/hot/readings", clash).text_at("error") == "disagreement"
+
+    // A removal has to stay within one of UTC's days, and not a local one.
+    local_day = "from=2027-01-01T00:00:00%2B01:00&through=2027-01-01T01:00:00%2B01:00"
+    utc_day = "from=2026-12-31T23:00:00%2B01:00&through=2027-01-01T00:59:00%2B01:00"
+    expect engineer.delete("/tanks/hot/readings?{local_day}").status() == 400
+    expect engineer.delete("/tanks/hot/readings?{utc_day}").json_at("readings")
+      == `[{"at":"2026-12-31T23:30:00.000Z","celsius":400.00}]`
+    expect engineer.get("/tanks/hot/years/2026").json_at("used_ppm") == "0.0000"
+  })
+}
+
+fn import_one(engineer: TestClient, at: Str) -> Reply {
+  engineer.post("/tanks/hot/readings", as_written("readings", [(at, 290)]))
+}
+
+test "the limits on a reading's time go by UTC, and a time has to give its offset" {
+  with_server(() => {
+    engineer = set_up_tank()
+    expect import_one(engineer, "2000-01-01T00:59:59+01:00").text_at("error") == "bad_time"
+    expect import_one(engineer, "1999-12-31T23:00:00-01:00").status() == 200
+    expect import_one(engineer, "2027-03-01T08:10:00-01:00").text_at("error") == "bad_time"
+    expect import_one(engineer, "2027-03-01T10:04:00+01:00").status() == 200
+    expect import_one(engineer, "2027-02-01T06:00:00").status() == 400
+  })
+}
+
 test "a manager sees which days used the most, by the table in force" {
   with_server(() => {
     (engineer, manager) = (set_up_tank(), hire(:manager))
@@ -310,6 +365,50 @@ test "a plan over New Year is set against each year's own allowance" {
       and plan.json_at("years.1.used_ppm") == "0.0000"
     expect plan.json_at("years.0.cost_ppm") == "20.0000"
       and plan.json_at("years.1.cost_ppm") == "20.0000"
+  })
+}
+
+fn submit_as_written(client: TestClient, points: [(Str, Celsius)]) -> Reply {
+  client.post("/tanks/hot/plans", as_written("points", points))
+}
+
+test "a plan's offsets can't move its cost to another year, or its start to today" {
+  with_server(() => {
+    engineer = set_up_tank()
+    allow(engineer, 2027, 19)
+    allow(engineer, 2028, 100)
+    _ = upload(engineer, [("2027-02-28T23:45", 565)])
+
+    still_2027 = submit_as_written(engineer, [("2028-01-01T00:30:00+01:00", 290)])
+    expect still_2027.text_at("verdict") == "refused" and still_2027.int_at("years.0.year") == 2027
+    in_2028 = submit_as_written(engineer, [("2027-12-31T23:30:00-01:00", 290)])
+    expect in_2028.text_at("verdict") == "cleared" and in_2028.int_at("years.0.year") == 2028
+
+    expect submit_as_written(engineer, [("2027-03-01T00:50:00+01:00", 565)]).text_at("error")
+      == "in_the_past"
+    expect submit_as_written(engineer, [("2027-02-28T23:00:00-01:00", 565)]).status() == 201
+
+    // The second of these is half an hour before the first.
+    backward = [("2027-03-02T12:00:00Z", Celsius(565)), ("2027-03-02T12:30:00+01:00", 565)]
+    expect submit_as_written(engineer, backward).status() == 400
+  })
+}
+
+test "a sensor that's already in the new year has used that year's allowance" {
+  with_server(() => {
+    engineer = set_up_tank()
+    allow(engineer, 2027, 100)
+    allow(engineer, 2028, 30)
+    sensor = install_sensor(engineer, "hot")
+
+    wait(time.Date { year: 2028, month: 1, day: 1 }.start_of_day() - 2m - Clock.now())
+    ahead = batch(curve([("2027-12-31T23:57", 565), ("2028-01-01T00:01", 290)]))
+    expect sensor.post("/readings", ahead).int_at("added") == 2
+
+    later = log_in("engineer")
+    expect submit(later, [("2027-12-31T23:59", 565)]).text_at("error") == "overlaps_history"
+    plan = submit(later, [("2028-01-01T06:00", 565)])
+    expect plan.text_at("verdict") == "refused" and plan.json_at("years.0.used_ppm") == "20.0000"
   })
 }
 
