@@ -58,6 +58,13 @@ fn History.save(edit self, tank: Str, date: Date, take log: DayLog) {
   @logs.put((tank, date), log)
 }
 
+// Whether `may_change` is true of each tank whose history differs from what it was `before`. It
+// looks at both tables, since a reading that's no peak or valley leaves its day's count alone.
+pub fn History.only_changes(self, before: History, may_change: fn(Str) -> Bool) -> Bool {
+  @logs.all_changes(before.logs, ((tank, _), _, _) => may_change(tank))
+    and @days.all_changes(before.days, ((tank, _), _, _) => may_change(tank))
+}
+
 // The count of all that the tank went through before `date`.
 pub fn History.count_before(self, tank: Str, date: Date) -> Count {
   var count = Count()

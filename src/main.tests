@@ -1,11 +1,13 @@
 // These tests run the real server on a simulated network, disk and clock. Each begins on
 // 2027-03-01, just after 09:00.
+import error
 import json
 import tasks
 import time
 import server/access_test { Customer }
 import server/request_search
 import server/scenarios { Reply, TestClient, anonymous, as_user, kill, start, wait }
+import server/verbs { Verbs }
 import ./life { Ppm }
 import ./models { astm_half_cycles, astm_wear, celsius, Level, sample_table }
 import ./rainflow { Celsius, Degrees }
@@ -185,6 +187,72 @@ test "a sensor's key ends when it's replaced or revoked" {
     expect second.post("/readings", batch([])).status() == 200
     expect engineer.delete("/tanks/hot/sensor-key").status() == 204
     expect second.post("/readings", batch([])).status() == 401
+  })
+}
+
+data Readings is json.Json { readings: List<Reading> }
+
+// The mistake that the store's rule is there for: it believes the path, whoever is calling.
+fn record_for_anyone(
+  caller: http.SignedIn<Text>,
+  request: http.Request,
+  tank: Str,
+  sent: Readings,
+) -> http.Response {
+  database.write(request, caller, (state, _) => {
+    _ = state.history.record(tank, sent.readings) catch _ { fail error.conflict() }
+    http.empty(204)
+  })
+}
+
+fn add_careless_routes(edit router: http.Router<Text>) {
+  add_routes(edit router)
+  router.with(http.Options { caller_kinds: ["_", "team_key"] }, group => {
+    group.write("POST /careless/:tank", record_for_anyone)
+  })
+}
+
+fn serve_carelessly() {
+  with saved_state.Store = saved_state_disk.open(database) {
+    members.add_admin_from_env("ADMIN_NAME", "ADMIN_PASSWORD", database, Role.admin.rank)
+    http_config = http.Config { staff_role: Role.admin.rank }
+    http.serve(
+      "127.0.0.1",
+      8090,
+      http_config,
+      sign_in,
+      http.coded_errors,
+      add_careless_routes,
+      store: database.upkeep(),
+    )
+  }
+}
+
+fn careless_main() -> u8 {
+  serve_carelessly() catch _ { return 1 }
+  0
+}
+
+test "even through a careless route, the store lets a sensor change only its own tank" {
+  scenarios.run(careless_main, settings: admin_settings, () => {
+    engineer = set_up_tank()
+    _ = engineer.post("/tanks", `{"name":"hot-2"}`)
+    (own, other) = (install_sensor(engineer, "hot"), install_sensor(engineer, "hot-2"))
+    ramp = batch(curve([("2027-02-01T06:00", 290), ("2027-02-01T18:00", 565)]))
+    on_the_ramp = batch(curve([("2027-02-01T12:00", 400)]))  // This one changes no count.
+
+    for readings in [ramp, on_the_ramp] {
+      had = engineer.get("/tanks/hot/readings/2027-02-01").body
+      expect other.post("/careless/hot", readings).status() == 500
+      expect own.post("/careless/hot-2", readings).status() == 500
+      expect engineer.get("/tanks/hot/readings/2027-02-01").body == had
+      expect own.post("/careless/hot", readings).status() == 204
+    }
+
+    expect engineer.get("/tanks/hot/readings/2027-02-01").int_at("readings.size") == 3
+    expect engineer.get("/tanks/hot-2/readings/2027-02-01").int_at("readings.size") == 0
+    expect hire(:operator).post("/careless/hot-2", ramp).status() == 500
+    expect engineer.post("/careless/hot-2", ramp).status() == 204
   })
 }
 

@@ -83,10 +83,7 @@ pub State is saved_state.Stored {
 
     tx.guard_rule(
       "only an engineer or the tank's own sensor changes a history",
-      history.days.all_changes(
-        before.history.days,
-        ((tank, _), _, _) => is_engineer or access.is_sensor_of(tx, tank),
-      ),
+      is_engineer or history.only_changes(before.history, tank => access.is_sensor_of(tx, tank)),
     )
 
     tx.guard_rule(
@@ -96,10 +93,7 @@ pub State is saved_state.Stored {
 
     tx.guard_rule(
       "a plan spends nothing",
-      history.days.all_changes(
-        before.history.days,
-        (_, _, _) => plans.size() == before.plans.size(),
-      ),
+      plans.size() == before.plans.size() or history.only_changes(before.history, _ => false),
     )
   }
 }

@@ -15,8 +15,17 @@ const plan = Plan {
   submitted_at: Moment.epoch(),
 }
 
+const ramp_start = Moment.epoch() + 48h
+
 fn state_with_a_tank() -> State {
   var state = State {}
+  ramp = [
+    Reading { at: ramp_start, celsius: 290 },
+    Reading { at: ramp_start + 2m, celsius: 500 },
+    Reading { at: ramp_start + 3m, celsius: 565 },
+  ]
+
+  _ = state.history.record("hot", ramp) catch _ { panic("the day is empty") }
   state.tanks.insert("hot", tank)
   state.tables.insert(("hot", 1), revision)
   state.plans.insert(("hot", "first"), plan)
@@ -65,6 +74,24 @@ test "only an engineer or the tank's own sensor changes a history" {
   expect not is_allowed(:operator, state => add_reading(edit state, "hot"))
 }
 
+// This leaves the day's count and the time of its last reading as they were.
+fn add_reading_on_a_ramp(edit state: State) {
+  _ = state.history.record("hot", [Reading { at: ramp_start + 1m, celsius: 400 }]) catch _ {
+    panic("there's no reading at that time")
+  }
+}
+
+fn remove_reading_on_a_ramp(edit state: State) {
+  expect state.history.remove("hot", ramp_start + 2m, ramp_start + 2m).size == 1
+}
+
+test "that goes for a reading that changes no count" {
+  expect is_allowed(:engineer, add_reading_on_a_ramp)
+  expect not is_allowed(:operator, add_reading_on_a_ramp)
+  expect is_allowed(:engineer, remove_reading_on_a_ramp)
+  expect not is_allowed(:operator, remove_reading_on_a_ramp)
+}
+
 test "only an operator adds a plan, and its verdict stays" {
   expect is_allowed(:operator, state => state.plans.insert(("hot", "second"), plan))
   expect not is_allowed(:manager, state => state.plans.insert(("hot", "second"), plan))
@@ -76,5 +103,10 @@ test "a plan spends nothing" {
   expect not is_allowed(:engineer, state => {
     state.plans.insert(("hot", "second"), plan)
     add_reading(edit state, "hot")
+  })
+
+  expect not is_allowed(:engineer, state => {
+    state.plans.insert(("hot", "second"), plan)
+    add_reading_on_a_ramp(edit state)
   })
 }
