@@ -24,6 +24,12 @@ pub fn DayLog.merge(edit self, arrived: [Reading]) -> Int {
 
   claim every reading in @readings { (old @readings + arrived).has(reading) }
 
+  claim if succeeds {
+    result == @readings.size - old @readings.size and result >= 0
+  }
+
+  claim if succeeds and result == 0 { @readings == old @readings }
+
   claim if fails { @readings == old @readings }
   claim if fails {
     any a in old @readings + arrived {
@@ -49,6 +55,9 @@ pub fn DayLog.merge(edit self, arrived: [Reading]) -> Int {
     }
   }
 
+  proof neighbors_give_order(@readings)
+  proof neighbors_give_order(merged)
+  proof nothing_is_dropped(@readings, merged)
   added = merged.size - @readings.size
   @readings = merged
   added
@@ -56,9 +65,47 @@ pub fn DayLog.merge(edit self, arrived: [Reading]) -> Int {
 
 // Removes the readings from `first` through `last`, and returns them.
 pub fn DayLog.remove(edit self, first: Moment, last: Moment) -> List<Reading> {
+  claim result == (old @readings).filter(reading => first <= reading.at <= last)
+  claim @readings == (old @readings).filter(reading => reading.at < first or last < reading.at)
+
   removed = @readings.filter(reading => first <= reading.at <= last)
   @readings.retain(reading => not (first <= reading.at <= last))
   removed
 }
 
-pub fn DayLog.count(self) -> Count { Count.of(@readings.map(reading => reading.celsius)) }
+pub fn DayLog.count(self) -> Count {
+  claim result.is_count_of(temperatures(@readings))
+
+  Count.of(@readings.map(reading => reading.celsius))
+}
+
+pub spec fn temperatures(readings: [Reading]) -> [Celsius] {
+  readings.map(reading => reading.celsius)
+}
+
+pub spec fn are_in_order(readings: [Reading]) -> Bool {
+  every later in 0..readings.size {
+    every earlier in 0..later { readings[earlier].at < readings[later].at }
+  }
+}
+
+pub proof fn neighbors_give_order(readings: [Reading]) {
+  require every at in 1..readings.size { readings[at - 1].at < readings[at].at }
+  claim are_in_order(readings)
+
+  if readings.size > 0 { neighbors_give_order(readings[..readings.size - 1]) }
+}
+
+// A list that has all of another's readings is either longer or the same.
+proof fn nothing_is_dropped(some_of: [Reading], all: [Reading]) {
+  require are_in_order(some_of), are_in_order(all), every reading in some_of { all.has(reading) }
+  claim some_of.size < all.size or some_of == all
+
+  last = some_of.last() else return
+  rest = all[..all.size - 1]
+  if last == all[all.size - 1] {
+    nothing_is_dropped(some_of[..some_of.size - 1], rest)
+  } else {
+    nothing_is_dropped(some_of, rest)
+  }
+}
