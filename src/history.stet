@@ -6,6 +6,8 @@ import server/store
 import ./rainflow { Count }
 import ./readings { DayLog, Reading }
 
+part history_proofs
+
 // There's room for one a second.
 pub const max_readings_per_day = 100_000
 
@@ -24,8 +26,26 @@ pub fn History.new() -> History { History {} }
 
 // Returns how many of the readings were new. If it fails, the caller has to drop the change.
 pub fn History.record(edit self, tank: Str, arrived: [Reading]) -> Int {
+  claim if (old self).is_in_step() { @is_in_step() }
+
+  // The tank has what it had and what arrived, and no other tank gains or loses anything.
+  claim if succeeds and (old self).is_in_step() {
+    every name: Text, reading: Reading {
+      @has_reading(name, reading)
+        == ((old self).has_reading(name, reading) or (name == tank and arrived.has(reading)))
+    }
+  }
+
   var total = 0
-  for date, readings in arrived.group_by(reading => time.date(reading.at)) {
+  by_date = arrived.group_by(reading => time.date(reading.at))
+  for date, readings in by_date {
+    invariant if (old self).is_in_step() { @is_in_step() }
+    invariant every name: Text, reading: Reading {
+      @has_reading(name, reading)
+        == ((old self).has_reading(name, reading)
+          or (name == tank and arrived.has(reading) and not _rest.has(time.date_of(reading.at))))
+    }
+
     var log = @logs.get((tank, date)) else DayLog()
     added = log.merge(readings)
     if log.readings.size > max_readings_per_day { fail DayIsFull {} }
@@ -39,6 +59,20 @@ pub fn History.record(edit self, tank: Str, arrived: [Reading]) -> Int {
 // Removes the readings from `first` through `last`, and returns them.
 pub fn History.remove(edit self, tank: Str, first: Moment, last: Moment) -> List<Reading> {
   require time.date(first) == time.date(last)
+  claim if (old self).is_in_step() { @is_in_step() }
+
+  // It takes all of that tank's readings in the span, and no others.
+  claim every name: Text, reading: Reading {
+    @has_reading(name, reading)
+      == ((old self).has_reading(name, reading)
+        and not (name == tank and first <= reading.at <= last))
+  }
+
+  claim if (old self).is_in_step() {
+    every reading: Reading {
+      result.has(reading) == ((old self).has_reading(tank, reading) and first <= reading.at <= last)
+    }
+  }
 
   date = time.date(first)
   var log = @logs.get((tank, date)) else return []
@@ -48,6 +82,20 @@ pub fn History.remove(edit self, tank: Str, first: Moment, last: Moment) -> List
 }
 
 fn History.save(edit self, tank: Str, date: Date, take log: DayLog) {
+  claim every name: Text, other: Date {
+    @readings_on(name, other)
+      == if name == tank and other == date {
+        log.readings
+      } else {
+        (old self).readings_on(name, other)
+      }
+  }
+
+  claim if (old self).is_in_step()
+      and every reading in log.readings { time.date_of(reading.at) == date } {
+    @is_in_step()
+  }
+
   last = log.readings.last() else {
     @days.remove((tank, date))
     @logs.remove((tank, date))

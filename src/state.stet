@@ -59,6 +59,8 @@ pub fn State.table_in_force(self, tank: Str) -> LifeTable {
   saved.life_table
 }
 
+pub proof fn new_state_is_valid() { claim State {}.history.is_in_step() }
+
 pub State is saved_state.Stored {
   keeps_members = true
 
@@ -95,5 +97,10 @@ pub State is saved_state.Stored {
       "a plan spends nothing",
       plans.size() == before.plans.size() or history.only_changes(before.history, _ => false),
     )
+
+    // Only the tests that break a rule on purpose skip this.
+    if not tx.skips_proof {
+      proved require if before.history.is_in_step() { history.is_in_step() }
+    }
   }
 }
