@@ -115,26 +115,139 @@ pub fn History.only_changes(self, before: History, may_change: fn(Str) -> Bool) 
 
 // The count of all that the tank went through before `date`.
 pub fn History.count_before(self, tank: Str, date: Date) -> Count {
+  claim if @is_in_step() { result.is_count_of(@before(tank, date)) }
+
   var count = Count()
-  for row in @days.all().under(tank).before((tank, date)) { count.append(row.value().count) }
+  spec (first, end) = (first_number, day_number(date))
+  spec var next = first
+  for row in @days_before(tank, date) {
+    invariant @are_days_left(_rest.rows_left(), tank, first, next, end)
+    invariant @is_count_for(count, tank, first, next)
+
+    spec was = count
+    count.append(row.value().count)
+    proof day_is_joined(self, tank, first, next, row.key().1, was, count)
+    spec next = day_number(row.key().1) + 1
+  }
+
+  proof no_day_is_left(self, tank, first, next, end)
   count
 }
 
 // The count of those days alone, as if nothing had come before them.
 pub fn History.count_between(self, tank: Str, first: Date, last: Date) -> Count {
+  claim if @is_in_step() { result.is_count_of(@between(tank, first, last)) }
+
   var count = Count()
-  for row in @days.all().from((tank, first)).through((tank, last)) {
+  spec (start, end) = (day_number(first), day_number(last) + 1)
+  spec var next = start
+  for row in @days_between(tank, first, last) {
+    invariant @are_days_left(_rest.rows_left(), tank, start, next, end)
+    invariant @is_count_for(count, tank, start, next)
+
+    spec was = count
     count.append(row.value().count)
+    proof day_is_joined(self, tank, start, next, row.key().1, was, count)
+    spec next = day_number(row.key().1) + 1
   }
 
+  proof no_day_is_left(self, tank, start, next, end)
   count
 }
 
 // The days from `first` through `last` that have readings, in order, each counted alone.
 pub fn History.each_day(self, tank: Str, first: Date, last: Date) -> List<(Date, Count)> {
-  @days.all().from((tank, first)).through((tank, last)).map(row => (row.key().1, row.value().count))
+  claim if @is_in_step() {
+    @are_days_in(result, tank, day_number(first), day_number(last) + 1)
+  }
+
+  var days = List<(Date, Count)>()
+  spec (start, end) = (day_number(first), day_number(last) + 1)
+  spec var next = start
+  for row in @days_between(tank, first, last) {
+    invariant @are_days_left(_rest.rows_left(), tank, start, next, end)
+    invariant if @is_in_step() { @are_days_in(days, tank, start, next) }
+
+    (_, date) = row.key()
+    proof silence_lists_nothing(self, days, tank, start, next, day_number(date))
+    spec earlier = days
+    days.push((date, row.value().count))
+    proof day_is_listed(self, earlier, days, tank, start, date)
+    spec next = day_number(date) + 1
+  }
+
+  proof silence_lists_nothing(self, days, tank, start, next, end)
+  days
+}
+
+type DayWalk = store.Iter<(Text, Date), Day>
+
+fn History.days_before(self, tank: Str, date: Date) -> DayWalk {
+  from self
+  claim @is_walk_of(result, tank, first_number, day_number(date))
+
+  @check_bound(tank, date)
+  @days.all().under(tank).before((tank, date))
+}
+
+fn History.days_between(self, tank: Str, first: Date, last: Date) -> DayWalk {
+  from self
+  claim @is_walk_of(result, tank, day_number(first), day_number(last) + 1)
+
+  @check_bound(tank, first)
+  @check_bound(tank, last)
+  from_first = @days.all().under(tank).from((tank, first))
+  prove every name: Text, date: Date {
+    from_first.plan.rows.has((name, date))
+      == (name == tank and first <= date and @days.row((tank, date)) is not none)
+  }
+
+  spec rows = from_first.plan.rows
+  walk = from_first.through((tank, last))
+  prove every date: Date { bound(tank, last).covers((tank, date)) == (date == last) } by {
+    bound_covers_its_day(tank, last, date)
+  }
+
+  prove every name: Text, date: Date {
+    walk.plan.rows.has((name, date)) == (rows.has((name, date)) and date <= last)
+  }
+
+  walk
+}
+
+// A proof knows that a walk's bound splits the rows in two, but not where, if the bound has a date
+// in it. So this looks at the nearest row on each side.
+fn History.check_bound(self, tank: Str, date: Date) {
+  claim @splits_at(tank, date)
+
+  var earlier = @days.all().under(tank).before((tank, date)).reversed()
+  var later = @days.all().under(tank).from((tank, date))
+  if (earlier.next() is some(last) and last.key().1 >= date)
+      or (later.next() is some(first) and first.key().1 < date) {
+    panic("the store keeps a tank's days in order of date")
+  }
 }
 
 pub fn History.last_reading_at(self, tank: Str) -> Moment? {
-  @days.all().under(tank).reversed().limit(1).values().first()?.last_reading_at
+  // It's the time of one of the tank's readings, and none of them is later.
+  claim if @is_in_step() {
+    every reading: Reading {
+      if @has_reading(tank, reading) { result is some(last) and reading.at <= last }
+    }
+  }
+
+  claim if @is_in_step() and result is some(last) {
+    @readings_on(tank, time.date_of(last)).last()?.at == last
+  }
+
+  for row in @days.all().under(tank).reversed() {
+    invariant every date: Date {
+      _rest.rows_left().has((tank, date)) == (@days.row((tank, date)) is not none)
+    }
+
+    proof last_day_is_latest(self, tank, row.key().1)
+    return row.read(day => day.last_reading_at)
+  }
+
+  none
 }

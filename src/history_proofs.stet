@@ -1,6 +1,7 @@
 // What a tank's stored history is, and what it means for its days' counts to be right.
 part of history
 
+import ./rainflow { Celsius }
 import ./readings { temperatures }
 
 pub spec fn History.readings_on(self, tank: Str, date: Date) -> [Reading] {
@@ -24,5 +25,274 @@ spec fn is_day_of(day: Day?, date: Date, readings: [Reading]) -> Bool {
 pub spec fn History.is_in_step(self) -> Bool {
   every tank: Text, date: Date {
     is_day_of(@days.row((tank, date)), date, @readings_on(tank, date))
+  }
+}
+
+// ## A tank's readings over many days
+// These go through the calendar a day at a time, and read only `logs`. So they share nothing with
+// the code's walks over `days`.
+
+// Days since 1970.
+pub spec fn day_number(date: Date) -> Int {
+  opaque
+
+  claim first_number <= result < end_number
+  claim result == time.epoch_day(date) and time.date_of_epoch_day(result) == date
+
+  proof time.epoch_day_round_trip(date)
+
+  time.epoch_day(date)
+}
+
+// The calendar runs from the year 0 through 9999.
+pub const first_number = -719_528
+pub const end_number = 2_932_897
+
+proof fn numbers_keep_order(a: Date, b: Date) {
+  about day_number(a), day_number(b)
+  claim (a < b) == (day_number(a) < day_number(b))
+
+  time.epoch_day_is_monotonic(a, b)
+}
+
+// The readings of the days that are numbered from `first` up to, but not including, `end`.
+pub spec fn History.readings_in(self, tank: Str, first: Int, end: Int) -> [Reading] {
+  decreases max(end - first, 0)
+
+  if end <= max(first, first_number) { return [] }
+  earlier = @readings_in(tank, first, end - 1)
+  if end > end_number {
+    earlier
+  } else {
+    earlier + @readings_on(tank, time.date_of_epoch_day(end - 1))
+  }
+}
+
+pub spec fn History.before(self, tank: Str, date: Date) -> [Celsius] {
+  temperatures(@readings_in(tank, first_number, day_number(date)))
+}
+
+pub spec fn History.between(self, tank: Str, first: Date, last: Date) -> [Celsius] {
+  temperatures(@readings_in(tank, day_number(first), day_number(last) + 1))
+}
+
+pub proof fn periods_join(history: History, tank: Str, first: Int, middle: Int, end: Int) {
+  require first <= middle <= end
+  claim history.readings_in(tank, first, end)
+    == history.readings_in(tank, first, middle) + history.readings_in(tank, middle, end)
+  decreases end - middle
+
+  if middle < end { periods_join(history, tank, first, middle, end - 1) }
+}
+
+pub spec fn History.is_silent(self, tank: Str, first: Int, end: Int) -> Bool {
+  every date: Date {
+    if first <= day_number(date) < end { @readings_on(tank, date).is_empty() }
+  }
+}
+
+pub proof fn silence_adds_nothing(history: History, tank: Str, first: Int, middle: Int, end: Int) {
+  require first <= middle, history.is_silent(tank, middle, end)
+  claim if middle <= end {
+    history.readings_in(tank, first, end) == history.readings_in(tank, first, middle)
+  }
+
+  claim if first == middle { history.readings_in(tank, first, end).is_empty() }
+  decreases max(end - middle, 0)
+
+  if middle < end {
+    time.date_round_trip_from_day(end - 1)
+    prove if first_number < end <= end_number {
+      day_number(time.date_of_epoch_day(end - 1)) == end - 1
+    }
+
+    silence_adds_nothing(history, tank, first, middle, end - 1)
+  }
+}
+
+// A walk has dealt with the days up to `next`, and `date` is the first after them that has
+// readings.
+pub proof fn next_day_follows(history: History, tank: Str, first: Int, next: Int, date: Date) {
+  require first <= next <= day_number(date), history.is_silent(tank, next, day_number(date))
+  claim temperatures(history.readings_in(tank, first, day_number(date) + 1))
+    == temperatures(history.readings_in(tank, first, next))
+      + temperatures(history.readings_on(tank, date))
+
+  silence_adds_nothing(history, tank, first, next, day_number(date))
+}
+
+// `days` has each of the period's days that has readings, once and in order, with its count.
+pub spec fn History.are_days_in(
+  self,
+  days: [(Date, Count)],
+  tank: Str,
+  first: Int,
+  end: Int,
+) -> Bool {
+  (date, count) = days.last() else return @is_silent(tank, first, end)
+  first <= day_number(date) < end
+    and count.is_count_of(temperatures(@readings_on(tank, date)))
+    and @is_silent(tank, day_number(date) + 1, end)
+    and @are_days_in(days[..days.size - 1], tank, first, day_number(date))
+}
+
+spec fn bound(tank: Str, date: Date) -> store.Prefix<(Text, Date)> { (tank, date) }
+
+proof fn bound_covers_its_day(tank: Str, date: Date, other: Date) {
+  claim bound(tank, date).covers((tank, other)) == (other == date)
+}
+
+// As a walk's bound, `date` comes after just those of the tank's days that are earlier.
+spec fn History.splits_at(self, tank: Str, date: Date) -> Bool {
+  every other: Date {
+    if @days.row((tank, other)) is not none {
+      bound(tank, date).follows((tank, other)) == (other < date)
+    }
+  }
+}
+
+// A walk over the tank's days from `first` up to `end` has still to give those from `next` on.
+spec fn History.are_days_left(
+  self,
+  left: SpecMap<(Text, Date), Day>,
+  tank: Str,
+  first: Int,
+  next: Int,
+  end: Int,
+) -> Bool {
+  first <= next <= max(first, end) and every name: Text, date: Date {
+    left.has((name, date))
+      == (name == tank and next <= day_number(date) < end and @days.row((tank, date)) is not none)
+  }
+}
+
+// It will give those days' rows, and no others, from first to last.
+spec fn History.is_walk_of(self, walk: DayWalk, tank: Str, first: Int, end: Int) -> Bool {
+  walk.plan.is_exact
+    and not (walk.plan.is_reversed or walk.plan.is_limited or walk.has_started)
+    and @are_days_left(walk.rows_left(), tank, first, first, end)
+    and @are_days_left(walk.plan.rows, tank, first, first, end)
+    and every key: (Text, Date) {
+      if walk.plan.rows.has(key) { identical(walk.plan.rows.get(key), @days.row(key)) }
+    }
+}
+
+spec fn History.is_count_for(self, count: Count, tank: Str, first: Int, end: Int) -> Bool {
+  if @is_in_step() {
+    count.is_count_of(temperatures(@readings_in(tank, first, end)))
+  } else {
+    true
+  }
+}
+
+proof fn no_day_is_left(history: History, tank: Str, first: Int, next: Int, end: Int) {
+  require first <= next <= max(first, end)
+  require every date: Date {
+    if next <= day_number(date) < end { history.days.row((tank, date)) is none }
+  }
+
+  claim if history.is_in_step() {
+    history.readings_in(tank, first, end) == history.readings_in(tank, first, next)
+  }
+
+  if history.is_in_step() { silence_adds_nothing(history, tank, first, next, end) }
+}
+
+proof fn day_is_joined(
+  history: History,
+  tank: Str,
+  first: Int,
+  next: Int,
+  date: Date,
+  was: Count,
+  count: Count,
+) {
+  require first <= next <= day_number(date)
+  require every skipped: Date {
+    if next <= day_number(skipped) < day_number(date) { history.days.row((tank, skipped)) is none }
+  }
+
+  require history.days.row((tank, date)) is some(day) and count.is_join_of(was, day.count)
+  claim if history.is_in_step()
+      and was.is_count_of(temperatures(history.readings_in(tank, first, next))) {
+    count.is_count_of(temperatures(history.readings_in(tank, first, day_number(date) + 1)))
+  }
+
+  day = history.days.row((tank, date)) else return
+  if not history.is_in_step() { return }
+  next_day_follows(history, tank, first, next, date)
+  rainflow.pieces_make_the_whole(
+    was,
+    day.count,
+    count,
+    temperatures(history.readings_in(tank, first, next)),
+    temperatures(history.readings_on(tank, date)),
+  )
+}
+
+proof fn silence_lists_nothing(
+  history: History,
+  days: [(Date, Count)],
+  tank: Str,
+  first: Int,
+  next: Int,
+  end: Int,
+) {
+  require next <= max(first, end)
+  require every date: Date {
+    if next <= day_number(date) < end { history.days.row((tank, date)) is none }
+  }
+
+  claim if history.is_in_step() and history.are_days_in(days, tank, first, next) {
+    history.are_days_in(days, tank, first, end)
+  }
+
+  prove if history.is_in_step() { history.is_silent(tank, next, end) }
+}
+
+proof fn day_is_listed(
+  history: History,
+  earlier: [(Date, Count)],
+  days: [(Date, Count)],
+  tank: Str,
+  first: Int,
+  date: Date,
+) {
+  require first <= day_number(date)
+  require history.days.row((tank, date)) is some(day)
+    and identical(days, earlier + [(date, day.count)])
+  claim if history.is_in_step() and history.are_days_in(earlier, tank, first, day_number(date)) {
+    history.are_days_in(days, tank, first, day_number(date) + 1)
+  }
+
+  prove identical(days[..days.size - 1], earlier)
+}
+
+// An earlier date means an earlier time.
+pub proof fn dates_keep_order(a: Moment, b: Moment) {
+  claim if a <= b { day_number(time.date_of(a)) <= day_number(time.date_of(b)) }
+
+  time.date_round_trip_from_day((a.ms() + 62_167_219_200_000) / 86_400_000 - 719_528)
+  time.date_round_trip_from_day((b.ms() + 62_167_219_200_000) / 86_400_000 - 719_528)
+}
+
+proof fn last_day_is_latest(history: History, tank: Str, date: Date) {
+  require every later: Date {
+    if date < later { history.days.row((tank, later)) is none }
+  }
+
+  claim if history.is_in_step() and history.days.row((tank, date)) is some(day) {
+    every reading: Reading {
+      if history.has_reading(tank, reading) { reading.at <= day.last_reading_at }
+    }
+  }
+
+  if not history.is_in_step() { return }
+  day = history.days.row((tank, date)) else return
+  readings.neighbors_give_order(history.readings_on(tank, date))
+  prove every reading: Reading {
+    if history.has_reading(tank, reading) { reading.at <= day.last_reading_at }
+  } by {
+    dates_keep_order(day.last_reading_at, reading.at)
   }
 }
