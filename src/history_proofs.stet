@@ -2,7 +2,7 @@
 part of history
 
 import ./rainflow { Celsius }
-import ./readings { temperatures }
+import ./readings { are_in_order, temperatures }
 
 pub spec fn History.readings_on(self, tank: Str, date: Date) -> [Reading] {
   log = @logs.row((tank, date)) else return []
@@ -295,4 +295,78 @@ proof fn last_day_is_latest(history: History, tank: Str, date: Date) {
   } by {
     dates_keep_order(day.last_reading_at, reading.at)
   }
+}
+
+// ## A stored history is just a set of readings
+
+pub spec fn History.all_readings(self, tank: Str) -> [Reading] {
+  @readings_in(tank, first_number, end_number)
+}
+
+pub spec fn day_of(reading: Reading) -> Int { day_number(time.date_of(reading.at)) }
+
+// A period has each of the tank's readings whose time is in it, once and in order, and no others.
+pub proof fn period_has_its_readings(history: History, tank: Str, first: Int, end: Int) {
+  require history.is_in_step()
+
+  spec period = history.readings_in(tank, first, end)
+  claim are_in_order(period)
+  claim every reading: Reading {
+    period.has(reading) == (history.has_reading(tank, reading) and first <= day_of(reading) < end)
+  }
+
+  decreases max(end - first, 0)
+
+  if end <= max(first, first_number) { return }
+  period_has_its_readings(history, tank, first, end - 1)
+  if end > end_number { return }
+
+  date = time.date_of_epoch_day(end - 1)
+  (earlier, latest) = (history.readings_in(tank, first, end - 1), history.readings_on(tank, date))
+  time.date_round_trip_from_day(end - 1)
+  prove day_number(date) == end - 1
+  prove every reading in latest { time.date_of(reading.at) == date }
+  readings.neighbors_give_order(latest)
+  prove every a in earlier {
+    every b in latest { a.at < b.at }
+  } by {
+    dates_keep_order(b.at, a.at)
+  }
+
+  readings.orders_join(earlier, latest)
+}
+
+// Two tanks that have the same readings have the same cycles in every period. So it makes no
+// difference how those were cut into batches, in what order they came, or how often.
+pub proof fn only_the_readings_matter(
+  a: History,
+  tank: Str,
+  b: History,
+  twin: Str,
+  first: Date,
+  last: Date,
+) {
+  require a.is_in_step(), b.is_in_step()
+  require every reading: Reading { a.has_reading(tank, reading) == b.has_reading(twin, reading) }
+  claim if a.count_between(tank, first, last) returns one
+      and b.count_between(twin, first, last) returns other {
+    one.is_same_as(other)
+  }
+
+  claim if a.count_before(tank, first) returns one and b.count_before(twin, first) returns other {
+    one.is_same_as(other)
+  }
+
+  same_periods(a, tank, b, twin, day_number(first), day_number(last) + 1)
+  same_periods(a, tank, b, twin, first_number, day_number(first))
+}
+
+proof fn same_periods(a: History, tank: Str, b: History, twin: Str, first: Int, end: Int) {
+  require a.is_in_step(), b.is_in_step()
+  require every reading: Reading { a.has_reading(tank, reading) == b.has_reading(twin, reading) }
+  claim a.readings_in(tank, first, end) == b.readings_in(twin, first, end)
+
+  period_has_its_readings(a, tank, first, end)
+  period_has_its_readings(b, twin, first, end)
+  readings.order_is_unique(a.readings_in(tank, first, end), b.readings_in(twin, first, end))
 }

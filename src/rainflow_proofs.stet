@@ -73,6 +73,10 @@ pub spec fn Count.is_count_of(self, history: [Celsius]) -> Bool {
     and every swing: Swing { @times(swing) == closed_by_all([], history).count_of(swing) }
 }
 
+pub spec fn Count.is_same_as(self, other: Count) -> Bool {
+  @open == other.open and every swing: Swing { @times(swing) == other.times(swing) }
+}
+
 // It has the cycles of both, and those that `second`'s open points close when they follow
 // `first`'s.
 pub spec fn Count.is_join_of(self, first: Count, second: Count) -> Bool {

@@ -3,6 +3,8 @@ import json { Json }
 import server/store
 import ./rainflow { Celsius, Count }
 
+part readings_proofs
+
 pub data Reading is Json { at: Moment, celsius: Celsius }
 
 // Two different temperatures were reported for one time.
@@ -77,35 +79,4 @@ pub fn DayLog.count(self) -> Count {
   claim result.is_count_of(temperatures(@readings))
 
   Count.of(@readings.map(reading => reading.celsius))
-}
-
-pub spec fn temperatures(readings: [Reading]) -> [Celsius] {
-  readings.map(reading => reading.celsius)
-}
-
-pub spec fn are_in_order(readings: [Reading]) -> Bool {
-  every later in 0..readings.size {
-    every earlier in 0..later { readings[earlier].at < readings[later].at }
-  }
-}
-
-pub proof fn neighbors_give_order(readings: [Reading]) {
-  require every at in 1..readings.size { readings[at - 1].at < readings[at].at }
-  claim are_in_order(readings)
-
-  if readings.size > 0 { neighbors_give_order(readings[..readings.size - 1]) }
-}
-
-// A list that has all of another's readings is either longer or the same.
-proof fn nothing_is_dropped(some_of: [Reading], all: [Reading]) {
-  require are_in_order(some_of), are_in_order(all), every reading in some_of { all.has(reading) }
-  claim some_of.size < all.size or some_of == all
-
-  last = some_of.last() else return
-  rest = all[..all.size - 1]
-  if last == all[all.size - 1] {
-    nothing_is_dropped(some_of[..some_of.size - 1], rest)
-  } else {
-    nothing_is_dropped(some_of, rest)
-  }
 }
