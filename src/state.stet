@@ -54,12 +54,33 @@ pub fn State.check_tank(self, tank: Str) {
 pub fn State.latest_revision(self, tank: Str) -> Int { @tables.count_under(tank) }
 
 pub fn State.table_in_force(self, tank: Str) -> LifeTable {
+  claim if @is_valid() and succeeds { @is_in_force(tank, @tables.count_in(:under(tank)), result) }
+  claim if @is_valid() {
+    fails == every revision: Int { @tables.row((tank, revision)) is none }
+  }
+
   saved = @tables.get((tank, @latest_revision(tank)))
     else fail error.conflict("An engineer has to give this tank a table first.", code: "no_table")
   saved.life_table
 }
 
-pub proof fn new_state_is_valid() { claim State {}.history.is_in_step() }
+// `life_table` is that revision of the tank's table, and there's no later one.
+pub spec fn State.is_in_force(self, tank: Str, revision: Int, life_table: LifeTable) -> Bool {
+  @tables.row((tank, revision))?.life_table == life_table and every later: Int {
+    if later > revision { @tables.row((tank, later)) is none }
+  }
+}
+
+// Other proofs start from this. It's true of a new store, and `rules` proves that it stays true.
+pub spec fn State.is_valid(self) -> Bool { @history.is_in_step() and @revisions_have_no_gap() }
+
+spec fn State.revisions_have_no_gap(self) -> Bool {
+  every tank: Text, revision: Int {
+    (@tables.row((tank, revision)) is not none) == (1 <= revision <= @tables.count_in(:under(tank)))
+  }
+}
+
+pub proof fn new_state_is_valid() { claim State {}.is_valid() }
 
 pub State is saved_state.Stored {
   keeps_members = true
@@ -93,14 +114,15 @@ pub State is saved_state.Stored {
       plans.all_changes(before.plans, (_, was, _) => tx.role >= Role.operator.rank and was is none),
     )
 
-    tx.guard_rule(
-      "a plan spends nothing",
-      plans.size() == before.plans.size() or history.only_changes(before.history, _ => false),
-    )
+    spends_nothing =
+      plans.size() == before.plans.size() or history.only_changes(before.history, _ => false)
+    kept_spends_nothing = tx.keeps_rule("a plan spends nothing", spends_nothing)
+    proved require kept_spends_nothing
 
     // Only the tests that break a rule on purpose skip this.
     if not tx.skips_proof {
       proved require if before.history.is_in_step() { history.is_in_step() }
+      proved require if before.revisions_have_no_gap() { after.revisions_have_no_gap() }
     }
   }
 }
