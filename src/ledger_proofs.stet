@@ -48,7 +48,7 @@ pub spec fn are_added_wear(
   }
 }
 
-proof fn cost_is_added_wear(
+pub proof fn cost_is_added_wear(
   life_table: LifeTable,
   open: [Celsius],
   stretch: Count,

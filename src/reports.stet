@@ -9,7 +9,8 @@ import ./ledger { Allowance, first_day, last_day }
 import ./life { Ppm }
 import ./rainflow { Celsius, Swing }
 import ./readings { DayLog, Reading }
-import ./state { database }
+import ./state { database, State }
+import ./usage
 
 pub fn add_routes(edit router: http.Router<Text>) {
   router.read("GET /tanks", list_tanks)
@@ -94,33 +95,58 @@ fn percent_of(used: Ppm, allowance: Allowance) -> Percent {
 }
 
 fn show_year(_: AnyStaff, request: Request, tank: Str, year: Year, wanted: Top) -> YearView {
-  database.read(request, state => {
-    state.check_tank(tank)
-    life_table = state.table_in_force(tank)
-    allowance = state.allowances.get((tank, year))?.allowance
-    earlier_years = state.history.count_before(tank, first_day(year))
-    days = state.history.each_day(tank, first_day(year), last_day(year))
-    charges = ledger.charge_each(life_table, earlier_years, days.map(((_, count)) => count))
+  database.read(request, state => view_year(state, tank, year, wanted.top))
+}
 
-    var costs = List<DayCost>()
-    for at, used_ppm in charges {
-      if used_ppm == 0 { continue }
-      percent_of_allowance = allowance.map(allowed => percent_of(used_ppm, allowed))
-      costs.push(DayCost { date: days[at].0, used_ppm, percent_of_allowance })
-    }
+fn view_year(state: State, tank: Str, year: Year, top: DayCount) -> YearView {
+  claim if state.is_valid() and succeeds { is_year_of(result, state, tank, year) }
 
-    costs.sort_by(day => (-day.used_ppm.units, day.date))
-    costs.truncate(wanted.top)
-    used_ppm = charges.sum()
-    YearView {
-      table_revision: state.latest_revision(tank),
-      last_reading_at: state.history.last_reading_at(tank),
-      allowance,
-      used_ppm,
-      remaining_ppm: allowance.map(allowed => allowed.life_ppm - used_ppm),
-      percent_of_allowance: allowance.map(allowed => percent_of(used_ppm, allowed)),
-      used_in_earlier_years_ppm: life_table.wear(earlier_years),
-      costliest_days: costs,
+  state.check_tank(tank)
+  life_table = state.table_in_force(tank)
+  allowance = state.allowances.get((tank, year))?.allowance
+  earlier_years = state.history.count_before(tank, first_day(year))
+  days = state.history.each_day(tank, first_day(year), last_day(year))
+  charges = ledger.charge_each(life_table, earlier_years, days.map(((_, count)) => count))
+  proof if state.is_valid() {
+    usage.days_make_the_year(life_table, state.history, tank, year, earlier_years, days, charges)
+    life.count_has_the_wear(life_table, earlier_years, state.history.before(tank, first_day(year)))
+  }
+
+  var costs = List<DayCost>()
+  for at, used_ppm in charges {
+    if used_ppm == 0 { continue }
+    percent_of_allowance = allowance.map(allowed => percent_of(used_ppm, allowed))
+    costs.push(DayCost { date: days[at].0, used_ppm, percent_of_allowance })
+  }
+
+  costs.sort_by(day => (-day.used_ppm.units, day.date))
+  costs.truncate(top)
+  used_ppm = charges.sum()
+  YearView {
+    table_revision: state.latest_revision(tank),
+    last_reading_at: state.history.last_reading_at(tank),
+    allowance,
+    used_ppm,
+    remaining_ppm: allowance.map(allowed => allowed.life_ppm - used_ppm),
+    percent_of_allowance: allowance.map(allowed => percent_of(used_ppm, allowed)),
+    used_in_earlier_years_ppm: life_table.wear(earlier_years),
+    costliest_days: costs,
+  }
+}
+
+// The totals are from all of this tank's readings, its latest table and its allowance for the year.
+spec fn is_year_of(view: YearView, state: State, tank: Str, year: Year) -> Bool {
+  life_table = state.tables.row((tank, view.table_revision))?.life_table else return false
+  all = state.history.all_readings(tank)
+  state.is_in_force(tank, view.table_revision, life_table)
+    and view.used_ppm.units == usage.used_in(life_table, all, :year, year)
+    and view.used_in_earlier_years_ppm.units
+      == usage.wear(life_table, usage.before(all, :year, year))
+    and view.allowance == state.allowances.row((tank, year))?.allowance
+    and if view.allowance is some(allowed) {
+      view.remaining_ppm is some(left)
+        and left.units == allowed.life_ppm.units - view.used_ppm.units
+    } else {
+      view.remaining_ppm is none
     }
-  })
 }
