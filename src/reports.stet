@@ -6,11 +6,13 @@ import server/http { Request }
 import server/verbs { Verbs }
 import ./access { AnyStaff }
 import ./ledger { Allowance, first_day, last_day }
-import ./life { Ppm }
-import ./rainflow { Celsius, Swing }
+import ./life { LifeTable, Ppm }
+import ./rainflow { Celsius, Count, Swing }
 import ./readings { DayLog, Reading }
 import ./state { database, State }
 import ./usage
+
+part reports_proofs
 
 pub fn add_routes(edit router: http.Router<Text>) {
   router.read("GET /tanks", list_tanks)
@@ -100,6 +102,21 @@ fn show_year(_: AnyStaff, request: Request, tank: Str, year: Year, wanted: Top) 
 
 fn view_year(state: State, tank: Str, year: Year, top: DayCount) -> YearView {
   claim if state.is_valid() and succeeds { is_year_of(result, state, tank, year) }
+  claim if state.is_valid() and succeeds {
+    state.tables.row((tank, result.table_revision)) is some(saved)
+      and are_costliest(
+        result.costliest_days,
+        saved.life_table,
+        state.history.all_readings(tank),
+        year,
+        top,
+      )
+  }
+
+  // It's only refused for a tank that isn't there, or that has no table.
+  claim if state.is_valid() {
+    succeeds == (state.tanks.row(tank) is not none and state.tables.row((tank, 1)) is not none)
+  }
 
   state.check_tank(tank)
   life_table = state.table_in_force(tank)
@@ -107,20 +124,21 @@ fn view_year(state: State, tank: Str, year: Year, top: DayCount) -> YearView {
   earlier_years = state.history.count_before(tank, first_day(year))
   days = state.history.each_day(tank, first_day(year), last_day(year))
   charges = ledger.charge_each(life_table, earlier_years, days.map(((_, count)) => count))
+  costliest_days = costliest(days, charges, allowance, top)
   proof if state.is_valid() {
     usage.days_make_the_year(life_table, state.history, tank, year, earlier_years, days, charges)
     life.count_has_the_wear(life_table, earlier_years, state.history.before(tank, first_day(year)))
+    top_is_costliest(
+      costliest_days,
+      days,
+      charges,
+      life_table,
+      state.history.all_readings(tank),
+      year,
+      top,
+    )
   }
 
-  var costs = List<DayCost>()
-  for at, used_ppm in charges {
-    if used_ppm == 0 { continue }
-    percent_of_allowance = allowance.map(allowed => percent_of(used_ppm, allowed))
-    costs.push(DayCost { date: days[at].0, used_ppm, percent_of_allowance })
-  }
-
-  costs.sort_by(day => (-day.used_ppm.units, day.date))
-  costs.truncate(top)
   used_ppm = charges.sum()
   YearView {
     table_revision: state.latest_revision(tank),
@@ -130,23 +148,37 @@ fn view_year(state: State, tank: Str, year: Year, top: DayCount) -> YearView {
     remaining_ppm: allowance.map(allowed => allowed.life_ppm - used_ppm),
     percent_of_allowance: allowance.map(allowed => percent_of(used_ppm, allowed)),
     used_in_earlier_years_ppm: life_table.wear(earlier_years),
-    costliest_days: costs,
+    costliest_days,
   }
 }
 
-// The totals are from all of this tank's readings, its latest table and its allowance for the year.
-spec fn is_year_of(view: YearView, state: State, tank: Str, year: Year) -> Bool {
-  life_table = state.tables.row((tank, view.table_revision))?.life_table else return false
-  all = state.history.all_readings(tank)
-  state.is_in_force(tank, view.table_revision, life_table)
-    and view.used_ppm.units == usage.used_in(life_table, all, :year, year)
-    and view.used_in_earlier_years_ppm.units
-      == usage.wear(life_table, usage.before(all, :year, year))
-    and view.allowance == state.allowances.row((tank, year))?.allowance
-    and if view.allowance is some(allowed) {
-      view.remaining_ppm is some(left)
-        and left.units == allowed.life_ppm.units - view.used_ppm.units
-    } else {
-      view.remaining_ppm is none
+// `charges` has what each of `days` cost.
+fn costliest(
+  days: [(Date, Count)],
+  charges: [Ppm],
+  allowance: Allowance?,
+  top: DayCount,
+) -> List<DayCost> {
+  require days.size == charges.size
+  claim is_top_of(result, days, charges, top)
+
+  var costs = List<DayCost>()
+  for at, used_ppm in charges {
+    invariant every day in costs { day.is_one_of(days[..at], charges) }
+    invariant every done in 0..at {
+      charges[done] == 0
+        or any day in costs { day.date == days[done].0 and day.used_ppm == charges[done] }
     }
+
+    invariant if usage.dates_rise(days) { costs.all_distinct(day => day.date) }
+
+    if used_ppm == 0 { continue }
+    percent_of_allowance = allowance.map(allowed => percent_of(used_ppm, allowed))
+    costs.push(DayCost { date: days[at].0, used_ppm, percent_of_allowance })
+  }
+
+  costs.sort_by(day => (-day.used_ppm.units, day.date))
+  prove if usage.dates_rise(days) { are_ranked(costs) }
+  costs.truncate(top)
+  costs
 }

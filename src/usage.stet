@@ -34,3 +34,7 @@ pub spec fn used_in(life_table: LifeTable, readings: [Reading], unit: Unit, numb
   wear(life_table, before(readings, unit, number + 1))
     - wear(life_table, before(readings, unit, number))
 }
+
+pub spec fn used_on(life_table: LifeTable, readings: [Reading], date: Date) -> Int {
+  used_in(life_table, readings, :day, day_number(date))
+}

@@ -214,6 +214,32 @@ pub proof fn stored_days(stored: History, tank: Str, days: [(Date, Count)], firs
   stored_day(stored, tank, date)
 }
 
+pub spec fn dates_rise(days: [(Date, Count)]) -> Bool {
+  every at, (date, _) in days {
+    every earlier in 0..at { days[earlier].0 < date }
+  }
+}
+
+// `days` are in that year, each is charged what it used, and no other day of it used anything.
+pub spec fn are_days_of(
+  days: [(Date, Count)],
+  charges: [Ppm],
+  life_table: LifeTable,
+  all: [Reading],
+  year: Year,
+) -> Bool {
+  days.size == charges.size
+    and dates_rise(days)
+    and (every at, (date, _) in days {
+      date.year == year and charges[at].units == used_on(life_table, all, date)
+    })
+    and every date: Date {
+      if date.year == year and used_on(life_table, all, date) != 0 {
+        any day in days { day.0 == date }
+      }
+    }
+}
+
 // A year's stored days are each charged what they used, and together what the year did.
 pub proof fn days_make_the_year(
   life_table: LifeTable,
@@ -236,9 +262,7 @@ pub proof fn days_make_the_year(
   spec all = stored.all_readings(tank)
   claim stored.before(tank, first_day(year)) == temperatures(before(all, :year, year))
   claim charges.sum(charged => charged.units) == used_in(life_table, all, :year, year)
-  claim every at, day in days {
-    charges[at].units == used_in(life_table, all, :day, day_number(day.0))
-  }
+  claim are_days_of(days, charges, life_table, all, year)
 
   (first, end) = (day_number(first_day(year)), day_number(last_day(year)) + 1)
   stored_year(stored, tank, year)
@@ -255,4 +279,14 @@ pub proof fn days_make_the_year(
     first,
     end,
   )
+
+  prove every day in days { day.0.year == year } by { year_has_its_days(year, day.0) }
+  prove every date: Date {
+    if date.year == year and every day in days { day.0 != date } {
+      used_on(life_table, all, date) == 0
+    }
+  } by {
+    year_has_its_days(year, date)
+    gap_adds_nothing(all, :day, day_number(date), day_number(date) + 1)
+  }
 }
