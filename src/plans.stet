@@ -7,10 +7,13 @@ import server/http { Created, Reply, Request, Response }
 import server/verbs { Verbs }
 import ./access { AnyStaff, Operator }
 import ./ledger { first_day, last_day }
+import ./life { LifeTable }
 import ./rainflow { Count }
-import ./readings { Reading }
+import ./readings { are_in_order, Reading }
 import ./state { database, Plan, State }
 import ./verdicts { Judgement, PlannedYear }
+
+part plans_proofs
 
 pub fn add_routes(edit router: http.Router<Text>) {
   router.read("GET /tanks/:tank/plans", list_plans)
@@ -54,23 +57,33 @@ fn summary(id: Str, plan: Plan) -> PlanView {
 // A plan that's refused is saved too, so the status is 201 whatever the verdict.
 fn submit(by: Operator, request: Request, tank: Str, new: NewPlan) -> Response {
   database.write(request, by.caller, (state, tx) => {
-    state.check_tank(tank)
-    last_reading_at = state.history.last_reading_at(tank)
-    check_start(new.points[0].at, last_reading_at, tx.now)
-
+    plan = make_plan(state, tank, new.points, tx.user_id, tx.now)
     id = tx.new_id()
-    plan = Plan {
-      points: new.points,
-      judgement: judge(state, tank, new.points),
-      table_revision: state.latest_revision(tank),
-      last_reading_at,
-      submitted_by: tx.user_id,
-      submitted_at: tx.now,
-    }
-
     state.plans.insert((tank, id), plan)
     Created(summary(id, plan)).respond()
   })
+}
+
+fn make_plan(state: State, tank: Str, points: Curve, by: Str, now: Moment) -> Plan {
+  claim if state.is_valid() and succeeds { state.is_fair(tank, result) }
+  claim if succeeds {
+    result.points == points and time.date_of(now) <= time.date_of(points[0].at)
+  }
+
+  claim if state.is_valid() and can_be_judged(state, tank, points, now) { succeeds }
+
+  state.check_tank(tank)
+  last_reading_at = state.history.last_reading_at(tank)
+  check_start(points[0].at, last_reading_at, now)
+  proof if state.is_valid() { plan_comes_last(state.history, tank, points) }
+  Plan {
+    points,
+    judgement: judge(state, tank, state.table_in_force(tank), points),
+    table_revision: state.latest_revision(tank),
+    last_reading_at,
+    submitted_by: by,
+    submitted_at: now,
+  }
 }
 
 fn check_start(start: Moment, last_reading_at: Moment?, now: Moment) {
@@ -89,17 +102,55 @@ fn check_start(start: Moment, last_reading_at: Moment?, now: Moment) {
 
 fn year_of(point: Reading) -> Year { time.date(point.at).year }
 
+// The years that `points` touch, in order, each counted alone.
+fn count_each_year(points: [Reading]) -> List<(Year, Count)> {
+  claim are_years_of(result.map(each => each.0), points)
+  claim every (year, count) in result {
+    count.is_count_of(temperatures(during(points, :year, year)))
+  }
+
+  by_year = points.group_by(year_of)
+  years = by_year.keys().sorted()
+  prove every year in years { by_year.has(year) }
+  prove every year in years { by_year[year] == during(points, :year, year) } by {
+    filter_same(points, point => year_of(point) == year, point => Unit.year.of(point) == year)
+  }
+
+  prove every year in years {
+    points.has(by_year[year][0]) and Unit.year.of(by_year[year][0]) == year
+  }
+
+  prove every point in points { years.has(year_of(point)) }
+  prove are_years_of(years, points)
+  years.map(year => (year, Count.of(by_year[year].map(point => point.celsius))))
+}
+
 // Every reading has to be earlier than the plan, so only its first year can have any.
-fn judge(state: State, tank: Str, points: Curve) -> Judgement {
-  life_table = state.table_in_force(tank)
+fn judge(state: State, tank: Str, life_table: LifeTable, points: Curve) -> Judgement {
+  claim if state.is_valid()
+      and succeeds
+      and are_in_order(state.history.all_readings(tank) + points) {
+    state.is_judgement_of(result, tank, life_table, points)
+  }
+
+  claim succeeds == has_allowances(state, tank, points)
+
   first_year = year_of(points[0])
   var history = state.history.count_before(tank, first_day(first_year))
   year_so_far = state.history.count_between(tank, first_day(first_year), last_day(first_year))
   used_so_far = ledger.charge(life_table, history, year_so_far)
+  spec earlier_years = history
   history.append(year_so_far)
 
   var years = List<PlannedYear>()
-  for year, in_year in points.group_by(year_of) {
+  counts = count_each_year(points)
+  for at, (year, planned) in counts {
+    invariant years.size == at
+    invariant every done in 0..at {
+      years[done].year == counts[done].0
+        and is_set_up(years[done], state, tank, points, used_so_far)
+    }
+
     saved = state.allowances.get((tank, year)) else fail error.conflict(
       "An engineer has to set the allowance for {year} first.",
       code: "no_allowance",
@@ -109,11 +160,21 @@ fn judge(state: State, tank: Str, points: Curve) -> Judgement {
       year,
       allowance: saved.allowance,
       used_ppm: if year == first_year { used_so_far } else { 0 },
-      planned: Count.of(in_year.map(point => point.celsius)),
+      planned,
     })
   }
 
-  verdicts.judge(life_table, history, years)
+  prove are_years_of(years.map(each => each.year), points) by {
+    prove years.map(each => each.year) == counts.map(each => each.0)
+  }
+
+  judgement = verdicts.judge(life_table, history, years)
+  proof if state.is_valid() and are_in_order(state.history.all_readings(tank) + points) {
+    history_is_whole(life_table, state.history, tank, points, earlier_years, year_so_far, history)
+    years_add_up(state, tank, life_table, points, history, used_so_far, years, judgement)
+  }
+
+  judgement
 }
 
 fn show_plan(_: AnyStaff, request: Request, tank: Str, id: Str) -> PlanView {

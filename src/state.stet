@@ -9,6 +9,8 @@ import ./life { LifeTable }
 import ./readings { Reading }
 import ./verdicts { Judgement }
 
+part state_proofs
+
 // A tank's name is its key, and goes in paths as it is.
 pub type TankName = Text where is_tank_name(it), "must be 1 to 40 of a-z, 0-9 and -"
 
@@ -64,24 +66,6 @@ pub fn State.table_in_force(self, tank: Str) -> LifeTable {
   saved.life_table
 }
 
-// `life_table` is that revision of the tank's table, and there's no later one.
-pub spec fn State.is_in_force(self, tank: Str, revision: Int, life_table: LifeTable) -> Bool {
-  @tables.row((tank, revision))?.life_table == life_table and every later: Int {
-    if later > revision { @tables.row((tank, later)) is none }
-  }
-}
-
-// Other proofs start from this. It's true of a new store, and `rules` proves that it stays true.
-pub spec fn State.is_valid(self) -> Bool { @history.is_in_step() and @revisions_have_no_gap() }
-
-spec fn State.revisions_have_no_gap(self) -> Bool {
-  every tank: Text, revision: Int {
-    (@tables.row((tank, revision)) is not none) == (1 <= revision <= @tables.count_in(:under(tank)))
-  }
-}
-
-pub proof fn new_state_is_valid() { claim State {}.is_valid() }
-
 pub State is saved_state.Stored {
   keeps_members = true
 
@@ -123,6 +107,15 @@ pub State is saved_state.Stored {
     if not tx.skips_proof {
       proved require if before.history.is_in_step() { history.is_in_step() }
       proved require if before.revisions_have_no_gap() { after.revisions_have_no_gap() }
+
+      // Every plan that's saved was judged fairly, by the data as it was at that moment.
+      proved require if before.is_valid() {
+        every tank: Text, id: Text {
+          if plans.row((tank, id)) is some(plan) and before.plans.row((tank, id)) is none {
+            before.is_fair(tank, plan)
+          }
+        }
+      }
     }
   }
 }

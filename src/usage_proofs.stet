@@ -3,7 +3,7 @@ part of usage
 
 import ./history { day_of, end_number, first_number }
 
-proof fn units_keep_order(unit: Unit, a: Reading, b: Reading) {
+pub proof fn units_keep_order(unit: Unit, a: Reading, b: Reading) {
   claim if a.at <= b.at { unit.of(a) <= unit.of(b) }
 
   history.dates_keep_order(a.at, b.at)

@@ -26,6 +26,20 @@ pub data Judgement is Json {
   years: List<YearVerdict>,
 }
 
+// It's refused just if it spends beyond some year's allowance, and cleared just if every year stays
+// within its warning share.
+pub spec fn Judgement.follows_allowances(self) -> Bool {
+  (every year in @years { year.cost_ppm >= 0 })
+    and (@verdict is :refused) == (any year in @years {
+      year.cost_ppm > 0
+        and year.used_ppm.units + year.cost_ppm.units > year.allowance.life_ppm.units
+    })
+    and (@verdict is :cleared) == every year in @years {
+      100 * (year.used_ppm.units + year.cost_ppm.units)
+        <= year.allowance.warn_at_percent * year.allowance.life_ppm.units
+    }
+}
+
 fn verdict_for(allowance: Allowance, used: Ppm, cost: Ppm) -> Verdict {
   total = used + cost
   if total > allowance.life_ppm {
@@ -69,6 +83,19 @@ pub fn judge(life_table: LifeTable, history: Count, years: [PlannedYear]) -> Jud
     100 * (year.used_ppm.units + result.years[at].cost_ppm.units)
       <= year.allowance.warn_at_percent * year.allowance.life_ppm.units
   }
+
+  // The same in terms of the result alone, which is what's saved and shown.
+  claim result.follows_allowances()
+  claim every at, year in years {
+    judged = result.years[at]
+    judged.year == year.year
+      and judged.allowance == year.allowance
+      and judged.used_ppm == year.used_ppm
+  }
+
+  spec charges = result.years.map(year => year.cost_ppm)
+  claim ledger.are_costs(life_table, history.open, years.map(year => year.planned), charges)
+  claim result.cost_ppm.units == charges.sum(charged => charged.units)
 
   stretches = years.map(year => year.planned)
   costs = ledger.charge_each(life_table, history, stretches)

@@ -1,0 +1,189 @@
+// The proof that a plan is judged with all of its tank's real history before it.
+part of plans
+
+import ./history { day_number, end_number, first_number, History }
+import ./life { Ppm }
+import ./readings { temperatures }
+import ./usage { before, during, Unit, used_in, wear }
+
+spec fn has_allowances(state: State, tank: Str, points: [Reading]) -> Bool {
+  every point in points {
+    state.allowances.row((tank, Unit.year.of(point))) is not none
+  }
+}
+
+spec fn can_be_judged(state: State, tank: Str, points: Curve, now: Moment) -> Bool {
+  state.tanks.row(tank) is not none
+    and state.tables.row((tank, 1)) is not none
+    and has_allowances(state, tank, points)
+    and time.date_of(now) <= time.date_of(points[0].at)
+    and every reading: Reading {
+      if state.history.has_reading(tank, reading) { reading.at < points[0].at }
+    }
+}
+
+// `years` has the year of each point, once and in order, and no others.
+spec fn are_years_of(years: [Year], points: [Reading]) -> Bool {
+  (every at, year in years {
+    every earlier in 0..at { years[earlier] < year }
+  })
+    and (every year in years {
+      any point in points { Unit.year.of(point) == year }
+    })
+    and every point in points {
+      any year in years { Unit.year.of(point) == year }
+    }
+}
+
+// It has the plan's points in that year, and this tank's allowance for it.
+spec fn is_set_up(
+  planned: PlannedYear,
+  state: State,
+  tank: Str,
+  points: Curve,
+  used_so_far: Ppm,
+) -> Bool {
+  state.allowances.row((tank, planned.year))?.allowance == planned.allowance
+    and planned.used_ppm == (if planned.year == Unit.year.of(points[0]) { used_so_far } else { 0 })
+    and planned.planned.is_count_of(temperatures(during(points, :year, planned.year)))
+}
+
+proof fn plan_comes_last(stored: History, tank: Str, points: Curve) {
+  require stored.is_in_step()
+  require every reading: Reading {
+    if stored.has_reading(tank, reading) { reading.at < points[0].at }
+  }
+
+  claim are_in_order(stored.all_readings(tank) + points)
+
+  history.period_has_its_readings(stored, tank, first_number, end_number)
+  readings.neighbors_give_order(points)
+  readings.orders_join(stored.all_readings(tank), points)
+}
+
+// No real reading is in a later year than the plan's first point, and no point is in an earlier
+// one.
+proof fn first_year_divides(real: [Reading], points: Curve) {
+  require are_in_order(real + points)
+  claim are_in_order(points)
+  claim every reading in real { Unit.year.of(reading) <= Unit.year.of(points[0]) }
+  claim every point in points { Unit.year.of(points[0]) <= Unit.year.of(point) }
+
+  readings.neighbors_give_order(points)
+  prove every at, reading in real { Unit.year.of(reading) <= Unit.year.of(points[0]) } by {
+    prove (real + points)[at].at < (real + points)[real.size].at
+    usage.units_keep_order(:year, reading, points[0])
+  }
+
+  prove every point in points { Unit.year.of(points[0]) <= Unit.year.of(point) } by {
+    usage.units_keep_order(:year, points[0], point)
+  }
+}
+
+// The years before the plan's first, and that year so far, are all that the tank has been through.
+proof fn history_is_whole(
+  life_table: LifeTable,
+  stored: History,
+  tank: Str,
+  points: Curve,
+  earlier_years: Count,
+  year_so_far: Count,
+  whole: Count,
+) {
+  spec (real, year) = (stored.all_readings(tank), time.date_of(points[0].at).year)
+
+  require stored.is_in_step(), are_in_order(real + points)
+  require earlier_years.is_count_of(stored.before(tank, first_day(year)))
+  require year_so_far.is_count_of(stored.between(tank, first_day(year), last_day(year)))
+  require whole.is_join_of(earlier_years, year_so_far)
+
+  claim whole.is_count_of(temperatures(real))
+  claim ledger.cost(life_table, earlier_years.open, year_so_far)
+    == used_in(life_table, real, :year, year)
+
+  first_year_divides(real, points)
+  usage.stored_year(stored, tank, year)
+  usage.one_more_unit(real, :year, year)
+  filter_all(real, reading => Unit.year.of(reading) < year + 1)
+  (earlier, latest) =
+    (temperatures(before(real, :year, year)), temperatures(during(real, :year, year)))
+  prove temperatures(real) == earlier + latest
+  rainflow.pieces_make_the_whole(earlier_years, year_so_far, whole, earlier, latest)
+  ledger.cost_is_added_wear(life_table, earlier_years.open, year_so_far, earlier, latest)
+}
+
+// Following the plan adds to a year just what that year's points add to the whole.
+proof fn year_if_followed(life_table: LifeTable, real: [Reading], points: Curve, year: Int) {
+  require are_in_order(real + points), Unit.year.of(points[0]) <= year
+  claim used_in(life_table, real + points, :year, year) - used_in(life_table, real, :year, year)
+    == wear(life_table, real + before(points, :year, year + 1))
+      - wear(life_table, real + before(points, :year, year))
+  claim if Unit.year.of(points[0]) < year { used_in(life_table, real, :year, year) == 0 }
+
+  first_year_divides(real, points)
+  filter_all(real, reading => Unit.year.of(reading) < year + 1)
+  if Unit.year.of(points[0]) < year {
+    filter_all(real, reading => Unit.year.of(reading) < year)
+  } else {
+    filter_none(points, reading => Unit.year.of(reading) < year)
+  }
+}
+
+proof fn years_add_up(
+  state: State,
+  tank: Str,
+  life_table: LifeTable,
+  points: Curve,
+  whole: Count,
+  used_so_far: Ppm,
+  years: [PlannedYear],
+  judgement: Judgement,
+) {
+  spec real = state.history.all_readings(tank)
+  spec (stretches, charges) =
+    (years.map(year => year.planned), judgement.years.map(year => year.cost_ppm))
+
+  require are_in_order(real + points), whole.is_count_of(temperatures(real))
+  require used_so_far.units == used_in(life_table, real, :year, Unit.year.of(points[0]))
+  require judgement.years.size == years.size, judgement.follows_allowances()
+  require every at, planned in years {
+    judged = judgement.years[at]
+    is_set_up(planned, state, tank, points, used_so_far)
+      and judged.year == planned.year
+      and judged.allowance == planned.allowance
+      and judged.used_ppm == planned.used_ppm
+  }
+
+  require are_years_of(years.map(year => year.year), points)
+
+  require ledger.are_costs(life_table, whole.open, stretches, charges)
+  require judgement.cost_ppm.units == charges.sum(charged => charged.units)
+
+  claim state.is_judgement_of(judgement, tank, life_table, points)
+
+  first_year_divides(real, points)
+  numbers = years.map(year => Int(year.year))
+  filter_none(points, reading => Unit.year.of(reading) < 0)
+  filter_all(points, reading => Unit.year.of(reading) < 10_000)
+  prove usage.are_stretches(stretches, numbers, points, :year, 0, 10_000)
+  usage.stretches_add_up(
+    life_table,
+    real,
+    whole,
+    stretches,
+    numbers,
+    charges,
+    points,
+    :year,
+    0,
+    10_000,
+  )
+  prove every at, judged in judgement.years {
+    judged.used_ppm.units == used_in(life_table, real, :year, judged.year)
+      and judged.used_ppm.units + judged.cost_ppm.units
+        == used_in(life_table, real + points, :year, judged.year)
+  } by {
+    prove numbers[at] == judged.year and charges[at] == judged.cost_ppm
+    year_if_followed(life_table, real, points, judged.year)
+  }
+}
