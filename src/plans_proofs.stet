@@ -187,3 +187,64 @@ proof fn years_add_up(
     year_if_followed(life_table, real, points, judged.year)
   }
 }
+
+// A year in which the plan has no point isn't touched by it.
+proof fn other_year_if_followed(life_table: LifeTable, real: [Reading], points: Curve, year: Int) {
+  require are_in_order(real + points), every point in points { Unit.year.of(point) != year }
+  claim used_in(life_table, real + points, :year, year) == used_in(life_table, real, :year, year)
+
+  first_year_divides(real, points)
+  usage.gap_adds_nothing(points, :year, year, year + 1)
+  if Unit.year.of(points[0]) <= year {
+    year_if_followed(life_table, real, points, year)
+  } else {
+    filter_none(points, reading => Unit.year.of(reading) < year + 1)
+  }
+}
+
+// Say that a tank follows a plan to the letter, so that `later` has its points as readings.
+pub proof fn following_a_plan(
+  state: State,
+  tank: Str,
+  plan: Plan,
+  life_table: LifeTable,
+  later: History,
+) {
+  require state.is_valid(), later.is_in_step(), is_curve(plan.points)
+  require state.is_fair(tank, plan), state.is_in_force(tank, plan.table_revision, life_table)
+  require every reading: Reading {
+    later.has_reading(tank, reading)
+      == (state.history.has_reading(tank, reading) or plan.points.has(reading))
+  }
+
+  spec (was, now) = (state.history.all_readings(tank), later.all_readings(tank))
+
+  // It's charged just what the plan said, in all and in each year.
+  claim wear(life_table, now) == wear(life_table, was) + plan.judgement.cost_ppm.units
+  claim every judged in plan.judgement.years {
+    used_in(life_table, now, :year, judged.year)
+      == used_in(life_table, was, :year, judged.year) + judged.cost_ppm.units
+  }
+
+  // The harm that must never happen: a plan that was let through takes some year, even one that its
+  // verdict doesn't mention, past its allowance or further past it, or spends where there's none.
+  claim if plan.judgement.verdict is not :refused {
+    every year: Year {
+      used = used_in(life_table, now, :year, year)
+      used == used_in(life_table, was, :year, year)
+        or (state.allowances.row((tank, year)) is some(saved)
+          and used <= saved.allowance.life_ppm.units)
+    }
+  }
+
+  history.period_has_its_readings(state.history, tank, first_number, end_number)
+  history.period_has_its_readings(later, tank, first_number, end_number)
+  readings.order_is_unique(now, was + plan.points)
+  prove every year: Year {
+    if every point in plan.points { Unit.year.of(point) != year } {
+      used_in(life_table, now, :year, year) == used_in(life_table, was, :year, year)
+    }
+  } by {
+    other_year_if_followed(life_table, was, plan.points, year)
+  }
+}
