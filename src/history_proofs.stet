@@ -48,7 +48,7 @@ pub spec fn day_number(date: Date) -> Int {
 pub const first_number = -719_528
 pub const end_number = 2_932_897
 
-proof fn numbers_keep_order(a: Date, b: Date) {
+pub proof fn numbers_keep_order(a: Date, b: Date) {
   about day_number(a), day_number(b)
   claim (a < b) == (day_number(a) < day_number(b))
 

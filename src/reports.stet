@@ -5,6 +5,7 @@ import time { Date, Year }
 import server/http { Request }
 import server/verbs { Verbs }
 import ./access { AnyStaff }
+import ./history { History }
 import ./ledger { Allowance, first_day, last_day }
 import ./life { LifeTable, Ppm }
 import ./rainflow { Celsius, Count, Swing }
@@ -58,17 +59,41 @@ fn show_cycles(_: AnyStaff, request: Request, tank: Str, period: Period) -> Cycl
   error.check(period.from <= period.through, "`from` can't be after `through`.")
   database.read(request, state => {
     state.check_tank(tank)
-    var count = state.history.count_before(tank, period.from).only_open()
-    count.append(state.history.count_between(tank, period.from, period.through))
-
-    closed = count.closed.map((swing, cycles) => ClosedView { swing, cycles })
-    var open = List<OpenView>()
-    for at in 1..count.open.size {
-      open.push(OpenView { from: count.open[at - 1], to: count.open[at] })
-    }
-
-    CyclesView { closed: closed.sorted_by(view => -view.swing.units), open }
+    view_cycles(state.history, tank, period)
   })
+}
+
+fn view_cycles(stored: History, tank: Str, period: Period) -> CyclesView {
+  claim if stored.is_in_step() and period.from <= period.through {
+    are_cycles_of(result, stored.all_readings(tank), period)
+  }
+
+  earlier = stored.count_before(tank, period.from)
+  alone = stored.count_between(tank, period.from, period.through)
+  var count = earlier.only_open()
+  spec start = count
+  count.append(alone)
+  view = view_count(count)
+  proof if stored.is_in_step() and period.from <= period.through {
+    period_follows(stored, tank, period, start, alone, count, view)
+  }
+
+  view
+}
+
+fn view_count(count: Count) -> CyclesView {
+  claim shows_open(result.open, count.open)
+  claim every swing: Swing { shows_closed(result.closed, swing, count.times(swing)) }
+
+  closed = count.closed.map((swing, cycles) => ClosedView { swing, cycles })
+  var open = List<OpenView>()
+  for at in 1..count.open.size {
+    invariant shows_open(open, count.open.first_items(at))
+
+    open.push(OpenView { from: count.open[at - 1], to: count.open[at] })
+  }
+
+  CyclesView { closed: closed.sorted_by(view => -view.swing.units), open }
 }
 
 type Percent = Decimal(2)

@@ -1,6 +1,10 @@
 // What it means for a report to be right.
 part of reports
 
+import ./history { day_number, first_number }
+import ./rainflow { closed_by_all, open_after_all }
+import ./readings { temperatures }
+
 // The totals are from all of this tank's readings, its latest table and its allowance for the year.
 spec fn is_year_of(view: YearView, state: State, tank: Str, year: Year) -> Bool {
   life_table = state.tables.row((tank, view.table_revision))?.life_table else return false
@@ -84,4 +88,65 @@ proof fn top_is_costliest(
     usage.are_days_of(days, charges, life_table, all, year)
   require every charged in charges { charged >= 0 }
   claim are_costliest(listed, life_table, all, year, top)
+}
+
+spec fn shows_open(shown: [OpenView], open: [Celsius]) -> Bool {
+  shown.size == max(open.size - 1, 0)
+    and every at, swing in shown { swing.from == open[at] and swing.to == open[at + 1] }
+}
+
+// It has one row for `swing`, with that many cycles, or none if there are none.
+spec fn shows_closed(shown: [ClosedView], swing: Swing, cycles: Int) -> Bool {
+  shown.count(row => row.swing == swing) == min(cycles, 1) and every row in shown {
+    if row.swing == swing { row.cycles == cycles }
+  }
+}
+
+// Counting all of the readings in one go, these are the cycles that close during the period, and
+// the swings that are open at its end.
+spec fn are_cycles_of(view: CyclesView, all: [Reading], period: Period) -> Bool {
+  at_start = temperatures(usage.before(all, :day, day_number(period.from)))
+  at_end = temperatures(usage.before(all, :day, day_number(period.through) + 1))
+  shows_open(view.open, open_after_all([], at_end)) and every swing: Swing {
+    shows_closed(
+      view.closed,
+      swing,
+      closed_by_all([], at_end).count_of(swing) - closed_by_all([], at_start).count_of(swing),
+    )
+  }
+}
+
+proof fn period_follows(
+  stored: History,
+  tank: Str,
+  period: Period,
+  start: Count,
+  alone: Count,
+  count: Count,
+  view: CyclesView,
+) {
+  spec (earlier, latest) =
+    (stored.before(tank, period.from), stored.between(tank, period.from, period.through))
+
+  require stored.is_in_step(), period.from <= period.through
+  require start.open == open_after_all([], earlier), start.closed.is_empty()
+  require alone.is_count_of(latest), count.is_join_of(start, alone)
+  require shows_open(view.open, count.open),
+    every swing: Swing { shows_closed(view.closed, swing, count.times(swing)) }
+
+  claim are_cycles_of(view, stored.all_readings(tank), period)
+
+  (first, end) = (day_number(period.from), day_number(period.through) + 1)
+  history.numbers_keep_order(period.through, period.from)
+  usage.stored_before(stored, tank, first)
+  usage.stored_before(stored, tank, end)
+  history.periods_join(stored, tank, first_number, first, end)
+  prove temperatures(stored.readings_in(tank, first_number, end)) == earlier + latest
+  rainflow.one_after_another([], earlier, latest)
+  rainflow.piece_stands_in(start.open, latest, 0)
+  prove every swing: Swing {
+    count.times(swing) == closed_by_all(start.open, latest).count_of(swing)
+  } by {
+    rainflow.piece_stands_in(start.open, latest, swing)
+  }
 }

@@ -138,6 +138,20 @@ proof fn period_is_a_filter(stored: History, tank: Str, first: Int, end: Int) {
   filter_none(stored.readings_in(tank, end, end_number), reading => first <= day_of(reading) < end)
 }
 
+pub proof fn stored_before(stored: History, tank: Str, end: Int) {
+  require stored.is_in_step(), first_number <= end <= end_number
+
+  spec all = stored.all_readings(tank)
+  claim stored.readings_in(tank, first_number, end) == before(all, :day, end)
+
+  period_is_a_filter(stored, tank, first_number, end)
+  filter_same(
+    all,
+    reading => first_number <= day_of(reading) < end,
+    reading => Unit.day.of(reading) < end,
+  )
+}
+
 // `first_day` and `last_day` are where a year begins and ends.
 pub proof fn year_has_its_days(year: Year, date: Date) {
   claim (day_number(date) < day_number(first_day(year))) == (date.year < year)
