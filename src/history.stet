@@ -4,7 +4,7 @@
 import time { Date }
 import server/store
 import ./rainflow { Count }
-import ./readings { DayLog, Reading }
+import ./readings { DayLog, Disagreement, Reading }
 
 part history_proofs
 
@@ -36,10 +36,21 @@ pub fn History.record(edit self, tank: Str, arrived: [Reading]) -> Int {
     }
   }
 
+  // It only reports a disagreement if a reading that arrived has one.
+  claim if fails Disagreement and (old self).is_in_step() {
+    any reading in arrived { (old self).disagrees(tank, arrived, reading) }
+  }
+
   var total = 0
   by_date = arrived.group_by(reading => time.date(reading.at))
   for date, readings in by_date {
     invariant if (old self).is_in_step() { @is_in_step() }
+    invariant every other: Date {
+      if _rest.has(other) {
+        @readings_on(tank, other) == (old self).readings_on(tank, other)
+      }
+    }
+
     invariant every name: Text, reading: Reading {
       @has_reading(name, reading)
         == ((old self).has_reading(name, reading)
@@ -47,6 +58,7 @@ pub fn History.record(edit self, tank: Str, arrived: [Reading]) -> Int {
     }
 
     var log = @logs.get((tank, date)) else DayLog()
+    proof clash_is_real(old self, tank, arrived, date, log.readings, readings)
     added = log.merge(readings)
     if log.readings.size > max_readings_per_day { fail DayIsFull {} }
     if added > 0 { @save(tank, date, log) }

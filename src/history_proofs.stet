@@ -28,6 +28,37 @@ pub spec fn History.is_in_step(self) -> Bool {
   }
 }
 
+// The tank has another temperature for the same time, or one arrived with it.
+pub spec fn History.disagrees(self, tank: Str, arrived: [Reading], reading: Reading) -> Bool {
+  any other in @readings_on(tank, time.date_of(reading.at)) + arrived {
+    other.at == reading.at and other.celsius != reading.celsius
+  }
+}
+
+proof fn clash_is_real(
+  history: History,
+  tank: Str,
+  arrived: [Reading],
+  date: Date,
+  had: [Reading],
+  of_day: [Reading],
+) {
+  require had == history.readings_on(tank, date)
+  require every reading in of_day { arrived.has(reading) and time.date_of(reading.at) == date }
+  claim if any a in had + of_day {
+    any b in had + of_day { a.at == b.at and a.celsius != b.celsius }
+  } {
+    any reading in arrived { history.disagrees(tank, arrived, reading) }
+  }
+
+  readings.neighbors_give_order(had)
+  prove every a in had + of_day {
+    every b in of_day {
+      if a.at == b.at and a.celsius != b.celsius { history.disagrees(tank, arrived, b) }
+    }
+  }
+}
+
 // ## A tank's readings over many days
 // These go through the calendar a day at a time, and read only `logs`. So they share nothing with
 // the code's walks over `days`.
