@@ -8,7 +8,7 @@ import server/access_test { Customer }
 import server/request_search
 import server/scenarios { Reply, TestClient, anonymous, as_user, kill, start, wait }
 import server/verbs { Verbs }
-import ./life { Ppm }
+import ./life { Band, Ppm }
 import ./models { astm_half_cycles, astm_wear, celsius, Level, sample_table }
 import ./rainflow { Celsius, Degrees }
 import ./readings { Reading }
@@ -187,6 +187,16 @@ test "a sensor's key ends when it's replaced or revoked" {
     expect second.post("/readings", batch([])).status() == 200
     expect engineer.delete("/tanks/hot/sensor-key").status() == 204
     expect second.post("/readings", batch([])).status() == 401
+  })
+}
+
+test "a sensor's key outlasts the engineer who issued it" {
+  with_server(() => {
+    (admin, engineer) = (log_in("admin"), set_up_tank())
+    sensor = install_sensor(engineer, "hot")
+    expect admin.delete("/staff/{admin.get("/staff").text_at("staff.1.id")}").status() == 204
+    expect engineer.get("/tanks").status() == 401
+    expect sensor.post("/readings", batch(curve([("2027-03-01T09:00", 290)]))).int_at("added") == 1
   })
 }
 
@@ -393,6 +403,40 @@ test "plans are cleared, warned or refused, and spend nothing" {
     expect page.text_at("plans.0.verdict") == "refused" and page.int_at("plans.size") == 2
     rest = operator.get("/tanks/hot/plans?from={page.text_at("next")}")
     expect rest.text_at("plans.0.verdict") == "cleared"
+  })
+}
+
+test "an engineer's warning share is used, and a new table leaves a verdict as it was" {
+  with_server(() => {
+    engineer = set_up_tank()
+    _ = upload(engineer, [("2027-03-01T09:00", 565)])
+    cooling: (Str, Celsius) = ("2027-03-02T06:00", 290)
+    allowance = "/tanks/hot/years/2027/allowance"
+    expect engineer.put(allowance, `{"life_ppm":100,"warn_at_percent":20}`).status() == 200
+    expect submit(engineer, [cooling]).text_at("verdict") == "cleared"
+    expect engineer.put(allowance, `{"life_ppm":100,"warn_at_percent":19}`).status() == 200
+    warned = submit(engineer, [cooling])
+    expect warned.text_at("verdict") == "warned" and warned.int_at("table_revision") == 1
+
+    _ = engineer.put("/tanks/hot/table", `{"bands":[],"beyond_ppm":201}`)
+    refused = submit(engineer, [cooling])
+    expect refused.text_at("verdict") == "refused" and refused.int_at("table_revision") == 2
+    saved = engineer.get("/tanks/hot/plans/{warned.text_at("id")}")
+    expect saved.text_at("verdict") == "warned" and saved.json_at("cost_ppm") == "20.0000"
+  })
+}
+
+test "nothing is rounded to fit, and one more than a limit is refused" {
+  with_server(() => {
+    engineer = set_up_tank()
+    three_places = `{"readings":[{"at":"2027-02-01T06:00:00Z","celsius":290.001}]}`
+    expect engineer.post("/tanks/hot/readings", three_places).status() == 400
+    expect engineer.put("/tanks/hot/table", `{"bands":[],"beyond_ppm":0.0001}`).status() == 400
+    expect engineer.put("/tanks/hot/years/2027/allowance", `{"life_ppm":1000001}`).status() == 400
+
+    bands = List.filled_by(201, at => Band { up_to: Degrees(at + 1), life_ppm: 1 })
+    too_long = json.object().put("bands", bands).put("beyond_ppm", 1).finish()
+    expect engineer.put("/tanks/hot/table", too_long).status() == 400
   })
 }
 
@@ -837,6 +881,28 @@ test "pieces of one day that arrive together are all kept, and a repeat is added
     )
     expect added.sum() == 3
     expect engineer.get("/tanks/hot/years/2027").json_at("used_ppm") == "25.0000"
+  })
+}
+
+test "a removal that races two tanks' sensors on one day takes only its own reading" {
+  with_server(() => {
+    engineer = set_up_tank()
+    _ = engineer.post("/tanks", `{"name":"hot-2"}`)
+    _ = engineer.put("/tanks/hot-2/table", json.encode(sample_table))
+    sensors = [install_sensor(engineer, "hot"), install_sensor(engineer, "hot-2")]
+    for sensor in sensors {
+      _ = sensor.post("/readings", batch(curve(day_in_pieces[..2])))
+    }
+
+    peak = "/tanks/hot/readings?from=2027-02-01T12:00:00Z&through=2027-02-01T12:00:00Z"
+    changed = simulate(only: [], () => tasks.map_index(3, at => {
+      if at == 2 { return engineer.delete(peak).int_at("readings.size") }
+      report_piece(sensors[at], 2).int_at("added")
+    }))
+
+    expect changed == [1, 1, 1]
+    expect engineer.get("/tanks/hot/years/2027").json_at("used_ppm") == "5.0000"
+    expect engineer.get("/tanks/hot-2/years/2027").json_at("used_ppm") == "25.0000"
   })
 }
 

@@ -119,5 +119,14 @@ fn main() {
   plan = sawtooth("points", new_year, 1m, 10_000)
   check(api, "POST", "/tanks/old/plans", plan, 201, `"verdict":"refused","cost_ppm":270000.0000`)
 
+  check(api, "POST", "/tanks/old/plans", sawtooth("points", new_year, 1m, 10_001), 400, "10,000")
+
+  // The most tanks.
+  for number in 3..=1_000 {
+    check(api, "POST", "/tanks", json.object().put("name", "tank-{number}").finish(), 201, "tank")
+  }
+
+  check(api, "POST", "/tanks", `{"name":"one-more"}`, 409, "too_many_tanks")
+
   if exec.stop(server, :term, 10s) is not :exited(0) { panic("the server didn't stop cleanly") }
 }
