@@ -7,6 +7,7 @@ import time
 import server/access_test { Customer }
 import server/request_search
 import server/scenarios { Reply, TestClient, anonymous, as_user, kill, start, wait }
+import server/two_worlds
 import server/verbs { Verbs }
 import ./life { Band, Ppm }
 import ./models { astm_half_cycles, astm_wear, celsius, Level, sample_table }
@@ -988,4 +989,51 @@ test "each route refuses strangers, and roles that may not use it" {
 test "no sequence of requests breaks a rule or gets a 500" (seed: request_search.Seed) {
   set_time_limit(5m)
   request_search.run(with_server, seed, set_up_team)
+}
+
+test "short of guessing it at login, nobody can tell which password someone chose" {
+  set_time_limit(120s)
+  two_worlds.run(
+    with_server,
+    worlds => {
+      (engineer, operator) = (set_up_tank(), hire(:operator))
+      outsiders = [log_in("admin"), engineer, install_sensor(engineer, "hot"), anonymous()]
+      _ = worlds.secretly_either(
+        owner: operator,
+        outsiders,
+        () => operator.put(
+          "/me/password",
+          `{"old_password":"operator password","new_password":"only I know this"}`,
+        ),
+        () => operator.put(
+          "/me/password",
+          `{"old_password":"operator password","new_password":"a longer one than that"}`,
+        ),
+      )
+
+      // Each world gets one login that works, since later ids show how many changes there have
+      // been.
+      for password in ["only+I+know+this", "a+longer+one+than+that"] {
+        _ = operator.post("/login", "name=operator&password={password}", :form)
+      }
+
+      for outsider in outsiders { _ = submit(outsider, [("2027-03-02T06:00", 290)]) }
+    },
+    except: ["POST /login"],
+  )
+}
+
+test "a stranger or another tank's sensor learns nothing of a tank's key or readings" {
+  set_time_limit(120s)
+  two_worlds.run(with_server, worlds => {
+    engineer = set_up_tank()
+    _ = engineer.post("/tanks", `{"name":"hot-2"}`)
+    other = install_sensor(engineer, "hot-2")
+    _ = worlds.secretly(owner: engineer, outsiders: [other, anonymous()], () => {
+      install_sensor(engineer, "hot").post("/readings", batch(curve([("2027-02-01T06:00", 565)])))
+    })
+
+    _ = other.post("/readings", batch(curve([("2027-02-01T06:00", 290)])))
+    for outsider in [other, anonymous()] { _ = submit(outsider, [("2027-03-02T06:00", 290)]) }
+  })
 }
