@@ -178,6 +178,8 @@ pub fn History.each_day(self, tank: Str, first: Date, last: Date) -> List<(Date,
   spec var next = start
   for row in @days_between(tank, first, last) {
     invariant @are_days_left(_rest.rows_left(), tank, start, next, end)
+
+    // Each day before `next` that has readings is listed.
     invariant if @is_in_step() { @are_days_in(days, tank, start, next) }
 
     (_, date) = row.key()

@@ -50,13 +50,6 @@ proof fn clash_is_real(
   } {
     any reading in arrived { history.disagrees(tank, arrived, reading) }
   }
-
-  readings.neighbors_give_order(had)
-  prove every a in had + of_day {
-    every b in of_day {
-      if a.at == b.at and a.celsius != b.celsius { history.disagrees(tank, arrived, b) }
-    }
-  }
 }
 
 // ## A tank's readings over many days
@@ -79,11 +72,9 @@ pub spec fn day_number(date: Date) -> Int {
 pub const first_number = -719_528
 pub const end_number = 2_932_897
 
-pub proof fn numbers_keep_order(a: Date, b: Date) {
+proof fn numbers_keep_order(a: Date, b: Date) {
   about day_number(a), day_number(b)
   claim (a < b) == (day_number(a) < day_number(b))
-
-  time.epoch_day_is_monotonic(a, b)
 }
 
 // The readings of the days that are numbered from `first` up to, but not including, `end`.
@@ -131,14 +122,7 @@ pub proof fn silence_adds_nothing(history: History, tank: Str, first: Int, middl
   claim if first == middle { history.readings_in(tank, first, end).is_empty() }
   decreases max(end - middle, 0)
 
-  if middle < end {
-    time.date_round_trip_from_day(end - 1)
-    prove if first_number < end <= end_number {
-      day_number(time.date_of_epoch_day(end - 1)) == end - 1
-    }
-
-    silence_adds_nothing(history, tank, first, middle, end - 1)
-  }
+  if middle < end { silence_adds_nothing(history, tank, first, middle, end - 1) }
 }
 
 // A walk has dealt with the days up to `next`, and `date` is the first after them that has
@@ -225,8 +209,6 @@ proof fn no_day_is_left(history: History, tank: Str, first: Int, next: Int, end:
   claim if history.is_in_step() {
     history.readings_in(tank, first, end) == history.readings_in(tank, first, next)
   }
-
-  if history.is_in_step() { silence_adds_nothing(history, tank, first, next, end) }
 }
 
 proof fn day_is_joined(
@@ -277,8 +259,6 @@ proof fn silence_lists_nothing(
   claim if history.is_in_step() and history.are_days_in(days, tank, first, next) {
     history.are_days_in(days, tank, first, end)
   }
-
-  prove if history.is_in_step() { history.is_silent(tank, next, end) }
 }
 
 proof fn day_is_listed(
@@ -295,16 +275,11 @@ proof fn day_is_listed(
   claim if history.is_in_step() and history.are_days_in(earlier, tank, first, day_number(date)) {
     history.are_days_in(days, tank, first, day_number(date) + 1)
   }
-
-  prove identical(days[..days.size - 1], earlier)
 }
 
-// An earlier date means an earlier time.
-pub proof fn dates_keep_order(a: Moment, b: Moment) {
+// A later time is never on an earlier date.
+proof fn dates_keep_order(a: Moment, b: Moment) {
   claim if a <= b { day_number(time.date_of(a)) <= day_number(time.date_of(b)) }
-
-  time.date_round_trip_from_day((a.ms() + 62_167_219_200_000) / 86_400_000 - 719_528)
-  time.date_round_trip_from_day((b.ms() + 62_167_219_200_000) / 86_400_000 - 719_528)
 }
 
 proof fn last_day_is_latest(history: History, tank: Str, date: Date) {
@@ -319,13 +294,7 @@ proof fn last_day_is_latest(history: History, tank: Str, date: Date) {
   }
 
   if not history.is_in_step() { return }
-  day = history.days.row((tank, date)) else return
   readings.neighbors_give_order(history.readings_on(tank, date))
-  prove every reading: Reading {
-    if history.has_reading(tank, reading) { reading.at <= day.last_reading_at }
-  } by {
-    dates_keep_order(day.last_reading_at, reading.at)
-  }
 }
 
 // ## A stored history is just a set of readings

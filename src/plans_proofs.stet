@@ -57,8 +57,6 @@ proof fn plan_comes_last(stored: History, tank: Str, points: Curve) {
   claim are_in_order(stored.all_readings(tank) + points)
 
   history.period_has_its_readings(stored, tank, first_number, end_number)
-  readings.neighbors_give_order(points)
-  readings.orders_join(stored.all_readings(tank), points)
 }
 
 // No real reading is in a later year than the plan's first point, and no point is in an earlier
@@ -68,16 +66,6 @@ proof fn first_year_divides(real: [Reading], points: Curve) {
   claim are_in_order(points)
   claim every reading in real { Unit.year.of(reading) <= Unit.year.of(points[0]) }
   claim every point in points { Unit.year.of(points[0]) <= Unit.year.of(point) }
-
-  readings.neighbors_give_order(points)
-  prove every at, reading in real { Unit.year.of(reading) <= Unit.year.of(points[0]) } by {
-    prove (real + points)[at].at < (real + points)[real.size].at
-    usage.units_keep_order(:year, reading, points[0])
-  }
-
-  prove every point in points { Unit.year.of(points[0]) <= Unit.year.of(point) } by {
-    usage.units_keep_order(:year, points[0], point)
-  }
 }
 
 // The years before the plan's first, and that year so far, are all that the tank has been through.
@@ -195,11 +183,7 @@ proof fn other_year_if_followed(life_table: LifeTable, real: [Reading], points: 
 
   first_year_divides(real, points)
   usage.gap_adds_nothing(points, :year, year, year + 1)
-  if Unit.year.of(points[0]) <= year {
-    year_if_followed(life_table, real, points, year)
-  } else {
-    filter_none(points, reading => Unit.year.of(reading) < year + 1)
-  }
+  if Unit.year.of(points[0]) <= year { year_if_followed(life_table, real, points, year) }
 }
 
 // Say that a tank follows a plan to the letter, so that `later` has its points as readings.

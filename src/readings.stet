@@ -57,8 +57,6 @@ pub fn DayLog.merge(edit self, arrived: [Reading]) -> Int {
     }
   }
 
-  proof neighbors_give_order(@readings)
-  proof neighbors_give_order(merged)
   proof nothing_is_dropped(@readings, merged)
   added = merged.size - @readings.size
   @readings = merged

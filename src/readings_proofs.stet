@@ -37,9 +37,6 @@ pub proof fn order_is_unique(a: [Reading], b: [Reading]) {
     are_in_order(b),
     every reading: Reading { a.has(reading) == b.has(reading) }
   claim a == b
-
-  nothing_is_dropped(a, b)
-  nothing_is_dropped(b, a)
 }
 
 pub proof fn orders_join(earlier: [Reading], later: [Reading]) {

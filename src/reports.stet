@@ -203,7 +203,6 @@ fn costliest(
   }
 
   costs.sort_by(day => (-day.used_ppm.units, day.date))
-  prove if usage.dates_rise(days) { are_ranked(costs) }
   costs.truncate(top)
   costs
 }

@@ -137,7 +137,6 @@ proof fn period_follows(
   claim are_cycles_of(view, stored.all_readings(tank), period)
 
   (first, end) = (day_number(period.from), day_number(period.through) + 1)
-  history.numbers_keep_order(period.through, period.from)
   usage.stored_before(stored, tank, first)
   usage.stored_before(stored, tank, end)
   history.periods_join(stored, tank, first_number, first, end)

@@ -3,12 +3,6 @@ part of usage
 
 import ./history { day_of, end_number, first_number }
 
-pub proof fn units_keep_order(unit: Unit, a: Reading, b: Reading) {
-  claim if a.at <= b.at { unit.of(a) <= unit.of(b) }
-
-  history.dates_keep_order(a.at, b.at)
-}
-
 pub proof fn one_more_unit(readings: [Reading], unit: Unit, number: Int) {
   require are_in_order(readings)
   claim before(readings, unit, number + 1)
@@ -17,19 +11,12 @@ pub proof fn one_more_unit(readings: [Reading], unit: Unit, number: Int) {
   last = readings.last() else return
   earlier = readings[..readings.size - 1]
   one_more_unit(earlier, unit, number)
-  prove readings == earlier + [last]
-  prove every reading in earlier { unit.of(reading) <= unit.of(last) } by {
-    units_keep_order(unit, reading, last)
-  }
-
-  if unit.of(last) < number { filter_none(earlier, reading => unit.of(reading) == number) }
+  prove every reading in earlier { unit.of(reading) <= unit.of(last) }
 }
 
 pub proof fn gap_adds_nothing(readings: [Reading], unit: Unit, first: Int, end: Int) {
   require first <= end, every reading in readings { not (first <= unit.of(reading) < end) }
   claim before(readings, unit, first) == before(readings, unit, end)
-
-  filter_same(readings, reading => unit.of(reading) < first, reading => unit.of(reading) < end)
 }
 
 // `stretches` has the count of each day or year that's in `numbers`. Those rise, and leave out none
@@ -89,8 +76,6 @@ pub proof fn stretches_add_up(
   }
 
   last = numbers.size - 1
-  prove are_stretches(stretches[..last], numbers[..last], readings, unit, first, number)
-  prove ledger.are_costs(life_table, start.open, stretches[..last], charges[..last])
   stretches_add_up(
     life_table,
     past,
@@ -145,11 +130,6 @@ pub proof fn stored_before(stored: History, tank: Str, end: Int) {
   claim stored.readings_in(tank, first_number, end) == before(all, :day, end)
 
   period_is_a_filter(stored, tank, first_number, end)
-  filter_same(
-    all,
-    reading => first_number <= day_of(reading) < end,
-    reading => Unit.day.of(reading) < end,
-  )
 }
 
 // `first_day` and `last_day` are where a year begins and ends.
