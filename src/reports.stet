@@ -138,6 +138,9 @@ fn view_year(state: State, tank: Str, year: Year, top: DayCount) -> YearView {
       )
   }
 
+  // Life that was used is never given back.
+  claim if succeeds { result.used_ppm >= 0 }
+
   // It's only refused for a tank that isn't there, or that has no table.
   claim if state.is_valid() {
     succeeds == (state.tanks.row(tank) is not none and state.tables.row((tank, 1)) is not none)
