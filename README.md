@@ -75,30 +75,74 @@ A swing costs the `life_ppm` of the first band whose `up_to` covers it, or else 
 
 ## What's proved
 
-These hold for every history and every table, of the functions that count, charge and judge:
+Of counting and charging, for every history and every table:
 
 - Counting a history in pieces and joining them gives exactly the cycles and open swings that
   counting it whole does.
 - Each stretch of time is charged what it adds to the cost of the whole history, and the charges add
   up to that cost. So no swing is charged twice or left out, wherever a day or a year ends.
-- No day and no plan costs less than nothing.
-- A plan costs what the history and the plan cost together, less what the history had cost.
-- Given what each year has used, a plan is refused exactly when it would spend beyond a year's
-  allowance, and cleared exactly when every year stays within its warning share.
-- Merging readings into a day loses none, invents none and keeps them in order of time. It fails only
-  if two disagree about one time, and then leaves the day as it was.
+- No day, year or plan costs less than nothing.
+
+Of what's stored:
+
+- After any route, each stored day's count is the count of that day's stored readings.
+- A batch that's accepted adds just its own readings, to just one tank. It's refused for a
+  disagreement only if one of its readings has one. A removal takes just that tank's readings in its
+  span, and returns them.
+- The cycles of any period depend only on which readings the tank has, and not on how they were cut
+  into batches, in what order they came, or how often.
+- No route saves a plan along with a change to a history.
+
+Of the reports:
+
+- The cycles that are shown for a period are those that close in it when all of that tank's readings
+  are counted in one go, and the open swings are those at its end.
+- A year's life used and left come from all of that tank's readings up to its end, its latest table
+  and its allowance for that year.
+- Each of the costliest days is shown with what it used, in order. A day that used anything is left
+  out only if the list is full of days that cost more, or the same and are earlier.
+
+Of every plan that any route saves:
+
+- It comes after all of its tank's real readings, and is priced together with all of them, by that
+  tank's latest table.
+- It's refused exactly when it would spend beyond that tank's allowance for one of its years, and
+  cleared exactly when each of those years stays within its warning share.
+- If the tank follows it to the letter, and nothing else changes, the tank is charged just what the
+  plan said, in all and in each of its years. Unless it was refused, no year is taken past its
+  allowance, or further past it.
+
+A plan does get a verdict if it begins today or later and after the last reading, and its tank has a
+table and an allowance for each of its years.
+
+### Where the proofs stop
+
+- They begin at the functions that the routes call. Reading a request, passing on its tank, dates
+  and readings, and writing the reply are only tested.
+- They take Stet's word for its store and its calendar. They cover calls that finish, so they don't
+  rule out a 500 from an overflow or a limit on time or memory.
+- They start from an empty store, and follow each change. Nothing recounts stored days at startup,
+  so they say nothing of data that another program wrote.
+- They can't tell where a date cuts a range of the store's rows. That's checked each time a period
+  is read, and the request gets 500 if it's wrong.
 
 ## What's checked on every change
 
 The store refuses a change to a tank, table or allowance that isn't an engineer's, and one to a
-history's counts that's neither an engineer's nor that tank's sensor's. It also refuses to edit a
-saved table or plan, or to save a plan along with a change to a history's counts.
+history's readings or counts that's neither an engineer's nor that tank's sensor's. It also refuses
+a plan from a role below operator, to edit a saved table or plan, and to save a plan along with a
+change to a history. Tests try each rule, and the sensors' through a deliberately careless route.
 
 ## What's only tested
 
 - That the counting is the standard's. It's compared with a separate version of ASTM E1049's method.
-- Sorting readings and plans into days and years, fetching the right days, table and allowance for a
-  report or a verdict, and ranking the days. The running service is compared with that same version,
-  while readings around New Year arrive late, repeat and are removed.
-- That an acknowledged reading survives crashes and disk faults, and that racing requests lose none.
-- Sign-in, which role may call which route, and the largest batch, day, table and plan.
+- The running service as a whole, against that same version: while readings around New Year arrive
+  late, repeat and are removed, and with three tanks whose histories span 27 years.
+- That a time with an offset goes to its day and year in UTC.
+- A batch's `added` and `ignored`, the limits on a reading's time, a report's percentages, the
+  order of its cycles, a plan's `largest_cycle_closed` and the verdict shown for each of its years.
+- That an acknowledged reading survives crashes and disk faults, that a refused batch saves nothing,
+  and that racing requests lose no reading.
+- Sign-in, which role may call which route, and that no reply gives away a password, or one tank's
+  key or readings to a stranger or to another tank's sensor.
+- The limits on a batch, a day, a table, a plan and the number of tanks.
