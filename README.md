@@ -102,7 +102,7 @@ Of the reports:
 - Each of the costliest days is shown with what it used, in order. A day that used anything is left
   out only if the list is full of days that cost more, or the same and are earlier.
 
-Of every plan that any route saves:
+Of every plan that any route adds:
 
 - It comes after all of its tank's real readings, and is priced together with all of them, by that
   tank's latest table.
