@@ -481,6 +481,16 @@ test "a plan over New Year is set against each year's own allowance" {
   })
 }
 
+test "a plan for the year's last day is set against that year, though it ends at midnight" {
+  with_server(() => {
+    engineer = set_up_tank()
+    allow(engineer, 2027, 19)
+    allow(engineer, 2028, 100)
+    plan = submit(engineer, [("2027-12-31T00:00", 565), ("2028-01-01T00:00", 290)])
+    expect plan.text_at("verdict") == "refused" and plan.json_at("years.0.cost_ppm") == "20.0000"
+  })
+}
+
 fn submit_as_written(client: TestClient, points: [(Str, Celsius)]) -> Reply {
   client.post("/tanks/hot/plans", as_written("points", points))
 }
