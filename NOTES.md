@@ -26,7 +26,8 @@ SPEC.md is silent on these. Each line gives the answer that the program takes to
 3. Life that was used is never given back: no day, and no plan, costs less than nothing.
 4. A plan is judged together with the real history before it, and costs just what the tank is
    charged if it's followed.
-5. A plan that would take a year over its allowance is refused.
+5. A plan that would take a year over its allowance is refused, whether the sensor reports all
+   through its move over New Year or is silent during it.
 6. A plan spends nothing. Only real readings do.
 7. Only a tank's own sensor or an engineer can change its history, and only an engineer its table
    or its allowance.
@@ -44,8 +45,11 @@ SPEC.md is silent on these. Each line gives the answer that the program takes to
 - An allowance is 1 to 1,000,000 ppm, for one tank and one year. What's left isn't carried over.
 - A plan's points are in order of time. It begins today or later, and after the last reading, and
   the move from that reading to its first point is part of its cost.
-- A plan gets 409, and no verdict, until its tank has a table and each of its years has an
-  allowance. Over New Year it's judged for each year, and gets the worse verdict.
+- A plan gets 409, and no verdict, until its tank has a table and each year from its first to its
+  last has an allowance. Over New Year it's judged for each year, and gets the worse verdict.
+- A plan runs in a straight line from point to point. If it runs over New Year, it's judged and
+  saved with one more point on that line, at the old year's last moment. But if it gets a worse
+  verdict without that point, it's saved as it was sent, with that verdict.
 - The costliest days leave out those that cost nothing, and of two that tie the earlier comes first.
 - A sensor's key keeps working if the engineer who issued it is disabled.
 - An admin can't disable their own account. Someone who forgets their password, or changes role,

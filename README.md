@@ -108,12 +108,17 @@ Of every plan that any route adds:
   tank's latest table.
 - It's refused exactly when it would spend beyond that tank's allowance for one of its years, and
   cleared exactly when each of those years stays within its warning share.
-- If the tank follows it to the letter, and nothing else changes, the tank is charged just what the
-  plan said, in all and in each of its years. Unless it was refused, no year is taken past its
-  allowance, or further past it.
+- If its saved points become the tank's next readings, with none between them, and nothing else
+  changes, the tank is charged just what the plan said, in all and in each of its years. Unless it
+  was refused, no year is taken past its allowance, or further past it.
 
-A plan does get a verdict if it begins today or later and after the last reading, and its tank has a
-table and an allowance for each of its years.
+Of a plan that's submitted:
+
+- Unless it's refused, it fits each year's allowance both as it was sent and with the points that
+  are added at the ends of its years. That those are at the right time and temperature is only
+  tested.
+- It does get a verdict if it begins today or later and after the last reading, and its tank has a
+  table and an allowance for each year from its first to its last.
 
 ### Where the proofs stop
 
@@ -138,6 +143,8 @@ change to a history. Tests try each rule, and the sensors' through a deliberatel
 - That the counting is the standard's. It's compared with a separate version of ASTM E1049's method.
 - The running service as a whole, against that same version: while readings around New Year arrive
   late, repeat and are removed, and with three tanks whose histories span 27 years.
+- That a plan over one New Year is refused just if following it could overspend a year, when the
+  sensor also reports between its points.
 - That a time with an offset goes to its day and year in UTC.
 - A batch's `added` and `ignored`, the limits on a reading's time, a report's percentages, the
   order of its cycles, a plan's `largest_cycle_closed` and the verdict shown for each of its years.

@@ -488,6 +488,20 @@ test "a plan for the year's last day is set against that year, though it ends at
     allow(engineer, 2028, 100)
     plan = submit(engineer, [("2027-12-31T00:00", 565), ("2028-01-01T00:00", 290)])
     expect plan.text_at("verdict") == "refused" and plan.json_at("years.0.cost_ppm") == "20.0000"
+
+    // It's saved with the point that the verdict rests on.
+    expect engineer.get("/tanks/hot/plans/{plan.text_at("id")}").json_at("points.1")
+      == `{"at":"2027-12-31T23:59:59.999999Z","celsius":290.00}`
+  })
+}
+
+test "a plan can't skip a year that has no allowance" {
+  with_server(() => {
+    engineer = set_up_tank()
+    allow(engineer, 2027, 100)
+    allow(engineer, 2029, 100)
+    plan = submit(engineer, [("2027-12-31T00:00", 565), ("2029-01-01T00:00", 290)])
+    expect plan.text_at("error") == "no_allowance" and plan.contains("2028")
   })
 }
 
@@ -785,6 +799,37 @@ fn ModelTank.check_cycles(self, staff: TestClient) {
   expect halves.sorted() == astm_half_cycles(@before("2028"))
 }
 
+const verdicts = ["cleared", "warned", "refused"]
+
+// `rank` is its verdict's place in `verdicts`.
+data ModelYear { year: Int, used: Ppm, cost: Ppm, rank: Int }
+
+// The years of a plan that goes through these levels in 2027, and then those in 2028.
+fn ModelTank.judge(self, in_2027: [Level], in_2028: [Level]) -> List<ModelYear> {
+  var history = @before("2028"), years = List<ModelYear>()
+  for (year, part) in [(2027, in_2027), (2028, in_2028)] {
+    if part.is_empty() { continue }
+    (used, was) = (@used("{year}", "{year + 1}"), @wear(history))
+    history += part.map(celsius)
+    (cost, allowed) = (@wear(history) - was, @allowance(year))
+    rank = if used + cost > allowed and cost > 0 {
+      2
+    } else if (used + cost) * 5 > allowed * 4 {
+      1
+    } else {
+      0
+    }
+
+    years.push(ModelYear { year, used, cost, rank })
+  }
+
+  years
+}
+
+fn worst_rank(years: [ModelYear]) -> Int {
+  years.map(year => year.rank).max() else panic("a plan has a point")
+}
+
 // The plan's first `this_year` points are in 2027, and the rest in 2028.
 fn ModelTank.check_plan(self, operator: TestClient, planned: [Level], this_year: Int) {
   new_year = time.Date { year: 2028, month: 1, day: 1 }.start_of_day()
@@ -793,32 +838,22 @@ fn ModelTank.check_plan(self, operator: TestClient, planned: [Level], this_year:
     celsius: celsius(planned[at]),
   })
 
-  plan = operator.post("/tanks/{@name}/plans", json.object().put("points", points).finish())
-  var history = @before("2028"), verdicts = List<Text>()
-  for (year, part) in [(2027, planned[..this_year]), (2028, planned[this_year..])] {
-    if part.is_empty() { continue }
-    (used, was) = (@used("{year}", "{year + 1}"), @wear(history))
-    history += part.map(celsius)
-    (cost, allowed) = (@wear(history) - was, @allowance(year))
-
-    path = "years.{verdicts.size}"
-    expect plan.int_at("{path}.year") == year and ppm_at(plan, "{path}.cost_ppm") == cost
-    expect ppm_at(plan, "{path}.used_ppm") == used
-    expect ppm_at(plan, "{path}.allowance.life_ppm") == allowed
-    verdicts.push(
-      if used + cost > allowed and cost > 0 {
-        "refused"
-      } else if (used + cost) * 5 > allowed * 4 {
-        "warned"
-      } else {
-        "cleared"
-      }
-    )
+  // The move that ends at midnight is 2027's, unless the verdict is worse if it's 2028's.
+  var years = @judge(planned[..this_year], planned[this_year..])
+  if 0 < this_year < planned.size {
+    early = @judge(planned[..this_year + 1], planned[this_year..])
+    if worst_rank(early) >= worst_rank(years) { years = early }
   }
 
-  expect plan.int_at("years.size") == verdicts.size
-  expect plan.text_at("verdict")
-    == ["refused", "warned", "cleared"].first_where(v => verdicts.has(v))
+  plan = operator.post("/tanks/{@name}/plans", json.object().put("points", points).finish())
+  expect plan.text_at("verdict") == verdicts[worst_rank(years)]
+  expect plan.int_at("years.size") == years.size
+  for at, ModelYear { year, used, cost, .. } in years {
+    path = "years.{at}"
+    expect plan.int_at("{path}.year") == year and ppm_at(plan, "{path}.cost_ppm") == cost
+    expect ppm_at(plan, "{path}.used_ppm") == used
+    expect ppm_at(plan, "{path}.allowance.life_ppm") == @allowance(year)
+  }
 }
 
 test "each tank is charged for its own 27 years, by its own table and allowances" (

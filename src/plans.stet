@@ -6,6 +6,7 @@ import time { Year }
 import server/http { Created, Reply, Request, Response }
 import server/verbs { Verbs }
 import ./access { AnyStaff, Operator }
+import ./curves { Curve, with_year_ends, year_of }
 import ./ledger { first_day, last_day }
 import ./life { LifeTable }
 import ./rainflow { Count }
@@ -23,14 +24,8 @@ pub fn add_routes(edit router: http.Router<Text>) {
   })
 }
 
-type Curve = List<Reading>
-  where is_curve(it), "must be 1 to 10,000 points, each later than the last"
-
-fn is_curve(points: [Reading]) -> Bool {
-  1 <= points.size <= 10_000 and every at in 1..points.size { points[at - 1].at < points[at].at }
-}
-
-data NewPlan is Json { points: Curve }
+type SentCurve = Curve where it.size <= 10_000, "can't be more than 10,000"
+data NewPlan is Json { points: SentCurve }
 
 data PlanView is Json {
   id: Text,
@@ -64,7 +59,35 @@ fn submit(by: Operator, request: Request, tank: Str, new: NewPlan) -> Response {
   })
 }
 
+// Which year pays for a move over New Year depends on when the sensor reports. The old year pays
+// most if it reports at that year's last moment, and the new year if it's silent all through the
+// move. So the plan is judged both ways, and gets the worse verdict.
 fn make_plan(state: State, tank: Str, points: Curve, by: Str, now: Moment) -> Plan {
+  claim if state.is_valid() and succeeds { state.is_fair(tank, result) }
+  claim if succeeds {
+    (result.points == points or result.points == with_year_ends(points))
+      and time.date_of(now) <= time.date_of(points[0].at)
+  }
+
+  // Whichever way is saved, a plan that's let through fits both.
+  claim if state.is_valid() and succeeds and result.judgement.verdict is not :refused {
+    state.has_room_for(tank, result.table_revision, points)
+      and state.has_room_for(tank, result.table_revision, with_year_ends(points))
+  }
+
+  claim if state.is_valid() and can_be_judged(state, tank, points, now) { succeeds }
+
+  as_sent = judge_curve(state, tank, points, by, now)
+  proof if state.is_valid() { let_through_has_room(state, tank, as_sent) }
+  marked = with_year_ends(points)
+  if marked == points { return as_sent }
+  as_marked = judge_curve(state, tank, marked, by, now)
+  proof if state.is_valid() { let_through_has_room(state, tank, as_marked) }
+  if as_sent.judgement.is_worse_than(as_marked.judgement) { as_sent } else { as_marked }
+}
+
+// Judges `points` as if they were the sensor's next readings.
+fn judge_curve(state: State, tank: Str, points: Curve, by: Str, now: Moment) -> Plan {
   claim if state.is_valid() and succeeds { state.is_fair(tank, result) }
   claim if succeeds {
     result.points == points and time.date_of(now) <= time.date_of(points[0].at)
@@ -73,6 +96,7 @@ fn make_plan(state: State, tank: Str, points: Curve, by: Str, now: Moment) -> Pl
   claim if state.is_valid() and can_be_judged(state, tank, points, now) { succeeds }
 
   state.check_tank(tank)
+  proof ends_bound_the_years(points)
   last_reading_at = state.history.last_reading_at(tank)
   check_start(points[0].at, last_reading_at, now)
   proof if state.is_valid() { plan_comes_last(state.history, tank, points) }
@@ -99,8 +123,6 @@ fn check_start(start: Moment, last_reading_at: Moment?, now: Moment) {
     )
   }
 }
-
-fn year_of(point: Reading) -> Year { time.date(point.at).year }
 
 // The years that `points` touch, in order, each counted alone.
 fn count_each_year(points: [Reading]) -> List<(Year, Count)> {

@@ -1,6 +1,7 @@
 // The proof that a plan is judged with all of its tank's real history before it.
 part of plans
 
+import ./curves
 import ./history { day_number, end_number, first_number, History }
 import ./life { Ppm }
 import ./readings { temperatures }
@@ -15,11 +16,23 @@ spec fn has_allowances(state: State, tank: Str, points: [Reading]) -> Bool {
 spec fn can_be_judged(state: State, tank: Str, points: Curve, now: Moment) -> Bool {
   state.tanks.row(tank) is not none
     and state.tables.row((tank, 1)) is not none
-    and has_allowances(state, tank, points)
+    and (every year: Year {
+      if Unit.year.of(points[0]) <= year <= Unit.year.of(points[points.size - 1]) {
+        state.allowances.row((tank, year)) is not none
+      }
+    })
     and time.date_of(now) <= time.date_of(points[0].at)
     and every reading: Reading {
       if state.history.has_reading(tank, reading) { reading.at < points[0].at }
     }
+}
+
+proof fn ends_bound_the_years(points: Curve) {
+  claim every point in points {
+    Unit.year.of(points[0]) <= Unit.year.of(point) <= Unit.year.of(points[points.size - 1])
+  }
+
+  readings.neighbors_give_order(points)
 }
 
 // `years` has the year of each point, once and in order, and no others.
@@ -186,6 +199,23 @@ proof fn other_year_if_followed(life_table: LifeTable, real: [Reading], points: 
   if Unit.year.of(points[0]) <= year { year_if_followed(life_table, real, points, year) }
 }
 
+proof fn let_through_has_room(state: State, tank: Str, plan: Plan) {
+  require curves.is_curve(plan.points), state.is_fair(tank, plan)
+  claim if plan.judgement.verdict is not :refused {
+    state.has_room_for(tank, plan.table_revision, plan.points)
+  }
+
+  life_table = state.tables.row((tank, plan.table_revision))?.life_table else return
+  real = state.history.all_readings(tank)
+  prove every year: Year {
+    if every point in plan.points { Unit.year.of(point) != year } {
+      used_in(life_table, real + plan.points, :year, year) == used_in(life_table, real, :year, year)
+    }
+  } by {
+    other_year_if_followed(life_table, real, plan.points, year)
+  }
+}
+
 // Say that a tank follows a plan to the letter, so that `later` has its points as readings.
 pub proof fn following_a_plan(
   state: State,
@@ -194,7 +224,7 @@ pub proof fn following_a_plan(
   life_table: LifeTable,
   later: History,
 ) {
-  require state.is_valid(), later.is_in_step(), is_curve(plan.points)
+  require state.is_valid(), later.is_in_step(), curves.is_curve(plan.points)
   require state.is_fair(tank, plan), state.is_in_force(tank, plan.table_revision, life_table)
   require every reading: Reading {
     later.has_reading(tank, reading)
@@ -224,11 +254,5 @@ pub proof fn following_a_plan(
   history.period_has_its_readings(state.history, tank, first_number, end_number)
   history.period_has_its_readings(later, tank, first_number, end_number)
   readings.order_is_unique(now, was + plan.points)
-  prove every year: Year {
-    if every point in plan.points { Unit.year.of(point) != year } {
-      used_in(life_table, now, :year, year) == used_in(life_table, was, :year, year)
-    }
-  } by {
-    other_year_if_followed(life_table, was, plan.points, year)
-  }
+  let_through_has_room(state, tank, plan)
 }

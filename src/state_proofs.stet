@@ -1,6 +1,7 @@
 // What it means for the stored data to be valid, and for a plan's verdict to be fair.
 part of state
 
+import time { Year }
 import ./readings { are_in_order }
 import ./usage { used_in, wear }
 
@@ -53,4 +54,16 @@ pub spec fn State.is_judgement_of(
           == used_in(life_table, followed, :year, judged.year)
     })
     and judgement.follows_allowances()
+}
+
+// If `points` were the tank's next readings, then by that revision of its table they would take no
+// year past its allowance, or further past it, and spend nothing in a year that has none.
+pub spec fn State.has_room_for(self, tank: Str, revision: Int, points: [Reading]) -> Bool {
+  life_table = @tables.row((tank, revision))?.life_table else return false
+  real = @history.all_readings(tank)
+  every year: Year {
+    used = used_in(life_table, real + points, :year, year)
+    used == used_in(life_table, real, :year, year)
+      or (@allowances.row((tank, year)) is some(saved) and used <= saved.allowance.life_ppm.units)
+  }
 }

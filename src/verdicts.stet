@@ -5,7 +5,7 @@ import ./ledger { Allowance }
 import ./life { LifeTable, Ppm }
 import ./rainflow { Celsius, Count, Swing }
 
-pub type Verdict = cleared | warned | refused
+pub type Verdict = cleared | warned | refused  // from best to worst
 pub Verdict is Json
 
 // What a plan does in one calendar year, and the life that real readings have used in that year.
@@ -38,6 +38,10 @@ pub spec fn Judgement.follows_allowances(self) -> Bool {
       100 * (year.used_ppm.units + year.cost_ppm.units)
         <= year.allowance.warn_at_percent * year.allowance.life_ppm.units
     }
+}
+
+pub fn Judgement.is_worse_than(self, other: Judgement) -> Bool {
+  Int(@verdict) > Int(other.verdict)
 }
 
 fn verdict_for(allowance: Allowance, used: Ppm, cost: Ppm) -> Verdict {

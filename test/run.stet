@@ -119,6 +119,11 @@ fn main() {
   plan = sawtooth("points", new_year, 1m, 10_000)
   check(api, "POST", "/tanks/old/plans", plan, 201, `"verdict":"refused","cost_ppm":270000.0000`)
 
+  // It still fits when it gains a point at the end of the year.
+  check(api, "PUT", "/tanks/old/years/{next_year + 1}/allowance", `{"life_ppm":270000}`, 200, "")
+  two_years = sawtooth("points", new_year, 1h, 10_000)
+  check(api, "POST", "/tanks/old/plans", two_years, 201, `"cost_ppm":270000.0000`)
+
   check(api, "POST", "/tanks/old/plans", sawtooth("points", new_year, 1m, 10_001), 400, "10,000")
 
   // The most tanks.
