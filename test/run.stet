@@ -6,8 +6,10 @@ import settings
 import time
 import web
 
+type Degrees = Decimal(2)
+
 data Session is Json { token: Text }
-data Point is Json { at: Moment, celsius: Int }
+data Point is Json { at: Moment, celsius: Degrees }
 data Band is Json { up_to: Int, life_ppm: Int }
 
 // Starts the server, and waits until it says that it's ready.
@@ -49,6 +51,16 @@ fn sawtooth(field: Str, first: Moment, step: Duration, size: Size) -> Text {
   })
 
   json.object().put(field, points).finish()
+}
+
+// Each swing is a hundredth of a degree smaller than the last, so none of them ever closes.
+fn dying_swing(first: Moment, size: Size) -> Text {
+  readings = List.filled_by(size, at => Point {
+    at: first + 500ms * at,
+    celsius: Degrees.units(if at % 2 == 0 { at / 2 } else { 100_000 - at / 2 }),
+  })
+
+  json.object().put("readings", readings).finish()
 }
 
 fn add_tank(api: web.Client, name: Str) {
@@ -126,8 +138,25 @@ fn main() {
 
   check(api, "POST", "/tanks/old/plans", sawtooth("points", new_year, 1m, 10_001), 400, "10,000")
 
+  // A full batch of swings that stay open, and then a year with a reading on each day.
+  add_tank(api, "ringing")
+  check(api, "POST", "/tanks/ringing/readings", dying_swing(earliest, 100_000), 200, "100000")
+  steady = List.filled_by(365, day => Point { at: earliest + 24h * (366 + day), celsius: 500 })
+  check(
+    api,
+    "POST",
+    "/tanks/ringing/readings",
+    json.object().put("readings", steady).finish(),
+    200,
+    "365",
+  )
+  asked_at = Clock.monotonic()
+  check(api, "GET", "/tanks/ringing/years/2001", "", 200, `"used_ppm":0.0000`)
+  took = Clock.monotonic() - asked_at
+  if took > 3s { panic("a year's report took {took}") }
+
   // The most tanks.
-  for number in 3..=1_000 {
+  for number in 4..=1_000 {
     check(api, "POST", "/tanks", json.object().put("name", "tank-{number}").finish(), 201, "tank")
   }
 
