@@ -33,11 +33,17 @@ pub fn charge(life_table: LifeTable, before: Count, stretch: Count) -> Ppm {
 
   // The cycles that had already closed would be on both sides of the subtraction.
   var count = before.only_open()
-  already_charged = life_table.wear(count)
   count.append(stretch)
   proof life.join_adds_up(life_table, before.only_open(), stretch, count)
   proof life.wear_never_falls(life_table, before.open, stretch.open)
-  life_table.wear(count) - already_charged
+
+  // So would the open swings that it left alone, and there can be 200,000 of those.
+  kept = max(before.open.common_prefix(count.open).size - 1, 0)
+  proof life.open_price_splits(life_table, before.open, kept)
+  proof life.open_price_splits(life_table, count.open, kept)
+  life_table.closed_wear(count)
+    + life_table.open_wear(count.open[kept..])
+    - life_table.open_wear(before.open[kept..])
 }
 
 // What each of some stretches costs, if they follow `before` one after another.

@@ -1,6 +1,6 @@
 // The engineer's table, which converts a swing to the fatigue life that it uses.
 import json { Json }
-import ./rainflow { Celsius, Count, Swing }
+import ./rainflow { Celsius, Count, open_swings, Swing }
 
 part life_proofs
 
@@ -47,8 +47,21 @@ pub fn LifeTable.wear(self, count: Count) -> Ppm {
     count_has_the_wear(self, count, history)
   }
 
+  @closed_wear(count) + @open_wear(count.open)
+}
+
+pub fn LifeTable.closed_wear(self, count: Count) -> Ppm {
+  claim result.units == @closed_price(count.closed.entry_list())
+
   var total: Ppm = 0
   for swing, cycles in count.closed { total += @half_cycle(swing) * (2 * cycles) }
-  for swing in count.open_swings() { total += @half_cycle(swing) }
+  total
+}
+
+pub fn LifeTable.open_wear(self, open: [Celsius]) -> Ppm {
+  claim result.units == @open_price(open)
+
+  var total: Ppm = 0
+  for swing in open_swings(open) { total += @half_cycle(swing) }
   total
 }

@@ -128,6 +128,19 @@ proof fn last_swing_price(life_table: LifeTable, open: [Celsius]) {
       + life_table.half(distance(open[open.size - 2], open[open.size - 1]))
 }
 
+// The swings up to a point and those from it on are all of them.
+pub proof fn open_price_splits(life_table: LifeTable, open: [Celsius], at: Int) {
+  require at == 0 or 0 < at < open.size
+  claim life_table.open_price(open)
+    == life_table.open_price(open.first_items(at + 1)) + life_table.open_price(open[at..])
+
+  if at + 1 < open.size {
+    open_price_splits(life_table, open[..open.size - 1], at)
+    last_swing_price(life_table, open)
+    last_swing_price(life_table, open[at..])
+  }
+}
+
 // Stretching the last swing never costs less, whatever cycles that closes.
 proof fn stretching_costs(life_table: LifeTable, open: [Celsius], next: Celsius) {
   require is_settled(open), goes_on(open, next)

@@ -114,14 +114,14 @@ fn Count.add(edit self, next: Celsius) {
 }
 
 // The swings from each open point to the next, oldest first. Each is half of a cycle.
-pub fn Count.open_swings(self) -> List<Swing> {
-  claim result == swings_of(@open)
+pub fn open_swings(open: [Celsius]) -> List<Swing> {
+  claim result == swings_of(open)
 
   var swings = List<Swing>()
-  for at in 1..@open.size {
-    invariant swings == swings_of(@open.first_items(at))
+  for at in 1..open.size {
+    invariant swings == swings_of(open.first_items(at))
 
-    swings.push(swing_between(@open[at - 1], @open[at]))
+    swings.push(swing_between(open[at - 1], open[at]))
   }
 
   swings

@@ -1,5 +1,7 @@
 import ./models { astm_half_cycles, celsius, Level }
 
+fn Count.open_swings(self) -> List<Swing> { open_swings(@open) }
+
 fn half_cycles(count: Count) -> List<Degrees> {
   var halves = List<Degrees>()
   for swing in count.open_swings() { halves.push(swing) }
