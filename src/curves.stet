@@ -20,9 +20,6 @@ pub fn with_year_ends(points: Curve) -> Curve {
 
   var marked: List<Reading> = [points[0]]
   for at in 1..points.size {
-    invariant marked.first() == points[0] and marked.last() == points[at - 1]
-    invariant every point in points[..at] { marked.has(point) }
-
     (from, to) = (points[at - 1], points[at])
     for year in year_of(from)..year_of(to) {
       year_end = first_day(year + 1).start_of_day() - 1us

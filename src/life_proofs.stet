@@ -134,11 +134,7 @@ pub proof fn open_price_splits(life_table: LifeTable, open: [Celsius], at: Int) 
   claim life_table.open_price(open)
     == life_table.open_price(open.first_items(at + 1)) + life_table.open_price(open[at..])
 
-  if at + 1 < open.size {
-    open_price_splits(life_table, open[..open.size - 1], at)
-    last_swing_price(life_table, open)
-    last_swing_price(life_table, open[at..])
-  }
+  if at + 1 < open.size { open_price_splits(life_table, open[..open.size - 1], at) }
 }
 
 // Stretching the last swing never costs less, whatever cycles that closes.
@@ -151,6 +147,8 @@ proof fn stretching_costs(life_table: LifeTable, open: [Celsius], next: Celsius)
   last_swing_price(life_table, open)
   if closes(rest, next) {
     stretching_costs(life_table, open[..size - 2], next)
+
+    // The cycle that closes is at least as large as the swing that it replaces.
     larger_never_costs_less(life_table, distance(from, reached), distance(open[size - 3], from))
   } else {
     larger_never_costs_less(life_table, distance(from, reached), distance(from, next))

@@ -31,8 +31,6 @@ proof fn ends_bound_the_years(points: Curve) {
   claim every point in points {
     Unit.year.of(points[0]) <= Unit.year.of(point) <= Unit.year.of(points[points.size - 1])
   }
-
-  readings.neighbors_give_order(points)
 }
 
 // `years` has the year of each point, once and in order, and no others.
@@ -196,6 +194,8 @@ proof fn other_year_if_followed(life_table: LifeTable, real: [Reading], points: 
 
   first_year_divides(real, points)
   usage.gap_adds_nothing(points, :year, year, year + 1)
+
+  // From the plan's first year on, a year gains what its own points add, and this one has none.
   if Unit.year.of(points[0]) <= year { year_if_followed(life_table, real, points, year) }
 }
 

@@ -148,10 +148,7 @@ proof fn nested_cycle(open: [Celsius], back: Celsius, next: Celsius) {
 
   size = open.size
   prove open_after(open[..size - 1], open[size - 1]) == open
-  if closes(open, back) {
-    prove back == open[size - 2]
-    prove open_after(open[..size - 2], back) == open[..size - 1]
-  }
+  if closes(open, back) { prove open_after(open[..size - 2], back) == open[..size - 1] }
 }
 
 // Whatever `next` drops from a piece's own open points, it would also drop after `before`.
