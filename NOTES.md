@@ -13,10 +13,23 @@ SPEC.md is silent on these. Each line gives the answer that the program takes to
    overspent can still be held steady.
 4. **Does a cleared plan reserve allowance?** No. Each plan is judged against real readings alone.
 5. **Is a plan refused if the sensor has been silent?** No. The verdict gives the time of the last
-   reading that it knew of.
+   reading that it knew of. A tank with no readings at all is judged by the plan alone.
 6. **Can a tank have several sensors?** No, since mixing their readings would make swings that
    never happened. Register each measuring point as a tank.
 7. **Whose midnight ends a day and a year?** UTC's, which is Morocco's since September 2026.
+8. **Should a sensor's key end when the engineer who issued it is disabled?** It doesn't, so that
+   readings keep coming. But they can still report with it, until someone issues a new one.
+9. **How far back may a sensor report, and how much?** Back to 2000, with no quota. So whoever has
+   its key can move this year's cost into last year with one false reading, which can lift a
+   refusal, or can fill the server's memory. The alternative is to leave all but the last few days
+   to an engineer's import.
+10. **Does a removed reading stay removed?** No. A sensor that sends it again puts it back.
+11. **Which year pays for getting to a plan's first point?** That point's year, even if it's the
+    midnight that begins it, since the plan doesn't say when that move is made. The alternative is
+    to make it fit the old year too.
+12. **How often do sensors call?** The program expects about once a minute at most, with any number
+    of readings. Each call saves its whole day again, so one every second would write some 45 GB a
+    day for each tank.
 
 ## What must always hold
 1. A history gives exactly the same cycles whether it arrives whole or in pieces, in any order, and
@@ -51,8 +64,8 @@ SPEC.md is silent on these. Each line gives the answer that the program takes to
   saved with one more point on that line, at the old year's last moment. But if it gets a worse
   verdict without that point, it's saved as it was sent, with that verdict.
 - The costliest days leave out those that cost nothing, and of two that tie the earlier comes first.
-- A sensor's key keeps working if the engineer who issued it is disabled.
 - An admin can't disable their own account. Someone who forgets their password, or changes role,
   gets a new account.
 - The limits are 1,000 tanks, 200 bands in a table, 100,000 readings in a batch or in a tank's day,
-  and 10,000 points in a plan.
+  and 10,000 points in a plan. A batch also gets 413 if the days that it adds to already hold
+  several million readings in all, and then has to be sent in parts.

@@ -91,7 +91,7 @@ Of what's stored:
   span, and returns them.
 - The cycles of any period depend only on which readings the tank has, and not on how they were cut
   into batches, in what order they came, or how often.
-- No route saves a plan along with a change to a history.
+- No route saves a plan along with a change to a history. Spotting such a change is only tested.
 
 Of the reports:
 
@@ -106,13 +106,13 @@ Of every plan that any route adds:
 
 - It comes after all of its tank's real readings, and is priced together with all of them, by that
   tank's latest table.
-- It's refused exactly when it would spend beyond that tank's allowance for one of its years, and
-  cleared exactly when each of those years stays within its warning share.
+- It's refused exactly when its saved points would spend beyond that tank's allowance for one of
+  their years, and cleared exactly when each of those years stays within its warning share.
 - If its saved points become the tank's next readings, with none between them, and nothing else
   changes, the tank is charged just what the plan said, in all and in each of its years. Unless it
   was refused, no year is taken past its allowance, or further past it.
 
-Of a plan that's submitted:
+Of a plan that's sent to `POST /tanks/:tank/plans`:
 
 - Unless it's refused, it fits each year's allowance both as it was sent and with the points that
   are added at the ends of its years. That those are at the right time and temperature is only
@@ -152,4 +152,6 @@ change to a history. Tests try each rule, and the sensors' through a deliberatel
   and that racing requests lose no reading.
 - Sign-in, which role may call which route, and that no reply gives away a password, or one tank's
   key or readings to a stranger or to another tank's sensor.
-- The limits on a batch, a day, a table, a plan and the number of tanks.
+- The limits on a batch, a day, a table, a plan and the number of tanks, and that a valid batch is
+  accepted.
+- That the reports stay quick when a history has left very many swings open.
