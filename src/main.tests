@@ -191,13 +191,30 @@ test "a sensor's key ends when it's replaced or revoked" {
   })
 }
 
-test "a sensor's key outlasts the engineer who issued it" {
+// Has the admin make another engineer's account, and returns its id.
+fn add_engineer(admin: TestClient, name: Str) -> Text {
+  admin.post("/staff", new_person(name, :engineer)).text_at("id")
+}
+
+test "disabling an engineer ends the keys that they issued, and no others" {
   with_server(() => {
-    (admin, engineer) = (log_in("admin"), set_up_tank())
-    sensor = install_sensor(engineer, "hot")
-    expect admin.delete("/staff/{admin.get("/staff").text_at("staff.1.id")}").status() == 204
-    expect engineer.get("/tanks").status() == 401
-    expect sensor.post("/readings", batch(curve([("2027-03-01T09:00", 290)]))).int_at("added") == 1
+    admin = log_in("admin")
+    ids = [add_engineer(admin, "first"), add_engineer(admin, "second")]
+    (first, second) = (log_in("first"), log_in("second"))
+    for tank in ["hot", "cold"] { _ = first.post("/tanks", "\{\"name\":\"{tank}\"}") }
+    (hot, _) = (install_sensor(first, "hot"), install_sensor(first, "cold"))
+    cold = install_sensor(second, "cold")
+    expect hot.post("/readings", batch(curve([("2027-03-01T08:00", 565)]))).int_at("added") == 1
+    expect admin.delete("/staff/{ids[0]}").status() == 204
+
+    for at in ["2027-03-01T08:30", "2027-03-01T09:00"] {
+      readings = batch(curve([(at, 290)]))
+      expect hot.post("/readings", readings).status() == 401
+      expect cold.post("/readings", readings).int_at("added") == 1
+      expect admin.get("/tanks/hot/readings/2027-03-01").int_at("readings.size") == 1
+      kill()
+      start([])
+    }
   })
 }
 
