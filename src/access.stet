@@ -3,6 +3,7 @@
 import json { Json }
 import server/api_keys
 import server/http
+import server/members { Members }
 import server/saved_state { Tx }
 import server/verbs
 
@@ -21,7 +22,13 @@ pub type Operator = verbs.HasRole<Text, 1>
 pub type Engineer = verbs.HasRole<Text, 2>
 pub type Admin = http.Staff<Text>
 
+// A key whose issuer was never recorded is nobody's.
+pub fn is_from_disabled(staff: Members, key: api_keys.Key) -> Bool {
+  key.creator is some(id) and staff.get(id)?.disabled == true
+}
+
 // A sensor's key belongs to its tank, which server/api_keys calls a team.
 pub fn is_sensor_of(tx: Tx, tank: Str) -> Bool {
-  api_keys.list(tx.members, :team(tank)).any(key => tx.user_id == "key:{key.id}")
+  api_keys.list(tx.members, :team(tank))
+    .any(key => tx.user_id == "key:{key.id}" and not is_from_disabled(tx.members, key))
 }

@@ -218,6 +218,61 @@ test "disabling an engineer ends the keys that they issued, and no others" {
   })
 }
 
+const pair = ["hot", "cold"]
+type OneOfTwo = Int where 0 <= it <= 1
+
+type KeyStep = issue(by: OneOfTwo, tank: OneOfTwo) | revoke(OneOfTwo) | disable(OneOfTwo) | crash
+
+data IssuedKey { sensor: TestClient, by: OneOfTwo, tank: OneOfTwo, works: Bool = true }
+
+fn end_keys(edit keys: [IssuedKey], ends: fn(IssuedKey) -> Bool) {
+  for edit key in keys {
+    if ends(key) { key.works = false }
+  }
+}
+
+test "a key works just until it's replaced or revoked, or its issuer is disabled" (
+  steps: [KeyStep; 10],
+) {
+  set_time_limit(120s)
+  with_server(() => {
+    admin = log_in("admin")
+    ids = [add_engineer(admin, "first"), add_engineer(admin, "second")]
+    engineers = [log_in("first"), log_in("second")]
+    for tank in pair { _ = admin.post("/tanks", "\{\"name\":\"{tank}\"}") }
+
+    var keys = List<IssuedKey>(), is_disabled = [false, false]
+    for number, step in steps {
+      match step {
+        :issue(by, tank) if is_disabled[by] =>
+          expect engineers[by].post("/tanks/{pair[tank]}/sensor-key", `{}`).status() == 401
+        :issue(by, tank) => {
+          end_keys(edit keys, key => key.tank == tank)
+          keys.push(IssuedKey { sensor: install_sensor(engineers[by], pair[tank]), by, tank })
+        }
+        :revoke(tank) => {
+          expect admin.delete("/tanks/{pair[tank]}/sensor-key").status() == 204
+          end_keys(edit keys, key => key.tank == tank)
+        }
+        :disable(who) => {
+          expect admin.delete("/staff/{ids[who]}").status() == 204
+          is_disabled[who] = true
+          end_keys(edit keys, key => key.by == who)
+        }
+        :crash => {
+          kill()
+          start([])
+        }
+      }
+
+      readings = batch(curve([("2027-03-01T08:0{number}", 290)]))
+      for key in keys {
+        expect key.sensor.post("/readings", readings).status() == if key.works { 200 } else { 401 }
+      }
+    }
+  })
+}
+
 data Readings is json.Json { readings: List<Reading> }
 
 // The mistake that the store's rule is there for: it believes the path, whoever is calling.
