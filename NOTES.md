@@ -17,8 +17,6 @@ SPEC.md is silent on these. Each line gives the answer that the program takes to
 6. **Can a tank have several sensors?** No, since mixing their readings would make swings that
    never happened. Register each measuring point as a tank.
 7. **Whose midnight ends a day and a year?** UTC's, which is Morocco's since September 2026.
-8. **Should a sensor's key end when the engineer who issued it is disabled?** It doesn't, so that
-   readings keep coming. But they can still report with it, until someone issues a new one.
 9. **How far back may a sensor report, and how much?** Back to 2000, with no quota. So whoever has
    its key can move this year's cost into last year with one false reading, which can lift a
    refusal, or can fill the server's memory. The alternative is to leave all but the last few days
@@ -44,6 +42,7 @@ SPEC.md is silent on these. Each line gives the answer that the program takes to
 6. A plan spends nothing. Only real readings do.
 7. Only a tank's own sensor or an engineer can change its history, and only an engineer its table
    or its allowance.
+8. Someone whose account is disabled can change nothing, by a login or by a key recorded as theirs.
 
 ## Other rules
 - A temperature is from -100 to 1,000 °C, with at most two decimal places. Small swings aren't
@@ -64,6 +63,8 @@ SPEC.md is silent on these. Each line gives the answer that the program takes to
   saved with one more point on that line, at the old year's last moment. But if it gets a worse
   verdict without that point, it's saved as it was sent, with that verdict.
 - The costliest days leave out those that cost nothing, and of two that tie the earlier comes first.
+- Disabling an account ends the sensor keys that it issued, which then get 401. The keys of accounts
+  that an earlier release disabled end when the service starts.
 - An admin can't disable their own account. Someone who forgets their password, or changes role,
   gets a new account.
 - The limits are 1,000 tanks, 200 bands in a table, 100,000 readings in a batch or in a tank's day,

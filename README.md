@@ -51,7 +51,7 @@ Bodies are JSON, times are RFC 3339, and days and years are in UTC. A refused re
 | `PUT /me/password` | manager | Changes `old_password` to `new_password` |
 | `GET /staff` | manager | Lists the accounts |
 | `POST /staff` | admin | Makes an account from a `name`, `password` and `role` |
-| `DELETE /staff/:id` | admin | Disables an account |
+| `DELETE /staff/:id` | admin | Disables an account, and ends the sensor keys that it issued |
 | `GET /tanks` | manager | Lists the tanks, with the time of each one's last reading |
 | `POST /tanks` | engineer | Adds a tank, whose `name` is 1 to 40 of a-z, 0-9 and - |
 | `PUT /tanks/:tank/table` | engineer | Puts a new revision of the table in force |

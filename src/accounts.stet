@@ -6,6 +6,7 @@ import server/http { Anyone, Created, NoLimit, Reply, Request, Response }
 import server/members
 import server/verbs { Verbs }
 import ./access { Admin, AnyStaff, Role }
+import ./sensors
 import ./state { database }
 
 pub fn add_routes(edit router: http.Router<Text>) {
@@ -56,13 +57,14 @@ fn add_person(admin: Admin, request: Request, new: NewPerson) -> Response {
 
 // The account is kept, since tables and plans say who made them.
 fn disable(admin: Admin, request: Request, id: Str) -> Response {
-  database.write(request, admin, (_, tx) => {
+  database.write(request, admin, (state, tx) => {
     // This way there's always an admin left.
     if id == tx.user_id {
       fail error.conflict("You can't disable yourself.", code: "is_you")
     }
 
     members.disable(edit tx, id, members.allowed_by_app(), database)
+    sensors.end_keys_of_disabled(state, edit tx)
     http.empty(204)
   })
 }

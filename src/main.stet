@@ -9,6 +9,7 @@ import server/auth
 import server/config
 import server/http
 import server/members
+import server/rules
 import server/saved_state
 import server/saved_state_disk
 import ./access { Role }
@@ -46,6 +47,13 @@ fn main() {
   http_config.validate(host)
   with saved_state.Store = saved_state_disk.open(database) {
     members.add_admin_from_env("ADMIN_NAME", "ADMIN_PASSWORD", database, Role.admin.rank)
+
+    // Data from an earlier release may have such keys.
+    database.change(rules.no_caller(), (state, tx) => {
+      tx.allow_when_full()
+      sensors.end_keys_of_disabled(state, edit tx)
+    })
+
     cores.each(config.core_count(port), _ => {
       http.serve(
         host,

@@ -288,11 +288,20 @@ fn record_for_anyone(
   })
 }
 
+fn disable_and_leave_keys(admin: access.Admin, request: http.Request, id: Str) -> http.Response {
+  database.write(request, admin, (_, tx) => {
+    members.disable(edit tx, id, members.allowed_by_app(), database)
+    http.empty(204)
+  })
+}
+
 fn add_careless_routes(edit router: http.Router<Text>) {
   add_routes(edit router)
   router.with(http.Options { caller_kinds: ["_", "team_key"] }, group => {
     group.write("POST /careless/:tank", record_for_anyone)
   })
+
+  router.write("DELETE /careless/:id", disable_and_leave_keys)
 }
 
 fn serve_carelessly() {
@@ -311,7 +320,9 @@ fn serve_carelessly() {
   }
 }
 
+// With any argument, this runs the real server.
 fn careless_main() -> u8 {
+  if not Env.args().is_empty() { return main() }
   serve_carelessly() catch _ { return 1 }
   0
 }
@@ -336,6 +347,22 @@ test "even through a careless route, the store lets a sensor change only its own
     expect engineer.get("/tanks/hot-2/readings/2027-02-01").int_at("readings.size") == 0
     expect hire(:operator).post("/careless/hot-2", ramp).status() == 500
     expect engineer.post("/careless/hot-2", ramp).status() == 204
+  })
+}
+
+test "a key that outlasted its issuer's account changes nothing, and ends at the next start" {
+  scenarios.run(careless_main, settings: admin_settings, () => {
+    (admin, engineer) = (log_in("admin"), set_up_tank())
+    _ = engineer.post("/tanks", `{"name":"cold"}`)
+    (left_over, other) = (install_sensor(engineer, "hot"), install_sensor(admin, "cold"))
+    expect admin.delete("/careless/{admin.get("/staff").text_at("staff.1.id")}").status() == 204
+    readings = batch(curve([("2027-03-01T09:00", 290)]))
+    expect left_over.post("/readings", readings).status() == 500
+
+    kill()
+    start(["real"])
+    expect left_over.post("/readings", readings).status() == 401
+    expect other.post("/readings", readings).int_at("added") == 1
   })
 }
 
@@ -1021,6 +1048,25 @@ test "a removal that races two tanks' sensors on one day takes only its own read
     expect changed == [1, 1, 1]
     expect engineer.get("/tanks/hot/years/2027").json_at("used_ppm") == "5.0000"
     expect engineer.get("/tanks/hot-2/years/2027").json_at("used_ppm") == "25.0000"
+  })
+}
+
+test "a key that's issued just as its engineer is disabled doesn't work" {
+  with_server(() => {
+    (admin, engineer) = (log_in("admin"), set_up_tank())
+    id = admin.get("/staff").text_at("staff.1.id")
+    replies = simulate(only: [], () => tasks.map_index(2, at => {
+      if at == 0 {
+        engineer.post("/tanks/hot/sensor-key", `{}`)
+      } else {
+        admin.delete("/staff/{id}")
+      }
+    }))
+
+    expect replies[1].status() == 204
+    if replies[0].status() == 401 { return }
+    sensor = as_user("sensor").with_header("authorization", "Bearer {replies[0].text_at("key")}")
+    expect sensor.post("/readings", batch([])).status() == 401
   })
 }
 

@@ -63,6 +63,17 @@ fn revoke_key(by: Engineer, request: Request, tank: Str) -> Response {
   })
 }
 
+// Ends each key whose issuer is disabled.
+pub fn end_keys_of_disabled(state: State, edit tx: Tx) {
+  for tank in state.tanks.all().keys() {
+    for key in api_keys.list(tx.members, :team(tank)) {
+      if not access.is_from_disabled(tx.members, key) { continue }
+      api_keys.revoke(edit tx, :team(tank), key.id)
+      tx.log_after_commit("ended the sensor key of {tank}, since its issuer is disabled")
+    }
+  }
+}
+
 type Readings = List<Reading> where it.size <= 100_000, "can't be more than 100,000"
 data Batch is Json { readings: Readings }
 data Receipt is Json { added: Int, ignored: Int }
