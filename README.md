@@ -52,7 +52,7 @@ Bodies are JSON, times are RFC 3339, and days and years are in UTC. A refused re
 | `GET /staff` | manager | Lists the accounts |
 | `POST /staff` | admin | Makes an account from a `name`, `password` and `role` |
 | `DELETE /staff/:id` | admin | Disables an account, and ends the sensor keys that it issued |
-| `GET /tanks` | manager | Lists the tanks, with the time of each one's last reading |
+| `GET /tanks` | manager | Lists the tanks, with each one's `last_reading_at`, `has_sensor_key` and `key_issued_by` |
 | `POST /tanks` | engineer | Adds a tank, whose `name` is 1 to 40 of a-z, 0-9 and - |
 | `PUT /tanks/:tank/table` | engineer | Puts a new revision of the table in force |
 | `GET /tanks/:tank/table?revision=` | manager | Shows the table in force, or an earlier one |
@@ -72,6 +72,12 @@ Bodies are JSON, times are RFC 3339, and days and years are in UTC. A refused re
 
 A swing costs the `life_ppm` of the first band whose `up_to` covers it, or else `beyond_ppm`.
 [NOTES.md](NOTES.md) has the open questions, the smaller rules and the limits.
+
+## Sensors
+
+`key_issued_by` is the id of the account that issued a tank's key, so look there to see which sensors
+will stop before you disable someone. It's null if the tank has no working key, or if its key's
+issuer was never recorded. Such a key keeps working whoever is disabled, so replace it.
 
 ## What's proved
 

@@ -196,6 +196,14 @@ fn add_engineer(admin: TestClient, name: Str) -> Text {
   admin.post("/staff", new_person(name, :engineer)).text_at("id")
 }
 
+// The list of tanks shows that this one's key is from `issuer`, or that it has none.
+fn check_key(staff: TestClient, tank: Str, issuer: Str?) {
+  list = staff.get("/tanks")
+  path = if list.text_at("tanks.0.name") == tank { "tanks.0" } else { "tanks.1" }
+  expect list.json_at("{path}.has_sensor_key") == "{issuer is not none}"
+  expect list.json_at("{path}.key_issued_by") == (issuer.map(json.quote) else "null")
+}
+
 test "disabling an engineer ends the keys that they issued, and no others" {
   with_server(() => {
     admin = log_in("admin")
@@ -212,6 +220,8 @@ test "disabling an engineer ends the keys that they issued, and no others" {
       expect hot.post("/readings", readings).status() == 401
       expect cold.post("/readings", readings).int_at("added") == 1
       expect admin.get("/tanks/hot/readings/2027-03-01").int_at("readings.size") == 1
+      check_key(admin, "hot", none)
+      check_key(admin, "cold", ids[1])
       kill()
       start([])
     }
@@ -268,6 +278,11 @@ test "a key works just until it's replaced or revoked, or its issuer is disabled
       readings = batch(curve([("2027-03-01T08:0{number}", 290)]))
       for key in keys {
         expect key.sensor.post("/readings", readings).status() == if key.works { 200 } else { 401 }
+      }
+
+      for tank, name in pair {
+        working = keys.first_where(key => key.works and key.tank == tank)
+        check_key(admin, name, working.map(key => ids[key.by][..]))
       }
     }
   })
@@ -685,7 +700,9 @@ test "the list of tanks shows when each was last heard from" {
       ("2027-02-01T08:00", 565),
     ])
     expect engineer.get("/tanks").json_at("tanks")
-      == `[{"name":"hot","last_reading_at":"2027-02-02T07:00:00.000Z"},{"name":"hot-2"}]`
+      == `[{"name":"hot","last_reading_at":"2027-02-02T07:00:00.000Z",`
+        + `"has_sensor_key":false,"key_issued_by":null},`
+        + `{"name":"hot-2","has_sensor_key":false,"key_issued_by":null}]`
   })
 }
 

@@ -2,6 +2,7 @@
 import error
 import json { Json }
 import time { Date, Year }
+import server/api_keys
 import server/http { Request }
 import server/verbs { Verbs }
 import ./access { AnyStaff }
@@ -22,18 +23,29 @@ pub fn add_routes(edit router: http.Router<Text>) {
   router.read("GET /tanks/:tank/years/:year", show_year)
 }
 
-data TankView is Json { name: Text, last_reading_at: Moment? }
+data TankView is Json {
+  name: Text,
+  last_reading_at: Moment?,
+  has_sensor_key: Bool,
+  key_issued_by: Text??,  // always shown, though it may be null
+}
+
 data TanksView is Json { tanks: List<TankView> }
 
 fn list_tanks(_: AnyStaff, request: Request) -> TanksView {
+  staff = database.members()
   database.read(request, state => {
-    names = state.tanks.all().keys()
-    TanksView {
-      tanks: names.map(name => TankView {
+    tanks = state.tanks.all().keys().map(name => {
+      key = api_keys.list(staff, :team(name)).first()
+      TankView {
         name,
         last_reading_at: state.history.last_reading_at(name),
-      }),
-    }
+        has_sensor_key: key is not none,
+        key_issued_by: some(key?.creator),
+      }
+    })
+
+    TanksView { tanks }
   })
 }
 
