@@ -1,12 +1,12 @@
 // These tests run the real server on a simulated network, disk and clock. Each begins on
-// 2027-03-01, just after 09:00.
+// 2027-03-01, just after 09:00, unless it sets the clock.
 import error
 import json
 import tasks
 import time
 import server/access_test { Customer }
 import server/request_search
-import server/scenarios { Reply, TestClient, anonymous, as_user, kill, start, wait }
+import server/scenarios { Reply, TestClient, anonymous, as_user, kill, move_clock, start, wait }
 import server/two_worlds
 import server/verbs { Verbs }
 import ./life { Band, Ppm }
@@ -104,12 +104,11 @@ test "a table's earlier revisions are kept" {
   })
 }
 
-// Takes times such as "2027-02-01T06:00".
+// Takes a time such as "2027-02-01T06:00".
+fn moment(at: Str) -> Moment { time.parse("{at}:00Z") else panic("that's a time") }
+
 fn curve(points: [(Str, Celsius)]) -> List<Reading> {
-  points.map(((at, celsius)) => Reading {
-    at: time.parse("{at}:00Z") else panic("that's a time"),
-    celsius,
-  })
+  points.map(((at, celsius)) => Reading { at: moment(at), celsius })
 }
 
 fn batch(readings: List<Reading>) -> Text { json.object().put("readings", readings).finish() }
@@ -687,6 +686,78 @@ test "an engineer removes a false reading, and can put it back" {
     expect engineer.delete("{from_midnight}&through=2027-02-01T23:59:59Z").int_at("readings.size")
       == 3
     expect engineer.get("/tanks/hot/years/2027").json_at("last_reading_at") == "null"
+  })
+}
+
+fn with_server_at(at: Str, scene: fn()) {
+  with_server(() => {
+    move_clock(moment(at) - Clock.now())
+    scene()
+  })
+}
+
+fn send(sensor: TestClient, points: [(Str, Celsius)]) -> Reply {
+  sensor.post("/readings", batch(curve(points)))
+}
+
+fn used_in_2027(staff: TestClient) -> Ppm { ppm_at(staff.get("/tanks/hot/years/2027"), "used_ppm") }
+
+fn is_too_late(reply: Reply, at: Str) -> Bool {
+  reply.status() == 409
+    and reply.text_at("error") == "too_late"
+    and reply.text_at("message").contains(at)
+    and reply.text_at("message").contains("engineer can import")
+}
+
+const cooled_in_january: [(Str, Celsius); 2] = [
+  ("2026-12-30T18:00", 565),
+  ("2027-01-02T00:00", 290),
+]
+
+test "a sensor can't move this year's cost into last year, though an engineer can" {
+  with_server_at("2027-01-07T12:00", () => {
+    engineer = set_up_tank()
+    allow(engineer, 2027, 30)
+    _ = upload(engineer, cooled_in_january)
+
+    late: [(Str, Celsius); 2] = [("2026-12-31T18:00", 290), ("2027-01-07T11:00", 290)]
+    expect is_too_late(send(install_sensor(engineer, "hot"), late), "2026-12-31T18:00:00")
+    expect used_in_2027(engineer) == 20
+    plan = submit(engineer, [("2027-01-08T16:00", 565)])
+    expect plan.text_at("verdict") == "refused" and ppm_at(plan, "cost_ppm") == 20
+
+    expect upload(engineer, late).int_at("added") == 2
+    expect used_in_2027(engineer) == 0
+  })
+}
+
+test "a sensor may go back 72 hours, and repeat a reading of any age" {
+  with_server_at("2027-01-07T11:50", () => {
+    engineer = set_up_tank()
+    _ = upload(engineer, cooled_in_january)
+    sensor = install_sensor(engineer, "hot")
+
+    // With this, the oldest reading that's allowed can't pass for catching up.
+    if each(false, true) { _ = send(sensor, [("2027-01-07T11:00", 290)]) }
+    move_clock(moment("2027-01-07T12:00") - Clock.now())
+    expect send(sensor, [("2027-01-04T12:00", 290)]).body == `{"added":1,"ignored":0}`
+    too_old = as_written("readings", [("2027-01-04T11:59:59Z", 290)])
+    expect is_too_late(sensor.post("/readings", too_old), "2027-01-04T11:59:59")
+    expect send(sensor, [("2026-12-30T18:00", 565)]).body == `{"added":0,"ignored":1}`
+  })
+}
+
+test "a sensor catches up after an outage, unless its tank has no readings" {
+  with_server_at("2027-01-07T12:00", () => {
+    engineer = set_up_tank()
+    _ = upload(engineer, [("2026-12-20T00:00", 565)])
+    sensor = install_sensor(engineer, "hot")
+    backlog: [(Str, Celsius); 2] = [("2027-01-07T11:00", 290), ("2026-12-21T00:00", 400)]
+    expect send(sensor, backlog).int_at("added") == 2
+    expect is_too_late(send(sensor, [("2026-12-22T00:00", 400)]), "2026-12-22T00:00:00")
+
+    _ = engineer.post("/tanks", `{"name":"cold"}`)
+    expect is_too_late(send(install_sensor(engineer, "cold"), backlog), "2026-12-21T00:00:00")
   })
 }
 
