@@ -761,6 +761,89 @@ test "a sensor catches up after an outage, unless its tank has no readings" {
   })
 }
 
+// At noon on 2027-01-07, the first three of these are over 72 hours old.
+const past_times: [Str; 6] = [
+  "2026-12-21T00:00",
+  "2026-12-31T18:00",
+  "2027-01-04T11:00",
+  "2027-01-04T13:00",
+  "2027-01-05T13:00",
+  "2027-01-07T11:00",
+]
+
+type PastTime = Int where 0 <= it < 6
+
+data Sample { at: PastTime, is_hot: Bool }
+type Samples = List<Sample> where it.size <= 3
+
+fn Sample.reading(self) -> Reading {
+  Reading { at: moment(past_times[@at]), celsius: if @is_hot { 565 } else { 290 } }
+}
+
+type Event = from_sensor(Samples) | from_engineer(Samples) | day_passes | restart
+
+// Checks the reply to a batch of `size` readings, which should all be ignored but those in `new`.
+// Those are then `kept`, unless the batch had to be refused.
+fn check_receipt(reply: Reply, size: Int, new: [Reading], is_late: Bool, edit kept: Set<Reading>) {
+  all = kept.keys() + new
+  clashes = all.any(a => all.any(b => a.at == b.at and a.celsius != b.celsius))
+  if is_late or clashes {
+    expect reply.status() == 409
+    code = reply.text_at("error")
+    expect (is_late and code == "too_late") or (clashes and code == "disagreement")
+    return
+  }
+
+  added = Set.of(new).size
+  expect reply.int_at("added") == added and reply.int_at("ignored") == size - added
+  kept.extend(new)
+}
+
+test "a history gains just what its sensor may add, and what an engineer imports" (
+  events: [Event; 20],
+) {
+  set_time_limit(120s)
+  with_server_at("2027-01-07T12:00", () => {
+    var engineer = set_up_tank(), now = moment("2027-01-07T12:00"), kept = Set<Reading>()
+    sensor = install_sensor(engineer, "hot")
+    for event in events {
+      match event {
+        :from_sensor(samples) => {
+          sent = samples.map(sample => sample.reading())
+          new = sent.filter(reading => not kept.has(reading))
+          is_late = new.any(reading => {
+            catches_up = not kept.is_empty() and kept.all(had => had.at < reading.at)
+            now - reading.at > 72h and not catches_up
+          })
+
+          check_receipt(sensor.post("/readings", batch(sent)), sent.size, new, is_late, edit kept)
+        }
+        :from_engineer(samples) => {
+          sent = samples.map(sample => sample.reading())
+          new = sent.filter(reading => not kept.has(reading))
+          reply = engineer.post("/tanks/hot/readings", batch(sent))
+          check_receipt(reply, sent.size, new, false, edit kept)
+        }
+        :day_passes => {
+          move_clock(24h)
+          now += 24h
+          engineer = log_in("engineer")
+        }
+        :restart => {
+          kill()
+          start([])
+        }
+      }
+    }
+
+    for at in past_times {
+      on_that_day = kept.keys().filter(reading => time.date(reading.at) == time.date(moment(at)))
+      expect engineer.get("/tanks/hot/readings/{at[..10]}").body
+        == batch(on_that_day.sorted_by(reading => reading.at))
+    }
+  })
+}
+
 test "the list of tanks shows when each was last heard from" {
   with_server(() => {
     engineer = set_up_tank()
