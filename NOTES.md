@@ -17,10 +17,6 @@ SPEC.md is silent on these. Each line gives the answer that the program takes to
 6. **Can a tank have several sensors?** No, since mixing their readings would make swings that
    never happened. Register each measuring point as a tank.
 7. **Whose midnight ends a day and a year?** UTC's, which is Morocco's since September 2026.
-9. **How far back may a sensor report, and how much?** Back to 2000, with no quota. So whoever has
-   its key can move this year's cost into last year with one false reading, which can lift a
-   refusal, or can fill the server's memory. The alternative is to leave all but the last few days
-   to an engineer's import.
 10. **Does a removed reading stay removed?** No. A sensor that sends it again puts it back.
 11. **Which year pays for getting to a plan's first point?** That point's year, even if it's the
     midnight that begins it, since the plan doesn't say when that move is made. The alternative is
@@ -48,8 +44,11 @@ SPEC.md is silent on these. Each line gives the answer that the program takes to
 - A temperature is from -100 to 1,000 °C, with at most two decimal places. Small swings aren't
   filtered out, so to ignore a sensor's noise, give the table a first band that costs 0.
 - A reading is from 2000 or later, and at most five minutes ahead of the service's clock.
-- A reading that's sent again is ignored. Another temperature for the same time gets 409, and a
-  batch with any bad reading saves nothing.
+- A sensor may add a reading only if it's at most 72 hours old, or later than the last reading that
+  its tank had before that batch. A tank with no readings has only the 72 hours. Otherwise the batch
+  gets 409 `too_late`, whose message gives the reading's time. An engineer's import has no such limit.
+- A reading that's sent again is ignored, however old. Another temperature for the same time gets
+  409, and a batch with any bad reading saves nothing.
 - A reading's cost goes to its own day, even after a gap. A late or removed reading can change what
   later days cost.
 - A table's bands have to rise, and a larger swing can't cost less. Its prices have at most three

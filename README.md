@@ -60,7 +60,7 @@ Bodies are JSON, times are RFC 3339, and days and years are in UTC. A refused re
 | `POST /tanks/:tank/sensor-key` | engineer | Gives the sensor's bearer `key`, once, and ends the old one. Send `{}`, or your `password` if you logged in over ten minutes ago |
 | `DELETE /tanks/:tank/sensor-key` | engineer | Ends the key |
 | `POST /readings` | a sensor | Adds `readings` to its own tank, in any order |
-| `POST /tanks/:tank/readings` | engineer | The same, to import a history |
+| `POST /tanks/:tank/readings` | engineer | The same, to import a history from as far back as 2000 |
 | `DELETE /tanks/:tank/readings?from=&through=` | engineer | Removes false readings within one day. Posting its reply puts them back |
 | `GET /tanks/:tank/readings/:date` | manager | Shows a day's readings |
 | `GET /tanks/:tank/cycles?from=&through=` | manager | Shows the cycles that closed on those dates, and the swings left open |
@@ -74,6 +74,11 @@ A swing costs the `life_ppm` of the first band whose `up_to` covers it, or else 
 [NOTES.md](NOTES.md) has the open questions, the smaller rules and the limits.
 
 ## Sensors
+
+A sensor may add a reading that's at most 72 hours old, or that's later than its tank's last, so
+that it can catch up after an outage. Any other gets 409 `too_late`, and is for an engineer to
+import. **A false reading inside these bounds is believed.** So early in January, or after an outage
+over New Year, one can still move cost into the old year.
 
 `key_issued_by` is the id of the account that issued a tank's key, so look there to see which sensors
 will stop before you disable someone. It's null if the tank has no working key, or if its key's

@@ -11,7 +11,11 @@ part history_proofs
 // There's room for one a second.
 pub const max_readings_per_day = 100_000
 
+// An older reading could move this year's cost into the last, so that's for an engineer to import.
+const max_sensor_delay = 72h
+
 pub data DayIsFull {}
+pub data TooLate { at: Moment }
 
 pub data Day { count: Count, last_reading_at: Moment }
 
@@ -66,6 +70,46 @@ pub fn History.record(edit self, tank: Str, arrived: [Reading]) -> Int {
   }
 
   total
+}
+
+// Like `record`, but it only takes what a sensor may add.
+pub fn History.record_from_sensor(edit self, tank: Str, arrived: [Reading], now: Moment) -> Int {
+  claim if (old self).is_in_step() { @is_in_step() }
+  claim if succeeds and (old self).is_in_step() {
+    every name: Text, reading: Reading {
+      @has_reading(name, reading)
+        == ((old self).has_reading(name, reading) or (name == tank and arrived.has(reading)))
+    }
+  }
+
+  // It's refused as too late just if one of its readings is.
+  claim if (old self).is_in_step() {
+    (fails TooLate) == any reading in arrived { (old self).is_too_late(tank, reading, now) }
+  }
+
+  last_at = @last_reading_at(tank)
+  backdated = arrived.filter(reading => {
+    catches_up = last_at is some(last) and last < reading.at
+    now - reading.at > max_sensor_delay and not catches_up
+  })
+
+  if @find_new(tank, backdated) is some(late) { fail TooLate { at: late.at } }
+  @record(tank, arrived)
+}
+
+// One of `readings` that the tank doesn't have.
+fn History.find_new(self, tank: Str, readings: [Reading]) -> Reading? {
+  claim if result is some(new) { readings.has(new) and not @has_reading(tank, new) }
+  claim if result is none {
+    every reading in readings { @has_reading(tank, reading) }
+  }
+
+  for date, of_day in readings.group_by(reading => time.date(reading.at)) {
+    had = Set.of((@logs.get((tank, date)) else DayLog()).readings)
+    if of_day.first_where(reading => not had.has(reading)) is some(new) { return new }
+  }
+
+  none
 }
 
 // Removes the readings from `first` through `last`, and returns them.

@@ -35,6 +35,15 @@ pub spec fn History.disagrees(self, tank: Str, arrived: [Reading], reading: Read
   }
 }
 
+// It's new, it's over 72 hours old, and it doesn't carry on from the end of the tank's history.
+pub spec fn History.is_too_late(self, tank: Str, reading: Reading, now: Moment) -> Bool {
+  carries_on = (any had: Reading { @has_reading(tank, had) }) and every had: Reading {
+    if @has_reading(tank, had) { had.at < reading.at }
+  }
+
+  not @has_reading(tank, reading) and now - reading.at > 72h and not carries_on
+}
+
 proof fn clash_is_real(
   history: History,
   tank: Str,

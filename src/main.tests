@@ -867,7 +867,7 @@ fn slot_time(slot: Slot) -> Moment {
   time.Date { year: 2026, month: 12, day: 30 }.start_of_day() + 8h * slot
 }
 
-type Action = report(List<Slot>) | remove(Slot) | crash
+type Action = add(List<Slot>) | remove(Slot) | crash
 type Actions = List<Action> where it.size <= 8
 type PlanLevels = List<Level> where 1 <= it.size <= 6
 
@@ -911,16 +911,16 @@ test "however readings arrive, days, years and plans cost what the standard's co
   set_time_limit(120s)
   with_server(() => {
     engineer = set_up_tank()
-    sensor = install_sensor(engineer, "hot")
     var known = Set<Int>()
     for action in actions {
       match action {
-        :report(slots) => {
+        :add(slots) => {
           readings =
             slots.map(slot => Reading { at: slot_time(slot), celsius: celsius(levels[slot]) })
           had = known.size
           for slot in slots { known.add(slot) }
-          expect sensor.post("/readings", batch(readings)).int_at("added") == known.size - had
+          reply = engineer.post("/tanks/hot/readings", batch(readings))
+          expect reply.int_at("added") == known.size - had
         }
         :remove(slot) => {
           at = slot_time(slot)
@@ -938,6 +938,7 @@ test "however readings arrive, days, years and plans cost what the standard's co
     }
 
     // The tank then follows a plan to the letter.
+    sensor = install_sensor(engineer, "hot")
     allow(engineer, 2027, 300)
     now = Clock.now().round_up(1m)
     points = List.filled_by(planned.size, at => Reading {
@@ -1021,7 +1022,7 @@ fn ModelTank.set_up(self, engineer: TestClient) {
     })
   }
 
-  expect install_sensor(engineer, @name).post("/readings", batch(readings)).status() == 200
+  expect engineer.post("/tanks/{@name}/readings", batch(readings)).status() == 200
 }
 
 fn ModelTank.check_year(self, staff: TestClient, year: Int) {
@@ -1178,9 +1179,9 @@ test "a plan is refused for a peak of 27 years ago, but not for another tank's" 
 }
 
 const day_in_pieces: [(Str, Celsius); 3] = [
-  ("2027-02-01T06:00", 290),
-  ("2027-02-01T12:00", 565),
-  ("2027-02-01T18:00", 400),
+  ("2027-02-28T06:00", 290),
+  ("2027-02-28T12:00", 565),
+  ("2027-02-28T18:00", 400),
 ]
 
 fn report_piece(sensor: TestClient, piece: Int) -> Reply {
@@ -1210,7 +1211,7 @@ test "a removal that races two tanks' sensors on one day takes only its own read
       _ = sensor.post("/readings", batch(curve(day_in_pieces[..2])))
     }
 
-    peak = "/tanks/hot/readings?from=2027-02-01T12:00:00Z&through=2027-02-01T12:00:00Z"
+    peak = "/tanks/hot/readings?from=2027-02-28T12:00:00Z&through=2027-02-28T12:00:00Z"
     changed = simulate(only: [], () => tasks.map_index(3, at => {
       if at == 2 { return engineer.delete(peak).int_at("readings.size") }
       report_piece(sensors[at], 2).int_at("added")
@@ -1286,17 +1287,17 @@ fn set_up_team(name: Str) -> Customer {
   (engineer, operator, manager) =
     (log_in("{name}-engineer"), log_in("{name}-operator"), log_in("{name}-manager"))
   tank = "/tanks/{name}"
-  readings = batch(curve([("2027-02-01T06:00", 290), ("2027-02-01T18:00", 565)]))
+  readings = batch(curve([("2027-02-28T06:00", 290), ("2027-02-28T18:00", 565)]))
   _ = engineer.post("/tanks", json.object().put("name", name).finish())
   _ = engineer.put("{tank}/table", json.encode(sample_table))
   _ = engineer.put("{tank}/years/2027/allowance", `{"life_ppm":50}`)
   _ = engineer.post("{tank}/readings", readings)
-  _ = engineer.delete("{tank}/readings?from=2027-02-01T18:00:00Z&through=2027-02-01T19:00:00Z")
+  _ = engineer.delete("{tank}/readings?from=2027-02-28T18:00:00Z&through=2027-02-28T19:00:00Z")
   _ = engineer.delete("{tank}/sensor-key")
   sensor = install_sensor(engineer, name)
   _ = sensor.post("/readings", readings)
   _ = operator.post("{tank}/plans", `{"points":[{"at":"2027-12-01T06:00:00Z","celsius":290}]}`)
-  _ = manager.get("{tank}/readings/2027-02-01")
+  _ = manager.get("{tank}/readings/2027-02-28")
   _ = manager.get("{tank}/years/2027")
   _ = admin.post("/staff", new_person("{name}-newcomer", :manager))
   change = json.object()
@@ -1364,10 +1365,10 @@ test "a stranger or another tank's sensor learns nothing of a tank's key or read
     _ = engineer.post("/tanks", `{"name":"hot-2"}`)
     other = install_sensor(engineer, "hot-2")
     _ = worlds.secretly(owner: engineer, outsiders: [other, anonymous()], () => {
-      install_sensor(engineer, "hot").post("/readings", batch(curve([("2027-02-01T06:00", 565)])))
+      install_sensor(engineer, "hot").post("/readings", batch(curve([("2027-02-28T06:00", 565)])))
     })
 
-    _ = other.post("/readings", batch(curve([("2027-02-01T06:00", 290)])))
+    _ = other.post("/readings", batch(curve([("2027-02-28T06:00", 290)])))
     for outsider in [other, anonymous()] { _ = submit(outsider, [("2027-03-02T06:00", 290)]) }
   })
 }

@@ -9,7 +9,7 @@ import server/members
 import server/saved_state { Tx }
 import server/verbs { Verbs }
 import ./access { Engineer }
-import ./history { DayIsFull }
+import ./history { DayIsFull, TooLate }
 import ./readings { Disagreement, Reading }
 import ./state { database, State }
 
@@ -79,17 +79,21 @@ data Batch is Json { readings: Readings }
 data Receipt is Json { added: Int, ignored: Int }
 
 fn import_readings(by: Engineer, request: Request, tank: Str, batch: Batch) -> Response {
-  database.write(request, by.caller, (state, tx) => record(edit state, tx, tank, batch.readings))
+  database.write(request, by.caller, (state, tx) => {
+    record(edit state, tx, :engineer, tank, batch.readings)
+  })
 }
 
 fn report_readings(sensor: SignedIn<Text>, request: Request, batch: Batch) -> Response {
   database.write(request, sensor, (state, tx) => {
     tank = api_keys.team_of(tx.members, sensor) else fail error.forbidden()
-    record(edit state, tx, tank, batch.readings)
+    record(edit state, tx, :sensor, tank, batch.readings)
   })
 }
 
-fn record(edit state: State, tx: Tx, tank: Str, readings: [Reading]) -> Response {
+type Sender = engineer | sensor
+
+fn record(edit state: State, tx: Tx, sender: Sender, tank: Str, readings: [Reading]) -> Response {
   state.check_tank(tank)
   if readings.find_where(reading => not (earliest <= reading.at <= tx.now + clock_tolerance))
       is some(at) {
@@ -99,8 +103,15 @@ fn record(edit state: State, tx: Tx, tank: Str, readings: [Reading]) -> Response
     )
   }
 
-  added = state.history.record(tank, readings) catch e {
+  added = match sender {
+    :engineer => state.history.record(tank, readings)
+    :sensor => state.history.record_from_sensor(tank, readings, tx.now)
+  } catch e {
     match e {
+      TooLate(late) => fail error.conflict(
+        "The reading at {late.at} is too old for a sensor to add, but an engineer can import it.",
+        code: "too_late",
+      )
       Disagreement(other) =>
         fail error.conflict("There are two temperatures for {other.at}.", code: "disagreement")
       DayIsFull(_) =>
