@@ -761,6 +761,40 @@ test "a sensor catches up after an outage, unless its tank has no readings" {
   })
 }
 
+const spiked: [(Str, Celsius); 3] = [
+  ("2027-01-07T01:00", 565),
+  ("2027-01-07T01:01", 0),
+  ("2027-01-07T01:02", 565),
+]
+
+fn remove_at(engineer: TestClient, at: Str) -> Reply {
+  engineer.delete("/tanks/hot/readings?from={at}:00Z&through={at}:00Z")
+}
+
+test "a sensor can't put back a removed reading, though an engineer can" {
+  with_server_at("2027-01-07T12:00", () => {
+    engineer = set_up_tank()
+    sensor = install_sensor(engineer, "hot")
+    expect send(sensor, spiked).int_at("added") == 3 and used_in_2027(engineer) == 500
+    removed = remove_at(engineer, "2027-01-07T01:01")
+    expect used_in_2027(engineer) == 0
+
+    kill()
+    start([])
+    expect send(sensor, spiked).body == `{"added":0,"ignored":3}` and used_in_2027(engineer) == 0
+    expect engineer.post("/tanks/hot/readings", removed.body).int_at("added") == 1
+    expect used_in_2027(engineer) == 500
+
+    // It's still ignored once the engineer has corrected it, but another temperature isn't.
+    expect remove_at(engineer, "2027-01-07T01:01").int_at("readings.size") == 1
+    expect upload(engineer, [("2027-01-07T01:01", 564)]).int_at("added") == 1
+    expect send(sensor, spiked + [("2027-01-07T01:03", 565)]).body == `{"added":1,"ignored":3}`
+    expect engineer.get("/tanks/hot/readings/2027-01-07").json_at("readings.1.celsius") == "564.00"
+    clash = send(sensor, [("2027-01-07T01:01", 1)])
+    expect clash.status() == 409 and clash.text_at("error") == "disagreement"
+  })
+}
+
 // At noon on 2027-01-07, the first three of these are over 72 hours old.
 const past_times: [Str; 6] = [
   "2026-12-21T00:00",
