@@ -814,7 +814,12 @@ fn Sample.reading(self) -> Reading {
   Reading { at: moment(past_times[@at]), celsius: if @is_hot { 565 } else { 290 } }
 }
 
-type Event = from_sensor(Samples) | from_engineer(Samples) | day_passes | restart
+type Event =
+  | from_sensor(Samples, resends_removed: Bool)
+  | from_engineer(Samples)
+  | remove(PastTime)
+  | day_passes
+  | restart
 
 // Checks the reply to a batch of `size` readings, which should all be ignored but those in `new`.
 // Those are then `kept`, unless the batch had to be refused.
@@ -838,13 +843,15 @@ test "a history gains just what its sensor may add, and what an engineer imports
 ) {
   set_time_limit(120s)
   with_server_at("2027-01-07T12:00", () => {
-    var engineer = set_up_tank(), now = moment("2027-01-07T12:00"), kept = Set<Reading>()
+    var engineer = set_up_tank(), now = moment("2027-01-07T12:00")
+    var kept = Set<Reading>(), removed = List<Reading>()
     sensor = install_sensor(engineer, "hot")
     for event in events {
       match event {
-        :from_sensor(samples) => {
-          sent = samples.map(sample => sample.reading())
-          new = sent.filter(reading => not kept.has(reading))
+        :from_sensor(samples, resends_removed) => {
+          var sent = samples.map(sample => sample.reading())
+          if resends_removed { sent += removed }
+          new = sent.filter(reading => not kept.has(reading) and not removed.has(reading))
           is_late = new.any(reading => {
             catches_up = not kept.is_empty() and kept.all(had => had.at < reading.at)
             now - reading.at > 72h and not catches_up
@@ -857,6 +864,12 @@ test "a history gains just what its sensor may add, and what an engineer imports
           new = sent.filter(reading => not kept.has(reading))
           reply = engineer.post("/tanks/hot/readings", batch(sent))
           check_receipt(reply, sent.size, new, false, edit kept)
+        }
+        :remove(at) => {
+          taken = kept.keys().filter(reading => reading.at == moment(past_times[at]))
+          expect remove_at(engineer, past_times[at]).body == batch(taken)
+          kept.retain(reading => not taken.has(reading))
+          removed += taken
         }
         :day_passes => {
           move_clock(24h)
