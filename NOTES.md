@@ -17,7 +17,6 @@ SPEC.md is silent on these. Each line gives the answer that the program takes to
 6. **Can a tank have several sensors?** No, since mixing their readings would make swings that
    never happened. Register each measuring point as a tank.
 7. **Whose midnight ends a day and a year?** UTC's, which is Morocco's since September 2026.
-10. **Does a removed reading stay removed?** No. A sensor that sends it again puts it back.
 11. **Which year pays for getting to a plan's first point?** That point's year, even if it's the
     midnight that begins it, since the plan doesn't say when that move is made. The alternative is
     to make it fit the old year too.
@@ -39,6 +38,7 @@ SPEC.md is silent on these. Each line gives the answer that the program takes to
 7. Only a tank's own sensor or an engineer can change its history, and only an engineer its table
    or its allowance.
 8. Someone whose account is disabled can change nothing, by a login or by a key recorded as theirs.
+9. Only an engineer can put back a reading that was removed.
 
 ## Other rules
 - A temperature is from -100 to 1,000 °C, with at most two decimal places. Small swings aren't
@@ -49,6 +49,9 @@ SPEC.md is silent on these. Each line gives the answer that the program takes to
   gets 409 `too_late`, whose message gives the reading's time. An engineer's import has no such limit.
 - A reading that's sent again is ignored, however old. Another temperature for the same time gets
   409, and a batch with any bad reading saves nothing.
+- If a sensor sends the time and temperature of a reading that was removed from its tank, that's
+  ignored too, however old, and whatever an engineer has since imported for that time. Removals made
+  by an earlier release aren't remembered.
 - A reading's cost goes to its own day, even after a gap. A late or removed reading can change what
   later days cost.
 - A table's bands have to rise, and a larger swing can't cost less. Its prices have at most three
@@ -69,3 +72,4 @@ SPEC.md is silent on these. Each line gives the answer that the program takes to
 - The limits are 1,000 tanks, 200 bands in a table, 100,000 readings in a batch or in a tank's day,
   and 10,000 points in a plan. A batch also gets 413 if the days that it adds to already hold
   several million readings in all, and then has to be sent in parts.
+  A removal gets 413 once about two million different readings have been removed from that one day.

@@ -61,7 +61,7 @@ Bodies are JSON, times are RFC 3339, and days and years are in UTC. A refused re
 | `DELETE /tanks/:tank/sensor-key` | engineer | Ends the key |
 | `POST /readings` | a sensor | Adds `readings` to its own tank, in any order |
 | `POST /tanks/:tank/readings` | engineer | The same, to import a history from as far back as 2000 |
-| `DELETE /tanks/:tank/readings?from=&through=` | engineer | Removes false readings within one day. Posting its reply puts them back |
+| `DELETE /tanks/:tank/readings?from=&through=` | engineer | Removes false readings within one day. A sensor that resends them is ignored. Importing its reply puts them back |
 | `GET /tanks/:tank/readings/:date` | manager | Shows a day's readings |
 | `GET /tanks/:tank/cycles?from=&through=` | manager | Shows the cycles that closed on those dates, and the swings left open |
 | `GET /tanks/:tank/years/:year?top=` | manager | Shows the life used and left, and the costliest days, 10 by default |

@@ -1,6 +1,6 @@
 // The tanks' stored histories. Each day is counted by itself when its readings change, and the days
 // are joined when they're read. So a late reading only touches its own day, and no total is stored
-// that could go stale. Only this module can edit the two tables, which keeps them in step.
+// that could go stale. Only this module can edit the tables, which keeps them in step.
 import time { Date }
 import server/store
 import ./rainflow { Count }
@@ -19,9 +19,13 @@ pub data TooLate { at: Moment }
 
 pub data Day { count: Count, last_reading_at: Moment }
 
+// Every reading that was ever removed from a day, even one that an engineer has since put back.
+pub data Removals { readings: Set<Reading> = Set() }
+
 pub type History {
   pub readonly logs: store.Table<(Text, Date), DayLog, store.OnDisk> = store.Table(),
   pub readonly days: store.Table<(Text, Date), Day> = store.Table(),
+  pub readonly removed: store.Table<(Text, Date), Removals, store.OnDisk> = store.Table(),
 }
 
 pub History is store.Tables
@@ -72,29 +76,62 @@ pub fn History.record(edit self, tank: Str, arrived: [Reading]) -> Int {
   total
 }
 
-// Like `record`, but it only takes what a sensor may add.
+// Like `record`, but it only takes what a sensor may add, and ignores readings that were removed.
 pub fn History.record_from_sensor(edit self, tank: Str, arrived: [Reading], now: Moment) -> Int {
   claim if (old self).is_in_step() { @is_in_step() }
+  claim identical(@removed, old @removed)
   claim if succeeds and (old self).is_in_step() {
     every name: Text, reading: Reading {
       @has_reading(name, reading)
-        == ((old self).has_reading(name, reading) or (name == tank and arrived.has(reading)))
+        == ((old self).has_reading(name, reading)
+          or (name == tank and arrived.has(reading) and not @was_removed(tank, reading)))
     }
   }
 
   // It's refused as too late just if one of its readings is.
   claim if (old self).is_in_step() {
-    (fails TooLate) == any reading in arrived { (old self).is_too_late(tank, reading, now) }
+    (fails TooLate) == any reading in arrived {
+      (old self).is_too_late(tank, reading, now) and not @was_removed(tank, reading)
+    }
   }
 
+  // A removed reading is never the cause of a disagreement.
+  claim if fails Disagreement and (old self).is_in_step() {
+    rest = arrived.filter(reading => not @was_removed(tank, reading))
+    any reading in rest { (old self).disagrees(tank, rest, reading) }
+  }
+
+  wanted = @without_removed(tank, arrived)
   last_at = @last_reading_at(tank)
-  backdated = arrived.filter(reading => {
+  backdated = wanted.filter(reading => {
     catches_up = last_at is some(last) and last < reading.at
     now - reading.at > max_sensor_delay and not catches_up
   })
 
   if @find_new(tank, backdated) is some(late) { fail TooLate { at: late.at } }
-  @record(tank, arrived)
+  @record(tank, wanted)
+}
+
+fn History.without_removed(self, tank: Str, readings: [Reading]) -> List<Reading> {
+  claim every reading: Reading {
+    result.has(reading) == (readings.has(reading) and not @was_removed(tank, reading))
+  }
+
+  var rest = List<Reading>()
+  by_date = readings.group_by(reading => time.date(reading.at))
+  for date, of_day in by_date {
+    invariant every reading: Reading {
+      rest.has(reading)
+        == (readings.has(reading)
+          and not @was_removed(tank, reading)
+          and not _rest.has(time.date_of(reading.at)))
+    }
+
+    removed = @removed.get((tank, date)) else Removals {}
+    rest += of_day.filter(reading => not removed.readings.has(reading))
+  }
+
+  rest
 }
 
 // One of `readings` that the tank doesn't have.
@@ -130,11 +167,23 @@ pub fn History.remove(edit self, tank: Str, first: Moment, last: Moment) -> List
     }
   }
 
+  // It remembers just what it takes, and forgets nothing.
+  claim if (old self).is_in_step() {
+    every name: Text, reading: Reading {
+      @was_removed(name, reading)
+        == ((old self).was_removed(name, reading) or (name == tank and result.has(reading)))
+    }
+  }
+
   date = time.date(first)
   var log = @logs.get((tank, date)) else return []
-  removed = log.remove(first, last)
+  taken = log.remove(first, last)
   @save(tank, date, log)
-  removed
+
+  var removed = @removed.get((tank, date)) else Removals {}
+  removed.readings.extend(taken)
+  @removed.put((tank, date), removed)
+  taken
 }
 
 fn History.save(edit self, tank: Str, date: Date, take log: DayLog) {
@@ -167,6 +216,19 @@ fn History.save(edit self, tank: Str, date: Date, take log: DayLog) {
 pub fn History.only_changes(self, before: History, may_change: fn(Str) -> Bool) -> Bool {
   @logs.all_changes(before.logs, ((tank, _), _, _) => may_change(tank))
     and @days.all_changes(before.days, ((tank, _), _, _) => may_change(tank))
+}
+
+// Whether no removal has been made, undone or forgotten since `before`.
+pub fn History.keeps_removals(self, before: History) -> Bool {
+  @removed.all_changes(before.removed, (_, _, _) => false)
+    and @logs.all_changes(before.logs, (day, was, now) => {
+      removed = @removed.get(day) else return true
+      put_back(now, removed) == put_back(was, removed)
+    })
+}
+
+fn put_back(log: DayLog?, removed: Removals) -> List<Reading> {
+  (log else return []).readings.filter(reading => removed.readings.has(reading))
 }
 
 // The count of all that the tank went through before `date`.

@@ -13,6 +13,10 @@ pub spec fn History.has_reading(self, tank: Str, reading: Reading) -> Bool {
   @readings_on(tank, time.date_of(reading.at)).has(reading)
 }
 
+pub spec fn History.was_removed(self, tank: Str, reading: Reading) -> Bool {
+  @removed.row((tank, time.date_of(reading.at))) is some(removed) and removed.readings.has(reading)
+}
+
 // A day has a row in `days` just if it has readings, and that row is their count.
 spec fn is_day_of(day: Day?, date: Date, readings: [Reading]) -> Bool {
   counted = day else return readings.is_empty()

@@ -364,6 +364,20 @@ test "even through a careless route, the store lets a sensor change only its own
   })
 }
 
+test "even through a careless route, the store lets only an engineer put back a removed reading" {
+  scenarios.run(careless_main, settings: admin_settings, () => {
+    engineer = set_up_tank()
+    sensor = install_sensor(engineer, "hot")
+    _ = upload(engineer, spiked)
+    removed = remove_at(engineer, "2027-01-07T01:01")
+    expect sensor.post("/careless/hot", removed.body).status() == 500
+    expect engineer.post("/careless/hot", removed.body).status() == 204
+
+    // A reading that the engineer put back doesn't stand in the sensor's way.
+    expect sensor.post("/careless/hot", batch(curve([("2027-01-07T01:03", 565)]))).status() == 204
+  })
+}
+
 test "a key that outlasted its issuer's account changes nothing, and ends at the next start" {
   scenarios.run(careless_main, settings: admin_settings, () => {
     (admin, engineer) = (log_in("admin"), set_up_tank())
@@ -792,6 +806,24 @@ test "a sensor can't put back a removed reading, though an engineer can" {
     expect engineer.get("/tanks/hot/readings/2027-01-07").json_at("readings.1.celsius") == "564.00"
     clash = send(sensor, [("2027-01-07T01:01", 1)])
     expect clash.status() == 409 and clash.text_at("error") == "disagreement"
+  })
+}
+
+test "each reading that was removed from a tank is ignored there, however old, and only there" {
+  with_server(() => {
+    engineer = set_up_tank()
+    at = "2027-02-28T06:00"
+    for false_one in [Celsius(0), 1] {
+      _ = upload(engineer, [(at, false_one)])
+      _ = remove_at(engineer, at)
+    }
+
+    _ = engineer.post("/tanks", `{"name":"hot-2"}`)
+    expect send(install_sensor(engineer, "hot-2"), [(at, 0)]).int_at("added") == 1
+    sensor = install_sensor(engineer, "hot")
+    expect send(sensor, [(at, 0), (at, 565), (at, 1)]).body == `{"added":1,"ignored":2}`
+    wait(30 * 24h)
+    expect send(sensor, [(at, 0), (at, 1)]).body == `{"added":0,"ignored":2}`
   })
 }
 
@@ -1267,6 +1299,23 @@ test "a removal that races two tanks' sensors on one day takes only its own read
     expect changed == [1, 1, 1]
     expect engineer.get("/tanks/hot/years/2027").json_at("used_ppm") == "5.0000"
     expect engineer.get("/tanks/hot-2/years/2027").json_at("used_ppm") == "25.0000"
+  })
+}
+
+test "a removal that races a resent batch is final, whichever comes first" {
+  with_server_at("2027-01-07T12:00", () => {
+    engineer = set_up_tank()
+    sensor = install_sensor(engineer, "hot")
+    _ = send(sensor, spiked)
+    changed = simulate(only: [], () => tasks.map_index(3, at => {
+      if at == 1 {
+        return remove_at(engineer, "2027-01-07T01:01").int_at("readings.size")
+      }
+
+      send(sensor, spiked).int_at("added")
+    }))
+
+    expect changed == [0, 1, 0] and used_in_2027(engineer) == 0
   })
 }
 

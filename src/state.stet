@@ -94,6 +94,11 @@ pub State is saved_state.Stored {
     )
 
     tx.guard_rule(
+      "only an engineer removes a reading, or puts one back",
+      is_engineer or history.keeps_removals(before.history),
+    )
+
+    tx.guard_rule(
       "only an operator adds a plan, and its verdict stays",
       plans.all_changes(before.plans, (_, was, _) => tx.role >= Role.operator.rank and was is none),
     )

@@ -92,6 +92,25 @@ test "that goes for a reading that changes no count" {
   expect not is_allowed(:operator, remove_reading_on_a_ramp)
 }
 
+// This gives the rule's own test, since any change to a history by an operator breaks another rule.
+fn keeps_removals(make_edit: fn(edit State)) -> Bool {
+  var before = state_with_a_tank()
+  remove_reading_on_a_ramp(edit before)
+  var after = copy before
+  make_edit(edit after)
+  after.history.keeps_removals(before.history)
+}
+
+test "only an engineer removes a reading, or puts one back" {
+  expect keeps_removals(add_reading_on_a_ramp)
+  expect not keeps_removals(state => _ = state.history.remove("hot", ramp_start, ramp_start))
+  expect not keeps_removals(state => {
+    _ = state.history.record("hot", [Reading { at: ramp_start + 2m, celsius: 500 }]) catch _ {
+      panic("there's no reading at that time")
+    }
+  })
+}
+
 test "only an operator adds a plan, and its verdict stays" {
   expect is_allowed(:operator, state => state.plans.insert(("hot", "second"), plan))
   expect not is_allowed(:manager, state => state.plans.insert(("hot", "second"), plan))
