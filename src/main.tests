@@ -622,6 +622,22 @@ test "a plan for the year's last day is set against that year, though it ends at
   })
 }
 
+test "a year between two moves over New Year has to fit the worst of both" {
+  with_server(() => {
+    engineer = set_up_tank()
+    for year in 2027..=2029 { allow(engineer, year, 39) }
+
+    // If the sensor is silent during the cooling and reports the heating, 2028 pays for both.
+    plan = submit(engineer, [
+      ("2027-12-31T18:00", 565),
+      ("2028-01-01T00:00", 290),
+      ("2028-12-31T18:00", 290),
+      ("2029-01-01T00:00", 565),
+    ])
+    expect plan.text_at("verdict") == "refused" and ppm_at(plan, "years.1.cost_ppm") == 40
+  })
+}
+
 test "a plan can't skip a year that has no allowance" {
   with_server(() => {
     engineer = set_up_tank()
