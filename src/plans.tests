@@ -9,7 +9,7 @@ const new_year = first_day(2028).start_of_day()
 // The times at which a plan may have a point, or a sensor report. The first five are in 2027.
 const offsets = [-6h, -3h, -1h, -1m, -1us, 0s, 1m, 1h, 6h]
 
-// A tank that has been through `past`, with that much allowed in 2027 and 2028.
+// A tank that has been through `past`, with that much allowed in each year from 2027.
 fn tank_with(past: [Reading], allowed: [Ppm]) -> State {
   var state = State {}
   (set_by, set_at) = ("eve", Moment.epoch())
@@ -26,13 +26,12 @@ fn tank_with(past: [Reading], allowed: [Ppm]) -> State {
 
 // What a sensor reports if the tank moves steadily from each point to the next. It catches the
 // points themselves, and whichever other times it `samples`.
-fn reported(points: [Reading], samples: [Bool]) -> List<Reading> {
+fn reported(points: [Reading], samples: [Moment]) -> List<Reading> {
   var readings = copy points
   for leg in 1..points.size {
     (from, to) = (points[leg - 1], points[leg])
-    for slot, offset in offsets {
-      at = new_year + offset
-      if not (samples[slot] and from.at < at < to.at) { continue }
+    for at in samples {
+      if not (from.at < at < to.at) { continue }
       share = (at - from.at).float_seconds() / (to.at - from.at).float_seconds()
       moved = Degrees.from_float(share * F64((to.celsius - from.celsius).units) / 100.0, :half_up)
       readings.push(Reading { at, celsius: from.celsius + (moved else panic("it's finite")) })
@@ -42,15 +41,32 @@ fn reported(points: [Reading], samples: [Bool]) -> List<Reading> {
   readings.sorted_by(reading => reading.at)
 }
 
-// What 2027 and 2028 have used, by the standard's count.
-fn used_by_year(readings: [Reading]) -> [Ppm; 2] {
-  in_2027 = astm_wear(readings.filter(reading => reading.at < new_year).map(each => each.celsius))
-  [in_2027, astm_wear(readings.map(reading => reading.celsius)) - in_2027]
+fn start_of(year: Year) -> Moment { first_day(year).start_of_day() }
+
+fn wear_before(readings: [Reading], year: Year) -> Ppm {
+  astm_wear(readings.filter(reading => reading.at < start_of(year)).map(each => each.celsius))
+}
+
+// What a year has used, by the standard's count.
+fn used_by(readings: [Reading], year: Year) -> Ppm {
+  wear_before(readings, year + 1) - wear_before(readings, year)
 }
 
 fn overspends(past: List<Reading>, then: [Reading], allowed: [Ppm]) -> Bool {
-  (was, now) = (used_by_year(past), used_by_year(past + then))
-  [0, 1].any(year => now[year] > was[year] and now[year] > allowed[year])
+  for at, life_ppm in allowed {
+    used = used_by(past + then, 2027 + at)
+    if used > used_by(past, 2027 + at) and used > life_ppm { return true }
+  }
+
+  false
+}
+
+// These are on the morning of 2027's last day.
+fn past_of(levels: [Level]) -> List<Reading> {
+  List.filled_by(levels.size, at => Reading {
+    at: new_year - 24h + 1h * at,
+    celsius: celsius(levels[at]),
+  })
 }
 
 type Room = Int where 1 <= it <= 60
@@ -61,21 +77,59 @@ test "a plan is refused just if following it could overspend, however often the 
   samples: [Bool; 9],
   room: [Room; 2],
 ) {
-  past = List.filled_by(3, at => Reading {
-    at: new_year - 24h + 1h * at,
-    celsius: celsius(past_levels[at]),
-  })
-
+  past = past_of(past_levels)
   var points = List<Reading>()
   for slot, level in planned {
     points.push(Reading { at: new_year + offsets[slot], celsius: celsius(level else continue) })
   }
 
   if points.is_empty() { return }
-  allowed = [used_by_year(past)[0] + Ppm(room[0]), Ppm(room[1])]
+  allowed = [used_by(past, 2027) + Ppm(room[0]), Ppm(room[1])]
   plan = make_plan(tank_with(past, allowed), "hot", points, "omar", new_year - 12h)
 
-  sensors = [[false; 9], samples, [true; 9]]
+  times = offsets.map(offset => new_year + offset)
+  var sampled = List<Moment>()
+  for slot, at in times {
+    if samples[slot] { sampled.push(at) }
+  }
+
+  sensors: List<List<Moment>> = [[], sampled, times]
   expect (plan.judgement.verdict is :refused)
     == sensors.any(sensor => overspends(past, reported(points, sensor), allowed))
+}
+
+// Every choice of which moves the sensor reports during, as the ends of years that it then catches.
+fn every_sensor(points: [Reading]) -> List<List<Moment>> {
+  year_ends = [2028, 2029, 2030].map(year => start_of(year) - 1us)
+  var sensors: List<List<Moment>> = [[]]
+  for leg in 1..points.size {
+    caught = year_ends.filter(at => points[leg - 1].at < at < points[leg].at)
+    if not caught.is_empty() { sensors += sensors.map(sensor => sensor + caught) }
+  }
+
+  sensors
+}
+
+const allowances: [Ppm; 4] = [22, 39, 260, 1_000]
+type AllowanceNumber = Int where 0 <= it < 4
+
+test "over several New Years, it's refused just if silence during some moves could overspend" (
+  past_levels: [Level; 3],
+  planned: [[Level?; 3]; 3],
+  room: [AllowanceNumber; 4],
+) {
+  past = past_of(past_levels)
+  var points: List<Reading> = [Reading { ..past[2], at: new_year - 7h }]
+  for number, levels in planned {
+    for slot, level in levels {
+      at = start_of(2028 + number) + [-6h, 0s, 6h][slot]
+      points.push(Reading { at, celsius: celsius(level else continue) })
+    }
+  }
+
+  var allowed = room.map(number => allowances[number])
+  allowed[0] += used_by(past, 2027)
+  plan = make_plan(tank_with(past, allowed), "hot", points, "omar", new_year - 12h)
+  expect (plan.judgement.verdict is :refused)
+    == every_sensor(points).any(sensor => overspends(past, reported(points, sensor), allowed))
 }
