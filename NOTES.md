@@ -64,6 +64,8 @@ SPEC.md is silent on these. Each line gives the answer that the program takes to
 - A plan runs in a straight line from point to point. If it runs over New Year, it's judged and
   saved with one more point on that line, at the old year's last moment. But if it gets a worse
   verdict without that point, it's saved as it was sent, with that verdict.
+- A plan with several moves over New Year is also judged with only every other move's points, since
+  a year pays most if the sensor is silent on the way in and reports on the way out.
 - The costliest days leave out those that cost nothing, and of two that tie the earlier comes first.
 - Disabling an account ends the sensor keys that it issued, which then get 401. The keys of accounts
   that an earlier release disabled end when the service starts.

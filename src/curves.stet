@@ -13,17 +13,33 @@ pub fn is_curve(points: [Reading]) -> Bool {
 
 pub fn year_of(point: Reading) -> Year { time.date(point.at).year }
 
-// The same curve, with a point at the last moment of each year that it runs past.
-pub fn with_year_ends(points: Curve) -> Curve {
+// Which of a curve's moves over New Year the sensor reports during. It's silent during the others.
+// A year pays most if it's silent on the way in and reports on the way out, and for each year, one
+// of these does that.
+pub type Reported = every_move | no_move | odd_moves | even_moves
+
+table is_reported(reported: Reported, is_odd_move: Bool) -> Bool {
+  :every_move | _     => true
+  :odd_moves  | true  => true
+  :even_moves | false => true
+  _           | _     => false
+}
+
+// The same curve, with a point at the last moment of each year that a reported move runs past.
+pub fn with_year_ends(points: Curve, reported: Reported) -> Curve {
   claim result[0] == points[0] and result[result.size - 1] == points[points.size - 1]
   claim every point in points { result.has(point) }
+  claim if reported is :no_move { result == points }
 
-  var marked: List<Reading> = [points[0]]
+  var marked: List<Reading> = [points[0]], is_odd_move = false
   for at in 1..points.size {
     (from, to) = (points[at - 1], points[at])
-    for year in year_of(from)..year_of(to) {
-      year_end = first_day(year + 1).start_of_day() - 1us
-      if from.at < year_end { marked.push(on_the_way(from, to, year_end)) }
+    if year_of(from) < year_of(to) { is_odd_move = not is_odd_move }
+    if is_reported(reported, is_odd_move) {
+      for year in year_of(from)..year_of(to) {
+        year_end = first_day(year + 1).start_of_day() - 1us
+        if from.at < year_end { marked.push(on_the_way(from, to, year_end)) }
+      }
     }
 
     marked.push(to)

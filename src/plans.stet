@@ -6,7 +6,7 @@ import time { Year }
 import server/http { Created, Reply, Request, Response }
 import server/verbs { Verbs }
 import ./access { AnyStaff, Operator }
-import ./curves { Curve, with_year_ends, year_of }
+import ./curves { Curve, Reported, with_year_ends, year_of }
 import ./ledger { first_day, last_day }
 import ./life { LifeTable }
 import ./rainflow { Count }
@@ -61,29 +61,58 @@ fn submit(by: Operator, request: Request, tank: Str, new: NewPlan) -> Response {
 
 // Which year pays for a move over New Year depends on when the sensor reports. The old year pays
 // most if it reports at that year's last moment, and the new year if it's silent all through the
-// move. So the plan is judged both ways, and gets the worse verdict.
+// move. So the plan is judged each way, and gets the first of the worst verdicts.
 fn make_plan(state: State, tank: Str, points: Curve, by: Str, now: Moment) -> Plan {
   claim if state.is_valid() and succeeds { state.is_fair(tank, result) }
   claim if succeeds {
-    (result.points == points or result.points == with_year_ends(points))
+    (any reported in Reported.all { result.points == with_year_ends(points, reported) })
       and time.date_of(now) <= time.date_of(points[0].at)
   }
 
-  // Whichever way is saved, a plan that's let through fits both.
+  // Whichever way is saved, a plan that's let through fits them all.
   claim if state.is_valid() and succeeds and result.judgement.verdict is not :refused {
-    state.has_room_for(tank, result.table_revision, points)
-      and state.has_room_for(tank, result.table_revision, with_year_ends(points))
+    state.has_room_for(tank, result.table_revision, points) and every reported in Reported.all {
+      state.has_room_for(tank, result.table_revision, with_year_ends(points, reported))
+    }
   }
 
   claim if state.is_valid() and can_be_judged(state, tank, points, now) { succeeds }
 
-  as_sent = judge_curve(state, tank, points, by, now)
-  proof if state.is_valid() { let_through_has_room(state, tank, as_sent) }
-  marked = with_year_ends(points)
-  if marked == points { return as_sent }
-  as_marked = judge_curve(state, tank, marked, by, now)
-  proof if state.is_valid() { let_through_has_room(state, tank, as_marked) }
-  if as_sent.judgement.is_worse_than(as_marked.judgement) { as_sent } else { as_marked }
+  judge_worst(state, tank, Reported.all.map(reported => with_year_ends(points, reported)), by, now)
+}
+
+fn judge_worst(state: State, tank: Str, ways: [Curve], by: Str, now: Moment) -> Plan {
+  require not ways.is_empty()
+  claim if state.is_valid() and succeeds { state.is_fair(tank, result) }
+  claim if succeeds {
+    ways.has(result.points) and every way in ways { time.date_of(now) <= time.date_of(way[0].at) }
+  }
+
+  claim if state.is_valid() and succeeds and result.judgement.verdict is not :refused {
+    every way in ways { state.has_room_for(tank, result.table_revision, way) }
+  }
+
+  claim if state.is_valid() and every way in ways { can_be_judged(state, tank, way, now) } {
+    succeeds
+  }
+
+  var worst = judge_curve(state, tank, ways[0], by, now)
+  proof if state.is_valid() { let_through_has_room(state, tank, worst) }
+  for at, way in ways {
+    invariant ways.has(worst.points) and if state.is_valid() { state.is_fair(tank, worst) }
+    invariant every done in ways[..max(at, 1)] { time.date_of(now) <= time.date_of(done[0].at) }
+    invariant if state.is_valid() and worst.judgement.verdict is not :refused {
+      every done in ways[..max(at, 1)] { state.has_room_for(tank, worst.table_revision, done) }
+    }
+
+    // Most plans stay in one year, so that all the ways are the same.
+    if at == 0 or ways[..at].has(way) { continue }
+    plan = judge_curve(state, tank, way, by, now)
+    proof if state.is_valid() { let_through_has_room(state, tank, plan) }
+    if plan.judgement.is_worse_than(worst.judgement) { worst = plan }
+  }
+
+  worst
 }
 
 // Judges `points` as if they were the sensor's next readings.
