@@ -622,6 +622,55 @@ test "a plan for the year's last day is set against that year, though it ends at
   })
 }
 
+// At 18:00 on the last day of 2027, the tank's only reading is 565 at that time.
+fn on_new_years_eve(scene: fn(TestClient)) {
+  with_server_at("2027-12-31T18:00", () => {
+    engineer = set_up_tank()
+    _ = upload(engineer, [("2027-12-31T18:00", 565)])
+    allow(engineer, 2028, 200)
+    scene(engineer)
+  })
+}
+
+// Such as "cleared, 5 in 2027, 15 in 2028".
+fn outcome(plan: Reply) -> Text {
+  var text = plan.text_at("verdict")
+  for at in 0..plan.int_at("years.size") {
+    cost = ppm_at(plan, "years.{at}.cost_ppm").text().without_trailing_zeros()
+    text += ", {cost} in {plan.int_at("years.{at}.year")}"
+  }
+
+  text
+}
+
+test "the move to a plan's first point is set against the year in which it happens" {
+  on_new_years_eve(engineer => {
+    midnight: (Str, Celsius) = ("2028-01-01T00:00", 290)
+    unjudged = submit(engineer, [midnight])
+    expect unjudged.status() == 409 and unjudged.text_at("error") == "no_allowance"
+    allow(engineer, 2027, 19)
+    expect outcome(submit(engineer, [midnight])) == "refused, 20 in 2027, 0 in 2028"
+    allow(engineer, 2027, 25)
+    expect outcome(submit(engineer, [midnight])) == "cleared, 20 in 2027, 0 in 2028"
+  })
+}
+
+test "a plan's first move is shared by two years, unless the old one has ended" {
+  on_new_years_eve(engineer => {
+    morning: (Str, Celsius) = ("2028-01-01T06:00", 290)
+    allow(engineer, 2027, 19)
+    plan = submit(engineer, [morning])
+    expect outcome(plan) == "cleared, 5 in 2027, 15 in 2028"
+    expect engineer.get("/tanks/hot/plans/{plan.text_at("id")}").json_at("points.0")
+      == `{"at":"2027-12-31T23:59:59.999999Z","celsius":427.50}`
+    allow(engineer, 2027, 4)
+    expect outcome(submit(engineer, [morning])) == "refused, 5 in 2027, 15 in 2028"
+
+    move_clock(7h)
+    expect outcome(submit(log_in("engineer"), [morning])) == "cleared, 20 in 2028"
+  })
+}
+
 test "a year between two moves over New Year has to fit the worst of both" {
   with_server(() => {
     engineer = set_up_tank()
