@@ -24,12 +24,16 @@ fn tank_with(past: [Reading], allowed: [Ppm]) -> State {
   state
 }
 
-// What a sensor reports if the tank moves steadily from each point to the next. It catches the
-// points themselves, and whichever other times it `samples`.
-fn reported(points: [Reading], samples: [Moment]) -> List<Reading> {
+fn moves(past: [Reading], points: [Reading]) -> List<(Reading, Reading)> {
+  line = past.last_items(1) + points
+  List.filled_by(line.size - 1, at => (line[at], line[at + 1]))
+}
+
+// What a sensor reports if the tank moves steadily from its last reading to each point in turn. It
+// catches the points themselves, and whichever other times it `samples`.
+fn reported(past: [Reading], points: [Reading], samples: [Moment]) -> List<Reading> {
   var readings = copy points
-  for leg in 1..points.size {
-    (from, to) = (points[leg - 1], points[leg])
+  for (from, to) in moves(past, points) {
     for at in samples {
       if not (from.at < at < to.at) { continue }
       share = (at - from.at).float_seconds() / (to.at - from.at).float_seconds()
@@ -95,15 +99,16 @@ test "a plan is refused just if following it could overspend, however often the 
 
   sensors: List<List<Moment>> = [[], sampled, times]
   expect (plan.judgement.verdict is :refused)
-    == sensors.any(sensor => overspends(past, reported(points, sensor), allowed))
+    == sensors.any(sensor => overspends(past, reported(past, points, sensor), allowed))
 }
 
 // Every choice of which moves the sensor reports during, as the ends of years that it then catches.
-fn every_sensor(points: [Reading]) -> List<List<Moment>> {
-  year_ends = [2028, 2029, 2030].map(year => start_of(year) - 1us)
+// It's too late to catch one that has gone by.
+fn every_sensor(past: [Reading], points: [Reading], now: Moment) -> List<List<Moment>> {
+  year_ends = [2028, 2029, 2030].map(year => start_of(year) - 1us).filter(at => now < at)
   var sensors: List<List<Moment>> = [[]]
-  for leg in 1..points.size {
-    caught = year_ends.filter(at => points[leg - 1].at < at < points[leg].at)
+  for (from, to) in moves(past, points) {
+    caught = year_ends.filter(at => from.at < at < to.at)
     if not caught.is_empty() { sensors += sensors.map(sensor => sensor + caught) }
   }
 
@@ -115,21 +120,30 @@ type AllowanceNumber = Int where 0 <= it < 4
 
 test "over several New Years, it's refused just if silence during some moves could overspend" (
   past_levels: [Level; 3],
+  has_past: Bool,
   planned: [[Level?; 3]; 3],
   room: [AllowanceNumber; 4],
+  is_sent_in_2028: Bool,
 ) {
-  past = past_of(past_levels)
-  var points: List<Reading> = [Reading { ..past[2], at: new_year - 7h }]
+  past = past_of(if has_past { past_levels[..] } else { [] })
+  now = if is_sent_in_2028 { new_year } else { new_year - 12h }
+  var points = List<Reading>()
   for number, levels in planned {
     for slot, level in levels {
       at = start_of(2028 + number) + [-6h, 0s, 6h][slot]
-      points.push(Reading { at, celsius: celsius(level else continue) })
+      if now <= at {
+        points.push(Reading { at, celsius: celsius(level else continue) })
+      }
     }
   }
 
+  if points.is_empty() { return }
   var allowed = room.map(number => allowances[number])
   allowed[0] += used_by(past, 2027)
-  plan = make_plan(tank_with(past, allowed), "hot", points, "omar", new_year - 12h)
+  plan = make_plan(tank_with(past, allowed), "hot", points, "omar", now)
+  expect plan.judgement.years.all(judged => judged.year >= time.date(now).year)
+
+  sensors = every_sensor(past, points, now)
   expect (plan.judgement.verdict is :refused)
-    == every_sensor(points).any(sensor => overspends(past, reported(points, sensor), allowed))
+    == sensors.any(sensor => overspends(past, reported(past, points, sensor), allowed))
 }
