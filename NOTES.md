@@ -17,9 +17,6 @@ SPEC.md is silent on these. Each line gives the answer that the program takes to
 6. **Can a tank have several sensors?** No, since mixing their readings would make swings that
    never happened. Register each measuring point as a tank.
 7. **Whose midnight ends a day and a year?** UTC's, which is Morocco's since September 2026.
-11. **Which year pays for getting to a plan's first point?** That point's year, even if it's the
-    midnight that begins it, since the plan doesn't say when that move is made. The alternative is
-    to make it fit the old year too.
 12. **How often do sensors call?** The program expects about once a minute at most, with any number
     of readings. Each call saves its whole day again, so one every second would write some 45 GB a
     day for each tank.
@@ -32,8 +29,8 @@ SPEC.md is silent on these. Each line gives the answer that the program takes to
 3. Life that was used is never given back: no day, and no plan, costs less than nothing.
 4. A plan is judged together with the real history before it, and costs just what the tank is
    charged if it's followed.
-5. A plan that would take a year over its allowance is refused, whether the sensor reports all
-   through its move over New Year or is silent during it.
+5. A plan that would take a year over its allowance is refused, whichever of its moves crosses New
+   Year, and whether the sensor reports all through that move or is silent during it.
 6. A plan spends nothing. Only real readings do.
 7. Only a tank's own sensor or an engineer can change its history, and only an engineer its table
    or its allowance.
@@ -59,11 +56,13 @@ SPEC.md is silent on these. Each line gives the answer that the program takes to
 - An allowance is 1 to 1,000,000 ppm, for one tank and one year. What's left isn't carried over.
 - A plan's points are in order of time. It begins today or later, and after the last reading, and
   the move from that reading to its first point is part of its cost.
-- A plan gets 409, and no verdict, until its tank has a table and each year from its first to its
-  last has an allowance. Over New Year it's judged for each year, and gets the worse verdict.
-- A plan runs in a straight line from point to point. If it runs over New Year, it's judged and
-  saved with one more point on that line, at the old year's last moment. But if it gets a worse
-  verdict without that point, it's saved as it was sent, with that verdict.
+- A plan runs in a straight line from the last reading to its first point, and from point to point.
+  For each year's end that it runs past, it's judged and saved with one more point on that line, at
+  the old year's last moment. But if it gets a worse verdict without those points, it's saved as it
+  was sent, with that verdict. A year that has already ended gets no point, and is never charged.
+- A plan gets 409, and no verdict, until its tank has a table and each year from its first point to
+  its last, added points included, has an allowance. It's judged for each year, and gets the worst
+  verdict.
 - A plan with several moves over New Year is also judged with only every other move's points, since
   a year pays most if the sensor is silent on the way in and reports on the way out.
 - The costliest days leave out those that cost nothing, and of two that tie the earlier comes first.

@@ -25,24 +25,27 @@ table is_reported(reported: Reported, is_odd_move: Bool) -> Bool {
   _           | _     => false
 }
 
-// The same curve, with a point at the last moment of each year that a reported move runs past.
-pub fn with_year_ends(points: Curve, reported: Reported) -> Curve {
-  claim result[0] == points[0] and result[result.size - 1] == points[points.size - 1]
+// The same curve, with a point at the last moment of each year that a reported move runs past,
+// unless that has gone by. The first move is from the tank's `last` reading, if it has one.
+pub fn with_year_ends(last: Reading?, points: Curve, now: Moment, reported: Reported) -> Curve {
+  claim result[0] == points[0]
+    or (last is some(start) and start.at < result[0].at and now <= result[0].at)
+  claim result[result.size - 1] == points[points.size - 1]
   claim every point in points { result.has(point) }
   claim if reported is :no_move { result == points }
 
-  var marked: List<Reading> = [points[0]], is_odd_move = false
-  for at in 1..points.size {
-    (from, to) = (points[at - 1], points[at])
+  var marked = List<Reading>(), from = last else points[0], is_odd_move = false
+  for to in points {
     if year_of(from) < year_of(to) { is_odd_move = not is_odd_move }
     if is_reported(reported, is_odd_move) {
       for year in year_of(from)..year_of(to) {
         year_end = first_day(year + 1).start_of_day() - 1us
-        if from.at < year_end { marked.push(on_the_way(from, to, year_end)) }
+        if from.at < year_end and now <= year_end { marked.push(on_the_way(from, to, year_end)) }
       }
     }
 
     marked.push(to)
+    from = to
   }
 
   marked

@@ -371,3 +371,16 @@ pub fn History.last_reading_at(self, tank: Str) -> Moment? {
 
   none
 }
+
+pub fn History.last_reading(self, tank: Str) -> Reading? {
+  claim if @is_in_step() { result == @all_readings(tank).last() }
+
+  last_at = @last_reading_at(tank)
+  proof if @is_in_step() { history_ends(self, tank, last_at) }
+  at = try last_at
+
+  // The day's count ends on that temperature, so its readings can stay on the disk.
+  celsius = @days.get((tank, time.date(at)))?.count.open.last()
+    else panic("a day with a reading has a count")
+  Reading { at, celsius }
+}

@@ -31,6 +31,7 @@ fn count_of_days(known: [Celsius?], first: Int, end: Int) -> Count {
 fn check_tank(history: History, tank: Str, known: [Celsius?]) {
   last_slot = known.find_last_where(temperature => temperature is not none)
   expect history.last_reading_at(tank) == last_slot.map(slot => slot_time(slot))
+  expect history.last_reading(tank)?.celsius == known.filter_map(temperature => temperature).last()
 
   for last, last_date in dates {
     expect history.count_before(tank, last_date) == count_of_days(known, 0, last)

@@ -349,6 +349,29 @@ pub proof fn period_has_its_readings(history: History, tank: Str, first: Int, en
   readings.orders_join(earlier, latest)
 }
 
+// The history ends with the reading at `last_at`, and so does that day's count.
+proof fn history_ends(history: History, tank: Str, last_at: Moment?) {
+  require history.is_in_step()
+  require every reading: Reading {
+    if history.has_reading(tank, reading) { last_at is some(at) and reading.at <= at }
+  }
+
+  require if last_at is some(at) { history.readings_on(tank, time.date_of(at)).last()?.at == at }
+
+  spec all = history.all_readings(tank)
+  claim all.last()?.at == last_at
+  claim if last_at is some(at) {
+    history.days.row((tank, time.date_of(at)))?.count.open.last() == all.last()?.celsius
+  }
+
+  period_has_its_readings(history, tank, first_number, end_number)
+  if all.last() is some(latest) { prove history.has_reading(tank, latest) }
+  at = last_at else return
+  last = history.readings_on(tank, time.date_of(at)).last() else return
+  prove all.has(last)
+  prove all.last() == last
+}
+
 // Two tanks that have the same readings have the same cycles in every period. So it makes no
 // difference how those were cut into batches, in what order they came, or how often.
 pub proof fn only_the_readings_matter(

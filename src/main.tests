@@ -671,6 +671,14 @@ test "a plan's first move is shared by two years, unless the old one has ended" 
   })
 }
 
+test "a plan's first move may be silent though a later one is reported" {
+  on_new_years_eve(engineer => {
+    for year in 2027..=2029 { allow(engineer, year, 39) }
+    plan = submit(engineer, [("2028-01-01T00:00", 290), ("2029-01-01T00:00", 565)])
+    expect outcome(plan) == "refused, 40 in 2028, 0 in 2029"
+  })
+}
+
 test "a year between two moves over New Year has to fit the worst of both" {
   with_server(() => {
     engineer = set_up_tank()
@@ -709,9 +717,9 @@ test "a plan's offsets can't move its cost to another year, or its start to toda
     _ = upload(engineer, [("2027-02-28T23:45", 565)])
 
     still_2027 = submit_as_written(engineer, [("2028-01-01T00:30:00+01:00", 290)])
-    expect still_2027.text_at("verdict") == "refused" and still_2027.int_at("years.0.year") == 2027
+    expect outcome(still_2027) == "refused, 20 in 2027"
     in_2028 = submit_as_written(engineer, [("2027-12-31T23:30:00-01:00", 290)])
-    expect in_2028.text_at("verdict") == "cleared" and in_2028.int_at("years.0.year") == 2028
+    expect outcome(in_2028) == "refused, 20 in 2027, 0 in 2028"
 
     expect submit_as_written(engineer, [("2027-03-01T00:50:00+01:00", 565)]).text_at("error")
       == "in_the_past"
@@ -1255,7 +1263,7 @@ fn ModelTank.check_plan(self, operator: TestClient, planned: [Level], this_year:
 
   // The move that ends at midnight is 2027's, unless the verdict is worse if it's 2028's.
   var years = @judge(planned[..this_year], planned[this_year..])
-  if 0 < this_year < planned.size {
+  if this_year < planned.size and (this_year > 0 or not @before("2028").is_empty()) {
     early = @judge(planned[..this_year + 1], planned[this_year..])
     if worst_rank(early) >= worst_rank(years) { years = early }
   }

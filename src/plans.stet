@@ -63,22 +63,36 @@ fn submit(by: Operator, request: Request, tank: Str, new: NewPlan) -> Response {
 // most if it reports at that year's last moment, and the new year if it's silent all through the
 // move. So the plan is judged each way, and gets the first of the worst verdicts.
 fn make_plan(state: State, tank: Str, points: Curve, by: Str, now: Moment) -> Plan {
-  claim if state.is_valid() and succeeds { state.is_fair(tank, result) }
+  spec last = state.history.all_readings(tank).last()
+
+  claim if state.is_valid() and succeeds {
+    state.is_fair(tank, result) and any reported in Reported.all {
+      result.points == with_year_ends(last, points, now, reported)
+    }
+  }
+
+  // So a year that has ended is never charged.
   claim if succeeds {
-    (any reported in Reported.all { result.points == with_year_ends(points, reported) })
-      and time.date_of(now) <= time.date_of(points[0].at)
+    time.date_of(now) <= time.date_of(points[0].at)
+      and time.date_of(now) <= time.date_of(result.points[0].at)
   }
 
   // Whichever way is saved, a plan that's let through fits them all.
   claim if state.is_valid() and succeeds and result.judgement.verdict is not :refused {
     state.has_room_for(tank, result.table_revision, points) and every reported in Reported.all {
-      state.has_room_for(tank, result.table_revision, with_year_ends(points, reported))
+      state.has_room_for(tank, result.table_revision, with_year_ends(last, points, now, reported))
     }
   }
 
-  claim if state.is_valid() and can_be_judged(state, tank, points, now) { succeeds }
+  claim if state.is_valid()
+      and can_be_judged(state, tank, points, now)
+      and has_allowances_on_the_way(state, tank, last, points[0], now) {
+    succeeds
+  }
 
-  judge_worst(state, tank, Reported.all.map(reported => with_year_ends(points, reported)), by, now)
+  start = state.history.last_reading(tank)
+  ways = Reported.all.map(reported => with_year_ends(start, points, now, reported))
+  judge_worst(state, tank, ways, by, now)
 }
 
 fn judge_worst(state: State, tank: Str, ways: [Curve], by: Str, now: Moment) -> Plan {

@@ -27,6 +27,22 @@ spec fn can_be_judged(state: State, tank: Str, points: Curve, now: Moment) -> Bo
     }
 }
 
+// Each year on the move to the `first` point has an allowance, unless it has ended.
+spec fn has_allowances_on_the_way(
+  state: State,
+  tank: Str,
+  last: Reading?,
+  first: Reading,
+  now: Moment,
+) -> Bool {
+  start = last else return true
+  every year: Year {
+    if max(Unit.year.of(start), time.date_of(now).year) <= year < Unit.year.of(first) {
+      state.allowances.row((tank, year)) is not none
+    }
+  }
+}
+
 proof fn ends_bound_the_years(points: Curve) {
   claim every point in points {
     Unit.year.of(points[0]) <= Unit.year.of(point) <= Unit.year.of(points[points.size - 1])

@@ -126,7 +126,10 @@ fn main() {
 
   // The longest plan.
   next_year = time.date(Clock.now() + 366 * 24h).year
-  check(api, "PUT", "/tanks/old/years/{next_year}/allowance", `{"life_ppm":269999}`, 200, "269999")
+  for year in time.date(Clock.now()).year..=next_year {
+    check(api, "PUT", "/tanks/old/years/{year}/allowance", `{"life_ppm":269999}`, 200, "269999")
+  }
+
   new_year = time.Date { year: next_year, month: 1, day: 1 }.start_of_day()
   plan = sawtooth("points", new_year, 1m, 10_000)
   check(api, "POST", "/tanks/old/plans", plan, 201, `"verdict":"refused","cost_ppm":270000.0000`)
