@@ -9,6 +9,7 @@ import web
 type Degrees = Decimal(2)
 
 data Session is Json { token: Text }
+data Issued is Json { key: Text }
 data Point is Json { at: Moment, celsius: Degrees }
 data Band is Json { up_to: Int, life_ppm: Int }
 
@@ -158,12 +159,38 @@ fn main() {
   took = Clock.monotonic() - asked_at
   if took > 3s { panic("a year's report took {took}") }
 
+  // A sensor's fullest day is removed, and resent after a crash.
+  add_tank(api, "faulty")
+  issued = api.post_json<Issued>("/tanks/faulty/sensor-key", `{}`)
+  sensor = web.Client { site: web.site(url), auth: web.bearer_from_secret(copy issued.key, url) }
+  yesterday = time.date(Clock.now() - 24h).start_of_day()
+  false_day = sawtooth("readings", yesterday, 500ms, 100_000)
+  check(sensor, "POST", "/readings", false_day, 200, `"added":100000`)
+  check(
+    api,
+    "DELETE",
+    "/tanks/faulty/readings?from={yesterday}&through={yesterday + 23h}",
+    "",
+    200,
+    "T13:53:19.500Z",
+  )
+  _ = exec.stop(server, :kill, 0s)
+  server = start()
+  check(sensor, "POST", "/readings", false_day, 200, `"ignored":100000`)
+
+  // It can't send the longest history, until an engineer has imported it.
+  long_history = sawtooth("readings", earliest, 2h, 100_000)
+  check(sensor, "POST", "/readings", long_history, 409, "too_late")
+  check(api, "POST", "/tanks/faulty/readings", long_history, 200, `"added":100000`)
+  check(sensor, "POST", "/readings", long_history, 200, `"ignored":100000`)
+
   // The most tanks.
-  for number in 4..=1_000 {
+  for number in 5..=1_000 {
     check(api, "POST", "/tanks", json.object().put("name", "tank-{number}").finish(), 201, "tank")
   }
 
   check(api, "POST", "/tanks", `{"name":"one-more"}`, 409, "too_many_tanks")
+  check(api, "GET", "/tanks", "", 200, `"has_sensor_key":true`)
 
   if exec.stop(server, :term, 10s) is not :exited(0) { panic("the server didn't stop cleanly") }
 }
