@@ -1,25 +1,14 @@
 # Notes
 
 ## Open questions
-SPEC.md is silent on these. Each line gives the answer that the program takes today.
+Each line gives the answer that the program takes today.
 
-1. **When is a swing that is still open charged?** As half a cycle, while it grows. When it closes,
-   only the rest is charged. Waiting for it to close would clear a plan to cool a tank right down
-   as costing nothing.
-2. **What does a new table do to the past?** It prices the whole history again, past years too, as
-   a correction should. A plan keeps the verdict that it was given.
-3. **When is a plan warned?** When the year would be past a share of its allowance, 80% unless the
-   engineer sets another. A plan that costs nothing is never refused, so that a tank whose year is
-   overspent can still be held steady.
-4. **Does a cleared plan reserve allowance?** No. Each plan is judged against real readings alone.
-5. **Is a plan refused if the sensor has been silent?** No. The verdict gives the time of the last
-   reading that it knew of. A tank with no readings at all is judged by the plan alone.
-6. **Can a tank have several sensors?** No, since mixing their readings would make swings that
-   never happened. Register each measuring point as a tank.
-7. **Whose midnight ends a day and a year?** UTC's, which is Morocco's since September 2026.
-12. **How often do sensors call?** The program expects about once a minute at most, with any number
-    of readings. Each call saves its whole day again, so one every second would write some 45 GB a
-    day for each tank.
+1. **Should a sensor's key have a quota?** It has none, and nothing enforces how often it calls. So
+   whoever has a key can fill its last 72 hours, and any gap since its last reading, with up to
+   100,000 readings a day.
+2. **Should a plan with several moves over New Year be judged for a sensor that's silent during just
+   some of them?** It is, since rule 5 would otherwise fail for the year between two such moves. The
+   alternative is to judge it only with all of the added points and with none.
 
 ## What must always hold
 1. A history gives exactly the same cycles whether it arrives whole or in pieces, in any order, and
@@ -38,12 +27,16 @@ SPEC.md is silent on these. Each line gives the answer that the program takes to
 9. Only an engineer can put back a reading that was removed.
 
 ## Other rules
+- Days and years end at UTC's midnight, which is Morocco's since September 2026.
+- A tank has one sensor, since mixing the readings of several would make swings that never happened.
+  Register each measuring point as a tank.
 - A temperature is from -100 to 1,000 °C, with at most two decimal places. Small swings aren't
   filtered out, so to ignore a sensor's noise, give the table a first band that costs 0.
 - A reading is from 2000 or later, and at most five minutes ahead of the service's clock.
 - A sensor may add a reading only if it's at most 72 hours old, or later than the last reading that
   its tank had before that batch. A tank with no readings has only the 72 hours. Otherwise the batch
-  gets 409 `too_late`, whose message gives the reading's time. An engineer's import has no such limit.
+  gets 409 `too_late`, whose message gives the reading's time. An engineer's import has no such
+  limit.
 - A reading that's sent again is ignored, however old. Another temperature for the same time gets
   409, and a batch with any bad reading saves nothing.
 - If a sensor sends the time and temperature of a reading that was removed from its tank, that's
@@ -53,9 +46,19 @@ SPEC.md is silent on these. Each line gives the answer that the program takes to
   later days cost.
 - A table's bands have to rise, and a larger swing can't cost less. Its prices have at most three
   decimal places, and nothing is interpolated.
+- A swing that's still open is charged as half a cycle, while it grows. When it closes, only the
+  rest is charged.
+- A new table prices the whole history again, past years too. A plan keeps the verdict that it was
+  given.
 - An allowance is 1 to 1,000,000 ppm, for one tank and one year. What's left isn't carried over.
 - A plan's points are in order of time. It begins today or later, and after the last reading, and
   the move from that reading to its first point is part of its cost.
+- A plan is warned when a year would be past a share of its allowance, 80% unless the engineer sets
+  another. A plan that costs nothing is never refused, so an overspent tank can still be held
+  steady.
+- A cleared plan reserves no allowance. Each plan is judged against real readings alone.
+- A plan isn't refused because the sensor has been silent. The verdict gives the time of the last
+  reading that it knew of. A tank with no readings is judged by the plan alone.
 - A plan runs in a straight line from the last reading to its first point, and from point to point.
   For each year's end that it runs past, it's judged and saved with one more point on that line, at
   the old year's last moment. But if it gets a worse verdict without those points, it's saved as it

@@ -75,6 +75,10 @@ A swing costs the `life_ppm` of the first band whose `up_to` covers it, or else 
 
 ## Sensors
 
+A sensor should call about once a minute at most, with any number of readings up to 100,000. Nothing
+enforces that, but each call saves its whole day again, so one every second would write some 45 GB a
+day for each tank.
+
 A sensor may add a reading that's at most 72 hours old, or that's later than its tank's last, so
 that it can catch up after an outage. Any other gets 409 `too_late`, and is for an engineer to
 import. **A false reading inside these bounds is believed.** So early in January, or after an outage
@@ -100,6 +104,9 @@ Of what's stored:
 - A batch that's accepted adds just its own readings, to just one tank. It's refused for a
   disagreement only if one of its readings has one. A removal takes just that tank's readings in its
   span, and returns them.
+- A removal remembers just the readings that it takes, and a sensor's batch adds none that are
+  remembered. The rest of that batch is refused as `too_late` exactly when it has a new reading
+  that's over 72 hours old, and that doesn't follow a last reading of the tank's.
 - The cycles of any period depend only on which readings the tank has, and not on how they were cut
   into batches, in what order they came, or how often.
 - No route saves a plan along with a change to a history. Spotting such a change is only tested.
@@ -125,11 +132,13 @@ Of every plan that any route adds:
 
 Of a plan that's sent to `POST /tanks/:tank/plans`:
 
-- Unless it's refused, it fits each year's allowance both as it was sent and with the points that
-  are added at the ends of its years. That those are at the right time and temperature is only
-  tested.
+- Unless it's refused, it fits each year's allowance both as it was sent and in each way that it's
+  given points at the ends of years, starting from its tank's real last reading. That those points
+  are all there, at the right time and temperature, is only tested.
+- None of its saved points is before today, so it charges no year that has ended.
 - It does get a verdict if it begins today or later and after the last reading, and its tank has a
-  table and an allowance for each year from its first to its last.
+  table and an allowance for each year from its first point to its last, and for each year on its
+  first move that hasn't ended.
 
 ### Where the proofs stop
 
@@ -145,9 +154,11 @@ Of a plan that's sent to `POST /tanks/:tank/plans`:
 ## What's checked on every change
 
 The store refuses a change to a tank, table or allowance that isn't an engineer's, and one to a
-history's readings or counts that's neither an engineer's nor that tank's sensor's. It also refuses
-a plan from a role below operator, to edit a saved table or plan, and to save a plan along with a
-change to a history. Tests try each rule, and the sensors' through a deliberately careless route.
+history's readings or counts that's neither an engineer's nor that tank's sensor's. A key whose
+issuer is disabled doesn't count as a sensor's, and only an engineer may make a removal or put a
+removed reading back. It also refuses a plan from a role below operator, to edit a saved table or
+plan, and to save a plan along with a change to a history. Tests try each rule, and the sensors'
+through a deliberately careless route.
 
 ## What's only tested
 
@@ -155,12 +166,15 @@ change to a history. Tests try each rule, and the sensors' through a deliberatel
 - The running service as a whole, against that same version: while readings around New Year arrive
   late, repeat and are removed, and with three tanks whose histories span 27 years.
 - That a plan over one New Year is refused just if following it could overspend a year, when the
-  sensor also reports between its points.
+  sensor also reports on the way to its points. Over up to three New Years, that's tested for a
+  sensor that either reports all through each move or is silent during it.
+- That disabling an account ends its logins and just its own keys, and what `GET /tanks` shows of
+  keys. No test has a key whose issuer was never recorded, since the service can't make one.
 - That a time with an offset goes to its day and year in UTC.
-- A batch's `added` and `ignored`, the limits on a reading's time, a report's percentages, the
+- A batch's `added` and `ignored`, the other limits on a reading's time, a report's percentages, the
   order of its cycles, a plan's `largest_cycle_closed` and the verdict shown for each of its years.
-- That an acknowledged reading survives crashes and disk faults, that a refused batch saves nothing,
-  and that racing requests lose no reading.
+- That an acknowledged reading survives crashes and disk faults, that a removal is remembered after
+  a restart, that a refused batch saves nothing, and that racing requests lose no reading.
 - Sign-in, which role may call which route, and that no reply gives away a password, or one tank's
   key or readings to a stranger or to another tank's sensor.
 - The limits on a batch, a day, a table, a plan and the number of tanks, and that a valid batch is
