@@ -169,7 +169,7 @@ through a deliberately careless route.
   sensor also reports on the way to its points. Over up to three New Years, that's tested for a
   sensor that either reports all through each move or is silent during it.
 - That disabling an account ends its logins and just its own keys, and what `GET /tanks` shows of
-  keys. No test has a key whose issuer was never recorded, since the service can't make one.
+  keys. A key whose issuer was never recorded is only tried on the function that picks them.
 - That a time with an offset goes to its day and year in UTC.
 - A batch's `added` and `ignored`, the other limits on a reading's time, a report's percentages, the
   order of its cycles, a plan's `largest_cycle_closed` and the verdict shown for each of its years.
