@@ -3,12 +3,10 @@
 ## Open questions
 Each line gives the answer that the program takes today.
 
-1. **Should a sensor's key have a quota?** It has none, and nothing enforces how often it calls. So
-   whoever has a key can fill its last 72 hours, and any gap since its last reading, with up to
-   100,000 readings a day.
-2. **Should a plan with several moves over New Year be judged for a sensor that's silent during just
-   some of them?** It is, since rule 5 would otherwise fail for the year between two such moves. The
-   alternative is to judge it only with all of the added points and with none.
+1. **What should booking a booked plan reply, if the schedule can't be judged?** That happens when a
+   tank's readings change so that the schedule's first move runs through a year with no allowance.
+   `GET /tanks/:tank/schedule` then gets 409 `no_allowance`. The repeated booking still gets 200, with
+   the schedule's `cost_ppm` and `plans`, but a null `verdict` and no `years`.
 
 ## What must always hold
 1. A history gives exactly the same cycles whether it arrives whole or in pieces, in any order, and
@@ -16,15 +14,21 @@ Each line gives the answer that the program takes today.
 2. No swing is charged twice, or left out, even if it's still open at year's end: the days and the
    years add up to what the whole history costs.
 3. Life that was used is never given back: no day, and no plan, costs less than nothing.
-4. A plan is judged together with the real history before it, and costs just what the tank is
-   charged if it's followed.
-5. A plan that would take a year over its allowance is refused, whichever of its moves crosses New
-   Year, and whether the sensor reports all through that move or is silent during it.
-6. A plan spends nothing. Only real readings do.
+4. A plan is judged together with the real history before it and its tank's schedule, and costs just
+   what the tank is charged for its own moves if they're all followed.
+5. A plan that would take a year over its allowance, together with the schedule, is refused,
+   whichever move crosses New Year, and whether the sensor reports all through that move or is silent
+   during it.
+6. A plan spends nothing, and nor does booking or withdrawing one. Only real readings do.
 7. Only a tank's own sensor or an engineer can change its history, and only an engineer its table
    or its allowance.
 8. Someone whose account is disabled can change nothing, by a login or by a key recorded as theirs.
 9. Only an engineer can put back a reading that was removed.
+10. No booking is accepted that has the schedule spend beyond a year's allowance, even when several
+    are made at once.
+11. While readings follow the schedule through every point, life only moves from reserved to used:
+    their total over all years stays the same.
+12. Only an operator or above can book or withdraw a plan.
 
 ## Other rules
 - Days and years end at UTC's midnight, which is Morocco's since September 2026.
@@ -37,6 +41,8 @@ Each line gives the answer that the program takes today.
   its tank had before that batch. A tank with no readings has only the 72 hours. Otherwise the batch
   gets 409 `too_late`, whose message gives the reading's time. An engineer's import has no such
   limit.
+- A sensor's key has no quota, and nothing enforces how often it calls. So whoever has a key can fill
+  its last 72 hours, and any gap since its last reading, with up to 100,000 readings a day.
 - A reading that's sent again is ignored, however old. Another temperature for the same time gets
   409, and a batch with any bad reading saves nothing.
 - If a sensor sends the time and temperature of a reading that was removed from its tank, that's
@@ -52,11 +58,12 @@ Each line gives the answer that the program takes today.
   given.
 - An allowance is 1 to 1,000,000 ppm, for one tank and one year. What's left isn't carried over.
 - A plan's points are in order of time. It begins today or later, and after the last reading, and
-  the move from that reading to its first point is part of its cost.
+  the move to its first point is part of its cost. That move is from the schedule's point before it,
+  or else from the last reading.
 - A plan is warned when a year would be past a share of its allowance, 80% unless the engineer sets
-  another. A plan that costs nothing is never refused, so an overspent tank can still be held
-  steady.
-- A cleared plan reserves no allowance. Each plan is judged against real readings alone.
+  another. A plan that costs nothing is only refused if the schedule doesn't fit with it, so an
+  overspent tank can still be held steady once its bookings are withdrawn.
+- Only a booked plan reserves allowance. Submitting books nothing.
 - A plan isn't refused because the sensor has been silent. The verdict gives the time of the last
   reading that it knew of. A tank with no readings is judged by the plan alone.
 - A plan runs in a straight line from the last reading to its first point, and from point to point.
@@ -68,6 +75,25 @@ Each line gives the answer that the program takes today.
   verdict.
 - A plan with several moves over New Year is also judged with only every other move's points, since
   a year pays most if the sensor is silent on the way in and reports on the way out.
+- A tank's schedule is the points of its booked plans, as they were sent, in order of time. It leaves
+  out those at or before the last reading, and those in years that have ended. So a silent sensor
+  frees nothing within the year, and removing readings can bring points back.
+- A new plan may come before, between or after booked ones. It gets 409 `overlaps_booking` if its
+  span shares a moment with a booked plan's, counting points that the schedule leaves out.
+- A new plan's points are merged with the schedule's, and get the verdict and years that they would
+  as one plan, by all the rules above. Only the new plan has to begin today or later. Its costs,
+  `largest_cycle_closed` and saved points cover just the moves that lead to its own points, and each
+  year's `reserved_ppm` is what the other moves cost there.
+- Booking judges a plan again as if it were submitted now, whatever its saved verdict. If it would be
+  refused, that's 409 `over_allowance`, whose message names the first year that doesn't fit. A plan
+  that an earlier release saved gets 409 `submit_again`. Booking a booked plan changes nothing.
+- Any operator may withdraw any plan, even if the rest then doesn't fit, and it can be booked again.
+  Withdrawing a plan that isn't booked changes nothing. Nothing else ends a booking: not readings, a
+  table, an allowance, a restart or a disabled account.
+- The schedule is shown as one plan, so in its own `years` all of it is `cost_ppm`, and
+  `reserved_ppm` is 0. An empty one is shown even for a tank with no table.
+- A year's report reserves what the schedule costs that year with all of its added points, even if
+  a year has no allowance. Its other figures come from readings alone.
 - The costliest days leave out those that cost nothing, and of two that tie the earlier comes first.
 - Disabling an account ends the sensor keys that it issued, which then get 401. The keys of accounts
   that an earlier release disabled end when the service starts.
@@ -77,3 +103,5 @@ Each line gives the answer that the program takes today.
   and 10,000 points in a plan. A batch also gets 413 if the days that it adds to already hold
   several million readings in all, and then has to be sent in parts.
   A removal gets 413 once about two million different readings have been removed from that one day.
+  A booking gets 409 `schedule_full` if the schedule would pass 50,000 points, not counting added
+  ones.
