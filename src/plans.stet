@@ -59,9 +59,6 @@ fn submit(by: Operator, request: Request, tank: Str, new: NewPlan) -> Response {
   })
 }
 
-// Which year pays for a move over New Year depends on when the sensor reports. The old year pays
-// most if it reports at that year's last moment, and the new year if it's silent all through the
-// move. So the plan is judged each way, and gets the first of the worst verdicts.
 fn make_plan(state: State, tank: Str, points: Curve, by: Str, now: Moment) -> Plan {
   spec last = state.history.all_readings(tank).last()
 
@@ -79,9 +76,11 @@ fn make_plan(state: State, tank: Str, points: Curve, by: Str, now: Moment) -> Pl
 
   // Whichever way is saved, a plan that's let through fits them all.
   claim if state.is_valid() and succeeds and result.judgement.verdict is not :refused {
-    state.has_room_for(tank, result.table_revision, points) and every reported in Reported.all {
-      state.has_room_for(tank, result.table_revision, with_year_ends(last, points, now, reported))
-    }
+    state.tables.row((tank, result.table_revision))?.life_table is some(life_table)
+      and state.has_room_for(tank, life_table, points)
+      and every reported in Reported.all {
+        state.has_room_for(tank, life_table, with_year_ends(last, points, now, reported))
+      }
   }
 
   claim if state.is_valid()
@@ -90,67 +89,83 @@ fn make_plan(state: State, tank: Str, points: Curve, by: Str, now: Moment) -> Pl
     succeeds
   }
 
-  start = state.history.last_reading(tank)
-  ways = Reported.all.map(reported => with_year_ends(start, points, now, reported))
-  judge_worst(state, tank, ways, by, now)
-}
-
-fn judge_worst(state: State, tank: Str, ways: [Curve], by: Str, now: Moment) -> Plan {
-  require not ways.is_empty()
-  claim if state.is_valid() and succeeds { state.is_fair(tank, result) }
-  claim if succeeds {
-    ways.has(result.points) and every way in ways { time.date_of(now) <= time.date_of(way[0].at) }
-  }
-
-  claim if state.is_valid() and succeeds and result.judgement.verdict is not :refused {
-    every way in ways { state.has_room_for(tank, result.table_revision, way) }
-  }
-
-  claim if state.is_valid() and every way in ways { can_be_judged(state, tank, way, now) } {
-    succeeds
-  }
-
-  var worst = judge_curve(state, tank, ways[0], by, now)
-  proof if state.is_valid() { let_through_has_room(state, tank, worst) }
-  for at, way in ways {
-    invariant ways.has(worst.points) and if state.is_valid() { state.is_fair(tank, worst) }
-    invariant every done in ways[..max(at, 1)] { time.date_of(now) <= time.date_of(done[0].at) }
-    invariant if state.is_valid() and worst.judgement.verdict is not :refused {
-      every done in ways[..max(at, 1)] { state.has_room_for(tank, worst.table_revision, done) }
-    }
-
-    // Most plans stay in one year, so that all the ways are the same.
-    if at == 0 or ways[..at].has(way) { continue }
-    plan = judge_curve(state, tank, way, by, now)
-    proof if state.is_valid() { let_through_has_room(state, tank, plan) }
-    if plan.judgement.is_worse_than(worst.judgement) { worst = plan }
-  }
-
-  worst
-}
-
-// Judges `points` as if they were the sensor's next readings.
-fn judge_curve(state: State, tank: Str, points: Curve, by: Str, now: Moment) -> Plan {
-  claim if state.is_valid() and succeeds { state.is_fair(tank, result) }
-  claim if succeeds {
-    result.points == points and time.date_of(now) <= time.date_of(points[0].at)
-  }
-
-  claim if state.is_valid() and can_be_judged(state, tank, points, now) { succeeds }
-
   state.check_tank(tank)
-  proof ends_bound_the_years(points)
   last_reading_at = state.history.last_reading_at(tank)
   check_start(points[0].at, last_reading_at, now)
+  proof ends_bound_the_years(points)
   proof if state.is_valid() { plan_comes_last(state.history, tank, points) }
+  worst = judge_each_way(state, tank, state.table_in_force(tank), points, now)
   Plan {
-    points,
-    judgement: judge(state, tank, state.table_in_force(tank), points),
+    points: worst.points,
+    judgement: worst.judgement,
     table_revision: state.latest_revision(tank),
     last_reading_at,
     submitted_by: by,
     submitted_at: now,
   }
+}
+
+// A curve with the points that one way of judging it adds, and the verdict that it then gets.
+data JudgedWay { points: Curve, judgement: Judgement }
+
+// Which year pays for a move over New Year depends on when the sensor reports. The old year pays
+// most if it reports at that year's last moment, and the new year if it's silent all through the
+// move. So the curve is judged each way, and gets the first of the worst verdicts.
+fn judge_each_way(
+  state: State,
+  tank: Str,
+  life_table: LifeTable,
+  points: Curve,
+  now: Moment,
+) -> JudgedWay {
+  start = state.history.last_reading(tank)
+  ways = Reported.all.map(reported => with_year_ends(start, points, now, reported))
+  judge_worst(state, tank, life_table, ways)
+}
+
+fn judge_worst(state: State, tank: Str, life_table: LifeTable, ways: [Curve]) -> JudgedWay {
+  require not ways.is_empty()
+
+  spec is_sound = state.is_valid()
+    and every way in ways { are_in_order(state.history.all_readings(tank) + way) }
+  claim if succeeds { ways.has(result.points) }
+  claim if is_sound and succeeds {
+    state.is_judgement_of(result.judgement, tank, life_table, result.points)
+  }
+
+  claim if is_sound and succeeds and result.judgement.verdict is not :refused {
+    every way in ways { state.has_room_for(tank, life_table, way) }
+  }
+
+  claim succeeds == every way in ways { has_allowances(state, tank, way) }
+
+  var worst = JudgedWay { points: ways[0], judgement: judge(state, tank, life_table, ways[0]) }
+  proof if is_sound {
+    let_through_has_room(state, tank, life_table, ways[0], worst.judgement)
+  }
+
+  for at, way in ways {
+    invariant ways.has(worst.points)
+      and if is_sound {
+        state.is_judgement_of(worst.judgement, tank, life_table, worst.points)
+      }
+
+    invariant every done in ways[..max(at, 1)] { has_allowances(state, tank, done) }
+    invariant if is_sound and worst.judgement.verdict is not :refused {
+      every done in ways[..max(at, 1)] { state.has_room_for(tank, life_table, done) }
+    }
+
+    // Most plans stay in one year, so that all the ways are the same.
+    if at == 0 or ways[..at].has(way) { continue }
+    judgement = judge(state, tank, life_table, way)
+    proof if is_sound {
+      let_through_has_room(state, tank, life_table, way, judgement)
+    }
+
+    if judgement.is_worse_than(worst.judgement) { worst = JudgedWay { points: way, judgement } }
+  }
+
+  worst
 }
 
 fn check_start(start: Moment, last_reading_at: Moment?, now: Moment) {
@@ -190,7 +205,8 @@ fn count_each_year(points: [Reading]) -> List<(Year, Count)> {
   years.map(year => (year, Count.of(by_year[year].map(point => point.celsius))))
 }
 
-// Every reading has to be earlier than the plan, so only its first year can have any.
+// Judges `points` as if they were the sensor's next readings. Every real one has to be earlier, so
+// only their first year can have any.
 fn judge(state: State, tank: Str, life_table: LifeTable, points: Curve) -> Judgement {
   claim if state.is_valid()
       and succeeds

@@ -215,20 +215,23 @@ proof fn other_year_if_followed(life_table: LifeTable, real: [Reading], points: 
   if Unit.year.of(points[0]) <= year { year_if_followed(life_table, real, points, year) }
 }
 
-proof fn let_through_has_room(state: State, tank: Str, plan: Plan) {
-  require curves.is_curve(plan.points), state.is_fair(tank, plan)
-  claim if plan.judgement.verdict is not :refused {
-    state.has_room_for(tank, plan.table_revision, plan.points)
-  }
+proof fn let_through_has_room(
+  state: State,
+  tank: Str,
+  life_table: LifeTable,
+  points: Curve,
+  judgement: Judgement,
+) {
+  require state.is_judgement_of(judgement, tank, life_table, points)
+  claim if judgement.verdict is not :refused { state.has_room_for(tank, life_table, points) }
 
-  life_table = state.tables.row((tank, plan.table_revision))?.life_table else return
   real = state.history.all_readings(tank)
   prove every year: Year {
-    if every point in plan.points { Unit.year.of(point) != year } {
-      used_in(life_table, real + plan.points, :year, year) == used_in(life_table, real, :year, year)
+    if every point in points { Unit.year.of(point) != year } {
+      used_in(life_table, real + points, :year, year) == used_in(life_table, real, :year, year)
     }
   } by {
-    other_year_if_followed(life_table, real, plan.points, year)
+    other_year_if_followed(life_table, real, points, year)
   }
 }
 
@@ -270,5 +273,5 @@ pub proof fn following_a_plan(
   history.period_has_its_readings(state.history, tank, first_number, end_number)
   history.period_has_its_readings(later, tank, first_number, end_number)
   readings.order_is_unique(now, was + plan.points)
-  let_through_has_room(state, tank, plan)
+  let_through_has_room(state, tank, life_table, plan.points, plan.judgement)
 }

@@ -56,10 +56,9 @@ pub spec fn State.is_judgement_of(
     and judgement.follows_allowances()
 }
 
-// If `points` were the tank's next readings, then by that revision of its table they would take no
-// year past its allowance, or further past it, and spend nothing in a year that has none.
-pub spec fn State.has_room_for(self, tank: Str, revision: Int, points: [Reading]) -> Bool {
-  life_table = @tables.row((tank, revision))?.life_table else return false
+// If `points` were the tank's next readings, then by that table they would take no year past its
+// allowance, or further past it, and spend nothing in a year that has none.
+pub spec fn State.has_room_for(self, tank: Str, life_table: LifeTable, points: [Reading]) -> Bool {
   real = @history.all_readings(tank)
   every year: Year {
     used = used_in(life_table, real + points, :year, year)
