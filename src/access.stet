@@ -9,7 +9,7 @@ import server/verbs
 
 pub table Role | rank: Int {
   manager      | 0  // reads everything
-  operator     | 1  // submits plans
+  operator     | 1  // submits, books and withdraws plans
   engineer     | 2  // looks after tanks, tables, allowances and sensors
   admin        | 3  // looks after accounts
 }

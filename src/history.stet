@@ -273,6 +273,13 @@ pub fn History.count_between(self, tank: Str, first: Date, last: Date) -> Count 
   count
 }
 
+// The count of all that the tank has been through.
+pub fn History.count_all(self, tank: Str) -> Count {
+  claim if @is_in_step() { result.is_count_of(temperatures(@all_readings(tank))) }
+
+  @count_between(tank, Date { year: 0, month: 1, day: 1 }, Date { year: 9999, month: 12, day: 31 })
+}
+
 // The days from `first` through `last` that have readings, in order, each counted alone.
 pub fn History.each_day(self, tank: Str, first: Date, last: Date) -> List<(Date, Count)> {
   claim if @is_in_step() {

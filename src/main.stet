@@ -14,6 +14,7 @@ import server/saved_state
 import server/saved_state_disk
 import ./access { Role }
 import ./accounts
+import ./bookings
 import ./plans
 import ./reports
 import ./sensors
@@ -25,6 +26,7 @@ fn add_routes(edit router: http.Router<Text>) {
   tanks.add_routes(edit router)
   sensors.add_routes(edit router)
   plans.add_routes(edit router)
+  bookings.add_routes(edit router)
   reports.add_routes(edit router)
   router.health("/healthz", () => true)
 }

@@ -1445,6 +1445,107 @@ test "whatever fails, an acknowledged reading is kept, and sending it again char
   })
 }
 
+const readme_table = `{"beyond_ppm":500,"bands":[{"up_to":50,"life_ppm":0},`
+  + `{"up_to":200,"life_ppm":10},{"up_to":300,"life_ppm":40}]}`
+
+// At noon on 2027-01-07, the tank has one reading from an hour before, and an allowance for 2027.
+// The scene gets an engineer and an operator.
+fn in_january(reading: Celsius, allowed: Ppm, scene: fn(TestClient, TestClient)) {
+  with_server_at("2027-01-07T12:00", () => {
+    engineer = set_up_tank()
+    expect engineer.put("/tanks/hot/table", readme_table).status() == 200
+    allow(engineer, 2027, allowed)
+    _ = upload(engineer, [("2027-01-07T11:00", reading)])
+    scene(engineer, hire(:operator))
+  })
+}
+
+// The plan for that day of January.
+fn submit_daily(operator: TestClient, day: Int) -> Reply {
+  date = "2027-01-{day.zero_pad(2)}"
+  (morning, afternoon) = ("{date}T04:00", "{date}T16:00")
+  submit(operator, [(morning, 290), (afternoon, 565)])
+}
+
+fn path_of(plan: Reply) -> Text { "/tanks/hot/plans/{plan.text_at("id")}" }
+
+fn book(client: TestClient, plan: Reply) -> Reply { client.put("{path_of(plan)}/booking", `{}`) }
+
+fn schedule(staff: TestClient) -> Reply { staff.get("/tanks/hot/schedule") }
+
+fn is_conflict(reply: Reply, code: Str) -> Bool {
+  reply.status() == 409 and reply.text_at("error") == code
+}
+
+// The schedule lists just these plans, at these costs, and costs their total.
+fn check_listed(shown: Reply, listed: [(Reply, Ppm)]) {
+  expect shown.status() == 200 and shown.int_at("plans.size") == listed.size
+  for at, (plan, cost) in listed {
+    expect shown.text_at("plans.{at}.id") == plan.text_at("id")
+    expect ppm_at(shown, "plans.{at}.cost_ppm") == cost
+  }
+
+  expect ppm_at(shown, "cost_ppm") == listed.sum(((_, cost)) => cost)
+}
+
+const empty_schedule = `{"verdict":null,"cost_ppm":0.0000,"years":[],"plans":[]}`
+
+test "plans are booked until the allowance is taken, and booking one again changes nothing" {
+  in_january(565, 100, (_, operator) => {
+    daily = [8, 9, 10].map(day => submit_daily(operator, day))
+    expect daily.all(plan => outcome(plan) == "cleared, 40 in 2027")
+    expect schedule(operator).body == empty_schedule
+
+    manager = hire(:manager)
+    expect book(manager, daily[0]).status() == 403
+    check_listed(book(operator, daily[0]), [(daily[0], 40)])
+    both = book(operator, daily[1])
+    expect outcome(both) == "cleared, 80 in 2027"
+    check_listed(both, [(daily[0], 40), (daily[1], 40)])
+
+    over = book(operator, daily[2])
+    expect is_conflict(over, "over_allowance") and over.text_at("message").contains("2027")
+    expect outcome(operator.get(path_of(daily[2]))) == "cleared, 40 in 2027"
+    expect book(operator, daily[0]).body == both.body and schedule(manager).body == both.body
+  })
+}
+
+test "a booking gets the 409s that submitting would, and 404 for another tank's plan" {
+  in_january(565, 100, (engineer, operator) => {
+    (first, twin) = (submit_daily(operator, 9), submit_daily(operator, 9))
+    (today, tomorrow) = (submit(operator, [("2027-01-07T11:30", 565)]), submit_daily(operator, 8))
+    _ = engineer.post("/tanks", `{"name":"hot-2"}`)
+    for path in ["hot/plans/nothing", "hot-2/plans/{first.text_at("id")}", "cold/plans/nothing"] {
+      expect operator.put("/tanks/{path}/booking", `{}`).status() == 404
+    }
+
+    expect book(operator, first).status() == 200
+    expect is_conflict(book(operator, twin), "overlaps_booking")
+    expect operator.get("/tanks/hot-2/schedule").body == empty_schedule
+    expect operator.get("/tanks/cold/schedule").status() == 404
+
+    _ = upload(engineer, [("2027-01-07T11:30", 565)])
+    expect is_conflict(book(operator, today), "overlaps_history")
+    move_clock(36h)
+    expect is_conflict(book(log_in("operator"), tomorrow), "in_the_past")
+  })
+}
+
+test "a schedule that has come to run through a year with no allowance gets no verdict" {
+  with_server(() => {
+    engineer = set_up_tank()
+    allow(engineer, 2028, 100)
+    plan = submit(engineer, [("2028-01-01T00:00", 290)])
+    expect outcome(book(engineer, plan)) == "cleared, 0 in 2028"
+
+    _ = upload(engineer, [("2027-03-01T09:00", 565)])
+    expect is_conflict(schedule(engineer), "no_allowance")
+    again = book(engineer, plan)
+    check_listed(again, [(plan, 20)])
+    expect again.json_at("verdict") == "null" and again.json_at("years") == "[]"
+  })
+}
+
 // The plant is the only customer, so the two that these tests set up are teams that share its
 // tanks.
 fn set_up_team(name: Str) -> Customer {
@@ -1465,7 +1566,9 @@ fn set_up_team(name: Str) -> Customer {
   _ = engineer.delete("{tank}/sensor-key")
   sensor = install_sensor(engineer, name)
   _ = sensor.post("/readings", readings)
-  _ = operator.post("{tank}/plans", `{"points":[{"at":"2027-12-01T06:00:00Z","celsius":290}]}`)
+  plan = operator.post("{tank}/plans", `{"points":[{"at":"2027-12-01T06:00:00Z","celsius":290}]}`)
+  _ = operator.put("{tank}/plans/{plan.text_at("id")}/booking", `{}`)
+  _ = manager.get("{tank}/schedule")
   _ = manager.get("{tank}/readings/2027-02-28")
   _ = manager.get("{tank}/years/2027")
   _ = admin.post("/staff", new_person("{name}-newcomer", :manager))
@@ -1478,7 +1581,7 @@ fn set_up_team(name: Str) -> Customer {
     people: [admin, engineer, operator, manager, sensor],
     refused: [
       (engineer, "POST PUT DELETE /staff/*"),
-      (operator, "POST PUT DELETE /* except /tanks/:tank/plans /login /logout /me/*"),
+      (operator, "POST PUT DELETE /* except /tanks/:tank/plans/* /login /logout /me/*"),
       (manager, "POST PUT DELETE /* except /login /logout /me/*"),
       (sensor, "/* except /readings /login /healthz"),
     ],

@@ -55,6 +55,7 @@ fn submit(by: Operator, request: Request, tank: Str, new: NewPlan) -> Response {
     plan = make_plan(state, tank, new.points, tx.user_id, tx.now)
     id = tx.new_id()
     state.plans.insert((tank, id), plan)
+    state.bookings.keep_sent(tank, id, new.points)
     Created(summary(id, plan)).respond()
   })
 }
@@ -106,12 +107,12 @@ fn make_plan(state: State, tank: Str, points: Curve, by: Str, now: Moment) -> Pl
 }
 
 // A curve with the points that one way of judging it adds, and the verdict that it then gets.
-data JudgedWay { points: Curve, judgement: Judgement }
+pub data JudgedWay { points: Curve, judgement: Judgement }
 
 // Which year pays for a move over New Year depends on when the sensor reports. The old year pays
 // most if it reports at that year's last moment, and the new year if it's silent all through the
 // move. So the curve is judged each way, and gets the first of the worst verdicts.
-fn judge_each_way(
+pub fn judge_each_way(
   state: State,
   tank: Str,
   life_table: LifeTable,
@@ -168,7 +169,7 @@ fn judge_worst(state: State, tank: Str, life_table: LifeTable, ways: [Curve]) ->
   worst
 }
 
-fn check_start(start: Moment, last_reading_at: Moment?, now: Moment) {
+pub fn check_start(start: Moment, last_reading_at: Moment?, now: Moment) {
   // If the sensor had been silent, a backdated plan could otherwise draw on last year's allowance.
   if time.date(start) < time.date(now) {
     fail error.conflict("A plan can't begin before today.", code: "in_the_past")
@@ -178,6 +179,15 @@ fn check_start(start: Moment, last_reading_at: Moment?, now: Moment) {
     fail error.conflict(
       "A plan has to begin after the last reading, at {last}.",
       code: "overlaps_history",
+    )
+  }
+}
+
+pub fn check_span(state: State, tank: Str, points: Curve) {
+  if state.bookings.find_overlap(tank, points) is some(booked) {
+    fail error.conflict(
+      "This overlaps a plan that's booked from {booked.first_at} through {booked.last_at}.",
+      code: "overlaps_booking",
     )
   }
 }

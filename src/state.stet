@@ -7,6 +7,7 @@ import ./history { History }
 import ./ledger { Allowance }
 import ./life { LifeTable }
 import ./readings { Reading }
+import ./schedules { Bookings, Schedule }
 import ./verdicts { Judgement }
 
 part state_proofs
@@ -42,6 +43,7 @@ pub type State {
   pub allowances: store.Table<(Text, Int), YearAllowance> = store.Table(),  // by year
   pub history: History = History(),
   pub plans: store.Table<(Text, Text), Plan, store.OnDisk> = store.Table(),  // by id
+  pub bookings: Bookings = Bookings(),
 }
 
 pub State is store.Tables
@@ -50,6 +52,14 @@ pub const database = saved_state.Database<State>.new()
 
 pub fn State.check_tank(self, tank: Str) {
   if not @tanks.has(tank) { fail error.not_found("No tank has that name.") }
+}
+
+pub fn State.check_plan(self, tank: Str, id: Str) {
+  if not @plans.has((tank, id)) { fail error.not_found("That tank has no such plan.") }
+}
+
+pub fn State.schedule(self, tank: Str, now: Moment) -> Schedule {
+  @bookings.schedule(tank, @history.last_reading_at(tank), now)
 }
 
 // This is 0 until the tank has a table.
@@ -70,8 +80,9 @@ pub State is saved_state.Stored {
   keeps_members = true
 
   fn rules(before: State, after: State, edit tx: Tx) {
-    State { tanks, tables, allowances, history, plans } = after
+    State { tanks, tables, allowances, history, plans, bookings } = after
     is_engineer = tx.role >= Role.engineer.rank
+    is_operator = tx.role >= Role.operator.rank
 
     tx.guard_rule(
       "only an engineer adds a tank, and it stays",
@@ -100,13 +111,28 @@ pub State is saved_state.Stored {
 
     tx.guard_rule(
       "only an operator adds a plan, and its verdict stays",
-      plans.all_changes(before.plans, (_, was, _) => tx.role >= Role.operator.rank and was is none),
+      plans.all_changes(before.plans, (_, was, _) => is_operator and was is none),
+    )
+
+    tx.guard_rule(
+      "only an operator sends a plan's points, and they stay",
+      bookings.sent.all_changes(before.bookings.sent, (_, was, _) => is_operator and was is none),
+    )
+
+    tx.guard_rule(
+      "only an operator books or withdraws a plan",
+      bookings.entries.all_changes(before.bookings.entries, (_, _, _) => is_operator),
     )
 
     spends_nothing =
       plans.size() == before.plans.size() or history.only_changes(before.history, _ => false)
     kept_spends_nothing = tx.keeps_rule("a plan spends nothing", spends_nothing)
     proved require kept_spends_nothing
+
+    booking_is_free = bookings.entries.all_changes(before.bookings.entries, (_, _, _) => false)
+      or history.only_changes(before.history, _ => false)
+    kept_booking_is_free = tx.keeps_rule("booking and withdrawing spend nothing", booking_is_free)
+    proved require kept_booking_is_free
 
     // Only the tests that break a rule on purpose skip this.
     if not tx.skips_proof {

@@ -1,5 +1,6 @@
 // These tests break each rule in `State.rules` on purpose. The routes never do, so nothing else
 // would notice if a rule were weakened.
+import ./curves { Curve }
 import ./models { sample_table }
 
 const tank = Tank { added_by: "eve", added_at: Moment.epoch() }
@@ -17,6 +18,8 @@ const plan = Plan {
 
 const ramp_start = Moment.epoch() + 48h
 
+const sent: Curve = [Reading { at: ramp_start + 1h, celsius: 290 }]
+
 fn state_with_a_tank() -> State {
   var state = State {}
   ramp = [
@@ -29,6 +32,7 @@ fn state_with_a_tank() -> State {
   state.tanks.insert("hot", tank)
   state.tables.insert(("hot", 1), revision)
   state.plans.insert(("hot", "first"), plan)
+  state.bookings.keep_sent("hot", "first", sent)
   state
 }
 
@@ -126,6 +130,22 @@ test "a plan spends nothing" {
 
   expect not is_allowed(:engineer, state => {
     state.plans.insert(("hot", "second"), plan)
+    add_reading_on_a_ramp(edit state)
+  })
+}
+
+test "only an operator sends a plan's points" {
+  expect is_allowed(:operator, state => state.bookings.keep_sent("hot", "second", sent))
+  expect not is_allowed(:manager, state => state.bookings.keep_sent("hot", "second", sent))
+}
+
+fn book_first(edit state: State) { state.bookings.book("hot", "first", "omar", Moment.epoch()) }
+
+test "only an operator books a plan, and that spends nothing" {
+  expect is_allowed(:operator, book_first)
+  expect not is_allowed(:manager, book_first)
+  expect not is_allowed(:engineer, state => {
+    book_first(edit state)
     add_reading_on_a_ramp(edit state)
   })
 }

@@ -1,0 +1,111 @@
+// The routes by which operators book plans, and anyone looks ahead at a tank's schedule.
+import error
+import json { Json }
+import server/http { Request, Response }
+import server/verbs { Verbs }
+import ./access { AnyStaff, Operator }
+import ./ledger
+import ./life { Ppm }
+import ./plans
+import ./rainflow { Count }
+import ./schedules { Schedule }
+import ./state { database, State }
+import ./verdicts { Verdict, YearVerdict }
+
+pub fn add_routes(edit router: http.Router<Text>) {
+  router.read("GET /tanks/:tank/schedule", show_schedule)
+  router.with(http.Options { cpu: 2s }, group => {
+    group.write("PUT /tanks/:tank/plans/:id/booking", book)
+  })
+}
+
+const max_schedule_points = 50_000
+
+data PlanCost is Json { id: Text, cost_ppm: Ppm }
+
+data ScheduleView {
+  verdict: Verdict? = none,
+  cost_ppm: Ppm = 0,
+  years: List<YearVerdict> = [],
+  plans: List<PlanCost> = [],
+}
+
+ScheduleView is Json { writes_null = true }
+
+fn show_schedule(_: AnyStaff, request: Request, tank: Str) -> ScheduleView {
+  now = Clock.now()
+  database.read(request, state => {
+    state.check_tank(tank)
+    judge_schedule(state, tank, state.schedule(tank, now), now)
+  })
+}
+
+fn judge_schedule(state: State, tank: Str, schedule: Schedule, now: Moment) -> ScheduleView {
+  if schedule.points.is_empty() { return ScheduleView {} }
+  worst = plans.judge_each_way(state, tank, state.table_in_force(tank), schedule.points, now)
+  ScheduleView {
+    ..price_schedule(state, tank, schedule),
+    verdict: worst.judgement.verdict,
+    years: worst.judgement.years,
+  }
+}
+
+// Just the costs, which need no allowance. A point that's added on a move's line changes which year
+// pays for the move, but not what it costs.
+fn price_schedule(state: State, tank: Str, schedule: Schedule) -> ScheduleView {
+  stretches = schedule.parts.map(part => Count.of(part.points.map(point => point.celsius)))
+  costs = ledger.charge_each(state.table_in_force(tank), state.history.count_all(tank), stretches)
+  ScheduleView {
+    cost_ppm: costs.sum(),
+    plans: List.filled_by(costs.size, at => PlanCost {
+      id: schedule.parts[at].id,
+      cost_ppm: costs[at],
+    }),
+  }
+}
+
+data NoFields is Json {}
+
+fn book(by: Operator, request: Request, tank: Str, id: Str, _: NoFields) -> Response {
+  database.write(request, by.caller, (state, tx) => {
+    state.check_plan(tank, id)
+    if state.bookings.is_booked(tank, id) { return http.json_of(200, confirm(state, tank, tx.now)) }
+    http.json_of(200, add_to_schedule(edit state, tank, id, tx.user_id, tx.now))
+  })
+}
+
+// The plan stays booked even if the schedule has since come to run through a year with no
+// allowance, so that only leaves the reply without a verdict.
+fn confirm(state: State, tank: Str, now: Moment) -> ScheduleView {
+  schedule = state.schedule(tank, now)
+  judge_schedule(state, tank, schedule, now) catch error.Error { status: 409, .. } {
+    price_schedule(state, tank, schedule)
+  }
+}
+
+// A plan gets the verdict that the schedule would have with it, so this books it and then judges
+// the schedule. If it fails, the caller has to drop the change.
+fn add_to_schedule(edit state: State, tank: Str, id: Str, by: Str, now: Moment) -> ScheduleView {
+  sent = state.bookings.sent.get((tank, id)) else fail error.conflict(
+    "This plan was saved before plans could be booked, so submit it again.",
+    code: "submit_again",
+  )
+
+  plans.check_start(sent.points[0].at, state.history.last_reading_at(tank), now)
+  plans.check_span(state, tank, sent.points)
+  state.bookings.book(tank, id, by, now)
+  schedule = state.schedule(tank, now)
+  if schedule.points.size > max_schedule_points {
+    fail error.conflict("A schedule can't have more than 50,000 points.", code: "schedule_full")
+  }
+
+  view = judge_schedule(state, tank, schedule, now)
+  if view.years.first_where(judged => judged.verdict is :refused) is some(over) {
+    fail error.conflict(
+      "The schedule would spend beyond the allowance for {over.year}.",
+      code: "over_allowance",
+    )
+  }
+
+  view
+}
