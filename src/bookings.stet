@@ -1,4 +1,5 @@
-// The routes by which operators book plans, and anyone looks ahead at a tank's schedule.
+// The routes by which operators book and withdraw plans, and anyone looks ahead at a tank's
+// schedule.
 import error
 import json { Json }
 import server/http { Request, Response }
@@ -14,6 +15,7 @@ import ./verdicts { Verdict, YearVerdict }
 
 pub fn add_routes(edit router: http.Router<Text>) {
   router.read("GET /tanks/:tank/schedule", show_schedule)
+  router.write("DELETE /tanks/:tank/plans/:id/booking", withdraw)
   router.with(http.Options { cpu: 2s }, group => {
     group.write("PUT /tanks/:tank/plans/:id/booking", book)
   })
@@ -108,4 +110,13 @@ fn add_to_schedule(edit state: State, tank: Str, id: Str, by: Str, now: Moment) 
   }
 
   view
+}
+
+// This judges nothing, so that a plan can be withdrawn whatever has become of the schedule.
+fn withdraw(by: Operator, request: Request, tank: Str, id: Str) -> Response {
+  database.write(request, by.caller, (state, tx) => {
+    state.check_plan(tank, id)
+    state.bookings.withdraw(tank, id, tx.user_id, tx.now)
+    http.empty(204)
+  })
 }

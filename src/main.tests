@@ -1471,6 +1471,8 @@ fn path_of(plan: Reply) -> Text { "/tanks/hot/plans/{plan.text_at("id")}" }
 
 fn book(client: TestClient, plan: Reply) -> Reply { client.put("{path_of(plan)}/booking", `{}`) }
 
+fn withdraw(client: TestClient, plan: Reply) -> Reply { client.delete("{path_of(plan)}/booking") }
+
 fn schedule(staff: TestClient) -> Reply { staff.get("/tanks/hot/schedule") }
 
 fn is_conflict(reply: Reply, code: Str) -> Bool {
@@ -1517,6 +1519,7 @@ test "a booking gets the 409s that submitting would, and 404 for another tank's 
     _ = engineer.post("/tanks", `{"name":"hot-2"}`)
     for path in ["hot/plans/nothing", "hot-2/plans/{first.text_at("id")}", "cold/plans/nothing"] {
       expect operator.put("/tanks/{path}/booking", `{}`).status() == 404
+      expect operator.delete("/tanks/{path}/booking").status() == 404
     }
 
     expect book(operator, first).status() == 200
@@ -1543,6 +1546,60 @@ test "a schedule that has come to run through a year with no allowance gets no v
     again = book(engineer, plan)
     check_listed(again, [(plan, 20)])
     expect again.json_at("verdict") == "null" and again.json_at("years") == "[]"
+    expect withdraw(engineer, plan).status() == 204 and schedule(engineer).body == empty_schedule
+  })
+}
+
+// Has the admin make a second operator's account, and returns its id.
+fn add_operator() -> Text {
+  log_in("admin").post("/staff", new_person("second", :operator)).text_at("id")
+}
+
+test "a plan shows the latest change to its booking, and a repeat is no change" {
+  in_january(565, 100, (_, operator) => {
+    second_id = add_operator()
+    (second, plan) = (log_in("second"), submit_daily(operator, 8))
+    expect plan.json_at("booking") == "null"
+    expect withdraw(second, plan).status() == 204
+    expect operator.get(path_of(plan)).json_at("booking") == "null"
+
+    _ = book(operator, plan)
+    booked = operator.get(path_of(plan))
+    expect booked.text_at("booking.status") == "booked"
+    expect booked.text_at("booking.by") == plan.text_at("submitted_by")
+    wait(1m)
+    expect book(second, plan).status() == 200 and withdraw(hire(:manager), plan).status() == 403
+    expect operator.get(path_of(plan)).body == booked.body
+
+    for client in [second, operator] {
+      expect withdraw(client, plan).status() == 204
+      shown = operator.get("/tanks/hot/plans")
+      expect shown.text_at("plans.0.booking.status") == "withdrawn"
+      expect shown.text_at("plans.0.booking.by") == second_id
+      expect shown.text_at("plans.0.booking.at").starts_with("2027-01-07T12:01")
+      wait(1m)
+    }
+
+    expect schedule(operator).body == empty_schedule
+    check_listed(book(second, plan), [(plan, 40)])
+  })
+}
+
+test "a booking outlasts a new table, a lower allowance, a disabled account and a restart" {
+  in_january(565, 100, (engineer, operator) => {
+    plan = submit_daily(operator, 8)
+    _ = book(operator, plan)
+    _ = engineer.put("/tanks/hot/table", `{"bands":[],"beyond_ppm":70}`)
+    allow(engineer, 2027, 69)
+    expect log_in("admin").delete("/staff/{plan.text_at("submitted_by")}").status() == 204
+    expect withdraw(operator, plan).status() == 401
+    kill()
+    start([])
+
+    again = book(engineer, plan)
+    check_listed(again, [(plan, 70)])
+    expect outcome(again) == "refused, 70 in 2027" and schedule(engineer).body == again.body
+    expect outcome(engineer.get(path_of(plan))) == "cleared, 40 in 2027"
   })
 }
 
@@ -1567,7 +1624,9 @@ fn set_up_team(name: Str) -> Customer {
   sensor = install_sensor(engineer, name)
   _ = sensor.post("/readings", readings)
   plan = operator.post("{tank}/plans", `{"points":[{"at":"2027-12-01T06:00:00Z","celsius":290}]}`)
-  _ = operator.put("{tank}/plans/{plan.text_at("id")}/booking", `{}`)
+  booking = "{tank}/plans/{plan.text_at("id")}/booking"
+  _ = operator.delete(booking)
+  _ = operator.put(booking, `{}`)
   _ = manager.get("{tank}/schedule")
   _ = manager.get("{tank}/readings/2027-02-28")
   _ = manager.get("{tank}/years/2027")

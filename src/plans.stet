@@ -11,6 +11,7 @@ import ./ledger { first_day, last_day }
 import ./life { LifeTable }
 import ./rainflow { Count }
 import ./readings { are_in_order, Reading }
+import ./schedules { Booking }
 import ./state { database, Plan, State }
 import ./verdicts { Judgement, PlannedYear }
 
@@ -34,10 +35,11 @@ data PlanView is Json {
   last_reading_at: Moment?,
   submitted_by: Text,
   submitted_at: Moment,
+  booking: Booking??,  // always shown, though it may be null
   points: List<Reading>? = none,
 }
 
-fn summary(id: Str, plan: Plan) -> PlanView {
+fn summary(state: State, tank: Str, id: Str, plan: Plan) -> PlanView {
   Plan { judgement, table_revision, last_reading_at, submitted_by, submitted_at, .. } = plan
   PlanView {
     id,
@@ -46,6 +48,7 @@ fn summary(id: Str, plan: Plan) -> PlanView {
     last_reading_at,
     submitted_by,
     submitted_at,
+    booking: some(state.bookings.latest(tank, id)),
   }
 }
 
@@ -56,7 +59,7 @@ fn submit(by: Operator, request: Request, tank: Str, new: NewPlan) -> Response {
     id = tx.new_id()
     state.plans.insert((tank, id), plan)
     state.bookings.keep_sent(tank, id, new.points)
-    Created(summary(id, plan)).respond()
+    Created(summary(state, tank, id, plan)).respond()
   })
 }
 
@@ -271,7 +274,7 @@ fn judge(state: State, tank: Str, life_table: LifeTable, points: Curve) -> Judge
 fn show_plan(_: AnyStaff, request: Request, tank: Str, id: Str) -> PlanView {
   database.read(request, state => {
     plan = error.found(state.plans.get((tank, id)))
-    PlanView { ..summary(id, plan), points: plan.points }
+    PlanView { ..summary(state, tank, id, plan), points: plan.points }
   })
 }
 
@@ -283,7 +286,11 @@ fn list_plans(_: AnyStaff, request: Request, tank: Str, paging: Paging) -> PlanP
   database.read(request, state => {
     state.check_tank(tank)
     newest_first = state.plans.all().under(tank).reversed()
-    page = newest_first.page(paging.from, paging.limit, ((_, id), plan) => summary(id, plan))
+    page = newest_first.page(
+      paging.from,
+      paging.limit,
+      ((_, id), plan) => summary(state, tank, id, plan),
+    )
     PlanPage { plans: page.items, next: page.next }
   })
 }

@@ -46,6 +46,12 @@ pub fn Bookings.book(edit self, tank: Str, id: Str, by: Str, at: Moment) {
   })
 }
 
+pub fn Bookings.withdraw(edit self, tank: Str, id: Str, by: Str, at: Moment) {
+  entry = @entries.get((tank, id)) else return
+  if entry.booking.status is :withdrawn { return }
+  @entries.put((tank, id), Entry { ..entry, booking: Booking { status: :withdrawn, by, at } })
+}
+
 // A booked plan whose span shares a moment with that of `points`.
 pub fn Bookings.find_overlap(self, tank: Str, points: Curve) -> Entry? {
   (first, last) = (points[0], points[points.size - 1])

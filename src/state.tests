@@ -33,6 +33,8 @@ fn state_with_a_tank() -> State {
   state.tables.insert(("hot", 1), revision)
   state.plans.insert(("hot", "first"), plan)
   state.bookings.keep_sent("hot", "first", sent)
+  state.bookings.keep_sent("hot", "booked", sent)
+  state.bookings.book("hot", "booked", "omar", Moment.epoch())
   state
 }
 
@@ -139,13 +141,20 @@ test "only an operator sends a plan's points" {
   expect not is_allowed(:manager, state => state.bookings.keep_sent("hot", "second", sent))
 }
 
-fn book_first(edit state: State) { state.bookings.book("hot", "first", "omar", Moment.epoch()) }
+fn change_booking(edit state: State, is_withdrawal: Bool) {
+  if is_withdrawal {
+    state.bookings.withdraw("hot", "booked", "omar", Moment.epoch())
+  } else {
+    state.bookings.book("hot", "first", "omar", Moment.epoch())
+  }
+}
 
-test "only an operator books a plan, and that spends nothing" {
-  expect is_allowed(:operator, book_first)
-  expect not is_allowed(:manager, book_first)
+test "only an operator books or withdraws a plan, and neither spends anything" {
+  is_withdrawal = each(false, true)
+  expect is_allowed(:operator, state => change_booking(edit state, is_withdrawal))
+  expect not is_allowed(:manager, state => change_booking(edit state, is_withdrawal))
   expect not is_allowed(:engineer, state => {
-    book_first(edit state)
+    change_booking(edit state, is_withdrawal)
     add_reading_on_a_ramp(edit state)
   })
 }
