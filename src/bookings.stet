@@ -8,7 +8,7 @@ import ./access { AnyStaff, Operator }
 import ./ledger
 import ./life { Ppm }
 import ./plans
-import ./rainflow { Count }
+import ./readings { count_of }
 import ./schedules { Schedule }
 import ./state { database, State }
 import ./verdicts { Verdict, YearVerdict }
@@ -55,7 +55,7 @@ fn judge_schedule(state: State, tank: Str, schedule: Schedule, now: Moment) -> S
 // Just the costs, which need no allowance. A point that's added on a move's line changes which year
 // pays for the move, but not what it costs.
 fn price_schedule(state: State, tank: Str, schedule: Schedule) -> ScheduleView {
-  stretches = schedule.parts.map(part => Count.of(part.points.map(point => point.celsius)))
+  stretches = schedule.parts.map(part => count_of(part.points))
   costs = ledger.charge_each(state.table_in_force(tank), state.history.count_all(tank), stretches)
   ScheduleView {
     cost_ppm: costs.sum(),

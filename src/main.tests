@@ -632,12 +632,18 @@ fn on_new_years_eve(scene: fn(TestClient)) {
   })
 }
 
-// Such as "cleared, 5 in 2027, 15 in 2028".
+// Such as "cleared, 5 in 2027, 15 in 2028", or "refused, 40 and 80 reserved in 2027".
 fn outcome(plan: Reply) -> Text {
   var text = plan.text_at("verdict")
   for at in 0..plan.int_at("years.size") {
     cost = ppm_at(plan, "years.{at}.cost_ppm").text().without_trailing_zeros()
-    text += ", {cost} in {plan.int_at("years.{at}.year")}"
+    text += ", {cost}"
+    others = ppm_at(plan, "years.{at}.reserved_ppm")
+    if others != 0 {
+      text += " and {others.text().without_trailing_zeros()} reserved"
+    }
+
+    text += " in {plan.int_at("years.{at}.year")}"
   }
 
   text
@@ -1600,6 +1606,95 @@ test "a booking outlasts a new table, a lower allowance, a disabled account and 
     check_listed(again, [(plan, 70)])
     expect outcome(again) == "refused, 70 in 2027" and schedule(engineer).body == again.body
     expect outcome(engineer.get(path_of(plan))) == "cleared, 40 in 2027"
+  })
+}
+
+// The daily plans for January 8, 9 and 10 have been submitted, and the first two booked.
+fn with_two_days_booked(scene: fn(TestClient, TestClient, [Reply])) {
+  in_january(565, 100, (engineer, operator) => {
+    daily = [8, 9, 10].map(day => submit_daily(operator, day))
+    for plan in daily[..2] { expect book(operator, plan).status() == 200 }
+    scene(engineer, operator, daily)
+  })
+}
+
+test "a new plan has to fit with the booked ones, until one of those is withdrawn" {
+  with_two_days_booked((_, operator, daily) => {
+    afresh = submit_daily(operator, 10)
+    expect outcome(afresh) == "refused, 40 and 80 reserved in 2027"
+    expect ppm_at(afresh, "cost_ppm") == 40
+
+    _ = add_operator()
+    expect withdraw(log_in("second"), daily[0]).status() == 204
+    expect book(operator, afresh).status() == 200
+    expect outcome(operator.get(path_of(afresh))) == "refused, 40 and 80 reserved in 2027"
+
+    kill()
+    start([])
+    check_listed(schedule(operator), [(daily[1], 40), (afresh, 40)])
+    expect is_conflict(book(operator, daily[0]), "over_allowance")
+  })
+}
+
+test "a new plan may not share a moment with a booked one" {
+  with_two_days_booked((_, operator, _) => {
+    for at in ["2027-01-08T04:00", "2027-01-08T10:00", "2027-01-08T16:00"] {
+      expect is_conflict(submit(operator, [(at, 565)]), "overlaps_booking")
+    }
+
+    around = submit(operator, [("2027-01-08T20:00", 565), ("2027-01-09T20:00", 565)])
+    expect is_conflict(around, "overlaps_booking")
+    just_after = submit_as_written(operator, [("2027-01-08T16:00:01Z", 565)])
+    expect outcome(just_after) == "cleared, 0 and 80 reserved in 2027"
+
+    // The cycles that the booked plans close aren't its own.
+    expect not just_after.contains("largest_cycle_closed")
+  })
+}
+
+test "a plan that costs nothing is refused if it makes a later one too dear" {
+  in_january(400, 19, (engineer, operator) => {
+    later = submit(operator, [("2027-01-10T12:00", 600)])
+    check_listed(book(operator, later), [(later, 5)])
+    earlier = submit(operator, [("2027-01-09T12:00", 350)])
+    expect outcome(earlier) == "refused, 0 and 20 reserved in 2027"
+    expect is_conflict(book(operator, earlier), "over_allowance")
+
+    allow(engineer, 2027, 25)
+    both = book(operator, earlier)
+    expect outcome(both) == "cleared, 20 in 2027"
+    check_listed(both, [(earlier, 0), (later, 20)])
+  })
+}
+
+test "a plan is judged with the schedule's moves over New Year, reported or silent" {
+  on_new_years_eve(engineer => {
+    allow(engineer, 2027, 25)
+    cooling = submit(engineer, [("2028-01-01T06:00", 290)])
+    expect outcome(book(engineer, cooling)) == "cleared, 5 in 2027, 15 in 2028"
+
+    afternoon: (Str, Celsius) = ("2028-01-01T16:00", 565)
+    heating = submit(engineer, [afternoon])
+    expect outcome(heating) == "cleared, 0 and 5 reserved in 2027, 20 and 15 reserved in 2028"
+    expect engineer.get(path_of(heating)).json_at("points") == json.encode(curve([afternoon]))
+
+    allow(engineer, 2028, 39)
+    expect outcome(submit(engineer, [afternoon])) == "refused, 20 and 20 reserved in 2028"
+    over = book(engineer, heating)
+    expect is_conflict(over, "over_allowance") and over.text_at("message").contains("2028")
+  })
+}
+
+test "a point that was added at a year's end is no part of a booked plan" {
+  on_new_years_eve(engineer => {
+    allow(engineer, 2027, 25)
+    cooling = submit(engineer, [("2028-01-01T06:00", 290)])
+    expect engineer.get(path_of(cooling)).int_at("points.size") == 2
+    _ = book(engineer, cooling)
+
+    holding = submit(engineer, [("2028-01-01T00:00", 565)])
+    expect outcome(holding) == "cleared, 0 in 2027, 0 and 20 reserved in 2028"
+    expect engineer.get(path_of(holding)).int_at("points.size") == 2
   })
 }
 

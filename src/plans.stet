@@ -10,7 +10,7 @@ import ./curves { Curve, Reported, with_year_ends, year_of }
 import ./ledger { first_day, last_day }
 import ./life { LifeTable }
 import ./rainflow { Count }
-import ./readings { are_in_order, Reading }
+import ./readings { are_in_order, count_of, Reading }
 import ./schedules { Booking }
 import ./state { database, Plan, State }
 import ./verdicts { Judgement, PlannedYear }
@@ -98,10 +98,12 @@ fn make_plan(state: State, tank: Str, points: Curve, by: Str, now: Moment) -> Pl
   check_start(points[0].at, last_reading_at, now)
   proof ends_bound_the_years(points)
   proof if state.is_valid() { plan_comes_last(state.history, tank, points) }
-  worst = judge_each_way(state, tank, state.table_in_force(tank), points, now)
+  check_span(state, tank, points)
+  scheduled = state.schedule(tank, now).points
+  own = judge_among(state, tank, state.table_in_force(tank), scheduled, points, now)
   Plan {
-    points: worst.points,
-    judgement: worst.judgement,
+    points: own.points,
+    judgement: own.judgement,
     table_revision: state.latest_revision(tank),
     last_reading_at,
     submitted_by: by,
@@ -111,6 +113,35 @@ fn make_plan(state: State, tank: Str, points: Curve, by: Str, now: Moment) -> Pl
 
 // A curve with the points that one way of judging it adds, and the verdict that it then gets.
 pub data JudgedWay { points: Curve, judgement: Judgement }
+
+// Judges `points` and the `scheduled` ones as one plan, and keeps the moves that lead to `points`.
+// No scheduled point may be within their span.
+fn judge_among(
+  state: State,
+  tank: Str,
+  life_table: LifeTable,
+  scheduled: [Reading],
+  points: Curve,
+  now: Moment,
+) -> JudgedWay {
+  if scheduled.is_empty() { return judge_each_way(state, tank, life_table, points, now) }
+  place = scheduled.partition_point(point => point.at < points[0].at)
+  merged = scheduled[..place] + points + scheduled[place..]
+  whole = judge_each_way(state, tank, life_table, merged, now)
+
+  start = if place == 0 { 0 } else { count_through(whole.points, scheduled[place - 1]) }
+  own = whole.points[start..count_through(whole.points, points[points.size - 1])]
+  var history = state.history.count_all(tank)
+  history.append(count_of(whole.points[..start]))
+  by_year = own.group_by(year_of)
+  stretches = whole.judgement.years.map(judged => count_of(by_year.get(judged.year) else []))
+  JudgedWay { points: own, judgement: whole.judgement.share(life_table, history, stretches) }
+}
+
+// How many of a curve's points there are up to and including `last`.
+fn count_through(points: Curve, last: Reading) -> Int {
+  (points.find(last) else panic("adding points at the ends of years drops none")) + 1
+}
 
 // Which year pays for a move over New Year depends on when the sensor reports. The old year pays
 // most if it reports at that year's last moment, and the new year if it's silent all through the
@@ -215,7 +246,7 @@ fn count_each_year(points: [Reading]) -> List<(Year, Count)> {
 
   prove every point in points { years.has(year_of(point)) }
   prove are_years_of(years, points)
-  years.map(year => (year, Count.of(by_year[year].map(point => point.celsius))))
+  years.map(year => (year, count_of(by_year[year])))
 }
 
 // Judges `points` as if they were the sensor's next readings. Every real one has to be earlier, so

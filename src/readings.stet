@@ -76,5 +76,11 @@ pub fn DayLog.remove(edit self, first: Moment, last: Moment) -> List<Reading> {
 pub fn DayLog.count(self) -> Count {
   claim result.is_count_of(temperatures(@readings))
 
-  Count.of(@readings.map(reading => reading.celsius))
+  count_of(@readings)
+}
+
+pub fn count_of(readings: [Reading]) -> Count {
+  claim result.is_count_of(temperatures(readings))
+
+  Count.of(readings.map(reading => reading.celsius))
 }

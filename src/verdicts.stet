@@ -17,6 +17,7 @@ pub data YearVerdict is Json {
   allowance: Allowance,
   used_ppm: Ppm,
   cost_ppm: Ppm,
+  reserved_ppm: Ppm = 0,  // what the schedule's other moves cost
 }
 
 pub data Judgement is Json {
@@ -26,16 +27,17 @@ pub data Judgement is Json {
   years: List<YearVerdict>,
 }
 
-// It's refused just if it spends beyond some year's allowance, and cleared just if every year stays
-// within its warning share.
+pub spec fn YearVerdict.planned(self) -> Int { @cost_ppm.units + @reserved_ppm.units }
+
+// It's refused just if it and the schedule spend beyond some year's allowance, and cleared just if
+// every year stays within its warning share.
 pub spec fn Judgement.follows_allowances(self) -> Bool {
   (every year in @years { year.cost_ppm >= 0 })
     and (@verdict is :refused) == (any year in @years {
-      year.cost_ppm > 0
-        and year.used_ppm.units + year.cost_ppm.units > year.allowance.life_ppm.units
+      year.planned() > 0 and year.used_ppm.units + year.planned() > year.allowance.life_ppm.units
     })
     and (@verdict is :cleared) == every year in @years {
-      100 * (year.used_ppm.units + year.cost_ppm.units)
+      100 * (year.used_ppm.units + year.planned())
         <= year.allowance.warn_at_percent * year.allowance.life_ppm.units
     }
 }
@@ -95,6 +97,7 @@ pub fn judge(life_table: LifeTable, history: Count, years: [PlannedYear]) -> Jud
     judged.year == year.year
       and judged.allowance == year.allowance
       and judged.used_ppm == year.used_ppm
+      and judged.reserved_ppm == 0
   }
 
   spec charges = result.years.map(year => year.cost_ppm)
@@ -114,6 +117,31 @@ pub fn judge(life_table: LifeTable, history: Count, years: [PlannedYear]) -> Jud
     cost_ppm: costs.sum(),
     largest_cycle_closed: largest_cycle_closed(history, stretches),
     years: outcomes,
+  }
+}
+
+// The same verdict, for a plan that makes only some of the moves that were judged. `stretches` has
+// its own in each of the years, and `before` is the history with all the moves that come first.
+pub fn Judgement.share(
+  self,
+  life_table: LifeTable,
+  before: Count,
+  stretches: [Count],
+) -> Judgement {
+  require stretches.size == @years.size
+
+  costs = ledger.charge_each(life_table, before, stretches)
+  years = List.filled_by(@years.size, at => YearVerdict {
+    ..@years[at],
+    cost_ppm: costs[at],
+    reserved_ppm: @years[at].cost_ppm - costs[at],
+  })
+
+  Judgement {
+    verdict: @verdict,
+    cost_ppm: costs.sum(),
+    largest_cycle_closed: largest_cycle_closed(before, stretches),
+    years,
   }
 }
 
