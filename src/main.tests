@@ -1496,6 +1496,10 @@ fn check_listed(shown: Reply, listed: [(Reply, Ppm)]) {
   expect ppm_at(shown, "cost_ppm") == listed.sum(((_, cost)) => cost)
 }
 
+fn reserved(staff: TestClient, year: Int) -> Ppm {
+  ppm_at(staff.get("/tanks/hot/years/{year}"), "reserved_ppm")
+}
+
 const empty_schedule = `{"verdict":null,"cost_ppm":0.0000,"years":[],"plans":[]}`
 
 test "plans are booked until the allowance is taken, and booking one again changes nothing" {
@@ -1515,6 +1519,10 @@ test "plans are booked until the allowance is taken, and booking one again chang
     expect is_conflict(over, "over_allowance") and over.text_at("message").contains("2027")
     expect outcome(operator.get(path_of(daily[2]))) == "cleared, 40 in 2027"
     expect book(operator, daily[0]).body == both.body and schedule(manager).body == both.body
+
+    year = manager.get("/tanks/hot/years/2027")
+    expect ppm_at(year, "used_ppm") == 0 and ppm_at(year, "reserved_ppm") == 80
+    expect ppm_at(year, "remaining_ppm") == 100 and year.json_at("costliest_days") == "[]"
   })
 }
 
@@ -1549,6 +1557,7 @@ test "a schedule that has come to run through a year with no allowance gets no v
 
     _ = upload(engineer, [("2027-03-01T09:00", 565)])
     expect is_conflict(schedule(engineer), "no_allowance")
+    expect reserved(engineer, 2027) == 20 and reserved(engineer, 2028) == 0
     again = book(engineer, plan)
     check_listed(again, [(plan, 20)])
     expect again.json_at("verdict") == "null" and again.json_at("years") == "[]"
@@ -1626,6 +1635,7 @@ test "a new plan has to fit with the booked ones, until one of those is withdraw
 
     _ = add_operator()
     expect withdraw(log_in("second"), daily[0]).status() == 204
+    expect reserved(operator, 2027) == 40
     expect book(operator, afresh).status() == 200
     expect outcome(operator.get(path_of(afresh))) == "refused, 40 and 80 reserved in 2027"
 
@@ -1672,6 +1682,7 @@ test "a plan is judged with the schedule's moves over New Year, reported or sile
     allow(engineer, 2027, 25)
     cooling = submit(engineer, [("2028-01-01T06:00", 290)])
     expect outcome(book(engineer, cooling)) == "cleared, 5 in 2027, 15 in 2028"
+    expect reserved(engineer, 2027) == 5 and reserved(engineer, 2028) == 15
 
     afternoon: (Str, Celsius) = ("2028-01-01T16:00", 565)
     heating = submit(engineer, [afternoon])
@@ -1695,6 +1706,65 @@ test "a point that was added at a year's end is no part of a booked plan" {
     holding = submit(engineer, [("2028-01-01T00:00", 565)])
     expect outcome(holding) == "cleared, 0 in 2027, 0 and 20 reserved in 2028"
     expect engineer.get(path_of(holding)).int_at("points.size") == 2
+  })
+}
+
+test "a silent sensor frees nothing, and readings move life from reserved to used" {
+  with_two_days_booked((engineer, _, daily) => {
+    sensor = install_sensor(engineer, "hot")
+    move_clock(moment("2027-01-09T10:00") - Clock.now())
+    operator = log_in("operator")
+    expect reserved(operator, 2027) == 80
+    expect submit_daily(operator, 10).text_at("verdict") == "refused"
+
+    _ = send(sensor, [("2027-01-08T04:00", 290), ("2027-01-08T10:00", 427.50)])
+    expect used_in_2027(operator) == 25 and reserved(operator, 2027) == 55
+    check_listed(schedule(operator), [(daily[0], 15), (daily[1], 40)])
+
+    _ = send(sensor, [("2027-01-08T16:00", 565)])
+    expect used_in_2027(operator) == 40 and reserved(operator, 2027) == 40
+    check_listed(schedule(operator), [(daily[1], 40)])
+    expect operator.get(path_of(daily[0])).text_at("booking.status") == "booked"
+
+    // Without that reading, its point is in the schedule again.
+    _ = remove_at(log_in("engineer"), "2027-01-08T16:00")
+    check_listed(schedule(operator), [(daily[0], 15), (daily[1], 40)])
+  })
+}
+
+test "while a schedule doesn't fit, even a plan that costs nothing is refused" {
+  with_two_days_booked((engineer, _, daily) => {
+    sensor = install_sensor(engineer, "hot")
+    move_clock(moment("2027-01-08T05:00") - Clock.now())
+    operator = log_in("operator")
+    _ = send(sensor, [("2027-01-08T04:00", 260)])
+    expect used_in_2027(operator) == 250 and reserved(operator, 2027) == 290
+    expect schedule(operator).text_at("verdict") == "refused"
+    check_listed(schedule(operator), [(daily[0], 250), (daily[1], 40)])
+    expect outcome(submit(operator, [("2027-01-10T12:00", 565)]))
+      == "refused, 0 and 290 reserved in 2027"
+
+    // The 8th has only one point left in the schedule, but keeps its whole span.
+    expect is_conflict(submit(operator, [("2027-01-08T10:00", 260)]), "overlaps_booking")
+
+    for plan in daily[..2] { expect withdraw(operator, plan).status() == 204 }
+    expect schedule(operator).body == empty_schedule
+    expect outcome(submit(operator, [("2027-01-10T12:00", 260)])) == "warned, 0 in 2027"
+    expect is_conflict(book(operator, daily[0]), "overlaps_history")
+  })
+}
+
+test "a year that has ended reserves nothing, though its sensor was silent" {
+  on_new_years_eve(engineer => {
+    allow(engineer, 2027, 25)
+    plan = submit(engineer, [("2027-12-31T22:00", 290), ("2028-01-01T00:00", 400)])
+    _ = book(engineer, plan)
+    expect reserved(engineer, 2027) == 25 and reserved(engineer, 2028) == 0
+
+    move_clock(moment("2028-01-01T00:00") - Clock.now())
+    later = log_in("engineer")
+    expect reserved(later, 2027) == 0 and reserved(later, 2028) == 5
+    expect outcome(schedule(later)) == "cleared, 5 in 2028"
   })
 }
 

@@ -6,11 +6,12 @@ import server/api_keys
 import server/http { Request }
 import server/verbs { Verbs }
 import ./access { AnyStaff }
+import ./curves { with_year_ends, year_of }
 import ./history { History }
 import ./ledger { Allowance, first_day, last_day }
 import ./life { LifeTable, Ppm }
 import ./rainflow { Celsius, Count, Swing }
-import ./readings { DayLog, Reading }
+import ./readings { count_of, DayLog, Reading }
 import ./state { database, State }
 import ./usage
 
@@ -119,6 +120,7 @@ data YearView {
   last_reading_at: Moment?,
   allowance: Allowance?,
   used_ppm: Ppm,
+  reserved_ppm: Ppm,    // what the schedule costs, which the other figures leave out
   remaining_ppm: Ppm?,  // below 0 if the year is overspent
   percent_of_allowance: Percent?,
   used_in_earlier_years_ppm: Ppm,
@@ -134,10 +136,11 @@ fn percent_of(used: Ppm, allowance: Allowance) -> Percent {
 }
 
 fn show_year(_: AnyStaff, request: Request, tank: Str, year: Year, wanted: Top) -> YearView {
-  database.read(request, state => view_year(state, tank, year, wanted.top))
+  now = Clock.now()
+  database.read(request, state => view_year(state, tank, year, wanted.top, now))
 }
 
-fn view_year(state: State, tank: Str, year: Year, top: DayCount) -> YearView {
+fn view_year(state: State, tank: Str, year: Year, top: DayCount, now: Moment) -> YearView {
   claim if state.is_valid() and succeeds { is_year_of(result, state, tank, year) }
   claim if state.is_valid() and succeeds {
     state.tables.row((tank, result.table_revision)) is some(saved)
@@ -185,11 +188,22 @@ fn view_year(state: State, tank: Str, year: Year, top: DayCount) -> YearView {
     last_reading_at: state.history.last_reading_at(tank),
     allowance,
     used_ppm,
+    reserved_ppm: reserved_in(state, tank, life_table, year, now),
     remaining_ppm: allowance.map(allowed => allowed.life_ppm - used_ppm),
     percent_of_allowance: allowance.map(allowed => percent_of(used_ppm, allowed)),
     used_in_earlier_years_ppm: life_table.wear(earlier_years),
     costliest_days,
   }
+}
+
+// What the schedule costs in `year`, if the sensor reports at the end of every year on the way.
+fn reserved_in(state: State, tank: Str, life_table: LifeTable, year: Year, now: Moment) -> Ppm {
+  scheduled = state.schedule(tank, now).points
+  if scheduled.is_empty() { return 0 }
+  marked = with_year_ends(state.history.last_reading(tank), scheduled, now, :every_move)
+  var earlier = state.history.count_all(tank)
+  earlier.append(count_of(marked.filter(point => year_of(point) < year)))
+  ledger.charge(life_table, earlier, count_of(marked.filter(point => year_of(point) == year)))
 }
 
 // `charges` has what each of `days` cost.

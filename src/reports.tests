@@ -52,7 +52,7 @@ test "the reports stay cheap, however many swings the earlier years left open" (
 ) {
   state = tank_with(open_swings(growing, shrinking), levels.map(celsius))
   tasks.isolated(limits: tasks.Limits { cpu: :total(100ms) }, () => {
-    expect view_year(state, "hot", 2001, 366).used_in_earlier_years_ppm >= 0
+    expect view_year(state, "hot", 2001, 366, Moment.epoch()).used_in_earlier_years_ppm >= 0
     expect view_cycles(state.history, "hot", Period {}).open.size >= growing + shrinking - 1
   })
 }
