@@ -1,7 +1,8 @@
 import ./ledger { Allowance }
 import ./life { Ppm }
-import ./models { astm_wear, celsius, Level, sample_table }
-import ./rainflow { Celsius, Degrees }
+import ./models {
+  celsius, every_sensor, Level, overspends, reported, sample_table, start_of, used_by,
+}
 import ./state { TableRevision, Tank, YearAllowance }
 
 const new_year = first_day(2028).start_of_day()
@@ -22,47 +23,6 @@ fn tank_with(past: [Reading], allowed: [Ppm]) -> State {
 
   _ = state.history.record("hot", past) catch _ { panic("no two are at one time") }
   state
-}
-
-fn moves(past: [Reading], points: [Reading]) -> List<(Reading, Reading)> {
-  line = past.last_items(1) + points
-  List.filled_by(line.size - 1, at => (line[at], line[at + 1]))
-}
-
-// What a sensor reports if the tank moves steadily from its last reading to each point in turn. It
-// catches the points themselves, and whichever other times it `samples`.
-fn reported(past: [Reading], points: [Reading], samples: [Moment]) -> List<Reading> {
-  var readings = copy points
-  for (from, to) in moves(past, points) {
-    for at in samples {
-      if not (from.at < at < to.at) { continue }
-      share = (at - from.at).float_seconds() / (to.at - from.at).float_seconds()
-      moved = Degrees.from_float(share * F64((to.celsius - from.celsius).units) / 100.0, :half_up)
-      readings.push(Reading { at, celsius: from.celsius + (moved else panic("it's finite")) })
-    }
-  }
-
-  readings.sorted_by(reading => reading.at)
-}
-
-fn start_of(year: Year) -> Moment { first_day(year).start_of_day() }
-
-fn wear_before(readings: [Reading], year: Year) -> Ppm {
-  astm_wear(readings.filter(reading => reading.at < start_of(year)).map(each => each.celsius))
-}
-
-// What a year has used, by the standard's count.
-fn used_by(readings: [Reading], year: Year) -> Ppm {
-  wear_before(readings, year + 1) - wear_before(readings, year)
-}
-
-fn overspends(past: List<Reading>, then: [Reading], allowed: [Ppm]) -> Bool {
-  for at, life_ppm in allowed {
-    used = used_by(past + then, 2027 + at)
-    if used > used_by(past, 2027 + at) and used > life_ppm { return true }
-  }
-
-  false
 }
 
 // These are on the morning of 2027's last day.
@@ -100,19 +60,6 @@ test "a plan is refused just if following it could overspend, however often the 
   sensors: List<List<Moment>> = [[], sampled, times]
   expect (plan.judgement.verdict is :refused)
     == sensors.any(sensor => overspends(past, reported(past, points, sensor), allowed))
-}
-
-// Every choice of which moves the sensor reports during, as the ends of years that it then catches.
-// It's too late to catch one that has gone by.
-fn every_sensor(past: [Reading], points: [Reading], now: Moment) -> List<List<Moment>> {
-  year_ends = [2028, 2029, 2030].map(year => start_of(year) - 1us).filter(at => now < at)
-  var sensors: List<List<Moment>> = [[]]
-  for (from, to) in moves(past, points) {
-    caught = year_ends.filter(at => from.at < at < to.at)
-    if not caught.is_empty() { sensors += sensors.map(sensor => sensor + caught) }
-  }
-
-  sensors
 }
 
 const allowances: [Ppm; 4] = [22, 39, 260, 1_000]
