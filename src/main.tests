@@ -1,5 +1,6 @@
 // These tests run the real server on a simulated network, disk and clock. Each begins on
 // 2027-03-01, just after 09:00, unless it sets the clock.
+import arrays
 import error
 import json
 import tasks
@@ -10,9 +11,13 @@ import server/scenarios { Reply, TestClient, anonymous, as_user, kill, move_cloc
 import server/two_worlds
 import server/verbs { Verbs }
 import ./life { Band, Ppm }
-import ./models { astm_half_cycles, astm_wear, celsius, Level, sample_table }
+import ./models {
+  astm_half_cycles, astm_wear, celsius, every_sensor, Level, overspends, reported, sample_table,
+  start_of,
+}
 import ./rainflow { Celsius, Degrees }
 import ./readings { Reading }
+import ./schedule_model { Model, ModelPlan, Outcome }
 
 with scenarios
 
@@ -1659,6 +1664,8 @@ test "a new plan may not share a moment with a booked one" {
 
     // The cycles that the booked plans close aren't its own.
     expect not just_after.contains("largest_cycle_closed")
+    dip = submit(operator, [("2027-01-08T20:00", 500), ("2027-01-08T21:00", 565)])
+    expect degrees_at(dip, "largest_cycle_closed") == 65
   })
 }
 
@@ -1765,6 +1772,175 @@ test "a year that has ended reserves nothing, though its sensor was silent" {
     later = log_in("engineer")
     expect reserved(later, 2027) == 0 and reserved(later, 2028) == 5
     expect outcome(schedule(later)) == "cleared, 5 in 2028"
+  })
+}
+
+// Four times around each of the New Years of 2028, 2029 and 2030.
+fn near_new_year(slot: Slot) -> Moment { start_of(2028 + slot / 4) + [-6h, -3h, 0s, 6h][slot % 4] }
+
+// Most of these are just what a few swings cost, or a little less.
+const tight_allowances: [Ppm; 8] = [20, 25, 39, 45, 260, 520, 1_000, 5_000]
+type Pick = Int where 0 <= it < 8
+
+type ScheduleStep =
+  | submit(first: Slot, level: Level, more: [Level?; 2])
+  | book(Pick)
+  | withdraw(Pick)
+  | follow
+  | stray(Level)
+  | fall_silent
+  | remove_last_reading
+
+// The service and the model, which are taken through the same steps.
+data Twins { staff: TestClient, model: Model }
+
+fn check_outcome(shown: Reply, expected: Outcome) {
+  expect shown.text_at("verdict") == expected.verdict
+  expect ppm_at(shown, "cost_ppm") == expected.years.sum(share => share.cost)
+  expect shown.int_at("years.size") == expected.years.size
+  for at, share in expected.years {
+    expect shown.int_at("years.{at}.year") == share.year
+    expect ppm_at(shown, "years.{at}.cost_ppm") == share.cost
+    expect ppm_at(shown, "years.{at}.reserved_ppm") == share.reserved
+  }
+}
+
+fn Twins.check_schedule(self, shown: Reply) {
+  points = @model.schedule_with([])
+  if points.is_empty() {
+    expect shown.body == empty_schedule
+    return
+  }
+
+  check_outcome(shown, @model.judge(points, points))
+  listed = @model.listed()
+  expect shown.int_at("plans.size") == listed.size
+  for at, (id, cost) in listed {
+    expect shown.text_at("plans.{at}.id") == id and ppm_at(shown, "plans.{at}.cost_ppm") == cost
+  }
+}
+
+// Checks what each year reserves, and returns all the life that's used or reserved.
+fn Twins.check_years(self) -> Ppm {
+  [2027, 2028, 2029, 2030].sum(year => {
+    report = @staff.get("/tanks/hot/years/{year}")
+    expect ppm_at(report, "reserved_ppm") == @model.reserved(year)
+    ppm_at(report, "used_ppm") + ppm_at(report, "reserved_ppm")
+  })
+}
+
+// Submits a plan, and tries to book it.
+fn Twins.submit(edit self, points: List<Reading>) {
+  plan = @staff.post("/tanks/hot/plans", json.object().put("points", points).finish())
+  if @model.fault(points) is some(code) {
+    expect is_conflict(plan, code)
+    return
+  }
+
+  expected = @model.judge(@model.schedule_with(points), points)
+  check_outcome(plan, expected)
+  expect @staff.get(path_of(plan)).json_at("points") == json.encode(expected.saved)
+  @model.plans.push(ModelPlan { id: plan.text_at("id"), points })
+  @book(@model.plans.size - 1)
+}
+
+fn Twins.book(edit self, number: Int) {
+  ModelPlan { id, points, is_booked } = @model.plans.get(number) else return
+  reply = @staff.put("/tanks/hot/plans/{id}/booking", `{}`)
+  if is_booked { return @check_schedule(reply) }
+  if @model.fault(points) is some(code) {
+    expect is_conflict(reply, code)
+    return
+  }
+
+  // It's accepted just if no sensor could have the schedule overspend.
+  Model { past, allowed, now, .. } = @model
+  whole = @model.schedule_with(points)
+  sensors = every_sensor(past, whole, now)
+  if sensors.any(sensor => overspends(past, reported(past, whole, sensor), allowed)) {
+    expect is_conflict(reply, "over_allowance")
+    return
+  }
+
+  @model.plans[number].is_booked = true
+  @check_schedule(reply)
+}
+
+fn Twins.wait_until(edit self, at: Moment) {
+  if at <= @model.now { return }
+  move_clock(at - Clock.now())
+  @model.now = at
+  @staff = log_in("engineer")
+}
+
+fn Twins.report(edit self, reading: Reading) {
+  @wait_until(reading.at)
+  expect @staff.post("/tanks/hot/readings", batch([reading])).int_at("added") == 1
+  @model.past.push(reading)
+}
+
+// The sensor reports halfway to the schedule's next point, and then at that point.
+fn Twins.follow(edit self) {
+  next = @model.schedule_with([]).first() else return
+  total = @check_years()
+  halfway = @model.past.last_items(1).map(last => last.at + (next.at - last.at) / 2)
+  for reading in reported(@model.past, [next], halfway) {
+    @report(reading)
+    expect @check_years() == total
+  }
+}
+
+fn Twins.take_step(edit self, step: ScheduleStep) {
+  times = List.filled_by(12, near_new_year)
+  next_time = times.first_where(at => @model.now < at)
+  match step {
+    :submit(first, level, more) => {
+      var points: List<Reading> = [Reading { at: times[first], celsius: celsius(level) }]
+      for offset, other in more {
+        at = times.get(first + offset + 1) else break
+        points.push(Reading { at, celsius: celsius(other else continue) })
+      }
+
+      @submit(points)
+    }
+    :book(number) => @book(number)
+    :withdraw(number) => {
+      edit plan = @model.plans.get(number) else return
+      expect @staff.delete("/tanks/hot/plans/{plan.id}/booking").status() == 204
+      plan.is_booked = false
+    }
+    :follow => @follow()
+    :stray(level) => @report(Reading { at: next_time else return, celsius: celsius(level) })
+    :fall_silent => @wait_until(next_time else return)
+    :remove_last_reading => {
+      last = @model.past.pop() else return
+      expect @staff.delete("/tanks/hot/readings?from={last.at}&through={last.at}").status() == 200
+    }
+  }
+}
+
+test "whatever is booked, withdrawn or reported, plans and schedules are as the model says" (
+  first_reading: Level?,
+  room: [Pick; 4],
+  first_plans: [(Slot, Level, [Level?; 2]); 4],
+  steps: [ScheduleStep; 12],
+) {
+  set_time_limit(5m)
+  with_server_at("2027-12-31T12:00", () => {
+    allowed = arrays.map(room, pick => tight_allowances[pick])
+    model = Model { now: moment("2027-12-31T12:00"), allowed }
+    var twins = Twins { staff: set_up_tank(), model }
+    for at, life_ppm in allowed { allow(twins.staff, 2027 + at, life_ppm) }
+    if first_reading is some(level) {
+      twins.report(Reading { at: model.now, celsius: celsius(level) })
+    }
+
+    for step in first_plans.map(((first, level, more)) => ScheduleStep.submit(first, level, more))
+        + steps {
+      twins.take_step(step)
+      twins.check_schedule(schedule(twins.staff))
+      _ = twins.check_years()
+    }
   })
 }
 

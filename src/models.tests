@@ -78,7 +78,7 @@ fn half_price(swing: Degrees) -> Ppm {
 // What a whole history costs by the sample table.
 pub fn astm_wear(history: [Celsius]) -> Ppm { astm_half_cycles(history).sum(half_price) }
 
-fn moves(past: [Reading], points: [Reading]) -> List<(Reading, Reading)> {
+pub fn moves(past: [Reading], points: [Reading]) -> List<(Reading, Reading)> {
   line = past.last_items(1) + points
   List.filled_by(line.size - 1, at => (line[at], line[at + 1]))
 }
