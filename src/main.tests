@@ -1775,6 +1775,33 @@ test "a year that has ended reserves nothing, though its sensor was silent" {
   })
 }
 
+test "of two plans that are booked at once and don't fit together, just one is accepted" {
+  in_january(565, 50, (_, operator) => {
+    _ = add_operator()
+    operators = [operator, log_in("second")]
+    daily = [8, 9].map(day => submit_daily(operator, day))
+    replies = simulate(only: [], () => tasks.map_index(2, at => book(operators[at], daily[at])))
+    expect replies.count(reply => reply.status() == 200) == 1
+    expect replies.count(reply => is_conflict(reply, "over_allowance")) == 1
+    expect reserved(operator, 2027) == 40
+  })
+}
+
+test "whatever fails, an acknowledged booking is kept, and no more is booked than fits" {
+  set_time_limit(5m)
+  in_january(565, 100, (_, operator) => {
+    daily = [8, 9, 10].map(day => submit_daily(operator, day))
+    replies = simulate(() => tasks.map_index(3, at => book(operator, daily[at])))
+    are_booked = daily.map(plan => operator.get(path_of(plan)).json_at("booking") != "null")
+    for at, reply in replies {
+      if reply.end is :status(200) { expect are_booked[at] }
+    }
+
+    count = are_booked.count(is_booked => is_booked)
+    expect count <= 2 and reserved(operator, 2027) == Ppm(40 * count)
+  })
+}
+
 // Four times around each of the New Years of 2028, 2029 and 2030.
 fn near_new_year(slot: Slot) -> Moment { start_of(2028 + slot / 4) + [-6h, -3h, 0s, 6h][slot % 4] }
 
