@@ -10,6 +10,7 @@ type Degrees = Decimal(2)
 
 data Session is Json { token: Text }
 data Issued is Json { key: Text }
+data Saved is Json { id: Text }
 data Point is Json { at: Moment, celsius: Degrees }
 data Band is Json { up_to: Int, life_ppm: Int }
 
@@ -71,6 +72,11 @@ fn add_tank(api: web.Client, name: Str) {
   bands = List.filled_by(200, at => Band { up_to: 5 * (at + 1), life_ppm: at })
   life_table = json.object().put("bands", bands).put("beyond_ppm", 999).finish()
   check(api, "PUT", "/tanks/{name}/table", life_table, 200, `"revision":1`)
+}
+
+// Submits a plan, and returns the path of its booking.
+fn submit(api: web.Client, tank: Str, plan: Str) -> Url {
+  "/tanks/{tank}/plans/{api.post_json<Saved>("/tanks/{tank}/plans", plan).id}/booking"
 }
 
 fn main() {
@@ -141,6 +147,26 @@ fn main() {
   check(api, "POST", "/tanks/old/plans", two_years, 201, `"cost_ppm":270000.0000`)
 
   check(api, "POST", "/tanks/old/plans", sawtooth("points", new_year, 1m, 10_001), 400, "10,000")
+
+  // The fullest schedule. It runs over two New Years, so it's judged in all four ways.
+  for year in next_year..=next_year + 2 {
+    check(api, "PUT", "/tanks/old/years/{year}/allowance", `{"life_ppm":1000000}`, 200, "")
+  }
+
+  for number in 0..5 {
+    part = sawtooth("points", new_year + 30m * 10_000 * number, 30m, 10_000)
+    check(api, "PUT", submit(api, "old", part), `{}`, 200, `"verdict":"cleared"`)
+  }
+
+  at_the_end = new_year + 30m * 50_000
+  one_more = submit(api, "old", sawtooth("points", at_the_end, 1s, 1))
+  check(api, "PUT", one_more, `{}`, 409, "schedule_full")
+  longest = sawtooth("points", at_the_end, 1s, 10_000)
+  check(api, "POST", "/tanks/old/plans", longest, 201, `"verdict":"cleared","cost_ppm":270000.0000`)
+  check(api, "GET", "/tanks/old/schedule", "", 200, `"cost_ppm":1350000.0000`)
+  next_new_year = time.Date { year: next_year + 1, month: 1, day: 1 }.start_of_day()
+  reserved = 27 * ((next_new_year - new_year).seconds() / 1_800)
+  check(api, "GET", "/tanks/old/years/{next_year}", "", 200, "\"reserved_ppm\":{reserved}.0000")
 
   // A full batch of swings that stay open, and then a year with a reading on each day.
   add_tank(api, "ringing")
