@@ -5,12 +5,13 @@ import json { Json }
 import server/http { Request, Response }
 import server/verbs { Verbs }
 import ./access { AnyStaff, Operator }
+import ./curves { Curve, Reported, with_year_ends }
 import ./ledger
 import ./life { Ppm }
 import ./plans
 import ./readings { count_of }
 import ./schedules { Schedule }
-import ./state { database, State }
+import ./state { database, schedule_is_unique, State }
 import ./verdicts { Verdict, YearVerdict }
 
 pub fn add_routes(edit router: http.Router<Text>) {
@@ -43,7 +44,24 @@ fn show_schedule(_: AnyStaff, request: Request, tank: Str) -> ScheduleView {
 }
 
 fn judge_schedule(state: State, tank: Str, schedule: Schedule, now: Moment) -> ScheduleView {
+  claim if state.is_valid()
+      and state.is_schedule_with(tank, now, [], schedule.points)
+      and not schedule.points.is_empty()
+      and succeeds
+      and result.verdict != :refused {
+    state.schedule_fits(tank, now) and every reported: Reported {
+      state.has_room_now(
+        tank,
+        with_year_ends(state.history.all_readings(tank).last(), schedule.points, now, reported),
+      )
+    }
+  }
+
   if schedule.points.is_empty() { return ScheduleView {} }
+  proof if state.is_valid() and state.is_schedule_with(tank, now, [], schedule.points) {
+    plans.plan_comes_last(state.history, tank, schedule.points)
+  }
+
   worst = plans.judge_each_way(state, tank, state.table_in_force(tank), schedule.points, now)
   ScheduleView {
     ..price_schedule(state, tank, schedule),
@@ -88,21 +106,39 @@ fn confirm(state: State, tank: Str, now: Moment) -> ScheduleView {
 // A plan gets the verdict that the schedule would have with it, so this books it and then judges
 // the schedule. If it fails, the caller has to drop the change.
 fn add_to_schedule(edit state: State, tank: Str, id: Str, by: Str, now: Moment) -> ScheduleView {
+  claim if (old state).is_valid() and succeeds {
+    state.is_valid() and state.bookings.has_booked(tank, id) and state.schedule_fits(tank, now)
+  }
+
+  // It fits whichever of its moves over New Year the sensor reports during.
+  claim if (old state).is_valid() and succeeds {
+    every points: Curve, reported: Reported {
+      if state.is_schedule_with(tank, now, [], points) {
+        state.has_room_now(
+          tank,
+          with_year_ends(state.history.all_readings(tank).last(), points, now, reported),
+        )
+      }
+    }
+  }
+
   sent = state.bookings.sent.get((tank, id)) else fail error.conflict(
     "This plan was saved before plans could be booked, so submit it again.",
     code: "submit_again",
   )
 
-  plans.check_start(sent.points[0].at, state.history.last_reading_at(tank), now)
-  plans.check_span(state, tank, sent.points)
+  plans.check_place(state, tank, sent.points, now)
   state.bookings.book(tank, id, by, now)
   schedule = state.schedule(tank, now)
+  proof if state.is_valid() { schedule_is_unique(state, tank, now, [], schedule.points) }
   if schedule.points.size > max_schedule_points {
     fail error.conflict("A schedule can't have more than 50,000 points.", code: "schedule_full")
   }
 
   view = judge_schedule(state, tank, schedule, now)
-  if view.years.first_where(judged => judged.verdict is :refused) is some(over) {
+  if view.verdict == :refused {
+    over = view.years.first_where(judged => judged.verdict is :refused)
+      else panic("the verdict is that of the worst year")
     fail error.conflict(
       "The schedule would spend beyond the allowance for {over.year}.",
       code: "over_allowance",

@@ -13,6 +13,10 @@ pub fn is_curve(points: [Reading]) -> Bool {
 
 pub fn year_of(point: Reading) -> Year { time.date(point.at).year }
 
+pub spec fn ends_a_year(at: Moment) -> Bool {
+  any next: Year { at == first_day(next).start_of_day() - 1us }
+}
+
 // Which of a curve's moves over New Year the sensor reports during. It's silent during the others.
 // A year pays most if it's silent on the way in and reports on the way out, and for each year, one
 // of these does that.
@@ -32,6 +36,10 @@ pub fn with_year_ends(last: Reading?, points: Curve, now: Moment, reported: Repo
     or (last is some(start) and start.at < result[0].at and now <= result[0].at)
   claim result[result.size - 1] == points[points.size - 1]
   claim every point in points { result.has(point) }
+  claim every point in result {
+    points.has(point) or (ends_a_year(point.at) and now <= point.at)
+  }
+
   claim if reported is :no_move { result == points }
 
   var marked = List<Reading>(), from = last else points[0], is_odd_move = false

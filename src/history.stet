@@ -280,6 +280,20 @@ pub fn History.count_all(self, tank: Str) -> Count {
   @count_between(tank, Date { year: 0, month: 1, day: 1 }, Date { year: 9999, month: 12, day: 31 })
 }
 
+// What that would be if `next` came after it.
+pub fn History.count_with(self, tank: Str, next: [Reading]) -> Count {
+  claim if @is_in_step() { result.is_count_of(temperatures(@all_readings(tank) + next)) }
+
+  var count = @count_all(tank)
+  spec was = count
+  added = readings.count_of(next)
+  count.append(added)
+  spec (first, second) = (temperatures(@all_readings(tank)), temperatures(next))
+  proof rainflow.pieces_make_the_whole(was, added, count, first, second)
+  prove temperatures(@all_readings(tank) + next) == first + second
+  count
+}
+
 // The days from `first` through `last` that have readings, in order, each counted alone.
 pub fn History.each_day(self, tank: Str, first: Date, last: Date) -> List<(Date, Count)> {
   claim if @is_in_step() {

@@ -10,9 +10,10 @@ import ./curves { Curve, Reported, with_year_ends, year_of }
 import ./ledger { first_day, last_day }
 import ./life { LifeTable }
 import ./rainflow { Count }
+import ./readings
 import ./readings { are_in_order, count_of, Reading }
 import ./schedules { Booking }
-import ./state { database, Plan, State }
+import ./state { database, has_costs_of, Plan, schedule_is_unique, State }
 import ./verdicts { Judgement, PlannedYear }
 
 part plans_proofs
@@ -63,17 +64,30 @@ fn submit(by: Operator, request: Request, tank: Str, new: NewPlan) -> Response {
   })
 }
 
+// The plan's points and the schedule's are judged as one, and it keeps the moves to its own.
 fn make_plan(state: State, tank: Str, points: Curve, by: Str, now: Moment) -> Plan {
   spec last = state.history.all_readings(tank).last()
 
   claim if state.is_valid() and succeeds {
-    state.is_fair(tank, result) and any reported in Reported.all {
-      result.points == with_year_ends(last, points, now, reported)
+    state.is_fair(tank, result) and result.submitted_at == now
+  }
+
+  claim if state.is_valid() and succeeds {
+    any merged: Curve, reported: Reported {
+      state.is_schedule_with(tank, now, points, merged)
+        and are_own_moves(
+          result.points,
+          with_year_ends(last, merged, now, reported),
+          merged,
+          points,
+        )
     }
   }
 
+  claim if state.is_valid() and succeeds { not state.bookings.overlaps(tank, points) }
+
   // So a year that has ended is never charged.
-  claim if succeeds {
+  claim if state.is_valid() and succeeds {
     time.date_of(now) <= time.date_of(points[0].at)
       and time.date_of(now) <= time.date_of(result.points[0].at)
   }
@@ -81,67 +95,156 @@ fn make_plan(state: State, tank: Str, points: Curve, by: Str, now: Moment) -> Pl
   // Whichever way is saved, a plan that's let through fits them all.
   claim if state.is_valid() and succeeds and result.judgement.verdict is not :refused {
     state.tables.row((tank, result.table_revision))?.life_table is some(life_table)
-      and state.has_room_for(tank, life_table, points)
-      and every reported in Reported.all {
-        state.has_room_for(tank, life_table, with_year_ends(last, points, now, reported))
+      and every merged: Curve, reported: Reported {
+        if state.is_schedule_with(tank, now, points, merged) {
+          state.has_room_for(tank, life_table, merged)
+            and state.has_room_for(tank, life_table, with_year_ends(last, merged, now, reported))
+        }
       }
   }
 
-  claim if state.is_valid()
-      and can_be_judged(state, tank, points, now)
-      and has_allowances_on_the_way(state, tank, last, points[0], now) {
+  claim if state.is_valid() and can_be_judged(state, tank, points, now) and every merged: Curve {
+    if state.is_schedule_with(tank, now, points, merged) {
+      has_allowances_on_the_way(state, tank, last, merged, now)
+    }
+  } {
     succeeds
   }
 
   state.check_tank(tank)
-  last_reading_at = state.history.last_reading_at(tank)
-  check_start(points[0].at, last_reading_at, now)
-  proof ends_bound_the_years(points)
-  proof if state.is_valid() { plan_comes_last(state.history, tank, points) }
-  check_span(state, tank, points)
+  check_place(state, tank, points, now)
+  life_table = state.table_in_force(tank)
   scheduled = state.schedule(tank, now).points
-  own = judge_among(state, tank, state.table_in_force(tank), scheduled, points, now)
-  Plan {
-    points: own.points,
-    judgement: own.judgement,
+  merged = merge(scheduled, points)
+  proof if state.is_valid() {
+    merge_comes_last(state, tank, now, scheduled, points, merged)
+  }
+
+  whole = judge_each_way(state, tank, life_table, merged, now)
+  prove every other: Curve, reported: Reported {
+    if state.is_valid()
+        and whole.judgement.verdict is not :refused
+        and state.is_schedule_with(tank, now, points, other) {
+      state.has_room_for(tank, life_table, other)
+        and state.has_room_for(tank, life_table, with_year_ends(last, other, now, reported))
+    }
+  } by {
+    prove identical(other, merged) and Reported.all.has(reported)
+  }
+
+  spec (way, verdict) = (whole.points, whole.judgement.verdict)
+  (start, end) = find_own_moves(whole.points, scheduled, points)
+  proof if state.is_valid() {
+    own_span_divides(way, start, end, scheduled, points, merged, now)
+  }
+
+  plan = Plan {
+    points: whole.points[start..end],
+    judgement: if scheduled.is_empty() {
+      whole.judgement
+    } else {
+      share(state, tank, life_table, whole, start, end)
+    },
     table_revision: state.latest_revision(tank),
-    last_reading_at,
+    last_reading_at: state.history.last_reading_at(tank),
     submitted_by: by,
     submitted_at: now,
   }
+
+  prove if state.is_valid() {
+    plan.judgement.verdict == verdict
+      and state.tables.row((tank, plan.table_revision))?.life_table == life_table
+  }
+
+  proof if state.is_valid() {
+    prove if scheduled.is_empty() {
+      plan.points == way
+        and state.history.all_readings(tank) + way[..start] == state.history.all_readings(tank)
+    }
+
+    share_is_fair(state, tank, life_table, plan, scheduled, points, merged, way, start, end)
+  }
+
+  plan
 }
 
-// A curve with the points that one way of judging it adds, and the verdict that it then gets.
-pub data JudgedWay { points: Curve, judgement: Judgement }
+// No scheduled point may be within the span of `points`.
+fn merge(scheduled: [Reading], points: Curve) -> Curve {
+  claim are_in_order(result) and is_merge_of(result, scheduled, points)
 
-// Judges `points` and the `scheduled` ones as one plan, and keeps the moves that lead to `points`.
-// No scheduled point may be within their span.
-fn judge_among(
-  state: State,
-  tank: Str,
-  life_table: LifeTable,
-  scheduled: [Reading],
-  points: Curve,
-  now: Moment,
-) -> JudgedWay {
-  if scheduled.is_empty() { return judge_each_way(state, tank, life_table, points, now) }
-  place = scheduled.partition_point(point => point.at < points[0].at)
-  merged = scheduled[..place] + points + scheduled[place..]
-  whole = judge_each_way(state, tank, life_table, merged, now)
+  earlier = scheduled.filter(point => point.at < points[0].at)
+  later = scheduled.filter(point => points[0].at <= point.at)
+  merged: Curve = earlier + points + later
+  proof readings.neighbors_give_order(merged)
+  merged
+}
 
-  start = if place == 0 { 0 } else { count_through(whole.points, scheduled[place - 1]) }
-  own = whole.points[start..count_through(whole.points, points[points.size - 1])]
-  var history = state.history.count_all(tank)
-  history.append(count_of(whole.points[..start]))
-  by_year = own.group_by(year_of)
-  stretches = whole.judgement.years.map(judged => count_of(by_year.get(judged.year) else []))
-  JudgedWay { points: own, judgement: whole.judgement.share(life_table, history, stretches) }
+// Where the moves that lead to `points` start and end, in a way of judging them with the schedule.
+fn find_own_moves(way: Curve, scheduled: [Reading], points: Curve) -> (Int, Int) {
+  claim if are_in_order(scheduled) { is_own_span(way, result.0, result.1, scheduled, points) }
+
+  previous = scheduled.last_where(point => point.at < points[0].at)
+  start = if previous is some(point) { count_through(way, point) } else { 0 }
+  (start, count_through(way, points[points.size - 1]))
 }
 
 // How many of a curve's points there are up to and including `last`.
 fn count_through(points: Curve, last: Reading) -> Int {
   (points.find(last) else panic("adding points at the ends of years drops none")) + 1
 }
+
+// The verdict on the `whole`, with all but the moves from `start` up to `end` counted as reserved.
+fn share(
+  state: State,
+  tank: Str,
+  life_table: LifeTable,
+  whole: JudgedWay,
+  start: Int,
+  end: Int,
+) -> Judgement {
+  require 0 <= start < end <= whole.points.size
+  claim result.verdict == whole.judgement.verdict
+
+  spec real = state.history.all_readings(tank)
+  claim if state.is_valid()
+      and state.is_judgement_of(whole.judgement, tank, life_table, whole.points) {
+    state.is_judgement_of(result, tank, life_table, whole.points)
+      and has_costs_of(result, life_table, real + whole.points[..start], whole.points[start..end])
+  }
+
+  (earlier, own) = (whole.points[..start], whole.points[start..end])
+  history = state.history.count_with(tank, earlier)
+  stretches = count_in_years(own, whole.judgement.years.map(judged => judged.year))
+  judgement = whole.judgement.share(life_table, history, stretches)
+  proof if state.is_valid()
+      and state.is_judgement_of(whole.judgement, tank, life_table, whole.points) {
+    prove are_in_order(real + earlier + own) by {
+      prove real + earlier + own == (real + whole.points)[..real.size + end]
+    }
+
+    shares_add_up(life_table, real + earlier, own, history, stretches, judgement)
+  }
+
+  judgement
+}
+
+// The count of each year's points alone, even if it has none.
+fn count_in_years(points: [Reading], years: [Year]) -> List<Count> {
+  claim result.size == years.size
+  claim every at, year in years {
+    result[at].is_count_of(temperatures(during(points, :year, year)))
+  }
+
+  by_year = points.group_by(year_of)
+  prove every year in years { (by_year.get(year) else []) == during(points, :year, year) } by {
+    filter_same(points, point => year_of(point) == year, point => Unit.year.of(point) == year)
+  }
+
+  years.map(year => count_of(by_year.get(year) else []))
+}
+
+// A curve with the points that one way of judging it adds, and the verdict that it then gets.
+pub data JudgedWay { points: Curve, judgement: Judgement }
 
 // Which year pays for a move over New Year depends on when the sensor reports. The old year pays
 // most if it reports at that year's last moment, and the new year if it's silent all through the
@@ -153,8 +256,42 @@ pub fn judge_each_way(
   points: Curve,
   now: Moment,
 ) -> JudgedWay {
+  spec real = state.history.all_readings(tank)
+  spec is_sound = state.is_valid() and are_in_order(real + points)
+
+  claim if is_sound and succeeds {
+    state.is_judgement_of(result.judgement, tank, life_table, result.points)
+      and has_costs_of(result.judgement, life_table, real, result.points)
+      and is_way_of(result.points, points, now)
+      and any reported in Reported.all {
+        result.points == with_year_ends(real.last(), points, now, reported)
+      }
+  }
+
+  claim if is_sound and succeeds and result.judgement.verdict is not :refused {
+    state.has_room_for(tank, life_table, points) and every reported in Reported.all {
+      state.has_room_for(tank, life_table, with_year_ends(real.last(), points, now, reported))
+    }
+  }
+
+  claim if is_sound and has_allowances_on_the_way(state, tank, real.last(), points, now) {
+    succeeds
+  }
+
   start = state.history.last_reading(tank)
   ways = Reported.all.map(reported => with_year_ends(start, points, now, reported))
+  prove if is_sound {
+    every way in ways { are_in_order(real + way) }
+  } by {
+    prove every way in ways { are_in_order(real + way) } by { way_comes_last(real, points, way) }
+  }
+
+  prove if is_sound and has_allowances_on_the_way(state, tank, real.last(), points, now) {
+    every way in ways { has_allowances(state, tank, way) }
+  } by {
+    prove every way in ways { has_allowances(state, tank, way) } by { ends_bound_the_years(way) }
+  }
+
   judge_worst(state, tank, life_table, ways)
 }
 
@@ -166,6 +303,12 @@ fn judge_worst(state: State, tank: Str, life_table: LifeTable, ways: [Curve]) ->
   claim if succeeds { ways.has(result.points) }
   claim if is_sound and succeeds {
     state.is_judgement_of(result.judgement, tank, life_table, result.points)
+      and has_costs_of(
+        result.judgement,
+        life_table,
+        state.history.all_readings(tank),
+        result.points,
+      )
   }
 
   claim if is_sound and succeeds and result.judgement.verdict is not :refused {
@@ -183,6 +326,12 @@ fn judge_worst(state: State, tank: Str, life_table: LifeTable, ways: [Curve]) ->
     invariant ways.has(worst.points)
       and if is_sound {
         state.is_judgement_of(worst.judgement, tank, life_table, worst.points)
+          and has_costs_of(
+            worst.judgement,
+            life_table,
+            state.history.all_readings(tank),
+            worst.points,
+          )
       }
 
     invariant every done in ways[..max(at, 1)] { has_allowances(state, tank, done) }
@@ -203,7 +352,20 @@ fn judge_worst(state: State, tank: Str, life_table: LifeTable, ways: [Curve]) ->
   worst
 }
 
-pub fn check_start(start: Moment, last_reading_at: Moment?, now: Moment) {
+// Fails unless a plan may be made, or booked, for the times of `points`.
+pub fn check_place(state: State, tank: Str, points: Curve, now: Moment) {
+  claim if state.is_valid() { succeeds == has_a_place(state, tank, points, now) }
+
+  check_start(points[0].at, state.history.last_reading_at(tank), now)
+  if state.bookings.find_overlap(tank, points) is some(booked) {
+    fail error.conflict(
+      "This overlaps a plan that's booked from {booked.first_at} through {booked.last_at}.",
+      code: "overlaps_booking",
+    )
+  }
+}
+
+fn check_start(start: Moment, last_reading_at: Moment?, now: Moment) {
   // If the sensor had been silent, a backdated plan could otherwise draw on last year's allowance.
   if time.date(start) < time.date(now) {
     fail error.conflict("A plan can't begin before today.", code: "in_the_past")
@@ -213,15 +375,6 @@ pub fn check_start(start: Moment, last_reading_at: Moment?, now: Moment) {
     fail error.conflict(
       "A plan has to begin after the last reading, at {last}.",
       code: "overlaps_history",
-    )
-  }
-}
-
-pub fn check_span(state: State, tank: Str, points: Curve) {
-  if state.bookings.find_overlap(tank, points) is some(booked) {
-    fail error.conflict(
-      "This overlaps a plan that's booked from {booked.first_at} through {booked.last_at}.",
-      code: "overlaps_booking",
     )
   }
 }
@@ -256,6 +409,7 @@ fn judge(state: State, tank: Str, life_table: LifeTable, points: Curve) -> Judge
       and succeeds
       and are_in_order(state.history.all_readings(tank) + points) {
     state.is_judgement_of(result, tank, life_table, points)
+      and has_costs_of(result, life_table, state.history.all_readings(tank), points)
   }
 
   claim succeeds == has_allowances(state, tank, points)

@@ -13,34 +13,263 @@ spec fn has_allowances(state: State, tank: Str, points: [Reading]) -> Bool {
   }
 }
 
+// It begins today or later and after the last reading, and overlaps no booked plan.
+spec fn has_a_place(state: State, tank: Str, points: Curve, now: Moment) -> Bool {
+  time.date_of(now) <= time.date_of(points[0].at)
+    and (every reading: Reading {
+      if state.history.has_reading(tank, reading) { reading.at < points[0].at }
+    })
+    and not state.bookings.overlaps(tank, points)
+}
+
 spec fn can_be_judged(state: State, tank: Str, points: Curve, now: Moment) -> Bool {
   state.tanks.row(tank) is not none
     and state.tables.row((tank, 1)) is not none
-    and (every year: Year {
-      if Unit.year.of(points[0]) <= year <= Unit.year.of(points[points.size - 1]) {
-        state.allowances.row((tank, year)) is not none
-      }
-    })
-    and time.date_of(now) <= time.date_of(points[0].at)
-    and every reading: Reading {
-      if state.history.has_reading(tank, reading) { reading.at < points[0].at }
-    }
+    and has_a_place(state, tank, points, now)
 }
 
-// Each year on the move to the `first` point has an allowance, unless it has ended.
+// Each year from the first point to the last has an allowance, and so has each on the move to the
+// first, unless it has ended.
 spec fn has_allowances_on_the_way(
   state: State,
   tank: Str,
   last: Reading?,
-  first: Reading,
+  points: Curve,
   now: Moment,
 ) -> Bool {
-  start = last else return true
   every year: Year {
-    if max(Unit.year.of(start), time.date_of(now).year) <= year < Unit.year.of(first) {
+    has_begun = Unit.year.of(points[0]) <= year
+      or (last is some(start) and max(Unit.year.of(start), time.date_of(now).year) <= year)
+    if has_begun and year <= Unit.year.of(points[points.size - 1]) {
       state.allowances.row((tank, year)) is not none
     }
   }
+}
+
+// It has just their points, and no scheduled one is within the span of `points`.
+spec fn is_merge_of(merged: [Reading], scheduled: [Reading], points: Curve) -> Bool {
+  (every point: Reading {
+    merged.has(point) == (scheduled.has(point) or points.has(point))
+  })
+    and every point in scheduled {
+      point.at < points[0].at or points[points.size - 1].at < point.at
+    }
+}
+
+// It's the same curve, perhaps with points at the ends of years that are still to come.
+spec fn is_way_of(way: Curve, points: Curve, now: Moment) -> Bool {
+  way[way.size - 1] == points[points.size - 1]
+    and (every point in points { way.has(point) })
+    and every point in way {
+      points.has(point) or (curves.ends_a_year(point.at) and now <= point.at)
+    }
+}
+
+// The next point of `merged`, from this one on, is one of the plan's own.
+spec fn leads_to(point: Reading, merged: [Reading], points: Curve) -> Bool {
+  point.at <= points[points.size - 1].at
+    and every other in merged { other.at < point.at or points[0].at <= other.at }
+}
+
+// `saved` is just those points of `way` that are on the moves to the plan's own.
+spec fn are_own_moves(saved: [Reading], way: [Reading], merged: [Reading], points: Curve) -> Bool {
+  are_in_order(saved) and every point: Reading {
+    saved.has(point) == (way.has(point) and leads_to(point, merged, points))
+  }
+}
+
+spec fn is_own_span(way: Curve, start: Int, end: Int, scheduled: [Reading], points: Curve) -> Bool {
+  0 <= start <= way.size
+    and 1 <= end <= way.size
+    and way[end - 1] == points[points.size - 1]
+    and (start == 0 or (scheduled.has(way[start - 1]) and way[start - 1].at < points[0].at))
+    and every point in scheduled {
+      points[0].at <= point.at or (start > 0 and point.at <= way[start - 1].at)
+    }
+}
+
+proof fn merge_comes_last(
+  state: State,
+  tank: Str,
+  now: Moment,
+  scheduled: [Reading],
+  points: Curve,
+  merged: Curve,
+) {
+  require state.is_valid(), has_a_place(state, tank, points, now)
+  require state.is_schedule_with(tank, now, [], scheduled)
+  require are_in_order(merged), is_merge_of(merged, scheduled, points)
+
+  claim state.is_schedule_with(tank, now, points, merged)
+  claim every other: Curve {
+    if state.is_schedule_with(tank, now, points, other) { other == merged }
+  }
+
+  claim are_in_order(state.history.all_readings(tank) + merged)
+
+  readings.neighbors_give_order(points)
+  schedule_is_unique(state, tank, now, points, merged)
+  prove merged.has(merged[0])
+    and (points[0].at <= merged[0].at or state.is_scheduled(tank, now, merged[0]))
+  plan_comes_last(state.history, tank, merged)
+}
+
+pub proof fn way_comes_last(real: [Reading], points: Curve, way: Curve) {
+  require are_in_order(real + points)
+  require way[0] == points[0] or (real.last() is some(last) and last.at < way[0].at)
+  claim are_in_order(real + way)
+
+  readings.neighbors_give_order(way)
+  prove every at in 0..real.size { real[at] == (real + points)[at] }
+  prove (real + points)[real.size] == points[0]
+  readings.orders_join(real, way)
+}
+
+// Charging each year's own points behind `past` gives a plan's costs.
+proof fn shares_add_up(
+  life_table: LifeTable,
+  past: [Reading],
+  points: Curve,
+  start: Count,
+  stretches: [Count],
+  judgement: Judgement,
+) {
+  spec years = judgement.years
+  spec charges = years.map(year => year.cost_ppm)
+
+  require are_in_order(past + points), start.is_count_of(temperatures(past))
+  require stretches.size == years.size
+  require every at, judged in years {
+    stretches[at].is_count_of(temperatures(during(points, :year, judged.year)))
+      and every earlier in 0..at { years[earlier].year < judged.year }
+  }
+
+  require every point in points {
+    any judged in years { judged.year == Unit.year.of(point) }
+  }
+
+  require ledger.are_costs(life_table, start.open, stretches, charges)
+  require judgement.cost_ppm.units == charges.sum(charged => charged.units)
+
+  claim has_costs_of(judgement, life_table, past, points)
+
+  first_year_divides(past, points)
+  numbers = years.map(year => Int(year.year))
+  filter_none(points, reading => Unit.year.of(reading) < 0)
+  filter_all(points, reading => Unit.year.of(reading) < 10_000)
+  prove usage.are_stretches(stretches, numbers, points, :year, 0, 10_000)
+  usage.stretches_add_up(
+    life_table,
+    past,
+    start,
+    stretches,
+    numbers,
+    charges,
+    points,
+    :year,
+    0,
+    10_000,
+  )
+  prove every at, judged in years {
+    judged.cost_ppm.units == usage.added_in(life_table, past, points, judged.year)
+  } by {
+    prove numbers[at] == judged.year and charges[at] == judged.cost_ppm
+    any_year_if_followed(life_table, past, points, judged.year)
+  }
+}
+
+proof fn own_span_divides(
+  way: Curve,
+  start: Int,
+  end: Int,
+  scheduled: [Reading],
+  points: Curve,
+  merged: Curve,
+  now: Moment,
+) {
+  require is_merge_of(merged, scheduled, points), is_way_of(way, merged, now)
+  require is_own_span(way, start, end, scheduled, points), are_in_order(merged)
+
+  claim start < end
+  claim every at, point in way { (start <= at < end) == leads_to(point, merged, points) }
+  claim every at, point in way {
+    if scheduled.has(point) { at < start or end <= at }
+  }
+
+  claim every at, point in way {
+    if points.has(point) { start <= at < end }
+  }
+
+  claim end == way.size or scheduled.has(way[way.size - 1])
+
+  readings.neighbors_give_order(way)
+  readings.neighbors_give_order(points)
+  prove if start > 0 { merged.has(way[start - 1]) }
+  prove every other in merged {
+    other.at < points[0].at or not points.has(other) or points[0].at <= other.at
+  }
+
+  prove every other in merged {
+    points[0].at <= other.at or (start > 0 and other.at <= way[start - 1].at)
+  } by {
+    prove merged.has(other)
+  }
+
+  prove merged.has(way[way.size - 1])
+}
+
+proof fn others_are_the_schedule(
+  state: State,
+  tank: Str,
+  now: Moment,
+  scheduled: [Reading],
+  others: [Reading],
+) {
+  require state.is_schedule_with(tank, now, [], scheduled)
+  require every point in scheduled { others.has(point) }
+  require every point in others { scheduled.has(point) or curves.ends_a_year(point.at) }
+  require others.is_empty() or not scheduled.is_empty()
+  claim state.are_other_moves(tank, now, others)
+
+  first = scheduled.first() else return
+  prove others.has(first) and state.is_scheduled(tank, now, first)
+}
+
+proof fn share_is_fair(
+  state: State,
+  tank: Str,
+  life_table: LifeTable,
+  plan: Plan,
+  scheduled: [Reading],
+  points: Curve,
+  merged: Curve,
+  way: Curve,
+  start: Int,
+  end: Int,
+) {
+  spec (now, real) = (plan.submitted_at, state.history.all_readings(tank))
+
+  require state.is_schedule_with(tank, now, [], scheduled), is_merge_of(merged, scheduled, points)
+  require is_way_of(way, merged, now), is_own_span(way, start, end, scheduled, points)
+  require are_in_order(merged), start < end, plan.points == way[start..end]
+  require state.is_in_force(tank, plan.table_revision, life_table)
+  require state.is_judgement_of(plan.judgement, tank, life_table, way)
+  require has_costs_of(plan.judgement, life_table, real + way[..start], plan.points)
+
+  claim state.is_fair(tank, plan)
+  claim are_own_moves(plan.points, way, merged, points)
+  claim points[0].at <= plan.points[0].at or now <= plan.points[0].at
+
+  readings.neighbors_give_order(way)
+  own_span_divides(way, start, end, scheduled, points, merged, now)
+  (earlier, later) = (way[..start], way[end..])
+  prove earlier + plan.points + later == way
+  prove every point in scheduled { (earlier + later).has(point) } by {
+    prove way.has(point) and not plan.points.has(point)
+  }
+
+  others_are_the_schedule(state, tank, now, scheduled, earlier + later)
+  prove state.is_fair_amid(tank, life_table, plan, earlier, later)
 }
 
 proof fn ends_bound_the_years(points: Curve) {
@@ -75,7 +304,7 @@ spec fn is_set_up(
     and planned.planned.is_count_of(temperatures(during(points, :year, planned.year)))
 }
 
-proof fn plan_comes_last(stored: History, tank: Str, points: Curve) {
+pub proof fn plan_comes_last(stored: History, tank: Str, points: Curve) {
   require stored.is_in_step()
   require every reading: Reading {
     if stored.has_reading(tank, reading) { reading.at < points[0].at }
@@ -167,6 +396,7 @@ proof fn years_add_up(
       and judged.year == planned.year
       and judged.allowance == planned.allowance
       and judged.used_ppm == planned.used_ppm
+      and judged.reserved_ppm == 0
   }
 
   require are_years_of(years.map(year => year.year), points)
@@ -175,30 +405,13 @@ proof fn years_add_up(
   require judgement.cost_ppm.units == charges.sum(charged => charged.units)
 
   claim state.is_judgement_of(judgement, tank, life_table, points)
+  claim has_costs_of(judgement, life_table, real, points)
 
   first_year_divides(real, points)
-  numbers = years.map(year => Int(year.year))
-  filter_none(points, reading => Unit.year.of(reading) < 0)
-  filter_all(points, reading => Unit.year.of(reading) < 10_000)
-  prove usage.are_stretches(stretches, numbers, points, :year, 0, 10_000)
-  usage.stretches_add_up(
-    life_table,
-    real,
-    whole,
-    stretches,
-    numbers,
-    charges,
-    points,
-    :year,
-    0,
-    10_000,
-  )
-  prove every at, judged in judgement.years {
+  shares_add_up(life_table, real, points, whole, stretches, judgement)
+  prove every judged in judgement.years {
     judged.used_ppm.units == used_in(life_table, real, :year, judged.year)
-      and judged.used_ppm.units + judged.cost_ppm.units
-        == used_in(life_table, real + points, :year, judged.year)
   } by {
-    prove numbers[at] == judged.year and charges[at] == judged.cost_ppm
     year_if_followed(life_table, real, points, judged.year)
   }
 }
@@ -213,6 +426,26 @@ proof fn other_year_if_followed(life_table: LifeTable, real: [Reading], points: 
 
   // From the plan's first year on, a year gains what its own points add, and this one has none.
   if Unit.year.of(points[0]) <= year { year_if_followed(life_table, real, points, year) }
+}
+
+pub proof fn any_year_if_followed(
+  life_table: LifeTable,
+  real: [Reading],
+  points: Curve,
+  year: Int,
+) {
+  require are_in_order(real + points)
+  claim usage.added_in(life_table, real, points, year)
+    == wear(life_table, real + before(points, :year, year + 1))
+      - wear(life_table, real + before(points, :year, year))
+
+  first_year_divides(real, points)
+  if Unit.year.of(points[0]) <= year {
+    year_if_followed(life_table, real, points, year)
+  } else {
+    other_year_if_followed(life_table, real, points, year)
+    usage.gap_adds_nothing(points, :year, year, year + 1)
+  }
 }
 
 proof fn let_through_has_room(
@@ -235,28 +468,37 @@ proof fn let_through_has_room(
   }
 }
 
-// Say that a tank follows a plan to the letter, so that `later` has its points as readings.
+// Say that a tank follows a plan to the letter, along with the schedule's moves before and after
+// it, so that `later` has all those points as readings. With no schedule there are no such moves.
 pub proof fn following_a_plan(
   state: State,
   tank: Str,
   plan: Plan,
   life_table: LifeTable,
+  moves_before: [Reading],
+  moves_after: [Reading],
+  whole: Curve,
   later: History,
 ) {
-  require state.is_valid(), later.is_in_step(), curves.is_curve(plan.points)
-  require state.is_fair(tank, plan), state.is_in_force(tank, plan.table_revision, life_table)
+  require state.is_valid(), later.is_in_step(), whole == moves_before + plan.points + moves_after
+  require state.is_fair_amid(tank, life_table, plan, moves_before, moves_after)
   require every reading: Reading {
     later.has_reading(tank, reading)
-      == (state.history.has_reading(tank, reading) or plan.points.has(reading))
+      == (state.history.has_reading(tank, reading) or whole.has(reading))
   }
 
   spec (was, now) = (state.history.all_readings(tank), later.all_readings(tank))
 
-  // It's charged just what the plan said, in all and in each year.
-  claim wear(life_table, now) == wear(life_table, was) + plan.judgement.cost_ppm.units
+  // Each year is charged just what the plan said that it costs and that the schedule reserves.
   claim every judged in plan.judgement.years {
     used_in(life_table, now, :year, judged.year)
-      == used_in(life_table, was, :year, judged.year) + judged.cost_ppm.units
+      == used_in(life_table, was, :year, judged.year) + judged.planned()
+  }
+
+  claim if every point: Reading { not state.is_scheduled(tank, plan.submitted_at, point) } {
+    whole == plan.points
+      and wear(life_table, now) == wear(life_table, was) + plan.judgement.cost_ppm.units
+      and every judged in plan.judgement.years { judged.reserved_ppm == 0 }
   }
 
   // The harm that must never happen: a plan that was let through takes some year, even one that its
@@ -272,6 +514,6 @@ pub proof fn following_a_plan(
 
   history.period_has_its_readings(state.history, tank, first_number, end_number)
   history.period_has_its_readings(later, tank, first_number, end_number)
-  readings.order_is_unique(now, was + plan.points)
-  let_through_has_room(state, tank, life_table, plan.points, plan.judgement)
+  readings.order_is_unique(now, was + whole)
+  let_through_has_room(state, tank, life_table, whole, plan.judgement)
 }

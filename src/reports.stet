@@ -6,7 +6,7 @@ import server/api_keys
 import server/http { Request }
 import server/verbs { Verbs }
 import ./access { AnyStaff }
-import ./curves { with_year_ends, year_of }
+import ./curves { Curve, with_year_ends, year_of }
 import ./history { History }
 import ./ledger { Allowance, first_day, last_day }
 import ./life { LifeTable, Ppm }
@@ -198,12 +198,44 @@ fn view_year(state: State, tank: Str, year: Year, top: DayCount, now: Moment) ->
 
 // What the schedule costs in `year`, if the sensor reports at the end of every year on the way.
 fn reserved_in(state: State, tank: Str, life_table: LifeTable, year: Year, now: Moment) -> Ppm {
+  spec real = state.history.all_readings(tank)
+
+  claim result >= 0
+  claim if state.is_valid() {
+    (result == 0 and state.is_schedule_with(tank, now, [], [])) or any points: Curve {
+      state.is_schedule_with(tank, now, [], points)
+        and result.units == usage.added_in(
+          life_table,
+          real,
+          with_year_ends(real.last(), points, now, :every_move),
+          year,
+        )
+    }
+  }
+
   scheduled = state.schedule(tank, now).points
   if scheduled.is_empty() { return 0 }
   marked = with_year_ends(state.history.last_reading(tank), scheduled, now, :every_move)
-  var earlier = state.history.count_all(tank)
-  earlier.append(count_of(marked.filter(point => year_of(point) < year)))
-  ledger.charge(life_table, earlier, count_of(marked.filter(point => year_of(point) == year)))
+  sooner = marked.filter(point => year_of(point) < year)
+  of_year = marked.filter(point => year_of(point) == year)
+  (before, stretch) = (state.history.count_with(tank, sooner), count_of(of_year))
+  cost = ledger.charge(life_table, before, stretch)
+  proof if state.is_valid() {
+    plans.plan_comes_last(state.history, tank, scheduled)
+    plans.way_comes_last(real, scheduled, marked)
+    year_is_reserved(life_table, real, marked, sooner, of_year, year)
+    ledger.cost_is_added_wear(
+      life_table,
+      before.open,
+      stretch,
+      temperatures(real + sooner),
+      temperatures(of_year),
+    )
+    prove cost.units == usage.added_in(life_table, real, marked, year)
+    prove marked == with_year_ends(real.last(), scheduled, now, :every_move)
+  }
+
+  cost
 }
 
 // `charges` has what each of `days` cost.

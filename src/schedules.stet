@@ -6,6 +6,8 @@ import server/store
 import ./curves { Curve, is_curve, year_of }
 import ./readings { Reading }
 
+part schedules_proofs
+
 pub type Status = booked | withdrawn
 pub Status is Json
 
@@ -54,10 +56,14 @@ pub fn Bookings.withdraw(edit self, tank: Str, id: Str, by: Str, at: Moment) {
 
 // A booked plan whose span shares a moment with that of `points`.
 pub fn Bookings.find_overlap(self, tank: Str, points: Curve) -> Entry? {
+  claim if @is_in_step() { (result is not none) == @overlaps(tank, points) }
+
   (first, last) = (points[0], points[points.size - 1])
   for row in @entries.all().under(tank) {
     entry = row.value()
     if entry.booking.status is :booked and entry.first_at <= last.at and first.at <= entry.last_at {
+      prove @has_booked(tank, row.key().1) and @entries.row((tank, row.key().1)) == entry
+      proof if @is_in_step() { overlap_is_real(self, tank, row.key().1, entry, points) }
       return entry
     }
   }
@@ -74,8 +80,24 @@ type Line = List<Reading> where it.is_empty() or is_curve(it)
 pub data Schedule { parts: List<Part>, points: Line }
 
 pub fn Bookings.schedule(self, tank: Str, last_reading_at: Moment?, now: Moment) -> Schedule {
+  claim if @is_in_step() {
+    every point: Reading {
+      result.points.has(point)
+        == (is_ahead(point, last_reading_at, now) and any id: Text { @has_point(tank, id, point) })
+    }
+  }
+
   var parts = List<Part>()
   for row in @entries.all().under(tank) {
+    invariant if @is_in_step() {
+      every point: Reading {
+        are_in(parts, point)
+          == (is_ahead(point, last_reading_at, now) and any id: Text {
+            @has_point(tank, id, point) and not _rest.rows_left().has((tank, id))
+          })
+      }
+    }
+
     entry = row.value()
     if entry.booking.status is :withdrawn or has_passed(entry.last_at, last_reading_at, now) {
       continue

@@ -59,6 +59,8 @@ pub fn State.check_plan(self, tank: Str, id: Str) {
 }
 
 pub fn State.schedule(self, tank: Str, now: Moment) -> Schedule {
+  claim if @is_valid() { @is_schedule_with(tank, now, [], result.points) }
+
   @bookings.schedule(tank, @history.last_reading_at(tank), now)
 }
 
@@ -137,13 +139,23 @@ pub State is saved_state.Stored {
     // Only the tests that break a rule on purpose skip this.
     if not tx.skips_proof {
       proved require if before.history.is_in_step() { history.is_in_step() }
+      proved require if before.bookings.is_in_step() { bookings.is_in_step() }
       proved require if before.revisions_have_no_gap() { after.revisions_have_no_gap() }
 
       // Every plan that's saved was judged fairly, by the data as it was at that moment.
       proved require if before.is_valid() {
         every tank: Text, id: Text {
           if plans.row((tank, id)) is some(plan) and before.plans.row((tank, id)) is none {
-            before.is_fair(tank, plan)
+            plan.submitted_at == tx.now and before.is_fair(tank, plan)
+          }
+        }
+      }
+
+      // No change books a plan and leaves its tank's schedule spending beyond an allowance.
+      proved require if before.is_valid() {
+        every tank: Text, id: Text {
+          if bookings.has_booked(tank, id) and not before.bookings.has_booked(tank, id) {
+            after.schedule_fits(tank, tx.now)
           }
         }
       }

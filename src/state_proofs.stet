@@ -2,6 +2,7 @@
 part of state
 
 import time { Year }
+import ./curves { Curve, ends_a_year }
 import ./readings { are_in_order }
 import ./usage { used_in, wear }
 
@@ -13,7 +14,9 @@ pub spec fn State.is_in_force(self, tank: Str, revision: Int, life_table: LifeTa
 }
 
 // Other proofs start from this. It's true of a new store, and `rules` proves that it stays true.
-pub spec fn State.is_valid(self) -> Bool { @history.is_in_step() and @revisions_have_no_gap() }
+pub spec fn State.is_valid(self) -> Bool {
+  @history.is_in_step() and @bookings.is_in_step() and @revisions_have_no_gap()
+}
 
 spec fn State.revisions_have_no_gap(self) -> Bool {
   every tank: Text, revision: Int {
@@ -23,14 +26,77 @@ spec fn State.revisions_have_no_gap(self) -> Bool {
 
 pub proof fn new_state_is_valid() { claim State {}.is_valid() }
 
+// It's a booked plan's point, after all of the tank's readings and in a year that hasn't ended.
+pub spec fn State.is_scheduled(self, tank: Str, now: Moment, point: Reading) -> Bool {
+  (any id: Text { @bookings.has_point(tank, id, point) })
+    and time.date_of(now).year <= time.date_of(point.at).year
+    and every reading: Reading {
+      if @history.has_reading(tank, reading) { reading.at < point.at }
+    }
+}
+
+// `merged` is the schedule's points and the `new` ones, in order of time.
+pub spec fn State.is_schedule_with(
+  self,
+  tank: Str,
+  now: Moment,
+  new: [Reading],
+  merged: [Reading],
+) -> Bool {
+  are_in_order(merged) and every point: Reading {
+    merged.has(point) == (new.has(point) or @is_scheduled(tank, now, point))
+  }
+}
+
+pub proof fn schedule_is_unique(
+  state: State,
+  tank: Str,
+  now: Moment,
+  new: [Reading],
+  merged: [Reading],
+) {
+  require state.is_schedule_with(tank, now, new, merged)
+  claim every other: Curve {
+    if state.is_schedule_with(tank, now, new, other) { other == merged }
+  } by {
+    readings.order_is_unique(other, merged)
+  }
+}
+
+// `others` has all of the schedule's points, and if there are any, perhaps some at years' ends.
+pub spec fn State.are_other_moves(self, tank: Str, now: Moment, others: [Reading]) -> Bool {
+  (every point: Reading {
+    if @is_scheduled(tank, now, point) { others.has(point) }
+  })
+    and (every point in others { @is_scheduled(tank, now, point) or ends_a_year(point.at) })
+    and (others.is_empty() or any point in others { @is_scheduled(tank, now, point) })
+}
+
 // The plan is judged by what the tank would be charged if all its real readings were followed by
-// the plan's points, by its own table in force and its own allowance for each year.
+// the plan's points amid the schedule's, by its own table in force and its own allowance for each
+// year. Of that, the plan costs what its own points add.
 pub spec fn State.is_fair(self, tank: Str, plan: Plan) -> Bool {
   life_table = @tables.row((tank, plan.table_revision))?.life_table else return false
   @is_in_force(tank, plan.table_revision, life_table)
-    and @is_judgement_of(plan.judgement, tank, life_table, plan.points)
+    and any earlier: List<Reading>, later: List<Reading> {
+      @is_fair_amid(tank, life_table, plan, earlier, later)
+    }
 }
 
+pub spec fn State.is_fair_amid(
+  self,
+  tank: Str,
+  life_table: LifeTable,
+  plan: Plan,
+  earlier: [Reading],
+  later: [Reading],
+) -> Bool {
+  @are_other_moves(tank, plan.submitted_at, earlier + later)
+    and @is_judgement_of(plan.judgement, tank, life_table, earlier + plan.points + later)
+    and has_costs_of(plan.judgement, life_table, @history.all_readings(tank) + earlier, plan.points)
+}
+
+// `points` are all that was judged, whether they count as the plan's cost or as reserved.
 pub spec fn State.is_judgement_of(
   self,
   judgement: Judgement,
@@ -42,7 +108,9 @@ pub spec fn State.is_judgement_of(
   followed = real + points
   years = judgement.years
   are_in_order(followed)
-    and judgement.cost_ppm.units == wear(life_table, followed) - wear(life_table, real)
+    and (every at, judged in years {
+      every earlier in 0..at { years[earlier].year < judged.year }
+    })
     and (every point in points {
       any judged in years { judged.year == usage.Unit.year.of(point) }
     })
@@ -50,10 +118,23 @@ pub spec fn State.is_judgement_of(
       (any point in points { judged.year == usage.Unit.year.of(point) })
         and @allowances.row((tank, judged.year))?.allowance == judged.allowance
         and judged.used_ppm.units == used_in(life_table, real, :year, judged.year)
-        and judged.used_ppm.units + judged.cost_ppm.units
+        and judged.used_ppm.units + judged.planned()
           == used_in(life_table, followed, :year, judged.year)
     })
     and judgement.follows_allowances()
+}
+
+// Its costs are what `points` add after `past`, in all and in each of its years.
+pub spec fn has_costs_of(
+  judgement: Judgement,
+  life_table: LifeTable,
+  past: [Reading],
+  points: [Reading],
+) -> Bool {
+  judgement.cost_ppm.units == wear(life_table, past + points) - wear(life_table, past)
+    and every judged in judgement.years {
+      judged.cost_ppm.units == usage.added_in(life_table, past, points, judged.year)
+    }
 }
 
 // If `points` were the tank's next readings, then by that table they would take no year past its
@@ -64,5 +145,19 @@ pub spec fn State.has_room_for(self, tank: Str, life_table: LifeTable, points: [
     used = used_in(life_table, real + points, :year, year)
     used == used_in(life_table, real, :year, year)
       or (@allowances.row((tank, year)) is some(saved) and used <= saved.allowance.life_ppm.units)
+  }
+}
+
+// The same, by the table in force.
+pub spec fn State.has_room_now(self, tank: Str, points: [Reading]) -> Bool {
+  revision = @tables.count_in(:under(tank))
+  if not (1 <= revision <= Int.max_value()) { return false }
+  life_table = @tables.row((tank, revision))?.life_table else return false
+  @is_in_force(tank, revision, life_table) and @has_room_for(tank, life_table, points)
+}
+
+pub spec fn State.schedule_fits(self, tank: Str, now: Moment) -> Bool {
+  any points: List<Reading> {
+    @is_schedule_with(tank, now, [], points) and @has_room_now(tank, points)
   }
 }

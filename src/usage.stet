@@ -38,3 +38,8 @@ pub spec fn used_in(life_table: LifeTable, readings: [Reading], unit: Unit, numb
 pub spec fn used_on(life_table: LifeTable, readings: [Reading], date: Date) -> Int {
   used_in(life_table, readings, :day, day_number(date))
 }
+
+// What a year gains if `points` follow `past`.
+pub spec fn added_in(life_table: LifeTable, past: [Reading], points: [Reading], year: Int) -> Int {
+  used_in(life_table, past + points, :year, year) - used_in(life_table, past, :year, year)
+}

@@ -32,7 +32,7 @@ pub spec fn YearVerdict.planned(self) -> Int { @cost_ppm.units + @reserved_ppm.u
 // It's refused just if it and the schedule spend beyond some year's allowance, and cleared just if
 // every year stays within its warning share.
 pub spec fn Judgement.follows_allowances(self) -> Bool {
-  (every year in @years { year.cost_ppm >= 0 })
+  (every year in @years { year.cost_ppm >= 0 and year.planned() >= 0 })
     and (@verdict is :refused) == (any year in @years {
       year.planned() > 0 and year.used_ppm.units + year.planned() > year.allowance.life_ppm.units
     })
@@ -129,12 +129,26 @@ pub fn Judgement.share(
   stretches: [Count],
 ) -> Judgement {
   require stretches.size == @years.size
+  claim result.verdict == @verdict and result.years.size == @years.size
+  claim every at, judged in @years {
+    shared = result.years[at]
+    shared.year == judged.year
+      and shared.allowance == judged.allowance
+      and shared.used_ppm == judged.used_ppm
+      and shared.planned() == judged.planned()
+  }
+
+  claim if @follows_allowances() { result.follows_allowances() }
+
+  spec charges = result.years.map(year => year.cost_ppm)
+  claim ledger.are_costs(life_table, before.open, stretches, charges)
+  claim result.cost_ppm.units == charges.sum(charged => charged.units)
 
   costs = ledger.charge_each(life_table, before, stretches)
   years = List.filled_by(@years.size, at => YearVerdict {
     ..@years[at],
     cost_ppm: costs[at],
-    reserved_ppm: @years[at].cost_ppm - costs[at],
+    reserved_ppm: @years[at].cost_ppm + @years[at].reserved_ppm - costs[at],
   })
 
   Judgement {

@@ -1,0 +1,53 @@
+// What it means for a point to be booked, and for the entries' spans to be right.
+part of schedules
+
+pub spec fn Bookings.has_booked(self, tank: Str, id: Str) -> Bool {
+  @entries.row((tank, id)) is some(entry) and entry.booking.status is :booked
+}
+
+// That plan is booked, and was sent with this point.
+pub spec fn Bookings.has_point(self, tank: Str, id: Str, point: Reading) -> Bool {
+  @has_booked(tank, id) and @sent.row((tank, id)) is some(sent) and sent.points.has(point)
+}
+
+// A booked plan's span, from its first point to its last, shares a moment with that of `points`.
+pub spec fn Bookings.overlaps(self, tank: Str, points: Curve) -> Bool {
+  any id: Text {
+    @has_booked(tank, id)
+      and @sent.row((tank, id)) is some(sent)
+      and max(sent.points[0].at, points[0].at)
+        <= min(sent.points[sent.points.size - 1].at, points[points.size - 1].at)
+  }
+}
+
+// `State.rules` proves that every change keeps this true.
+pub spec fn Bookings.is_in_step(self) -> Bool {
+  every tank: Text, id: Text {
+    if @entries.row((tank, id)) is some(entry) {
+      @sent.row((tank, id)) is some(sent)
+        and entry.first_at == sent.points[0].at
+        and entry.last_at == sent.points[sent.points.size - 1].at
+    }
+  }
+}
+
+spec fn is_ahead(point: Reading, last_reading_at: Moment?, now: Moment) -> Bool {
+  time.date_of(now).year <= time.date_of(point.at).year
+    and if last_reading_at is some(last) { last < point.at } else { true }
+}
+
+spec fn are_in(parts: [Part], point: Reading) -> Bool {
+  any part in parts { part.points.has(point) }
+}
+
+proof fn overlap_is_real(bookings: Bookings, tank: Str, id: Text, entry: Entry, points: Curve) {
+  require bookings.is_in_step(),
+    bookings.has_booked(tank, id),
+    bookings.entries.row((tank, id)) == entry
+  require entry.first_at <= points[points.size - 1].at, points[0].at <= entry.last_at
+  claim bookings.overlaps(tank, points)
+
+  sent = bookings.sent.row((tank, id)) else return
+  readings.neighbors_give_order(sent.points)
+  readings.neighbors_give_order(points)
+}
