@@ -43,7 +43,13 @@ pub fn with_year_ends(last: Reading?, points: Curve, now: Moment, reported: Repo
   claim if reported is :no_move { result == points }
 
   var marked = List<Reading>(), from = last else points[0], is_odd_move = false
-  for to in points {
+  for done, to in points {
+    invariant if done == 0 {
+      marked.is_empty() and from == (last else points[0])
+    } else {
+      not marked.is_empty()
+    }
+
     if year_of(from) < year_of(to) { is_odd_move = not is_odd_move }
     if is_reported(reported, is_odd_move) {
       for year in year_of(from)..year_of(to) {

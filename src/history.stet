@@ -290,7 +290,6 @@ pub fn History.count_with(self, tank: Str, next: [Reading]) -> Count {
   count.append(added)
   spec (first, second) = (temperatures(@all_readings(tank)), temperatures(next))
   proof rainflow.pieces_make_the_whole(was, added, count, first, second)
-  prove temperatures(@all_readings(tank) + next) == first + second
   count
 }
 

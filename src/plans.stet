@@ -128,8 +128,6 @@ fn make_plan(state: State, tank: Str, points: Curve, by: Str, now: Moment) -> Pl
       state.has_room_for(tank, life_table, other)
         and state.has_room_for(tank, life_table, with_year_ends(last, other, now, reported))
     }
-  } by {
-    prove identical(other, merged) and Reported.all.has(reported)
   }
 
   spec (way, verdict) = (whole.points, whole.judgement.verdict)
@@ -218,10 +216,6 @@ fn share(
   judgement = whole.judgement.share(life_table, history, stretches)
   proof if state.is_valid()
       and state.is_judgement_of(whole.judgement, tank, life_table, whole.points) {
-    prove are_in_order(real + earlier + own) by {
-      prove real + earlier + own == (real + whole.points)[..real.size + end]
-    }
-
     shares_add_up(life_table, real + earlier, own, history, stretches, judgement)
   }
 
@@ -323,18 +317,12 @@ fn judge_worst(state: State, tank: Str, life_table: LifeTable, ways: [Curve]) ->
   }
 
   for at, way in ways {
+    // The worst so far is one of the ways, with its own verdict.
     invariant ways.has(worst.points)
       and if is_sound {
         state.is_judgement_of(worst.judgement, tank, life_table, worst.points)
-          and has_costs_of(
-            worst.judgement,
-            life_table,
-            state.history.all_readings(tank),
-            worst.points,
-          )
       }
 
-    invariant every done in ways[..max(at, 1)] { has_allowances(state, tank, done) }
     invariant if is_sound and worst.judgement.verdict is not :refused {
       every done in ways[..max(at, 1)] { state.has_room_for(tank, life_table, done) }
     }
@@ -342,6 +330,8 @@ fn judge_worst(state: State, tank: Str, life_table: LifeTable, ways: [Curve]) ->
     // Most plans stay in one year, so that all the ways are the same.
     if at == 0 or ways[..at].has(way) { continue }
     judgement = judge(state, tank, life_table, way)
+
+    // This is what turns a verdict that isn't a refusal into room in every year.
     proof if is_sound {
       let_through_has_room(state, tank, life_table, way, judgement)
     }

@@ -107,7 +107,6 @@ proof fn merge_comes_last(
 
   claim are_in_order(state.history.all_readings(tank) + merged)
 
-  readings.neighbors_give_order(points)
   schedule_is_unique(state, tank, now, points, merged)
   prove merged.has(merged[0])
     and (points[0].at <= merged[0].at or state.is_scheduled(tank, now, merged[0]))
@@ -118,11 +117,6 @@ pub proof fn way_comes_last(real: [Reading], points: Curve, way: Curve) {
   require are_in_order(real + points)
   require way[0] == points[0] or (real.last() is some(last) and last.at < way[0].at)
   claim are_in_order(real + way)
-
-  readings.neighbors_give_order(way)
-  prove every at in 0..real.size { real[at] == (real + points)[at] }
-  prove (real + points)[real.size] == points[0]
-  readings.orders_join(real, way)
 }
 
 // Charging each year's own points behind `past` gives a plan's costs.
@@ -153,11 +147,9 @@ proof fn shares_add_up(
 
   claim has_costs_of(judgement, life_table, past, points)
 
-  first_year_divides(past, points)
   numbers = years.map(year => Int(year.year))
   filter_none(points, reading => Unit.year.of(reading) < 0)
   filter_all(points, reading => Unit.year.of(reading) < 10_000)
-  prove usage.are_stretches(stretches, numbers, points, :year, 0, 10_000)
   usage.stretches_add_up(
     life_table,
     past,
@@ -204,18 +196,10 @@ proof fn own_span_divides(
 
   readings.neighbors_give_order(way)
   readings.neighbors_give_order(points)
-  prove if start > 0 { merged.has(way[start - 1]) }
-  prove every other in merged {
-    other.at < points[0].at or not points.has(other) or points[0].at <= other.at
-  }
 
   prove every other in merged {
     points[0].at <= other.at or (start > 0 and other.at <= way[start - 1].at)
-  } by {
-    prove merged.has(other)
   }
-
-  prove merged.has(way[way.size - 1])
 }
 
 proof fn others_are_the_schedule(
@@ -230,9 +214,6 @@ proof fn others_are_the_schedule(
   require every point in others { scheduled.has(point) or curves.ends_a_year(point.at) }
   require others.is_empty() or not scheduled.is_empty()
   claim state.are_other_moves(tank, now, others)
-
-  first = scheduled.first() else return
-  prove others.has(first) and state.is_scheduled(tank, now, first)
 }
 
 proof fn share_is_fair(
@@ -443,7 +424,6 @@ pub proof fn any_year_if_followed(
   if Unit.year.of(points[0]) <= year {
     year_if_followed(life_table, real, points, year)
   } else {
-    other_year_if_followed(life_table, real, points, year)
     usage.gap_adds_nothing(points, :year, year, year + 1)
   }
 }

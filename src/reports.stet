@@ -231,8 +231,6 @@ fn reserved_in(state: State, tank: Str, life_table: LifeTable, year: Year, now: 
       temperatures(real + sooner),
       temperatures(of_year),
     )
-    prove cost.units == usage.added_in(life_table, real, marked, year)
-    prove marked == with_year_ends(real.last(), scheduled, now, :every_move)
   }
 
   cost

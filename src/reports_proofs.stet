@@ -39,7 +39,6 @@ proof fn year_is_reserved(
       - life_table.wear_of(temperatures(real + sooner))
 
   plans.any_year_if_followed(life_table, real, points, year)
-  readings.neighbors_give_order(points)
   usage.one_more_unit(points, :year, year)
   filter_same(points, point => year_of(point) < year, point => usage.Unit.year.of(point) < year)
   filter_same(points, point => year_of(point) == year, point => usage.Unit.year.of(point) == year)

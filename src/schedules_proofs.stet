@@ -46,8 +46,4 @@ proof fn overlap_is_real(bookings: Bookings, tank: Str, id: Text, entry: Entry, 
     bookings.entries.row((tank, id)) == entry
   require entry.first_at <= points[points.size - 1].at, points[0].at <= entry.last_at
   claim bookings.overlaps(tank, points)
-
-  sent = bookings.sent.row((tank, id)) else return
-  readings.neighbors_give_order(sent.points)
-  readings.neighbors_give_order(points)
 }
