@@ -153,6 +153,17 @@ fn view_year(state: State, tank: Str, year: Year, top: DayCount, now: Moment) ->
       )
   }
 
+  claim if state.is_valid() and succeeds {
+    real = state.history.all_readings(tank)
+    state.tables.row((tank, result.table_revision)) is some(saved)
+      and ((result.reserved_ppm == 0 and state.is_schedule_with(tank, now, [], []))
+        or any points: Curve {
+          marked = with_year_ends(real.last(), points, now, :every_move)
+          state.is_schedule_with(tank, now, [], points)
+            and result.reserved_ppm.units == usage.added_in(saved.life_table, real, marked, year)
+        })
+  }
+
   // Life that was used is never given back.
   claim if succeeds { result.used_ppm >= 0 }
 
