@@ -1,6 +1,5 @@
 // These tests run the real server on a simulated network, disk and clock. Each begins on
 // 2027-03-01, just after 09:00, unless it sets the clock.
-import arrays
 import error
 import json
 import tasks
@@ -1954,7 +1953,7 @@ test "whatever is booked, withdrawn or reported, plans and schedules are as the 
 ) {
   set_time_limit(5m)
   with_server_at("2027-12-31T12:00", () => {
-    allowed = arrays.map(room, pick => tight_allowances[pick])
+    allowed = room.map(pick => tight_allowances[pick])
     model = Model { now: moment("2027-12-31T12:00"), allowed }
     var twins = Twins { staff: set_up_tank(), model }
     for at, life_ppm in allowed { allow(twins.staff, 2027 + at, life_ppm) }

@@ -8,7 +8,7 @@ pub data ModelPlan { id: Text, points: List<Reading>, is_booked: Bool = false }
 
 pub data Model {
   now: Moment,
-  allowed: [Ppm; 4],
+  allowed: List<Ppm>,  // for each year from 2027
   past: List<Reading> = [],
   plans: List<ModelPlan> = [],
 }
