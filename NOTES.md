@@ -5,8 +5,8 @@ Each line gives the answer that the program takes today.
 
 1. **What should booking a booked plan reply, if the schedule can't be judged?** That happens when a
    tank's readings change so that the schedule's first move runs through a year with no allowance.
-   `GET /tanks/:tank/schedule` then gets 409 `no_allowance`. The repeated booking still gets 200, with
-   the schedule's `cost_ppm` and `plans`, but a null `verdict` and no `years`.
+   `GET /tanks/:tank/schedule` then gets 409 `no_allowance`. The repeated booking still gets 200,
+   with the schedule's `cost_ppm` and `plans`, but a null `verdict` and no `years`.
 
 ## What must always hold
 1. A history gives exactly the same cycles whether it arrives whole or in pieces, in any order, and
@@ -17,8 +17,8 @@ Each line gives the answer that the program takes today.
 4. A plan is judged together with the real history before it and its tank's schedule, and costs just
    what the tank is charged for its own moves if they're all followed.
 5. A plan that would take a year over its allowance, together with the schedule, is refused,
-   whichever move crosses New Year, and whether the sensor reports all through that move or is silent
-   during it.
+   whichever move crosses New Year, and whether the sensor reports all through that move or is
+   silent during it.
 6. A plan spends nothing, and nor does booking or withdrawing one. Only real readings do.
 7. Only a tank's own sensor or an engineer can change its history, and only an engineer its table
    or its allowance.
@@ -41,8 +41,8 @@ Each line gives the answer that the program takes today.
   its tank had before that batch. A tank with no readings has only the 72 hours. Otherwise the batch
   gets 409 `too_late`, whose message gives the reading's time. An engineer's import has no such
   limit.
-- A sensor's key has no quota, and nothing enforces how often it calls. So whoever has a key can fill
-  its last 72 hours, and any gap since its last reading, with up to 100,000 readings a day.
+- A sensor's key has no quota, and nothing enforces how often it calls. So whoever has a key can
+  fill its last 72 hours, and any gap since its last reading, with up to 100,000 readings a day.
 - A reading that's sent again is ignored, however old. Another temperature for the same time gets
   409, and a batch with any bad reading saves nothing.
 - If a sensor sends the time and temperature of a reading that was removed from its tank, that's
@@ -75,18 +75,18 @@ Each line gives the answer that the program takes today.
   verdict.
 - A plan with several moves over New Year is also judged with only every other move's points, since
   a year pays most if the sensor is silent on the way in and reports on the way out.
-- A tank's schedule is the points of its booked plans, as they were sent, in order of time. It leaves
-  out those at or before the last reading, and those in years that have ended. So a silent sensor
-  frees nothing within the year, and removing readings can bring points back.
+- A tank's schedule is the points of its booked plans, as they were sent, in order of time. It
+  leaves out those at or before the last reading, and those in years that have ended. So a silent
+  sensor frees nothing within the year, and removing readings can bring points back.
 - A new plan may come before, between or after booked ones. It gets 409 `overlaps_booking` if its
   span shares a moment with a booked plan's, counting points that the schedule leaves out.
 - A new plan's points are merged with the schedule's, and get the verdict and years that they would
   as one plan, by all the rules above. Only the new plan has to begin today or later. Its costs,
   `largest_cycle_closed` and saved points cover just the moves that lead to its own points, and each
   year's `reserved_ppm` is what the other moves cost there.
-- Booking judges a plan again as if it were submitted now, whatever its saved verdict. If it would be
-  refused, that's 409 `over_allowance`, whose message names the first year that doesn't fit. A plan
-  that an earlier release saved gets 409 `submit_again`. Booking a booked plan changes nothing.
+- Booking judges a plan again as if it were submitted now, whatever its saved verdict. If it would
+  be refused, that's 409 `over_allowance`, whose message names the first year that doesn't fit. A
+  plan that an earlier release saved gets 409 `submit_again`. Booking a booked plan changes nothing.
 - Any operator may withdraw any plan, even if the rest then doesn't fit, and it can be booked again.
   Withdrawing a plan that isn't booked changes nothing. Nothing else ends a booking: not readings, a
   table, an allowance, a restart or a disabled account.
@@ -104,4 +104,5 @@ Each line gives the answer that the program takes today.
   several million readings in all, and then has to be sent in parts.
   A removal gets 413 once about two million different readings have been removed from that one day.
   A booking gets 409 `schedule_full` if the schedule would pass 50,000 points, not counting added
-  ones.
+  ones. It can get 422 for taking too long if thousands of plans are booked on a tank that has left
+  some 100,000 swings open.

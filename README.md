@@ -1,7 +1,7 @@
 # Salt Tank Fatigue Allowance
 
 An HTTP service that turns a molten salt tank's temperature swings into spent fatigue life, and
-judges operating plans against the year's allowance.
+judges operating plans against the year's allowance. A plan that's booked reserves its share of it.
 
 Rainflow counting pairs the readings' peaks and valleys into cycles, and an engineer's table prices
 each by its swing. A closed cycle costs its full price, and a swing that's still open costs half. A
@@ -35,6 +35,11 @@ api /tanks/hot/plans --json '{"points":[{"at":"'$TOMORROW'T16:00:00Z","celsius":
 # Cooling by just 30 degrees more is refused, since that makes a swing of 305 from December's peak.
 api /tanks/hot/plans --json '{"points":[{"at":"'$TOMORROW'T04:00:00Z","celsius":260}]}'
 
+# Booking a plan reserves what it costs, and later plans are judged together with it.
+PLAN=$(api /tanks/hot/plans --json '{"points":[{"at":"'$TOMORROW'T16:00:00Z","celsius":565}]}' |
+  sed 's/.*"id":"\([^"]*\)".*/\1/')
+api /tanks/hot/plans/$PLAN/booking -X PUT --json '{}'
+
 api /tanks/hot/years/$YEAR
 ```
 
@@ -64,14 +69,35 @@ Bodies are JSON, times are RFC 3339, and days and years are in UTC. A refused re
 | `DELETE /tanks/:tank/readings?from=&through=` | engineer | Removes false readings within one day. A sensor that resends them is ignored. Importing its reply puts them back |
 | `GET /tanks/:tank/readings/:date` | manager | Shows a day's readings |
 | `GET /tanks/:tank/cycles?from=&through=` | manager | Shows the cycles that closed on those dates, and the swings left open |
-| `GET /tanks/:tank/years/:year?top=` | manager | Shows the life used and left, and the costliest days, 10 by default |
-| `POST /tanks/:tank/plans` | operator | Judges `points` and saves them. The `verdict` is `cleared`, `warned` or `refused`, and the status is 201 for all three |
+| `GET /tanks/:tank/years/:year?top=` | manager | Shows the life used, reserved and left, and the costliest days, 10 by default |
+| `POST /tanks/:tank/plans` | operator | Judges `points` together with the schedule, and saves them. The `verdict` is `cleared`, `warned` or `refused`, and the status is 201 for all three |
 | `GET /tanks/:tank/plans?from=&limit=` | manager | Lists plans, newest first. Pass a page's `next` as `from` |
-| `GET /tanks/:tank/plans/:id` | manager | Shows a plan, with its points |
+| `GET /tanks/:tank/plans/:id` | manager | Shows a plan, with its points. Each plan's `booking` is null, or the latest change's `status`, `by` and `at` |
+| `PUT /tanks/:tank/plans/:id/booking` | operator | Judges the plan again, books it unless it's refused, and shows the schedule. Send `{}` |
+| `DELETE /tanks/:tank/plans/:id/booking` | operator | Withdraws the plan |
+| `GET /tanks/:tank/schedule` | manager | Judges the booked plans as one. Shows its `verdict`, `cost_ppm` and `years`, and what each of its `plans` now costs |
 | `GET /healthz` | anyone | Says that the service is up |
 
 A swing costs the `life_ppm` of the first band whose `up_to` covers it, or else `beyond_ppm`.
 [NOTES.md](NOTES.md) has the open questions, the smaller rules and the limits.
+
+## Bookings
+
+A tank's schedule is the points of its booked plans that come after its last reading, in years that
+haven't ended. A new plan may come before, between or after those plans, and gets the verdict that
+the whole would. Its `cost_ppm` covers the moves that lead to its own points, and each year's
+`reserved_ppm` covers the rest. As readings follow the schedule, life moves from reserved to used. A
+year's `remaining_ppm` comes from readings alone, so it includes what's reserved.
+
+A silent sensor frees nothing within the year, so withdraw a plan that won't be followed. If the
+tank strays, the schedule may no longer fit, and then even a plan that costs nothing is refused.
+
+| 409 | When |
+|-|-|
+| `overlaps_booking` | A plan that's submitted or booked shares a moment with a booked one |
+| `over_allowance` | The plan would now be refused. The message names the year |
+| `schedule_full` | The schedule would pass 50,000 points |
+| `submit_again` | The plan was saved before plans could be booked |
 
 ## Sensors
 
@@ -84,9 +110,9 @@ that it can catch up after an outage. Any other gets 409 `too_late`, and is for 
 import. **A false reading inside these bounds is believed.** So early in January, or after an outage
 over New Year, one can still move cost into the old year.
 
-`key_issued_by` is the id of the account that issued a tank's key, so look there to see which sensors
-will stop before you disable someone. It's null if the tank has no working key, or if its key's
-issuer was never recorded. Such a key keeps working whoever is disabled, so replace it.
+`key_issued_by` is the id of the account that issued a tank's key, so look there to see which
+sensors will stop before you disable someone. It's null if the tank has no working key, or if its
+key's issuer was never recorded. Such a key keeps working whoever is disabled, so replace it.
 
 ## What's proved
 
@@ -109,7 +135,8 @@ Of what's stored:
   that's over 72 hours old, and that doesn't follow a last reading of the tank's.
 - The cycles of any period depend only on which readings the tank has, and not on how they were cut
   into batches, in what order they came, or how often.
-- No route saves a plan along with a change to a history. Spotting such a change is only tested.
+- No route saves, books or withdraws a plan along with a change to a history. Spotting such a change
+  is only tested.
 
 Of the reports:
 
@@ -117,28 +144,45 @@ Of the reports:
   are counted in one go, and the open swings are those at its end.
 - A year's life used and left come from all of that tank's readings up to its end, its latest table
   and its allowance for that year.
+- A year reserves what it would be charged if the schedule, with its added points, followed all of
+  that tank's readings.
 - Each of the costliest days is shown with what it used, in order. A day that used anything is left
   out only if the list is full of days that cost more, or the same and are earlier.
 
+Of the schedule:
+
+- It has just those points of that tank's booked plans that are after its last reading and in years
+  that haven't ended. That they're in order of time is checked on every call.
+- No route books a plan and leaves the schedule spending beyond a year's allowance, by that tank's
+  readings and latest table. The route for booking holds to that in each way that the schedule is
+  given points at the ends of years too. It does so by judging the new schedule on every call.
+
 Of every plan that any route adds:
 
-- It comes after all of its tank's real readings, and is priced together with all of them, by that
-  tank's latest table.
-- It's refused exactly when its saved points would spend beyond that tank's allowance for one of
-  their years, and cleared exactly when each of those years stays within its warning share.
-- If its saved points become the tank's next readings, with none between them, and nothing else
-  changes, the tank is charged just what the plan said, in all and in each of its years. Unless it
-  was refused, no year is taken past its allowance, or further past it.
+- It comes after all of its tank's real readings, and is priced together with all of them and all of
+  the schedule's points, by that tank's latest table. It costs what its saved points add after the
+  moves that come before them, in all and in each year.
+- It's refused exactly when its saved points and the schedule's would together spend beyond that
+  tank's allowance for one of their years, and cleared exactly when each of those years stays within
+  its warning share.
+- If the points that were judged become the tank's next readings, with none between them, and
+  nothing else changes, each year is charged just the plan's cost and what it showed as reserved.
+  With no schedule, nothing is reserved. Unless it was refused, no year is taken past its allowance,
+  or further past it.
 
 Of a plan that's sent to `POST /tanks/:tank/plans`:
 
-- Unless it's refused, it fits each year's allowance both as it was sent and in each way that it's
-  given points at the ends of years, starting from its tank's real last reading. That those points
-  are all there, at the right time and temperature, is only tested.
-- None of its saved points is before today, so it charges no year that has ended.
-- It does get a verdict if it begins today or later and after the last reading, and its tank has a
-  table and an allowance for each year from its first point to its last, and for each year on its
-  first move that hasn't ended.
+- Unless it's refused, it and the schedule fit each year's allowance both as they were sent and in
+  each way that they're given points at the ends of years, starting from its tank's real last
+  reading.
+- It overlaps no booked plan, and is saved with just the points on its own moves. None of those is
+  before today, so it charges no year that has ended.
+- It does get a verdict if it begins today or later and after the last reading, overlaps no booked
+  plan, and its tank has a table and the allowances. Those are for each year from the first of its
+  and the schedule's points to the last, and each year on the move to the first that hasn't ended.
+
+That the points added at the ends of years are all there, at the right time and temperature, is only
+tested.
 
 ### Where the proofs stop
 
@@ -156,9 +200,9 @@ Of a plan that's sent to `POST /tanks/:tank/plans`:
 The store refuses a change to a tank, table or allowance that isn't an engineer's, and one to a
 history's readings or counts that's neither an engineer's nor that tank's sensor's. A key whose
 issuer is disabled doesn't count as a sensor's, and only an engineer may make a removal or put a
-removed reading back. It also refuses a plan from a role below operator, to edit a saved table or
-plan, and to save a plan along with a change to a history. Tests try each rule, and the sensors'
-through a deliberately careless route.
+removed reading back. It also refuses a plan, a booking or a withdrawal from a role below operator,
+or along with a change to a history, and to edit a saved table or plan. Tests try each rule, and the
+sensors' through a deliberately careless route.
 
 ## What's only tested
 
@@ -168,6 +212,12 @@ through a deliberately careless route.
 - That a plan over one New Year is refused just if following it could overspend a year, when the
   sensor also reports on the way to its points. Over up to three New Years, that's tested for a
   sensor that either reports all through each move or is silent during it.
+- Submitting, booking, withdrawing and the schedule as a whole, against a plain model, over three
+  New Years. That covers what the schedule shows, that a booking which fits is accepted, and that
+  life only moves from reserved to used while readings follow the schedule.
+- That a booking outlasts crashes, a new table or allowance and a disabled account, what a plan's
+  `booking` shows, and that bookings which race don't overspend. A plan from an earlier release is
+  only tried on the functions that book and withdraw.
 - That disabling an account ends its logins and just its own keys, and what `GET /tanks` shows of
   keys. A key whose issuer was never recorded is only tried on the function that picks them.
 - That a time with an offset goes to its day and year in UTC.
@@ -177,6 +227,6 @@ through a deliberately careless route.
   a restart, that a refused batch saves nothing, and that racing requests lose no reading.
 - Sign-in, which role may call which route, and that no reply gives away a password, or one tank's
   key or readings to a stranger or to another tank's sensor.
-- The limits on a batch, a day, a table, a plan and the number of tanks, and that a valid batch is
-  accepted.
+- The limits on a batch, a day, a table, a plan, a schedule and the number of tanks, and that a
+  valid batch is accepted.
 - That the reports stay quick when a history has left very many swings open.
