@@ -3,10 +3,11 @@
 ## Open questions
 Each line gives the answer that the program takes today.
 
-1. **What should booking a booked plan reply, if the schedule can't be judged?** That happens when a
-   tank's readings change so that the schedule's first move runs through a year with no allowance.
-   `GET /tanks/:tank/schedule` then gets 409 `no_allowance`. The repeated booking still gets 200,
-   with the schedule's `cost_ppm` and `plans`, but a null `verdict` and no `years`.
+1. **Should a revision that costs no more than the old plan be booked, even if the schedule then
+   doesn't fit?** The ticket says that it needs no further allowance, but rule 10 below forbids such
+   a booking. They clash if the revision makes a later plan dearer, if it moves cost to a year with
+   less room, or if the schedule had stopped fitting and still doesn't. Rule 10 is kept, so those get
+   409 `over_allowance`, and the old plan stays booked. It can still be withdrawn.
 
 ## What must always hold
 1. A history gives exactly the same cycles whether it arrives whole or in pieces, in any order, and
@@ -15,7 +16,8 @@ Each line gives the answer that the program takes today.
    years add up to what the whole history costs.
 3. Life that was used is never given back: no day, and no plan, costs less than nothing.
 4. A plan is judged together with the real history before it and its tank's schedule, and costs just
-   what the tank is charged for its own moves if they're all followed.
+   what the tank is charged for its own moves if they're all followed. For a revision, that schedule
+   leaves out the plan that it replaces.
 5. A plan that would take a year over its allowance, together with the schedule, is refused,
    whichever move crosses New Year, and whether the sensor reports all through that move or is
    silent during it.
@@ -29,6 +31,8 @@ Each line gives the answer that the program takes today.
 11. While readings follow the schedule through every point, life only moves from reserved to used:
     their total over all years stays the same.
 12. Only an operator or above can book or withdraw a plan.
+13. Booking a revision books it and withdraws the old plan, or does neither, even in a crash.
+14. Of several revisions of one plan that are booked at once, at most one is accepted.
 
 ## Other rules
 - Days and years end at UTC's midnight, which is Morocco's since September 2026.
@@ -86,10 +90,22 @@ Each line gives the answer that the program takes today.
   year's `reserved_ppm` is what the other moves cost there.
 - Booking judges a plan again as if it were submitted now, whatever its saved verdict. If it would
   be refused, that's 409 `over_allowance`, whose message names the first year that doesn't fit. A
-  plan that an earlier release saved gets 409 `submit_again`. Booking a booked plan changes nothing.
+  plan that an earlier release saved gets 409 `submit_again`.
+- Booking a booked plan gets 200 and changes nothing. If readings have since put the schedule through
+  a year with no allowance, that reply has the schedule's `cost_ppm` and `plans`, but a null
+  `verdict` and no `years`, while `GET /tanks/:tank/schedule` gets 409 `no_allowance`.
 - Any operator may withdraw any plan, even if the rest then doesn't fit, and it can be booked again.
-  Withdrawing a plan that isn't booked changes nothing. Nothing else ends a booking: not readings, a
-  table, an allowance, a restart or a disabled account.
+  Withdrawing a plan that isn't booked changes nothing. Only that, or booking a revision of it, ends
+  a booking: not readings, a table, an allowance, a restart or a disabled account.
+- A plan that gives `replaces` is a revision of that booked plan, and may cover other times. It's
+  judged, and checked for overlaps, as if the old plan were withdrawn. An unknown id, or another
+  tank's, gets 404, and a plan that isn't booked gets 409 `not_booked`. A null `replaces` is the same
+  as none. A booked plan can be revised even if it's a revision, or if all its points have passed.
+- Booking a revision withdraws the old plan, with the same `by` and `at`, or gets 409 `not_booked` if
+  that isn't booked at that moment. Booking's other rules apply with the old plan left out, so the
+  revision has the use of all that the old plan had reserved.
+- Withdrawing a revision doesn't bring the old plan back. If the old plan is booked again beside its
+  booked revision, both stay booked, even if the revision's booking is then repeated.
 - The schedule is shown as one plan, so in its own `years` all of it is `cost_ppm`, and
   `reserved_ppm` is 0. An empty one is shown even for a tank with no table.
 - A year's report reserves what the schedule costs that year with all of its added points, even if
