@@ -1470,11 +1470,15 @@ fn in_january(reading: Celsius, allowed: Ppm, scene: fn(TestClient, TestClient))
   })
 }
 
-// The plan for that day of January.
-fn submit_daily(operator: TestClient, day: Int) -> Reply {
+// On that day of January, the tank cools to `low` and is heated again.
+fn dip_on(day: Int, low: Celsius) -> List<Reading> {
   date = "2027-01-{day.zero_pad(2)}"
   (morning, afternoon) = ("{date}T04:00", "{date}T16:00")
-  submit(operator, [(morning, 290), (afternoon, 565)])
+  curve([(morning, low), (afternoon, 565)])
+}
+
+fn submit_daily(operator: TestClient, day: Int, low: Celsius = 290) -> Reply {
+  operator.post("/tanks/hot/plans", json.object().put("points", dip_on(day, low)).finish())
 }
 
 fn path_of(plan: Reply) -> Text { "/tanks/hot/plans/{plan.text_at("id")}" }
@@ -1801,6 +1805,57 @@ test "whatever fails, an acknowledged booking is kept, and no more is booked tha
   })
 }
 
+fn revision_of(id: Str, points: List<Reading>) -> Text {
+  json.object().put("points", points).put("replaces", id).finish()
+}
+
+fn revise(client: TestClient, old_plan: Reply, points: List<Reading>) -> Reply {
+  client.post("/tanks/hot/plans", revision_of(old_plan.text_at("id"), points))
+}
+
+test "a revision is judged without the old plan, and submitting it changes no booking" {
+  with_two_days_booked((_, operator, daily) => {
+    expect is_conflict(submit_daily(operator, 8, low: 400), "overlaps_booking")
+    mild = revise(operator, daily[0], dip_on(8, 400))
+    expect mild.status() == 201 and outcome(mild) == "cleared, 10 and 40 reserved in 2027"
+    expect ppm_at(mild, "cost_ppm") == 10 and mild.json_at("booking") == "null"
+    expect reserved(operator, 2027) == 80
+    check_listed(schedule(operator), [(daily[0], 40), (daily[1], 40)])
+
+    (old_id, listed) = (daily[0].text_at("id"), operator.get("/tanks/hot/plans"))
+    expect mild.text_at("replaces") == old_id and daily[0].json_at("replaces") == "null"
+    expect operator.get(path_of(mild)).text_at("replaces") == old_id
+    expect operator.get(path_of(daily[0])).json_at("replaces") == "null"
+    expect listed.text_at("plans.0.replaces") == old_id
+    expect listed.json_at("plans.1.replaces") == "null"
+  })
+}
+
+test "a revision has to replace one of its tank's booked plans, and overlap no other" {
+  with_two_days_booked((engineer, operator, daily) => {
+    _ = engineer.post("/tanks", `{"name":"hot-2"}`)
+    _ = engineer.put("/tanks/hot-2/table", readme_table)
+    _ = engineer.put("/tanks/hot-2/years/2027/allowance", `{"life_ppm":100}`)
+    ordinary = `{"points":[{"at":"2027-01-08T04:00:00Z","celsius":290}],"replaces":null}`
+    foreign_id = operator.post("/tanks/hot-2/plans", ordinary).text_at("id")
+    expect operator.put("/tanks/hot-2/plans/{foreign_id}/booking", `{}`).status() == 200
+
+    on_the_9th = revise(operator, daily[0], curve([("2027-01-09T04:00", 565)]))
+    expect is_conflict(on_the_9th, "overlaps_booking")
+    mild = dip_on(10, 400)
+    for id in [foreign_id, "nothing", "", "\0", "x".repeat(100_000)] {
+      expect operator.post("/tanks/hot/plans", revision_of(id, mild)).status() == 404
+    }
+
+    _ = withdraw(operator, daily[1])
+    for plan in daily[1..] {
+      expect is_conflict(revise(operator, plan, mild), "not_booked")
+    }
+
+    expect operator.get("/tanks/hot/plans").int_at("plans.size") == 3
+  })
+}
+
 // Four times around each of the New Years of 2028, 2029 and 2030.
 fn near_new_year(slot: Slot) -> Moment { start_of(2028 + slot / 4) + [-6h, -3h, 0s, 6h][slot % 4] }
 
@@ -1994,6 +2049,8 @@ fn set_up_team(name: Str) -> Customer {
   booking = "{tank}/plans/{plan.text_at("id")}/booking"
   _ = operator.delete(booking)
   _ = operator.put(booking, `{}`)
+  milder = revision_of(plan.text_at("id"), curve([("2027-12-01T06:00", 300)]))
+  _ = operator.post("{tank}/plans", milder)
   _ = manager.get("{tank}/schedule")
   _ = manager.get("{tank}/readings/2027-02-28")
   _ = manager.get("{tank}/years/2027")

@@ -27,7 +27,7 @@ pub fn add_routes(edit router: http.Router<Text>) {
 }
 
 type SentCurve = Curve where it.size <= 10_000, "can't be more than 10,000"
-data NewPlan is Json { points: SentCurve }
+data NewPlan is Json { points: SentCurve, replaces: Text? }
 
 data PlanView is Json {
   id: Text,
@@ -36,7 +36,9 @@ data PlanView is Json {
   last_reading_at: Moment?,
   submitted_by: Text,
   submitted_at: Moment,
-  booking: Booking??,  // always shown, though it may be null
+  // These two are always shown, though they may be null.
+  replaces: Text??,
+  booking: Booking??,
   points: List<Reading>? = none,
 }
 
@@ -49,6 +51,7 @@ fn summary(state: State, tank: Str, id: Str, plan: Plan) -> PlanView {
     last_reading_at,
     submitted_by,
     submitted_at,
+    replaces: some(plan.replaces),
     booking: some(state.bookings.latest(tank, id)),
   }
 }
@@ -56,7 +59,7 @@ fn summary(state: State, tank: Str, id: Str, plan: Plan) -> PlanView {
 // A plan that's refused is saved too, so the status is 201 whatever the verdict.
 fn submit(by: Operator, request: Request, tank: Str, new: NewPlan) -> Response {
   database.write(request, by.caller, (state, tx) => {
-    plan = make_plan(state, tank, new.points, tx.user_id, tx.now)
+    plan = make_plan(state, tank, new.points, tx.user_id, tx.now, new.replaces)
     id = tx.new_id()
     state.plans.insert((tank, id), plan)
     state.bookings.keep_sent(tank, id, new.points)
@@ -64,8 +67,16 @@ fn submit(by: Operator, request: Request, tank: Str, new: NewPlan) -> Response {
   })
 }
 
-// The plan's points and the schedule's are judged as one, and it keeps the moves to its own.
-fn make_plan(state: State, tank: Str, points: Curve, by: Str, now: Moment) -> Plan {
+// The plan's points and the schedule's are judged as one, and it keeps the moves to its own. The
+// plan that it `replaces` is left out.
+fn make_plan(
+  state: State,
+  tank: Str,
+  points: Curve,
+  by: Str,
+  now: Moment,
+  replaces: Text? = none,
+) -> Plan {
   spec last = state.history.all_readings(tank).last()
 
   claim if state.is_valid() and succeeds {
@@ -112,9 +123,10 @@ fn make_plan(state: State, tank: Str, points: Curve, by: Str, now: Moment) -> Pl
   }
 
   state.check_tank(tank)
-  check_place(state, tank, points, now)
+  if replaces is some(old_id) { state.check_replaceable(tank, old_id) }
+  check_place(state, tank, points, now, without: replaces)
   life_table = state.table_in_force(tank)
-  scheduled = state.schedule(tank, now).points
+  scheduled = state.schedule(tank, now, without: replaces).points
   merged = merge(scheduled, points)
   proof if state.is_valid() {
     merge_comes_last(state, tank, now, scheduled, points, merged)
@@ -147,6 +159,7 @@ fn make_plan(state: State, tank: Str, points: Curve, by: Str, now: Moment) -> Pl
     last_reading_at: state.history.last_reading_at(tank),
     submitted_by: by,
     submitted_at: now,
+    replaces,
   }
 
   prove if state.is_valid() {
@@ -343,11 +356,11 @@ fn judge_worst(state: State, tank: Str, life_table: LifeTable, ways: [Curve]) ->
 }
 
 // Fails unless a plan may be made, or booked, for the times of `points`.
-pub fn check_place(state: State, tank: Str, points: Curve, now: Moment) {
+pub fn check_place(state: State, tank: Str, points: Curve, now: Moment, without: Text? = none) {
   claim if state.is_valid() { succeeds == has_a_place(state, tank, points, now) }
 
   check_start(points[0].at, state.history.last_reading_at(tank), now)
-  if state.bookings.find_overlap(tank, points) is some(booked) {
+  if state.bookings.find_overlap(tank, points, without) is some(booked) {
     fail error.conflict(
       "This overlaps a plan that's booked from {booked.first_at} through {booked.last_at}.",
       code: "overlaps_booking",

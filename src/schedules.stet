@@ -54,12 +54,13 @@ pub fn Bookings.withdraw(edit self, tank: Str, id: Str, by: Str, at: Moment) {
   @entries.put((tank, id), Entry { ..entry, booking: Booking { status: :withdrawn, by, at } })
 }
 
-// A booked plan whose span shares a moment with that of `points`.
-pub fn Bookings.find_overlap(self, tank: Str, points: Curve) -> Entry? {
+// A booked plan, other than `without`, whose span shares a moment with that of `points`.
+pub fn Bookings.find_overlap(self, tank: Str, points: Curve, without: Text?) -> Entry? {
   claim if @is_in_step() { (result is not none) == @overlaps(tank, points) }
 
   (first, last) = (points[0], points[points.size - 1])
   for row in @entries.all().under(tank) {
+    if without == row.key().1 { continue }
     entry = row.value()
     if entry.booking.status is :booked and entry.first_at <= last.at and first.at <= entry.last_at {
       prove @has_booked(tank, row.key().1) and @entries.row((tank, row.key().1)) == entry
@@ -79,7 +80,14 @@ type Line = List<Reading> where it.is_empty() or is_curve(it)
 // `points` has those of all the `parts`, and both are in order of time.
 pub data Schedule { parts: List<Part>, points: Line }
 
-pub fn Bookings.schedule(self, tank: Str, last_reading_at: Moment?, now: Moment) -> Schedule {
+// The plan whose id is `without` is left out, as if it were withdrawn.
+pub fn Bookings.schedule(
+  self,
+  tank: Str,
+  last_reading_at: Moment?,
+  now: Moment,
+  without: Text?,
+) -> Schedule {
   claim if @is_in_step() {
     every point: Reading {
       result.points.has(point)
@@ -98,6 +106,7 @@ pub fn Bookings.schedule(self, tank: Str, last_reading_at: Moment?, now: Moment)
       }
     }
 
+    if without == row.key().1 { continue }
     entry = row.value()
     if entry.booking.status is :withdrawn or has_passed(entry.last_at, last_reading_at, now) {
       continue

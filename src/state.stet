@@ -33,6 +33,7 @@ pub data Plan {
   last_reading_at: Moment?,
   submitted_by: Text,
   submitted_at: Moment,
+  replaces: Text? = none,  // if it's a revision, the old plan's id
 }
 
 // Every key begins with a tank's name.
@@ -58,10 +59,17 @@ pub fn State.check_plan(self, tank: Str, id: Str) {
   if not @plans.has((tank, id)) { fail error.not_found("That tank has no such plan.") }
 }
 
-pub fn State.schedule(self, tank: Str, now: Moment) -> Schedule {
+pub fn State.check_replaceable(self, tank: Str, id: Str) {
+  @check_plan(tank, id)
+  if not @bookings.is_booked(tank, id) {
+    fail error.conflict("The plan that this replaces isn't booked.", code: "not_booked")
+  }
+}
+
+pub fn State.schedule(self, tank: Str, now: Moment, without: Text? = none) -> Schedule {
   claim if @is_valid() { @is_schedule_with(tank, now, [], result.points) }
 
-  @bookings.schedule(tank, @history.last_reading_at(tank), now)
+  @bookings.schedule(tank, @history.last_reading_at(tank), now, without)
 }
 
 // This is 0 until the tank has a table.
