@@ -104,7 +104,8 @@ fn confirm(state: State, tank: Str, now: Moment) -> ScheduleView {
 }
 
 // A plan gets the verdict that the schedule would have with it, so this books it and then judges
-// the schedule. If it fails, the caller has to drop the change.
+// the schedule. A revision is judged even if it's the cheaper plan, since it may make a later one
+// dearer, or move cost to another year. If this fails, the caller has to drop the change.
 fn add_to_schedule(edit state: State, tank: Str, id: Str, by: Str, now: Moment) -> ScheduleView {
   claim if (old state).is_valid() and succeeds {
     state.is_valid() and state.bookings.has_booked(tank, id) and state.schedule_fits(tank, now)
@@ -126,6 +127,11 @@ fn add_to_schedule(edit state: State, tank: Str, id: Str, by: Str, now: Moment) 
     "This plan was saved before plans could be booked, so submit it again.",
     code: "submit_again",
   )
+
+  if state.plans.get((tank, id))?.replaces is some(old_id) {
+    state.check_replaceable(tank, old_id)
+    state.bookings.withdraw(tank, old_id, by, now)
+  }
 
   plans.check_place(state, tank, sent.points, now)
   state.bookings.book(tank, id, by, now)

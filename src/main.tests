@@ -1856,6 +1856,139 @@ test "a revision has to replace one of its tank's booked plans, and overlap no o
   })
 }
 
+fn booking_of(staff: TestClient, plan: Reply) -> Text {
+  staff.get(path_of(plan)).json_at("booking")
+}
+
+// The revision is booked, and the old plan was withdrawn by the same person at the same time.
+fn check_replaced(staff: TestClient, old_plan: Reply, revision: Reply) {
+  expect staff.get(path_of(revision)).text_at("booking.status") == "booked"
+  expect booking_of(staff, old_plan) == booking_of(staff, revision).replace("booked", "withdrawn")
+}
+
+// Booking the revision gets that 409, and changes no plan's booking.
+fn check_turned_down(operator: TestClient, revision: Reply, code: Str) {
+  listed = operator.get("/tanks/hot/plans").json_at("plans")
+  expect is_conflict(book(operator, revision), code)
+  expect operator.get("/tanks/hot/plans").json_at("plans") == listed
+}
+
+test "booking a revision withdraws the old plan, and withdrawing it doesn't bring that back" {
+  with_two_days_booked((_, operator, daily) => {
+    (second_id, mild) = (add_operator(), revise(operator, daily[0], dip_on(8, 400)))
+    wait(1m)
+    booked = book(log_in("second"), mild)
+    expect outcome(booked) == "cleared, 50 in 2027"
+    check_listed(booked, [(mild, 10), (daily[1], 40)])
+    check_replaced(operator, daily[0], mild)
+    expect operator.get(path_of(daily[0])).text_at("booking.by") == second_id
+    expect book(operator, mild).body == booked.body and reserved(operator, 2027) == 50
+    check_replaced(operator, daily[0], mild)
+
+    expect withdraw(operator, mild).status() == 204 and reserved(operator, 2027) == 40
+    expect operator.get(path_of(daily[0])).text_at("booking.status") == "withdrawn"
+    check_turned_down(operator, mild, "not_booked")
+
+    expect book(operator, daily[0]).status() == 200
+    kill()
+    start([])
+    expect book(operator, mild).status() == 200 and reserved(operator, 2027) == 50
+    check_replaced(operator, daily[0], mild)
+  })
+}
+
+test "a revision for another day takes over the old plan's share of a full allowance" {
+  with_two_days_booked((engineer, operator, daily) => {
+    allow(engineer, 2027, 80)
+    moved = revise(operator, daily[0], dip_on(10, 290))
+    expect outcome(moved) == "warned, 40 and 40 reserved in 2027"
+    check_listed(book(operator, moved), [(daily[1], 40), (moved, 40)])
+  })
+}
+
+test "a dearer revision has to fit, or the old plan stays booked" {
+  with_two_days_booked((engineer, operator, daily) => {
+    evening = curve([("2027-01-09T20:00", 400), ("2027-01-09T23:00", 565)])
+    longer = revise(operator, daily[1], dip_on(9, 290) + evening)
+    expect outcome(longer) == "warned, 50 and 40 reserved in 2027"
+
+    allow(engineer, 2027, 89)
+    check_turned_down(operator, longer, "over_allowance")
+    expect reserved(operator, 2027) == 80
+    allow(engineer, 2027, 90)
+    expect book(operator, longer).status() == 200 and reserved(operator, 2027) == 90
+  })
+}
+
+test "the rest of a plan that's under way can be revised" {
+  with_two_days_booked((engineer, _, daily) => {
+    sensor = install_sensor(engineer, "hot")
+    move_clock(moment("2027-01-08T05:00") - Clock.now())
+    operator = log_in("operator")
+    too_late = revise(operator, daily[0], dip_on(8, 400))
+    _ = send(sensor, [("2027-01-08T04:00", 290)])
+    check_turned_down(operator, too_late, "overlaps_history")
+
+    rest = revise(operator, daily[0], curve([("2027-01-08T18:00", 565)]))
+    expect outcome(rest) == "cleared, 20 and 40 reserved in 2027"
+    expect ppm_at(rest, "years.0.used_ppm") == 20
+    check_listed(book(operator, rest), [(rest, 20), (daily[1], 40)])
+    expect used_in_2027(operator) == 20 and reserved(operator, 2027) == 60
+  })
+}
+
+test "a revision can be revised, and a repeated booking leaves an old plan that's booked again" {
+  with_two_days_booked((_, operator, daily) => {
+    first = revise(operator, daily[0], dip_on(10, 400))
+    _ = book(operator, first)
+    (back, onward) =
+      (revise(operator, first, dip_on(8, 400)), revise(operator, first, dip_on(11, 400)))
+
+    expect book(operator, daily[0]).status() == 200
+    check_listed(book(operator, first), [(daily[0], 40), (daily[1], 40), (first, 10)])
+    check_turned_down(operator, back, "overlaps_booking")
+    check_listed(book(operator, onward), [(daily[0], 40), (daily[1], 40), (onward, 10)])
+    check_replaced(operator, first, onward)
+  })
+}
+
+// This and the next two are question 1 in NOTES.md.
+test "a revision that costs no more is refused if it makes a later plan too dear" {
+  in_january(400, 19, (_, operator) => {
+    steady = submit(operator, [("2027-01-09T12:00", 400)])
+    later = submit(operator, [("2027-01-10T12:00", 600)])
+    _ = book(operator, steady)
+    check_listed(book(operator, later), [(steady, 0), (later, 5)])
+
+    cooler = revise(operator, steady, curve([("2027-01-09T12:00", 350)]))
+    expect outcome(cooler) == "refused, 0 and 20 reserved in 2027"
+    check_turned_down(operator, cooler, "over_allowance")
+  })
+}
+
+test "a revision that costs no more is refused if it moves its cost to a year with no room" {
+  with_two_days_booked((engineer, operator, daily) => {
+    allow(engineer, 2028, 39)
+    next_year = curve([("2028-01-09T04:00", 290), ("2028-01-09T16:00", 565)])
+    put_off = revise(operator, daily[1], next_year)
+    expect outcome(put_off) == "refused, 0 and 40 reserved in 2027, 40 in 2028"
+    check_turned_down(operator, put_off, "over_allowance")
+  })
+}
+
+test "while a schedule doesn't fit, a cheaper revision is booked only if that makes it fit" {
+  with_two_days_booked((engineer, operator, daily) => {
+    allow(engineer, 2027, 49)
+    mild = revise(operator, daily[0], dip_on(8, 400))
+    expect outcome(mild) == "refused, 10 and 40 reserved in 2027"
+    check_turned_down(operator, mild, "over_allowance")
+
+    allow(engineer, 2027, 50)
+    expect outcome(schedule(operator)) == "refused, 80 in 2027"
+    expect outcome(book(operator, mild)) == "warned, 50 in 2027"
+  })
+}
+
 // Four times around each of the New Years of 2028, 2029 and 2030.
 fn near_new_year(slot: Slot) -> Moment { start_of(2028 + slot / 4) + [-6h, -3h, 0s, 6h][slot % 4] }
 
@@ -2050,7 +2183,8 @@ fn set_up_team(name: Str) -> Customer {
   _ = operator.delete(booking)
   _ = operator.put(booking, `{}`)
   milder = revision_of(plan.text_at("id"), curve([("2027-12-01T06:00", 300)]))
-  _ = operator.post("{tank}/plans", milder)
+  revision = operator.post("{tank}/plans", milder)
+  _ = operator.put("{tank}/plans/{revision.text_at("id")}/booking", `{}`)
   _ = manager.get("{tank}/schedule")
   _ = manager.get("{tank}/readings/2027-02-28")
   _ = manager.get("{tank}/years/2027")
