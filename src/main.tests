@@ -1989,6 +1989,37 @@ test "while a schedule doesn't fit, a cheaper revision is booked only if that ma
   })
 }
 
+test "of two revisions of one plan that are booked at once, just one is accepted" {
+  with_two_days_booked((_, operator, daily) => {
+    _ = add_operator()
+    operators = [operator, log_in("second")]
+    mild = [10, 11].map(day => revise(operator, daily[0], dip_on(day, 400)))
+    replies = simulate(only: [], () => tasks.map_index(2, at => book(operators[at], mild[at])))
+    expect replies.count(reply => reply.status() == 200) == 1
+    expect replies.count(reply => is_conflict(reply, "not_booked")) == 1
+    expect reserved(operator, 2027) == 50
+  })
+}
+
+test "whatever fails, booking a revision makes both changes or neither" {
+  set_time_limit(5m)
+  with_two_days_booked((_, operator, daily) => {
+    as_it_was = booking_of(operator, daily[0])
+    mild = [10, 11].map(day => revise(operator, daily[0], dip_on(day, 400)))
+    replies = simulate(() => tasks.map_index(2, at => book(operator, mild[at])))
+    for at, reply in replies {
+      if reply.end is :status(200) { check_replaced(operator, daily[0], mild[at]) }
+    }
+
+    if mild.first_where(plan => booking_of(operator, plan) != "null") is some(accepted) {
+      check_replaced(operator, daily[0], accepted)
+      check_listed(schedule(operator), [(daily[1], 40), (accepted, 10)])
+    } else {
+      expect booking_of(operator, daily[0]) == as_it_was and reserved(operator, 2027) == 80
+    }
+  })
+}
+
 // Four times around each of the New Years of 2028, 2029 and 2030.
 fn near_new_year(slot: Slot) -> Moment { start_of(2028 + slot / 4) + [-6h, -3h, 0s, 6h][slot % 4] }
 
@@ -1998,12 +2029,23 @@ type Pick = Int where 0 <= it < 8
 
 type ScheduleStep =
   | submit(first: Slot, level: Level, more: [Level?; 2])
+  | revise(Pick, first: Slot?, level: Level, more: [Level?; 2])
   | book(Pick)
   | withdraw(Pick)
   | follow
   | stray(Level)
   | fall_silent
   | remove_last_reading
+
+fn points_from(first: Slot, level: Level, more: [Level?]) -> List<Reading> {
+  var points: List<Reading> = [Reading { at: near_new_year(first), celsius: celsius(level) }]
+  for offset, other in more {
+    slot = Slot.of(first + offset + 1) else break
+    points.push(Reading { at: near_new_year(slot), celsius: celsius(other else continue) })
+  }
+
+  points
+}
 
 // The service and the model, which are taken through the same steps.
 data Twins { staff: TestClient, model: Model }
@@ -2044,38 +2086,40 @@ fn Twins.check_years(self) -> Ppm {
 }
 
 // Submits a plan, and tries to book it.
-fn Twins.submit(edit self, points: List<Reading>) {
-  plan = @staff.post("/tanks/hot/plans", json.object().put("points", points).finish())
-  if @model.fault(points) is some(code) {
+fn Twins.submit(edit self, points: List<Reading>, replaces: Text? = none) {
+  body = json.object().put("points", points).put("replaces", replaces)
+  plan = @staff.post("/tanks/hot/plans", body.finish())
+  if @model.fault(points, replaces) is some(code) {
     expect is_conflict(plan, code)
     return
   }
 
-  expected = @model.judge(@model.schedule_with(points), points)
+  expected = @model.judge(@model.without(replaces).schedule_with(points), points)
   check_outcome(plan, expected)
   expect @staff.get(path_of(plan)).json_at("points") == json.encode(expected.saved)
-  @model.plans.push(ModelPlan { id: plan.text_at("id"), points })
+  @model.plans.push(ModelPlan { id: plan.text_at("id"), points, replaces })
   @book(@model.plans.size - 1)
 }
 
 fn Twins.book(edit self, number: Int) {
-  ModelPlan { id, points, is_booked } = @model.plans.get(number) else return
+  ModelPlan { id, points, replaces, is_booked } = @model.plans.get(number) else return
   reply = @staff.put("/tanks/hot/plans/{id}/booking", `{}`)
   if is_booked { return @check_schedule(reply) }
-  if @model.fault(points) is some(code) {
+  if @model.fault(points, replaces) is some(code) {
     expect is_conflict(reply, code)
     return
   }
 
   // It's accepted just if no sensor could have the schedule overspend.
   Model { past, allowed, now, .. } = @model
-  whole = @model.schedule_with(points)
+  whole = @model.without(replaces).schedule_with(points)
   sensors = every_sensor(past, whole, now)
   if sensors.any(sensor => overspends(past, reported(past, whole, sensor), allowed)) {
     expect is_conflict(reply, "over_allowance")
     return
   }
 
+  @model = @model.without(replaces)
   @model.plans[number].is_booked = true
   @check_schedule(reply)
 }
@@ -2108,14 +2152,12 @@ fn Twins.take_step(edit self, step: ScheduleStep) {
   times = List.filled_by(12, near_new_year)
   next_time = times.first_where(at => @model.now < at)
   match step {
-    :submit(first, level, more) => {
-      var points: List<Reading> = [Reading { at: times[first], celsius: celsius(level) }]
-      for offset, other in more {
-        at = times.get(first + offset + 1) else break
-        points.push(Reading { at, celsius: celsius(other else continue) })
-      }
-
-      @submit(points)
+    :submit(first, level, more) => @submit(points_from(first, level, more))
+    :revise(number, first, level, more) => {
+      if @model.plans.is_empty() { return }
+      old_plan = @model.plans[number % @model.plans.size]
+      same_start = times.find(old_plan.points[0].at) else panic("each point is at one of the times")
+      @submit(points_from(first else same_start, level, more), replaces: old_plan.id)
     }
     :book(number) => @book(number)
     :withdraw(number) => {
@@ -2137,7 +2179,7 @@ test "whatever is booked, withdrawn or reported, plans and schedules are as the 
   first_reading: Level?,
   room: [Pick; 4],
   first_plans: [(Slot, Level, [Level?; 2]); 4],
-  steps: [ScheduleStep; 12],
+  steps: [ScheduleStep; 14],
 ) {
   set_time_limit(5m)
   with_server_at("2027-12-31T12:00", () => {

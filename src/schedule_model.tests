@@ -4,7 +4,7 @@ import ./life { Ppm }
 import ./models { astm_wear, moves, reported, start_of, used_by }
 import ./readings { Reading }
 
-pub data ModelPlan { id: Text, points: List<Reading>, is_booked: Bool = false }
+pub data ModelPlan { id: Text, points: List<Reading>, replaces: Text?, is_booked: Bool = false }
 
 pub data Model {
   now: Moment,
@@ -27,11 +27,22 @@ pub fn Model.schedule_with(self, points: [Reading]) -> List<Reading> {
   (booked.filter(point => @is_ahead(point)) + points).sorted_by(point => point.at)
 }
 
+// As it would be if that plan were withdrawn.
+pub fn Model.without(self, id: Text?) -> Model {
+  var model = copy self
+  for edit plan in model.plans {
+    if id == plan.id { plan.is_booked = false }
+  }
+
+  model
+}
+
 // The code of the 409 that a plan gets, if it has no verdict.
-pub fn Model.fault(self, points: [Reading]) -> Text? {
+pub fn Model.fault(self, points: [Reading], replaces: Text?) -> Text? {
+  if @plans.any(plan => replaces == plan.id and not plan.is_booked) { return "not_booked" }
   if time.date(points[0].at) < time.date(@now) { return "in_the_past" }
   if @past.any(reading => points[0].at <= reading.at) { return "overlaps_history" }
-  overlaps = @plans.any(plan => {
+  overlaps = @without(replaces).plans.any(plan => {
     plan.is_booked
       and max(plan.points[0].at, points[0].at) <= min(end_of(plan.points), end_of(points))
   })
