@@ -11,6 +11,7 @@ type Degrees = Decimal(2)
 data Session is Json { token: Text }
 data Issued is Json { key: Text }
 data Saved is Json { id: Text }
+data Schedule is Json { plans: List<Saved> }
 data Point is Json { at: Moment, celsius: Degrees }
 data Band is Json { up_to: Int, life_ppm: Int }
 
@@ -46,13 +47,15 @@ fn check(api: web.Client, method: Str, path: Url, body: Str, status: Int, text: 
 }
 
 // A curve that goes from 290 to 565 and back, so each point after the first is half a cycle.
-fn sawtooth(field: Str, first: Moment, step: Duration, size: Size) -> Text {
-  points = List.filled_by(size, at => Point {
+fn sawtooth_points(first: Moment, step: Duration, size: Size) -> List<Point> {
+  List.filled_by(size, at => Point {
     at: first + step * at,
     celsius: if at % 2 == 0 { 290 } else { 565 },
   })
+}
 
-  json.object().put(field, points).finish()
+fn sawtooth(field: Str, first: Moment, step: Duration, size: Size) -> Text {
+  json.object().put(field, sawtooth_points(first, step, size)).finish()
 }
 
 // Each swing is a hundredth of a degree smaller than the last, so none of them ever closes.
@@ -167,6 +170,13 @@ fn main() {
   next_new_year = time.Date { year: next_year + 1, month: 1, day: 1 }.start_of_day()
   reserved = 27 * ((next_new_year - new_year).seconds() / 1_800)
   check(api, "GET", "/tanks/old/years/{next_year}", "", 200, "\"reserved_ppm\":{reserved}.0000")
+
+  // The longest revision has room there, since the old plan's points are left out.
+  old_id = api.get_json<Schedule>("/tanks/old/schedule").plans[0].id
+  revision =
+    json.object().put("points", sawtooth_points(at_the_end, 1s, 10_000)).put("replaces", old_id)
+  check(api, "PUT", submit(api, "old", revision.finish()), `{}`, 200, `"cost_ppm":1350000.0000`)
+  check(api, "GET", "/tanks/old/plans/{old_id}", "", 200, `"status":"withdrawn"`)
 
   // A full batch of swings that stay open, and then a year with a reading on each day.
   add_tank(api, "ringing")
