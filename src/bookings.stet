@@ -45,7 +45,7 @@ fn show_schedule(_: AnyStaff, request: Request, tank: Str) -> ScheduleView {
 
 fn judge_schedule(state: State, tank: Str, schedule: Schedule, now: Moment) -> ScheduleView {
   claim if state.is_valid()
-      and state.is_schedule_with(tank, now, [], schedule.points)
+      and state.is_schedule_with(tank, now, [], schedule.points, without: none)
       and not schedule.points.is_empty()
       and succeeds
       and result.verdict != :refused {
@@ -58,7 +58,8 @@ fn judge_schedule(state: State, tank: Str, schedule: Schedule, now: Moment) -> S
   }
 
   if schedule.points.is_empty() { return ScheduleView {} }
-  proof if state.is_valid() and state.is_schedule_with(tank, now, [], schedule.points) {
+  proof if state.is_valid()
+      and state.is_schedule_with(tank, now, [], schedule.points, without: none) {
     plans.plan_comes_last(state.history, tank, schedule.points)
   }
 
@@ -114,7 +115,7 @@ fn add_to_schedule(edit state: State, tank: Str, id: Str, by: Str, now: Moment) 
   // It fits whichever of its moves over New Year the sensor reports during.
   claim if (old state).is_valid() and succeeds {
     every points: Curve, reported: Reported {
-      if state.is_schedule_with(tank, now, [], points) {
+      if state.is_schedule_with(tank, now, [], points, without: none) {
         state.has_room_now(
           tank,
           with_year_ends(state.history.all_readings(tank).last(), points, now, reported),
@@ -136,7 +137,10 @@ fn add_to_schedule(edit state: State, tank: Str, id: Str, by: Str, now: Moment) 
   plans.check_place(state, tank, sent.points, now)
   state.bookings.book(tank, id, by, now)
   schedule = state.schedule(tank, now)
-  proof if state.is_valid() { schedule_is_unique(state, tank, now, [], schedule.points) }
+  proof if state.is_valid() {
+    schedule_is_unique(state, tank, now, [], schedule.points, without: none)
+  }
+
   if schedule.points.size > max_schedule_points {
     fail error.conflict("A schedule can't have more than 50,000 points.", code: "schedule_full")
   }

@@ -80,12 +80,12 @@ fn make_plan(
   spec last = state.history.all_readings(tank).last()
 
   claim if state.is_valid() and succeeds {
-    state.is_fair(tank, result) and result.submitted_at == now
+    state.is_fair(tank, result) and result.submitted_at == now and result.replaces == replaces
   }
 
   claim if state.is_valid() and succeeds {
     any merged: Curve, reported: Reported {
-      state.is_schedule_with(tank, now, points, merged)
+      state.is_schedule_with(tank, now, points, merged, replaces)
         and are_own_moves(
           result.points,
           with_year_ends(last, merged, now, reported),
@@ -95,7 +95,8 @@ fn make_plan(
     }
   }
 
-  claim if state.is_valid() and succeeds { not state.bookings.overlaps(tank, points) }
+  claim if state.is_valid() and succeeds { not state.bookings.overlaps(tank, points, replaces) }
+  claim if succeeds and replaces is some(old_id) { state.bookings.has_booked(tank, old_id) }
 
   // So a year that has ended is never charged.
   claim if state.is_valid() and succeeds {
@@ -107,18 +108,20 @@ fn make_plan(
   claim if state.is_valid() and succeeds and result.judgement.verdict is not :refused {
     state.tables.row((tank, result.table_revision))?.life_table is some(life_table)
       and every merged: Curve, reported: Reported {
-        if state.is_schedule_with(tank, now, points, merged) {
+        if state.is_schedule_with(tank, now, points, merged, replaces) {
           state.has_room_for(tank, life_table, merged)
             and state.has_room_for(tank, life_table, with_year_ends(last, merged, now, reported))
         }
       }
   }
 
-  claim if state.is_valid() and can_be_judged(state, tank, points, now) and every merged: Curve {
-    if state.is_schedule_with(tank, now, points, merged) {
-      has_allowances_on_the_way(state, tank, last, merged, now)
-    }
-  } {
+  claim if state.is_valid()
+      and can_be_judged(state, tank, points, now, replaces)
+      and every merged: Curve {
+        if state.is_schedule_with(tank, now, points, merged, replaces) {
+          has_allowances_on_the_way(state, tank, last, merged, now)
+        }
+      } {
     succeeds
   }
 
@@ -129,14 +132,14 @@ fn make_plan(
   scheduled = state.schedule(tank, now, without: replaces).points
   merged = merge(scheduled, points)
   proof if state.is_valid() {
-    merge_comes_last(state, tank, now, scheduled, points, merged)
+    merge_comes_last(state, tank, now, scheduled, points, merged, replaces)
   }
 
   whole = judge_each_way(state, tank, life_table, merged, now)
   prove every other: Curve, reported: Reported {
     if state.is_valid()
         and whole.judgement.verdict is not :refused
-        and state.is_schedule_with(tank, now, points, other) {
+        and state.is_schedule_with(tank, now, points, other, replaces) {
       state.has_room_for(tank, life_table, other)
         and state.has_room_for(tank, life_table, with_year_ends(last, other, now, reported))
     }
@@ -357,7 +360,7 @@ fn judge_worst(state: State, tank: Str, life_table: LifeTable, ways: [Curve]) ->
 
 // Fails unless a plan may be made, or booked, for the times of `points`.
 pub fn check_place(state: State, tank: Str, points: Curve, now: Moment, without: Text? = none) {
-  claim if state.is_valid() { succeeds == has_a_place(state, tank, points, now) }
+  claim if state.is_valid() { succeeds == has_a_place(state, tank, points, now, without) }
 
   check_start(points[0].at, state.history.last_reading_at(tank), now)
   if state.bookings.find_overlap(tank, points, without) is some(booked) {

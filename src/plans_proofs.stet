@@ -13,19 +13,28 @@ spec fn has_allowances(state: State, tank: Str, points: [Reading]) -> Bool {
   }
 }
 
-// It begins today or later and after the last reading, and overlaps no booked plan.
-spec fn has_a_place(state: State, tank: Str, points: Curve, now: Moment) -> Bool {
+// It begins today or later and after the last reading, and overlaps no booked plan but `without`.
+spec fn has_a_place(state: State, tank: Str, points: Curve, now: Moment, without: Text?) -> Bool {
   time.date_of(now) <= time.date_of(points[0].at)
     and (every reading: Reading {
       if state.history.has_reading(tank, reading) { reading.at < points[0].at }
     })
-    and not state.bookings.overlaps(tank, points)
+    and not state.bookings.overlaps(tank, points, without)
 }
 
-spec fn can_be_judged(state: State, tank: Str, points: Curve, now: Moment) -> Bool {
+spec fn can_be_judged(
+  state: State,
+  tank: Str,
+  points: Curve,
+  now: Moment,
+  replaces: Text?,
+) -> Bool {
   state.tanks.row(tank) is not none
     and state.tables.row((tank, 1)) is not none
-    and has_a_place(state, tank, points, now)
+    and has_a_place(state, tank, points, now, replaces)
+    and if replaces is some(old_id) {
+      state.plans.row((tank, old_id)) is not none and state.bookings.has_booked(tank, old_id)
+    }
 }
 
 // Each year from the first point to the last has an allowance, and so has each on the move to the
@@ -95,21 +104,22 @@ proof fn merge_comes_last(
   scheduled: [Reading],
   points: Curve,
   merged: Curve,
+  without: Text?,
 ) {
-  require state.is_valid(), has_a_place(state, tank, points, now)
-  require state.is_schedule_with(tank, now, [], scheduled)
+  require state.is_valid(), has_a_place(state, tank, points, now, without)
+  require state.is_schedule_with(tank, now, [], scheduled, without)
   require are_in_order(merged), is_merge_of(merged, scheduled, points)
 
-  claim state.is_schedule_with(tank, now, points, merged)
+  claim state.is_schedule_with(tank, now, points, merged, without)
   claim every other: Curve {
-    if state.is_schedule_with(tank, now, points, other) { other == merged }
+    if state.is_schedule_with(tank, now, points, other, without) { other == merged }
   }
 
   claim are_in_order(state.history.all_readings(tank) + merged)
 
-  schedule_is_unique(state, tank, now, points, merged)
+  schedule_is_unique(state, tank, now, points, merged, without)
   prove merged.has(merged[0])
-    and (points[0].at <= merged[0].at or state.is_scheduled(tank, now, merged[0]))
+    and (points[0].at <= merged[0].at or state.is_scheduled(tank, now, merged[0], without))
   plan_comes_last(state.history, tank, merged)
 }
 
@@ -208,12 +218,13 @@ proof fn others_are_the_schedule(
   now: Moment,
   scheduled: [Reading],
   others: [Reading],
+  without: Text?,
 ) {
-  require state.is_schedule_with(tank, now, [], scheduled)
+  require state.is_schedule_with(tank, now, [], scheduled, without)
   require every point in scheduled { others.has(point) }
   require every point in others { scheduled.has(point) or curves.ends_a_year(point.at) }
   require others.is_empty() or not scheduled.is_empty()
-  claim state.are_other_moves(tank, now, others)
+  claim state.are_other_moves(tank, now, others, without)
 }
 
 proof fn share_is_fair(
@@ -230,7 +241,8 @@ proof fn share_is_fair(
 ) {
   spec (now, real) = (plan.submitted_at, state.history.all_readings(tank))
 
-  require state.is_schedule_with(tank, now, [], scheduled), is_merge_of(merged, scheduled, points)
+  require state.is_schedule_with(tank, now, [], scheduled, plan.replaces)
+  require is_merge_of(merged, scheduled, points)
   require is_way_of(way, merged, now), is_own_span(way, start, end, scheduled, points)
   require are_in_order(merged), start < end, plan.points == way[start..end]
   require state.is_in_force(tank, plan.table_revision, life_table)
@@ -249,7 +261,7 @@ proof fn share_is_fair(
     prove way.has(point) and not plan.points.has(point)
   }
 
-  others_are_the_schedule(state, tank, now, scheduled, earlier + later)
+  others_are_the_schedule(state, tank, now, scheduled, earlier + later, plan.replaces)
   prove state.is_fair_amid(tank, life_table, plan, earlier, later)
 }
 
@@ -475,7 +487,9 @@ pub proof fn following_a_plan(
       == used_in(life_table, was, :year, judged.year) + judged.planned()
   }
 
-  claim if every point: Reading { not state.is_scheduled(tank, plan.submitted_at, point) } {
+  claim if every point: Reading {
+    not state.is_scheduled(tank, plan.submitted_at, point, plan.replaces)
+  } {
     whole == plan.points
       and wear(life_table, now) == wear(life_table, was) + plan.judgement.cost_ppm.units
       and every judged in plan.judgement.years { judged.reserved_ppm == 0 }

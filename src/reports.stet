@@ -156,10 +156,10 @@ fn view_year(state: State, tank: Str, year: Year, top: DayCount, now: Moment) ->
   claim if state.is_valid() and succeeds {
     real = state.history.all_readings(tank)
     state.tables.row((tank, result.table_revision)) is some(saved)
-      and ((result.reserved_ppm == 0 and state.is_schedule_with(tank, now, [], []))
+      and ((result.reserved_ppm == 0 and state.is_schedule_with(tank, now, [], [], without: none))
         or any points: Curve {
           marked = with_year_ends(real.last(), points, now, :every_move)
-          state.is_schedule_with(tank, now, [], points)
+          state.is_schedule_with(tank, now, [], points, without: none)
             and result.reserved_ppm.units == usage.added_in(saved.life_table, real, marked, year)
         })
   }
@@ -213,15 +213,16 @@ fn reserved_in(state: State, tank: Str, life_table: LifeTable, year: Year, now: 
 
   claim result >= 0
   claim if state.is_valid() {
-    (result == 0 and state.is_schedule_with(tank, now, [], [])) or any points: Curve {
-      state.is_schedule_with(tank, now, [], points)
-        and result.units == usage.added_in(
-          life_table,
-          real,
-          with_year_ends(real.last(), points, now, :every_move),
-          year,
-        )
-    }
+    (result == 0 and state.is_schedule_with(tank, now, [], [], without: none))
+      or any points: Curve {
+        state.is_schedule_with(tank, now, [], points, without: none)
+          and result.units == usage.added_in(
+            life_table,
+            real,
+            with_year_ends(real.last(), points, now, :every_move),
+            year,
+          )
+      }
   }
 
   scheduled = state.schedule(tank, now).points

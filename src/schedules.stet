@@ -56,7 +56,7 @@ pub fn Bookings.withdraw(edit self, tank: Str, id: Str, by: Str, at: Moment) {
 
 // A booked plan, other than `without`, whose span shares a moment with that of `points`.
 pub fn Bookings.find_overlap(self, tank: Str, points: Curve, without: Text?) -> Entry? {
-  claim if @is_in_step() { (result is not none) == @overlaps(tank, points) }
+  claim if @is_in_step() { (result is not none) == @overlaps(tank, points, without) }
 
   (first, last) = (points[0], points[points.size - 1])
   for row in @entries.all().under(tank) {
@@ -64,7 +64,10 @@ pub fn Bookings.find_overlap(self, tank: Str, points: Curve, without: Text?) -> 
     entry = row.value()
     if entry.booking.status is :booked and entry.first_at <= last.at and first.at <= entry.last_at {
       prove @has_booked(tank, row.key().1) and @entries.row((tank, row.key().1)) == entry
-      proof if @is_in_step() { overlap_is_real(self, tank, row.key().1, entry, points) }
+      proof if @is_in_step() {
+        overlap_is_real(self, tank, row.key().1, entry, points, without)
+      }
+
       return entry
     }
   }
@@ -91,7 +94,8 @@ pub fn Bookings.schedule(
   claim if @is_in_step() {
     every point: Reading {
       result.points.has(point)
-        == (is_ahead(point, last_reading_at, now) and any id: Text { @has_point(tank, id, point) })
+        == (is_ahead(point, last_reading_at, now)
+          and any id: Text { without != id and @has_point(tank, id, point) })
     }
   }
 
@@ -101,7 +105,7 @@ pub fn Bookings.schedule(
       every point: Reading {
         are_in(parts, point)
           == (is_ahead(point, last_reading_at, now) and any id: Text {
-            @has_point(tank, id, point) and not _rest.rows_left().has((tank, id))
+            without != id and @has_point(tank, id, point) and not _rest.rows_left().has((tank, id))
           })
       }
     }

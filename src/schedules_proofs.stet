@@ -10,10 +10,19 @@ pub spec fn Bookings.has_point(self, tank: Str, id: Str, point: Reading) -> Bool
   @has_booked(tank, id) and @sent.row((tank, id)) is some(sent) and sent.points.has(point)
 }
 
-// A booked plan's span, from its first point to its last, shares a moment with that of `points`.
-pub spec fn Bookings.overlaps(self, tank: Str, points: Curve) -> Bool {
+// That plan is booked, and the old one was withdrawn by the same person at the same time.
+pub spec fn Bookings.has_replaced(self, tank: Str, id: Str, old_id: Str) -> Bool {
+  @entries.row((tank, id))?.booking is some(booking)
+    and booking.status is :booked
+    and @entries.row((tank, old_id))?.booking == Booking { ..booking, status: :withdrawn }
+}
+
+// The span of a booked plan other than `without`, from its first point to its last, shares a moment
+// with that of `points`.
+pub spec fn Bookings.overlaps(self, tank: Str, points: Curve, without: Text?) -> Bool {
   any id: Text {
     @has_booked(tank, id)
+      and without != id
       and @sent.row((tank, id)) is some(sent)
       and max(sent.points[0].at, points[0].at)
         <= min(sent.points[sent.points.size - 1].at, points[points.size - 1].at)
@@ -40,10 +49,17 @@ spec fn are_in(parts: [Part], point: Reading) -> Bool {
   any part in parts { part.points.has(point) }
 }
 
-proof fn overlap_is_real(bookings: Bookings, tank: Str, id: Text, entry: Entry, points: Curve) {
+proof fn overlap_is_real(
+  bookings: Bookings,
+  tank: Str,
+  id: Text,
+  entry: Entry,
+  points: Curve,
+  without: Text?,
+) {
   require bookings.is_in_step(),
     bookings.has_booked(tank, id),
     bookings.entries.row((tank, id)) == entry
-  require entry.first_at <= points[points.size - 1].at, points[0].at <= entry.last_at
-  claim bookings.overlaps(tank, points)
+  require entry.first_at <= points[points.size - 1].at, points[0].at <= entry.last_at, without != id
+  claim bookings.overlaps(tank, points, without)
 }

@@ -67,7 +67,7 @@ pub fn State.check_replaceable(self, tank: Str, id: Str) {
 }
 
 pub fn State.schedule(self, tank: Str, now: Moment, without: Text? = none) -> Schedule {
-  claim if @is_valid() { @is_schedule_with(tank, now, [], result.points) }
+  claim if @is_valid() { @is_schedule_with(tank, now, [], result.points, without) }
 
   @bookings.schedule(tank, @history.last_reading_at(tank), now, without)
 }
@@ -162,9 +162,25 @@ pub State is saved_state.Stored {
       // No change books a plan and leaves its tank's schedule spending beyond an allowance.
       proved require if before.is_valid() {
         every tank: Text, id: Text {
-          if bookings.has_booked(tank, id) and not before.bookings.has_booked(tank, id) {
-            after.schedule_fits(tank, tx.now)
-          }
+          if after.has_newly_booked(before, tank, id) { after.schedule_fits(tank, tx.now) }
+        }
+      }
+
+      // A change that books a revision finds the old plan booked, and withdraws it.
+      proved require every tank: Text, id: Text {
+        if after.has_newly_booked(before, tank, id)
+            and plans.row((tank, id))?.replaces is some(old_id) {
+          before.bookings.has_booked(tank, old_id) and bookings.has_replaced(tank, id, old_id)
+        }
+      }
+
+      // Booking a plan changes no other of its tank's bookings. So nobody loses theirs to another
+      // plan's revision, and one booking never gives way to two.
+      proved require every tank: Text, id: Text, other: Text {
+        if after.has_newly_booked(before, tank, id)
+            and other != id
+            and plans.row((tank, id))?.replaces != other {
+          bookings.entries.row((tank, other)) == before.bookings.entries.row((tank, other))
         }
       }
     }

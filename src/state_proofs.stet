@@ -26,9 +26,20 @@ spec fn State.revisions_have_no_gap(self) -> Bool {
 
 pub proof fn new_state_is_valid() { claim State {}.is_valid() }
 
+spec fn State.has_newly_booked(self, before: State, tank: Str, id: Str) -> Bool {
+  @bookings.has_booked(tank, id) and not before.bookings.has_booked(tank, id)
+}
+
 // It's a booked plan's point, after all of the tank's readings and in a year that hasn't ended.
-pub spec fn State.is_scheduled(self, tank: Str, now: Moment, point: Reading) -> Bool {
-  (any id: Text { @bookings.has_point(tank, id, point) })
+// Here and below, the plan whose id is `without` doesn't count as booked.
+pub spec fn State.is_scheduled(
+  self,
+  tank: Str,
+  now: Moment,
+  point: Reading,
+  without: Text?,
+) -> Bool {
+  (any id: Text { without != id and @bookings.has_point(tank, id, point) })
     and time.date_of(now).year <= time.date_of(point.at).year
     and every reading: Reading {
       if @history.has_reading(tank, reading) { reading.at < point.at }
@@ -42,9 +53,10 @@ pub spec fn State.is_schedule_with(
   now: Moment,
   new: [Reading],
   merged: [Reading],
+  without: Text?,
 ) -> Bool {
   are_in_order(merged) and every point: Reading {
-    merged.has(point) == (new.has(point) or @is_scheduled(tank, now, point))
+    merged.has(point) == (new.has(point) or @is_scheduled(tank, now, point, without))
   }
 }
 
@@ -54,27 +66,36 @@ pub proof fn schedule_is_unique(
   now: Moment,
   new: [Reading],
   merged: [Reading],
+  without: Text?,
 ) {
-  require state.is_schedule_with(tank, now, new, merged)
+  require state.is_schedule_with(tank, now, new, merged, without)
   claim every other: Curve {
-    if state.is_schedule_with(tank, now, new, other) { other == merged }
+    if state.is_schedule_with(tank, now, new, other, without) { other == merged }
   } by {
     readings.order_is_unique(other, merged)
   }
 }
 
 // `others` has all of the schedule's points, and if there are any, perhaps some at years' ends.
-pub spec fn State.are_other_moves(self, tank: Str, now: Moment, others: [Reading]) -> Bool {
+pub spec fn State.are_other_moves(
+  self,
+  tank: Str,
+  now: Moment,
+  others: [Reading],
+  without: Text?,
+) -> Bool {
   (every point: Reading {
-    if @is_scheduled(tank, now, point) { others.has(point) }
+    if @is_scheduled(tank, now, point, without) { others.has(point) }
   })
-    and (every point in others { @is_scheduled(tank, now, point) or ends_a_year(point.at) })
-    and (others.is_empty() or any point in others { @is_scheduled(tank, now, point) })
+    and (every point in others {
+      @is_scheduled(tank, now, point, without) or ends_a_year(point.at)
+    })
+    and (others.is_empty() or any point in others { @is_scheduled(tank, now, point, without) })
 }
 
 // The plan is judged by what the tank would be charged if all its real readings were followed by
 // the plan's points amid the schedule's, by its own table in force and its own allowance for each
-// year. Of that, the plan costs what its own points add.
+// year. Of that, the plan costs what its own points add. The plan that it replaces is left out.
 pub spec fn State.is_fair(self, tank: Str, plan: Plan) -> Bool {
   life_table = @tables.row((tank, plan.table_revision))?.life_table else return false
   @is_in_force(tank, plan.table_revision, life_table)
@@ -91,7 +112,7 @@ pub spec fn State.is_fair_amid(
   earlier: [Reading],
   later: [Reading],
 ) -> Bool {
-  @are_other_moves(tank, plan.submitted_at, earlier + later)
+  @are_other_moves(tank, plan.submitted_at, earlier + later, plan.replaces)
     and @is_judgement_of(plan.judgement, tank, life_table, earlier + plan.points + later)
     and has_costs_of(plan.judgement, life_table, @history.all_readings(tank) + earlier, plan.points)
 }
@@ -158,6 +179,6 @@ pub spec fn State.has_room_now(self, tank: Str, points: [Reading]) -> Bool {
 
 pub spec fn State.schedule_fits(self, tank: Str, now: Moment) -> Bool {
   any points: List<Reading> {
-    @is_schedule_with(tank, now, [], points) and @has_room_now(tank, points)
+    @is_schedule_with(tank, now, [], points, without: none) and @has_room_now(tank, points)
   }
 }
