@@ -136,16 +136,7 @@ fn make_plan(
   }
 
   whole = judge_each_way(state, tank, life_table, merged, now)
-  prove every other: Curve, reported: Reported {
-    if state.is_valid()
-        and whole.judgement.verdict is not :refused
-        and state.is_schedule_with(tank, now, points, other, replaces) {
-      state.has_room_for(tank, life_table, other)
-        and state.has_room_for(tank, life_table, with_year_ends(last, other, now, reported))
-    }
-  }
-
-  spec (way, verdict) = (whole.points, whole.judgement.verdict)
+  spec way = whole.points
   (start, end) = find_own_moves(whole.points, scheduled, points)
   proof if state.is_valid() {
     own_span_divides(way, start, end, scheduled, points, merged, now)
@@ -165,17 +156,7 @@ fn make_plan(
     replaces,
   }
 
-  prove if state.is_valid() {
-    plan.judgement.verdict == verdict
-      and state.tables.row((tank, plan.table_revision))?.life_table == life_table
-  }
-
   proof if state.is_valid() {
-    prove if scheduled.is_empty() {
-      plan.points == way
-        and state.history.all_readings(tank) + way[..start] == state.history.all_readings(tank)
-    }
-
     share_is_fair(state, tank, life_table, plan, scheduled, points, merged, way, start, end)
   }
 

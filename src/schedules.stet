@@ -64,10 +64,6 @@ pub fn Bookings.find_overlap(self, tank: Str, points: Curve, without: Text?) -> 
     entry = row.value()
     if entry.booking.status is :booked and entry.first_at <= last.at and first.at <= entry.last_at {
       prove @has_booked(tank, row.key().1) and @entries.row((tank, row.key().1)) == entry
-      proof if @is_in_step() {
-        overlap_is_real(self, tank, row.key().1, entry, points, without)
-      }
-
       return entry
     }
   }

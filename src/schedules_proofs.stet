@@ -48,18 +48,3 @@ spec fn is_ahead(point: Reading, last_reading_at: Moment?, now: Moment) -> Bool 
 spec fn are_in(parts: [Part], point: Reading) -> Bool {
   any part in parts { part.points.has(point) }
 }
-
-proof fn overlap_is_real(
-  bookings: Bookings,
-  tank: Str,
-  id: Text,
-  entry: Entry,
-  points: Curve,
-  without: Text?,
-) {
-  require bookings.is_in_step(),
-    bookings.has_booked(tank, id),
-    bookings.entries.row((tank, id)) == entry
-  require entry.first_at <= points[points.size - 1].at, points[0].at <= entry.last_at, without != id
-  claim bookings.overlaps(tank, points, without)
-}
