@@ -40,6 +40,11 @@ PLAN=$(api /tanks/hot/plans --json '{"points":[{"at":"'$TOMORROW'T16:00:00Z","ce
   sed 's/.*"id":"\([^"]*\)".*/\1/')
 api /tanks/hot/plans/$PLAN/booking -X PUT --json '{}'
 
+# A revision is judged without the plan that it replaces, and booking it withdraws that plan.
+REVISION=$(api /tanks/hot/plans --json '{"replaces":"'$PLAN'",
+  "points":[{"at":"'$TOMORROW'T16:00:00Z","celsius":480}]}' | sed 's/.*"id":"\([^"]*\)".*/\1/')
+api /tanks/hot/plans/$REVISION/booking -X PUT --json '{}'
+
 api /tanks/hot/years/$YEAR
 ```
 
@@ -70,10 +75,10 @@ Bodies are JSON, times are RFC 3339, and days and years are in UTC. A refused re
 | `GET /tanks/:tank/readings/:date` | manager | Shows a day's readings |
 | `GET /tanks/:tank/cycles?from=&through=` | manager | Shows the cycles that closed on those dates, and the swings left open |
 | `GET /tanks/:tank/years/:year?top=` | manager | Shows the life used, reserved and left, and the costliest days, 10 by default |
-| `POST /tanks/:tank/plans` | operator | Judges `points` together with the schedule, and saves them. The `verdict` is `cleared`, `warned` or `refused`, and the status is 201 for all three |
+| `POST /tanks/:tank/plans` | operator | Judges `points` together with the schedule, and saves them. The `verdict` is `cleared`, `warned` or `refused`, and the status is 201 for all three. To revise a booked plan, give its id as `replaces` |
 | `GET /tanks/:tank/plans?from=&limit=` | manager | Lists plans, newest first. Pass a page's `next` as `from` |
-| `GET /tanks/:tank/plans/:id` | manager | Shows a plan, with its points. Each plan's `booking` is null, or the latest change's `status`, `by` and `at` |
-| `PUT /tanks/:tank/plans/:id/booking` | operator | Judges the plan again, books it unless it's refused, and shows the schedule. Send `{}` |
+| `GET /tanks/:tank/plans/:id` | manager | Shows a plan, with its points. Each plan's `replaces` is null unless it's a revision. Its `booking` is null, or the latest change's `status`, `by` and `at` |
+| `PUT /tanks/:tank/plans/:id/booking` | operator | Judges the plan again, books it unless it's refused, and shows the schedule. Booking a revision withdraws the old plan. Send `{}` |
 | `DELETE /tanks/:tank/plans/:id/booking` | operator | Withdraws the plan |
 | `GET /tanks/:tank/schedule` | manager | Judges the booked plans as one. Shows its `verdict`, `cost_ppm` and `years`, and what each of its `plans` now costs |
 | `GET /healthz` | anyone | Says that the service is up |
@@ -92,9 +97,17 @@ year's `remaining_ppm` comes from readings alone, so it includes what's reserved
 A silent sensor frees nothing within the year, so withdraw a plan that won't be followed. If the
 tank strays, the schedule may no longer fit, and then even a plan that costs nothing is refused.
 
+To change a booked plan without letting go of its allowance, submit a revision, whose `replaces` is
+that plan's id. It may cover other times, and is judged as if the old plan were withdrawn. Booking it
+withdraws the old plan in the same step, and if that fails, the old plan stays booked. **The schedule
+has to fit with a revision, even one that costs no more than the old plan.** Such a revision is
+refused if it makes a later plan too dear, moves cost to a year with no room, or leaves a schedule
+that had stopped fitting still over.
+
 | 409 | When |
 |-|-|
-| `overlaps_booking` | A plan that's submitted or booked shares a moment with a booked one |
+| `not_booked` | A revision is submitted or booked, and the plan that it replaces isn't booked |
+| `overlaps_booking` | A plan that's submitted or booked shares a moment with a booked one that it doesn't replace |
 | `over_allowance` | The plan would now be refused. The message names the year |
 | `schedule_full` | The schedule would pass 50,000 points |
 | `submit_again` | The plan was saved before plans could be booked |
@@ -157,6 +170,15 @@ Of the schedule:
   readings and latest table. The route for booking holds to that in each way that the schedule is
   given points at the ends of years too. It does so by judging the new schedule on every call.
 
+Of revisions:
+
+- No route books a revision unless the old plan is booked at that moment, and is withdrawn in the
+  same change, with the same `by` and `at`.
+- Booking a plan changes no booking of that tank's but its own and that of the plan that it replaces.
+  So one booking never gives way to two revisions.
+- The next two lists hold for a revision with the old plan left out of the schedule and the booked
+  plans. It gets a verdict only if the old plan is one of that tank's, and is booked.
+
 Of every plan that any route adds:
 
 - It comes after all of its tank's real readings, and is priced together with all of them and all of
@@ -212,9 +234,11 @@ sensors' through a deliberately careless route.
 - That a plan over one New Year is refused just if following it could overspend a year, when the
   sensor also reports on the way to its points. Over up to three New Years, that's tested for a
   sensor that either reports all through each move or is silent during it.
-- Submitting, booking, withdrawing and the schedule as a whole, against a plain model, over three
-  New Years. That covers what the schedule shows, that a booking which fits is accepted, and that
-  life only moves from reserved to used while readings follow the schedule.
+- Submitting, booking, revising, withdrawing and the schedule as a whole, against a plain model, over
+  three New Years. That covers what the schedule shows, that a booking which fits is accepted, and
+  that life only moves from reserved to used while readings follow the schedule.
+- That submitting a revision changes no booking, that one whose booking fails or meets a crash makes
+  both changes or neither, and that just one of two that race is accepted.
 - That a booking outlasts crashes, a new table or allowance and a disabled account, what a plan's
   `booking` shows, and that bookings which race don't overspend. A plan from an earlier release is
   only tried on the functions that book and withdraw.
