@@ -145,7 +145,7 @@ Of what's stored:
   span, and returns them.
 - A removal remembers just the readings that it takes, and a sensor's batch adds none that are
   remembered. The rest of that batch is refused as `too_late` exactly when it has a new reading
-  that's over 72 hours old, and that doesn't follow a last reading of the tank's.
+  that's over 72 hours old, unless the tank has readings and that one is later than all of them.
 - The cycles of any period depend only on which readings the tank has, and not on how they were cut
   into batches, in what order they came, or how often.
 - No route saves, books or withdraws a plan along with a change to a history. Spotting such a change
@@ -157,8 +157,8 @@ Of the reports:
   are counted in one go, and the open swings are those at its end.
 - A year's life used and left come from all of that tank's readings up to its end, its latest table
   and its allowance for that year.
-- A year reserves what it would be charged if the schedule, with its added points, followed all of
-  that tank's readings.
+- A year reserves what it would be charged if the tank went on from its readings to follow the
+  schedule, and the sensor reported at each year's end. A silent sensor can leave a year more to pay.
 - Each of the costliest days is shown with what it used, in order. A day that used anything is left
   out only if the list is full of days that cost more, or the same and are earlier.
 
@@ -166,50 +166,50 @@ Of the schedule:
 
 - It has just those points of that tank's booked plans that are after its last reading and in years
   that haven't ended. That they're in order of time is checked on every call.
-- No route books a plan and leaves the schedule spending beyond a year's allowance, by that tank's
-  readings and latest table. The route for booking holds to that in each way that the schedule is
-  given points at the ends of years too. It does so by judging the new schedule on every call.
+- A booking is accepted only if the schedule then fits: by that tank's readings and latest table, it
+  takes no year past its allowance, or further past it, in any of the four ways below. That's checked
+  on every call, by judging the new schedule. It holds at the moment of booking, and a later reading,
+  removal, withdrawal, table, allowance or New Year can leave a schedule that doesn't fit.
 
-Of revisions:
+Of a plan that's submitted:
 
-- No route books a revision unless the old plan is booked at that moment, and is withdrawn in the
-  same change, with the same `by` and `at`.
+- It does get a verdict if it begins today or later and after the last reading, overlaps no booked
+  plan, and its tank has a table and an allowance for each year that's needed. Those are the years
+  that the plan and the schedule run through, counting the move from the last reading, except any
+  that have ended.
+- If it gets a verdict, it comes after all of its tank's readings and overlaps no booked plan. It's
+  saved with just the points on its own moves. None is before today, so no year that has ended pays.
+- It's priced together with all of those readings and the whole schedule, by that tank's latest
+  table. It costs what its saved points add after the moves before them, in all and in each year.
+- Unless it's refused, it and the schedule fit together, in all four ways.
+- Its verdict is right for the one way that it's saved with. There, it's refused exactly when it and
+  the schedule don't fit, and cleared exactly when each of their years stays within its warning
+  share. That it's warned when only another way passes that share is only tested.
+- If the points that it was judged with become the tank's next readings, with none between them, and
+  nothing else changes, each year is charged just the plan's cost and what it showed as reserved.
+  With no schedule, nothing is reserved. Unless the plan was refused, no year is taken past its
+  allowance, or further past it.
+
+Of a revision:
+
+- It gets a verdict only if the old plan is one of that tank's, and is booked. The list above then
+  holds as if the old plan were withdrawn.
+- No route books it unless the old plan is booked at that moment, and is withdrawn in the same
+  change, with the same `by` and `at`.
 - Booking a plan changes no booking of that tank's but its own and that of the plan that it replaces.
   So one booking never gives way to two revisions.
-- The next two lists hold for a revision with the old plan left out of the schedule and the booked
-  plans. It gets a verdict only if the old plan is one of that tank's, and is booked.
 
-Of every plan that any route adds:
-
-- It comes after all of its tank's real readings, and is priced together with all of them and all of
-  the schedule's points, by that tank's latest table. It costs what its saved points add after the
-  moves that come before them, in all and in each year.
-- It's refused exactly when its saved points and the schedule's would together spend beyond that
-  tank's allowance for one of their years, and cleared exactly when each of those years stays within
-  its warning share.
-- If the points that were judged become the tank's next readings, with none between them, and
-  nothing else changes, each year is charged just the plan's cost and what it showed as reserved.
-  With no schedule, nothing is reserved. Unless it was refused, no year is taken past its allowance,
-  or further past it.
-
-Of a plan that's sent to `POST /tanks/:tank/plans`:
-
-- Unless it's refused, it and the schedule fit each year's allowance both as they were sent and in
-  each way that they're given points at the ends of years, starting from its tank's real last
-  reading.
-- It overlaps no booked plan, and is saved with just the points on its own moves. None of those is
-  before today, so it charges no year that has ended.
-- It does get a verdict if it begins today or later and after the last reading, overlaps no booked
-  plan, and its tank has a table and the allowances. Those are for each year from the first of its
-  and the schedule's points to the last, and each year on the move to the first that hasn't ended.
-
-That the points added at the ends of years are all there, at the right time and temperature, is only
-tested.
+**The four ways.** Which year pays for a move over New Year depends on whether the sensor reports
+during it. So a plan or a schedule is judged with a point added at the year's end on every such move,
+on none, on the odd ones and on the even ones. The proofs take those added points as given. That
+they're all there, at the right time and temperature, and that these four ways cover the worst that
+a silent sensor can do to a year, is only tested.
 
 ### Where the proofs stop
 
-- They begin at the functions that the routes call. Reading a request, passing on its tank, dates
-  and readings, and writing the reply are only tested.
+- They begin at the functions that the routes call. Reading a request, passing on what it says and
+  who sent it, and writing the reply are only tested. So is that the points which a booking reserves
+  are the ones that the plan was submitted with.
 - They take Stet's word for its store and its calendar. They cover calls that finish, so they don't
   rule out a 500 from an overflow or a limit on time or memory.
 - They start from an empty store, and follow each change. Nothing recounts stored days at startup,
