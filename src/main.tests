@@ -1481,6 +1481,59 @@ fn submit_daily(operator: TestClient, day: Int, low: Celsius = 290) -> Reply {
   operator.post("/tanks/hot/plans", json.object().put("points", dip_on(day, low)).finish())
 }
 
+// At noon on 2027-01-07, the tank's only reading is from a week before. The scene gets an engineer
+// and the sensor.
+fn after_an_outage(scene: fn(TestClient, TestClient)) {
+  with_server_at("2027-01-07T12:00", () => {
+    engineer = set_up_tank()
+    expect engineer.put("/tanks/hot/table", readme_table).status() == 200
+    _ = upload(engineer, [("2026-12-31T00:00", 565)])
+    scene(engineer, install_sensor(engineer, "hot"))
+  })
+}
+
+test "a sensor's backlog may follow a fresh reading, oldest batch first" {
+  after_an_outage((engineer, sensor) => {
+    allow(engineer, 2027, 130)
+    expect send(sensor, [("2027-01-07T11:00", 565)]).int_at("added") == 1
+    for day in 1..=3 {
+      expect sensor.post("/readings", batch(dip_on(day, 290))).body == `{"added":2,"ignored":0}`
+    }
+
+    expect used_in_2027(engineer) == 120
+    expect outcome(submit_daily(engineer, 8)) == "refused, 40 in 2027"
+    expect is_too_late(send(sensor, [("2027-01-02T10:00", 400)]), "2027-01-02T10:00:00")
+    expect send(sensor, [("2027-01-04T00:00", 565)]).int_at("added") == 1
+  })
+}
+
+test "a backlog is too late once the fresh reading is 72 hours old" {
+  after_an_outage((engineer, sensor) => {
+    _ = upload(engineer, [("2027-01-07T11:00", 565)])
+    move_clock(moment("2027-01-10T10:59") - Clock.now())
+    expect send(sensor, [("2027-01-01T04:00", 290)]).body == `{"added":1,"ignored":0}`
+
+    move_clock(moment("2027-01-10T11:00") - Clock.now())
+    afternoon: (Str, Celsius) = ("2027-01-01T16:00", 565)
+    expect is_too_late(send(sensor, [afternoon]), "2027-01-01T16:00:00")
+    expect upload(log_in("engineer"), [afternoon]).int_at("added") == 1
+  })
+}
+
+test "a tank with no reading that's 72 hours old has only the 72 hours" {
+  with_server_at("2027-01-07T11:50", () => {
+    engineer = set_up_tank()
+    _ = upload(engineer, [("2027-01-07T11:00", 565)])
+    sensor = install_sensor(engineer, "hot")
+    move_clock(moment("2027-01-07T12:00") - Clock.now())
+    if each(false, true) {
+      expect is_too_late(send(sensor, [("2027-01-04T11:59", 290)]), "2027-01-04T11:59:00")
+    } else {
+      expect send(sensor, [("2027-01-04T12:00", 290)]).int_at("added") == 1
+    }
+  })
+}
+
 fn path_of(plan: Reply) -> Text { "/tanks/hot/plans/{plan.text_at("id")}" }
 
 fn book(client: TestClient, plan: Reply) -> Reply { client.put("{path_of(plan)}/booking", `{}`) }
