@@ -95,6 +95,15 @@ pub fn History.record_from_sensor(edit self, tank: Str, arrived: [Reading], now:
     }
   }
 
+  // The harm that must never happen: a sensor rewrites what led up to an old reading.
+  claim if succeeds and (old self).is_in_step() {
+    every had: Reading, reading: Reading {
+      if (old self).has_old(tank, had, now) and reading.at < had.at {
+        @has_reading(tank, reading) == (old self).has_reading(tank, reading)
+      }
+    }
+  }
+
   // A removed reading is never the cause of a disagreement.
   claim if fails Disagreement and (old self).is_in_step() {
     rest = arrived.filter(reading => not @was_removed(tank, reading))

@@ -39,10 +39,15 @@ pub spec fn History.disagrees(self, tank: Str, arrived: [Reading], reading: Read
   }
 }
 
-// It's new, it's over 72 hours old, and it doesn't carry on from the end of the tank's history.
+// The tank has that reading, and it's at least 72 hours old.
+pub spec fn History.has_old(self, tank: Str, reading: Reading, now: Moment) -> Bool {
+  @has_reading(tank, reading) and now - reading.at >= 72h
+}
+
+// It's new, it's over 72 hours old, and it doesn't carry on from the tank's old readings.
 pub spec fn History.is_too_late(self, tank: Str, reading: Reading, now: Moment) -> Bool {
-  carries_on = (any had: Reading { @has_reading(tank, had) }) and every had: Reading {
-    if @has_reading(tank, had) { had.at < reading.at }
+  carries_on = (any had: Reading { @has_old(tank, had, now) }) and every had: Reading {
+    if @has_old(tank, had, now) { had.at < reading.at }
   }
 
   not @has_reading(tank, reading) and now - reading.at > 72h and not carries_on

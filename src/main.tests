@@ -967,8 +967,9 @@ test "a history gains just what its sensor may add, and what an engineer imports
           var sent = samples.map(sample => sample.reading())
           if resends_removed { sent += removed }
           new = sent.filter(reading => not kept.has(reading) and not removed.has(reading))
+          old_ones = kept.keys().filter(had => now - had.at >= 72h)
           is_late = new.any(reading => {
-            catches_up = not kept.is_empty() and kept.all(had => had.at < reading.at)
+            catches_up = not old_ones.is_empty() and old_ones.all(had => had.at < reading.at)
             now - reading.at > 72h and not catches_up
           })
 
