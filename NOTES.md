@@ -33,6 +33,8 @@ Each line gives the answer that the program takes today.
 12. Only an operator or above can book or withdraw a plan.
 13. Booking a revision books it and withdraws the old plan, or does neither, even in a crash.
 14. Of several revisions of one plan that are booked at once, at most one is accepted.
+15. A sensor can add nothing before a reading that its tank already has and that's at least 72 hours
+    old.
 
 ## Other rules
 - Days and years end at UTC's midnight, which is Morocco's since September 2026.
@@ -41,12 +43,12 @@ Each line gives the answer that the program takes today.
 - A temperature is from -100 to 1,000 °C, with at most two decimal places. Small swings aren't
   filtered out, so to ignore a sensor's noise, give the table a first band that costs 0.
 - A reading is from 2000 or later, and at most five minutes ahead of the service's clock.
-- A sensor may add a reading only if it's at most 72 hours old, or later than the last reading that
-  its tank had before that batch. A tank with no readings has only the 72 hours. Otherwise the batch
-  gets 409 `too_late`, whose message gives the reading's time. An engineer's import has no such
-  limit.
+- A sensor may add a reading only if it's at most 72 hours old, or later than the last of its tank's
+  readings that are at least 72 hours old. That goes by the readings that the tank had before the
+  batch, and a tank with none so old has only the 72 hours. Otherwise the batch gets 409 `too_late`,
+  whose message gives the reading's time. An engineer's import has no such limit.
 - A sensor's key has no quota, and nothing enforces how often it calls. So whoever has a key can
-  fill its last 72 hours, and any gap since its last reading, with up to 100,000 readings a day.
+  fill its last 72 hours, and any gap that runs into them, with up to 100,000 readings a day.
 - A reading that's sent again is ignored, however old. Another temperature for the same time gets
   409, and a batch with any bad reading saves nothing.
 - If a sensor sends the time and temperature of a reading that was removed from its tank, that's

@@ -118,10 +118,12 @@ A sensor should call about once a minute at most, with any number of readings up
 enforces that, but each call saves its whole day again, so one every second would write some 45 GB a
 day for each tank.
 
-A sensor may add a reading that's at most 72 hours old, or that's later than its tank's last, so
-that it can catch up after an outage. Any other gets 409 `too_late`, and is for an engineer to
-import. **A false reading inside these bounds is believed.** So early in January, or after an outage
-over New Year, one can still move cost into the old year.
+A sensor may add a reading that's at most 72 hours old. So that it can catch up after an outage, it
+may also add one that's later than the last of its tank's readings that are at least 72 hours old.
+**After a fresh reading, a backlog has to follow within 72 hours, oldest batch first.** Those hours
+run from the fresh reading's own time. Any other new reading gets 409 `too_late`, and is for an
+engineer to import. **A false reading inside these bounds is believed.** So early in January, or
+after an outage over New Year, one can still move cost into the old year.
 
 `key_issued_by` is the id of the account that issued a tank's key, so look there to see which
 sensors will stop before you disable someone. It's null if the tank has no working key, or if its
@@ -145,7 +147,8 @@ Of what's stored:
   span, and returns them.
 - A removal remembers just the readings that it takes, and a sensor's batch adds none that are
   remembered. The rest of that batch is refused as `too_late` exactly when it has a new reading
-  that's over 72 hours old, unless the tank has readings and that one is later than all of them.
+  that's over 72 hours old, unless the tank has readings that are at least 72 hours old and that one
+  is later than all of those. So a sensor adds nothing before such a reading.
 - The cycles of any period depend only on which readings the tank has, and not on how they were cut
   into batches, in what order they came, or how often.
 - No route saves, books or withdraws a plan along with a change to a history. Spotting such a change

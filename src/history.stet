@@ -111,11 +111,13 @@ pub fn History.record_from_sensor(edit self, tank: Str, arrived: [Reading], now:
   }
 
   wanted = @without_removed(tank, arrived)
-  last_at = @last_reading_at(tank)
-  backdated = wanted.filter(reading => {
-    catches_up = last_at is some(last) and last < reading.at
-    now - reading.at > max_sensor_delay and not catches_up
-  })
+  cutoff = now - max_sensor_delay
+  var backdated = wanted.filter(reading => reading.at < cutoff)
+
+  // A backlog may carry on from the last reading that's as old, whatever has come in since.
+  if not backdated.is_empty() and @last_reading_through(tank, cutoff) is some(last) {
+    backdated.retain(reading => reading.at <= last)
+  }
 
   if @find_new(tank, backdated) is some(late) { fail TooLate { at: late.at } }
   @record(tank, wanted)
@@ -396,6 +398,49 @@ pub fn History.last_reading_at(self, tank: Str) -> Moment? {
 
     proof last_day_is_latest(self, tank, row.key().1)
     return row.read(day => day.last_reading_at)
+  }
+
+  none
+}
+
+// The time of the tank's last reading that's no later than `end`.
+fn History.last_reading_through(self, tank: Str, end: Moment) -> Moment? {
+  claim if @is_in_step() {
+    every reading: Reading {
+      if @has_reading(tank, reading) and reading.at <= end {
+        result is some(last) and reading.at <= last
+      }
+    }
+  }
+
+  claim if @is_in_step() and result is some(last) {
+    last <= end and any reading: Reading { @has_reading(tank, reading) and reading.at == last }
+  }
+
+  for row in @days.all().under(tank).reversed() {
+    // The days that have been passed over have only later readings.
+    invariant if @is_in_step() {
+      every reading: Reading {
+        if @has_reading(tank, reading) and reading.at <= end {
+          _rest.rows_left().has((tank, time.date_of(reading.at)))
+        }
+      }
+    }
+
+    (_, date) = row.key()
+    if time.date(end) < date { continue }
+    log = @logs.get((tank, date)) else panic("a day with a count has readings")
+    last = log.readings.last_where(reading => reading.at <= end) else continue
+    prove if @is_in_step() { @has_reading(tank, last) and time.date_of(last.at) == date }
+    prove every reading in log.readings { end < reading.at or reading.at <= last.at } by {
+      readings.neighbors_give_order(log.readings)
+    }
+
+    prove every reading: Reading {
+      if time.date_of(reading.at) < time.date_of(last.at) { reading.at < last.at }
+    }
+
+    return last.at
   }
 
   none

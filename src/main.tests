@@ -793,6 +793,10 @@ fn with_server_at(at: Str, scene: fn()) {
   })
 }
 
+// The next change is made at exactly that time. The clock only moves by whole milliseconds, and
+// would otherwise stop just short of it.
+fn set_clock(at: Str) { move_clock(moment(at) + 999us - Clock.now()) }
+
 fn send(sensor: TestClient, points: [(Str, Celsius)]) -> Reply {
   sensor.post("/readings", batch(curve(points)))
 }
@@ -834,9 +838,8 @@ test "a sensor may go back 72 hours, and repeat a reading of any age" {
     _ = upload(engineer, cooled_in_january)
     sensor = install_sensor(engineer, "hot")
 
-    // With this, the oldest reading that's allowed can't pass for catching up.
     if each(false, true) { _ = send(sensor, [("2027-01-07T11:00", 290)]) }
-    move_clock(moment("2027-01-07T12:00") - Clock.now())
+    set_clock("2027-01-07T12:00")
     expect send(sensor, [("2027-01-04T12:00", 290)]).body == `{"added":1,"ignored":0}`
     too_old = as_written("readings", [("2027-01-04T11:59:59Z", 290)])
     expect is_too_late(sensor.post("/readings", too_old), "2027-01-04T11:59:59")
@@ -851,6 +854,7 @@ test "a sensor catches up after an outage, unless its tank has no readings" {
     sensor = install_sensor(engineer, "hot")
     backlog: [(Str, Celsius); 2] = [("2027-01-07T11:00", 290), ("2026-12-21T00:00", 400)]
     expect send(sensor, backlog).int_at("added") == 2
+    expect send(sensor, [("2026-12-23T00:00", 400)]).int_at("added") == 1
     expect is_too_late(send(sensor, [("2026-12-22T00:00", 400)]), "2026-12-22T00:00:00")
 
     _ = engineer.post("/tanks", `{"name":"cold"}`)
@@ -1511,10 +1515,10 @@ test "a sensor's backlog may follow a fresh reading, oldest batch first" {
 test "a backlog is too late once the fresh reading is 72 hours old" {
   after_an_outage((engineer, sensor) => {
     _ = upload(engineer, [("2027-01-07T11:00", 565)])
-    move_clock(moment("2027-01-10T10:59") - Clock.now())
+    set_clock("2027-01-10T10:59")
     expect send(sensor, [("2027-01-01T04:00", 290)]).body == `{"added":1,"ignored":0}`
 
-    move_clock(moment("2027-01-10T11:00") - Clock.now())
+    set_clock("2027-01-10T11:00")
     afternoon: (Str, Celsius) = ("2027-01-01T16:00", 565)
     expect is_too_late(send(sensor, [afternoon]), "2027-01-01T16:00:00")
     expect upload(log_in("engineer"), [afternoon]).int_at("added") == 1
@@ -1526,7 +1530,7 @@ test "a tank with no reading that's 72 hours old has only the 72 hours" {
     engineer = set_up_tank()
     _ = upload(engineer, [("2027-01-07T11:00", 565)])
     sensor = install_sensor(engineer, "hot")
-    move_clock(moment("2027-01-07T12:00") - Clock.now())
+    set_clock("2027-01-07T12:00")
     if each(false, true) {
       expect is_too_late(send(sensor, [("2027-01-04T11:59", 290)]), "2027-01-04T11:59:00")
     } else {
