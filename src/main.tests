@@ -1539,6 +1539,32 @@ test "a tank with no reading that's 72 hours old has only the 72 hours" {
   })
 }
 
+// Sets an allowance, and returns the warning share that the reply shows.
+fn share_after(engineer: TestClient, tank: Str, year: Int, body: Str) -> Int {
+  reply = engineer.put("/tanks/{tank}/years/{year}/allowance", body)
+  expect reply.status() == 200
+  reply.int_at("warn_at_percent")
+}
+
+test "an allowance that's changed keeps its warning share, unless another is given" {
+  in_january(565, 100, (engineer, operator) => {
+    expect share_after(engineer, "hot", 2027, `{"life_ppm":100,"warn_at_percent":30}`) == 30
+    kill()
+    start([])
+    expect share_after(engineer, "hot", 2027, `{"life_ppm":90}`) == 30
+    expect outcome(submit_daily(operator, 8)) == "warned, 40 in 2027"
+
+    _ = engineer.post("/tanks", `{"name":"hot-2"}`)
+    expect share_after(engineer, "hot", 2028, `{"life_ppm":90}`) == 80
+    expect share_after(engineer, "hot-2", 2027, `{"life_ppm":90}`) == 80
+
+    no_share = `{"life_ppm":90,"warn_at_percent":null}`
+    expect engineer.put("/tanks/hot/years/2027/allowance", no_share).status() == 400
+    expect share_after(engineer, "hot", 2027, `{"life_ppm":90,"warn_at_percent":80}`) == 80
+    expect outcome(submit_daily(operator, 8)) == "cleared, 40 in 2027"
+  })
+}
+
 fn path_of(plan: Reply) -> Text { "/tanks/hot/plans/{plan.text_at("id")}" }
 
 fn book(client: TestClient, plan: Reply) -> Reply { client.put("{path_of(plan)}/booking", `{}`) }
