@@ -9,6 +9,7 @@ import server/request_search
 import server/scenarios { Reply, TestClient, anonymous, as_user, kill, move_clock, start, wait }
 import server/two_worlds
 import server/verbs { Verbs }
+import ./ledger { Allowance, AllowedPpm, WholePercent }
 import ./life { Band, Ppm }
 import ./models {
   astm_half_cycles, astm_wear, celsius, every_sensor, Level, overspends, reported, sample_table,
@@ -1562,6 +1563,32 @@ test "an allowance that's changed keeps its warning share, unless another is giv
     expect engineer.put("/tanks/hot/years/2027/allowance", no_share).status() == 400
     expect share_after(engineer, "hot", 2027, `{"life_ppm":90,"warn_at_percent":80}`) == 80
     expect outcome(submit_daily(operator, 8)) == "cleared, 40 in 2027"
+  })
+}
+
+data AllowanceChange { tank: OneOfTwo, year: OneOfTwo, life_ppm: AllowedPpm, share: WholePercent? }
+
+test "each tank's year has the allowance and the share that were last given for it" (
+  changes: [AllowanceChange; 12],
+) {
+  with_server(() => {
+    engineer = hire(:engineer)
+    for tank in pair {
+      _ = engineer.post("/tanks", json.object().put("name", tank).finish())
+      _ = engineer.put("/tanks/{tank}/table", readme_table)
+    }
+
+    for done, AllowanceChange { tank, year, life_ppm, share } in changes {
+      given = changes[..done + 1].filter(change => change.tank == tank and change.year == year)
+      warn_at_percent = given.filter_map(change => change.share).last() else 80
+      in_force = json.encode(Allowance { life_ppm, warn_at_percent })
+
+      var body = json.object().put("life_ppm", life_ppm)
+      if share is some(percent) { body = body.put("warn_at_percent", percent) }
+      path = "/tanks/{pair[tank]}/years/{2027 + year}"
+      expect engineer.put("{path}/allowance", body.finish()).body == in_force
+      expect engineer.get(path).json_at("allowance") == in_force
+    }
   })
 }
 
