@@ -63,6 +63,8 @@ Each line gives the answer that the program takes today.
 - A new table prices the whole history again, past years too. A plan keeps the verdict that it was
   given.
 - An allowance is 1 to 1,000,000 ppm, for one tank and one year. What's left isn't carried over.
+- An allowance that's set without `warn_at_percent` keeps the share that its tank has for that year,
+  or gets 80 if that year had no allowance. A null share gets 400.
 - A plan's points are in order of time. It begins today or later, and after the last reading, and
   the move to its first point is part of its cost. That move is from the schedule's point before it,
   or else from the last reading.

@@ -66,7 +66,7 @@ Bodies are JSON, times are RFC 3339, and days and years are in UTC. A refused re
 | `POST /tanks` | engineer | Adds a tank, whose `name` is 1 to 40 of a-z, 0-9 and - |
 | `PUT /tanks/:tank/table` | engineer | Puts a new revision of the table in force |
 | `GET /tanks/:tank/table?revision=` | manager | Shows the table in force, or an earlier one |
-| `PUT /tanks/:tank/years/:year/allowance` | engineer | Sets `life_ppm`, and optionally `warn_at_percent` |
+| `PUT /tanks/:tank/years/:year/allowance` | engineer | Sets `life_ppm`, and optionally `warn_at_percent`, which is 80 at first and otherwise stays as it was. Shows both |
 | `POST /tanks/:tank/sensor-key` | engineer | Gives the sensor's bearer `key`, once, and ends the old one. Send `{}`, or your `password` if you logged in over ten minutes ago |
 | `DELETE /tanks/:tank/sensor-key` | engineer | Ends the key |
 | `POST /readings` | a sensor | Adds `readings` to its own tank, in any order |
@@ -247,6 +247,7 @@ sensors' through a deliberately careless route.
   only tried on the functions that book and withdraw.
 - That disabling an account ends its logins and just its own keys, and what `GET /tanks` shows of
   keys. A key whose issuer was never recorded is only tried on the function that picks them.
+- That a year keeps its warning share when its allowance is changed without one.
 - That a time with an offset goes to its day and year in UTC.
 - A batch's `added` and `ignored`, the other limits on a reading's time, a report's percentages, the
   order of its cycles, a plan's `largest_cycle_closed` and the verdict shown for each of its years.

@@ -6,7 +6,7 @@ import time { Year }
 import server/http { Created, Reply, Request, Response }
 import server/verbs { Verbs }
 import ./access { AnyStaff, Engineer }
-import ./ledger { Allowance }
+import ./ledger { Allowance, AllowedPpm, WholePercent }
 import ./life { LifeTable }
 import ./state { database, TableRevision, Tank, TankName, YearAllowance }
 
@@ -65,15 +65,24 @@ fn show_table(_: AnyStaff, request: Request, tank: Str, wanted: WhichRevision) -
   })
 }
 
+data NewAllowance { life_ppm: AllowedPpm, warn_at_percent: WholePercent? }
+NewAllowance is Json { null_is_none = false }
+
 fn set_allowance(
   by: Engineer,
   request: Request,
   tank: Str,
   year: Year,
-  allowance: Allowance,
+  new: NewAllowance,
 ) -> Response {
   database.write(request, by.caller, (state, tx) => {
     state.check_tank(tank)
+    was = state.allowances.get((tank, year))?.allowance else Allowance { life_ppm: new.life_ppm }
+    allowance = Allowance {
+      life_ppm: new.life_ppm,
+      warn_at_percent: new.warn_at_percent else was.warn_at_percent,
+    }
+
     state.allowances.put((tank, year), YearAllowance {
       allowance,
       set_by: tx.user_id,
