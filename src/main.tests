@@ -2063,6 +2063,70 @@ test "a revision can be revised, and a repeated booking leaves an old plan that'
   })
 }
 
+fn is_replaced_by(reply: Reply, revision: Reply) -> Bool {
+  is_conflict(reply, "replaced") and reply.text_at("message").contains(revision.text_at("id"))
+}
+
+// Booking and withdrawing the old plan are each told of the revision, and change no booking.
+fn check_gives_way(operator: TestClient, old_plan: Reply, revision: Reply) {
+  listed = operator.get("/tanks/hot/plans").json_at("plans")
+  expect is_replaced_by(withdraw(operator, old_plan), revision)
+  expect is_replaced_by(book(operator, old_plan), revision)
+  expect operator.get("/tanks/hot/plans").json_at("plans") == listed
+}
+
+test "a plan can be neither booked nor withdrawn just while it's replaced" {
+  in_january(565, 100, (_, operator) => {
+    eighth = submit_daily(operator, 8)
+    _ = book(operator, eighth)
+    ninth = revise(operator, eighth, dip_on(9, 400))
+    _ = book(operator, ninth)
+    check_gives_way(operator, eighth, ninth)
+    expect reserved(operator, 2027) == 10
+    expect is_conflict(revise(operator, eighth, dip_on(10, 400)), "not_booked")
+
+    tenth = revise(operator, ninth, dip_on(10, 400))
+    _ = book(operator, tenth)
+    kill()
+    start([])
+    manager = hire(:manager)
+    for plan in [eighth, ninth] {
+      check_gives_way(operator, plan, tenth)
+      expect book(manager, plan).status() == 403 and withdraw(manager, plan).status() == 403
+    }
+
+    expect withdraw(operator, tenth).status() == 204 and withdraw(operator, eighth).status() == 204
+    expect book(operator, eighth).status() == 200 and reserved(operator, 2027) == 40
+
+    // Another revision of the same plan doesn't replace this one.
+    mild = [11, 12].map(day => revise(operator, eighth, dip_on(day, 400)))
+    expect book(operator, mild[0]).status() == 200
+    check_turned_down(operator, mild[1], "not_booked")
+    expect withdraw(operator, mild[1]).status() == 204 and reserved(operator, 2027) == 10
+  })
+}
+
+test "a call that races a revision's booking comes wholly before it, or is told of it" {
+  in_january(565, 100, (_, operator) => {
+    is_withdrawal = each(false, true)
+    plan = submit_daily(operator, 8)
+    _ = book(operator, plan)
+    moved = revise(operator, plan, dip_on(9, 400))
+    replies = simulate(only: [], () => tasks.map_index(2, at => {
+      if at == 0 { return book(operator, moved) }
+      if is_withdrawal { withdraw(operator, plan) } else { book(operator, plan) }
+    }))
+
+    if replies[1].status() == 204 {
+      expect is_conflict(replies[0], "not_booked") and schedule(operator).body == empty_schedule
+      return
+    }
+
+    if not is_replaced_by(replies[1], moved) { check_listed(replies[1], [(plan, 40)]) }
+    check_listed(schedule(operator), [(moved, 10)])
+  })
+}
+
 // This and the next two are question 1 in NOTES.md.
 test "a revision that costs no more is refused if it makes a later plan too dear" {
   in_january(400, 19, (_, operator) => {
