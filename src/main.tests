@@ -2276,9 +2276,20 @@ fn Twins.submit(edit self, points: List<Reading>, replaces: Text? = none) {
   @book(@model.plans.size - 1)
 }
 
+// If the plan is replaced, the reply has to say by what.
+fn Twins.tells_of_revision(self, plan: ModelPlan, reply: Reply) -> Bool {
+  revisions = @model.replacements(plan)
+  if revisions.is_empty() { return false }
+  expect is_conflict(reply, "replaced")
+  expect revisions.any(id => reply.text_at("message").contains(id))
+  true
+}
+
 fn Twins.book(edit self, number: Int) {
-  ModelPlan { id, points, replaces, is_booked } = @model.plans.get(number) else return
+  plan = @model.plans.get(number) else return
+  ModelPlan { id, points, replaces, is_booked } = plan
   reply = @staff.put("/tanks/hot/plans/{id}/booking", `{}`)
+  if @tells_of_revision(plan, reply) { return }
   if is_booked { return @check_schedule(reply) }
   if @model.fault(points, replaces) is some(code) {
     expect is_conflict(reply, code)
@@ -2297,6 +2308,14 @@ fn Twins.book(edit self, number: Int) {
   @model = @model.without(replaces)
   @model.plans[number].is_booked = true
   @check_schedule(reply)
+}
+
+fn Twins.withdraw(edit self, number: Int) {
+  plan = @model.plans.get(number) else return
+  reply = @staff.delete("/tanks/hot/plans/{plan.id}/booking")
+  if @tells_of_revision(plan, reply) { return }
+  expect reply.status() == 204
+  @model.plans[number].is_booked = false
 }
 
 fn Twins.wait_until(edit self, at: Moment) {
@@ -2335,11 +2354,7 @@ fn Twins.take_step(edit self, step: ScheduleStep) {
       @submit(points_from(first else same_start, level, more), replaces: old_plan.id)
     }
     :book(number) => @book(number)
-    :withdraw(number) => {
-      edit plan = @model.plans.get(number) else return
-      expect @staff.delete("/tanks/hot/plans/{plan.id}/booking").status() == 204
-      plan.is_booked = false
-    }
+    :withdraw(number) => @withdraw(number)
     :follow => @follow()
     :stray(level) => @report(Reading { at: next_time else return, celsius: celsius(level) })
     :fall_silent => @wait_until(next_time else return)
@@ -2371,6 +2386,26 @@ test "whatever is booked, withdrawn or reported, plans and schedules are as the 
       twins.take_step(step)
       twins.check_schedule(schedule(twins.staff))
       _ = twins.check_years()
+    }
+  })
+}
+
+// Each plan has a day of its own, and room to spare. So long lines of revisions get booked, and
+// nothing else stands in an old plan's way.
+test "however plans are revised, just those that are replaced can't be booked or withdrawn" (
+  steps: [(Pick, Pick, Bool); 8],
+) {
+  set_time_limit(5m)
+  in_january(565, 1_000, (_, operator) => {
+    now = moment("2027-01-07T12:00")
+    past = curve([("2027-01-07T11:00", 565)])
+    var twins = Twins { staff: operator, model: Model { now, allowed: [1_000], past } }
+    for at, (revised, called, is_withdrawal) in steps {
+      booked = twins.model.plans.filter(plan => plan.is_booked)
+      twins.submit(dip_on(8 + at, 290), replaces: booked.get(revised / 3)?.id)
+      number = called % twins.model.plans.size
+      if is_withdrawal { twins.withdraw(number) } else { twins.book(number) }
+      twins.check_schedule(schedule(operator))
     }
   })
 }

@@ -37,6 +37,18 @@ pub fn Model.without(self, id: Text?) -> Model {
   model
 }
 
+// Whether `plan` is a revision of that one, directly or through further revisions.
+fn Model.descends_from(self, plan: ModelPlan, id: Str) -> Bool {
+  old_plan = @plans.first_where(other => plan.replaces == other.id) else return false
+  old_plan.id == id or @descends_from(old_plan, id)
+}
+
+// The ids of the booked plans that have replaced this one.
+pub fn Model.replacements(self, plan: ModelPlan) -> List<Text> {
+  if plan.is_booked { return [] }
+  @plans.filter(other => other.is_booked and @descends_from(other, plan.id)).map(other => other.id)
+}
+
 // The code of the 409 that a plan gets, if it has no verdict.
 pub fn Model.fault(self, points: [Reading], replaces: Text?) -> Text? {
   if @plans.any(plan => replaces == plan.id and not plan.is_booked) { return "not_booked" }
