@@ -35,6 +35,8 @@ Each line gives the answer that the program takes today.
 14. Of several revisions of one plan that are booked at once, at most one is accepted.
 15. A sensor can add nothing before a reading that its tank already has and that's at least 72 hours
     old.
+16. A replaced plan can be neither booked nor withdrawn, even by a call that races its revision's
+    booking.
 
 ## Other rules
 - Days and years end at UTC's midnight, which is Morocco's since September 2026.
@@ -98,9 +100,10 @@ Each line gives the answer that the program takes today.
 - Booking a booked plan gets 200 and changes nothing. If readings have since put the schedule through
   a year with no allowance, that reply has the schedule's `cost_ppm` and `plans`, but a null
   `verdict` and no `years`, while `GET /tanks/:tank/schedule` gets 409 `no_allowance`.
-- Any operator may withdraw any plan, even if the rest then doesn't fit, and it can be booked again.
-  Withdrawing a plan that isn't booked changes nothing. Only that, or booking a revision of it, ends
-  a booking: not readings, a table, an allowance, a restart or a disabled account.
+- Any operator may withdraw any booked plan, even if the rest then doesn't fit. Only that, or booking
+  a revision of it, ends a booking: not readings, a table, an allowance, a restart or a disabled
+  account. Unless it's replaced, a plan that isn't booked can be booked again, and withdrawing it
+  gets 204 and changes nothing.
 - A plan that gives `replaces` is a revision of that booked plan, and may cover other times. It's
   judged, and checked for overlaps, as if the old plan were withdrawn. An unknown id, or another
   tank's, gets 404, and a plan that isn't booked gets 409 `not_booked`. A null `replaces` is the same
@@ -108,8 +111,9 @@ Each line gives the answer that the program takes today.
 - Booking a revision withdraws the old plan, with the same `by` and `at`, or gets 409 `not_booked` if
   that isn't booked at that moment. Booking's other rules apply with the old plan left out, so the
   revision has the use of all that the old plan had reserved.
-- Withdrawing a revision doesn't bring the old plan back. If the old plan is booked again beside its
-  booked revision, both stay booked, even if the revision's booking is then repeated.
+- Withdrawing a revision doesn't bring the old plan back, though that's then no longer replaced.
+- Where an earlier release booked both a plan and its revision, both stay booked, and either can be
+  withdrawn. Submitting a revision of a replaced plan gets `not_booked`.
 - The schedule is shown as one plan, so in its own `years` all of it is `cost_ppm`, and
   `reserved_ppm` is 0. An empty one is shown even for a tank with no table.
 - A year's report reserves what the schedule costs that year with all of its added points, even if

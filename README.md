@@ -79,7 +79,7 @@ Bodies are JSON, times are RFC 3339, and days and years are in UTC. A refused re
 | `GET /tanks/:tank/plans?from=&limit=` | manager | Lists plans, newest first. Pass a page's `next` as `from` |
 | `GET /tanks/:tank/plans/:id` | manager | Shows a plan, with its points. Each plan's `replaces` is null unless it's a revision. Its `booking` is null, or the latest change's `status`, `by` and `at` |
 | `PUT /tanks/:tank/plans/:id/booking` | operator | Judges the plan again, books it unless it's refused, and shows the schedule. Booking a revision withdraws the old plan. Send `{}` |
-| `DELETE /tanks/:tank/plans/:id/booking` | operator | Withdraws the plan |
+| `DELETE /tanks/:tank/plans/:id/booking` | operator | Withdraws the plan, unless it's replaced |
 | `GET /tanks/:tank/schedule` | manager | Judges the booked plans as one. Shows its `verdict`, `cost_ppm` and `years`, and what each of its `plans` now costs |
 | `GET /healthz` | anyone | Says that the service is up |
 
@@ -104,8 +104,12 @@ has to fit with a revision, even one that costs no more than the old plan.** Suc
 refused if it makes a later plan too dear, moves cost to a year with no room, or leaves a schedule
 that had stopped fitting still over.
 
+A plan is replaced while it isn't booked and a revision of it is, whether directly or through further
+revisions. It can then be neither booked nor withdrawn, so to cancel its day, withdraw the revision.
+
 | 409 | When |
 |-|-|
+| `replaced` | A replaced plan is booked or withdrawn. This comes ahead of the others, and the message gives the booked revision's id |
 | `not_booked` | A revision is submitted or booked, and the plan that it replaces isn't booked |
 | `overlaps_booking` | A plan that's submitted or booked shares a moment with a booked one that it doesn't replace |
 | `over_allowance` | The plan would now be refused. The message names the year |
@@ -226,8 +230,8 @@ The store refuses a change to a tank, table or allowance that isn't an engineer'
 history's readings or counts that's neither an engineer's nor that tank's sensor's. A key whose
 issuer is disabled doesn't count as a sensor's, and only an engineer may make a removal or put a
 removed reading back. It also refuses a plan, a booking or a withdrawal from a role below operator,
-or along with a change to a history, and to edit a saved table or plan. Tests try each rule, and the
-sensors' through a deliberately careless route.
+or along with a change to a history, to change a replaced plan's booking, and to edit a saved table
+or plan. Tests try each rule, and the sensors' through a deliberately careless route.
 
 ## What's only tested
 
@@ -242,6 +246,8 @@ sensors' through a deliberately careless route.
   that life only moves from reserved to used while readings follow the schedule.
 - That submitting a revision changes no booking, that one whose booking fails or meets a crash makes
   both changes or neither, and that just one of two that race is accepted.
+- Finding which plans are replaced, against the same model, and that a call which races a revision's
+  booking comes wholly before it or gets `replaced`.
 - That a booking outlasts crashes, a new table or allowance and a disabled account, what a plan's
   `booking` shows, and that bookings which race don't overspend. A plan from an earlier release is
   only tried on the functions that book and withdraw.

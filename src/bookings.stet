@@ -90,9 +90,16 @@ data NoFields is Json {}
 fn book(by: Operator, request: Request, tank: Str, id: Str, _: NoFields) -> Response {
   database.write(request, by.caller, (state, tx) => {
     state.check_plan(tank, id)
+    if state.replacement(tank, id) is some(revision) { return replaced_by(revision) }
     if state.bookings.is_booked(tank, id) { return http.json_of(200, confirm(state, tank, tx.now)) }
     http.json_of(200, add_to_schedule(edit state, tank, id, tx.user_id, tx.now))
   })
+}
+
+// This has the form of the other refusals, but an error's own message can't hold an id.
+fn replaced_by(revision: Str) -> Response {
+  message = "This plan is replaced by its revision {revision}, which is booked."
+  http.json(409, json.object().put("error", "replaced").put("message", message).finish())
 }
 
 // The plan stays booked even if the schedule has since come to run through a year with no
@@ -162,6 +169,7 @@ fn add_to_schedule(edit state: State, tank: Str, id: Str, by: Str, now: Moment) 
 fn withdraw(by: Operator, request: Request, tank: Str, id: Str) -> Response {
   database.write(request, by.caller, (state, tx) => {
     state.check_plan(tank, id)
+    if state.replacement(tank, id) is some(revision) { return replaced_by(revision) }
     state.bookings.withdraw(tank, id, tx.user_id, tx.now)
     http.empty(204)
   })

@@ -1,6 +1,8 @@
 import ./ledger { Allowance }
 import ./models { sample_table }
-import ./state { TableRevision, Tank, YearAllowance }
+import ./readings { Reading }
+import ./state { Plan, TableRevision, Tank, YearAllowance }
+import ./verdicts { Judgement }
 
 const now = ledger.first_day(2027).start_of_day()
 
@@ -24,4 +26,32 @@ test "a plan that an earlier release saved has to be submitted again" {
 
   state.bookings.withdraw("hot", "old", "omar", now)
   expect state.bookings.latest("hot", "old") is none
+}
+
+// This books a plan without a check, and leaves the one that it `replaces` as it is.
+fn put_booked_plan(edit state: State, id: Str, at: Moment, replaces: Text?) {
+  points: Curve = [Reading { at, celsius: 565 }]
+  state.plans.insert(("hot", id), Plan {
+    points,
+    judgement: Judgement { verdict: :cleared, cost_ppm: 0, largest_cycle_closed: none, years: [] },
+    table_revision: 1,
+    last_reading_at: none,
+    submitted_by: "omar",
+    submitted_at: now,
+    replaces,
+  })
+
+  state.bookings.keep_sent("hot", id, points)
+  state.bookings.book("hot", id, "omar", now)
+}
+
+test "where an earlier release booked both a plan and its revision, either can be withdrawn" {
+  var state = state_with_a_tank()
+  put_booked_plan(edit state, "old", now + 1h, replaces: none)
+  put_booked_plan(edit state, "revision", now + 2h, replaces: "old")
+  expect confirm(state, "hot", now).plans.map(plan => plan.id) == ["old", "revision"]
+  for id in ["old", "revision"] { expect state.replacement("hot", id) is none }
+
+  state.bookings.withdraw("hot", "old", "omar", now)
+  expect state.replacement("hot", "old") == "revision"
 }

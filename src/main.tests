@@ -2048,18 +2048,22 @@ test "the rest of a plan that's under way can be revised" {
   })
 }
 
-test "a revision can be revised, and a repeated booking leaves an old plan that's booked again" {
+test "a revision can be revised, and a repeated booking of it changes nothing" {
   with_two_days_booked((_, operator, daily) => {
     first = revise(operator, daily[0], dip_on(10, 400))
     _ = book(operator, first)
     (back, onward) =
       (revise(operator, first, dip_on(8, 400)), revise(operator, first, dip_on(11, 400)))
 
-    expect book(operator, daily[0]).status() == 200
-    check_listed(book(operator, first), [(daily[0], 40), (daily[1], 40), (first, 10)])
+    newcomer = submit_daily(operator, 8)
+    expect book(operator, newcomer).status() == 200
+    check_listed(book(operator, first), [(newcomer, 40), (daily[1], 40), (first, 10)])
     check_turned_down(operator, back, "overlaps_booking")
-    check_listed(book(operator, onward), [(daily[0], 40), (daily[1], 40), (onward, 10)])
+    check_listed(book(operator, onward), [(newcomer, 40), (daily[1], 40), (onward, 10)])
     check_replaced(operator, first, onward)
+
+    // The first plan now overlaps another too, and the plan that `first` replaces isn't booked.
+    for plan in [daily[0], first] { check_gives_way(operator, plan, onward) }
   })
 }
 

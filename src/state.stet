@@ -36,6 +36,14 @@ pub data Plan {
   replaces: Text? = none,  // if it's a revision, the old plan's id
 }
 
+pub data PlanIndexes { replaces: store.Index<(Text, Text)> }  // by the old plan's key
+
+pub PlanIndexes is store.Indexes<(Text, Text), Plan> {
+  fn add_keys(edit self, key: (Text, Text), plan: Plan) {
+    if plan.replaces is some(old_id) { @replaces.add((key.0, old_id)) }
+  }
+}
+
 // Every key begins with a tank's name.
 pub type State {
   pub tanks: store.Table<Text, Tank> = store.Table(),
@@ -43,7 +51,7 @@ pub type State {
   pub tables: store.Table<(Text, Int), TableRevision> = store.Table(),
   pub allowances: store.Table<(Text, Int), YearAllowance> = store.Table(),  // by year
   pub history: History = History(),
-  pub plans: store.Table<(Text, Text), Plan, store.OnDisk> = store.Table(),  // by id
+  pub plans: store.Table<(Text, Text), Plan, store.OnDisk, PlanIndexes> = store.Table(),  // by id
   pub bookings: Bookings = Bookings(),
 }
 
@@ -64,6 +72,20 @@ pub fn State.check_replaceable(self, tank: Str, id: Str) {
   if not @bookings.is_booked(tank, id) {
     fail error.conflict("The plan that this replaces isn't booked.", code: "not_booked")
   }
+}
+
+// If the plan isn't booked, this is the id of a revision of it that is, however many came between.
+pub fn State.replacement(self, tank: Str, id: Str) -> Text? {
+  if @bookings.is_booked(tank, id) { return none }
+  var unvisited: List<Text> = [id]
+  while unvisited.pop() is some(old_id) {
+    for (_, revision) in @plans.all_with_key(it => it.replaces, (tank, old_id)).keys() {
+      if @bookings.is_booked(tank, revision) { return revision }
+      unvisited.push(revision)
+    }
+  }
+
+  none
 }
 
 pub fn State.schedule(self, tank: Str, now: Moment, without: Text? = none) -> Schedule {
@@ -132,6 +154,13 @@ pub State is saved_state.Stored {
     tx.guard_rule(
       "only an operator books or withdraws a plan",
       bookings.entries.all_changes(before.bookings.entries, (_, _, _) => is_operator),
+    )
+
+    tx.guard_rule(
+      "a replaced plan is neither booked nor withdrawn",
+      bookings.entries.all_changes(before.bookings.entries, ((tank, id), _, _) => {
+        before.replacement(tank, id) is none
+      }),
     )
 
     spends_nothing =

@@ -32,8 +32,8 @@ fn state_with_a_tank() -> State {
   state.tanks.insert("hot", tank)
   state.tables.insert(("hot", 1), revision)
   state.plans.insert(("hot", "first"), plan)
-  state.bookings.keep_sent("hot", "first", sent)
-  state.bookings.keep_sent("hot", "booked", sent)
+  state.plans.insert(("hot", "booked"), Plan { ..plan, replaces: "replaced" })
+  for id in ["first", "replaced", "booked"] { state.bookings.keep_sent("hot", id, sent) }
   state.bookings.book("hot", "booked", "omar", Moment.epoch())
   state
 }
@@ -156,5 +156,11 @@ test "only an operator books or withdraws a plan, and neither spends anything" {
   expect not is_allowed(:engineer, state => {
     change_booking(edit state, is_withdrawal)
     add_reading_on_a_ramp(edit state)
+  })
+}
+
+test "a replaced plan is neither booked nor withdrawn" {
+  expect not is_allowed(:admin, state => {
+    state.bookings.book("hot", "replaced", "omar", Moment.epoch())
   })
 }
