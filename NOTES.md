@@ -1,13 +1,7 @@
 # Notes
 
 ## Open questions
-Each line gives the answer that the program takes today.
-
-1. **Should a revision that costs no more than the old plan be booked, even if the schedule then
-   doesn't fit?** The ticket says that it needs no further allowance, but rule 10 below forbids such
-   a booking. They clash if the revision makes a later plan dearer, if it moves cost to a year with
-   less room, or if the schedule had stopped fitting and still doesn't. Rule 10 is kept, so those get
-   409 `over_allowance`, and the old plan stays booked. It can still be withdrawn.
+None.
 
 ## What must always hold
 1. A history gives exactly the same cycles whether it arrives whole or in pieces, in any order, and
@@ -111,6 +105,8 @@ Each line gives the answer that the program takes today.
 - Booking a revision withdraws the old plan, with the same `by` and `at`, or gets 409 `not_booked` if
   that isn't booked at that moment. Booking's other rules apply with the old plan left out, so the
   revision has the use of all that the old plan had reserved.
+- The schedule has to fit with any revision, even one that costs no more than the old plan. Otherwise
+  booking it gets 409 `over_allowance`, and the old plan stays booked. It can still be withdrawn.
 - Withdrawing a revision doesn't bring the old plan back, though that's then no longer replaced.
 - Where an earlier release booked both a plan and its revision, both stay booked, and either can be
   withdrawn. Submitting a revision of a replaced plan gets `not_booked`.

@@ -84,7 +84,7 @@ Bodies are JSON, times are RFC 3339, and days and years are in UTC. A refused re
 | `GET /healthz` | anyone | Says that the service is up |
 
 A swing costs the `life_ppm` of the first band whose `up_to` covers it, or else `beyond_ppm`.
-[NOTES.md](NOTES.md) has the open questions, the smaller rules and the limits.
+[NOTES.md](NOTES.md) has the smaller rules and the limits.
 
 ## Bookings
 

@@ -2131,7 +2131,6 @@ test "a call that races a revision's booking comes wholly before it, or is told 
   })
 }
 
-// This and the next two are question 1 in NOTES.md.
 test "a revision that costs no more is refused if it makes a later plan too dear" {
   in_january(400, 19, (_, operator) => {
     steady = submit(operator, [("2027-01-09T12:00", 400)])
