@@ -1,50 +1,15 @@
 // Sends the built server the largest inputs that it allows, and kills it to see that they're saved.
-// It runs in an empty folder, with the program's path in PROGRAM and its address in URL.
 import exec
 import json { Json }
 import settings
 import time
 import web
+import ./driver { check, Degrees, log_in, Point, start }
 
-type Degrees = Decimal(2)
-
-data Session is Json { token: Text }
 data Issued is Json { key: Text }
 data Saved is Json { id: Text }
 data Schedule is Json { plans: List<Saved> }
-data Point is Json { at: Moment, celsius: Degrees }
 data Band is Json { up_to: Int, life_ppm: Int }
-
-// Starts the server, and waits until it says that it's ready.
-fn start() -> exec.Child {
-  program = settings.program("PROGRAM") else panic("PROGRAM isn't set")
-  options = exec.Start {
-    output: :pipe,
-    error: :inherit,
-    settings: [
-      exec.EnvVar { name: "ADMIN_NAME", value: "admin" },
-      exec.EnvVar { name: "ADMIN_PASSWORD", value: "a long password" },
-    ],
-    overrides: exec.any_environment(),
-  }
-
-  :started(server) = exec.start(program, options) else panic("the server didn't start")
-  if Exec.stream(server, :output)?.next() is none { panic("the server didn't start") }
-  server
-}
-
-// Sends some JSON, and panics unless the reply has this status and this text in it.
-fn check(api: web.Client, method: Str, path: Url, body: Str, status: Int, text: Str) {
-  request = web.Request {
-    method,
-    body: if body.is_empty() { :empty } else { :bytes("application/json", body) },
-  }
-
-  :response(reply) = api.send(path, request) else panic("{method} {path} got no reply")
-  if reply.status != status or not reply.body.contains(text) {
-    panic("{method} {path} got {reply.status} {reply.body.utf8_lossy().first_bytes(500)}")
-  }
-}
 
 // A curve that goes from 290 to 565 and back, so each point after the first is half a cycle.
 fn sawtooth_points(first: Moment, step: Duration, size: Size) -> List<Point> {
@@ -84,9 +49,8 @@ fn submit(api: web.Client, tank: Str, plan: Str) -> Url {
 
 fn main() {
   url = settings.url("URL") else panic("URL isn't set")
-  var api = web.Client { site: web.site(url) }, server = start()
-  session = api.post_json<Session>("/login", `{"name":"admin","password":"a long password"}`)
-  api.auth = web.bearer_from_secret(copy session.token, url)
+  var server = start()
+  api = log_in(url)
   earliest = time.Date { year: 2000, month: 1, day: 1 }.start_of_day()
 
   // The fullest day.
