@@ -1,3 +1,4 @@
+import random
 import tasks
 import ./life { Band, TablePpm }
 import ./models { celsius, Level }
@@ -25,23 +26,25 @@ fn open_swings(growing: Run, shrinking: Run) -> List<Celsius> {
   })
 }
 
-// A tank with the longest table, that went through `past` in 2000, and `daily` in turn in 2001.
-fn tank_with(past: [Celsius], daily: [Celsius]) -> State {
+const new_year = first_day(2001).start_of_day()
+
+// A tank with the longest table.
+fn tank_with(readings: [Reading]) -> State {
   var state = State {}
-  (set_by, set_at) = ("eve", first_day(2000).start_of_day())
+  (set_by, set_at) = ("eve", new_year)
   bands = List.filled_by(200, at => Band { up_to: Degrees(5 * (at + 1)), life_ppm: TablePpm(at) })
   life_table = LifeTable { bands, beyond_ppm: 999 }
   state.tanks.insert("hot", Tank { added_by: set_by, added_at: set_at })
   state.tables.insert(("hot", 1), TableRevision { life_table, set_by, set_at })
-
-  readings = List.filled_by(past.size, at => Reading { at: set_at + 1s * at, celsius: past[at] })
-    + List.filled_by(365, day => Reading {
-      at: set_at + 24h * (366 + day),
-      celsius: daily[day % daily.size],
-    })
-
   _ = state.history.record("hot", readings) catch _ { panic("no two are at one time") }
   state
+}
+
+fn spaced_out(temperatures: [Celsius], first: Moment, step: Duration) -> List<Reading> {
+  List.filled_by(temperatures.size, at => Reading {
+    at: first + step * at,
+    celsius: temperatures[at],
+  })
 }
 
 // A test's CPU time is counted in steps, so this doesn't depend on the machine.
@@ -50,9 +53,32 @@ test "the reports stay cheap, however many swings the earlier years left open" (
   shrinking: Run,
   levels: [Level; 4],
 ) {
-  state = tank_with(open_swings(growing, shrinking), levels.map(celsius))
+  past = spaced_out(open_swings(growing, shrinking), first_day(2000).start_of_day(), 1s)
+  daily = List.filled_by(365, day => celsius(levels[day % 4]))
+  state = tank_with(past + spaced_out(daily, new_year, 24h))
   tasks.isolated(limits: tasks.Limits { cpu: :total(100ms) }, () => {
     expect view_year(state, "hot", 2001, 366, Moment.epoch()).used_in_earlier_years_ppm >= 0
     expect view_cycles(state.history, "hot", Period {}).open.size >= growing + shrinking - 1
+  })
+}
+
+type Spread = Int where 0 <= it <= 100_000
+
+// All of the days are alike, so the year has no more sizes of swing than two of them do.
+test "the reports need the memory for a day's swings, and not for all the year's days at once" (
+  spread: Spread,
+  seed: u8,
+  is_ringing: Bool,
+) {
+  var rng = random.new(seed), noise = List<Celsius>()
+  for _ in 0..96 { noise.push(Degrees.units(rng.between(0, spread))) }
+  day = if is_ringing { open_swings(seed % 96, 96 - seed % 96) } else { noise }
+  state = tank_with(spaced_out(day.repeat(365), new_year, 15m))
+  tasks.isolated(limits: tasks.Limits { memory: 256 << 10 }, () => {
+    report = view_year(state, "hot", 2001, 366, Moment.epoch())
+    expect report.costliest_days.sum(costly => costly.used_ppm) == report.used_ppm
+    expect view_year(state, "hot", 2002, 366, Moment.epoch()).used_in_earlier_years_ppm
+      == report.used_ppm
+    _ = view_cycles(state.history, "hot", Period {})
   })
 }
