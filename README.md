@@ -263,4 +263,5 @@ or plan. Tests try each rule, and the sensors' through a deliberately careless r
   key or readings to a stranger or to another tank's sensor.
 - The limits on a batch, a day, a table, a plan, a schedule and the number of tanks, and that a
   valid batch is accepted.
-- That the reports stay quick when a history has left very many swings open.
+- That the reports stay quick when a history has left very many swings open, and that a year with a
+  noisy reading each second gets its report.

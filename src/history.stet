@@ -304,13 +304,20 @@ pub fn History.count_with(self, tank: Str, next: [Reading]) -> Count {
   count
 }
 
-// The days from `first` through `last` that have readings, in order, each counted alone.
-pub fn History.each_day(self, tank: Str, first: Date, last: Date) -> List<(Date, Count)> {
+// The count of that day alone.
+pub fn History.count_on(self, tank: Str, date: Date) -> Count {
+  claim identical(result, @stored_count(tank, date))
+
+  @days.get((tank, date))?.count else Count()
+}
+
+// The days from `first` through `last` that have readings, in order.
+pub fn History.dates_between(self, tank: Str, first: Date, last: Date) -> List<Date> {
   claim if @is_in_step() {
     @are_days_in(result, tank, day_number(first), day_number(last) + 1)
   }
 
-  var days = List<(Date, Count)>()
+  var days = List<Date>()
   spec (start, end) = (day_number(first), day_number(last) + 1)
   spec var next = start
   for row in @days_between(tank, first, last) {
@@ -322,7 +329,7 @@ pub fn History.each_day(self, tank: Str, first: Date, last: Date) -> List<(Date,
     (_, date) = row.key()
     proof silence_lists_nothing(self, days, tank, start, next, day_number(date))
     spec earlier = days
-    days.push((date, row.value().count))
+    days.push(date)
     proof day_is_listed(self, earlier, days, tank, start, date)
     spec next = day_number(date) + 1
   }

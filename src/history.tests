@@ -42,7 +42,8 @@ fn check_tank(history: History, tank: Str, known: [Celsius?]) {
       var days = List<(Date, Count)>()
       for day in first..=last { days.push((dates[day], count_of_days(known, day, day + 1))) }
       days.retain(((_, count)) => not count.open.is_empty())
-      expect history.each_day(tank, dates[first], last_date) == days
+      listed = history.dates_between(tank, dates[first], last_date)
+      expect listed.map(date => (date, history.count_on(tank, date))) == days
     }
   }
 }

@@ -25,6 +25,14 @@ spec fn is_day_of(day: Day?, date: Date, readings: [Reading]) -> Bool {
     and every reading in readings { time.date_of(reading.at) == date }
 }
 
+pub spec fn History.stored_count(self, tank: Str, date: Date) -> Count {
+  @days.row((tank, date))?.count else Count()
+}
+
+pub spec fn History.stored_counts(self, tank: Str, days: [Date]) -> [Count] {
+  days.map(date => @stored_count(tank, date))
+}
+
 // `State.rules` proves that every change keeps this true.
 pub spec fn History.is_in_step(self) -> Bool {
   every tank: Text, date: Date {
@@ -155,16 +163,10 @@ pub proof fn next_day_follows(history: History, tank: Str, first: Int, next: Int
 }
 
 // `days` has each of the period's days that has readings, once and in order, with its count.
-pub spec fn History.are_days_in(
-  self,
-  days: [(Date, Count)],
-  tank: Str,
-  first: Int,
-  end: Int,
-) -> Bool {
-  (date, count) = days.last() else return @is_silent(tank, first, end)
+pub spec fn History.are_days_in(self, days: [Date], tank: Str, first: Int, end: Int) -> Bool {
+  date = days.last() else return @is_silent(tank, first, end)
   first <= day_number(date) < end
-    and count.is_count_of(temperatures(@readings_on(tank, date)))
+    and @stored_count(tank, date).is_count_of(temperatures(@readings_on(tank, date)))
     and @is_silent(tank, day_number(date) + 1, end)
     and @are_days_in(days[..days.size - 1], tank, first, day_number(date))
 }
@@ -263,7 +265,7 @@ proof fn day_is_joined(
 
 proof fn silence_lists_nothing(
   history: History,
-  days: [(Date, Count)],
+  days: [Date],
   tank: Str,
   first: Int,
   next: Int,
@@ -281,15 +283,14 @@ proof fn silence_lists_nothing(
 
 proof fn day_is_listed(
   history: History,
-  earlier: [(Date, Count)],
-  days: [(Date, Count)],
+  earlier: [Date],
+  days: [Date],
   tank: Str,
   first: Int,
   date: Date,
 ) {
   require first <= day_number(date)
-  require history.days.row((tank, date)) is some(day)
-    and identical(days, earlier + [(date, day.count)])
+  require history.days.row((tank, date)) is not none and days == earlier + [date]
   claim if history.is_in_step() and history.are_days_in(earlier, tank, first, day_number(date)) {
     history.are_days_in(days, tank, first, day_number(date) + 1)
   }

@@ -176,8 +176,8 @@ fn view_year(state: State, tank: Str, year: Year, top: DayCount, now: Moment) ->
   life_table = state.table_in_force(tank)
   allowance = state.allowances.get((tank, year))?.allowance
   earlier_years = state.history.count_before(tank, first_day(year))
-  days = state.history.each_day(tank, first_day(year), last_day(year))
-  charges = ledger.charge_each(life_table, earlier_years, days.map(((_, count)) => count))
+  days = state.history.dates_between(tank, first_day(year), last_day(year))
+  charges = charge_days(state.history, tank, life_table, earlier_years, days)
   costliest_days = costliest(days, charges, allowance, top)
   proof if state.is_valid() {
     usage.days_make_the_year(life_table, state.history, tank, year, earlier_years, days, charges)
@@ -205,6 +205,36 @@ fn view_year(state: State, tank: Str, year: Year, top: DayCount, now: Moment) ->
     used_in_earlier_years_ppm: life_table.wear(earlier_years),
     costliest_days,
   }
+}
+
+// What each of `days` cost, coming after `before`. A noisy year's counts don't all fit in a
+// request's memory, so this takes one at a time.
+fn charge_days(
+  stored: History,
+  tank: Str,
+  life_table: LifeTable,
+  before: Count,
+  days: [Date],
+) -> List<Ppm> {
+  spec counts = stored.stored_counts(tank, days)
+  claim every charged in result { charged >= 0 }
+  claim ledger.are_costs(life_table, before.open, counts, result)
+
+  var charges = List<Ppm>(), so_far = before.only_open()
+  for at, date in days {
+    invariant so_far.open == ledger.open_after_stretches(before.open, counts[..at])
+    invariant charges.size == at
+    invariant every done in 0..at {
+      open = ledger.open_after_stretches(before.open, counts[..done])
+      charges[done].units == ledger.cost(life_table, open, counts[done])
+    }
+
+    count = stored.count_on(tank, date)
+    charges.push(ledger.charge(life_table, so_far, count))
+    so_far.append(count)
+  }
+
+  charges
 }
 
 // What the schedule costs in `year`, if the sensor reports at the end of every year on the way.
@@ -249,12 +279,7 @@ fn reserved_in(state: State, tank: Str, life_table: LifeTable, year: Year, now: 
 }
 
 // `charges` has what each of `days` cost.
-fn costliest(
-  days: [(Date, Count)],
-  charges: [Ppm],
-  allowance: Allowance?,
-  top: DayCount,
-) -> List<DayCost> {
+fn costliest(days: [Date], charges: [Ppm], allowance: Allowance?, top: DayCount) -> List<DayCost> {
   require days.size == charges.size
   claim is_top_of(result, days, charges, top)
 
@@ -263,14 +288,14 @@ fn costliest(
     invariant every day in costs { day.is_one_of(days[..at], charges) }
     invariant every done in 0..at {
       charges[done] == 0
-        or any day in costs { day.date == days[done].0 and day.used_ppm == charges[done] }
+        or any day in costs { day.date == days[done] and day.used_ppm == charges[done] }
     }
 
     invariant if usage.dates_rise(days) { costs.all_distinct(day => day.date) }
 
     if used_ppm == 0 { continue }
     percent_of_allowance = allowance.map(allowed => percent_of(used_ppm, allowed))
-    costs.push(DayCost { date: days[at].0, used_ppm, percent_of_allowance })
+    costs.push(DayCost { date: days[at], used_ppm, percent_of_allowance })
   }
 
   costs.sort_by(day => (-day.used_ppm.units, day.date))

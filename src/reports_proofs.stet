@@ -84,16 +84,16 @@ spec fn are_costliest(
     }
 }
 
-spec fn DayCost.is_one_of(self, days: [(Date, Count)], charges: [Ppm]) -> Bool {
-  @used_ppm != 0 and any at, (date, _) in days { @date == date and charges.get(at) == @used_ppm }
+spec fn DayCost.is_one_of(self, days: [Date], charges: [Ppm]) -> Bool {
+  @used_ppm != 0 and any at, date in days { @date == date and charges.get(at) == @used_ppm }
 }
 
-spec fn is_top_of(listed: [DayCost], days: [(Date, Count)], charges: [Ppm], top: Int) -> Bool {
+spec fn is_top_of(listed: [DayCost], days: [Date], charges: [Ppm], top: Int) -> Bool {
   listed.size <= top
     and days.size == charges.size
     and (every day in listed { day.is_one_of(days, charges) })
     and if usage.dates_rise(days) {
-      are_ranked(listed) and every at, (date, _) in days {
+      are_ranked(listed) and every at, date in days {
         charges[at] == 0 or is_listed_or_outranked(listed, top, date, charges[at].units)
       }
     }
@@ -101,7 +101,7 @@ spec fn is_top_of(listed: [DayCost], days: [(Date, Count)], charges: [Ppm], top:
 
 proof fn top_is_costliest(
   listed: [DayCost],
-  days: [(Date, Count)],
+  days: [Date],
   charges: [Ppm],
   life_table: LifeTable,
   all: [Reading],

@@ -191,11 +191,11 @@ proof fn stored_day(stored: History, tank: Str, date: Date) {
   )
 }
 
-pub proof fn stored_days(stored: History, tank: Str, days: [(Date, Count)], first: Int, end: Int) {
+pub proof fn stored_days(stored: History, tank: Str, days: [Date], first: Int, end: Int) {
   require stored.is_in_step(), stored.are_days_in(days, tank, first, end), first <= end
   claim are_stretches(
-    days.map(day => day.1),
-    days.map(day => day_number(day.0)),
+    stored.stored_counts(tank, days),
+    days.map(day => day_number(day)),
     stored.all_readings(tank),
     :day,
     first,
@@ -203,20 +203,20 @@ pub proof fn stored_days(stored: History, tank: Str, days: [(Date, Count)], firs
   )
 
   history.period_has_its_readings(stored, tank, first_number, end_number)
-  (date, _) = days.last() else return
+  date = days.last() else return
   stored_days(stored, tank, days[..days.size - 1], first, day_number(date))
   stored_day(stored, tank, date)
 }
 
-pub spec fn dates_rise(days: [(Date, Count)]) -> Bool {
-  every at, (date, _) in days {
-    every earlier in 0..at { days[earlier].0 < date }
+pub spec fn dates_rise(days: [Date]) -> Bool {
+  every at, date in days {
+    every earlier in 0..at { days[earlier] < date }
   }
 }
 
 // `days` are in that year, each is charged what it used, and no other day of it used anything.
 pub spec fn are_days_of(
-  days: [(Date, Count)],
+  days: [Date],
   charges: [Ppm],
   life_table: LifeTable,
   all: [Reading],
@@ -224,12 +224,12 @@ pub spec fn are_days_of(
 ) -> Bool {
   days.size == charges.size
     and dates_rise(days)
-    and (every at, (date, _) in days {
+    and (every at, date in days {
       date.year == year and charges[at].units == used_on(life_table, all, date)
     })
     and every date: Date {
       if date.year == year and used_on(life_table, all, date) != 0 {
-        any day in days { day.0 == date }
+        any day in days { day == date }
       }
     }
 }
@@ -241,7 +241,7 @@ pub proof fn days_make_the_year(
   tank: Str,
   year: Year,
   earlier_years: Count,
-  days: [(Date, Count)],
+  days: [Date],
   charges: [Ppm],
 ) {
   require stored.is_in_step(), earlier_years.is_count_of(stored.before(tank, first_day(year)))
@@ -251,7 +251,12 @@ pub proof fn days_make_the_year(
     day_number(first_day(year)),
     day_number(last_day(year)) + 1,
   )
-  require ledger.are_costs(life_table, earlier_years.open, days.map(day => day.1), charges)
+  require ledger.are_costs(
+    life_table,
+    earlier_years.open,
+    stored.stored_counts(tank, days),
+    charges,
+  )
 
   spec all = stored.all_readings(tank)
   claim stored.before(tank, first_day(year)) == temperatures(before(all, :year, year))
@@ -265,8 +270,8 @@ pub proof fn days_make_the_year(
     life_table,
     [],
     earlier_years,
-    days.map(day => day.1),
-    days.map(day => day_number(day.0)),
+    stored.stored_counts(tank, days),
+    days.map(day => day_number(day)),
     charges,
     all,
     :day,
@@ -274,9 +279,9 @@ pub proof fn days_make_the_year(
     end,
   )
 
-  prove every day in days { day.0.year == year } by { year_has_its_days(year, day.0) }
+  prove every day in days { day.year == year } by { year_has_its_days(year, day) }
   prove every date: Date {
-    if date.year == year and every day in days { day.0 != date } {
+    if date.year == year and every day in days { day != date } {
       used_on(life_table, all, date) == 0
     }
   } by {
