@@ -1817,6 +1817,51 @@ test "a plan is judged with the schedule's moves over New Year, reported or sile
   })
 }
 
+fn is_over_in(reply: Reply, year: time.Year) -> Bool {
+  is_conflict(reply, "over_allowance") and reply.text_at("message").contains("for {year}.")
+}
+
+fn year_verdicts(plan: Reply) -> List<Text> {
+  List.filled_by(plan.int_at("years.size"), at => plan.text_at("years.{at}.verdict"))
+}
+
+const cooling_over_new_year: [(Str, Celsius)] = [
+  ("2027-12-31T18:00", 565),
+  ("2028-01-01T06:00", 290),
+]
+
+test "a year after the first that doesn't fit may be shown as cleared, though it doesn't fit" {
+  in_january(565, 4, (engineer, operator) => {
+    allow(engineer, 2028, 19)
+    plan = submit(operator, cooling_over_new_year)
+    expect outcome(plan) == "refused, 5 in 2027, 15 in 2028"
+    expect year_verdicts(plan) == ["refused", "cleared"] and is_over_in(book(operator, plan), 2027)
+
+    allow(engineer, 2027, 5)
+    expect is_over_in(book(operator, plan), 2028)
+  })
+}
+
+test "a refusal names the first year that doesn't fit, and is shown in a way that refuses it" {
+  in_january(565, 100, (engineer, operator) => {
+    for year in [2028, 2029] { allow(engineer, year, 19) }
+    points = cooling_over_new_year + [("2029-06-01T00:00", 290), ("2029-06-02T00:00", 565)]
+    plan = submit(operator, points)
+    expect is_over_in(book(operator, plan), 2028)
+    expect outcome(plan) == "refused, 0 in 2027, 20 in 2028, 20 in 2029"
+    expect year_verdicts(plan) == ["cleared", "refused", "refused"]
+    expect operator.get(path_of(plan)).json_at("points") == json.encode(curve(points))
+
+    allow(engineer, 2028, 20)
+    expect is_over_in(book(operator, plan), 2029)
+
+    allow(engineer, 2029, 20)
+    expect book(operator, plan).status() == 200
+    for year in [2028, 2029] { allow(engineer, year, 19) }
+    expect outcome(schedule(operator)) == outcome(plan)
+  })
+}
+
 test "a point that was added at a year's end is no part of a booked plan" {
   on_new_years_eve(engineer => {
     allow(engineer, 2027, 25)
