@@ -7,7 +7,7 @@ import server/verbs { Verbs }
 import ./access { AnyStaff, Operator }
 import ./curves { Curve, Reported, with_year_ends }
 import ./ledger
-import ./life { Ppm }
+import ./life { LifeTable, Ppm }
 import ./plans
 import ./readings { count_of }
 import ./schedules { Schedule }
@@ -54,6 +54,17 @@ fn judge_schedule(state: State, tank: Str, schedule: Schedule, now: Moment) -> S
         tank,
         with_year_ends(state.history.all_readings(tank).last(), schedule.points, now, reported),
       )
+    }
+  }
+
+  claim if state.is_valid()
+      and state.is_schedule_with(tank, now, [], schedule.points, without: none)
+      and not schedule.points.is_empty()
+      and succeeds {
+    every revision: Int, life_table: LifeTable {
+      if state.is_in_force(tank, revision, life_table) {
+        state.refuses_first_misfit(result.years, tank, life_table, schedule.points, now)
+      }
     }
   }
 

@@ -12,8 +12,8 @@ import server/verbs { Verbs }
 import ./ledger { Allowance, AllowedPpm, WholePercent }
 import ./life { Band, Ppm }
 import ./models {
-  astm_half_cycles, astm_wear, celsius, every_sensor, Level, overspends, reported, sample_table,
-  start_of,
+  astm_half_cycles, astm_wear, celsius, every_sensor, Level, first_overspent, reported,
+  sample_table, start_of,
 }
 import ./rainflow { Celsius, Degrees }
 import ./readings { Reading }
@@ -1817,7 +1817,7 @@ test "a plan is judged with the schedule's moves over New Year, reported or sile
   })
 }
 
-fn is_over_in(reply: Reply, year: time.Year) -> Bool {
+fn is_over_in(reply: Reply, year: Int) -> Bool {
   is_conflict(reply, "over_allowance") and reply.text_at("message").contains("for {year}.")
 }
 
@@ -2344,12 +2344,13 @@ fn Twins.book(edit self, number: Int) {
     return
   }
 
-  // It's accepted just if no sensor could have the schedule overspend.
+  // It's refused for the first year that any sensor could have the schedule overspend.
   Model { past, allowed, now, .. } = @model
   whole = @model.without(replaces).schedule_with(points)
   sensors = every_sensor(past, whole, now)
-  if sensors.any(sensor => overspends(past, reported(past, whole, sensor), allowed)) {
-    expect is_conflict(reply, "over_allowance")
+  over = sensors.filter_map(sensor => first_overspent(past, reported(past, whole, sensor), allowed))
+  if over.min() is some(year) {
+    expect is_over_in(reply, year)
     return
   }
 

@@ -112,12 +112,16 @@ pub fn used_by(readings: [Reading], year: Year) -> Ppm {
 
 // `allowed` has the allowance of each year from 2027.
 pub fn overspends(past: List<Reading>, then: [Reading], allowed: [Ppm]) -> Bool {
+  first_overspent(past, then, allowed) is not none
+}
+
+pub fn first_overspent(past: List<Reading>, then: [Reading], allowed: [Ppm]) -> Int? {
   for at, life_ppm in allowed {
     used = used_by(past + then, 2027 + at)
-    if used > used_by(past, 2027 + at) and used > life_ppm { return true }
+    if used > used_by(past, 2027 + at) and used > life_ppm { return 2027 + at }
   }
 
-  false
+  none
 }
 
 // Every choice of which moves the sensor reports during, as the ends of years that it then catches.

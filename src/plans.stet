@@ -115,6 +115,15 @@ fn make_plan(
       }
   }
 
+  claim if state.is_valid() and succeeds {
+    state.tables.row((tank, result.table_revision))?.life_table is some(life_table)
+      and every merged: Curve {
+        if state.is_schedule_with(tank, now, points, merged, replaces) {
+          state.refuses_first_misfit(result.judgement.years, tank, life_table, merged, now)
+        }
+      }
+  }
+
   claim if state.is_valid()
       and can_be_judged(state, tank, points, now, replaces)
       and every merged: Curve {
@@ -263,6 +272,10 @@ pub fn judge_each_way(
     state.has_room_for(tank, life_table, points) and every reported in Reported.all {
       state.has_room_for(tank, life_table, with_year_ends(real.last(), points, now, reported))
     }
+  }
+
+  claim if is_sound and succeeds {
+    state.refuses_first_misfit(result.judgement.years, tank, life_table, points, now)
   }
 
   claim if is_sound and has_allowances_on_the_way(state, tank, real.last(), points, now) {

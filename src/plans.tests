@@ -1,7 +1,8 @@
 import ./ledger { Allowance }
 import ./life { Ppm }
 import ./models {
-  celsius, every_sensor, Level, overspends, reported, sample_table, start_of, used_by,
+  celsius, every_sensor, first_overspent, Level, overspends, reported, sample_table, start_of,
+  used_by,
 }
 import ./state { TableRevision, Tank, YearAllowance }
 
@@ -90,7 +91,11 @@ test "over several New Years, it's refused just if silence during some moves cou
   plan = make_plan(tank_with(past, allowed), "hot", points, "omar", now)
   expect plan.judgement.years.all(judged => judged.year >= time.date(now).year)
 
-  sensors = every_sensor(past, points, now)
-  expect (plan.judgement.verdict is :refused)
-    == sensors.any(sensor => overspends(past, reported(past, points, sensor), allowed))
+  over = every_sensor(past, points, now)
+    .filter_map(sensor => first_overspent(past, reported(past, points, sensor), allowed))
+  expect (plan.judgement.verdict is :refused) == not over.is_empty()
+
+  // The first year that it shows as refused is the first that any sensor could overspend.
+  refused = plan.judgement.years.filter(judged => judged.verdict is :refused)
+  expect refused.map(judged => Int(judged.year)).first() == over.min()
 }

@@ -1,7 +1,7 @@
 // A slow, plain version of a tank's schedule for 2027 through 2030, from the rules in NOTES.md.
 import time { Year }
 import ./life { Ppm }
-import ./models { astm_wear, moves, reported, start_of, used_by }
+import ./models { astm_wear, first_overspent, moves, reported, start_of, used_by }
 import ./readings { Reading }
 
 pub data ModelPlan { id: Text, points: List<Reading>, replaces: Text?, is_booked: Bool = false }
@@ -110,7 +110,10 @@ pub fn Model.judge(self, whole: [Reading], own: [Reading]) -> Outcome {
     @way(whole, number => number % 2 == 0),
   ]
 
-  way = ways.sorted_by(each => -@rank(each))[0]
+  // It's shown in the first way that refuses the first year which doesn't fit, if there's one.
+  first_year = ways.filter_map(each => first_overspent(@past, each, @allowed)).min()
+  shown = ways.filter(each => first_overspent(@past, each, @allowed) == first_year)
+  way = shown.sorted_by(each => -@rank(each))[0]
   earlier = way.filter(point => whole.any(other => point.at <= other.at < own[0].at))
   through_own = way.filter(point => point.at <= end_of(own))
   years = Set.of(way.map(point => year_at(point.at))).keys().map(year => {

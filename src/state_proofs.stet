@@ -2,9 +2,10 @@
 part of state
 
 import time { Year }
-import ./curves { Curve, ends_a_year }
+import ./curves { Curve, ends_a_year, Reported, with_year_ends }
 import ./readings { are_in_order }
 import ./usage { used_in, wear }
+import ./verdicts { YearVerdict }
 
 // `life_table` is that revision of the tank's table, and there's no later one.
 pub spec fn State.is_in_force(self, tank: Str, revision: Int, life_table: LifeTable) -> Bool {
@@ -161,15 +162,23 @@ pub spec fn has_costs_of(
 // If `points` were the tank's next readings, then by that table they would take no year past its
 // allowance, or further past it, and spend nothing in a year that has none.
 pub spec fn State.has_room_for(self, tank: Str, life_table: LifeTable, points: [Reading]) -> Bool {
-  real = @history.all_readings(tank)
-  every year: Year {
-    used = used_in(life_table, real + points, :year, year)
-    used == used_in(life_table, real, :year, year)
-      or (@allowances.row((tank, year)) is some(saved) and used <= saved.allowance.life_ppm.units)
-  }
+  every year: Year { @has_room_in(year, tank, life_table, points) }
 }
 
-// The same, by the table in force.
+pub spec fn State.has_room_in(
+  self,
+  year: Year,
+  tank: Str,
+  life_table: LifeTable,
+  points: [Reading],
+) -> Bool {
+  real = @history.all_readings(tank)
+  used = used_in(life_table, real + points, :year, year)
+  used == used_in(life_table, real, :year, year)
+    or (@allowances.row((tank, year)) is some(saved) and used <= saved.allowance.life_ppm.units)
+}
+
+// It has room in every year, by the table in force.
 pub spec fn State.has_room_now(self, tank: Str, points: [Reading]) -> Bool {
   revision = @tables.count_in(:under(tank))
   if not (1 <= revision <= Int.max_value()) { return false }
@@ -181,4 +190,32 @@ pub spec fn State.schedule_fits(self, tank: Str, now: Moment) -> Bool {
   any points: List<Reading> {
     @is_schedule_with(tank, now, [], points, without: none) and @has_room_now(tank, points)
   }
+}
+
+// That year or an earlier one is shown as refused.
+pub spec fn is_refused_by(year: Year, years: [YearVerdict]) -> Bool {
+  any judged in years { judged.verdict is :refused and judged.year <= year }
+}
+
+// The first of `years` that's refused is the first year that lacks room in any of the four ways.
+pub spec fn State.refuses_first_misfit(
+  self,
+  years: [YearVerdict],
+  tank: Str,
+  life_table: LifeTable,
+  points: Curve,
+  now: Moment,
+) -> Bool {
+  last = @history.all_readings(tank).last()
+  (every judged in years {
+    if judged.verdict is :refused {
+      any reported: Reported {
+        not @has_room_in(judged.year, tank, life_table, with_year_ends(last, points, now, reported))
+      }
+    }
+  })
+    and every year: Year, reported: Reported {
+      @has_room_in(year, tank, life_table, with_year_ends(last, points, now, reported))
+        or is_refused_by(year, years)
+    }
 }

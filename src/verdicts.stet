@@ -29,13 +29,16 @@ pub data Judgement is Json {
 
 pub spec fn YearVerdict.planned(self) -> Int { @cost_ppm.units + @reserved_ppm.units }
 
-// It's refused just if it and the schedule spend beyond some year's allowance, and cleared just if
-// every year stays within its warning share.
+pub spec fn YearVerdict.is_over(self) -> Bool {
+  @planned() > 0 and @used_ppm.units + @planned() > @allowance.life_ppm.units
+}
+
+// A year is refused just if the plan and the schedule spend beyond its allowance, and the plan just
+// if some year is. It's cleared just if every year stays within its warning share.
 pub spec fn Judgement.follows_allowances(self) -> Bool {
   (every year in @years { year.cost_ppm >= 0 and year.planned() >= 0 })
-    and (@verdict is :refused) == (any year in @years {
-      year.planned() > 0 and year.used_ppm.units + year.planned() > year.allowance.life_ppm.units
-    })
+    and (every year in @years { (year.verdict is :refused) == year.is_over() })
+    and (@verdict is :refused) == (any year in @years { year.is_over() })
     and (@verdict is :cleared) == every year in @years {
       100 * (year.used_ppm.units + year.planned())
         <= year.allowance.warn_at_percent * year.allowance.life_ppm.units
@@ -133,6 +136,7 @@ pub fn Judgement.share(
   claim every at, judged in @years {
     shared = result.years[at]
     shared.year == judged.year
+      and shared.verdict == judged.verdict
       and shared.allowance == judged.allowance
       and shared.used_ppm == judged.used_ppm
       and shared.planned() == judged.planned()
