@@ -31,6 +31,7 @@ None.
     old.
 16. A replaced plan can be neither booked nor withdrawn, even by a call that races its revision's
     booking.
+17. A booking that's refused for its allowance names the first year that doesn't fit.
 
 ## Other rules
 - Days and years end at UTC's midnight, which is Morocco's since September 2026.
@@ -72,13 +73,17 @@ None.
   reading that it knew of. A tank with no readings is judged by the plan alone.
 - A plan runs in a straight line from the last reading to its first point, and from point to point.
   For each year's end that it runs past, it's judged and saved with one more point on that line, at
-  the old year's last moment. But if it gets a worse verdict without those points, it's saved as it
-  was sent, with that verdict. A year that has already ended gets no point, and is never charged.
+  the old year's last moment. But if it gets a worse verdict without those points, or is refused for
+  an earlier year, it's saved as it was sent, with that verdict. A year that has already ended gets
+  no point, and is never charged.
 - A plan gets 409, and no verdict, until its tank has a table and each year from its first point to
   its last, added points included, has an allowance. It's judged for each year, and gets the worst
   verdict.
 - A plan with several moves over New Year is also judged with only every other move's points, since
   a year pays most if the sensor is silent on the way in and reports on the way out.
+- A year doesn't fit if any of those ways refuses it. A refused plan or schedule is shown, and the
+  plan saved, in a way that refuses the first such year. Where ways tie, it's the first of: every
+  move's points, none, the odd moves' and the even moves'.
 - A tank's schedule is the points of its booked plans, as they were sent, in order of time. It
   leaves out those at or before the last reading, and those in years that have ended. So a silent
   sensor frees nothing within the year, and removing readings can bring points back.

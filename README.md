@@ -97,6 +97,10 @@ year's `remaining_ppm` comes from readings alone, so it includes what's reserved
 A silent sensor frees nothing within the year, so withdraw a plan that won't be followed. If the
 tank strays, the schedule may no longer fit, and then even a plan that costs nothing is refused.
 
+A refused plan or schedule shows the first year that doesn't fit as refused, and booking names that
+year. **A later year may not fit either, though it's shown as cleared or warned,** since which year
+pays for a move over New Year depends on when the sensor reports.
+
 To change a booked plan without letting go of its allowance, submit a revision, whose `replaces` is
 that plan's id. It may cover other times, and is judged as if the old plan were withdrawn. Booking it
 withdraws the old plan in the same step, and if that fails, the old plan stays booked. **The schedule
@@ -112,7 +116,7 @@ revisions. It can then be neither booked nor withdrawn, so to cancel its day, wi
 | `replaced` | A replaced plan is booked or withdrawn. This comes ahead of the others, and the message gives the booked revision's id |
 | `not_booked` | A revision is submitted or booked, and the plan that it replaces isn't booked |
 | `overlaps_booking` | A plan that's submitted or booked shares a moment with a booked one that it doesn't replace |
-| `over_allowance` | The plan would now be refused. The message names the year |
+| `over_allowance` | The plan would now be refused. The message names the first year that doesn't fit |
 | `schedule_full` | The schedule would pass 50,000 points |
 | `submit_again` | The plan was saved before plans could be booked |
 
@@ -177,6 +181,8 @@ Of the schedule:
   takes no year past its allowance, or further past it, in any of the four ways below. That's checked
   on every call, by judging the new schedule. It holds at the moment of booking, and a later reading,
   removal, withdrawal, table, allowance or New Year can leave a schedule that doesn't fit.
+- The first year that it shows as refused is the first that doesn't fit in one or more of those
+  ways. That booking's message names this year is only tested.
 
 Of a plan that's submitted:
 
@@ -188,7 +194,8 @@ Of a plan that's submitted:
   saved with just the points on its own moves. None is before today, so no year that has ended pays.
 - It's priced together with all of those readings and the whole schedule, by that tank's latest
   table. It costs what its saved points add after the moves before them, in all and in each year.
-- Unless it's refused, it and the schedule fit together, in all four ways.
+- Unless it's refused, it and the schedule fit together, in all four ways. Otherwise the first year
+  that it shows as refused is the first that doesn't fit in one or more of them.
 - Its verdict is right for the one way that it's saved with. There, it's refused exactly when it and
   the schedule don't fit, and cleared exactly when each of their years stays within its warning
   share. That it's warned when only another way passes that share is only tested.
@@ -256,7 +263,8 @@ or plan. Tests try each rule, and the sensors' through a deliberately careless r
 - That a year keeps its warning share when its allowance is changed without one.
 - That a time with an offset goes to its day and year in UTC.
 - A batch's `added` and `ignored`, the other limits on a reading's time, a report's percentages, the
-  order of its cycles, a plan's `largest_cycle_closed` and the verdict shown for each of its years.
+  order of its cycles, a plan's `largest_cycle_closed`, whether a year that isn't refused is shown as
+  cleared or warned, and which way is shown when several tie.
 - That an acknowledged reading survives crashes and disk faults, that a removal is remembered after
   a restart, that a refused batch saves nothing, and that racing requests lose no reading.
 - Sign-in, which role may call which route, and that no reply gives away a password, or one tank's

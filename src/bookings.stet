@@ -165,10 +165,9 @@ fn add_to_schedule(edit state: State, tank: Str, id: Str, by: Str, now: Moment) 
 
   view = judge_schedule(state, tank, schedule, now)
   if view.verdict == :refused {
-    over = view.years.first_where(judged => judged.verdict is :refused)
-      else panic("the verdict is that of the worst year")
+    year = verdicts.first_refused(view.years) else panic("the verdict is that of the worst year")
     fail error.conflict(
-      "The schedule would spend beyond the allowance for {over.year}.",
+      "The schedule would spend beyond the allowance for {year}.",
       code: "over_allowance",
     )
   }

@@ -13,7 +13,7 @@ import ./rainflow { Count }
 import ./readings
 import ./readings { are_in_order, count_of, Reading }
 import ./schedules { Booking }
-import ./state { database, has_costs_of, Plan, schedule_is_unique, State }
+import ./state { database, has_costs_of, is_refused_by, Plan, schedule_is_unique, State }
 import ./verdicts { Judgement, PlannedYear }
 
 part plans_proofs
@@ -145,7 +145,7 @@ fn make_plan(
   }
 
   whole = judge_each_way(state, tank, life_table, merged, now)
-  spec way = whole.points
+  spec (way, judged) = (whole.points, whole.judgement)
   (start, end) = find_own_moves(whole.points, scheduled, points)
   proof if state.is_valid() {
     own_span_divides(way, start, end, scheduled, points, merged, now)
@@ -167,6 +167,7 @@ fn make_plan(
 
   proof if state.is_valid() {
     share_is_fair(state, tank, life_table, plan, scheduled, points, merged, way, start, end)
+    share_refuses_alike(state, tank, life_table, merged, now, judged, plan.judgement)
   }
 
   plan
@@ -207,7 +208,7 @@ fn share(
   end: Int,
 ) -> Judgement {
   require 0 <= start < end <= whole.points.size
-  claim result.verdict == whole.judgement.verdict
+  claim result.verdict == whole.judgement.verdict and has_same_years(result, whole.judgement)
 
   spec real = state.history.all_readings(tank)
   claim if state.is_valid()
@@ -248,7 +249,7 @@ pub data JudgedWay { points: Curve, judgement: Judgement }
 
 // Which year pays for a move over New Year depends on when the sensor reports. The old year pays
 // most if it reports at that year's last moment, and the new year if it's silent all through the
-// move. So the curve is judged each way, and gets the first of the worst verdicts.
+// move. So the curve is judged each way, and is shown in the first of the worst ways.
 pub fn judge_each_way(
   state: State,
   tank: Str,
@@ -296,7 +297,12 @@ pub fn judge_each_way(
     prove every way in ways { has_allowances(state, tank, way) } by { ends_bound_the_years(way) }
   }
 
-  judge_worst(state, tank, life_table, ways)
+  worst = judge_worst(state, tank, life_table, ways)
+  proof if is_sound {
+    verdicts_show_room(state, tank, life_table, worst.points, worst.judgement)
+  }
+
+  worst
 }
 
 fn judge_worst(state: State, tank: Str, life_table: LifeTable, ways: [Curve]) -> JudgedWay {
@@ -319,11 +325,17 @@ fn judge_worst(state: State, tank: Str, life_table: LifeTable, ways: [Curve]) ->
     every way in ways { state.has_room_for(tank, life_table, way) }
   }
 
+  claim if is_sound and succeeds {
+    every way in ways {
+      misses_no_year(state, tank, life_table, way, result.judgement)
+    }
+  }
+
   claim succeeds == every way in ways { has_allowances(state, tank, way) }
 
   var worst = JudgedWay { points: ways[0], judgement: judge(state, tank, life_table, ways[0]) }
   proof if is_sound {
-    let_through_has_room(state, tank, life_table, ways[0], worst.judgement)
+    verdicts_show_room(state, tank, life_table, ways[0], worst.judgement)
   }
 
   for at, way in ways {
@@ -333,18 +345,18 @@ fn judge_worst(state: State, tank: Str, life_table: LifeTable, ways: [Curve]) ->
         state.is_judgement_of(worst.judgement, tank, life_table, worst.points)
       }
 
-    invariant if is_sound and worst.judgement.verdict is not :refused {
-      every done in ways[..max(at, 1)] { state.has_room_for(tank, life_table, done) }
+    invariant if is_sound {
+      every done in ways[..max(at, 1)] {
+        misses_no_year(state, tank, life_table, done, worst.judgement)
+      }
     }
 
     // Most plans stay in one year, so that all the ways are the same.
     if at == 0 or ways[..at].has(way) { continue }
     judgement = judge(state, tank, life_table, way)
 
-    // This is what turns a verdict that isn't a refusal into room in every year.
-    proof if is_sound {
-      let_through_has_room(state, tank, life_table, way, judgement)
-    }
+    // This is what turns each year's verdict into room, or the lack of it.
+    proof if is_sound { verdicts_show_room(state, tank, life_table, way, judgement) }
 
     if judgement.is_worse_than(worst.judgement) { worst = JudgedWay { points: way, judgement } }
   }

@@ -265,6 +265,27 @@ proof fn share_is_fair(
   prove state.is_fair_amid(tank, life_table, plan, earlier, later)
 }
 
+// They show the same years, and the same verdict for each.
+spec fn has_same_years(judgement: Judgement, other: Judgement) -> Bool {
+  judgement.years.size == other.years.size and every at, judged in other.years {
+    judgement.years[at].year == judged.year and judgement.years[at].verdict == judged.verdict
+  }
+}
+
+proof fn share_refuses_alike(
+  state: State,
+  tank: Str,
+  life_table: LifeTable,
+  merged: Curve,
+  now: Moment,
+  whole: Judgement,
+  shared: Judgement,
+) {
+  require has_same_years(shared, whole)
+  require state.refuses_first_misfit(whole.years, tank, life_table, merged, now)
+  claim state.refuses_first_misfit(shared.years, tank, life_table, merged, now)
+}
+
 proof fn ends_bound_the_years(points: Curve) {
   claim every point in points {
     Unit.year.of(points[0]) <= Unit.year.of(point) <= Unit.year.of(points[points.size - 1])
@@ -440,7 +461,20 @@ pub proof fn any_year_if_followed(
   }
 }
 
-proof fn let_through_has_room(
+// It refuses each year in which `points` lack room, or else an earlier one.
+spec fn misses_no_year(
+  state: State,
+  tank: Str,
+  life_table: LifeTable,
+  points: Curve,
+  judgement: Judgement,
+) -> Bool {
+  every year: Year {
+    state.has_room_in(year, tank, life_table, points) or is_refused_by(year, judgement.years)
+  }
+}
+
+proof fn verdicts_show_room(
   state: State,
   tank: Str,
   life_table: LifeTable,
@@ -449,6 +483,10 @@ proof fn let_through_has_room(
 ) {
   require state.is_judgement_of(judgement, tank, life_table, points)
   claim if judgement.verdict is not :refused { state.has_room_for(tank, life_table, points) }
+  claim misses_no_year(state, tank, life_table, points, judgement)
+  claim every judged in judgement.years {
+    (judged.verdict is :refused) == not state.has_room_in(judged.year, tank, life_table, points)
+  }
 
   real = state.history.all_readings(tank)
   prove every year: Year {
@@ -509,5 +547,5 @@ pub proof fn following_a_plan(
   history.period_has_its_readings(state.history, tank, first_number, end_number)
   history.period_has_its_readings(later, tank, first_number, end_number)
   readings.order_is_unique(now, was + whole)
-  let_through_has_room(state, tank, life_table, whole, plan.judgement)
+  verdicts_show_room(state, tank, life_table, whole, plan.judgement)
 }

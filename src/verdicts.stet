@@ -45,7 +45,16 @@ pub spec fn Judgement.follows_allowances(self) -> Bool {
     }
 }
 
+pub fn first_refused(years: [YearVerdict]) -> Year? {
+  years.first_where(judged => judged.verdict is :refused)?.year
+}
+
+// Of two refusals, the worse is the one that refuses an earlier year.
 pub fn Judgement.is_worse_than(self, other: Judgement) -> Bool {
+  if first_refused(@years) is some(year) and first_refused(other.years) is some(other_year) {
+    return year < other_year
+  }
+
   Int(@verdict) > Int(other.verdict)
 }
 
