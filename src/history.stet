@@ -328,9 +328,7 @@ pub fn History.dates_between(self, tank: Str, first: Date, last: Date) -> List<D
 
     (_, date) = row.key()
     proof silence_lists_nothing(self, days, tank, start, next, day_number(date))
-    spec earlier = days
     days.push(date)
-    proof day_is_listed(self, earlier, days, tank, start, date)
     spec next = day_number(date) + 1
   }
 

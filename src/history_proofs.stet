@@ -281,21 +281,6 @@ proof fn silence_lists_nothing(
   }
 }
 
-proof fn day_is_listed(
-  history: History,
-  earlier: [Date],
-  days: [Date],
-  tank: Str,
-  first: Int,
-  date: Date,
-) {
-  require first <= day_number(date)
-  require history.days.row((tank, date)) is not none and days == earlier + [date]
-  claim if history.is_in_step() and history.are_days_in(earlier, tank, first, day_number(date)) {
-    history.are_days_in(days, tank, first, day_number(date) + 1)
-  }
-}
-
 // A later time is never on an earlier date.
 proof fn dates_keep_order(a: Moment, b: Moment) {
   claim if a <= b { day_number(time.date_of(a)) <= day_number(time.date_of(b)) }

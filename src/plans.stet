@@ -145,7 +145,7 @@ fn make_plan(
   }
 
   whole = judge_each_way(state, tank, life_table, merged, now)
-  spec (way, judged) = (whole.points, whole.judgement)
+  spec way = whole.points
   (start, end) = find_own_moves(whole.points, scheduled, points)
   proof if state.is_valid() {
     own_span_divides(way, start, end, scheduled, points, merged, now)
@@ -167,7 +167,6 @@ fn make_plan(
 
   proof if state.is_valid() {
     share_is_fair(state, tank, life_table, plan, scheduled, points, merged, way, start, end)
-    share_refuses_alike(state, tank, life_table, merged, now, judged, plan.judgement)
   }
 
   plan

@@ -272,20 +272,6 @@ spec fn has_same_years(judgement: Judgement, other: Judgement) -> Bool {
   }
 }
 
-proof fn share_refuses_alike(
-  state: State,
-  tank: Str,
-  life_table: LifeTable,
-  merged: Curve,
-  now: Moment,
-  whole: Judgement,
-  shared: Judgement,
-) {
-  require has_same_years(shared, whole)
-  require state.refuses_first_misfit(whole.years, tank, life_table, merged, now)
-  claim state.refuses_first_misfit(shared.years, tank, life_table, merged, now)
-}
-
 proof fn ends_bound_the_years(points: Curve) {
   claim every point in points {
     Unit.year.of(points[0]) <= Unit.year.of(point) <= Unit.year.of(points[points.size - 1])
