@@ -10,7 +10,7 @@ import server/scenarios { Reply, TestClient, anonymous, as_user, kill, move_cloc
 import server/two_worlds
 import server/verbs { Verbs }
 import ./ledger { Allowance, AllowedPpm, WholePercent }
-import ./life { Band, Ppm }
+import ./life { Band, LifeTable, Ppm }
 import ./models {
   astm_half_cycles, astm_wear, celsius, every_sensor, Level, first_overspent, reported,
   sample_table, start_of,
@@ -34,10 +34,20 @@ fn new_person(name: Str, role: Role) -> Text {
   json.object().put("name", name).put("password", "{name} password").put("role", role).finish()
 }
 
-// Has the admin make an account that's named for its role, and logs in to it.
-fn hire(role: Role) -> TestClient {
-  expect log_in("admin").post("/staff", new_person(role.name, role)).status() == 201
-  log_in(role.name)
+// Has the admin make an account, and logs in to it. Without a `name`, it's named for its role.
+fn hire(role: Role, name: Str? = none) -> TestClient {
+  login = name else role.name
+  expect log_in("admin").post("/staff", new_person(login, role)).status() == 201
+  log_in(login)
+}
+
+fn id_of(staff: TestClient, name: Str) -> Text {
+  list = staff.get("/staff")
+  for at in 0..list.int_at("staff.size") {
+    if list.text_at("staff.{at}.name") == name { return list.text_at("staff.{at}.id") }
+  }
+
+  panic("no account has that name")
 }
 
 test "only an admin makes accounts, and a role limits what each may do" {
@@ -47,16 +57,18 @@ test "only an admin makes accounts, and a role limits what each may do" {
     expect operator.post("/tanks", `{"name":"hot"}`).status() == 403
     expect engineer.post("/tanks", `{"name":"hot"}`).status() == 201
     expect operator.get("/staff").text_at("staff.2.role") == "engineer"
+
+    made = log_in("admin").post("/staff", new_person("newcomer", :manager))
+    expect made.text_at("id") == id_of(operator, "newcomer")
   })
 }
 
 test "a disabled account is shut out, but an admin can't disable their own" {
   with_server(() => {
     (admin, engineer) = (log_in("admin"), hire(:engineer))
-    staff = admin.get("/staff")
-    expect admin.delete("/staff/{staff.text_at("staff.0.id")}").status() == 409
+    expect admin.delete("/staff/{id_of(admin, "admin")}").status() == 409
     expect admin.delete("/staff/nobody").status() == 404
-    expect admin.delete("/staff/{staff.text_at("staff.1.id")}").status() == 204
+    expect admin.delete("/staff/{id_of(admin, "engineer")}").status() == 204
     expect engineer.get("/staff").status() == 401
   })
 }
@@ -85,11 +97,17 @@ test "a tank is added once, and outlasts a crash" {
   })
 }
 
+fn add_tank(engineer: TestClient, name: Str, life_table: LifeTable? = sample_table) {
+  expect engineer.post("/tanks", json.object().put("name", name).finish()).status() == 201
+  if life_table is some(first) {
+    expect engineer.put("/tanks/{name}/table", json.encode(first)).int_at("revision") == 1
+  }
+}
+
 // Returns an engineer, who has added the tank "hot" and given it the sample table.
 fn set_up_tank() -> TestClient {
   engineer = hire(:engineer)
-  expect engineer.post("/tanks", `{"name":"hot"}`).status() == 201
-  expect engineer.put("/tanks/hot/table", json.encode(sample_table)).int_at("revision") == 1
+  add_tank(engineer, "hot")
   engineer
 }
 
@@ -118,8 +136,8 @@ fn curve(points: [(Str, Celsius)]) -> List<Reading> {
 
 fn batch(readings: List<Reading>) -> Text { json.object().put("readings", readings).finish() }
 
-fn upload(client: TestClient, points: [(Str, Celsius)]) -> Reply {
-  client.post("/tanks/hot/readings", batch(curve(points)))
+fn upload(client: TestClient, points: [(Str, Celsius)], tank: Str = "hot") -> Reply {
+  client.post("/tanks/{tank}/readings", batch(curve(points)))
 }
 
 test "a cycle is found across days, even if its middle arrives last" {
@@ -157,7 +175,7 @@ test "a batch with one bad reading saves nothing" {
     expect upload(engineer, [good, ("1970-01-01T00:00", 300)]).text_at("error") == "bad_time"
     broken = `{"readings":[{"at":"2027-02-01T06:00:00Z","celsius":-999}]}`
     expect engineer.post("/tanks/hot/readings", broken).status() == 400
-    expect engineer.post("/tanks/cold/readings", batch(curve([good]))).status() == 404
+    expect upload(engineer, [good], tank: "cold").status() == 404
     expect engineer.get("/tanks/hot/cycles").body == `{"closed":[],"open":[]}`
   })
 }
@@ -171,7 +189,7 @@ test "a sensor's key reports for its own tank, and does nothing else" {
   with_server(() => {
     engineer = set_up_tank()
     expect engineer.post("/tanks/cold/sensor-key", `{}`).status() == 404
-    expect engineer.post("/tanks", `{"name":"cold"}`).status() == 201
+    add_tank(engineer, "cold", life_table: none)
     sensor = install_sensor(engineer, "cold")
     readings = batch(curve([("2027-03-01T09:00", 290)]))
 
@@ -195,11 +213,6 @@ test "a sensor's key ends when it's replaced or revoked" {
   })
 }
 
-// Has the admin make another engineer's account, and returns its id.
-fn add_engineer(admin: TestClient, name: Str) -> Text {
-  admin.post("/staff", new_person(name, :engineer)).text_at("id")
-}
-
 // The list of tanks shows that this one's key is from `issuer`, or that it has none.
 fn check_key(staff: TestClient, tank: Str, issuer: Str?) {
   list = staff.get("/tanks")
@@ -211,13 +224,12 @@ fn check_key(staff: TestClient, tank: Str, issuer: Str?) {
 test "disabling an engineer ends the keys that they issued, and no others" {
   with_server(() => {
     admin = log_in("admin")
-    ids = [add_engineer(admin, "first"), add_engineer(admin, "second")]
-    (first, second) = (log_in("first"), log_in("second"))
-    for tank in ["hot", "cold"] { _ = first.post("/tanks", "\{\"name\":\"{tank}\"}") }
+    (first, second) = (hire(:engineer, "first"), hire(:engineer, "second"))
+    for tank in ["hot", "cold"] { add_tank(first, tank, life_table: none) }
     (hot, _) = (install_sensor(first, "hot"), install_sensor(first, "cold"))
     cold = install_sensor(second, "cold")
     expect hot.post("/readings", batch(curve([("2027-03-01T08:00", 565)]))).int_at("added") == 1
-    expect admin.delete("/staff/{ids[0]}").status() == 204
+    expect admin.delete("/staff/{id_of(admin, "first")}").status() == 204
 
     for at in ["2027-03-01T08:30", "2027-03-01T09:00"] {
       readings = batch(curve([(at, 290)]))
@@ -225,7 +237,7 @@ test "disabling an engineer ends the keys that they issued, and no others" {
       expect cold.post("/readings", readings).int_at("added") == 1
       expect admin.get("/tanks/hot/readings/2027-03-01").int_at("readings.size") == 1
       check_key(admin, "hot", none)
-      check_key(admin, "cold", ids[1])
+      check_key(admin, "cold", id_of(admin, "second"))
       kill()
       start([])
     }
@@ -251,9 +263,9 @@ test "a key works just until it's replaced or revoked, or its issuer is disabled
   set_time_limit(120s)
   with_server(() => {
     admin = log_in("admin")
-    ids = [add_engineer(admin, "first"), add_engineer(admin, "second")]
-    engineers = [log_in("first"), log_in("second")]
-    for tank in pair { _ = admin.post("/tanks", "\{\"name\":\"{tank}\"}") }
+    engineers = [hire(:engineer, "first"), hire(:engineer, "second")]
+    ids = [id_of(admin, "first"), id_of(admin, "second")]
+    for tank in pair { add_tank(admin, tank, life_table: none) }
 
     var keys = List<IssuedKey>(), is_disabled = [false, false]
     for number, step in steps {
@@ -349,7 +361,7 @@ fn careless_main() -> u8 {
 test "even through a careless route, the store lets a sensor change only its own tank" {
   scenarios.run(careless_main, settings: admin_settings, () => {
     engineer = set_up_tank()
-    _ = engineer.post("/tanks", `{"name":"hot-2"}`)
+    add_tank(engineer, "hot-2", life_table: none)
     (own, other) = (install_sensor(engineer, "hot"), install_sensor(engineer, "hot-2"))
     ramp = batch(curve([("2027-02-01T06:00", 290), ("2027-02-01T18:00", 565)]))
     on_the_ramp = batch(curve([("2027-02-01T12:00", 400)]))  // This one changes no count.
@@ -386,9 +398,9 @@ test "even through a careless route, the store lets only an engineer put back a 
 test "a key that outlasted its issuer's account changes nothing, and ends at the next start" {
   scenarios.run(careless_main, settings: admin_settings, () => {
     (admin, engineer) = (log_in("admin"), set_up_tank())
-    _ = engineer.post("/tanks", `{"name":"cold"}`)
+    add_tank(engineer, "cold", life_table: none)
     (left_over, other) = (install_sensor(engineer, "hot"), install_sensor(admin, "cold"))
-    expect admin.delete("/careless/{admin.get("/staff").text_at("staff.1.id")}").status() == 204
+    expect admin.delete("/careless/{id_of(admin, "engineer")}").status() == 204
     readings = batch(curve([("2027-03-01T09:00", 290)]))
     expect left_over.post("/readings", readings).status() == 500
 
@@ -399,9 +411,9 @@ test "a key that outlasted its issuer's account changes nothing, and ends at the
   })
 }
 
-fn allow(engineer: TestClient, year: Int, life_ppm: Ppm) {
+fn allow(engineer: TestClient, year: Int, life_ppm: Ppm, tank: Str = "hot") {
   allowance = json.object().put("life_ppm", life_ppm).finish()
-  expect engineer.put("/tanks/hot/years/{year}/allowance", allowance).status() == 200
+  expect engineer.put("/tanks/{tank}/years/{year}/allowance", allowance).status() == 200
 }
 
 test "a swing that's open at year's end is shared by the two years" {
@@ -578,7 +590,7 @@ test "a plan that can't be judged gets no verdict" {
     engineer = hire(:engineer)
     tomorrow: (Str, Celsius) = ("2027-03-02T06:00", 290)
     expect submit(engineer, [tomorrow]).status() == 404
-    _ = engineer.post("/tanks", `{"name":"hot"}`)
+    add_tank(engineer, "hot", life_table: none)
     expect submit(engineer, [tomorrow]).text_at("error") == "no_table"
     _ = engineer.put("/tanks/hot/table", json.encode(sample_table))
     expect submit(engineer, [tomorrow]).text_at("error") == "no_allowance"
@@ -858,7 +870,7 @@ test "a sensor catches up after an outage, unless its tank has no readings" {
     expect send(sensor, [("2026-12-23T00:00", 400)]).int_at("added") == 1
     expect is_too_late(send(sensor, [("2026-12-22T00:00", 400)]), "2026-12-22T00:00:00")
 
-    _ = engineer.post("/tanks", `{"name":"cold"}`)
+    add_tank(engineer, "cold", life_table: none)
     expect is_too_late(send(install_sensor(engineer, "cold"), backlog), "2026-12-21T00:00:00")
   })
 }
@@ -906,7 +918,7 @@ test "each reading that was removed from a tank is ignored there, however old, a
       _ = remove_at(engineer, at)
     }
 
-    _ = engineer.post("/tanks", `{"name":"hot-2"}`)
+    add_tank(engineer, "hot-2", life_table: none)
     expect send(install_sensor(engineer, "hot-2"), [(at, 0)]).int_at("added") == 1
     sensor = install_sensor(engineer, "hot")
     expect send(sensor, [(at, 0), (at, 565), (at, 1)]).body == `{"added":1,"ignored":2}`
@@ -1015,7 +1027,7 @@ test "a history gains just what its sensor may add, and what an engineer imports
 test "the list of tanks shows when each was last heard from" {
   with_server(() => {
     engineer = set_up_tank()
-    _ = engineer.post("/tanks", `{"name":"hot-2"}`)
+    add_tank(engineer, "hot-2", life_table: none)
     _ = upload(engineer, [
       ("2027-02-02T07:00", 565),
       ("2027-02-02T06:00", 565),
@@ -1169,17 +1181,13 @@ fn ModelTank.allowance(self, year: Int) -> Ppm { @allowed_ppm + Ppm(year - 2000)
 const sparse_years = [2000, 2008, 2025, 2026, 2027, 2028]
 
 fn ModelTank.set_up(self, engineer: TestClient) {
-  expect engineer.post("/tanks", json.object().put("name", @name).finish()).status() == 201
-  _ = engineer.put("/tanks/{@name}/table", json.encode(sample_table))
+  add_tank(engineer, @name)
   if @flat_ppm is some(flat_ppm) {
     flat = `{"bands":[],"beyond_ppm":` + "{flat_ppm.text().without_trailing_zeros()}}"
     expect engineer.put("/tanks/{@name}/table", flat).int_at("revision") == 2
   }
 
-  for year in sparse_years {
-    allowance = json.object().put("life_ppm", @allowance(year)).finish()
-    expect engineer.put("/tanks/{@name}/years/{year}/allowance", allowance).status() == 200
-  }
+  for year in sparse_years { allow(engineer, year, @allowance(year), tank: @name) }
 
   var readings = List<Reading>()
   for at, time_text in far_apart {
@@ -1325,11 +1333,10 @@ test "a plan is refused for a peak of 27 years ago, but not for another tank's" 
     allow(engineer, 2027, 100)
     _ = upload(engineer, [("2000-01-01T00:00", 565), ("2013-06-01T00:00", 290)])
 
-    _ = engineer.post("/tanks", `{"name":"hot-2"}`)
-    _ = engineer.put("/tanks/hot-2/table", json.encode(sample_table))
-    _ = engineer.put("/tanks/hot-2/years/2027/allowance", `{"life_ppm":100}`)
-    others = batch(curve([("2000-01-01T00:00", 400), ("2013-06-01T00:00", 290)]))
-    expect engineer.post("/tanks/hot-2/readings", others).int_at("added") == 2
+    add_tank(engineer, "hot-2")
+    allow(engineer, 2027, 100, tank: "hot-2")
+    others: [(Str, Celsius)] = [("2000-01-01T00:00", 400), ("2013-06-01T00:00", 290)]
+    expect upload(engineer, others, tank: "hot-2").int_at("added") == 2
 
     cooling = `{"points":[{"at":"2027-03-02T06:00:00Z","celsius":260}]}`
     refused = engineer.post("/tanks/hot/plans", cooling)
@@ -1372,8 +1379,7 @@ test "pieces of one day that arrive together are all kept, and a repeat is added
 test "a removal that races two tanks' sensors on one day takes only its own reading" {
   with_server(() => {
     engineer = set_up_tank()
-    _ = engineer.post("/tanks", `{"name":"hot-2"}`)
-    _ = engineer.put("/tanks/hot-2/table", json.encode(sample_table))
+    add_tank(engineer, "hot-2")
     sensors = [install_sensor(engineer, "hot"), install_sensor(engineer, "hot-2")]
     for sensor in sensors {
       _ = sensor.post("/readings", batch(curve(day_in_pieces[..2])))
@@ -1411,7 +1417,7 @@ test "a removal that races a resent batch is final, whichever comes first" {
 test "a key that's issued just as its engineer is disabled doesn't work" {
   with_server(() => {
     (admin, engineer) = (log_in("admin"), set_up_tank())
-    id = admin.get("/staff").text_at("staff.1.id")
+    id = id_of(admin, "engineer")
     replies = simulate(only: [], () => tasks.map_index(2, at => {
       if at == 0 {
         engineer.post("/tanks/hot/sensor-key", `{}`)
@@ -1461,15 +1467,21 @@ test "whatever fails, an acknowledged reading is kept, and sending it again char
   })
 }
 
-const readme_table = `{"beyond_ppm":500,"bands":[{"up_to":50,"life_ppm":0},`
-  + `{"up_to":200,"life_ppm":10},{"up_to":300,"life_ppm":40}]}`
+const readme_table = LifeTable {
+  bands: [
+    Band { up_to: 50, life_ppm: 0 },
+    Band { up_to: 200, life_ppm: 10 },
+    Band { up_to: 300, life_ppm: 40 },
+  ],
+  beyond_ppm: 500,
+}
 
 // At noon on 2027-01-07, the tank has one reading from an hour before, and an allowance for 2027.
 // The scene gets an engineer and an operator.
 fn in_january(reading: Celsius, allowed: Ppm, scene: fn(TestClient, TestClient)) {
   with_server_at("2027-01-07T12:00", () => {
     engineer = set_up_tank()
-    expect engineer.put("/tanks/hot/table", readme_table).status() == 200
+    expect engineer.put("/tanks/hot/table", json.encode(readme_table)).status() == 200
     allow(engineer, 2027, allowed)
     _ = upload(engineer, [("2027-01-07T11:00", reading)])
     scene(engineer, hire(:operator))
@@ -1492,7 +1504,7 @@ fn submit_daily(operator: TestClient, day: Int, low: Celsius = 290) -> Reply {
 fn after_an_outage(scene: fn(TestClient, TestClient)) {
   with_server_at("2027-01-07T12:00", () => {
     engineer = set_up_tank()
-    expect engineer.put("/tanks/hot/table", readme_table).status() == 200
+    expect engineer.put("/tanks/hot/table", json.encode(readme_table)).status() == 200
     _ = upload(engineer, [("2026-12-31T00:00", 565)])
     scene(engineer, install_sensor(engineer, "hot"))
   })
@@ -1555,7 +1567,7 @@ test "an allowance that's changed keeps its warning share, unless another is giv
     expect share_after(engineer, "hot", 2027, `{"life_ppm":90}`) == 30
     expect outcome(submit_daily(operator, 8)) == "warned, 40 in 2027"
 
-    _ = engineer.post("/tanks", `{"name":"hot-2"}`)
+    add_tank(engineer, "hot-2", life_table: none)
     expect share_after(engineer, "hot", 2028, `{"life_ppm":90}`) == 80
     expect share_after(engineer, "hot-2", 2027, `{"life_ppm":90}`) == 80
 
@@ -1573,10 +1585,7 @@ test "each tank's year has the allowance and the share that were last given for 
 ) {
   with_server(() => {
     engineer = hire(:engineer)
-    for tank in pair {
-      _ = engineer.post("/tanks", json.object().put("name", tank).finish())
-      _ = engineer.put("/tanks/{tank}/table", readme_table)
-    }
+    for tank in pair { add_tank(engineer, tank) }
 
     for done, AllowanceChange { tank, year, life_ppm, share } in changes {
       given = changes[..done + 1].filter(change => change.tank == tank and change.year == year)
@@ -1649,7 +1658,7 @@ test "a booking gets the 409s that submitting would, and 404 for another tank's 
   in_january(565, 100, (engineer, operator) => {
     (first, twin) = (submit_daily(operator, 9), submit_daily(operator, 9))
     (today, tomorrow) = (submit(operator, [("2027-01-07T11:30", 565)]), submit_daily(operator, 8))
-    _ = engineer.post("/tanks", `{"name":"hot-2"}`)
+    add_tank(engineer, "hot-2", life_table: none)
     for path in ["hot/plans/nothing", "hot-2/plans/{first.text_at("id")}", "cold/plans/nothing"] {
       expect operator.put("/tanks/{path}/booking", `{}`).status() == 404
       expect operator.delete("/tanks/{path}/booking").status() == 404
@@ -1684,15 +1693,9 @@ test "a schedule that has come to run through a year with no allowance gets no v
   })
 }
 
-// Has the admin make a second operator's account, and returns its id.
-fn add_operator() -> Text {
-  log_in("admin").post("/staff", new_person("second", :operator)).text_at("id")
-}
-
 test "a plan shows the latest change to its booking, and a repeat is no change" {
   in_january(565, 100, (_, operator) => {
-    second_id = add_operator()
-    (second, plan) = (log_in("second"), submit_daily(operator, 8))
+    (second, plan) = (hire(:operator, "second"), submit_daily(operator, 8))
     expect plan.json_at("booking") == "null"
     expect withdraw(second, plan).status() == 204
     expect operator.get(path_of(plan)).json_at("booking") == "null"
@@ -1709,7 +1712,7 @@ test "a plan shows the latest change to its booking, and a repeat is no change" 
       expect withdraw(client, plan).status() == 204
       shown = operator.get("/tanks/hot/plans")
       expect shown.text_at("plans.0.booking.status") == "withdrawn"
-      expect shown.text_at("plans.0.booking.by") == second_id
+      expect shown.text_at("plans.0.booking.by") == id_of(operator, "second")
       expect shown.text_at("plans.0.booking.at").starts_with("2027-01-07T12:01")
       wait(1m)
     }
@@ -1752,8 +1755,7 @@ test "a new plan has to fit with the booked ones, until one of those is withdraw
     expect outcome(afresh) == "refused, 40 and 80 reserved in 2027"
     expect ppm_at(afresh, "cost_ppm") == 40
 
-    _ = add_operator()
-    expect withdraw(log_in("second"), daily[0]).status() == 204
+    expect withdraw(hire(:operator, "second"), daily[0]).status() == 204
     expect reserved(operator, 2027) == 40
     expect book(operator, afresh).status() == 200
     expect outcome(operator.get(path_of(afresh))) == "refused, 40 and 80 reserved in 2027"
@@ -1936,8 +1938,7 @@ test "a year that has ended reserves nothing, though its sensor was silent" {
 
 test "of two plans that are booked at once and don't fit together, just one is accepted" {
   in_january(565, 50, (_, operator) => {
-    _ = add_operator()
-    operators = [operator, log_in("second")]
+    operators = [operator, hire(:operator, "second")]
     daily = [8, 9].map(day => submit_daily(operator, day))
     replies = simulate(only: [], () => tasks.map_index(2, at => book(operators[at], daily[at])))
     expect replies.count(reply => reply.status() == 200) == 1
@@ -1989,9 +1990,8 @@ test "a revision is judged without the old plan, and submitting it changes no bo
 
 test "a revision has to replace one of its tank's booked plans, and overlap no other" {
   with_two_days_booked((engineer, operator, daily) => {
-    _ = engineer.post("/tanks", `{"name":"hot-2"}`)
-    _ = engineer.put("/tanks/hot-2/table", readme_table)
-    _ = engineer.put("/tanks/hot-2/years/2027/allowance", `{"life_ppm":100}`)
+    add_tank(engineer, "hot-2", readme_table)
+    allow(engineer, 2027, 100, tank: "hot-2")
     ordinary = `{"points":[{"at":"2027-01-08T04:00:00Z","celsius":290}],"replaces":null}`
     foreign_id = operator.post("/tanks/hot-2/plans", ordinary).text_at("id")
     expect operator.put("/tanks/hot-2/plans/{foreign_id}/booking", `{}`).status() == 200
@@ -2031,13 +2031,13 @@ fn check_turned_down(operator: TestClient, revision: Reply, code: Str) {
 
 test "booking a revision withdraws the old plan, and withdrawing it doesn't bring that back" {
   with_two_days_booked((_, operator, daily) => {
-    (second_id, mild) = (add_operator(), revise(operator, daily[0], dip_on(8, 400)))
+    (second, mild) = (hire(:operator, "second"), revise(operator, daily[0], dip_on(8, 400)))
     wait(1m)
-    booked = book(log_in("second"), mild)
+    booked = book(second, mild)
     expect outcome(booked) == "cleared, 50 in 2027"
     check_listed(booked, [(mild, 10), (daily[1], 40)])
     check_replaced(operator, daily[0], mild)
-    expect operator.get(path_of(daily[0])).text_at("booking.by") == second_id
+    expect operator.get(path_of(daily[0])).text_at("booking.by") == id_of(operator, "second")
     expect book(operator, mild).body == booked.body and reserved(operator, 2027) == 50
     check_replaced(operator, daily[0], mild)
 
@@ -2214,8 +2214,7 @@ test "while a schedule doesn't fit, a cheaper revision is booked only if that ma
 
 test "of two revisions of one plan that are booked at once, just one is accepted" {
   with_two_days_booked((_, operator, daily) => {
-    _ = add_operator()
-    operators = [operator, log_in("second")]
+    operators = [operator, hire(:operator, "second")]
     mild = [10, 11].map(day => revise(operator, daily[0], dip_on(day, 400)))
     replies = simulate(only: [], () => tasks.map_index(2, at => book(operators[at], mild[at])))
     expect replies.count(reply => reply.status() == 200) == 1
@@ -2463,17 +2462,12 @@ test "however plans are revised, just those that are replaced can't be booked or
 // tanks.
 fn set_up_team(name: Str) -> Customer {
   admin = log_in("admin")
-  for role in [Role.engineer, :operator, :manager] {
-    expect admin.post("/staff", new_person("{name}-{role.name}", role)).status() == 201
-  }
-
-  (engineer, operator, manager) =
-    (log_in("{name}-engineer"), log_in("{name}-operator"), log_in("{name}-manager"))
+  engineer = hire(:engineer, "{name}-engineer")
+  (operator, manager) = (hire(:operator, "{name}-operator"), hire(:manager, "{name}-manager"))
   tank = "/tanks/{name}"
   readings = batch(curve([("2027-02-28T06:00", 290), ("2027-02-28T18:00", 565)]))
-  _ = engineer.post("/tanks", json.object().put("name", name).finish())
-  _ = engineer.put("{tank}/table", json.encode(sample_table))
-  _ = engineer.put("{tank}/years/2027/allowance", `{"life_ppm":50}`)
+  add_tank(engineer, name)
+  allow(engineer, 2027, 50, tank: name)
   _ = engineer.post("{tank}/readings", readings)
   _ = engineer.delete("{tank}/readings?from=2027-02-28T18:00:00Z&through=2027-02-28T19:00:00Z")
   _ = engineer.delete("{tank}/sensor-key")
@@ -2489,11 +2483,10 @@ fn set_up_team(name: Str) -> Customer {
   _ = manager.get("{tank}/schedule")
   _ = manager.get("{tank}/readings/2027-02-28")
   _ = manager.get("{tank}/years/2027")
-  _ = admin.post("/staff", new_person("{name}-newcomer", :manager))
   change = json.object()
     .put("old_password", "{name}-newcomer password")
     .put("new_password", "only I know this")
-  _ = log_in("{name}-newcomer").put("/me/password", change.finish())
+  _ = hire(:manager, "{name}-newcomer").put("/me/password", change.finish())
 
   Customer {
     people: [admin, engineer, operator, manager, sensor],
@@ -2552,7 +2545,7 @@ test "a stranger or another tank's sensor learns nothing of a tank's key or read
   set_time_limit(120s)
   two_worlds.run(with_server, worlds => {
     engineer = set_up_tank()
-    _ = engineer.post("/tanks", `{"name":"hot-2"}`)
+    add_tank(engineer, "hot-2", life_table: none)
     other = install_sensor(engineer, "hot-2")
     _ = worlds.secretly(owner: engineer, outsiders: [other, anonymous()], () => {
       install_sensor(engineer, "hot").post("/readings", batch(curve([("2027-02-28T06:00", 565)])))
