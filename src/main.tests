@@ -25,6 +25,11 @@ const admin_settings: List<Text> = ["ADMIN_NAME=admin", "ADMIN_PASSWORD=admin pa
 
 fn with_server(scene: fn()) { scenarios.run(main, settings: admin_settings, scene) }
 
+fn crash() {
+  kill()
+  start([])
+}
+
 fn log_in(name: Str) -> TestClient {
   as_user(name)
     .with_login(anonymous().post("/login", "name={name}&password={name}+password", :form))
@@ -91,8 +96,7 @@ test "a tank is added once, and outlasts a crash" {
     expect admin.post("/tanks", `{"name":"Hot tank"}`).status() == 400
     expect admin.post("/tanks", `{"name":"hot"}`).status() == 201
 
-    kill()
-    start([])
+    crash()
     expect admin.post("/tanks", `{"name":"hot"}`).text_at("error") == "taken"
   })
 }
@@ -206,10 +210,10 @@ test "a sensor's key ends when it's replaced or revoked" {
   with_server(() => {
     engineer = set_up_tank()
     (first, second) = (install_sensor(engineer, "hot"), install_sensor(engineer, "hot"))
-    expect first.post("/readings", batch([])).status() == 401
-    expect second.post("/readings", batch([])).status() == 200
+    expect send(first, []).status() == 401
+    expect send(second, []).status() == 200
     expect engineer.delete("/tanks/hot/sensor-key").status() == 204
-    expect second.post("/readings", batch([])).status() == 401
+    expect send(second, []).status() == 401
   })
 }
 
@@ -228,7 +232,7 @@ test "disabling an engineer ends the keys that they issued, and no others" {
     for tank in ["hot", "cold"] { add_tank(first, tank, life_table: none) }
     (hot, _) = (install_sensor(first, "hot"), install_sensor(first, "cold"))
     cold = install_sensor(second, "cold")
-    expect hot.post("/readings", batch(curve([("2027-03-01T08:00", 565)]))).int_at("added") == 1
+    expect send(hot, [("2027-03-01T08:00", 565)]).int_at("added") == 1
     expect admin.delete("/staff/{id_of(admin, "first")}").status() == 204
 
     for at in ["2027-03-01T08:30", "2027-03-01T09:00"] {
@@ -238,8 +242,7 @@ test "disabling an engineer ends the keys that they issued, and no others" {
       expect admin.get("/tanks/hot/readings/2027-03-01").int_at("readings.size") == 1
       check_key(admin, "hot", none)
       check_key(admin, "cold", id_of(admin, "second"))
-      kill()
-      start([])
+      crash()
     }
   })
 }
@@ -285,10 +288,7 @@ test "a key works just until it's replaced or revoked, or its issuer is disabled
           is_disabled[who] = true
           end_keys(edit keys, key => key.by == who)
         }
-        :crash => {
-          kill()
-          start([])
-        }
+        :crash => crash()
       }
 
       readings = batch(curve([("2027-03-01T08:0{number}", 290)]))
@@ -514,8 +514,13 @@ test "a manager sees which days used the most, by the table in force" {
   })
 }
 
-fn submit(client: TestClient, points: [(Str, Celsius)]) -> Reply {
-  client.post("/tanks/hot/plans", json.object().put("points", curve(points)).finish())
+fn plan_body(points: List<Reading>, replaces: Text? = none) -> Text {
+  body = json.object().put("points", points)
+  if replaces is some(id) { body.put("replaces", id).finish() } else { body.finish() }
+}
+
+fn submit(client: TestClient, points: [(Str, Celsius)], tank: Str = "hot") -> Reply {
+  client.post("/tanks/{tank}/plans", plan_body(curve(points)))
 }
 
 test "plans are cleared, warned or refused, and spend nothing" {
@@ -761,9 +766,8 @@ test "a sensor that's already in the new year has used that year's allowance" {
     allow(engineer, 2028, 30)
     sensor = install_sensor(engineer, "hot")
 
-    wait(time.Date { year: 2028, month: 1, day: 1 }.start_of_day() - 2m - Clock.now())
-    ahead = batch(curve([("2027-12-31T23:57", 565), ("2028-01-01T00:01", 290)]))
-    expect sensor.post("/readings", ahead).int_at("added") == 2
+    wait(start_of(2028) - 2m - Clock.now())
+    expect send(sensor, [("2027-12-31T23:57", 565), ("2028-01-01T00:01", 290)]).int_at("added") == 2
 
     later = log_in("engineer")
     expect submit(later, [("2027-12-31T23:59", 565)]).text_at("error") == "overlaps_history"
@@ -782,9 +786,9 @@ test "an engineer removes a false reading, and can put it back" {
     ])
     expect engineer.get("/tanks/hot/years/2027").json_at("used_ppm") == "500.0000"
 
-    spike = "/tanks/hot/readings?from=2027-02-01T06:01:00Z&through=2027-02-01T06:01:00Z"
-    expect hire(:operator).delete(spike).status() == 403
-    removed = engineer.delete(spike)
+    spike = "2027-02-01T06:01"
+    expect remove_at(hire(:operator), spike).status() == 403
+    removed = remove_at(engineer, spike)
     expect removed.int_at("readings.size") == 1
     expect engineer.get("/tanks/hot/years/2027").json_at("used_ppm") == "0.0000"
 
@@ -801,7 +805,7 @@ test "an engineer removes a false reading, and can put it back" {
 
 fn with_server_at(at: Str, scene: fn()) {
   with_server(() => {
-    move_clock(moment(at) - Clock.now())
+    set_clock(at)
     scene()
   })
 }
@@ -817,9 +821,7 @@ fn send(sensor: TestClient, points: [(Str, Celsius)]) -> Reply {
 fn used_in_2027(staff: TestClient) -> Ppm { ppm_at(staff.get("/tanks/hot/years/2027"), "used_ppm") }
 
 fn is_too_late(reply: Reply, at: Str) -> Bool {
-  reply.status() == 409
-    and reply.text_at("error") == "too_late"
-    and reply.text_at("message").contains(at)
+  is_conflict(reply, "too_late", naming: at)
     and reply.text_at("message").contains("engineer can import")
 }
 
@@ -893,8 +895,7 @@ test "a sensor can't put back a removed reading, though an engineer can" {
     removed = remove_at(engineer, "2027-01-07T01:01")
     expect used_in_2027(engineer) == 0
 
-    kill()
-    start([])
+    crash()
     expect send(sensor, spiked).body == `{"added":0,"ignored":3}` and used_in_2027(engineer) == 0
     expect engineer.post("/tanks/hot/readings", removed.body).int_at("added") == 1
     expect used_in_2027(engineer) == 500
@@ -1009,10 +1010,7 @@ test "a history gains just what its sensor may add, and what an engineer imports
           now += 24h
           engineer = log_in("engineer")
         }
-        :restart => {
-          kill()
-          start([])
-        }
+        :restart => crash()
       }
     }
 
@@ -1107,10 +1105,7 @@ test "however readings arrive, days, years and plans cost what the standard's co
           expect engineer.delete("/tanks/hot/readings?from={at}&through={at}").status() == 200
           known.retain(other => other != slot)
         }
-        :crash => {
-          kill()
-          start([])
-        }
+        :crash => crash()
       }
 
       check_year(engineer, 2026, 0, levels, known)
@@ -1126,7 +1121,7 @@ test "however readings arrive, days, years and plans cost what the standard's co
       celsius: celsius(planned[at]),
     })
 
-    plan = engineer.post("/tanks/hot/plans", json.object().put("points", points).finish())
+    plan = engineer.post("/tanks/hot/plans", plan_body(points))
     wait(10m)
     expect sensor.post("/readings", batch(points)).int_at("added") == points.size
 
@@ -1279,7 +1274,7 @@ fn worst_rank(years: [ModelYear]) -> Int {
 
 // The plan's first `this_year` points are in 2027, and the rest in 2028.
 fn ModelTank.check_plan(self, operator: TestClient, planned: [Level], this_year: Int) {
-  new_year = time.Date { year: 2028, month: 1, day: 1 }.start_of_day()
+  new_year = start_of(2028)
   points = List.filled_by(planned.size, at => Reading {
     at: new_year + 1m * (at - this_year),
     celsius: celsius(planned[at]),
@@ -1292,7 +1287,7 @@ fn ModelTank.check_plan(self, operator: TestClient, planned: [Level], this_year:
     if worst_rank(early) >= worst_rank(years) { years = early }
   }
 
-  plan = operator.post("/tanks/{@name}/plans", json.object().put("points", points).finish())
+  plan = operator.post("/tanks/{@name}/plans", plan_body(points))
   expect plan.text_at("verdict") == verdicts[worst_rank(years)]
   expect plan.int_at("years.size") == years.size
   for at, ModelYear { year, used, cost, .. } in years {
@@ -1338,17 +1333,16 @@ test "a plan is refused for a peak of 27 years ago, but not for another tank's" 
     others: [(Str, Celsius)] = [("2000-01-01T00:00", 400), ("2013-06-01T00:00", 290)]
     expect upload(engineer, others, tank: "hot-2").int_at("added") == 2
 
-    cooling = `{"points":[{"at":"2027-03-02T06:00:00Z","celsius":260}]}`
-    refused = engineer.post("/tanks/hot/plans", cooling)
+    cooling: [(Str, Celsius)] = [("2027-03-02T06:00", 260)]
+    refused = submit(engineer, cooling)
     expect refused.text_at("verdict") == "refused" and refused.json_at("cost_ppm") == "230.0000"
-    expect engineer.post("/tanks/hot-2/plans", cooling).text_at("verdict") == "cleared"
+    expect submit(engineer, cooling, tank: "hot-2").text_at("verdict") == "cleared"
     expect engineer.get("/tanks/hot/plans").int_at("plans.size") == 1
     expect engineer.get("/tanks/hot-2/plans/{refused.text_at("id")}").status() == 404
 
     // Removing one tank's reading leaves the other's of the same moment.
-    peak = "from=2000-01-01T00:00:00Z&through=2000-01-01T00:00:00Z"
-    expect engineer.delete("/tanks/hot/readings?{peak}").int_at("readings.size") == 1
-    expect engineer.post("/tanks/hot/plans", cooling).text_at("verdict") == "cleared"
+    expect remove_at(engineer, "2000-01-01T00:00").int_at("readings.size") == 1
+    expect submit(engineer, cooling).text_at("verdict") == "cleared"
     expect engineer.get("/tanks/hot-2/years/2013").json_at("used_ppm") == "5.0000"
   })
 }
@@ -1359,17 +1353,13 @@ const day_in_pieces: [(Str, Celsius); 3] = [
   ("2027-02-28T18:00", 400),
 ]
 
-fn report_piece(sensor: TestClient, piece: Int) -> Reply {
-  sensor.post("/readings", batch(curve([day_in_pieces[piece]])))
-}
-
 test "pieces of one day that arrive together are all kept, and a repeat is added once" {
   with_server(() => {
     engineer = set_up_tank()
     sensor = install_sensor(engineer, "hot")
     added = simulate(
       only: [],
-      () => tasks.map_index(4, at => report_piece(sensor, at % 3).int_at("added")),
+      () => tasks.map_index(4, at => send(sensor, [day_in_pieces[at % 3]]).int_at("added")),
     )
     expect added.sum() == 3
     expect engineer.get("/tanks/hot/years/2027").json_at("used_ppm") == "25.0000"
@@ -1381,14 +1371,14 @@ test "a removal that races two tanks' sensors on one day takes only its own read
     engineer = set_up_tank()
     add_tank(engineer, "hot-2")
     sensors = [install_sensor(engineer, "hot"), install_sensor(engineer, "hot-2")]
-    for sensor in sensors {
-      _ = sensor.post("/readings", batch(curve(day_in_pieces[..2])))
-    }
+    for sensor in sensors { _ = send(sensor, day_in_pieces[..2]) }
 
-    peak = "/tanks/hot/readings?from=2027-02-28T12:00:00Z&through=2027-02-28T12:00:00Z"
     changed = simulate(only: [], () => tasks.map_index(3, at => {
-      if at == 2 { return engineer.delete(peak).int_at("readings.size") }
-      report_piece(sensors[at], 2).int_at("added")
+      if at == 2 {
+        return remove_at(engineer, "2027-02-28T12:00").int_at("readings.size")
+      }
+
+      send(sensors[at], [day_in_pieces[2]]).int_at("added")
     }))
 
     expect changed == [1, 1, 1]
@@ -1429,7 +1419,7 @@ test "a key that's issued just as its engineer is disabled doesn't work" {
     expect replies[1].status() == 204
     if replies[0].status() == 401 { return }
     sensor = as_user("sensor").with_header("authorization", "Bearer {replies[0].text_at("key")}")
-    expect sensor.post("/readings", batch([])).status() == 401
+    expect send(sensor, []).status() == 401
   })
 }
 
@@ -1456,9 +1446,9 @@ test "whatever fails, an acknowledged reading is kept, and sending it again char
   with_server(() => {
     engineer = set_up_tank()
     sensor = install_sensor(engineer, "hot")
-    replies = simulate(() => tasks.map_index(3, piece => report_piece(sensor, piece)))
+    replies = simulate(() => tasks.map_index(3, piece => send(sensor, [day_in_pieces[piece]])))
     for piece, reply in replies {
-      again = report_piece(sensor, piece)
+      again = send(sensor, [day_in_pieces[piece]])
       expect again.status() == 200
       if reply.end is :status(200) { expect again.int_at("added") == 0 }
     }
@@ -1476,14 +1466,19 @@ const readme_table = LifeTable {
   beyond_ppm: 500,
 }
 
-// At noon on 2027-01-07, the tank has one reading from an hour before, and an allowance for 2027.
-// The scene gets an engineer and an operator.
-fn in_january(reading: Celsius, allowed: Ppm, scene: fn(TestClient, TestClient)) {
+// At noon on 2027-01-07, the tank has README.md's table, one reading and an allowance for 2027. The
+// scene gets an engineer and an operator.
+fn in_january(
+  reading: Celsius = 565,
+  read_at: Str = "2027-01-07T11:00",
+  allowed: Ppm = 100,
+  scene: fn(TestClient, TestClient),
+) {
   with_server_at("2027-01-07T12:00", () => {
     engineer = set_up_tank()
     expect engineer.put("/tanks/hot/table", json.encode(readme_table)).status() == 200
     allow(engineer, 2027, allowed)
-    _ = upload(engineer, [("2027-01-07T11:00", reading)])
+    _ = upload(engineer, [(read_at, reading)])
     scene(engineer, hire(:operator))
   })
 }
@@ -1496,23 +1491,12 @@ fn dip_on(day: Int, low: Celsius) -> List<Reading> {
 }
 
 fn submit_daily(operator: TestClient, day: Int, low: Celsius = 290) -> Reply {
-  operator.post("/tanks/hot/plans", json.object().put("points", dip_on(day, low)).finish())
-}
-
-// At noon on 2027-01-07, the tank's only reading is from a week before. The scene gets an engineer
-// and the sensor.
-fn after_an_outage(scene: fn(TestClient, TestClient)) {
-  with_server_at("2027-01-07T12:00", () => {
-    engineer = set_up_tank()
-    expect engineer.put("/tanks/hot/table", json.encode(readme_table)).status() == 200
-    _ = upload(engineer, [("2026-12-31T00:00", 565)])
-    scene(engineer, install_sensor(engineer, "hot"))
-  })
+  operator.post("/tanks/hot/plans", plan_body(dip_on(day, low)))
 }
 
 test "a sensor's backlog may follow a fresh reading, oldest batch first" {
-  after_an_outage((engineer, sensor) => {
-    allow(engineer, 2027, 130)
+  in_january(read_at: "2026-12-31T00:00", allowed: 130, (engineer, _) => {
+    sensor = install_sensor(engineer, "hot")
     expect send(sensor, [("2027-01-07T11:00", 565)]).int_at("added") == 1
     for day in 1..=3 {
       expect sensor.post("/readings", batch(dip_on(day, 290))).body == `{"added":2,"ignored":0}`
@@ -1526,7 +1510,8 @@ test "a sensor's backlog may follow a fresh reading, oldest batch first" {
 }
 
 test "a backlog is too late once the fresh reading is 72 hours old" {
-  after_an_outage((engineer, sensor) => {
+  in_january(read_at: "2026-12-31T00:00", (engineer, _) => {
+    sensor = install_sensor(engineer, "hot")
     _ = upload(engineer, [("2027-01-07T11:00", 565)])
     set_clock("2027-01-10T10:59")
     expect send(sensor, [("2027-01-01T04:00", 290)]).body == `{"added":1,"ignored":0}`
@@ -1560,10 +1545,9 @@ fn share_after(engineer: TestClient, tank: Str, year: Int, body: Str) -> Int {
 }
 
 test "an allowance that's changed keeps its warning share, unless another is given" {
-  in_january(565, 100, (engineer, operator) => {
+  in_january((engineer, operator) => {
     expect share_after(engineer, "hot", 2027, `{"life_ppm":100,"warn_at_percent":30}`) == 30
-    kill()
-    start([])
+    crash()
     expect share_after(engineer, "hot", 2027, `{"life_ppm":90}`) == 30
     expect outcome(submit_daily(operator, 8)) == "warned, 40 in 2027"
 
@@ -1609,8 +1593,11 @@ fn withdraw(client: TestClient, plan: Reply) -> Reply { client.delete("{path_of(
 
 fn schedule(staff: TestClient) -> Reply { staff.get("/tanks/hot/schedule") }
 
-fn is_conflict(reply: Reply, code: Str) -> Bool {
-  reply.status() == 409 and reply.text_at("error") == code
+// It's a 409 with that code, and its message has `naming` in it.
+fn is_conflict(reply: Reply, code: Str, naming: Str = "") -> Bool {
+  reply.status() == 409
+    and reply.text_at("error") == code
+    and (naming.is_empty() or reply.text_at("message").contains(naming))
 }
 
 // The schedule lists just these plans, at these costs, and costs their total.
@@ -1631,7 +1618,7 @@ fn reserved(staff: TestClient, year: Int) -> Ppm {
 const empty_schedule = `{"verdict":null,"cost_ppm":0.0000,"years":[],"plans":[]}`
 
 test "plans are booked until the allowance is taken, and booking one again changes nothing" {
-  in_january(565, 100, (_, operator) => {
+  in_january((_, operator) => {
     daily = [8, 9, 10].map(day => submit_daily(operator, day))
     expect daily.all(plan => outcome(plan) == "cleared, 40 in 2027")
     expect schedule(operator).body == empty_schedule
@@ -1643,8 +1630,7 @@ test "plans are booked until the allowance is taken, and booking one again chang
     expect outcome(both) == "cleared, 80 in 2027"
     check_listed(both, [(daily[0], 40), (daily[1], 40)])
 
-    over = book(operator, daily[2])
-    expect is_conflict(over, "over_allowance") and over.text_at("message").contains("2027")
+    expect is_over_in(book(operator, daily[2]), 2027)
     expect outcome(operator.get(path_of(daily[2]))) == "cleared, 40 in 2027"
     expect book(operator, daily[0]).body == both.body and schedule(manager).body == both.body
 
@@ -1655,7 +1641,7 @@ test "plans are booked until the allowance is taken, and booking one again chang
 }
 
 test "a booking gets the 409s that submitting would, and 404 for another tank's plan" {
-  in_january(565, 100, (engineer, operator) => {
+  in_january((engineer, operator) => {
     (first, twin) = (submit_daily(operator, 9), submit_daily(operator, 9))
     (today, tomorrow) = (submit(operator, [("2027-01-07T11:30", 565)]), submit_daily(operator, 8))
     add_tank(engineer, "hot-2", life_table: none)
@@ -1694,7 +1680,7 @@ test "a schedule that has come to run through a year with no allowance gets no v
 }
 
 test "a plan shows the latest change to its booking, and a repeat is no change" {
-  in_january(565, 100, (_, operator) => {
+  in_january((_, operator) => {
     (second, plan) = (hire(:operator, "second"), submit_daily(operator, 8))
     expect plan.json_at("booking") == "null"
     expect withdraw(second, plan).status() == 204
@@ -1723,15 +1709,14 @@ test "a plan shows the latest change to its booking, and a repeat is no change" 
 }
 
 test "a booking outlasts a new table, a lower allowance, a disabled account and a restart" {
-  in_january(565, 100, (engineer, operator) => {
+  in_january((engineer, operator) => {
     plan = submit_daily(operator, 8)
     _ = book(operator, plan)
     _ = engineer.put("/tanks/hot/table", `{"bands":[],"beyond_ppm":70}`)
     allow(engineer, 2027, 69)
     expect log_in("admin").delete("/staff/{plan.text_at("submitted_by")}").status() == 204
     expect withdraw(operator, plan).status() == 401
-    kill()
-    start([])
+    crash()
 
     again = book(engineer, plan)
     check_listed(again, [(plan, 70)])
@@ -1742,7 +1727,7 @@ test "a booking outlasts a new table, a lower allowance, a disabled account and 
 
 // The daily plans for January 8, 9 and 10 have been submitted, and the first two booked.
 fn with_two_days_booked(scene: fn(TestClient, TestClient, [Reply])) {
-  in_january(565, 100, (engineer, operator) => {
+  in_january((engineer, operator) => {
     daily = [8, 9, 10].map(day => submit_daily(operator, day))
     for plan in daily[..2] { expect book(operator, plan).status() == 200 }
     scene(engineer, operator, daily)
@@ -1760,8 +1745,7 @@ test "a new plan has to fit with the booked ones, until one of those is withdraw
     expect book(operator, afresh).status() == 200
     expect outcome(operator.get(path_of(afresh))) == "refused, 40 and 80 reserved in 2027"
 
-    kill()
-    start([])
+    crash()
     check_listed(schedule(operator), [(daily[1], 40), (afresh, 40)])
     expect is_conflict(book(operator, daily[0]), "over_allowance")
   })
@@ -1786,7 +1770,7 @@ test "a new plan may not share a moment with a booked one" {
 }
 
 test "a plan that costs nothing is refused if it makes a later one too dear" {
-  in_january(400, 19, (engineer, operator) => {
+  in_january(reading: 400, allowed: 19, (engineer, operator) => {
     later = submit(operator, [("2027-01-10T12:00", 600)])
     check_listed(book(operator, later), [(later, 5)])
     earlier = submit(operator, [("2027-01-09T12:00", 350)])
@@ -1814,13 +1798,12 @@ test "a plan is judged with the schedule's moves over New Year, reported or sile
 
     allow(engineer, 2028, 39)
     expect outcome(submit(engineer, [afternoon])) == "refused, 20 and 20 reserved in 2028"
-    over = book(engineer, heating)
-    expect is_conflict(over, "over_allowance") and over.text_at("message").contains("2028")
+    expect is_over_in(book(engineer, heating), 2028)
   })
 }
 
 fn is_over_in(reply: Reply, year: Int) -> Bool {
-  is_conflict(reply, "over_allowance") and reply.text_at("message").contains("for {year}.")
+  is_conflict(reply, "over_allowance", naming: "for {year}.")
 }
 
 fn year_verdicts(plan: Reply) -> List<Text> {
@@ -1833,7 +1816,7 @@ const cooling_over_new_year: [(Str, Celsius)] = [
 ]
 
 test "a year after the first that doesn't fit may be shown as cleared, though it doesn't fit" {
-  in_january(565, 4, (engineer, operator) => {
+  in_january(allowed: 4, (engineer, operator) => {
     allow(engineer, 2028, 19)
     plan = submit(operator, cooling_over_new_year)
     expect outcome(plan) == "refused, 5 in 2027, 15 in 2028"
@@ -1845,7 +1828,7 @@ test "a year after the first that doesn't fit may be shown as cleared, though it
 }
 
 test "a refusal names the first year that doesn't fit, and is shown in a way that refuses it" {
-  in_january(565, 100, (engineer, operator) => {
+  in_january((engineer, operator) => {
     for year in [2028, 2029] { allow(engineer, year, 19) }
     points = cooling_over_new_year + [("2029-06-01T00:00", 290), ("2029-06-02T00:00", 565)]
     plan = submit(operator, points)
@@ -1880,7 +1863,7 @@ test "a point that was added at a year's end is no part of a booked plan" {
 test "a silent sensor frees nothing, and readings move life from reserved to used" {
   with_two_days_booked((engineer, _, daily) => {
     sensor = install_sensor(engineer, "hot")
-    move_clock(moment("2027-01-09T10:00") - Clock.now())
+    set_clock("2027-01-09T10:00")
     operator = log_in("operator")
     expect reserved(operator, 2027) == 80
     expect submit_daily(operator, 10).text_at("verdict") == "refused"
@@ -1903,7 +1886,7 @@ test "a silent sensor frees nothing, and readings move life from reserved to use
 test "while a schedule doesn't fit, even a plan that costs nothing is refused" {
   with_two_days_booked((engineer, _, daily) => {
     sensor = install_sensor(engineer, "hot")
-    move_clock(moment("2027-01-08T05:00") - Clock.now())
+    set_clock("2027-01-08T05:00")
     operator = log_in("operator")
     _ = send(sensor, [("2027-01-08T04:00", 260)])
     expect used_in_2027(operator) == 250 and reserved(operator, 2027) == 290
@@ -1929,7 +1912,7 @@ test "a year that has ended reserves nothing, though its sensor was silent" {
     _ = book(engineer, plan)
     expect reserved(engineer, 2027) == 25 and reserved(engineer, 2028) == 0
 
-    move_clock(moment("2028-01-01T00:00") - Clock.now())
+    set_clock("2028-01-01T00:00")
     later = log_in("engineer")
     expect reserved(later, 2027) == 0 and reserved(later, 2028) == 5
     expect outcome(schedule(later)) == "cleared, 5 in 2028"
@@ -1937,7 +1920,7 @@ test "a year that has ended reserves nothing, though its sensor was silent" {
 }
 
 test "of two plans that are booked at once and don't fit together, just one is accepted" {
-  in_january(565, 50, (_, operator) => {
+  in_january(allowed: 50, (_, operator) => {
     operators = [operator, hire(:operator, "second")]
     daily = [8, 9].map(day => submit_daily(operator, day))
     replies = simulate(only: [], () => tasks.map_index(2, at => book(operators[at], daily[at])))
@@ -1949,7 +1932,7 @@ test "of two plans that are booked at once and don't fit together, just one is a
 
 test "whatever fails, an acknowledged booking is kept, and no more is booked than fits" {
   set_time_limit(5m)
-  in_january(565, 100, (_, operator) => {
+  in_january((_, operator) => {
     daily = [8, 9, 10].map(day => submit_daily(operator, day))
     replies = simulate(() => tasks.map_index(3, at => book(operator, daily[at])))
     are_booked = daily.map(plan => operator.get(path_of(plan)).json_at("booking") != "null")
@@ -1962,12 +1945,8 @@ test "whatever fails, an acknowledged booking is kept, and no more is booked tha
   })
 }
 
-fn revision_of(id: Str, points: List<Reading>) -> Text {
-  json.object().put("points", points).put("replaces", id).finish()
-}
-
 fn revise(client: TestClient, old_plan: Reply, points: List<Reading>) -> Reply {
-  client.post("/tanks/hot/plans", revision_of(old_plan.text_at("id"), points))
+  client.post("/tanks/hot/plans", plan_body(points, replaces: old_plan.text_at("id")))
 }
 
 test "a revision is judged without the old plan, and submitting it changes no booking" {
@@ -2000,7 +1979,7 @@ test "a revision has to replace one of its tank's booked plans, and overlap no o
     expect is_conflict(on_the_9th, "overlaps_booking")
     mild = dip_on(10, 400)
     for id in [foreign_id, "nothing", "", "\0", "x".repeat(100_000)] {
-      expect operator.post("/tanks/hot/plans", revision_of(id, mild)).status() == 404
+      expect operator.post("/tanks/hot/plans", plan_body(mild, replaces: id)).status() == 404
     }
 
     _ = withdraw(operator, daily[1])
@@ -2022,11 +2001,11 @@ fn check_replaced(staff: TestClient, old_plan: Reply, revision: Reply) {
   expect booking_of(staff, old_plan) == booking_of(staff, revision).replace("booked", "withdrawn")
 }
 
-// Booking the revision gets that 409, and changes no plan's booking.
-fn check_turned_down(operator: TestClient, revision: Reply, code: Str) {
-  listed = operator.get("/tanks/hot/plans").json_at("plans")
-  expect is_conflict(book(operator, revision), code)
-  expect operator.get("/tanks/hot/plans").json_at("plans") == listed
+// The call gets that 409, and changes no plan's booking.
+fn check_turned_down(staff: TestClient, code: Str, naming: Str = "", call: fn() -> Reply) {
+  listed = staff.get("/tanks/hot/plans").json_at("plans")
+  expect is_conflict(call(), code, naming)
+  expect staff.get("/tanks/hot/plans").json_at("plans") == listed
 }
 
 test "booking a revision withdraws the old plan, and withdrawing it doesn't bring that back" {
@@ -2043,11 +2022,10 @@ test "booking a revision withdraws the old plan, and withdrawing it doesn't brin
 
     expect withdraw(operator, mild).status() == 204 and reserved(operator, 2027) == 40
     expect operator.get(path_of(daily[0])).text_at("booking.status") == "withdrawn"
-    check_turned_down(operator, mild, "not_booked")
+    check_turned_down(operator, "not_booked", () => book(operator, mild))
 
     expect book(operator, daily[0]).status() == 200
-    kill()
-    start([])
+    crash()
     expect book(operator, mild).status() == 200 and reserved(operator, 2027) == 50
     check_replaced(operator, daily[0], mild)
   })
@@ -2069,7 +2047,7 @@ test "a dearer revision has to fit, or the old plan stays booked" {
     expect outcome(longer) == "warned, 50 and 40 reserved in 2027"
 
     allow(engineer, 2027, 89)
-    check_turned_down(operator, longer, "over_allowance")
+    check_turned_down(operator, "over_allowance", () => book(operator, longer))
     expect reserved(operator, 2027) == 80
     allow(engineer, 2027, 90)
     expect book(operator, longer).status() == 200 and reserved(operator, 2027) == 90
@@ -2079,11 +2057,11 @@ test "a dearer revision has to fit, or the old plan stays booked" {
 test "the rest of a plan that's under way can be revised" {
   with_two_days_booked((engineer, _, daily) => {
     sensor = install_sensor(engineer, "hot")
-    move_clock(moment("2027-01-08T05:00") - Clock.now())
+    set_clock("2027-01-08T05:00")
     operator = log_in("operator")
     too_late = revise(operator, daily[0], dip_on(8, 400))
     _ = send(sensor, [("2027-01-08T04:00", 290)])
-    check_turned_down(operator, too_late, "overlaps_history")
+    check_turned_down(operator, "overlaps_history", () => book(operator, too_late))
 
     rest = revise(operator, daily[0], curve([("2027-01-08T18:00", 565)]))
     expect outcome(rest) == "cleared, 20 and 40 reserved in 2027"
@@ -2103,44 +2081,38 @@ test "a revision can be revised, and a repeated booking of it changes nothing" {
     newcomer = submit_daily(operator, 8)
     expect book(operator, newcomer).status() == 200
     check_listed(book(operator, first), [(newcomer, 40), (daily[1], 40), (first, 10)])
-    check_turned_down(operator, back, "overlaps_booking")
+    check_turned_down(operator, "overlaps_booking", () => book(operator, back))
     check_listed(book(operator, onward), [(newcomer, 40), (daily[1], 40), (onward, 10)])
     check_replaced(operator, first, onward)
 
     // The first plan now overlaps another too, and the plan that `first` replaces isn't booked.
-    for plan in [daily[0], first] { check_gives_way(operator, plan, onward) }
+    onward_id = onward.text_at("id")
+    for plan in [daily[0], first] {
+      check_turned_down(operator, "replaced", naming: onward_id, () => withdraw(operator, plan))
+      check_turned_down(operator, "replaced", naming: onward_id, () => book(operator, plan))
+    }
   })
 }
 
-fn is_replaced_by(reply: Reply, revision: Reply) -> Bool {
-  is_conflict(reply, "replaced") and reply.text_at("message").contains(revision.text_at("id"))
-}
-
-// Booking and withdrawing the old plan are each told of the revision, and change no booking.
-fn check_gives_way(operator: TestClient, old_plan: Reply, revision: Reply) {
-  listed = operator.get("/tanks/hot/plans").json_at("plans")
-  expect is_replaced_by(withdraw(operator, old_plan), revision)
-  expect is_replaced_by(book(operator, old_plan), revision)
-  expect operator.get("/tanks/hot/plans").json_at("plans") == listed
-}
-
 test "a plan can be neither booked nor withdrawn just while it's replaced" {
-  in_january(565, 100, (_, operator) => {
+  in_january((_, operator) => {
     eighth = submit_daily(operator, 8)
     _ = book(operator, eighth)
     ninth = revise(operator, eighth, dip_on(9, 400))
     _ = book(operator, ninth)
-    check_gives_way(operator, eighth, ninth)
+    ninth_id = ninth.text_at("id")
+    check_turned_down(operator, "replaced", naming: ninth_id, () => withdraw(operator, eighth))
+    check_turned_down(operator, "replaced", naming: ninth_id, () => book(operator, eighth))
     expect reserved(operator, 2027) == 10
     expect is_conflict(revise(operator, eighth, dip_on(10, 400)), "not_booked")
 
     tenth = revise(operator, ninth, dip_on(10, 400))
     _ = book(operator, tenth)
-    kill()
-    start([])
-    manager = hire(:manager)
+    crash()
+    (manager, tenth_id) = (hire(:manager), tenth.text_at("id"))
     for plan in [eighth, ninth] {
-      check_gives_way(operator, plan, tenth)
+      check_turned_down(operator, "replaced", naming: tenth_id, () => withdraw(operator, plan))
+      check_turned_down(operator, "replaced", naming: tenth_id, () => book(operator, plan))
       expect book(manager, plan).status() == 403 and withdraw(manager, plan).status() == 403
     }
 
@@ -2150,13 +2122,13 @@ test "a plan can be neither booked nor withdrawn just while it's replaced" {
     // Another revision of the same plan doesn't replace this one.
     mild = [11, 12].map(day => revise(operator, eighth, dip_on(day, 400)))
     expect book(operator, mild[0]).status() == 200
-    check_turned_down(operator, mild[1], "not_booked")
+    check_turned_down(operator, "not_booked", () => book(operator, mild[1]))
     expect withdraw(operator, mild[1]).status() == 204 and reserved(operator, 2027) == 10
   })
 }
 
 test "a call that races a revision's booking comes wholly before it, or is told of it" {
-  in_january(565, 100, (_, operator) => {
+  in_january((_, operator) => {
     is_withdrawal = each(false, true)
     plan = submit_daily(operator, 8)
     _ = book(operator, plan)
@@ -2171,13 +2143,16 @@ test "a call that races a revision's booking comes wholly before it, or is told 
       return
     }
 
-    if not is_replaced_by(replies[1], moved) { check_listed(replies[1], [(plan, 40)]) }
+    if not is_conflict(replies[1], "replaced", naming: moved.text_at("id")) {
+      check_listed(replies[1], [(plan, 40)])
+    }
+
     check_listed(schedule(operator), [(moved, 10)])
   })
 }
 
 test "a revision that costs no more is refused if it makes a later plan too dear" {
-  in_january(400, 19, (_, operator) => {
+  in_january(reading: 400, allowed: 19, (_, operator) => {
     steady = submit(operator, [("2027-01-09T12:00", 400)])
     later = submit(operator, [("2027-01-10T12:00", 600)])
     _ = book(operator, steady)
@@ -2185,7 +2160,7 @@ test "a revision that costs no more is refused if it makes a later plan too dear
 
     cooler = revise(operator, steady, curve([("2027-01-09T12:00", 350)]))
     expect outcome(cooler) == "refused, 0 and 20 reserved in 2027"
-    check_turned_down(operator, cooler, "over_allowance")
+    check_turned_down(operator, "over_allowance", () => book(operator, cooler))
   })
 }
 
@@ -2195,7 +2170,7 @@ test "a revision that costs no more is refused if it moves its cost to a year wi
     next_year = curve([("2028-01-09T04:00", 290), ("2028-01-09T16:00", 565)])
     put_off = revise(operator, daily[1], next_year)
     expect outcome(put_off) == "refused, 0 and 40 reserved in 2027, 40 in 2028"
-    check_turned_down(operator, put_off, "over_allowance")
+    check_turned_down(operator, "over_allowance", () => book(operator, put_off))
   })
 }
 
@@ -2204,7 +2179,7 @@ test "while a schedule doesn't fit, a cheaper revision is booked only if that ma
     allow(engineer, 2027, 49)
     mild = revise(operator, daily[0], dip_on(8, 400))
     expect outcome(mild) == "refused, 10 and 40 reserved in 2027"
-    check_turned_down(operator, mild, "over_allowance")
+    check_turned_down(operator, "over_allowance", () => book(operator, mild))
 
     allow(engineer, 2027, 50)
     expect outcome(schedule(operator)) == "refused, 80 in 2027"
@@ -2309,8 +2284,7 @@ fn Twins.check_years(self) -> Ppm {
 
 // Submits a plan, and tries to book it.
 fn Twins.submit(edit self, points: List<Reading>, replaces: Text? = none) {
-  body = json.object().put("points", points).put("replaces", replaces)
-  plan = @staff.post("/tanks/hot/plans", body.finish())
+  plan = @staff.post("/tanks/hot/plans", plan_body(points, replaces))
   if @model.fault(points, replaces) is some(code) {
     expect is_conflict(plan, code)
     return
@@ -2444,7 +2418,7 @@ test "however plans are revised, just those that are replaced can't be booked or
   steps: [(Pick, Pick, Bool); 8],
 ) {
   set_time_limit(5m)
-  in_january(565, 1_000, (_, operator) => {
+  in_january(allowed: 1_000, (_, operator) => {
     now = moment("2027-01-07T12:00")
     past = curve([("2027-01-07T11:00", 565)])
     var twins = Twins { staff: operator, model: Model { now, allowed: [1_000], past } }
@@ -2473,11 +2447,11 @@ fn set_up_team(name: Str) -> Customer {
   _ = engineer.delete("{tank}/sensor-key")
   sensor = install_sensor(engineer, name)
   _ = sensor.post("/readings", readings)
-  plan = operator.post("{tank}/plans", `{"points":[{"at":"2027-12-01T06:00:00Z","celsius":290}]}`)
+  plan = submit(operator, [("2027-12-01T06:00", 290)], tank: name)
   booking = "{tank}/plans/{plan.text_at("id")}/booking"
   _ = operator.delete(booking)
   _ = operator.put(booking, `{}`)
-  milder = revision_of(plan.text_at("id"), curve([("2027-12-01T06:00", 300)]))
+  milder = plan_body(curve([("2027-12-01T06:00", 300)]), replaces: plan.text_at("id"))
   revision = operator.post("{tank}/plans", milder)
   _ = operator.put("{tank}/plans/{revision.text_at("id")}/booking", `{}`)
   _ = manager.get("{tank}/schedule")
@@ -2548,10 +2522,10 @@ test "a stranger or another tank's sensor learns nothing of a tank's key or read
     add_tank(engineer, "hot-2", life_table: none)
     other = install_sensor(engineer, "hot-2")
     _ = worlds.secretly(owner: engineer, outsiders: [other, anonymous()], () => {
-      install_sensor(engineer, "hot").post("/readings", batch(curve([("2027-02-28T06:00", 565)])))
+      send(install_sensor(engineer, "hot"), [("2027-02-28T06:00", 565)])
     })
 
-    _ = other.post("/readings", batch(curve([("2027-02-28T06:00", 290)])))
+    _ = send(other, [("2027-02-28T06:00", 290)])
     for outsider in [other, anonymous()] { _ = submit(outsider, [("2027-03-02T06:00", 290)]) }
   })
 }
