@@ -1,30 +1,13 @@
-import ./ledger { Allowance }
 import ./life { Ppm }
 import ./models {
-  celsius, every_sensor, first_overspent, Level, overspends, reported, sample_table, start_of,
-  used_by,
+  celsius, every_sensor, first_overspent, Level, overspends, reported, start_of, used_by,
 }
-import ./state { TableRevision, Tank, YearAllowance }
+import ./sample_state { state_with_tank }
 
 const new_year = first_day(2028).start_of_day()
 
 // The times at which a plan may have a point, or a sensor report. The first five are in 2027.
 const offsets = [-6h, -3h, -1h, -1m, -1us, 0s, 1m, 1h, 6h]
-
-// A tank that has been through `past`, with that much allowed in each year from 2027.
-fn tank_with(past: [Reading], allowed: [Ppm]) -> State {
-  var state = State {}
-  (set_by, set_at) = ("eve", Moment.epoch())
-  state.tanks.insert("hot", Tank { added_by: set_by, added_at: set_at })
-  state.tables.insert(("hot", 1), TableRevision { life_table: sample_table, set_by, set_at })
-  for at, life_ppm in allowed {
-    allowance = Allowance { life_ppm }
-    state.allowances.put(("hot", 2027 + at), YearAllowance { allowance, set_by, set_at })
-  }
-
-  _ = state.history.record("hot", past) catch _ { panic("no two are at one time") }
-  state
-}
 
 // These are on the morning of 2027's last day.
 fn past_of(levels: [Level]) -> List<Reading> {
@@ -50,7 +33,7 @@ test "a plan is refused just if following it could overspend, however often the 
 
   if points.is_empty() { return }
   allowed = [used_by(past, 2027) + Ppm(room[0]), Ppm(room[1])]
-  plan = make_plan(tank_with(past, allowed), "hot", points, "omar", new_year - 12h)
+  plan = make_plan(state_with_tank(past, allowed), "hot", points, "omar", new_year - 12h)
 
   times = offsets.map(offset => new_year + offset)
   var sampled = List<Moment>()
@@ -88,7 +71,7 @@ test "over several New Years, it's refused just if silence during some moves cou
   if points.is_empty() { return }
   var allowed = room.map(number => allowances[number])
   allowed[0] += used_by(past, 2027)
-  plan = make_plan(tank_with(past, allowed), "hot", points, "omar", now)
+  plan = make_plan(state_with_tank(past, allowed), "hot", points, "omar", now)
   expect plan.judgement.years.all(judged => judged.year >= time.date(now).year)
 
   over = every_sensor(past, points, now)

@@ -3,7 +3,7 @@ import tasks
 import ./life { Band, TablePpm }
 import ./models { celsius, Level }
 import ./rainflow { Degrees }
-import ./state { TableRevision, Tank }
+import ./sample_state { state_with_tank }
 
 test "the costliest year that can be is a share of the smallest allowance" {
   // Every reading of every day makes half a cycle that uses a whole life.
@@ -28,16 +28,9 @@ fn open_swings(growing: Run, shrinking: Run) -> List<Celsius> {
 
 const new_year = first_day(2001).start_of_day()
 
-// A tank with the longest table.
-fn tank_with(readings: [Reading]) -> State {
-  var state = State {}
-  (set_by, set_at) = ("eve", new_year)
-  bands = List.filled_by(200, at => Band { up_to: Degrees(5 * (at + 1)), life_ppm: TablePpm(at) })
-  life_table = LifeTable { bands, beyond_ppm: 999 }
-  state.tanks.insert("hot", Tank { added_by: set_by, added_at: set_at })
-  state.tables.insert(("hot", 1), TableRevision { life_table, set_by, set_at })
-  _ = state.history.record("hot", readings) catch _ { panic("no two are at one time") }
-  state
+const longest_table = LifeTable {
+  bands: List.filled_by(200, at => Band { up_to: Degrees(5 * (at + 1)), life_ppm: TablePpm(at) }),
+  beyond_ppm: 999,
 }
 
 fn spaced_out(temperatures: [Celsius], first: Moment, step: Duration) -> List<Reading> {
@@ -55,7 +48,7 @@ test "the reports stay cheap, however many swings the earlier years left open" (
 ) {
   past = spaced_out(open_swings(growing, shrinking), first_day(2000).start_of_day(), 1s)
   daily = List.filled_by(365, day => celsius(levels[day % 4]))
-  state = tank_with(past + spaced_out(daily, new_year, 24h))
+  state = state_with_tank(past + spaced_out(daily, new_year, 24h), life_table: longest_table)
   tasks.isolated(limits: tasks.Limits { cpu: :total(100ms) }, () => {
     expect view_year(state, "hot", 2001, 366, Moment.epoch()).used_in_earlier_years_ppm >= 0
     expect view_cycles(state.history, "hot", Period {}).open.size >= growing + shrinking - 1
@@ -73,7 +66,7 @@ test "the reports need the memory for a day's swings, and not for all the year's
   var rng = random.new(seed), noise = List<Celsius>()
   for _ in 0..96 { noise.push(Degrees.units(rng.between(0, spread))) }
   day = if is_ringing { open_swings(seed % 96, 96 - seed % 96) } else { noise }
-  state = tank_with(spaced_out(day.repeat(365), new_year, 15m))
+  state = state_with_tank(spaced_out(day.repeat(365), new_year, 15m), life_table: longest_table)
   tasks.isolated(limits: tasks.Limits { memory: 256 << 10 }, () => {
     report = view_year(state, "hot", 2001, 366, Moment.epoch())
     expect report.costliest_days.sum(costly => costly.used_ppm) == report.used_ppm

@@ -2,44 +2,34 @@
 // would notice if a rule were weakened.
 import ./curves { Curve }
 import ./models { sample_table }
+import ./sample_state { sample_plan, state_with_tank }
 
 const tank = Tank { added_by: "eve", added_at: Moment.epoch() }
 
 const revision = TableRevision { life_table: sample_table, set_by: "eve", set_at: Moment.epoch() }
 
-const plan = Plan {
-  points: [],
-  judgement: Judgement { verdict: :refused, cost_ppm: 1, largest_cycle_closed: none, years: [] },
-  table_revision: 1,
-  last_reading_at: none,
-  submitted_by: "omar",
-  submitted_at: Moment.epoch(),
-}
-
 const ramp_start = Moment.epoch() + 48h
 
 const sent: Curve = [Reading { at: ramp_start + 1h, celsius: 290 }]
 
-fn state_with_a_tank() -> State {
-  var state = State {}
-  ramp = [
-    Reading { at: ramp_start, celsius: 290 },
-    Reading { at: ramp_start + 2m, celsius: 500 },
-    Reading { at: ramp_start + 3m, celsius: 565 },
-  ]
+const ramp = [
+  Reading { at: ramp_start, celsius: 290 },
+  Reading { at: ramp_start + 2m, celsius: 500 },
+  Reading { at: ramp_start + 3m, celsius: 565 },
+]
 
-  _ = state.history.record("hot", ramp) catch _ { panic("the day is empty") }
-  state.tanks.insert("hot", tank)
-  state.tables.insert(("hot", 1), revision)
-  state.plans.insert(("hot", "first"), plan)
-  state.plans.insert(("hot", "booked"), Plan { ..plan, replaces: "replaced" })
+// The plan "first" isn't booked, and "booked" is a revision of "replaced".
+fn state_with_plans() -> State {
+  var state = state_with_tank(ramp)
+  state.plans.insert(("hot", "first"), sample_plan)
+  state.plans.insert(("hot", "booked"), Plan { ..sample_plan, replaces: "replaced" })
   for id in ["first", "replaced", "booked"] { state.bookings.keep_sent("hot", id, sent) }
   state.bookings.book("hot", "booked", "omar", Moment.epoch())
   state
 }
 
 fn is_allowed(role: Role, make_edit: fn(edit State)) -> Bool {
-  before = state_with_a_tank()
+  before = state_with_plans()
   var after = copy before, tx = saved_state.fake_tx("someone", Moment.epoch(), role.rank)
   make_edit(edit after)
   saved_state.run_rules(before, after, edit tx)
@@ -100,7 +90,7 @@ test "that goes for a reading that changes no count" {
 
 // This gives the rule's own test, since any change to a history by an operator breaks another rule.
 fn keeps_removals(make_edit: fn(edit State)) -> Bool {
-  var before = state_with_a_tank()
+  var before = state_with_plans()
   remove_reading_on_a_ramp(edit before)
   var after = copy before
   make_edit(edit after)
@@ -118,20 +108,24 @@ test "only an engineer removes a reading, or puts one back" {
 }
 
 test "only an operator adds a plan, and its verdict stays" {
-  expect is_allowed(:operator, state => state.plans.insert(("hot", "second"), plan))
-  expect not is_allowed(:manager, state => state.plans.insert(("hot", "second"), plan))
-  cleared = Plan { ..plan, judgement: Judgement { ..plan.judgement, verdict: :cleared } }
+  expect is_allowed(:operator, state => state.plans.insert(("hot", "second"), sample_plan))
+  expect not is_allowed(:manager, state => state.plans.insert(("hot", "second"), sample_plan))
+  cleared = Plan {
+    ..sample_plan,
+    judgement: Judgement { ..sample_plan.judgement, verdict: :cleared },
+  }
+
   expect not is_allowed(:admin, state => state.plans.put(("hot", "first"), cleared))
 }
 
 test "a plan spends nothing" {
   expect not is_allowed(:engineer, state => {
-    state.plans.insert(("hot", "second"), plan)
+    state.plans.insert(("hot", "second"), sample_plan)
     add_reading(edit state, "hot")
   })
 
   expect not is_allowed(:engineer, state => {
-    state.plans.insert(("hot", "second"), plan)
+    state.plans.insert(("hot", "second"), sample_plan)
     add_reading_on_a_ramp(edit state)
   })
 }
