@@ -18,42 +18,16 @@ import ./models {
 import ./rainflow { Celsius, Degrees }
 import ./readings { Reading }
 import ./schedule_model { Model, ModelPlan, Outcome }
+import ./scenes/steps {
+  add_tank, admin_settings, allow, as_written, batch, book, check_listed, crash, curve, degrees_at,
+  dip_on, empty_schedule, hire, id_of, in_january, install_sensor, is_conflict, is_over_in, log_in,
+  moment, new_person, on_new_years_eve, OneOfTwo, outcome, pair, path_of, plan_body, ppm_at,
+  readme_table, remove_at, reserved, schedule, send, set_clock, set_up_tank, spiked, submit,
+  submit_as_written, submit_daily, upload, used_in_2027, with_server, with_server_at,
+  with_two_days_booked, withdraw,
+}
 
 with scenarios
-
-const admin_settings: List<Text> = ["ADMIN_NAME=admin", "ADMIN_PASSWORD=admin password"]
-
-fn with_server(scene: fn()) { scenarios.run(main, settings: admin_settings, scene) }
-
-fn crash() {
-  kill()
-  start([])
-}
-
-fn log_in(name: Str) -> TestClient {
-  as_user(name)
-    .with_login(anonymous().post("/login", "name={name}&password={name}+password", :form))
-}
-
-fn new_person(name: Str, role: Role) -> Text {
-  json.object().put("name", name).put("password", "{name} password").put("role", role).finish()
-}
-
-// Has the admin make an account, and logs in to it. Without a `name`, it's named for its role.
-fn hire(role: Role, name: Str? = none) -> TestClient {
-  login = name else role.name
-  expect log_in("admin").post("/staff", new_person(login, role)).status() == 201
-  log_in(login)
-}
-
-fn id_of(staff: TestClient, name: Str) -> Text {
-  list = staff.get("/staff")
-  for at in 0..list.int_at("staff.size") {
-    if list.text_at("staff.{at}.name") == name { return list.text_at("staff.{at}.id") }
-  }
-
-  panic("no account has that name")
-}
 
 test "only an admin makes accounts, and a role limits what each may do" {
   with_server(() => {
@@ -101,20 +75,6 @@ test "a tank is added once, and outlasts a crash" {
   })
 }
 
-fn add_tank(engineer: TestClient, name: Str, life_table: LifeTable? = sample_table) {
-  expect engineer.post("/tanks", json.object().put("name", name).finish()).status() == 201
-  if life_table is some(first) {
-    expect engineer.put("/tanks/{name}/table", json.encode(first)).int_at("revision") == 1
-  }
-}
-
-// Returns an engineer, who has added the tank "hot" and given it the sample table.
-fn set_up_tank() -> TestClient {
-  engineer = hire(:engineer)
-  add_tank(engineer, "hot")
-  engineer
-}
-
 test "a table's earlier revisions are kept" {
   with_server(() => {
     engineer = set_up_tank()
@@ -129,19 +89,6 @@ test "a table's earlier revisions are kept" {
     expect engineer.get("/tanks/hot/table?revision=1").json_at("beyond_ppm") == "500.000"
     expect engineer.get("/tanks/hot/table?revision=3").status() == 404
   })
-}
-
-// Takes a time such as "2027-02-01T06:00".
-fn moment(at: Str) -> Moment { time.parse("{at}:00Z") else panic("that's a time") }
-
-fn curve(points: [(Str, Celsius)]) -> List<Reading> {
-  points.map(((at, celsius)) => Reading { at: moment(at), celsius })
-}
-
-fn batch(readings: List<Reading>) -> Text { json.object().put("readings", readings).finish() }
-
-fn upload(client: TestClient, points: [(Str, Celsius)], tank: Str = "hot") -> Reply {
-  client.post("/tanks/{tank}/readings", batch(curve(points)))
 }
 
 test "a cycle is found across days, even if its middle arrives last" {
@@ -182,11 +129,6 @@ test "a batch with one bad reading saves nothing" {
     expect upload(engineer, [good], tank: "cold").status() == 404
     expect engineer.get("/tanks/hot/cycles").body == `{"closed":[],"open":[]}`
   })
-}
-
-fn install_sensor(engineer: TestClient, tank: Str) -> TestClient {
-  key = engineer.post("/tanks/{tank}/sensor-key", `{}`).text_at("key")
-  as_user("sensor").with_header("authorization", "Bearer {key}")
 }
 
 test "a sensor's key reports for its own tank, and does nothing else" {
@@ -246,9 +188,6 @@ test "disabling an engineer ends the keys that they issued, and no others" {
     }
   })
 }
-
-const pair = ["hot", "cold"]
-type OneOfTwo = Int where 0 <= it <= 1
 
 type KeyStep = issue(by: OneOfTwo, tank: OneOfTwo) | revoke(OneOfTwo) | disable(OneOfTwo) | crash
 
@@ -411,11 +350,6 @@ test "a key that outlasted its issuer's account changes nothing, and ends at the
   })
 }
 
-fn allow(engineer: TestClient, year: Int, life_ppm: Ppm, tank: Str = "hot") {
-  allowance = json.object().put("life_ppm", life_ppm).finish()
-  expect engineer.put("/tanks/{tank}/years/{year}/allowance", allowance).status() == 200
-}
-
 test "a swing that's open at year's end is shared by the two years" {
   with_server(() => {
     engineer = set_up_tank()
@@ -430,13 +364,6 @@ test "a swing that's open at year's end is shared by the two years" {
     expect year.json_at("used_ppm") == "15.0000" and year.json_at("remaining_ppm") == "null"
     expect year.json_at("used_in_earlier_years_ppm") == "5.0000"
   })
-}
-
-// Makes a batch or a plan from times that are sent just as they're written.
-fn as_written(field: Str, points: [(Str, Celsius)]) -> Text {
-  items =
-    points.map(((at, celsius)) => json.object().put("at", at).put("celsius", celsius).finish())
-  "\{\"{field}\":[{items.join(",")}]}"
 }
 
 test "a reading with an offset belongs to the day and the year that it has in UTC" {
@@ -512,15 +439,6 @@ test "a manager sees which days used the most, by the table in force" {
     _ = engineer.put("/tanks/hot/table", `{"bands":[],"beyond_ppm":7}`)
     expect manager.get("/tanks/hot/years/2027").json_at("used_ppm") == "14.0000"
   })
-}
-
-fn plan_body(points: List<Reading>, replaces: Text? = none) -> Text {
-  body = json.object().put("points", points)
-  if replaces is some(id) { body.put("replaces", id).finish() } else { body.finish() }
-}
-
-fn submit(client: TestClient, points: [(Str, Celsius)], tank: Str = "hot") -> Reply {
-  client.post("/tanks/{tank}/plans", plan_body(curve(points)))
 }
 
 test "plans are cleared, warned or refused, and spend nothing" {
@@ -644,33 +562,6 @@ test "a plan for the year's last day is set against that year, though it ends at
   })
 }
 
-// At 18:00 on the last day of 2027, the tank's only reading is 565 at that time.
-fn on_new_years_eve(scene: fn(TestClient)) {
-  with_server_at("2027-12-31T18:00", () => {
-    engineer = set_up_tank()
-    _ = upload(engineer, [("2027-12-31T18:00", 565)])
-    allow(engineer, 2028, 200)
-    scene(engineer)
-  })
-}
-
-// Such as "cleared, 5 in 2027, 15 in 2028", or "refused, 40 and 80 reserved in 2027".
-fn outcome(plan: Reply) -> Text {
-  var text = plan.text_at("verdict")
-  for at in 0..plan.int_at("years.size") {
-    cost = ppm_at(plan, "years.{at}.cost_ppm").text().without_trailing_zeros()
-    text += ", {cost}"
-    others = ppm_at(plan, "years.{at}.reserved_ppm")
-    if others != 0 {
-      text += " and {others.text().without_trailing_zeros()} reserved"
-    }
-
-    text += " in {plan.int_at("years.{at}.year")}"
-  }
-
-  text
-}
-
 test "the move to a plan's first point is set against the year in which it happens" {
   on_new_years_eve(engineer => {
     midnight: (Str, Celsius) = ("2028-01-01T00:00", 290)
@@ -731,10 +622,6 @@ test "a plan can't skip a year that has no allowance" {
     plan = submit(engineer, [("2027-12-31T00:00", 565), ("2029-01-01T00:00", 290)])
     expect plan.text_at("error") == "no_allowance" and plan.contains("2028")
   })
-}
-
-fn submit_as_written(client: TestClient, points: [(Str, Celsius)]) -> Reply {
-  client.post("/tanks/hot/plans", as_written("points", points))
 }
 
 test "a plan's offsets can't move its cost to another year, or its start to today" {
@@ -803,23 +690,6 @@ test "an engineer removes a false reading, and can put it back" {
   })
 }
 
-fn with_server_at(at: Str, scene: fn()) {
-  with_server(() => {
-    set_clock(at)
-    scene()
-  })
-}
-
-// The next change is made at exactly that time. The clock only moves by whole milliseconds, and
-// would otherwise stop just short of it.
-fn set_clock(at: Str) { move_clock(moment(at) + 999us - Clock.now()) }
-
-fn send(sensor: TestClient, points: [(Str, Celsius)]) -> Reply {
-  sensor.post("/readings", batch(curve(points)))
-}
-
-fn used_in_2027(staff: TestClient) -> Ppm { ppm_at(staff.get("/tanks/hot/years/2027"), "used_ppm") }
-
 fn is_too_late(reply: Reply, at: Str) -> Bool {
   is_conflict(reply, "too_late", naming: at)
     and reply.text_at("message").contains("engineer can import")
@@ -875,16 +745,6 @@ test "a sensor catches up after an outage, unless its tank has no readings" {
     add_tank(engineer, "cold", life_table: none)
     expect is_too_late(send(install_sensor(engineer, "cold"), backlog), "2026-12-21T00:00:00")
   })
-}
-
-const spiked: [(Str, Celsius); 3] = [
-  ("2027-01-07T01:00", 565),
-  ("2027-01-07T01:01", 0),
-  ("2027-01-07T01:02", 565),
-]
-
-fn remove_at(engineer: TestClient, at: Str) -> Reply {
-  engineer.delete("/tanks/hot/readings?from={at}:00Z&through={at}:00Z")
 }
 
 test "a sensor can't put back a removed reading, though an engineer can" {
@@ -1059,10 +919,6 @@ fn wear_before(levels: [Level], known: Set<Int>, end: Int) -> Ppm {
   astm_wear(history)
 }
 
-fn ppm_at(reply: Reply, path: Str) -> Ppm {
-  Ppm.read(reply.json_at(path)) else panic("that's a number")
-}
-
 fn check_year(engineer: TestClient, year: Int, first_slot: Slot, levels: [Level], known: Set<Int>) {
   wear = [0, 3, 6].map(offset => wear_before(levels, known, first_slot + offset))
   days = [
@@ -1213,10 +1069,6 @@ fn ModelTank.check_year(self, staff: TestClient, year: Int) {
     expect report.text_at("costliest_days.{at}.date") == date
     expect ppm_at(report, "costliest_days.{at}.used_ppm") == cost
   }
-}
-
-fn degrees_at(reply: Reply, path: Str) -> Degrees {
-  Degrees.read(reply.json_at(path)) else panic("that's a number")
 }
 
 // The cycles that closed in each period and the swings left open at the end are the standard's.
@@ -1457,43 +1309,6 @@ test "whatever fails, an acknowledged reading is kept, and sending it again char
   })
 }
 
-const readme_table = LifeTable {
-  bands: [
-    Band { up_to: 50, life_ppm: 0 },
-    Band { up_to: 200, life_ppm: 10 },
-    Band { up_to: 300, life_ppm: 40 },
-  ],
-  beyond_ppm: 500,
-}
-
-// At noon on 2027-01-07, the tank has README.md's table, one reading and an allowance for 2027. The
-// scene gets an engineer and an operator.
-fn in_january(
-  reading: Celsius = 565,
-  read_at: Str = "2027-01-07T11:00",
-  allowed: Ppm = 100,
-  scene: fn(TestClient, TestClient),
-) {
-  with_server_at("2027-01-07T12:00", () => {
-    engineer = set_up_tank()
-    expect engineer.put("/tanks/hot/table", json.encode(readme_table)).status() == 200
-    allow(engineer, 2027, allowed)
-    _ = upload(engineer, [(read_at, reading)])
-    scene(engineer, hire(:operator))
-  })
-}
-
-// On that day of January, the tank cools to `low` and is heated again.
-fn dip_on(day: Int, low: Celsius) -> List<Reading> {
-  date = "2027-01-{day.zero_pad(2)}"
-  (morning, afternoon) = ("{date}T04:00", "{date}T16:00")
-  curve([(morning, low), (afternoon, 565)])
-}
-
-fn submit_daily(operator: TestClient, day: Int, low: Celsius = 290) -> Reply {
-  operator.post("/tanks/hot/plans", plan_body(dip_on(day, low)))
-}
-
 test "a sensor's backlog may follow a fresh reading, oldest batch first" {
   in_january(read_at: "2026-12-31T00:00", allowed: 130, (engineer, _) => {
     sensor = install_sensor(engineer, "hot")
@@ -1584,38 +1399,6 @@ test "each tank's year has the allowance and the share that were last given for 
     }
   })
 }
-
-fn path_of(plan: Reply) -> Text { "/tanks/hot/plans/{plan.text_at("id")}" }
-
-fn book(client: TestClient, plan: Reply) -> Reply { client.put("{path_of(plan)}/booking", `{}`) }
-
-fn withdraw(client: TestClient, plan: Reply) -> Reply { client.delete("{path_of(plan)}/booking") }
-
-fn schedule(staff: TestClient) -> Reply { staff.get("/tanks/hot/schedule") }
-
-// It's a 409 with that code, and its message has `naming` in it.
-fn is_conflict(reply: Reply, code: Str, naming: Str = "") -> Bool {
-  reply.status() == 409
-    and reply.text_at("error") == code
-    and (naming.is_empty() or reply.text_at("message").contains(naming))
-}
-
-// The schedule lists just these plans, at these costs, and costs their total.
-fn check_listed(shown: Reply, listed: [(Reply, Ppm)]) {
-  expect shown.status() == 200 and shown.int_at("plans.size") == listed.size
-  for at, (plan, cost) in listed {
-    expect shown.text_at("plans.{at}.id") == plan.text_at("id")
-    expect ppm_at(shown, "plans.{at}.cost_ppm") == cost
-  }
-
-  expect ppm_at(shown, "cost_ppm") == listed.sum(((_, cost)) => cost)
-}
-
-fn reserved(staff: TestClient, year: Int) -> Ppm {
-  ppm_at(staff.get("/tanks/hot/years/{year}"), "reserved_ppm")
-}
-
-const empty_schedule = `{"verdict":null,"cost_ppm":0.0000,"years":[],"plans":[]}`
 
 test "plans are booked until the allowance is taken, and booking one again changes nothing" {
   in_january((_, operator) => {
@@ -1725,15 +1508,6 @@ test "a booking outlasts a new table, a lower allowance, a disabled account and 
   })
 }
 
-// The daily plans for January 8, 9 and 10 have been submitted, and the first two booked.
-fn with_two_days_booked(scene: fn(TestClient, TestClient, [Reply])) {
-  in_january((engineer, operator) => {
-    daily = [8, 9, 10].map(day => submit_daily(operator, day))
-    for plan in daily[..2] { expect book(operator, plan).status() == 200 }
-    scene(engineer, operator, daily)
-  })
-}
-
 test "a new plan has to fit with the booked ones, until one of those is withdrawn" {
   with_two_days_booked((_, operator, daily) => {
     afresh = submit_daily(operator, 10)
@@ -1800,10 +1574,6 @@ test "a plan is judged with the schedule's moves over New Year, reported or sile
     expect outcome(submit(engineer, [afternoon])) == "refused, 20 and 20 reserved in 2028"
     expect is_over_in(book(engineer, heating), 2028)
   })
-}
-
-fn is_over_in(reply: Reply, year: Int) -> Bool {
-  is_conflict(reply, "over_allowance", naming: "for {year}.")
 }
 
 fn year_verdicts(plan: Reply) -> List<Text> {
