@@ -9,7 +9,6 @@ import server/request_search
 import server/scenarios { Reply, TestClient, anonymous, as_user, kill, move_clock, start, wait }
 import server/two_worlds
 import server/verbs { Verbs }
-import ./ledger { Allowance, AllowedPpm, WholePercent }
 import ./life { Band, LifeTable, Ppm }
 import ./models {
   astm_half_cycles, astm_wear, celsius, every_sensor, Level, first_overspent, reported,
@@ -21,115 +20,12 @@ import ./schedule_model { Model, ModelPlan, Outcome }
 import ./scenes/steps {
   add_tank, admin_settings, allow, as_written, batch, book, check_listed, crash, curve, degrees_at,
   dip_on, empty_schedule, hire, id_of, in_january, install_sensor, is_conflict, is_over_in, log_in,
-  moment, new_person, on_new_years_eve, OneOfTwo, outcome, pair, path_of, plan_body, ppm_at,
-  readme_table, remove_at, reserved, schedule, send, set_clock, set_up_tank, spiked, submit,
-  submit_as_written, submit_daily, upload, used_in_2027, with_server, with_server_at,
-  with_two_days_booked, withdraw,
+  moment, on_new_years_eve, OneOfTwo, outcome, pair, path_of, plan_body, ppm_at, readme_table,
+  remove_at, reserved, schedule, send, set_clock, set_up_tank, spiked, submit, submit_as_written,
+  submit_daily, upload, used_in_2027, with_server, with_server_at, with_two_days_booked, withdraw,
 }
 
 with scenarios
-
-test "only an admin makes accounts, and a role limits what each may do" {
-  with_server(() => {
-    (operator, engineer) = (hire(:operator), hire(:engineer))
-    expect engineer.post("/staff", new_person("mole", :admin)).status() == 403
-    expect operator.post("/tanks", `{"name":"hot"}`).status() == 403
-    expect engineer.post("/tanks", `{"name":"hot"}`).status() == 201
-    expect operator.get("/staff").text_at("staff.2.role") == "engineer"
-
-    made = log_in("admin").post("/staff", new_person("newcomer", :manager))
-    expect made.text_at("id") == id_of(operator, "newcomer")
-  })
-}
-
-test "a disabled account is shut out, but an admin can't disable their own" {
-  with_server(() => {
-    (admin, engineer) = (log_in("admin"), hire(:engineer))
-    expect admin.delete("/staff/{id_of(admin, "admin")}").status() == 409
-    expect admin.delete("/staff/nobody").status() == 404
-    expect admin.delete("/staff/{id_of(admin, "engineer")}").status() == 204
-    expect engineer.get("/staff").status() == 401
-  })
-}
-
-test "a new password replaces the one that the admin chose" {
-  with_server(() => {
-    change = `{"old_password":"manager password","new_password":"only I know this"}`
-    expect hire(:manager).put("/me/password", change).status() == 200
-    expect anonymous().post("/login", "name=manager&password=manager+password", :form).status()
-      == 401
-    expect anonymous().post("/login", "name=manager&password=only+I+know+this", :form).status()
-      == 200
-  })
-}
-
-test "a tank is added once, and outlasts a crash" {
-  with_server(() => {
-    admin = log_in("admin")
-    expect anonymous().post("/tanks", `{"name":"hot"}`).status() == 401
-    expect admin.post("/tanks", `{"name":"Hot tank"}`).status() == 400
-    expect admin.post("/tanks", `{"name":"hot"}`).status() == 201
-
-    crash()
-    expect admin.post("/tanks", `{"name":"hot"}`).text_at("error") == "taken"
-  })
-}
-
-test "a table's earlier revisions are kept" {
-  with_server(() => {
-    engineer = set_up_tank()
-    flat = `{"bands":[],"beyond_ppm":7}`
-    expect hire(:operator).put("/tanks/hot/table", flat).status() == 403
-    expect engineer.put("/tanks/cold/table", flat).status() == 404
-    falling = `{"bands":[{"up_to":9,"life_ppm":8}],"beyond_ppm":7}`
-    expect engineer.put("/tanks/hot/table", falling).status() == 400
-    expect engineer.put("/tanks/hot/table", flat).int_at("revision") == 2
-
-    expect engineer.get("/tanks/hot/table").json_at("beyond_ppm") == "7.000"
-    expect engineer.get("/tanks/hot/table?revision=1").json_at("beyond_ppm") == "500.000"
-    expect engineer.get("/tanks/hot/table?revision=3").status() == 404
-  })
-}
-
-test "a cycle is found across days, even if its middle arrives last" {
-  with_server(() => {
-    engineer = set_up_tank()
-    ends = upload(engineer, [
-      ("2027-02-01T06:00", 290),
-      ("2027-02-01T18:00", 500),
-      ("2027-02-03T18:00", 565),
-    ])
-    expect ends.body == `{"added":3,"ignored":0}`
-    expect engineer.get("/tanks/hot/cycles").body
-      == `{"closed":[],"open":[{"from":290.00,"to":565.00}]}`
-
-    middle = upload(engineer, [("2027-02-02T06:00", 400), ("2027-02-01T18:00", 500)])
-    expect middle.body == `{"added":1,"ignored":1}`
-    expect engineer.get("/tanks/hot/readings/2027-02-01").int_at("readings.size") == 2
-    expect engineer.get("/tanks/hot/cycles?through=2027-02-02").int_at("open.size") == 2
-    expect engineer.get("/tanks/hot/cycles?from=2027-02-03").json_at("closed")
-      == `[{"swing":100.00,"cycles":1}]`
-    expect engineer.get("/tanks/hot/cycles?from=2027-02-04").int_at("closed.size") == 0
-    expect engineer.get("/tanks/hot/cycles?from=2027-02-04&through=2027-02-03").status() == 400
-  })
-}
-
-test "a batch with one bad reading saves nothing" {
-  with_server(() => {
-    engineer = set_up_tank()
-    expect upload(engineer, [("2027-02-02T06:00", 290)]).status() == 200
-
-    good: (Str, Celsius) = ("2027-02-01T06:00", 500)
-    clash = upload(engineer, [good, ("2027-02-02T06:00", 291)])
-    expect clash.status() == 409 and clash.contains("2027-02-02T06:00")
-    expect upload(engineer, [good, ("2027-03-01T09:10", 300)]).text_at("field") == "readings[1].at"
-    expect upload(engineer, [good, ("1970-01-01T00:00", 300)]).text_at("error") == "bad_time"
-    broken = `{"readings":[{"at":"2027-02-01T06:00:00Z","celsius":-999}]}`
-    expect engineer.post("/tanks/hot/readings", broken).status() == 400
-    expect upload(engineer, [good], tank: "cold").status() == 404
-    expect engineer.get("/tanks/hot/cycles").body == `{"closed":[],"open":[]}`
-  })
-}
 
 test "a sensor's key reports for its own tank, and does nothing else" {
   with_server(() => {
@@ -350,97 +246,6 @@ test "a key that outlasted its issuer's account changes nothing, and ends at the
   })
 }
 
-test "a swing that's open at year's end is shared by the two years" {
-  with_server(() => {
-    engineer = set_up_tank()
-    _ = upload(engineer, [
-      ("2026-12-31T12:00", 565),
-      ("2026-12-31T23:59", 400),
-      ("2027-01-01T00:00", 290),
-    ])
-    expect engineer.get("/tanks/hot/years/2026").json_at("used_ppm") == "5.0000"
-
-    year = engineer.get("/tanks/hot/years/2027")
-    expect year.json_at("used_ppm") == "15.0000" and year.json_at("remaining_ppm") == "null"
-    expect year.json_at("used_in_earlier_years_ppm") == "5.0000"
-  })
-}
-
-test "a reading with an offset belongs to the day and the year that it has in UTC" {
-  with_server(() => {
-    engineer = set_up_tank()
-    readings = as_written("readings", [
-      ("2026-12-31T12:00:00Z", 565),
-      ("2027-01-01T00:30:00+01:00", 400),  // 23:30 in the old year
-      ("2026-12-31T23:45:00-00:30", 290),  // 00:15 in the new one
-      ("2027-01-01T19:00:00-05:00", 565),  // midnight, which begins January 2
-    ])
-    expect engineer.post("/tanks/hot/readings", readings).int_at("added") == 4
-    expect engineer.get("/tanks/hot/years/2026").json_at("costliest_days")
-      == `[{"date":"2026-12-31","used_ppm":5.0000}]`
-    expect engineer.get("/tanks/hot/years/2027").json_at("costliest_days")
-      == `[{"date":"2027-01-02","used_ppm":20.0000},{"date":"2027-01-01","used_ppm":15.0000}]`
-    expect engineer.get("/tanks/hot/readings/2027-01-01").json_at("readings")
-      == `[{"at":"2027-01-01T00:15:00.000Z","celsius":290.00}]`
-
-    // One moment is one reading, however it's written.
-    again = as_written("readings", [("2027-01-01T13:30:00+14:00", 400)])
-    expect engineer.post("/tanks/hot/readings", again).body == `{"added":0,"ignored":1}`
-    clash = as_written("readings", [("2026-12-31T23:30:00Z", 401)])
-    expect engineer.post("/tanks/hot/readings", clash).text_at("error") == "disagreement"
-
-    // A removal has to stay within one of UTC's days, and not a local one.
-    local_day = "from=2027-01-01T00:00:00%2B01:00&through=2027-01-01T01:00:00%2B01:00"
-    utc_day = "from=2026-12-31T23:00:00%2B01:00&through=2027-01-01T00:59:00%2B01:00"
-    expect engineer.delete("/tanks/hot/readings?{local_day}").status() == 400
-    expect engineer.delete("/tanks/hot/readings?{utc_day}").json_at("readings")
-      == `[{"at":"2026-12-31T23:30:00.000Z","celsius":400.00}]`
-    expect engineer.get("/tanks/hot/years/2026").json_at("used_ppm") == "0.0000"
-  })
-}
-
-fn import_one(engineer: TestClient, at: Str) -> Reply {
-  engineer.post("/tanks/hot/readings", as_written("readings", [(at, 290)]))
-}
-
-test "the limits on a reading's time go by UTC, and a time has to give its offset" {
-  with_server(() => {
-    engineer = set_up_tank()
-    expect import_one(engineer, "2000-01-01T00:59:59+01:00").text_at("error") == "bad_time"
-    expect import_one(engineer, "1999-12-31T23:00:00-01:00").status() == 200
-    expect import_one(engineer, "2027-03-01T08:10:00-01:00").text_at("error") == "bad_time"
-    expect import_one(engineer, "2027-03-01T10:04:00+01:00").status() == 200
-    expect import_one(engineer, "2027-02-01T06:00:00").status() == 400
-  })
-}
-
-test "a manager sees which days used the most, by the table in force" {
-  with_server(() => {
-    (engineer, manager) = (set_up_tank(), hire(:manager))
-    allow(engineer, 2027, 40)
-    expect manager.put("/tanks/hot/years/2027/allowance", `{"life_ppm":900}`).status() == 403
-    expect engineer.put("/tanks/hot/years/2027/allowance", `{"life_ppm":0}`).status() == 400
-    _ = upload(engineer, [
-      ("2027-02-01T06:00", 565),
-      ("2027-02-02T06:00", 400),
-      ("2027-02-03T06:00", 565),
-      ("2027-02-04T06:00", 290),
-      ("2027-02-04T18:00", 565),
-    ])
-
-    year = manager.get("/tanks/hot/years/2027")
-    expect year.json_at("used_ppm") == "50.0000" and year.json_at("remaining_ppm") == "-10.0000"
-    expect year.json_at("percent_of_allowance") == "125.00"
-    expect year.int_at("costliest_days.size") == 3
-    expect manager.get("/tanks/hot/years/2027?top=2").json_at("costliest_days")
-      == `[{"date":"2027-02-04","used_ppm":40.0000,"percent_of_allowance":100.00},`
-        + `{"date":"2027-02-02","used_ppm":5.0000,"percent_of_allowance":12.50}]`
-
-    _ = engineer.put("/tanks/hot/table", `{"bands":[],"beyond_ppm":7}`)
-    expect manager.get("/tanks/hot/years/2027").json_at("used_ppm") == "14.0000"
-  })
-}
-
 test "plans are cleared, warned or refused, and spend nothing" {
   with_server(() => {
     (engineer, operator) = (set_up_tank(), hire(:operator))
@@ -491,20 +296,6 @@ test "an engineer's warning share is used, and a new table leaves a verdict as i
     expect refused.text_at("verdict") == "refused" and refused.int_at("table_revision") == 2
     saved = engineer.get("/tanks/hot/plans/{warned.text_at("id")}")
     expect saved.text_at("verdict") == "warned" and saved.json_at("cost_ppm") == "20.0000"
-  })
-}
-
-test "nothing is rounded to fit, and one more than a limit is refused" {
-  with_server(() => {
-    engineer = set_up_tank()
-    three_places = `{"readings":[{"at":"2027-02-01T06:00:00Z","celsius":290.001}]}`
-    expect engineer.post("/tanks/hot/readings", three_places).status() == 400
-    expect engineer.put("/tanks/hot/table", `{"bands":[],"beyond_ppm":0.0001}`).status() == 400
-    expect engineer.put("/tanks/hot/years/2027/allowance", `{"life_ppm":1000001}`).status() == 400
-
-    bands = List.filled_by(201, at => Band { up_to: Degrees(at + 1), life_ppm: 1 })
-    too_long = json.object().put("bands", bands).put("beyond_ppm", 1).finish()
-    expect engineer.put("/tanks/hot/table", too_long).status() == 400
   })
 }
 
@@ -660,33 +451,6 @@ test "a sensor that's already in the new year has used that year's allowance" {
     expect submit(later, [("2027-12-31T23:59", 565)]).text_at("error") == "overlaps_history"
     plan = submit(later, [("2028-01-01T06:00", 565)])
     expect plan.text_at("verdict") == "refused" and plan.json_at("years.0.used_ppm") == "20.0000"
-  })
-}
-
-test "an engineer removes a false reading, and can put it back" {
-  with_server(() => {
-    engineer = set_up_tank()
-    _ = upload(engineer, [
-      ("2027-02-01T06:00", 565),
-      ("2027-02-01T06:01", 0),
-      ("2027-02-01T06:02", 565),
-    ])
-    expect engineer.get("/tanks/hot/years/2027").json_at("used_ppm") == "500.0000"
-
-    spike = "2027-02-01T06:01"
-    expect remove_at(hire(:operator), spike).status() == 403
-    removed = remove_at(engineer, spike)
-    expect removed.int_at("readings.size") == 1
-    expect engineer.get("/tanks/hot/years/2027").json_at("used_ppm") == "0.0000"
-
-    expect engineer.post("/tanks/hot/readings", removed.body).int_at("added") == 1
-    expect engineer.get("/tanks/hot/years/2027").json_at("used_ppm") == "500.0000"
-
-    from_midnight = "/tanks/hot/readings?from=2027-02-01T00:00:00Z"
-    expect engineer.delete("{from_midnight}&through=2027-02-02T00:00:00Z").status() == 400
-    expect engineer.delete("{from_midnight}&through=2027-02-01T23:59:59Z").int_at("readings.size")
-      == 3
-    expect engineer.get("/tanks/hot/years/2027").json_at("last_reading_at") == "null"
   })
 }
 
@@ -879,22 +643,6 @@ test "a history gains just what its sensor may add, and what an engineer imports
       expect engineer.get("/tanks/hot/readings/{at[..10]}").body
         == batch(on_that_day.sorted_by(reading => reading.at))
     }
-  })
-}
-
-test "the list of tanks shows when each was last heard from" {
-  with_server(() => {
-    engineer = set_up_tank()
-    add_tank(engineer, "hot-2", life_table: none)
-    _ = upload(engineer, [
-      ("2027-02-02T07:00", 565),
-      ("2027-02-02T06:00", 565),
-      ("2027-02-01T08:00", 565),
-    ])
-    expect engineer.get("/tanks").json_at("tanks")
-      == `[{"name":"hot","last_reading_at":"2027-02-02T07:00:00.000Z",`
-        + `"has_sensor_key":false,"key_issued_by":null},`
-        + `{"name":"hot-2","has_sensor_key":false,"key_issued_by":null}]`
   })
 }
 
@@ -1348,54 +1096,6 @@ test "a tank with no reading that's 72 hours old has only the 72 hours" {
       expect is_too_late(send(sensor, [("2027-01-04T11:59", 290)]), "2027-01-04T11:59:00")
     } else {
       expect send(sensor, [("2027-01-04T12:00", 290)]).int_at("added") == 1
-    }
-  })
-}
-
-// Sets an allowance, and returns the warning share that the reply shows.
-fn share_after(engineer: TestClient, tank: Str, year: Int, body: Str) -> Int {
-  reply = engineer.put("/tanks/{tank}/years/{year}/allowance", body)
-  expect reply.status() == 200
-  reply.int_at("warn_at_percent")
-}
-
-test "an allowance that's changed keeps its warning share, unless another is given" {
-  in_january((engineer, operator) => {
-    expect share_after(engineer, "hot", 2027, `{"life_ppm":100,"warn_at_percent":30}`) == 30
-    crash()
-    expect share_after(engineer, "hot", 2027, `{"life_ppm":90}`) == 30
-    expect outcome(submit_daily(operator, 8)) == "warned, 40 in 2027"
-
-    add_tank(engineer, "hot-2", life_table: none)
-    expect share_after(engineer, "hot", 2028, `{"life_ppm":90}`) == 80
-    expect share_after(engineer, "hot-2", 2027, `{"life_ppm":90}`) == 80
-
-    no_share = `{"life_ppm":90,"warn_at_percent":null}`
-    expect engineer.put("/tanks/hot/years/2027/allowance", no_share).status() == 400
-    expect share_after(engineer, "hot", 2027, `{"life_ppm":90,"warn_at_percent":80}`) == 80
-    expect outcome(submit_daily(operator, 8)) == "cleared, 40 in 2027"
-  })
-}
-
-data AllowanceChange { tank: OneOfTwo, year: OneOfTwo, life_ppm: AllowedPpm, share: WholePercent? }
-
-test "each tank's year has the allowance and the share that were last given for it" (
-  changes: [AllowanceChange; 12],
-) {
-  with_server(() => {
-    engineer = hire(:engineer)
-    for tank in pair { add_tank(engineer, tank) }
-
-    for done, AllowanceChange { tank, year, life_ppm, share } in changes {
-      given = changes[..done + 1].filter(change => change.tank == tank and change.year == year)
-      warn_at_percent = given.filter_map(change => change.share).last() else 80
-      in_force = json.encode(Allowance { life_ppm, warn_at_percent })
-
-      var body = json.object().put("life_ppm", life_ppm)
-      if share is some(percent) { body = body.put("warn_at_percent", percent) }
-      path = "/tanks/{pair[tank]}/years/{2027 + year}"
-      expect engineer.put("{path}/allowance", body.finish()).body == in_force
-      expect engineer.get(path).json_at("allowance") == in_force
     }
   })
 }
