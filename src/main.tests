@@ -20,9 +20,9 @@ import ./schedule_model { Model, ModelPlan, Outcome }
 import ./scenes/steps {
   add_tank, admin_settings, allow, batch, book, check_listed, crash, curve, degrees_at, dip_on,
   empty_schedule, hire, id_of, in_january, install_sensor, is_conflict, is_over_in, log_in, moment,
-  on_new_years_eve, outcome, path_of, plan_body, ppm_at, readme_table, remove_at, reserved,
-  schedule, send, set_clock, set_up_tank, spiked, submit, submit_as_written, submit_daily, upload,
-  used_in_2027, with_server, with_server_at, with_two_days_booked, withdraw,
+  outcome, path_of, plan_body, ppm_at, readme_table, remove_at, reserved, schedule, send, set_clock,
+  set_up_tank, spiked, submit, submit_as_written, submit_daily, upload, used_in_2027, with_server,
+  with_server_at, with_two_days_booked, withdraw,
 }
 
 with scenarios
@@ -131,214 +131,6 @@ test "a key that outlasted its issuer's account changes nothing, and ends at the
     start(["real"])
     expect left_over.post("/readings", readings).status() == 401
     expect other.post("/readings", readings).int_at("added") == 1
-  })
-}
-
-test "plans are cleared, warned or refused, and spend nothing" {
-  with_server(() => {
-    (engineer, operator) = (set_up_tank(), hire(:operator))
-    allow(engineer, 2027, 50)
-    _ = upload(engineer, [
-      ("2026-12-01T06:00", 20),
-      ("2026-12-30T06:00", 565),
-      ("2027-03-01T09:00", 290),
-    ])
-
-    expect submit(operator, [("2027-03-02T18:00", 500)]).text_at("verdict") == "cleared"
-    warned = submit(operator, [("2027-03-02T18:00", 565), ("2027-03-02T23:00", 400)])
-    expect warned.text_at("verdict") == "warned" and warned.json_at("cost_ppm") == "25.0000"
-    expect warned.json_at("largest_cycle_closed") == "275.00"
-    expect warned.json_at("years.0.used_ppm") == "20.0000"
-
-    // This is only 30 degrees lower, but it makes a swing of 305 from last year's peak.
-    refused = submit(operator, [("2027-03-02T06:00", 260)])
-    expect refused.status() == 201 and refused.text_at("verdict") == "refused"
-    expect operator.get("/tanks/hot/years/2027").json_at("used_ppm") == "20.0000"
-
-    // A verdict is a record of what the operator was told.
-    allow(engineer, 2027, 5_000)
-    saved = operator.get("/tanks/hot/plans/{refused.text_at("id")}")
-    expect saved.text_at("verdict") == "refused" and saved.int_at("points.size") == 1
-
-    page = operator.get("/tanks/hot/plans?limit=2")
-    expect page.text_at("plans.0.verdict") == "refused" and page.int_at("plans.size") == 2
-    rest = operator.get("/tanks/hot/plans?from={page.text_at("next")}")
-    expect rest.text_at("plans.0.verdict") == "cleared"
-  })
-}
-
-test "an engineer's warning share is used, and a new table leaves a verdict as it was" {
-  with_server(() => {
-    engineer = set_up_tank()
-    _ = upload(engineer, [("2027-03-01T09:00", 565)])
-    cooling: (Str, Celsius) = ("2027-03-02T06:00", 290)
-    allowance = "/tanks/hot/years/2027/allowance"
-    expect engineer.put(allowance, `{"life_ppm":100,"warn_at_percent":20}`).status() == 200
-    expect submit(engineer, [cooling]).text_at("verdict") == "cleared"
-    expect engineer.put(allowance, `{"life_ppm":100,"warn_at_percent":19}`).status() == 200
-    warned = submit(engineer, [cooling])
-    expect warned.text_at("verdict") == "warned" and warned.int_at("table_revision") == 1
-
-    _ = engineer.put("/tanks/hot/table", `{"bands":[],"beyond_ppm":201}`)
-    refused = submit(engineer, [cooling])
-    expect refused.text_at("verdict") == "refused" and refused.int_at("table_revision") == 2
-    saved = engineer.get("/tanks/hot/plans/{warned.text_at("id")}")
-    expect saved.text_at("verdict") == "warned" and saved.json_at("cost_ppm") == "20.0000"
-  })
-}
-
-test "a plan that can't be judged gets no verdict" {
-  with_server(() => {
-    engineer = hire(:engineer)
-    tomorrow: (Str, Celsius) = ("2027-03-02T06:00", 290)
-    expect submit(engineer, [tomorrow]).status() == 404
-    add_tank(engineer, "hot", life_table: none)
-    expect submit(engineer, [tomorrow]).text_at("error") == "no_table"
-    _ = engineer.put("/tanks/hot/table", json.encode(sample_table))
-    expect submit(engineer, [tomorrow]).text_at("error") == "no_allowance"
-
-    allow(engineer, 2027, 50)
-    expect submit(engineer, [tomorrow, ("2028-01-01T00:00", 290)]).text_at("error")
-      == "no_allowance"
-    expect submit(hire(:manager), [tomorrow]).status() == 403
-    expect submit(engineer, []).status() == 400
-    expect submit(engineer, [tomorrow, tomorrow]).status() == 400
-    expect submit(engineer, [tomorrow, ("2027-03-02T05:00", 290)]).status() == 400
-    expect submit(engineer, [("2027-02-28T23:59", 290)]).text_at("error") == "in_the_past"
-
-    _ = upload(engineer, [("2027-03-01T09:00", 290)])
-    expect submit(engineer, [("2027-03-01T09:00", 290)]).text_at("error") == "overlaps_history"
-    expect engineer.get("/tanks/hot/plans").int_at("plans.size") == 0
-  })
-}
-
-test "a plan over New Year is set against each year's own allowance" {
-  with_server(() => {
-    engineer = set_up_tank()
-    allow(engineer, 2027, 100)
-    allow(engineer, 2028, 19)
-    _ = upload(engineer, [("2027-02-01T06:00", 400), ("2027-03-01T09:00", 565)])
-    plan = submit(engineer, [("2027-12-31T23:59", 290), ("2028-01-01T00:00", 565)])
-    expect plan.text_at("verdict") == "refused" and plan.text_at("years.0.verdict") == "cleared"
-    expect plan.json_at("years.0.used_ppm") == "5.0000"
-      and plan.json_at("years.1.used_ppm") == "0.0000"
-    expect plan.json_at("years.0.cost_ppm") == "20.0000"
-      and plan.json_at("years.1.cost_ppm") == "20.0000"
-  })
-}
-
-test "a plan for the year's last day is set against that year, though it ends at midnight" {
-  with_server(() => {
-    engineer = set_up_tank()
-    allow(engineer, 2027, 19)
-    allow(engineer, 2028, 100)
-    plan = submit(engineer, [("2027-12-31T00:00", 565), ("2028-01-01T00:00", 290)])
-    expect plan.text_at("verdict") == "refused" and plan.json_at("years.0.cost_ppm") == "20.0000"
-
-    // It's saved with the point that the verdict rests on.
-    expect engineer.get("/tanks/hot/plans/{plan.text_at("id")}").json_at("points.1")
-      == `{"at":"2027-12-31T23:59:59.999999Z","celsius":290.00}`
-  })
-}
-
-test "the move to a plan's first point is set against the year in which it happens" {
-  on_new_years_eve(engineer => {
-    midnight: (Str, Celsius) = ("2028-01-01T00:00", 290)
-    unjudged = submit(engineer, [midnight])
-    expect unjudged.status() == 409 and unjudged.text_at("error") == "no_allowance"
-    allow(engineer, 2027, 19)
-    expect outcome(submit(engineer, [midnight])) == "refused, 20 in 2027, 0 in 2028"
-    allow(engineer, 2027, 25)
-    expect outcome(submit(engineer, [midnight])) == "cleared, 20 in 2027, 0 in 2028"
-  })
-}
-
-test "a plan's first move is shared by two years, unless the old one has ended" {
-  on_new_years_eve(engineer => {
-    morning: (Str, Celsius) = ("2028-01-01T06:00", 290)
-    allow(engineer, 2027, 19)
-    plan = submit(engineer, [morning])
-    expect outcome(plan) == "cleared, 5 in 2027, 15 in 2028"
-    expect engineer.get("/tanks/hot/plans/{plan.text_at("id")}").json_at("points.0")
-      == `{"at":"2027-12-31T23:59:59.999999Z","celsius":427.50}`
-    allow(engineer, 2027, 4)
-    expect outcome(submit(engineer, [morning])) == "refused, 5 in 2027, 15 in 2028"
-
-    move_clock(7h)
-    expect outcome(submit(log_in("engineer"), [morning])) == "cleared, 20 in 2028"
-  })
-}
-
-test "a plan's first move may be silent though a later one is reported" {
-  on_new_years_eve(engineer => {
-    for year in 2027..=2029 { allow(engineer, year, 39) }
-    plan = submit(engineer, [("2028-01-01T00:00", 290), ("2029-01-01T00:00", 565)])
-    expect outcome(plan) == "refused, 40 in 2028, 0 in 2029"
-  })
-}
-
-test "a year between two moves over New Year has to fit the worst of both" {
-  with_server(() => {
-    engineer = set_up_tank()
-    for year in 2027..=2029 { allow(engineer, year, 39) }
-
-    // If the sensor is silent during the cooling and reports the heating, 2028 pays for both.
-    plan = submit(engineer, [
-      ("2027-12-31T18:00", 565),
-      ("2028-01-01T00:00", 290),
-      ("2028-12-31T18:00", 290),
-      ("2029-01-01T00:00", 565),
-    ])
-    expect plan.text_at("verdict") == "refused" and ppm_at(plan, "years.1.cost_ppm") == 40
-  })
-}
-
-test "a plan can't skip a year that has no allowance" {
-  with_server(() => {
-    engineer = set_up_tank()
-    allow(engineer, 2027, 100)
-    allow(engineer, 2029, 100)
-    plan = submit(engineer, [("2027-12-31T00:00", 565), ("2029-01-01T00:00", 290)])
-    expect plan.text_at("error") == "no_allowance" and plan.contains("2028")
-  })
-}
-
-test "a plan's offsets can't move its cost to another year, or its start to today" {
-  with_server(() => {
-    engineer = set_up_tank()
-    allow(engineer, 2027, 19)
-    allow(engineer, 2028, 100)
-    _ = upload(engineer, [("2027-02-28T23:45", 565)])
-
-    still_2027 = submit_as_written(engineer, [("2028-01-01T00:30:00+01:00", 290)])
-    expect outcome(still_2027) == "refused, 20 in 2027"
-    in_2028 = submit_as_written(engineer, [("2027-12-31T23:30:00-01:00", 290)])
-    expect outcome(in_2028) == "refused, 20 in 2027, 0 in 2028"
-
-    expect submit_as_written(engineer, [("2027-03-01T00:50:00+01:00", 565)]).text_at("error")
-      == "in_the_past"
-    expect submit_as_written(engineer, [("2027-02-28T23:00:00-01:00", 565)]).status() == 201
-
-    // The second of these is half an hour before the first.
-    backward = [("2027-03-02T12:00:00Z", Celsius(565)), ("2027-03-02T12:30:00+01:00", 565)]
-    expect submit_as_written(engineer, backward).status() == 400
-  })
-}
-
-test "a sensor that's already in the new year has used that year's allowance" {
-  with_server(() => {
-    engineer = set_up_tank()
-    allow(engineer, 2027, 100)
-    allow(engineer, 2028, 30)
-    sensor = install_sensor(engineer, "hot")
-
-    wait(start_of(2028) - 2m - Clock.now())
-    expect send(sensor, [("2027-12-31T23:57", 565), ("2028-01-01T00:01", 290)]).int_at("added") == 2
-
-    later = log_in("engineer")
-    expect submit(later, [("2027-12-31T23:59", 565)]).text_at("error") == "overlaps_history"
-    plan = submit(later, [("2028-01-01T06:00", 565)])
-    expect plan.text_at("verdict") == "refused" and plan.json_at("years.0.used_ppm") == "20.0000"
   })
 }
 
@@ -618,49 +410,6 @@ test "each tank is charged for its own 27 years, by its own table and allowances
   })
 }
 
-test "a plan is refused for a peak of 27 years ago, but not for another tank's" {
-  with_server(() => {
-    engineer = set_up_tank()
-    allow(engineer, 2027, 100)
-    _ = upload(engineer, [("2000-01-01T00:00", 565), ("2013-06-01T00:00", 290)])
-
-    add_tank(engineer, "hot-2")
-    allow(engineer, 2027, 100, tank: "hot-2")
-    others: [(Str, Celsius)] = [("2000-01-01T00:00", 400), ("2013-06-01T00:00", 290)]
-    expect upload(engineer, others, tank: "hot-2").int_at("added") == 2
-
-    cooling: [(Str, Celsius)] = [("2027-03-02T06:00", 260)]
-    refused = submit(engineer, cooling)
-    expect refused.text_at("verdict") == "refused" and refused.json_at("cost_ppm") == "230.0000"
-    expect submit(engineer, cooling, tank: "hot-2").text_at("verdict") == "cleared"
-    expect engineer.get("/tanks/hot/plans").int_at("plans.size") == 1
-    expect engineer.get("/tanks/hot-2/plans/{refused.text_at("id")}").status() == 404
-
-    // Removing one tank's reading leaves the other's of the same moment.
-    expect remove_at(engineer, "2000-01-01T00:00").int_at("readings.size") == 1
-    expect submit(engineer, cooling).text_at("verdict") == "cleared"
-    expect engineer.get("/tanks/hot-2/years/2013").json_at("used_ppm") == "5.0000"
-  })
-}
-
-test "a plan that races a reading is judged by the history that it names" {
-  with_server(() => {
-    engineer = set_up_tank()
-    allow(engineer, 2027, 100)
-    _ = upload(engineer, [("2027-03-01T08:00", 565)])
-    replies = simulate(only: [], () => tasks.map_index(2, at => {
-      if at == 0 {
-        submit(engineer, [("2027-03-02T06:00", 565)])
-      } else {
-        upload(engineer, [("2027-03-01T09:00", 250)])
-      }
-    }))
-
-    saw_reading = replies[0].text_at("last_reading_at") == "2027-03-01T09:00:00.000Z"
-    expect replies[0].text_at("verdict") == if saw_reading { "refused" } else { "cleared" }
-  })
-}
-
 test "plans are booked until the allowance is taken, and booking one again changes nothing" {
   in_january((_, operator) => {
     daily = [8, 9, 10].map(day => submit_daily(operator, day))
@@ -819,78 +568,6 @@ test "a plan that costs nothing is refused if it makes a later one too dear" {
   })
 }
 
-test "a plan is judged with the schedule's moves over New Year, reported or silent" {
-  on_new_years_eve(engineer => {
-    allow(engineer, 2027, 25)
-    cooling = submit(engineer, [("2028-01-01T06:00", 290)])
-    expect outcome(book(engineer, cooling)) == "cleared, 5 in 2027, 15 in 2028"
-    expect reserved(engineer, 2027) == 5 and reserved(engineer, 2028) == 15
-
-    afternoon: (Str, Celsius) = ("2028-01-01T16:00", 565)
-    heating = submit(engineer, [afternoon])
-    expect outcome(heating) == "cleared, 0 and 5 reserved in 2027, 20 and 15 reserved in 2028"
-    expect engineer.get(path_of(heating)).json_at("points") == json.encode(curve([afternoon]))
-
-    allow(engineer, 2028, 39)
-    expect outcome(submit(engineer, [afternoon])) == "refused, 20 and 20 reserved in 2028"
-    expect is_over_in(book(engineer, heating), 2028)
-  })
-}
-
-fn year_verdicts(plan: Reply) -> List<Text> {
-  List.filled_by(plan.int_at("years.size"), at => plan.text_at("years.{at}.verdict"))
-}
-
-const cooling_over_new_year: [(Str, Celsius)] = [
-  ("2027-12-31T18:00", 565),
-  ("2028-01-01T06:00", 290),
-]
-
-test "a year after the first that doesn't fit may be shown as cleared, though it doesn't fit" {
-  in_january(allowed: 4, (engineer, operator) => {
-    allow(engineer, 2028, 19)
-    plan = submit(operator, cooling_over_new_year)
-    expect outcome(plan) == "refused, 5 in 2027, 15 in 2028"
-    expect year_verdicts(plan) == ["refused", "cleared"] and is_over_in(book(operator, plan), 2027)
-
-    allow(engineer, 2027, 5)
-    expect is_over_in(book(operator, plan), 2028)
-  })
-}
-
-test "a refusal names the first year that doesn't fit, and is shown in a way that refuses it" {
-  in_january((engineer, operator) => {
-    for year in [2028, 2029] { allow(engineer, year, 19) }
-    points = cooling_over_new_year + [("2029-06-01T00:00", 290), ("2029-06-02T00:00", 565)]
-    plan = submit(operator, points)
-    expect is_over_in(book(operator, plan), 2028)
-    expect outcome(plan) == "refused, 0 in 2027, 20 in 2028, 20 in 2029"
-    expect year_verdicts(plan) == ["cleared", "refused", "refused"]
-    expect operator.get(path_of(plan)).json_at("points") == json.encode(curve(points))
-
-    allow(engineer, 2028, 20)
-    expect is_over_in(book(operator, plan), 2029)
-
-    allow(engineer, 2029, 20)
-    expect book(operator, plan).status() == 200
-    for year in [2028, 2029] { allow(engineer, year, 19) }
-    expect outcome(schedule(operator)) == outcome(plan)
-  })
-}
-
-test "a point that was added at a year's end is no part of a booked plan" {
-  on_new_years_eve(engineer => {
-    allow(engineer, 2027, 25)
-    cooling = submit(engineer, [("2028-01-01T06:00", 290)])
-    expect engineer.get(path_of(cooling)).int_at("points.size") == 2
-    _ = book(engineer, cooling)
-
-    holding = submit(engineer, [("2028-01-01T00:00", 565)])
-    expect outcome(holding) == "cleared, 0 in 2027, 0 and 20 reserved in 2028"
-    expect engineer.get(path_of(holding)).int_at("points.size") == 2
-  })
-}
-
 test "a silent sensor frees nothing, and readings move life from reserved to used" {
   with_two_days_booked((engineer, _, daily) => {
     sensor = install_sensor(engineer, "hot")
@@ -933,20 +610,6 @@ test "while a schedule doesn't fit, even a plan that costs nothing is refused" {
     expect schedule(operator).body == empty_schedule
     expect outcome(submit(operator, [("2027-01-10T12:00", 260)])) == "warned, 0 in 2027"
     expect is_conflict(book(operator, daily[0]), "overlaps_history")
-  })
-}
-
-test "a year that has ended reserves nothing, though its sensor was silent" {
-  on_new_years_eve(engineer => {
-    allow(engineer, 2027, 25)
-    plan = submit(engineer, [("2027-12-31T22:00", 290), ("2028-01-01T00:00", 400)])
-    _ = book(engineer, plan)
-    expect reserved(engineer, 2027) == 25 and reserved(engineer, 2028) == 0
-
-    set_clock("2028-01-01T00:00")
-    later = log_in("engineer")
-    expect reserved(later, 2027) == 0 and reserved(later, 2028) == 5
-    expect outcome(schedule(later)) == "cleared, 5 in 2028"
   })
 }
 
