@@ -1,6 +1,6 @@
 // Accounts, roles and passwords.
 import server/scenarios { anonymous }
-import ./steps { hire, id_of, log_in, new_person, with_server }
+import ./steps { crash, hire, id_of, log_in, new_person, with_server }
 
 with scenarios
 
@@ -35,5 +35,16 @@ test "a new password replaces the one that the admin chose" {
       == 401
     expect anonymous().post("/login", "name=manager&password=only+I+know+this", :form).status()
       == 200
+  })
+}
+
+test "logging out ends that session and no other, even after a crash" {
+  with_server(() => {
+    (first, second) = (hire(:operator), log_in("operator"))
+    expect first.post("/logout", "").status() == 204
+    expect first.get("/tanks").status() == 401 and second.get("/tanks").status() == 200
+
+    crash()
+    expect first.get("/tanks").status() == 401 and second.get("/tanks").status() == 200
   })
 }

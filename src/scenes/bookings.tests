@@ -181,6 +181,21 @@ test "a silent sensor frees nothing, and readings move life from reserved to use
   })
 }
 
+test "a tank that runs late loses its reservation, so the year can end up overbooked" {
+  in_january(allowed: 40, (engineer, operator) => {
+    today = submit(operator, [("2027-01-07T12:00", 290), ("2027-01-07T23:00", 565)])
+    expect book(operator, today).status() == 200 and reserved(operator, 2027) == 40
+
+    _ = upload(engineer, [("2027-01-07T12:00", 565)])
+    expect reserved(operator, 2027) == 0
+    expect book(operator, submit_daily(operator, 9)).status() == 200
+
+    _ = upload(engineer, [("2027-01-07T12:04", 290)])
+    expect used_in_2027(operator) == 20 and reserved(operator, 2027) == 60
+    expect schedule(operator).text_at("verdict") == "refused"
+  })
+}
+
 test "while a schedule doesn't fit, even a plan that costs nothing is refused" {
   with_two_days_booked((engineer, _, daily) => {
     sensor = install_sensor(engineer, "hot")

@@ -1,10 +1,13 @@
 // The verdicts that plans get, and the list of them. Plans over New Year are in new_year.tests.
 import json
 import tasks
-import server/scenarios
+import server/scenarios { Reply }
 import ../models { sample_table }
 import ../rainflow { Celsius }
-import ./steps { add_tank, allow, hire, remove_at, set_up_tank, submit, upload, with_server }
+import ./steps {
+  add_tank, allow, hire, in_january, remove_at, set_up_tank, submit, submit_daily, upload,
+  with_server,
+}
 
 with scenarios
 
@@ -126,5 +129,25 @@ test "a plan that races a reading is judged by the history that it names" {
 
     saw_reading = replies[0].text_at("last_reading_at") == "2027-03-01T09:00:00.000Z"
     expect replies[0].text_at("verdict") == if saw_reading { "refused" } else { "cleared" }
+  })
+}
+
+fn listed_ids(page: Reply) -> List<Text> {
+  List.filled_by(page.int_at("plans.size"), at => page.text_at("plans.{at}.id"))
+}
+
+test "plans are listed newest first, 50 to a page unless 1 to 200 are asked for" {
+  in_january((_, operator) => {
+    var ids = List<Text>()
+    for _ in 0..51 { ids.push(submit_daily(operator, 8).text_at("id")) }
+
+    page = operator.get("/tanks/hot/plans")
+    expect listed_ids(page) == ids[1..].reversed()
+    rest = operator.get("/tanks/hot/plans?from={page.text_at("next")}")
+    expect listed_ids(rest) == ids[..1] and not rest.body.contains(`"next"`)
+
+    for (limit, status) in [(0, 400), (1, 200), (200, 200), (201, 400)] {
+      expect operator.get("/tanks/hot/plans?limit={limit}").status() == status
+    }
   })
 }

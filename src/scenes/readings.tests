@@ -1,7 +1,9 @@
 // The readings that an engineer imports and removes.
 import server/scenarios { Reply, TestClient }
 import ../rainflow { Celsius }
-import ./steps { as_written, hire, remove_at, set_up_tank, upload, with_server }
+import ./steps {
+  as_written, batch, curve, hire, in_january, remove_at, set_up_tank, upload, with_server,
+}
 
 with scenarios
 
@@ -117,5 +119,18 @@ test "an engineer removes a false reading, and can put it back" {
     expect engineer.delete("{from_midnight}&through=2027-02-01T23:59:59Z").int_at("readings.size")
       == 3
     expect engineer.get("/tanks/hot/years/2027").json_at("last_reading_at") == "null"
+  })
+}
+
+test "a removal's reply can be had again, but only with the same idempotency key" {
+  in_january((engineer, _) => {
+    (at, with_key) = ("2027-01-07T11:00", engineer.with_header("idempotency-key", "removal-1"))
+    for _ in 0..2 {
+      removed = remove_at(with_key, at)
+      expect removed.status() == 200 and removed.body == batch(curve([(at, 565)]))
+    }
+
+    without_key = remove_at(engineer, at)
+    expect without_key.status() == 200 and without_key.body == batch([])
   })
 }

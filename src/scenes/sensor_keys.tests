@@ -1,7 +1,7 @@
 // Who has a sensor's key, and when it ends.
 import json
 import tasks
-import server/scenarios { TestClient, as_user }
+import server/scenarios { TestClient, as_user, move_clock }
 import ./steps {
   add_tank, batch, crash, curve, hire, id_of, install_sensor, log_in, OneOfTwo, pair, send,
   set_up_tank, with_server,
@@ -34,6 +34,23 @@ test "a sensor's key ends when it's replaced or revoked" {
     expect send(second, []).status() == 200
     expect engineer.delete("/tanks/hot/sensor-key").status() == 204
     expect send(second, []).status() == 401
+  })
+}
+
+test "ten minutes after logging in, an engineer needs their password to issue a key" {
+  with_server(() => {
+    engineer = set_up_tank()
+    first = install_sensor(engineer, "hot")
+    move_clock(11m)
+    for body in [`{}`, `{"password":"a wrong password"}`] {
+      refused = engineer.post("/tanks/hot/sensor-key", body)
+      expect refused.status() == 403 and refused.text_at("error") == "bad_password"
+      expect send(first, []).status() == 200
+    }
+
+    expect engineer.post("/tanks/hot/sensor-key", `{"password":"engineer password"}`).status()
+      == 201
+    expect send(first, []).status() == 401
   })
 }
 
