@@ -28,6 +28,16 @@ pub fn start() -> exec.Child {
   server
 }
 
+// Kills the server, and starts it again on the same data.
+pub fn crash(edit server: exec.Child) {
+  _ = exec.stop(server, :kill, 0s)
+  server = start()
+}
+
+pub fn stop(server: exec.Child) {
+  if exec.stop(server, :term, 10s) is not :exited(0) { panic("the server didn't stop cleanly") }
+}
+
 // Sends some JSON, and panics unless the reply has this status and this text in it.
 pub fn check(api: web.Client, method: Str, path: Url, body: Str, status: Int, text: Str) {
   request = web.Request {

@@ -1,12 +1,11 @@
 // Sends the built server a noisy reading for each second of a year, and asks for that year's
 // report.
-import exec
 import json { Json }
 import random
 import settings
 import time
 import web
-import ./driver { check, Degrees, log_in, Point, start }
+import ./driver { check, Degrees, log_in, Point, start, stop }
 
 type Ppm = Decimal(4)
 
@@ -61,5 +60,5 @@ fn main() {
   api = log_in(url)
   check_year(api, "normal", rng => 56_500 + (2_000.0 * rng.normal()).round().to_int_clamped())
   check_year(api, "even", rng => rng.between(-10_000, 100_000))
-  if exec.stop(server, :term, 10s) is not :exited(0) { panic("the server didn't stop cleanly") }
+  stop(server)
 }
