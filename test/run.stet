@@ -188,6 +188,22 @@ fn check_longest_backlog(api: web.Client, url: Url) {
   check(sensor, "POST", "/readings", backlog, 200, `"ignored":100000`)
 }
 
+// A valid body that's padded to `limit` bytes gets `status`, and one more byte is too many.
+fn check_size_limit(api: web.Client, method: Str, path: Url, body: Str, limit: Size, status: Int) {
+  check(api, method, path, body.pad_end(limit), status, "")
+  check(api, method, path, body.pad_end(limit + 1), 413, "too_large")
+}
+
+fn check_largest_bodies(api: web.Client) {
+  add_tank(api, "padded")
+  year = coming_year()
+  allow_through(api, "padded", year, 100)
+  (plan, batch) = (sawtooth("points", start_of(year), 1h, 2), sawtooth("readings", earliest, 1h, 2))
+  check_size_limit(api, "POST", "/tanks/padded/plans", plan, 1_000_000, 201)
+  check_size_limit(api, "POST", "/tanks/padded/readings", batch, 10_000_000, 200)
+  check_size_limit(api, "PUT", "/tanks/padded/table", `{"bands":[],"beyond_ppm":7}`, 65_536, 200)
+}
+
 // This fills whatever room is left, so no scene that adds a tank can follow it.
 fn check_most_tanks(api: web.Client, url: Url) {
   for number in api.get_json<Tanks>("/tanks").tanks.size + 1..=1_000 {
@@ -211,6 +227,7 @@ fn main() {
   check_most_open_swings(api)
   check_largest_removal(api, url, edit server)
   check_longest_backlog(api, url)
+  check_largest_bodies(api)
   check_most_tanks(api, url)
   stop(server)
 }
