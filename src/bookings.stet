@@ -6,6 +6,7 @@ import server/http { Request, Response }
 import server/verbs { Verbs }
 import ./access { AnyStaff, Operator }
 import ./curves { Curve, Reported, with_year_ends }
+import ./judging
 import ./ledger
 import ./life { LifeTable, Ppm }
 import ./plans
@@ -71,10 +72,10 @@ fn judge_schedule(state: State, tank: Str, schedule: Schedule, now: Moment) -> S
   if schedule.points.is_empty() { return ScheduleView {} }
   proof if state.is_valid()
       and state.is_schedule_with(tank, now, [], schedule.points, without: none) {
-    plans.plan_comes_last(state.history, tank, schedule.points)
+    judging.plan_comes_last(state.history, tank, schedule.points)
   }
 
-  worst = plans.judge_each_way(state, tank, state.table_in_force(tank), schedule.points, now)
+  worst = judging.judge_each_way(state, tank, state.table_in_force(tank), schedule.points, now)
   ScheduleView {
     ..price_schedule(state, tank, schedule),
     verdict: worst.judgement.verdict,

@@ -4,7 +4,7 @@ import ./models {
 }
 import ./sample_state { state_with_tank }
 
-const new_year = first_day(2028).start_of_day()
+const new_year = start_of(2028)
 
 // The times at which a plan may have a point, or a sensor report. The first five are in 2027.
 const offsets = [-6h, -3h, -1h, -1m, -1us, 0s, 1m, 1h, 6h]

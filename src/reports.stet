@@ -263,8 +263,8 @@ fn reserved_in(state: State, tank: Str, life_table: LifeTable, year: Year, now: 
   (before, stretch) = (state.history.count_with(tank, sooner), count_of(of_year))
   cost = ledger.charge(life_table, before, stretch)
   proof if state.is_valid() {
-    plans.plan_comes_last(state.history, tank, scheduled)
-    plans.way_comes_last(real, scheduled, marked)
+    judging.plan_comes_last(state.history, tank, scheduled)
+    judging.way_comes_last(real, scheduled, marked)
     year_is_reserved(life_table, real, marked, sooner, of_year, year)
     ledger.cost_is_added_wear(
       life_table,

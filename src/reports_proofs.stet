@@ -2,7 +2,7 @@
 part of reports
 
 import ./history { day_number, first_number }
-import ./plans
+import ./judging
 import ./rainflow { closed_by_all, open_after_all }
 import ./readings { temperatures }
 
@@ -38,7 +38,7 @@ proof fn year_is_reserved(
     == life_table.wear_of(temperatures(real + sooner) + temperatures(of_year))
       - life_table.wear_of(temperatures(real + sooner))
 
-  plans.any_year_if_followed(life_table, real, points, year)
+  judging.any_year_if_followed(life_table, real, points, year)
   usage.one_more_unit(points, :year, year)
   filter_same(points, point => year_of(point) < year, point => usage.Unit.year.of(point) < year)
   filter_same(points, point => year_of(point) == year, point => usage.Unit.year.of(point) == year)

@@ -1,0 +1,256 @@
+// Judges a curve as if it were a tank's next readings, by that tank's history and allowances. Both
+// a new plan and the schedule get their verdicts here.
+import error
+import time { Year }
+import ./curves { Curve, Reported, with_year_ends, year_of }
+import ./ledger { first_day, last_day }
+import ./life { LifeTable }
+import ./rainflow { Count }
+import ./readings { are_in_order, count_of, Reading }
+import ./state { has_costs_of, is_refused_by, State }
+import ./verdicts { Judgement, PlannedYear }
+
+part judging_proofs
+
+// A curve with the points that one way of judging it adds, and the verdict that it then gets.
+pub data JudgedWay { points: Curve, judgement: Judgement }
+
+// Which year pays for a move over New Year depends on when the sensor reports. The old year pays
+// most if it reports at that year's last moment, and the new year if it's silent all through the
+// move. So the curve is judged each way, and is shown in the first of the worst ways.
+pub fn judge_each_way(
+  state: State,
+  tank: Str,
+  life_table: LifeTable,
+  points: Curve,
+  now: Moment,
+) -> JudgedWay {
+  spec real = state.history.all_readings(tank)
+  spec is_sound = state.is_valid() and are_in_order(real + points)
+
+  claim if is_sound and succeeds {
+    state.is_judgement_of(result.judgement, tank, life_table, result.points)
+      and has_costs_of(result.judgement, life_table, real, result.points)
+      and is_way_of(result.points, points, now)
+      and any reported in Reported.all {
+        result.points == with_year_ends(real.last(), points, now, reported)
+      }
+  }
+
+  claim if is_sound and succeeds and result.judgement.verdict is not :refused {
+    state.has_room_for(tank, life_table, points) and every reported in Reported.all {
+      state.has_room_for(tank, life_table, with_year_ends(real.last(), points, now, reported))
+    }
+  }
+
+  claim if is_sound and succeeds {
+    state.refuses_first_misfit(result.judgement.years, tank, life_table, points, now)
+  }
+
+  claim if is_sound and has_allowances_on_the_way(state, tank, real.last(), points, now) {
+    succeeds
+  }
+
+  start = state.history.last_reading(tank)
+  ways = Reported.all.map(reported => with_year_ends(start, points, now, reported))
+  prove if is_sound {
+    every way in ways { are_in_order(real + way) }
+  } by {
+    prove every way in ways { are_in_order(real + way) } by { way_comes_last(real, points, way) }
+  }
+
+  prove if is_sound and has_allowances_on_the_way(state, tank, real.last(), points, now) {
+    every way in ways { has_allowances(state, tank, way) }
+  } by {
+    prove every way in ways { has_allowances(state, tank, way) } by { ends_bound_the_years(way) }
+  }
+
+  worst = judge_worst(state, tank, life_table, ways)
+  proof if is_sound {
+    verdicts_show_room(state, tank, life_table, worst.points, worst.judgement)
+  }
+
+  worst
+}
+
+fn judge_worst(state: State, tank: Str, life_table: LifeTable, ways: [Curve]) -> JudgedWay {
+  require not ways.is_empty()
+
+  spec is_sound = state.is_valid()
+    and every way in ways { are_in_order(state.history.all_readings(tank) + way) }
+  claim if succeeds { ways.has(result.points) }
+  claim if is_sound and succeeds {
+    state.is_judgement_of(result.judgement, tank, life_table, result.points)
+      and has_costs_of(
+        result.judgement,
+        life_table,
+        state.history.all_readings(tank),
+        result.points,
+      )
+  }
+
+  claim if is_sound and succeeds and result.judgement.verdict is not :refused {
+    every way in ways { state.has_room_for(tank, life_table, way) }
+  }
+
+  claim if is_sound and succeeds {
+    every way in ways {
+      misses_no_year(state, tank, life_table, way, result.judgement)
+    }
+  }
+
+  claim succeeds == every way in ways { has_allowances(state, tank, way) }
+
+  var worst = JudgedWay { points: ways[0], judgement: judge(state, tank, life_table, ways[0]) }
+  proof if is_sound {
+    verdicts_show_room(state, tank, life_table, ways[0], worst.judgement)
+  }
+
+  for at, way in ways {
+    // The worst so far is one of the ways, with its own verdict.
+    invariant ways.has(worst.points)
+      and if is_sound {
+        state.is_judgement_of(worst.judgement, tank, life_table, worst.points)
+      }
+
+    invariant if is_sound {
+      every done in ways[..max(at, 1)] {
+        misses_no_year(state, tank, life_table, done, worst.judgement)
+      }
+    }
+
+    // Most plans stay in one year, so that all the ways are the same.
+    if at == 0 or ways[..at].has(way) { continue }
+    judgement = judge(state, tank, life_table, way)
+
+    // This is what turns each year's verdict into room, or the lack of it.
+    proof if is_sound { verdicts_show_room(state, tank, life_table, way, judgement) }
+
+    if judgement.is_worse_than(worst.judgement) { worst = JudgedWay { points: way, judgement } }
+  }
+
+  worst
+}
+
+// Judges `points` as if they were the sensor's next readings. Every real one has to be earlier, so
+// only their first year can have any.
+fn judge(state: State, tank: Str, life_table: LifeTable, points: Curve) -> Judgement {
+  claim if state.is_valid()
+      and succeeds
+      and are_in_order(state.history.all_readings(tank) + points) {
+    state.is_judgement_of(result, tank, life_table, points)
+      and has_costs_of(result, life_table, state.history.all_readings(tank), points)
+  }
+
+  claim succeeds == has_allowances(state, tank, points)
+
+  first_year = year_of(points[0])
+  var history = state.history.count_before(tank, first_day(first_year))
+  year_so_far = state.history.count_between(tank, first_day(first_year), last_day(first_year))
+  used_so_far = ledger.charge(life_table, history, year_so_far)
+  spec earlier_years = history
+  history.append(year_so_far)
+
+  var years = List<PlannedYear>()
+  counts = count_each_year(points)
+  for at, (year, planned) in counts {
+    invariant years.size == at
+    invariant every done in 0..at {
+      years[done].year == counts[done].0
+        and is_set_up(years[done], state, tank, points, used_so_far)
+    }
+
+    saved = state.allowances.get((tank, year)) else fail error.conflict(
+      "An engineer has to set the allowance for {year} first.",
+      code: "no_allowance",
+    )
+
+    years.push(PlannedYear {
+      year,
+      allowance: saved.allowance,
+      used_ppm: if year == first_year { used_so_far } else { 0 },
+      planned,
+    })
+  }
+
+  prove are_years_of(years.map(each => each.year), points) by {
+    prove years.map(each => each.year) == counts.map(each => each.0)
+  }
+
+  judgement = verdicts.judge(life_table, history, years)
+  proof if state.is_valid() and are_in_order(state.history.all_readings(tank) + points) {
+    history_is_whole(life_table, state.history, tank, points, earlier_years, year_so_far, history)
+    years_add_up(state, tank, life_table, points, history, used_so_far, years, judgement)
+  }
+
+  judgement
+}
+
+// The verdict on the `whole`, with all but the moves from `start` up to `end` counted as reserved.
+pub fn share(
+  state: State,
+  tank: Str,
+  life_table: LifeTable,
+  whole: JudgedWay,
+  start: Int,
+  end: Int,
+) -> Judgement {
+  require 0 <= start < end <= whole.points.size
+  claim result.verdict == whole.judgement.verdict and has_same_years(result, whole.judgement)
+
+  spec real = state.history.all_readings(tank)
+  claim if state.is_valid()
+      and state.is_judgement_of(whole.judgement, tank, life_table, whole.points) {
+    state.is_judgement_of(result, tank, life_table, whole.points)
+      and has_costs_of(result, life_table, real + whole.points[..start], whole.points[start..end])
+  }
+
+  (earlier, own) = (whole.points[..start], whole.points[start..end])
+  history = state.history.count_with(tank, earlier)
+  stretches = count_in_years(own, whole.judgement.years.map(judged => judged.year))
+  judgement = whole.judgement.share(life_table, history, stretches)
+  proof if state.is_valid()
+      and state.is_judgement_of(whole.judgement, tank, life_table, whole.points) {
+    shares_add_up(life_table, real + earlier, own, history, stretches, judgement)
+  }
+
+  judgement
+}
+
+// The years that `points` touch, in order, each counted alone.
+fn count_each_year(points: [Reading]) -> List<(Year, Count)> {
+  claim are_years_of(result.map(each => each.0), points)
+  claim every (year, count) in result {
+    count.is_count_of(temperatures(during(points, :year, year)))
+  }
+
+  by_year = points.group_by(year_of)
+  years = by_year.keys().sorted()
+  prove every year in years { by_year.has(year) }
+  prove every year in years { by_year[year] == during(points, :year, year) } by {
+    filter_same(points, point => year_of(point) == year, point => Unit.year.of(point) == year)
+  }
+
+  prove every year in years {
+    points.has(by_year[year][0]) and Unit.year.of(by_year[year][0]) == year
+  }
+
+  prove every point in points { years.has(year_of(point)) }
+  prove are_years_of(years, points)
+  years.map(year => (year, count_of(by_year[year])))
+}
+
+// The count of each year's points alone, even if it has none.
+fn count_in_years(points: [Reading], years: [Year]) -> List<Count> {
+  claim result.size == years.size
+  claim every at, year in years {
+    result[at].is_count_of(temperatures(during(points, :year, year)))
+  }
+
+  by_year = points.group_by(year_of)
+  prove every year in years { (by_year.get(year) else []) == during(points, :year, year) } by {
+    filter_same(points, point => year_of(point) == year, point => Unit.year.of(point) == year)
+  }
+
+  years.map(year => count_of(by_year.get(year) else []))
+}
