@@ -9,7 +9,7 @@ import ./curves { Curve, Reported, with_year_ends }
 import ./judging
 import ./ledger
 import ./life { LifeTable, Ppm }
-import ./plans
+import ./planning
 import ./readings { count_of }
 import ./schedules { Schedule }
 import ./state { database, schedule_is_unique, State }
@@ -153,7 +153,7 @@ fn add_to_schedule(edit state: State, tank: Str, id: Str, by: Str, now: Moment) 
     state.bookings.withdraw(tank, old_id, by, now)
   }
 
-  plans.check_place(state, tank, sent.points, now)
+  planning.check_place(state, tank, sent.points, now)
   state.bookings.book(tank, id, by, now)
   schedule = state.schedule(tank, now)
   proof if state.is_valid() {

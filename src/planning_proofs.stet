@@ -1,5 +1,5 @@
 // The proof that a plan is judged amid the whole schedule, and is saved with just its own moves.
-part of plans
+part of planning
 
 import ./history { end_number, first_number, History }
 import ./judging { is_way_of }
