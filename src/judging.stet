@@ -101,7 +101,11 @@ fn judge_worst(state: State, tank: Str, life_table: LifeTable, ways: [Curve]) ->
 
   claim succeeds == every way in ways { has_allowances(state, tank, way) }
 
-  var worst = JudgedWay { points: ways[0], judgement: judge(state, tank, life_table, ways[0]) }
+  var worst = JudgedWay {
+    points: ways[0],
+    judgement: judge_one_way(state, tank, life_table, ways[0]),
+  }
+
   proof if is_sound {
     verdicts_show_room(state, tank, life_table, ways[0], worst.judgement)
   }
@@ -121,7 +125,7 @@ fn judge_worst(state: State, tank: Str, life_table: LifeTable, ways: [Curve]) ->
 
     // Most plans stay in one year, so that all the ways are the same.
     if at == 0 or ways[..at].has(way) { continue }
-    judgement = judge(state, tank, life_table, way)
+    judgement = judge_one_way(state, tank, life_table, way)
 
     // This is what turns each year's verdict into room, or the lack of it.
     proof if is_sound { verdicts_show_room(state, tank, life_table, way, judgement) }
@@ -134,7 +138,7 @@ fn judge_worst(state: State, tank: Str, life_table: LifeTable, ways: [Curve]) ->
 
 // Judges `points` as if they were the sensor's next readings. Every real one has to be earlier, so
 // only their first year can have any.
-fn judge(state: State, tank: Str, life_table: LifeTable, points: Curve) -> Judgement {
+fn judge_one_way(state: State, tank: Str, life_table: LifeTable, points: Curve) -> Judgement {
   claim if state.is_valid()
       and succeeds
       and are_in_order(state.history.all_readings(tank) + points) {
@@ -187,7 +191,7 @@ fn judge(state: State, tank: Str, life_table: LifeTable, points: Curve) -> Judge
 }
 
 // The verdict on the `whole`, with all but the moves from `start` up to `end` counted as reserved.
-pub fn share(
+pub fn reserve_other_moves(
   state: State,
   tank: Str,
   life_table: LifeTable,
@@ -208,10 +212,10 @@ pub fn share(
   (earlier, own) = (whole.points[..start], whole.points[start..end])
   history = state.history.count_with(tank, earlier)
   stretches = count_in_years(own, whole.judgement.years.map(judged => judged.year))
-  judgement = whole.judgement.share(life_table, history, stretches)
+  judgement = whole.judgement.narrowed_to(life_table, history, stretches)
   proof if state.is_valid()
       and state.is_judgement_of(whole.judgement, tank, life_table, whole.points) {
-    shares_add_up(life_table, real + earlier, own, history, stretches, judgement)
+    year_costs_add_up(life_table, real + earlier, own, history, stretches, judgement)
   }
 
   judgement

@@ -198,7 +198,7 @@ pub proof fn any_year_if_followed(
 }
 
 // Charging each year's own points behind `past` gives a plan's costs.
-proof fn shares_add_up(
+proof fn year_costs_add_up(
   life_table: LifeTable,
   past: [Reading],
   points: Curve,
@@ -283,7 +283,7 @@ proof fn years_add_up(
   claim has_costs_of(judgement, life_table, real, points)
 
   first_year_divides(real, points)
-  shares_add_up(life_table, real, points, whole, stretches, judgement)
+  year_costs_add_up(life_table, real, points, whole, stretches, judgement)
   prove every judged in judgement.years {
     judged.used_ppm.units == used_in(life_table, real, :year, judged.year)
   } by {

@@ -98,7 +98,7 @@ pub fn make_plan(
     judgement: if scheduled.is_empty() {
       whole.judgement
     } else {
-      judging.share(state, tank, life_table, whole, start, end)
+      judging.reserve_other_moves(state, tank, life_table, whole, start, end)
     },
     table_revision: state.latest_revision(tank),
     last_reading_at: state.history.last_reading_at(tank),
@@ -108,7 +108,7 @@ pub fn make_plan(
   }
 
   proof if state.is_valid() {
-    share_is_fair(state, tank, life_table, plan, scheduled, points, merged, way, start, end)
+    own_moves_are_fair(state, tank, life_table, plan, scheduled, points, merged, way, start, end)
   }
 
   plan

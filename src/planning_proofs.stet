@@ -137,7 +137,7 @@ proof fn others_are_the_schedule(
   claim state.are_other_moves(tank, now, others, without)
 }
 
-proof fn share_is_fair(
+proof fn own_moves_are_fair(
   state: State,
   tank: Str,
   life_table: LifeTable,

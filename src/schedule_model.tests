@@ -98,8 +98,8 @@ fn Model.rank(self, way: [Reading]) -> Int {
   ranks.max() else panic("a plan has a point")
 }
 
-pub data YearShare { year: Year, cost: Ppm, reserved: Ppm }
-pub data Outcome { verdict: Text, years: List<YearShare>, saved: List<Reading> }
+pub data YearCost { year: Year, cost: Ppm, reserved: Ppm }
+pub data Outcome { verdict: Text, years: List<YearCost>, saved: List<Reading> }
 
 // What `own` is told, if it's judged as a part of `whole`.
 pub fn Model.judge(self, whole: [Reading], own: [Reading]) -> Outcome {
@@ -118,7 +118,7 @@ pub fn Model.judge(self, whole: [Reading], own: [Reading]) -> Outcome {
   through_own = way.filter(point => point.at <= end_of(own))
   years = Set.of(way.map(point => year_at(point.at))).keys().map(year => {
     cost = @gain(year, earlier, through_own)
-    YearShare { year, cost, reserved: @gain(year, [], way) - cost }
+    YearCost { year, cost, reserved: @gain(year, [], way) - cost }
   })
 
   verdict = ["cleared", "warned", "refused"][@rank(way)]

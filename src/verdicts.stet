@@ -134,7 +134,7 @@ pub fn judge(life_table: LifeTable, history: Count, years: [PlannedYear]) -> Jud
 
 // The same verdict, for a plan that makes only some of the moves that were judged. `stretches` has
 // its own in each of the years, and `before` is the history with all the moves that come first.
-pub fn Judgement.share(
+pub fn Judgement.narrowed_to(
   self,
   life_table: LifeTable,
   before: Count,
@@ -143,12 +143,12 @@ pub fn Judgement.share(
   require stretches.size == @years.size
   claim result.verdict == @verdict and result.years.size == @years.size
   claim every at, judged in @years {
-    shared = result.years[at]
-    shared.year == judged.year
-      and shared.verdict == judged.verdict
-      and shared.allowance == judged.allowance
-      and shared.used_ppm == judged.used_ppm
-      and shared.planned() == judged.planned()
+    narrowed = result.years[at]
+    narrowed.year == judged.year
+      and narrowed.verdict == judged.verdict
+      and narrowed.allowance == judged.allowance
+      and narrowed.used_ppm == judged.used_ppm
+      and narrowed.planned() == judged.planned()
   }
 
   claim if @follows_allowances() { result.follows_allowances() }

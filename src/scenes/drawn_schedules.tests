@@ -46,12 +46,12 @@ data Twins { staff: TestClient, model: Model }
 
 fn check_outcome(shown: Reply, expected: Outcome) {
   expect shown.text_at("verdict") == expected.verdict
-  expect ppm_at(shown, "cost_ppm") == expected.years.sum(share => share.cost)
+  expect ppm_at(shown, "cost_ppm") == expected.years.sum(charged => charged.cost)
   expect shown.int_at("years.size") == expected.years.size
-  for at, share in expected.years {
-    expect shown.int_at("years.{at}.year") == share.year
-    expect ppm_at(shown, "years.{at}.cost_ppm") == share.cost
-    expect ppm_at(shown, "years.{at}.reserved_ppm") == share.reserved
+  for at, charged in expected.years {
+    expect shown.int_at("years.{at}.year") == charged.year
+    expect ppm_at(shown, "years.{at}.cost_ppm") == charged.cost
+    expect ppm_at(shown, "years.{at}.reserved_ppm") == charged.reserved
   }
 }
 
