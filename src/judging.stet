@@ -156,11 +156,12 @@ fn judge_one_way(state: State, tank: Str, life_table: LifeTable, points: Curve) 
   history.append(year_so_far)
 
   var years = List<PlannedYear>()
-  counts = count_each_year(points)
-  for at, (year, planned) in counts {
+  counts = count_by_year(points)
+  in_order = counts.keys().sorted()
+  for at, year in in_order {
     invariant years.size == at
     invariant every done in 0..at {
-      years[done].year == counts[done].0
+      years[done].year == in_order[done]
         and is_set_up(years[done], state, tank, points, used_so_far)
     }
 
@@ -173,12 +174,12 @@ fn judge_one_way(state: State, tank: Str, life_table: LifeTable, points: Curve) 
       year,
       allowance: saved.allowance,
       used_ppm: if year == first_year { used_so_far } else { 0 },
-      planned,
+      planned: counts[year],
     })
   }
 
   prove are_years_of(years.map(each => each.year), points) by {
-    prove years.map(each => each.year) == counts.map(each => each.0)
+    prove years.map(each => each.year) == in_order
   }
 
   judgement = verdicts.judge(life_table, history, years)
@@ -211,7 +212,8 @@ pub fn reserve_other_moves(
 
   (earlier, own) = (whole.points[..start], whole.points[start..end])
   history = state.history.count_with(tank, earlier)
-  stretches = count_in_years(own, whole.judgement.years.map(judged => judged.year))
+  counts = count_by_year(own)
+  stretches = whole.judgement.years.map(judged => counts.get(judged.year) else Count())
   judgement = whole.judgement.narrowed_to(life_table, history, stretches)
   proof if state.is_valid()
       and state.is_judgement_of(whole.judgement, tank, life_table, whole.points) {
@@ -221,40 +223,37 @@ pub fn reserve_other_moves(
   judgement
 }
 
-// The years that `points` touch, in order, each counted alone.
-fn count_each_year(points: [Reading]) -> List<(Year, Count)> {
-  claim are_years_of(result.map(each => each.0), points)
-  claim every (year, count) in result {
-    count.is_count_of(temperatures(during(points, :year, year)))
+// For each year that `points` touch, the count of its points alone.
+fn count_by_year(points: [Reading]) -> Map<Year, Count> {
+  claim are_years_of(result.keys().sorted(), points)
+  claim every year: Year {
+    (result.get(year) else Count()).is_count_of(temperatures(during(points, :year, year)))
   }
 
   by_year = points.group_by(year_of)
-  years = by_year.keys().sorted()
-  prove every year in years { by_year.has(year) }
-  prove every year in years { by_year[year] == during(points, :year, year) } by {
+  prove every year: Year { (by_year.get(year) else []) == during(points, :year, year) } by {
     filter_same(points, point => year_of(point) == year, point => Unit.year.of(point) == year)
   }
 
+  var counts = Map<Year, Count>()
+  for year, of_year in by_year {
+    invariant every other: Year {
+      counts.has(other) == (by_year.has(other) and not _rest.has(other))
+    }
+
+    invariant every other, count in counts {
+      count.is_count_of(temperatures(during(points, :year, other)))
+    }
+
+    counts[year] = count_of(of_year)
+  }
+
+  spec years = counts.keys().sorted()
+  prove every year in years { by_year.has(year) }
   prove every year in years {
     points.has(by_year[year][0]) and Unit.year.of(by_year[year][0]) == year
   }
 
   prove every point in points { years.has(year_of(point)) }
-  prove are_years_of(years, points)
-  years.map(year => (year, count_of(by_year[year])))
-}
-
-// The count of each year's points alone, even if it has none.
-fn count_in_years(points: [Reading], years: [Year]) -> List<Count> {
-  claim result.size == years.size
-  claim every at, year in years {
-    result[at].is_count_of(temperatures(during(points, :year, year)))
-  }
-
-  by_year = points.group_by(year_of)
-  prove every year in years { (by_year.get(year) else []) == during(points, :year, year) } by {
-    filter_same(points, point => year_of(point) == year, point => Unit.year.of(point) == year)
-  }
-
-  years.map(year => count_of(by_year.get(year) else []))
+  counts
 }
