@@ -1,187 +1,127 @@
-// The routes by which operators book and withdraw plans, and anyone looks ahead at a tank's
-// schedule.
-import error
+// Which plans are booked, and the schedule that their points make. The schedule is worked out each
+// time that it's read, so nothing is stored that a reading or a new year could make stale.
 import json { Json }
-import server/http { Request, Response }
-import server/verbs { Verbs }
-import ./access { AnyStaff, Operator }
-import ./curves { Curve, Reported, with_year_ends }
-import ./judging
-import ./ledger
-import ./life { LifeTable, Ppm }
-import ./planning
-import ./readings { count_of }
-import ./schedules { Schedule }
-import ./state { database, schedule_is_unique, State }
-import ./verdicts { Verdict, YearVerdict }
+import time
+import server/store
+import ./curves { Curve, is_curve, year_of }
+import ./readings { Reading }
 
-pub fn add_routes(edit router: http.Router<Text>) {
-  router.read("GET /tanks/:tank/schedule", show_schedule)
-  router.write("DELETE /tanks/:tank/plans/:id/booking", withdraw)
-  router.with(http.Options { cpu: 2s }, group => {
-    group.write("PUT /tanks/:tank/plans/:id/booking", book)
+part bookings_proofs
+
+pub type Status = booked | withdrawn
+pub Status is Json
+
+// The latest change to a plan's booking.
+pub data Booking is Json { status: Status, by: Text, at: Moment }
+
+// The plan's span is here too, so that the points of those that are over can stay on the disk.
+pub data Entry { booking: Booking, first_at: Moment, last_at: Moment }
+
+// A plan's points without those that judging it added, which depend on what comes before it.
+pub data Sent { points: Curve }
+
+// Both tables have a plan's key. A plan that an earlier release saved is in neither.
+pub type Bookings {
+  pub readonly sent: store.Table<(Text, Text), Sent, store.OnDisk> = store.Table(),
+  pub readonly entries: store.Table<(Text, Text), Entry> = store.Table(),
+}
+
+pub Bookings is store.Tables
+
+pub fn Bookings.new() -> Bookings { Bookings {} }
+
+pub fn Bookings.keep_sent(edit self, tank: Str, id: Str, points: Curve) {
+  @sent.insert((tank, id), Sent { points })
+}
+
+pub fn Bookings.latest(self, tank: Str, id: Str) -> Booking? { @entries.get((tank, id))?.booking }
+
+pub fn Bookings.is_booked(self, tank: Str, id: Str) -> Bool { @latest(tank, id)?.status == :booked }
+
+// The caller has to drop the change unless the schedule then fits.
+pub fn Bookings.book(edit self, tank: Str, id: Str, by: Str, at: Moment) {
+  Sent { points } = @sent.get((tank, id)) else panic("only a plan whose points were kept is booked")
+  @entries.put((tank, id), Entry {
+    booking: Booking { status: :booked, by, at },
+    first_at: points[0].at,
+    last_at: points[points.size - 1].at,
   })
 }
 
-const max_schedule_points = 50_000
-
-data PlanCost is Json { id: Text, cost_ppm: Ppm }
-
-data ScheduleView {
-  verdict: Verdict? = none,
-  cost_ppm: Ppm = 0,
-  years: List<YearVerdict> = [],
-  plans: List<PlanCost> = [],
+pub fn Bookings.withdraw(edit self, tank: Str, id: Str, by: Str, at: Moment) {
+  entry = @entries.get((tank, id)) else return
+  if entry.booking.status is :withdrawn { return }
+  @entries.put((tank, id), Entry { ..entry, booking: Booking { status: :withdrawn, by, at } })
 }
 
-ScheduleView is Json { writes_null = true }
+// A booked plan, other than `without`, whose span shares a moment with that of `points`.
+pub fn Bookings.find_overlap(self, tank: Str, points: Curve, without: Text?) -> Entry? {
+  claim if @is_in_step() { (result is not none) == @overlaps(tank, points, without) }
 
-fn show_schedule(_: AnyStaff, request: Request, tank: Str) -> ScheduleView {
-  now = Clock.now()
-  database.read(request, state => {
-    state.check_tank(tank)
-    judge_schedule(state, tank, state.schedule(tank, now), now)
-  })
-}
-
-fn judge_schedule(state: State, tank: Str, schedule: Schedule, now: Moment) -> ScheduleView {
-  claim if state.is_valid()
-      and state.is_schedule_with(tank, now, [], schedule.points, without: none)
-      and not schedule.points.is_empty()
-      and succeeds
-      and result.verdict != :refused {
-    state.schedule_fits(tank, now) and every reported: Reported {
-      state.has_room_now(
-        tank,
-        with_year_ends(state.history.all_readings(tank).last(), schedule.points, now, reported),
-      )
+  (first, last) = (points[0], points[points.size - 1])
+  for row in @entries.all().under(tank) {
+    if without == row.key().1 { continue }
+    entry = row.value()
+    if entry.booking.status is :booked and entry.first_at <= last.at and first.at <= entry.last_at {
+      prove @has_booked(tank, row.key().1) and @entries.row((tank, row.key().1)) == entry
+      return entry
     }
   }
 
-  claim if state.is_valid()
-      and state.is_schedule_with(tank, now, [], schedule.points, without: none)
-      and not schedule.points.is_empty()
-      and succeeds {
-    every revision: Int, life_table: LifeTable {
-      if state.is_in_force(tank, revision, life_table) {
-        state.refuses_first_misfit(result.years, tank, life_table, schedule.points, now)
+  none
+}
+
+// The points that one booked plan has in the schedule.
+pub data Part { id: Text, points: Curve }
+
+type Line = List<Reading> where it.is_empty() or is_curve(it)
+
+// `points` has those of all the `parts`, and both are in order of time.
+pub data Schedule { parts: List<Part>, points: Line }
+
+// The plan whose id is `without` is left out, as if it were withdrawn.
+pub fn Bookings.schedule(
+  self,
+  tank: Str,
+  last_reading_at: Moment?,
+  now: Moment,
+  without: Text?,
+) -> Schedule {
+  claim if @is_in_step() {
+    every point: Reading {
+      result.points.has(point)
+        == (is_ahead(point, last_reading_at, now)
+          and any id: Text { without != id and @has_point(tank, id, point) })
+    }
+  }
+
+  var parts = List<Part>()
+  for row in @entries.all().under(tank) {
+    invariant if @is_in_step() {
+      every point: Reading {
+        are_in(parts, point)
+          == (is_ahead(point, last_reading_at, now) and any id: Text {
+            without != id and @has_point(tank, id, point) and not _rest.rows_left().has((tank, id))
+          })
       }
     }
-  }
 
-  if schedule.points.is_empty() { return ScheduleView {} }
-  proof if state.is_valid()
-      and state.is_schedule_with(tank, now, [], schedule.points, without: none) {
-    judging.plan_comes_last(state.history, tank, schedule.points)
-  }
-
-  worst = judging.judge_each_way(state, tank, state.table_in_force(tank), schedule.points, now)
-  ScheduleView {
-    ..price_schedule(state, tank, schedule),
-    verdict: worst.judgement.verdict,
-    years: worst.judgement.years,
-  }
-}
-
-// Just the costs, which need no allowance. A point that's added on a move's line changes which year
-// pays for the move, but not what it costs.
-fn price_schedule(state: State, tank: Str, schedule: Schedule) -> ScheduleView {
-  stretches = schedule.parts.map(part => count_of(part.points))
-  costs = ledger.charge_each(state.table_in_force(tank), state.history.count_all(tank), stretches)
-  ScheduleView {
-    cost_ppm: costs.sum(),
-    plans: List.filled_by(costs.size, at => PlanCost {
-      id: schedule.parts[at].id,
-      cost_ppm: costs[at],
-    }),
-  }
-}
-
-data NoFields is Json {}
-
-fn book(by: Operator, request: Request, tank: Str, id: Str, _: NoFields) -> Response {
-  database.write(request, by.caller, (state, tx) => {
-    state.check_plan(tank, id)
-    if state.replacement(tank, id) is some(revision) { return replaced_by(revision) }
-    if state.bookings.is_booked(tank, id) { return http.json_of(200, confirm(state, tank, tx.now)) }
-    http.json_of(200, add_to_schedule(edit state, tank, id, tx.user_id, tx.now))
-  })
-}
-
-// This has the form of the other refusals, but an error's own message can't hold an id.
-fn replaced_by(revision: Str) -> Response {
-  message = "This plan is replaced by its revision {revision}, which is booked."
-  http.json(409, json.object().put("error", "replaced").put("message", message).finish())
-}
-
-// The plan stays booked even if the schedule has since come to run through a year with no
-// allowance, so that only leaves the reply without a verdict.
-fn confirm(state: State, tank: Str, now: Moment) -> ScheduleView {
-  schedule = state.schedule(tank, now)
-  judge_schedule(state, tank, schedule, now) catch error.Error { status: 409, .. } {
-    price_schedule(state, tank, schedule)
-  }
-}
-
-// A plan gets the verdict that the schedule would have with it, so this books it and then judges
-// the schedule. A revision is judged even if it's the cheaper plan, since it may make a later one
-// dearer, or move cost to another year. If this fails, the caller has to drop the change.
-fn add_to_schedule(edit state: State, tank: Str, id: Str, by: Str, now: Moment) -> ScheduleView {
-  claim if (old state).is_valid() and succeeds {
-    state.is_valid() and state.bookings.has_booked(tank, id) and state.schedule_fits(tank, now)
-  }
-
-  // It fits whichever of its moves over New Year the sensor reports during.
-  claim if (old state).is_valid() and succeeds {
-    every points: Curve, reported: Reported {
-      if state.is_schedule_with(tank, now, [], points, without: none) {
-        state.has_room_now(
-          tank,
-          with_year_ends(state.history.all_readings(tank).last(), points, now, reported),
-        )
-      }
+    if without == row.key().1 { continue }
+    entry = row.value()
+    if entry.booking.status is :withdrawn or has_passed(entry.last_at, last_reading_at, now) {
+      continue
     }
+
+    sent = @sent.get(row.key()) else panic("only a plan whose points were kept is booked")
+    points = sent.points.filter(point => not has_passed(point.at, last_reading_at, now))
+    parts.push(Part { id: row.key().1, points })
   }
 
-  sent = state.bookings.sent.get((tank, id)) else fail error.conflict(
-    "This plan was saved before plans could be booked, so submit it again.",
-    code: "submit_again",
-  )
-
-  if state.plans.get((tank, id))?.replaces is some(old_id) {
-    state.check_replaceable(tank, old_id)
-    state.bookings.withdraw(tank, old_id, by, now)
-  }
-
-  planning.check_place(state, tank, sent.points, now)
-  state.bookings.book(tank, id, by, now)
-  schedule = state.schedule(tank, now)
-  proof if state.is_valid() {
-    schedule_is_unique(state, tank, now, [], schedule.points, without: none)
-  }
-
-  if schedule.points.size > max_schedule_points {
-    fail error.conflict("A schedule can't have more than 50,000 points.", code: "schedule_full")
-  }
-
-  view = judge_schedule(state, tank, schedule, now)
-  if view.verdict == :refused {
-    year = verdicts.first_refused(view.years) else panic("the verdict is that of the worst year")
-    fail error.conflict(
-      "The schedule would spend beyond the allowance for {year}.",
-      code: "over_allowance",
-    )
-  }
-
-  view
+  parts.sort_by(part => part.points[0].at)
+  Schedule { points: parts.flat_map(part => part.points), parts }
 }
 
-// This judges nothing, so that a plan can be withdrawn whatever has become of the schedule.
-fn withdraw(by: Operator, request: Request, tank: Str, id: Str) -> Response {
-  database.write(request, by.caller, (state, tx) => {
-    state.check_plan(tank, id)
-    if state.replacement(tank, id) is some(revision) { return replaced_by(revision) }
-    state.bookings.withdraw(tank, id, tx.user_id, tx.now)
-    http.empty(204)
-  })
+// The clock alone only ends a point with its year, so a silent sensor frees nothing before that.
+fn has_passed(at: Moment, last_reading_at: Moment?, now: Moment) -> Bool {
+  (last_reading_at is some(last) and at <= last) or time.date(at).year < time.date(now).year
 }

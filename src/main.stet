@@ -14,7 +14,7 @@ import server/saved_state
 import server/saved_state_disk
 import ./access { Role }
 import ./accounts
-import ./bookings
+import ./booking_routes
 import ./plans
 import ./reports
 import ./sensors
@@ -26,7 +26,7 @@ fn add_routes(edit router: http.Router<Text>) {
   tanks.add_routes(edit router)
   sensors.add_routes(edit router)
   plans.add_routes(edit router)
-  bookings.add_routes(edit router)
+  booking_routes.add_routes(edit router)
   reports.add_routes(edit router)
   router.health("/healthz", () => true)
 }

@@ -5,10 +5,10 @@ import json { Json }
 import server/http { Created, Reply, Request, Response }
 import server/verbs { Verbs }
 import ./access { AnyStaff, Operator }
+import ./bookings { Booking }
 import ./curves { Curve }
 import ./planning
 import ./readings { Reading }
-import ./schedules { Booking }
 import ./state { database, Plan, State }
 import ./verdicts { Judgement }
 

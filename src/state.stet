@@ -3,11 +3,11 @@ import error
 import server/saved_state { Tx }
 import server/store
 import ./access { Role }
+import ./bookings as schedules { Bookings, Schedule }
 import ./history { History }
 import ./ledger { Allowance }
 import ./life { LifeTable }
 import ./readings { Reading }
-import ./schedules { Bookings, Schedule }
 import ./verdicts { Judgement }
 
 part state_proofs

@@ -1,5 +1,5 @@
 // What it means for a point to be booked, and for the entries' spans to be right.
-part of schedules
+part of bookings
 
 pub spec fn Bookings.has_booked(self, tank: Str, id: Str) -> Bool {
   @entries.row((tank, id)) is some(entry) and entry.booking.status is :booked
