@@ -5,15 +5,11 @@ import json { Json }
 import server/http { Request, Response }
 import server/verbs { Verbs }
 import ./access { AnyStaff, Operator }
-import ./bookings { Schedule }
 import ./curves { Curve, Reported, with_year_ends }
-import ./judging
-import ./ledger
-import ./life { LifeTable, Ppm }
 import ./planning
-import ./readings { count_of }
+import ./schedules { judge_schedule, price_schedule, schedule_of, ScheduleView }
 import ./state { database, schedule_is_unique, State }
-import ./verdicts { Verdict, YearVerdict }
+import ./verdicts
 
 pub fn add_routes(edit router: http.Router<Text>) {
   router.read("GET /tanks/:tank/schedule", show_schedule)
@@ -25,76 +21,12 @@ pub fn add_routes(edit router: http.Router<Text>) {
 
 const max_schedule_points = 50_000
 
-data PlanCost is Json { id: Text, cost_ppm: Ppm }
-
-data ScheduleView {
-  verdict: Verdict? = none,
-  cost_ppm: Ppm = 0,
-  years: List<YearVerdict> = [],
-  plans: List<PlanCost> = [],
-}
-
-ScheduleView is Json { writes_null = true }
-
 fn show_schedule(_: AnyStaff, request: Request, tank: Str) -> ScheduleView {
   now = Clock.now()
   database.read(request, state => {
     state.check_tank(tank)
-    judge_schedule(state, tank, state.schedule(tank, now), now)
+    judge_schedule(state, tank, schedule_of(state, tank, now), now)
   })
-}
-
-fn judge_schedule(state: State, tank: Str, schedule: Schedule, now: Moment) -> ScheduleView {
-  claim if state.is_valid()
-      and state.is_schedule_with(tank, now, [], schedule.points, without: none)
-      and not schedule.points.is_empty()
-      and succeeds
-      and result.verdict != :refused {
-    state.schedule_fits(tank, now) and every reported: Reported {
-      state.has_room_now(
-        tank,
-        with_year_ends(state.history.all_readings(tank).last(), schedule.points, now, reported),
-      )
-    }
-  }
-
-  claim if state.is_valid()
-      and state.is_schedule_with(tank, now, [], schedule.points, without: none)
-      and not schedule.points.is_empty()
-      and succeeds {
-    every revision: Int, life_table: LifeTable {
-      if state.is_in_force(tank, revision, life_table) {
-        state.refuses_first_misfit(result.years, tank, life_table, schedule.points, now)
-      }
-    }
-  }
-
-  if schedule.points.is_empty() { return ScheduleView {} }
-  proof if state.is_valid()
-      and state.is_schedule_with(tank, now, [], schedule.points, without: none) {
-    judging.plan_comes_last(state.history, tank, schedule.points)
-  }
-
-  worst = judging.judge_each_way(state, tank, state.table_in_force(tank), schedule.points, now)
-  ScheduleView {
-    ..price_schedule(state, tank, schedule),
-    verdict: worst.judgement.verdict,
-    years: worst.judgement.years,
-  }
-}
-
-// Just the costs, which need no allowance. A point that's added on a move's line changes which year
-// pays for the move, but not what it costs.
-fn price_schedule(state: State, tank: Str, schedule: Schedule) -> ScheduleView {
-  stretches = schedule.parts.map(part => count_of(part.points))
-  costs = ledger.charge_each(state.table_in_force(tank), state.history.count_all(tank), stretches)
-  ScheduleView {
-    cost_ppm: costs.sum(),
-    plans: List.filled_by(costs.size, at => PlanCost {
-      id: schedule.parts[at].id,
-      cost_ppm: costs[at],
-    }),
-  }
 }
 
 data NoFields is Json {}
@@ -117,7 +49,7 @@ fn replaced_by(revision: Str) -> Response {
 // The plan stays booked even if the schedule has since come to run through a year with no
 // allowance, so that only leaves the reply without a verdict.
 fn confirm(state: State, tank: Str, now: Moment) -> ScheduleView {
-  schedule = state.schedule(tank, now)
+  schedule = schedule_of(state, tank, now)
   judge_schedule(state, tank, schedule, now) catch error.Error { status: 409, .. } {
     price_schedule(state, tank, schedule)
   }
@@ -155,7 +87,7 @@ fn add_to_schedule(edit state: State, tank: Str, id: Str, by: Str, now: Moment) 
 
   planning.check_place(state, tank, sent.points, now)
   state.bookings.book(tank, id, by, now)
-  schedule = state.schedule(tank, now)
+  schedule = schedule_of(state, tank, now)
   proof if state.is_valid() {
     schedule_is_unique(state, tank, now, [], schedule.points, without: none)
   }

@@ -1,3 +1,4 @@
+import ./ledger
 import ./readings { Reading }
 import ./sample_state { sample_plan, state_with_tank }
 import ./state { Plan }

@@ -1,9 +1,7 @@
-// Which plans are booked, and the schedule that their points make. The schedule is worked out each
-// time that it's read, so nothing is stored that a reading or a new year could make stale.
+// The stored record of which plans are booked, and of the points that each plan was sent with.
 import json { Json }
-import time
 import server/store
-import ./curves { Curve, is_curve, year_of }
+import ./curves { Curve }
 import ./readings { Reading }
 
 part bookings_proofs
@@ -69,59 +67,4 @@ pub fn Bookings.find_overlap(self, tank: Str, points: Curve, without: Text?) -> 
   }
 
   none
-}
-
-// The points that one booked plan has in the schedule.
-pub data Part { id: Text, points: Curve }
-
-type Line = List<Reading> where it.is_empty() or is_curve(it)
-
-// `points` has those of all the `parts`, and both are in order of time.
-pub data Schedule { parts: List<Part>, points: Line }
-
-// The plan whose id is `without` is left out, as if it were withdrawn.
-pub fn Bookings.schedule(
-  self,
-  tank: Str,
-  last_reading_at: Moment?,
-  now: Moment,
-  without: Text?,
-) -> Schedule {
-  claim if @is_in_step() {
-    every point: Reading {
-      result.points.has(point)
-        == (is_ahead(point, last_reading_at, now)
-          and any id: Text { without != id and @has_point(tank, id, point) })
-    }
-  }
-
-  var parts = List<Part>()
-  for row in @entries.all().under(tank) {
-    invariant if @is_in_step() {
-      every point: Reading {
-        are_in(parts, point)
-          == (is_ahead(point, last_reading_at, now) and any id: Text {
-            without != id and @has_point(tank, id, point) and not _rest.rows_left().has((tank, id))
-          })
-      }
-    }
-
-    if without == row.key().1 { continue }
-    entry = row.value()
-    if entry.booking.status is :withdrawn or has_passed(entry.last_at, last_reading_at, now) {
-      continue
-    }
-
-    sent = @sent.get(row.key()) else panic("only a plan whose points were kept is booked")
-    points = sent.points.filter(point => not has_passed(point.at, last_reading_at, now))
-    parts.push(Part { id: row.key().1, points })
-  }
-
-  parts.sort_by(part => part.points[0].at)
-  Schedule { points: parts.flat_map(part => part.points), parts }
-}
-
-// The clock alone only ends a point with its year, so a silent sensor frees nothing before that.
-fn has_passed(at: Moment, last_reading_at: Moment?, now: Moment) -> Bool {
-  (last_reading_at is some(last) and at <= last) or time.date(at).year < time.date(now).year
 }

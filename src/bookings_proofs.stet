@@ -39,12 +39,3 @@ pub spec fn Bookings.is_in_step(self) -> Bool {
     }
   }
 }
-
-spec fn is_ahead(point: Reading, last_reading_at: Moment?, now: Moment) -> Bool {
-  time.date_of(now).year <= time.date_of(point.at).year
-    and if last_reading_at is some(last) { last < point.at } else { true }
-}
-
-spec fn are_in(parts: [Part], point: Reading) -> Bool {
-  any part in parts { part.points.has(point) }
-}

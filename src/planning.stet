@@ -5,6 +5,7 @@ import time
 import ./curves { Curve, Reported, with_year_ends }
 import ./judging
 import ./readings { are_in_order, Reading }
+import ./schedules { schedule_of }
 import ./state { Plan, State }
 
 part planning_proofs
@@ -80,7 +81,7 @@ pub fn make_plan(
   if replaces is some(old_id) { state.check_replaceable(tank, old_id) }
   check_place(state, tank, points, now, without: replaces)
   life_table = state.table_in_force(tank)
-  scheduled = state.schedule(tank, now, without: replaces).points
+  scheduled = schedule_of(state, tank, now, without: replaces).points
   merged = merge(scheduled, points)
   proof if state.is_valid() {
     merge_comes_last(state, tank, now, scheduled, points, merged, replaces)

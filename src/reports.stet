@@ -6,12 +6,13 @@ import server/api_keys
 import server/http { Request }
 import server/verbs { Verbs }
 import ./access { AnyStaff }
-import ./curves { Curve, with_year_ends, year_of }
+import ./curves { Curve, with_year_ends }
 import ./history { History }
 import ./ledger { Allowance, first_day, last_day }
 import ./life { LifeTable, Ppm }
 import ./rainflow { Celsius, Count, Swing }
-import ./readings { count_of, DayLog, Reading }
+import ./readings { DayLog, Reading }
+import ./schedules
 import ./state { database, State }
 import ./usage
 
@@ -199,7 +200,7 @@ fn view_year(state: State, tank: Str, year: Year, top: DayCount, now: Moment) ->
     last_reading_at: state.history.last_reading_at(tank),
     allowance,
     used_ppm,
-    reserved_ppm: reserved_in(state, tank, life_table, year, now),
+    reserved_ppm: schedules.reserved_in(state, tank, life_table, year, now),
     remaining_ppm: allowance.map(allowed => allowed.life_ppm - used_ppm),
     percent_of_allowance: allowance.map(allowed => percent_of(used_ppm, allowed)),
     used_in_earlier_years_ppm: life_table.wear(earlier_years),
@@ -235,47 +236,6 @@ fn charge_days(
   }
 
   charges
-}
-
-// What the schedule costs in `year`, if the sensor reports at the end of every year on the way.
-fn reserved_in(state: State, tank: Str, life_table: LifeTable, year: Year, now: Moment) -> Ppm {
-  spec real = state.history.all_readings(tank)
-
-  claim result >= 0
-  claim if state.is_valid() {
-    (result == 0 and state.is_schedule_with(tank, now, [], [], without: none))
-      or any points: Curve {
-        state.is_schedule_with(tank, now, [], points, without: none)
-          and result.units == usage.added_in(
-            life_table,
-            real,
-            with_year_ends(real.last(), points, now, :every_move),
-            year,
-          )
-      }
-  }
-
-  scheduled = state.schedule(tank, now).points
-  if scheduled.is_empty() { return 0 }
-  marked = with_year_ends(state.history.last_reading(tank), scheduled, now, :every_move)
-  sooner = marked.filter(point => year_of(point) < year)
-  of_year = marked.filter(point => year_of(point) == year)
-  (before, stretch) = (state.history.count_with(tank, sooner), count_of(of_year))
-  cost = ledger.charge(life_table, before, stretch)
-  proof if state.is_valid() {
-    judging.plan_comes_last(state.history, tank, scheduled)
-    judging.way_comes_last(real, scheduled, marked)
-    year_is_reserved(life_table, real, marked, sooner, of_year, year)
-    ledger.cost_is_added_wear(
-      life_table,
-      before.open,
-      stretch,
-      temperatures(real + sooner),
-      temperatures(of_year),
-    )
-  }
-
-  cost
 }
 
 // `charges` has what each of `days` cost.

@@ -2,7 +2,6 @@
 part of reports
 
 import ./history { day_number, first_number }
-import ./judging
 import ./rainflow { closed_by_all, open_after_all }
 import ./readings { temperatures }
 
@@ -21,29 +20,6 @@ spec fn is_year_of(view: YearView, state: State, tank: Str, year: Year) -> Bool 
     } else {
       view.remaining_ppm is none
     }
-}
-
-proof fn year_is_reserved(
-  life_table: LifeTable,
-  real: [Reading],
-  points: Curve,
-  sooner: [Reading],
-  of_year: [Reading],
-  year: Year,
-) {
-  require readings.are_in_order(real + points)
-  require sooner == points.filter(point => year_of(point) < year)
-  require of_year == points.filter(point => year_of(point) == year)
-  claim usage.added_in(life_table, real, points, year)
-    == life_table.wear_of(temperatures(real + sooner) + temperatures(of_year))
-      - life_table.wear_of(temperatures(real + sooner))
-
-  judging.any_year_if_followed(life_table, real, points, year)
-  usage.one_more_unit(points, :year, year)
-  filter_same(points, point => year_of(point) < year, point => usage.Unit.year.of(point) < year)
-  filter_same(points, point => year_of(point) == year, point => usage.Unit.year.of(point) == year)
-  prove temperatures(real + usage.before(points, :year, year + 1))
-    == temperatures(real + sooner) + temperatures(of_year)
 }
 
 // It cost more than another day did, or the same and is earlier.

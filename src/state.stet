@@ -3,7 +3,7 @@ import error
 import server/saved_state { Tx }
 import server/store
 import ./access { Role }
-import ./bookings as schedules { Bookings, Schedule }
+import ./bookings as schedules { Bookings }
 import ./history { History }
 import ./ledger { Allowance }
 import ./life { LifeTable }
@@ -86,12 +86,6 @@ pub fn State.replacement(self, tank: Str, id: Str) -> Text? {
   }
 
   none
-}
-
-pub fn State.schedule(self, tank: Str, now: Moment, without: Text? = none) -> Schedule {
-  claim if @is_valid() { @is_schedule_with(tank, now, [], result.points, without) }
-
-  @bookings.schedule(tank, @history.last_reading_at(tank), now, without)
 }
 
 // This is 0 until the tank has a table.
