@@ -3,6 +3,7 @@
 import error
 import json { Json }
 import server/http { Request, Response }
+import server/saved_state { Tx }
 import server/verbs { Verbs }
 import ./access { AnyStaff, Operator }
 import ./curves { Curve, Reported, with_year_ends }
@@ -32,11 +33,35 @@ fn show_schedule(_: AnyStaff, request: Request, tank: Str) -> ScheduleView {
 data NoFields is Json {}
 
 fn book(by: Operator, request: Request, tank: Str, id: Str, _: NoFields) -> Response {
+  change_booking(by, request, tank, id, (state, tx) => {
+    if state.bookings.is_booked(tank, id) {
+      return http.json_of(200, view_unchanged_schedule(state, tank, tx.now))
+    }
+
+    http.json_of(200, add_to_schedule(edit state, tank, id, tx.user_id, tx.now))
+  })
+}
+
+// This judges nothing, so that a plan can be withdrawn whatever has become of the schedule.
+fn withdraw(by: Operator, request: Request, tank: Str, id: Str) -> Response {
+  change_booking(by, request, tank, id, (state, tx) => {
+    state.bookings.withdraw(tank, id, tx.user_id, tx.now)
+    http.empty(204)
+  })
+}
+
+// Makes a change to a plan's booking, unless there's no such plan or it's replaced.
+fn change_booking(
+  by: Operator,
+  request: Request,
+  tank: Str,
+  id: Str,
+  change: fn(edit State, Tx) -> Response fails error.Error,
+) -> Response {
   database.write(request, by.caller, (state, tx) => {
     state.check_plan(tank, id)
     if state.replacement(tank, id) is some(revision) { return replaced_by(revision) }
-    if state.bookings.is_booked(tank, id) { return http.json_of(200, confirm(state, tank, tx.now)) }
-    http.json_of(200, add_to_schedule(edit state, tank, id, tx.user_id, tx.now))
+    change(edit state, tx)
   })
 }
 
@@ -46,11 +71,11 @@ fn replaced_by(revision: Str) -> Response {
   http.json(409, json.object().put("error", "replaced").put("message", message).finish())
 }
 
-// The plan stays booked even if the schedule has since come to run through a year with no
-// allowance, so that only leaves the reply without a verdict.
-fn confirm(state: State, tank: Str, now: Moment) -> ScheduleView {
+// The reply for a plan that's booked already. It stays booked even if the schedule has since come
+// to run through a year with no allowance, so that only leaves the reply without a verdict.
+fn view_unchanged_schedule(state: State, tank: Str, now: Moment) -> ScheduleView {
   schedule = schedule_of(state, tank, now)
-  judge_schedule(state, tank, schedule, now) catch error.Error { status: 409, .. } {
+  judge_schedule(state, tank, schedule, now) catch error.Error { code: "no_allowance", .. } {
     price_schedule(state, tank, schedule)
   }
 }
@@ -106,14 +131,4 @@ fn add_to_schedule(edit state: State, tank: Str, id: Str, by: Str, now: Moment) 
   }
 
   view
-}
-
-// This judges nothing, so that a plan can be withdrawn whatever has become of the schedule.
-fn withdraw(by: Operator, request: Request, tank: Str, id: Str) -> Response {
-  database.write(request, by.caller, (state, tx) => {
-    state.check_plan(tank, id)
-    if state.replacement(tank, id) is some(revision) { return replaced_by(revision) }
-    state.bookings.withdraw(tank, id, tx.user_id, tx.now)
-    http.empty(204)
-  })
 }

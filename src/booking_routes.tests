@@ -30,7 +30,8 @@ test "where an earlier release booked both a plan and its revision, either can b
   var state = state_with_tank(allowed: [100])
   put_booked_plan(edit state, "old", now + 1h, replaces: none)
   put_booked_plan(edit state, "revision", now + 2h, replaces: "old")
-  expect confirm(state, "hot", now).plans.map(plan => plan.id) == ["old", "revision"]
+  shown = view_unchanged_schedule(state, "hot", now)
+  expect shown.plans.map(plan => plan.id) == ["old", "revision"]
   for id in ["old", "revision"] { expect state.replacement("hot", id) is none }
 
   state.bookings.withdraw("hot", "old", "omar", now)
