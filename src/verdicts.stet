@@ -79,31 +79,10 @@ pub fn judge(life_table: LifeTable, history: Count, years: [PlannedYear]) -> Jud
     }
   }
 
-  claim result.years.size == years.size
-
-  // A plan that's let through spends nothing beyond any year's allowance.
-  claim if result.verdict is not :refused {
-    every at, year in years {
-      0
-        <= result.years[at].cost_ppm.units
-        <= max(year.allowance.life_ppm.units - year.used_ppm.units, 0)
-    }
-  }
-
-  // A plan is only refused for that.
-  claim if result.verdict is :refused {
-    any at, year in years {
-      result.years[at].cost_ppm.units > max(year.allowance.life_ppm.units - year.used_ppm.units, 0)
-    }
-  }
-
-  claim (result.verdict is :cleared) == every at, year in years {
-    100 * (year.used_ppm.units + result.years[at].cost_ppm.units)
-      <= year.allowance.warn_at_percent * year.allowance.life_ppm.units
-  }
-
-  // The same in terms of the result alone, which is what's saved and shown.
   claim result.follows_allowances()
+
+  // It shows each year as it was given, with nothing reserved.
+  claim result.years.size == years.size
   claim every at, year in years {
     judged = result.years[at]
     judged.year == year.year
@@ -112,6 +91,7 @@ pub fn judge(life_table: LifeTable, history: Count, years: [PlannedYear]) -> Jud
       and judged.reserved_ppm == 0
   }
 
+  // Callers have no lists of temperatures, so their proofs start from the costs of the counts.
   spec charges = result.years.map(year => year.cost_ppm)
   claim ledger.are_costs(life_table, history.open, years.map(year => year.planned), charges)
   claim result.cost_ppm.units == charges.sum(charged => charged.units)
