@@ -6,10 +6,10 @@ import server/http { Request, Response }
 import server/saved_state { Tx }
 import server/verbs { Verbs }
 import ./access { AnyStaff, Operator }
-import ./curves { Curve, Reported, with_year_ends }
+import ./curves { Reported }
 import ./planning
 import ./schedules { judge_schedule, price_schedule, schedule_of, ScheduleView }
-import ./state { database, schedule_is_unique, State }
+import ./state { database, State }
 import ./verdicts
 
 pub fn add_routes(edit router: http.Router<Text>) {
@@ -85,19 +85,12 @@ fn view_unchanged_schedule(state: State, tank: Str, now: Moment) -> ScheduleView
 // dearer, or move cost to another year. If this fails, the caller has to drop the change.
 fn add_to_schedule(edit state: State, tank: Str, id: Str, by: Str, now: Moment) -> ScheduleView {
   claim if (old state).is_valid() and succeeds {
-    state.is_valid() and state.bookings.has_booked(tank, id) and state.schedule_fits(tank, now)
+    state.is_valid() and state.bookings.has_booked(tank, id)
   }
 
   // It fits whichever of its moves over New Year the sensor reports during.
   claim if (old state).is_valid() and succeeds {
-    every points: Curve, reported: Reported {
-      if state.is_schedule_with(tank, now, [], points, without: none) {
-        state.has_room_now(
-          tank,
-          with_year_ends(state.history.all_readings(tank).last(), points, now, reported),
-        )
-      }
-    }
+    every reported: Reported { state.schedule_fits(tank, now, reported) }
   }
 
   sent = state.bookings.sent.get((tank, id)) else fail error.conflict(
@@ -113,10 +106,6 @@ fn add_to_schedule(edit state: State, tank: Str, id: Str, by: Str, now: Moment) 
   planning.check_place(state, tank, sent.points, now)
   state.bookings.book(tank, id, by, now)
   schedule = schedule_of(state, tank, now)
-  proof if state.is_valid() {
-    schedule_is_unique(state, tank, now, [], schedule.points, without: none)
-  }
-
   if schedule.points.size > max_schedule_points {
     fail error.conflict("A schedule can't have more than 50,000 points.", code: "schedule_full")
   }
@@ -128,6 +117,10 @@ fn add_to_schedule(edit state: State, tank: Str, id: Str, by: Str, now: Moment) 
       "The schedule would spend beyond the allowance for {year}.",
       code: "over_allowance",
     )
+  }
+
+  proof if (old state).is_valid() {
+    schedules.unrefused_schedule_fits(state, tank, now, schedule.points, view)
   }
 
   view

@@ -1,3 +1,4 @@
+import ./curves { Curve }
 import ./ledger
 import ./readings { Reading }
 import ./sample_state { sample_plan, state_with_tank }

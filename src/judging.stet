@@ -37,14 +37,16 @@ pub fn judge_each_way(
       }
   }
 
-  claim if is_sound and succeeds and result.judgement.verdict is not :refused {
-    state.has_room_for(tank, life_table, points) and every reported in Reported.all {
-      state.has_room_for(tank, life_table, with_year_ends(real.last(), points, now, reported))
-    }
+  claim if is_sound and succeeds {
+    Judgement { verdict, years, .. } = result.judgement
+    state.refuses_first_unfit_year(verdict, years, tank, life_table, points, now)
   }
 
+  // It needs an allowance for each year of each way, and only fails for the lack of one.
   claim if is_sound and succeeds {
-    state.refuses_first_misfit(result.judgement.years, tank, life_table, points, now)
+    every reported: Reported {
+      has_allowances(state, tank, state.way_of(tank, points, now, reported))
+    }
   }
 
   claim if is_sound and has_allowances_on_the_way(state, tank, real.last(), points, now) {
@@ -53,53 +55,7 @@ pub fn judge_each_way(
 
   start = state.history.last_reading(tank)
   ways = Reported.all.map(reported => with_year_ends(start, points, now, reported))
-  prove if is_sound {
-    every way in ways { are_in_order(real + way) }
-  } by {
-    prove every way in ways { are_in_order(real + way) } by { way_comes_last(real, points, way) }
-  }
-
-  prove if is_sound and has_allowances_on_the_way(state, tank, real.last(), points, now) {
-    every way in ways { has_allowances(state, tank, way) }
-  } by {
-    prove every way in ways { has_allowances(state, tank, way) } by { ends_bound_the_years(way) }
-  }
-
-  worst = judge_worst(state, tank, life_table, ways)
-  proof if is_sound {
-    verdicts_show_room(state, tank, life_table, worst.points, worst.judgement)
-  }
-
-  worst
-}
-
-fn judge_worst(state: State, tank: Str, life_table: LifeTable, ways: [Curve]) -> JudgedWay {
-  require not ways.is_empty()
-
-  spec is_sound = state.is_valid()
-    and every way in ways { are_in_order(state.history.all_readings(tank) + way) }
-  claim if succeeds { ways.has(result.points) }
-  claim if is_sound and succeeds {
-    state.is_judgement_of(result.judgement, tank, life_table, result.points)
-      and has_costs_of(
-        result.judgement,
-        life_table,
-        state.history.all_readings(tank),
-        result.points,
-      )
-  }
-
-  claim if is_sound and succeeds and result.judgement.verdict is not :refused {
-    every way in ways { state.has_room_for(tank, life_table, way) }
-  }
-
-  claim if is_sound and succeeds {
-    every way in ways {
-      misses_no_year(state, tank, life_table, way, result.judgement)
-    }
-  }
-
-  claim succeeds == every way in ways { has_allowances(state, tank, way) }
+  proof if is_sound { ways_can_be_judged(state, tank, points, now, ways) }
 
   var worst = JudgedWay {
     points: ways[0],
@@ -107,7 +63,7 @@ fn judge_worst(state: State, tank: Str, life_table: LifeTable, ways: [Curve]) ->
   }
 
   proof if is_sound {
-    verdicts_show_room(state, tank, life_table, ways[0], worst.judgement)
+    verdicts_show_fit(state, tank, life_table, ways[0], worst.judgement)
   }
 
   for at, way in ways {
@@ -117,18 +73,24 @@ fn judge_worst(state: State, tank: Str, life_table: LifeTable, ways: [Curve]) ->
         state.is_judgement_of(worst.judgement, tank, life_table, worst.points)
       }
 
+    // It refuses each year that's unfit in a way so far, or else an earlier one.
     invariant if is_sound {
       every done in ways[..max(at, 1)] {
-        misses_no_year(state, tank, life_table, done, worst.judgement)
+        every year: Year {
+          state.year_fits(year, tank, life_table, done)
+            or is_refused_by(year, worst.judgement.years)
+        }
       }
     }
+
+    invariant every done in ways[..max(at, 1)] { has_allowances(state, tank, done) }
 
     // Most plans stay in one year, so that all the ways are the same.
     if at == 0 or ways[..at].has(way) { continue }
     judgement = judge_one_way(state, tank, life_table, way)
 
-    // This is what turns each year's verdict into room, or the lack of it.
-    proof if is_sound { verdicts_show_room(state, tank, life_table, way, judgement) }
+    // This is what turns each year's verdict into whether it fits.
+    proof if is_sound { verdicts_show_fit(state, tank, life_table, way, judgement) }
 
     if judgement.is_worse_than(worst.judgement) { worst = JudgedWay { points: way, judgement } }
   }

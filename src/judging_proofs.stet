@@ -72,19 +72,6 @@ spec fn is_set_up(
     and planned.planned.is_count_of(temperatures(during(points, :year, planned.year)))
 }
 
-// It refuses each year in which `points` lack room, or else an earlier one.
-spec fn misses_no_year(
-  state: State,
-  tank: Str,
-  life_table: LifeTable,
-  points: Curve,
-  judgement: Judgement,
-) -> Bool {
-  every year: Year {
-    state.has_room_in(year, tank, life_table, points) or is_refused_by(year, judgement.years)
-  }
-}
-
 pub proof fn plan_comes_last(stored: History, tank: Str, points: Curve) {
   require stored.is_in_step()
   require every reading: Reading {
@@ -106,6 +93,26 @@ proof fn ends_bound_the_years(points: Curve) {
   claim every point in points {
     Unit.year.of(points[0]) <= Unit.year.of(point) <= Unit.year.of(points[points.size - 1])
   }
+}
+
+proof fn ways_can_be_judged(state: State, tank: Str, points: Curve, now: Moment, ways: [Curve]) {
+  spec real = state.history.all_readings(tank)
+
+  require are_in_order(real + points)
+  require every way in ways {
+    way[way.size - 1] == points[points.size - 1]
+      and (way[0] == points[0]
+        or (real.last() is some(last) and last.at < way[0].at and now <= way[0].at))
+  }
+
+  claim every way in ways { are_in_order(real + way) }
+  claim if has_allowances_on_the_way(state, tank, real.last(), points, now) {
+    every way in ways { has_allowances(state, tank, way) }
+  }
+
+  prove every way in ways { are_in_order(real + way) } by { way_comes_last(real, points, way) }
+  if not has_allowances_on_the_way(state, tank, real.last(), points, now) { return }
+  prove every way in ways { has_allowances(state, tank, way) } by { ends_bound_the_years(way) }
 }
 
 // No real reading is in a later year than the plan's first point, and no point is in an earlier
@@ -291,7 +298,7 @@ proof fn years_add_up(
   }
 }
 
-pub proof fn verdicts_show_room(
+pub proof fn verdicts_show_fit(
   state: State,
   tank: Str,
   life_table: LifeTable,
@@ -299,10 +306,9 @@ pub proof fn verdicts_show_room(
   judgement: Judgement,
 ) {
   require state.is_judgement_of(judgement, tank, life_table, points)
-  claim if judgement.verdict is not :refused { state.has_room_for(tank, life_table, points) }
-  claim misses_no_year(state, tank, life_table, points, judgement)
-  claim every judged in judgement.years {
-    (judged.verdict is :refused) == not state.has_room_in(judged.year, tank, life_table, points)
+  claim every year: Year {
+    state.year_fits(year, tank, life_table, points)
+      == every judged in judgement.years { judged.year != year or judged.verdict is not :refused }
   }
 
   real = state.history.all_readings(tank)

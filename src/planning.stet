@@ -7,6 +7,7 @@ import ./judging
 import ./readings { are_in_order, Reading }
 import ./schedules { schedule_of }
 import ./state { Plan, State }
+import ./verdicts { Judgement }
 
 part planning_proofs
 
@@ -47,22 +48,13 @@ pub fn make_plan(
       and time.date_of(now) <= time.date_of(result.points[0].at)
   }
 
-  // Whichever way is saved, a plan that's let through fits them all.
-  claim if state.is_valid() and succeeds and result.judgement.verdict is not :refused {
-    state.tables.row((tank, result.table_revision))?.life_table is some(life_table)
-      and every merged: Curve, reported: Reported {
-        if state.is_schedule_with(tank, now, points, merged, replaces) {
-          state.has_room_for(tank, life_table, merged)
-            and state.has_room_for(tank, life_table, with_year_ends(last, merged, now, reported))
-        }
-      }
-  }
-
+  // Whichever way is saved, the verdict holds for them all.
   claim if state.is_valid() and succeeds {
+    Judgement { verdict, years, .. } = result.judgement
     state.tables.row((tank, result.table_revision))?.life_table is some(life_table)
       and every merged: Curve {
         if state.is_schedule_with(tank, now, points, merged, replaces) {
-          state.refuses_first_misfit(result.judgement.years, tank, life_table, merged, now)
+          state.refuses_first_unfit_year(verdict, years, tank, life_table, merged, now)
         }
       }
   }

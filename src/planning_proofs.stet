@@ -224,5 +224,5 @@ pub proof fn following_a_plan(
   history.period_has_its_readings(state.history, tank, first_number, end_number)
   history.period_has_its_readings(later, tank, first_number, end_number)
   readings.order_is_unique(now, was + whole)
-  judging.verdicts_show_room(state, tank, life_table, whole, plan.judgement)
+  judging.verdicts_show_fit(state, tank, life_table, whole, plan.judgement)
 }

@@ -4,7 +4,7 @@
 import json { Json }
 import time { Year }
 import ./bookings { Bookings }
-import ./curves { Curve, is_curve, Reported, with_year_ends, year_of }
+import ./curves { Curve, is_curve, with_year_ends, year_of }
 import ./judging
 import ./ledger
 import ./life { LifeTable, Ppm }
@@ -91,33 +91,14 @@ pub data ScheduleView {
 pub ScheduleView is Json { writes_null = true }
 
 pub fn judge_schedule(state: State, tank: Str, schedule: Schedule, now: Moment) -> ScheduleView {
-  claim if state.is_valid()
-      and state.is_schedule_with(tank, now, [], schedule.points, without: none)
-      and not schedule.points.is_empty()
-      and succeeds
-      and result.verdict != :refused {
-    state.schedule_fits(tank, now) and every reported: Reported {
-      state.has_room_now(
-        tank,
-        with_year_ends(state.history.all_readings(tank).last(), schedule.points, now, reported),
-      )
-    }
-  }
-
-  claim if state.is_valid()
-      and state.is_schedule_with(tank, now, [], schedule.points, without: none)
-      and not schedule.points.is_empty()
-      and succeeds {
-    every revision: Int, life_table: LifeTable {
-      if state.is_in_force(tank, revision, life_table) {
-        state.refuses_first_misfit(result.years, tank, life_table, schedule.points, now)
-      }
-    }
+  spec is_sound =
+    state.is_valid() and state.is_schedule_with(tank, now, [], schedule.points, without: none)
+  claim if is_sound and not schedule.points.is_empty() and succeeds {
+    result.has_verdict_of(state, tank, schedule.points, now)
   }
 
   if schedule.points.is_empty() { return ScheduleView {} }
-  proof if state.is_valid()
-      and state.is_schedule_with(tank, now, [], schedule.points, without: none) {
+  proof if is_sound {
     judging.plan_comes_last(state.history, tank, schedule.points)
   }
 

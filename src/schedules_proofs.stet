@@ -1,6 +1,7 @@
-// What it means for a point to be ahead, and the proof of what a year reserves.
+// The terms of the claims on a schedule, and the proofs that it fits and of what a year reserves.
 part of schedules
 
+import ./curves { Reported }
 import ./readings { temperatures }
 import ./usage
 
@@ -11,6 +12,32 @@ spec fn is_ahead(point: Reading, last_reading_at: Moment?, now: Moment) -> Bool 
 
 spec fn are_in(parts: [Part], point: Reading) -> Bool {
   any part in parts { part.points.has(point) }
+}
+
+// It shows the verdict that those points get by the table in force.
+pub spec fn ScheduleView.has_verdict_of(
+  self,
+  state: State,
+  tank: Str,
+  points: Curve,
+  now: Moment,
+) -> Bool {
+  @verdict is some(verdict) and any revision: Int, life_table: LifeTable {
+    state.is_in_force(tank, revision, life_table)
+      and state.refuses_first_unfit_year(verdict, @years, tank, life_table, points, now)
+  }
+}
+
+pub proof fn unrefused_schedule_fits(
+  state: State,
+  tank: Str,
+  now: Moment,
+  points: Curve,
+  view: ScheduleView,
+) {
+  require state.is_schedule_with(tank, now, [], points, without: none)
+  require view.has_verdict_of(state, tank, points, now), view.verdict != :refused
+  claim every reported: Reported { state.schedule_fits(tank, now, reported) }
 }
 
 proof fn year_is_reserved(

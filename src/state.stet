@@ -182,10 +182,14 @@ pub State is saved_state.Stored {
         }
       }
 
-      // No change books a plan and leaves its tank's schedule spending beyond an allowance.
+      // No change books a plan and leaves its tank's schedule spending beyond an allowance. The
+      // other ways of judging it are claimed by `add_to_schedule`, since a rule can't assume that
+      // `with_year_ends` returns.
       proved require if before.is_valid() {
         every tank: Text, id: Text {
-          if after.has_newly_booked(before, tank, id) { after.schedule_fits(tank, tx.now) }
+          if after.has_newly_booked(before, tank, id) {
+            after.schedule_fits(tank, tx.now, :no_move)
+          }
         }
       }
 

@@ -5,7 +5,7 @@ import time { Year }
 import ./curves { Curve, ends_a_year, Reported, with_year_ends }
 import ./readings { are_in_order }
 import ./usage { used_in, wear }
-import ./verdicts { YearVerdict }
+import ./verdicts { Verdict, YearVerdict }
 
 // `life_table` is that revision of the tank's table, and there's no later one.
 pub spec fn State.is_in_force(self, tank: Str, revision: Int, life_table: LifeTable) -> Bool {
@@ -159,36 +159,37 @@ pub spec fn has_costs_of(
     }
 }
 
-// If `points` were the tank's next readings, then by that table they would take no year past its
-// allowance, or further past it, and spend nothing in a year that has none.
-pub spec fn State.has_room_for(self, tank: Str, life_table: LifeTable, points: [Reading]) -> Bool {
-  every year: Year { @has_room_in(year, tank, life_table, points) }
-}
+// ## Whether a curve fits the allowances
 
-pub spec fn State.has_room_in(
+// If the points of `way` were the tank's next readings, then by that table they wouldn't take
+// `year` past its allowance, or further past it, or spend anything there if it has none.
+pub spec fn State.year_fits(
   self,
   year: Year,
   tank: Str,
   life_table: LifeTable,
-  points: [Reading],
+  way: [Reading],
 ) -> Bool {
   real = @history.all_readings(tank)
-  used = used_in(life_table, real + points, :year, year)
+  used = used_in(life_table, real + way, :year, year)
   used == used_in(life_table, real, :year, year)
     or (@allowances.row((tank, year)) is some(saved) and used <= saved.allowance.life_ppm.units)
 }
 
-// It has room in every year, by the table in force.
-pub spec fn State.has_room_now(self, tank: Str, points: [Reading]) -> Bool {
-  revision = @tables.count_in(:under(tank))
-  if not (1 <= revision <= Int.max_value()) { return false }
-  life_table = @tables.row((tank, revision))?.life_table else return false
-  @is_in_force(tank, revision, life_table) and @has_room_for(tank, life_table, points)
+// The curve as the tank's sensor would have `reported` it, after its last reading.
+pub spec fn State.way_of(self, tank: Str, points: Curve, now: Moment, reported: Reported) -> Curve {
+  if reported is :no_move { return points }
+  with_year_ends(@history.all_readings(tank).last(), points, now, reported)
 }
 
-pub spec fn State.schedule_fits(self, tank: Str, now: Moment) -> Bool {
-  any points: List<Reading> {
-    @is_schedule_with(tank, now, [], points, without: none) and @has_room_now(tank, points)
+// The tank has a schedule, and in that way of judging it, every year fits by the table in force.
+pub spec fn State.schedule_fits(self, tank: Str, now: Moment, reported: Reported) -> Bool {
+  any points: Curve, revision: Int, life_table: LifeTable {
+    @is_schedule_with(tank, now, [], points, without: none)
+      and @is_in_force(tank, revision, life_table)
+      and every year: Year {
+        @year_fits(year, tank, life_table, @way_of(tank, points, now, reported))
+      }
   }
 }
 
@@ -197,25 +198,43 @@ pub spec fn is_refused_by(year: Year, years: [YearVerdict]) -> Bool {
   any judged in years { judged.verdict is :refused and judged.year <= year }
 }
 
-// The first of `years` that's refused is the first year that lacks room in any of the four ways.
-pub spec fn State.refuses_first_misfit(
+// The verdict is a refusal just if it shows one of its `years` as refused. The first of those is
+// the first year that's unfit in any of the four ways.
+pub spec fn State.refuses_first_unfit_year(
   self,
+  verdict: Verdict,
   years: [YearVerdict],
   tank: Str,
   life_table: LifeTable,
   points: Curve,
   now: Moment,
 ) -> Bool {
-  last = @history.all_readings(tank).last()
-  (every judged in years {
-    if judged.verdict is :refused {
-      any reported: Reported {
-        not @has_room_in(judged.year, tank, life_table, with_year_ends(last, points, now, reported))
+  (verdict is :refused) == (any judged in years { judged.verdict is :refused })
+    and (every judged in years {
+      if judged.verdict is :refused {
+        any reported: Reported {
+          not @year_fits(judged.year, tank, life_table, @way_of(tank, points, now, reported))
+        }
       }
-    }
-  })
+    })
     and every year: Year, reported: Reported {
-      @has_room_in(year, tank, life_table, with_year_ends(last, points, now, reported))
+      @year_fits(year, tank, life_table, @way_of(tank, points, now, reported))
         or is_refused_by(year, years)
     }
+}
+
+// So a plan or a schedule is let through just if every year fits in every way.
+pub proof fn what_is_let_through_fits(
+  state: State,
+  verdict: Verdict,
+  years: [YearVerdict],
+  tank: Str,
+  life_table: LifeTable,
+  points: Curve,
+  now: Moment,
+) {
+  require state.refuses_first_unfit_year(verdict, years, tank, life_table, points, now)
+  claim (verdict is not :refused) == every year: Year, reported: Reported {
+    state.year_fits(year, tank, life_table, state.way_of(tank, points, now, reported))
+  }
 }
