@@ -14,6 +14,10 @@ pub const max_readings_per_day = 100_000
 // An older reading could move this year's cost into the last, so that's for an engineer to import.
 const max_sensor_delay = 72h
 
+// The ends of the calendar.
+const first_date = Date { year: 0, month: 1, day: 1 }
+const last_date = Date { year: 9999, month: 12, day: 31 }
+
 pub data DayIsFull {}
 pub data TooLate { at: Moment }
 
@@ -246,21 +250,8 @@ fn put_back(log: DayLog?, removed: Removals) -> List<Reading> {
 pub fn History.count_before(self, tank: Str, date: Date) -> Count {
   claim if @is_in_step() { result.is_count_of(@before(tank, date)) }
 
-  var count = Count()
-  spec (first, end) = (first_number, day_number(date))
-  spec var next = first
-  for row in @days_before(tank, date) {
-    invariant @are_days_left(_rest.rows_left(), tank, first, next, end)
-    invariant @is_count_for(count, tank, first, next)
-
-    spec was = count
-    count.append(row.value().count)
-    proof day_is_joined(self, tank, first, next, row.key().1, was, count)
-    spec next = day_number(row.key().1) + 1
-  }
-
-  proof no_day_is_left(self, tank, first, next, end)
-  count
+  day_before = date.plus_days(-1) else return Count()
+  @count_between(tank, first_date, day_before)
 }
 
 // The count of those days alone, as if nothing had come before them.
@@ -288,7 +279,7 @@ pub fn History.count_between(self, tank: Str, first: Date, last: Date) -> Count 
 pub fn History.count_all(self, tank: Str) -> Count {
   claim if @is_in_step() { result.is_count_of(temperatures(@all_readings(tank))) }
 
-  @count_between(tank, Date { year: 0, month: 1, day: 1 }, Date { year: 9999, month: 12, day: 31 })
+  @count_between(tank, first_date, last_date)
 }
 
 // What that would be if `next` came after it.
@@ -337,14 +328,6 @@ pub fn History.dates_between(self, tank: Str, first: Date, last: Date) -> List<D
 }
 
 type DayWalk = store.Iter<(Text, Date), Day>
-
-fn History.days_before(self, tank: Str, date: Date) -> DayWalk {
-  from self
-  claim @is_walk_of(result, tank, first_number, day_number(date))
-
-  @check_bound(tank, date)
-  @days.all().under(tank).before((tank, date))
-}
 
 fn History.days_between(self, tank: Str, first: Date, last: Date) -> DayWalk {
   from self

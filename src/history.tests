@@ -33,16 +33,16 @@ fn check_tank(history: History, tank: Str, known: [Celsius?]) {
   expect history.last_reading_at(tank) == last_slot.map(slot => slot_time(slot))
   expect history.last_reading(tank)?.celsius == known.filter_map(temperature => temperature).last()
 
-  for last, last_date in dates {
-    expect history.count_before(tank, last_date) == count_of_days(known, 0, last)
+  for last, through in dates {
+    expect history.count_before(tank, through) == count_of_days(known, 0, last)
     for first in 0..=last {
-      expect history.count_between(tank, dates[first], last_date)
+      expect history.count_between(tank, dates[first], through)
         == count_of_days(known, first, last + 1)
 
       var days = List<(Date, Count)>()
       for day in first..=last { days.push((dates[day], count_of_days(known, day, day + 1))) }
       days.retain(((_, count)) => not count.open.is_empty())
-      listed = history.dates_between(tank, dates[first], last_date)
+      listed = history.dates_between(tank, dates[first], through)
       expect listed.map(date => (date, history.count_on(tank, date))) == days
     }
   }
