@@ -48,33 +48,47 @@ pub fn charge(life_table: LifeTable, before: Count, stretch: Count) -> Ppm {
 
 // What each of some stretches costs, if they follow `before` one after another.
 pub fn charge_each(life_table: LifeTable, before: Count, stretches: [Count]) -> List<Ppm> {
+  charge_each_by(life_table, before, stretches, count => count)
+}
+
+// The same, but it asks for one stretch's count at a time, since those of a noisy year's days don't
+// all fit in a request's memory.
+pub fn charge_each_by<T>(
+  life_table: LifeTable,
+  before: Count,
+  stretches: [T],
+  count_of: fn(T) -> Count,
+) -> List<Ppm> {
+  spec counts = stretches.map(count_of)
+
   claim every charged in result { charged >= 0 }
-  claim are_costs(life_table, before.open, stretches, result)
+  claim are_costs(life_table, before.open, counts, result)
 
   // Each is charged what it adds to the whole history, so together they pay for all of it, once.
   claim every past: List<Celsius>, pieces: List<List<Celsius>> {
-    if before.is_count_of(past) and are_counts_of(stretches, pieces) {
+    if before.is_count_of(past) and are_counts_of(counts, pieces) {
       are_added_wear(life_table, past, pieces, result)
         and result.sum(charged => charged.units)
           == life_table.wear_of(joined(past, pieces)) - life_table.wear_of(past)
     }
   } by {
-    costs_add_up(life_table, before, stretches, result, past, pieces)
+    costs_add_up(life_table, before, counts, result, past, pieces)
   }
 
   var charges = List<Ppm>(), so_far = before.only_open()
   for at, stretch in stretches {
-    invariant so_far.open == open_after_stretches(before.open, stretches[..at])
+    invariant so_far.open == open_after_stretches(before.open, counts[..at])
     invariant charges.size == at
 
     // Each stretch so far was priced from the points that those before it left open.
     invariant every done in 0..at {
       charges[done].units
-        == cost(life_table, open_after_stretches(before.open, stretches[..done]), stretches[done])
+        == cost(life_table, open_after_stretches(before.open, counts[..done]), counts[done])
     }
 
-    charges.push(charge(life_table, so_far, stretch))
-    so_far.append(stretch)
+    count = count_of(stretch)
+    charges.push(charge(life_table, so_far, count))
+    so_far.append(count)
   }
 
   charges

@@ -178,7 +178,12 @@ fn view_year(state: State, tank: Str, year: Year, top: DayCount, now: Moment) ->
   allowance = state.allowances.get((tank, year))?.allowance
   earlier_years = state.history.count_before(tank, first_day(year))
   days = state.history.dates_between(tank, first_day(year), last_day(year))
-  charges = charge_days(state.history, tank, life_table, earlier_years, days)
+  charges = ledger.charge_each_by(
+    life_table,
+    earlier_years,
+    days,
+    date => state.history.count_on(tank, date),
+  )
   costliest_days = costliest(days, charges, allowance, top)
   proof if state.is_valid() {
     usage.days_make_the_year(life_table, state.history, tank, year, earlier_years, days, charges)
@@ -206,36 +211,6 @@ fn view_year(state: State, tank: Str, year: Year, top: DayCount, now: Moment) ->
     used_in_earlier_years_ppm: life_table.wear(earlier_years),
     costliest_days,
   }
-}
-
-// What each of `days` cost, coming after `before`. A noisy year's counts don't all fit in a
-// request's memory, so this takes one at a time.
-fn charge_days(
-  stored: History,
-  tank: Str,
-  life_table: LifeTable,
-  before: Count,
-  days: [Date],
-) -> List<Ppm> {
-  spec counts = stored.stored_counts(tank, days)
-  claim every charged in result { charged >= 0 }
-  claim ledger.are_costs(life_table, before.open, counts, result)
-
-  var charges = List<Ppm>(), so_far = before.only_open()
-  for at, date in days {
-    invariant so_far.open == ledger.open_after_stretches(before.open, counts[..at])
-    invariant charges.size == at
-    invariant every done in 0..at {
-      open = ledger.open_after_stretches(before.open, counts[..done])
-      charges[done].units == ledger.cost(life_table, open, counts[done])
-    }
-
-    count = stored.count_on(tank, date)
-    charges.push(ledger.charge(life_table, so_far, count))
-    so_far.append(count)
-  }
-
-  charges
 }
 
 // `charges` has what each of `days` cost.
