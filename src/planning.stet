@@ -1,7 +1,7 @@
 // Makes a plan from the points that an operator sent, by finding it a place in the schedule and
 // judging it there.
 import error
-import time
+import time { Year }
 import ./curves { Curve, Reported, with_year_ends }
 import ./judging
 import ./readings { are_in_order, Reading }

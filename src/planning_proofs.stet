@@ -213,7 +213,7 @@ pub proof fn following_a_plan(
   // The harm that must never happen: a plan that was let through takes some year, even one that its
   // verdict doesn't mention, past its allowance or further past it, or spends where there's none.
   claim if plan.judgement.verdict is not :refused {
-    every year: time.Year {
+    every year: Year {
       used = used_in(life_table, now, :year, year)
       used == used_in(life_table, was, :year, year)
         or (state.allowances.row((tank, year)) is some(saved)
