@@ -1,4 +1,5 @@
-// A slow, plain version of a tank's schedule for 2027 through 2030, from the rules in NOTES.md.
+// A slow, plain version of a tank's schedule for 2027 through 2030, from the rules in README.md
+// and NOTES.md.
 import time { Year }
 import ./life { Ppm }
 import ./models { astm_wear, first_overspent, moves, reported, start_of, used_by }
