@@ -6,8 +6,8 @@ import ../models { celsius, every_sensor, first_overspent, Level, reported, star
 import ../readings { Reading }
 import ../schedule_model { Model, ModelPlan, Outcome }
 import ./steps {
-  allow, batch, book, curve, dip_on, empty_schedule, in_january, is_conflict, is_over_in, log_in,
-  moment, path_of, plan_body, ppm_at, schedule, set_up_tank, submit, with_server_at, withdraw,
+  allow, batch, curve, dip_on, empty_schedule, in_january, is_conflict, is_over_in, log_in, moment,
+  path_of, plan_body, ppm_at, schedule, set_up_tank, with_server_at,
 }
 
 with scenarios
